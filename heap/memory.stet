@@ -1,0 +1,137 @@
+// Simulated paged memory. It plays the kernel: it keeps some pages in RAM, picks the next one to
+// evict by the clock algorithm, warns its tenant first, and counts the traffic to and from swap.
+
+import hint
+
+// A page is 4 KiB, in words of 64 bits.
+pub const page_words = 512
+
+// An address counts words, and has to fit in 32 bits.
+pub const max_pages = (1 << 32) / page_words
+
+pub type Address = Int where 0 <= it < max_pages * page_words
+pub type Page = Int where 0 <= it < max_pages
+pub type PageCount = Int where 1 <= it <= max_pages
+
+pub fn page_of(address: Address) -> Page { address / page_words }
+pub fn offset_of(address: Address) -> Size { address % page_words }
+
+// An unmapped page has no contents, so it takes up neither RAM nor swap.
+pub type State = unmapped | resident | swapped
+
+// A tenant either lets the page go to swap, or offers a resident page whose contents it doesn't
+// need.
+pub type Answer = let_go | offer(Page)
+
+// The program that lives in the memory. Both calls are given the page's words.
+pub trait Tenant {
+  warn_of_eviction(edit self, page: Page, words: [u64]) -> Answer
+  welcome_back(edit self, page: Page, words: [u64])
+}
+
+// A fault is a read from swap. Mapping a blank page needs no disk, and isn't one.
+pub data Traffic { faults: Int = 0, swap_outs: Int = 0, offers_taken: Int = 0 }
+
+pub type Memory {
+  pub readonly ram_pages: PageCount,
+  pub readonly states: List<State> = [],
+  pub readonly traffic: Traffic = Traffic {},
+
+  // The resident pages, in the order that the clock's hand passes them.
+  pub readonly frames: List<Page> = [],
+  hand: Size = 0,
+  frame_of: List<Size> = [],
+  was_used: List<Bool> = [],
+
+  // Swapping copies nothing. A page's words stay here, and `words_of` refuses them while it's away.
+  words: List<u64> = [],
+}
+
+pub fn Memory.new(ram_pages: PageCount) -> Memory { Memory { ram_pages } }
+
+// Extends the address space by one unmapped page.
+pub fn Memory.add_page(edit self) {
+  @states.push(:unmapped)
+  @frame_of.push(0)
+  @was_used.push(false)
+  @words.grow_by(page_words, 0)
+}
+
+pub fn Memory.is_resident(self, page: Page) -> Bool { @states[page] is :resident }
+
+// Lends a page's words, to read or to write. Touch the page first.
+pub fn Memory.words_of(self, page: Page) -> edit [u64] {
+  require @is_resident(page)
+
+  @words[page * page_words..(page + 1) * page_words]
+}
+
+// Uses a page, and first brings it into RAM if it isn't there, which may evict another. A page that
+// was unmapped arrives with arbitrary contents.
+pub fn Memory.touch<T: Tenant>(edit self, page: Page, edit tenant: T) {
+  if not @is_resident(page) { @bring_in(page, edit tenant) }
+  @was_used[page] = true
+}
+
+// Changes how much RAM there is, and evicts pages until the rest fit.
+pub fn Memory.resize<T: Tenant>(edit self, ram_pages: PageCount, edit tenant: T) {
+  @ram_pages = ram_pages
+  while @frames.size > ram_pages {
+    frame = @vacate_frame(edit tenant)
+    _ = @frames.swap_remove(frame)
+    if @frames.get(frame) is some(moved) { @frame_of[moved] = frame }
+    if @hand == @frames.size { @hand = 0 }
+  }
+}
+
+fn Memory.bring_in<T: Tenant>(edit self, page: Page, edit tenant: T) {
+  hint.no_inline()
+  if @frames.size < @ram_pages {
+    @frame_of[page] = @frames.size
+    @frames.push(page)
+  } else {
+    frame = @vacate_frame(edit tenant)
+    @frame_of[page] = frame
+    @frames[frame] = page
+  }
+
+  if replace(edit @states[page], :resident) is :swapped {
+    @traffic.faults += 1
+    tenant.welcome_back(page, @words_of(page))
+  }
+}
+
+// Evicts one page, and returns the frame that it was in.
+fn Memory.vacate_frame<T: Tenant>(edit self, edit tenant: T) -> Size {
+  victim = @turn_to_victim()
+  match tenant.warn_of_eviction(victim, @words_of(victim)) {
+    :offer(empty) => {
+      if not @is_resident(empty) { panic("a tenant may only offer a resident page") }
+      @states[empty] = :unmapped
+      @traffic.offers_taken += 1
+      @frame_of[empty]
+    }
+    :let_go => {
+      @states[victim] = :swapped
+      @traffic.swap_outs += 1
+      @advance_hand()
+      @frame_of[victim]
+    }
+  }
+}
+
+// Stops the hand at the first page that hasn't been used since the hand last passed it.
+fn Memory.turn_to_victim(edit self) -> Page {
+  while @was_used[@frames[@hand]] {
+    decreases @was_used.count(used => used)
+
+    @was_used[@frames[@hand]] = false
+    @advance_hand()
+  }
+
+  @frames[@hand]
+}
+
+fn Memory.advance_hand(edit self) {
+  @hand = if @hand + 1 == @frames.size { 0 } else { @hand + 1 }
+}
