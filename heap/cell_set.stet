@@ -1,0 +1,48 @@
+// A set of cells, as a bitmap beside the heap. Using it touches none of the heap's pages.
+import ./memory { Address, Page, offset_of, page_of, page_words }
+
+// A cell is the room for one object. It starts on a granule, and each granule has a bit.
+pub const granule_words = 2
+pub const lanes = page_words / granule_words / 64
+
+pub type PageBits = [u64; lanes]
+
+pub const no_bits: PageBits = [0; lanes]
+
+pub type CellSet { pub pages: List<PageBits> = [] }
+
+pub fn CellSet.add_page(edit self) { @pages.push(no_bits) }
+
+pub fn CellSet.has(self, cell: Address) -> Bool {
+  (@pages[page_of(cell)][lane_of(cell)] & bit_of(cell)) != 0
+}
+
+pub fn CellSet.add(edit self, cell: Address) {
+  @pages[page_of(cell)][lane_of(cell)] |= bit_of(cell)
+}
+
+pub fn CellSet.remove(edit self, cell: Address) {
+  @pages[page_of(cell)][lane_of(cell)] &= ~bit_of(cell)
+}
+
+fn lane_of(cell: Address) -> Size { offset_of(cell) / granule_words / 64 }
+fn bit_of(cell: Address) -> u64 { u64(1) << (cell / granule_words % 64) }
+
+// The cell that the lowest set bit of a lane stands for.
+pub fn lowest_cell(page: Page, lane: Size, bits: u64) -> Address {
+  require lane < lanes, bits != 0
+
+  page * page_words + (lane * 64 + bits.trailing_zeros()) * granule_words
+}
+
+pub fn each_cell(page: Page, cells: PageBits, visit: fn(Address)) {
+  for lane in 0..lanes {
+    var bits = cells[lane]
+    while bits != 0 {
+      decreases bits
+
+      visit(lowest_cell(page, lane, bits))
+      bits &= bits - 1
+    }
+  }
+}

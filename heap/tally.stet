@@ -1,0 +1,31 @@
+// A count for each cell, such as how many bookmarks it has.
+//
+// This has to stay in RAM while the heap is swapped, so it's kept small. Most objects are pointed
+// at once, and cost one bit. Only the others get an entry in a map.
+import ./cell_set { CellSet }
+import ./memory { Address }
+
+pub type Tally {
+  // The cells whose count isn't zero.
+  pub readonly counted: CellSet = CellSet {},
+  beyond_first: Map<Address, Int> = Map(),
+}
+
+pub fn Tally.new() -> Tally { Tally {} }
+
+pub fn Tally.add_page(edit self) { @counted.add_page() }
+
+pub fn Tally.count(self, cell: Address) -> Int {
+  if @counted.has(cell) { 1 + (@beyond_first.get(cell) else 0) } else { 0 }
+}
+
+pub fn Tally.increment(edit self, cell: Address) {
+  if @counted.has(cell) { @beyond_first.get_or_insert(cell, 0) += 1 } else { @counted.add(cell) }
+}
+
+pub fn Tally.decrement(edit self, cell: Address) {
+  require @counted.has(cell)
+
+  edit extra = @beyond_first.get(cell) else return @counted.remove(cell)
+  if extra > 1 { extra -= 1 } else { @beyond_first.swap_remove(cell) }
+}
