@@ -1,0 +1,135 @@
+// Which cells hold objects, and which pages have room.
+//
+// A page is cut into cells of one size. All of this is kept beside the heap, with no free lists in
+// its pages, so finding room and sweeping touch none of them.
+import ./cell_set { CellSet, PageBits, granule_words, lanes, lowest_cell, no_bits }
+import ./memory { Address, Page, State, page_words }
+
+pub type CellSize = Int where 1 <= it <= page_words
+
+// Each page is in one pool. An open page has both objects and room, and an empty one is resident.
+type Pool = unmapped | empty | full | open(CellSize) | open_in_swap(CellSize)
+
+const pool_count = 3 + 2 * page_words
+
+fn Pool.index(self) -> Size {
+  match self {
+    :unmapped => 0
+    :empty => 1
+    :full => 2
+    :open(size) => 2 + size
+    :open_in_swap(size) => 2 + page_words + size
+  }
+}
+
+// The cell size means nothing while the page has no objects.
+type Entry { cell_size: CellSize, pool: Size, position: Size }
+
+pub type Space {
+  pub readonly live: CellSet = CellSet {},
+  pub readonly object_count: Size = 0,
+  entries: List<Entry> = [],
+  pools: List<List<Page>>,
+}
+
+// For each number of words, the largest size that gives a page as many cells as that would.
+const cell_sizes: List<CellSize> = List.filled_by(page_words, at => {
+  cells = page_words / (at + 1).round_up(granule_words)
+  CellSize(page_words / cells / granule_words * granule_words)
+})
+
+// For each size, where a page's cells start.
+const cell_starts: List<PageBits> = List.filled_by(page_words, at => {
+  size = cell_size_for(at + 1)
+  var starts = CellSet { pages: [no_bits] }
+  for cell in 0..page_words / size { starts.add(cell * size) }
+  starts.pages[0]
+})
+
+pub fn cell_size_for(words: CellSize) -> CellSize { cell_sizes[words - 1] }
+
+pub fn Space.new() -> Space { Space { pools: List.filled(pool_count, List<Page>()) } }
+
+pub fn Space.add_page(edit self) {
+  edit unmapped = @pools[Pool.unmapped.index()]
+  page = @entries.size
+  @entries.push(Entry {
+    cell_size: page_words,
+    pool: Pool.unmapped.index(),
+    position: unmapped.size,
+  })
+
+  unmapped.push(page)
+  @live.add_page()
+}
+
+pub fn Space.holds_objects(self, page: Page) -> Bool { @live.pages[page] != no_bits }
+
+// A resident page with no objects.
+pub fn Space.empty_page(self) -> Page? { @page_in(:empty) }
+
+// A page that has room for a cell, and can be used without reading swap.
+pub fn Space.page_with_room(self, size: CellSize) -> Page? {
+  @page_in(:open(size)) else @page_in(:empty) else @page_in(:unmapped)
+}
+
+pub fn Space.swapped_page_with_room(self, size: CellSize) -> Page? { @page_in(:open_in_swap(size)) }
+
+// Takes the first free cell of a resident page that has room for this size.
+pub fn Space.take_cell(edit self, page: Page, size: CellSize) -> Address {
+  was_empty = not @holds_objects(page)
+  cell = @first_free_cell(page, size) else panic("a page that's handed out has room")
+  @live.add(cell)
+  @object_count += 1
+  if was_empty or @live.pages[page] == cell_starts[size - 1] {
+    @entries[page].cell_size = size
+    @refile(page, :resident)
+  }
+
+  cell
+}
+
+// Frees the objects of a page that aren't marked.
+pub fn Space.sweep(edit self, page: Page, marked: PageBits, state: State) {
+  edit live = @live.pages[page]
+  for lane in 0..lanes {
+    @object_count -= (live[lane] & ~marked[lane]).count_ones()
+    live[lane] &= marked[lane]
+  }
+
+  @refile(page, state)
+}
+
+// Moves a page to the pool where it now belongs. Call this whenever it enters or leaves RAM.
+pub fn Space.refile(edit self, page: Page, state: State) {
+  entry = @entries[page]
+  _ = @pools[entry.pool].swap_remove(entry.position)
+  if @pools[entry.pool].get(entry.position) is some(moved) {
+    @entries[moved].position = entry.position
+  }
+
+  pool = @pool_for(page, state).index()
+  @entries[page] = Entry { ..entry, pool, position: @pools[pool].size }
+  @pools[pool].push(page)
+}
+
+fn Space.pool_for(self, page: Page, state: State) -> Pool {
+  size = @entries[page].cell_size
+  if not @holds_objects(page) {
+    return if state is :resident { :empty } else { :unmapped }
+  }
+
+  if @live.pages[page] == cell_starts[size - 1] { return :full }
+  if state is :resident { :open(size) } else { :open_in_swap(size) }
+}
+
+fn Space.page_in(self, pool: Pool) -> Page? { try @pools[pool.index()].last() }
+
+fn Space.first_free_cell(self, page: Page, size: CellSize) -> Address? {
+  for lane in 0..lanes {
+    free = cell_starts[size - 1][lane] & ~@live.pages[page][lane]
+    if free != 0 { return lowest_cell(page, lane, free) }
+  }
+
+  none
+}
