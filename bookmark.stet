@@ -2,10 +2,12 @@
 
 pub module
 
+import ./heap/collector { Collector }
 import ./heap/ledger { Ledger }
 import ./heap/memory { Address, Memory, Page, offset_of, page_of }
-import ./heap/object { Header, Link, SlotCount, header_at, initialize, max_slots, null }
+import ./heap/object { Header, Link, SlotCount, Stamp, initialize, max_slots, null }
 import ./heap/space { CellSize, cell_size_for }
+import ./heap/tally { Tally }
 
 pub const page_bytes = memory.page_words * 8
 
@@ -33,31 +35,54 @@ pub data Stats {
   faults: Int,
   swap_outs: Int,
 
+  // The warnings that were answered with an empty page, so that nothing was written.
+  empty_pages_offered: Int,
+
+  // The collections so far, and how many of the faults were theirs.
+  collections: Int,
+  collection_faults: Int,
+
   // The objects that haven't been freed, and where their pages are now.
   objects: Int,
   resident_pages: Int,
   swapped_pages: Int,
 }
 
-pub type Heap { heap_pages: PageCount, memory: Memory, ledger: Ledger }
+pub type Heap {
+  heap_pages: PageCount,
+  memory: Memory,
+  ledger: Ledger,
+  collector: Collector,
+  roots: Tally,
+  collections: Size = 0,
+  collection_faults: Int = 0,
+}
 
 // Makes a heap that can grow to `heap_pages`, of which `ram_pages` fit in RAM at once.
 pub fn Heap.new(ram_pages: PageCount, heap_pages: PageCount = memory.max_pages) -> Heap {
-  Heap { heap_pages, memory: Memory.new(ram_pages), ledger: Ledger.new() }
+  Heap {
+    heap_pages,
+    memory: Memory.new(ram_pages),
+    ledger: Ledger.new(),
+    collector: Collector.new(),
+    roots: Tally.new(),
+  }
 }
 
-// Makes an object whose references are none and whose words are 0. It reads swap only if the heap
-// is at its limit and the last room is there.
+// Makes an object whose references are none and whose words are 0. It never collects, and it
+// reads swap only if the heap is at its limit and the last room is there.
 pub fn Heap.allocate(edit self, refs: Size = 0, words: Size = 0) -> Ref fails OutOfMemory {
   require refs + words <= max_slots
 
-  header = Header { stamp: 1, refs: SlotCount(refs), words: SlotCount(words) }
+  // A cell is only reused after a collection, so their count tells its objects apart.
+  stamp = Stamp(u32(1 + @collections % 0xffff_ffff))
+  header = Header { stamp, refs: SlotCount(refs), words: SlotCount(words) }
   size = cell_size_for(CellSize(1 + refs + words))
   page = @page_with_room(size)
   @touch(page)
   cell = @ledger.space.take_cell(page, size)
   initialize(edit @memory.words_of(page), cell, header)
-  Ref { link: Link { cell: u32(cell), stamp: 1 } }
+  Ref { link: Link { cell: u32(cell), stamp } }
 }
 
 // Whether an object is still there. Every other call panics if it's given one that isn't. This
@@ -93,6 +118,23 @@ pub fn Heap.set_word(edit self, ref: Ref, index: Int, word: u64) {
   @store(@word_slot(ref, index), word)
 }
 
+// Keeps an object alive, with all that it leads to, until it's been unrooted as many times.
+pub fn Heap.root(edit self, ref: Ref) { @roots.increment(@cell_of(ref)) }
+
+pub fn Heap.unroot(edit self, ref: Ref) {
+  cell = @cell_of(ref)
+  if @roots.count(cell) == 0 { panic("this object isn't a root") }
+  @roots.decrement(cell)
+}
+
+// Frees every object that no root leads to. This may read the whole heap back from swap.
+pub fn Heap.collect_fully(edit self) {
+  faults_before = @memory.traffic.faults
+  @collector.collect_all(edit @memory, edit @ledger, @roots.counted)
+  @collection_faults += @memory.traffic.faults - faults_before
+  @collections += 1
+}
+
 // Simulates other programs taking RAM or giving it back.
 pub fn Heap.set_ram_pages(edit self, ram_pages: PageCount) {
   @memory.resize(ram_pages, edit @ledger)
@@ -102,6 +144,9 @@ pub fn Heap.stats(self) -> Stats {
   Stats {
     faults: @memory.traffic.faults,
     swap_outs: @memory.traffic.swap_outs,
+    empty_pages_offered: @memory.traffic.offers_taken,
+    collections: @collections,
+    collection_faults: @collection_faults,
     objects: @ledger.space.object_count,
     resident_pages: @memory.frames.size,
     swapped_pages: @memory.states.count(state => state is :swapped),
@@ -117,6 +162,8 @@ fn Heap.page_with_room(edit self, size: CellSize) -> Page {
 fn Heap.add_page(edit self) -> Page {
   @memory.add_page()
   @ledger.add_page()
+  @collector.add_page()
+  @roots.add_page()
   @memory.states.size - 1
 }
 

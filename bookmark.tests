@@ -44,3 +44,58 @@ test "a word can't be used as a reference, or reach the next object" {
   expect panics((edit heap) => _ = heap.get_ref(heap.allocate(1, 1), index)) == (index != 0)
   expect panics((edit heap) => heap.set_word(heap.allocate(1, 1), index, 7)) == (index != 0)
 }
+
+test "a cycle lives until its last root is gone" {
+  var heap = Heap.new(ram_pages: each(1, 4))
+  (a, b) = (heap.whole_page(), heap.whole_page())
+  heap.set_ref(a, 0, b)
+  heap.set_ref(b, 0, a)
+  for _ in 0..2 { heap.root(a) }
+  heap.unroot(a)
+  heap.collect_fully()
+  expect heap.has(a) and heap.has(b)
+
+  heap.unroot(a)
+  heap.collect_fully()
+  expect heap.stats() is Stats { objects: 0, swapped_pages: 0, .. }
+}
+
+test "empty pages are offered until there are none left" {
+  var heap = Heap.new(ram_pages: 4)
+  for _ in 0..2 { heap.root(heap.whole_page()) }
+  for _ in 0..2 { _ = heap.whole_page() }
+  heap.collect_fully()
+  heap.set_ram_pages(2)
+  expect heap.stats() is Stats { empty_pages_offered: 2, swap_outs: 0, .. }
+  heap.set_ram_pages(1)
+  expect heap.stats() is Stats { empty_pages_offered: 2, swap_outs: 1, .. }
+}
+
+test "a freed object isn't mistaken for the one that takes its cell, which starts blank" {
+  var heap = Heap.new(ram_pages: 1)
+  heap.collections = each(0, 0xffff_fffe)
+  gone = heap.allocate(1, 1)
+  heap.set_ref(gone, 0, gone)
+  heap.set_word(gone, 0, 9)
+  heap.collect_fully()
+  heir = heap.allocate(1, 1)
+  expect heir.link.cell == gone.link.cell and heap.has(heir) and not heap.has(gone)
+  expect heap.get_ref(heir, 0) is none and heap.get_word(heir, 0) == 0
+}
+
+type Misuse = write_freed | store_freed | root_freed | unroot_other
+
+test "a misused reference is caught before it can damage the heap" {
+  misuse = each(Misuse.all)
+  expect panics((edit heap) => {
+    gone = heap.allocate(1, 1)
+    heap.collect_fully()
+    heir = heap.allocate(1, 1)
+    match misuse {
+      :write_freed => heap.set_word(gone, 0, 1)
+      :store_freed => heap.set_ref(heir, 0, gone)
+      :root_freed => heap.root(gone)
+      :unroot_other => heap.unroot(heir)
+    }
+  })
+}

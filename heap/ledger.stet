@@ -10,6 +10,11 @@ pub fn Ledger.add_page(edit self) { @space.add_page() }
 
 pub Ledger is Tenant {
   fn warn_of_eviction(edit self, page: Page, _words: [u64]) -> Answer {
+    if @space.empty_page() is some(empty) {
+      @space.refile(empty, :unmapped)
+      return :offer(empty)
+    }
+
     @space.refile(page, :swapped)
     :let_go
   }

@@ -76,6 +76,13 @@ pub fn Memory.touch<T: Tenant>(edit self, page: Page, edit tenant: T) {
   @was_used[page] = true
 }
 
+// Forgets a swapped page without reading it back.
+pub fn Memory.drop_from_swap(edit self, page: Page) {
+  require @states[page] is :swapped
+
+  @states[page] = :unmapped
+}
+
 // Changes how much RAM there is, and evicts pages until the rest fit.
 pub fn Memory.resize<T: Tenant>(edit self, ram_pages: PageCount, edit tenant: T) {
   @ram_pages = ram_pages

@@ -25,8 +25,6 @@ pub fn Header.decode(word: u64) -> Header {
   }
 }
 
-pub fn header_at(page: [u64], cell: Address) -> Header { Header.decode(page[offset_of(cell)]) }
-
 // What a reference slot holds, unless it's null.
 pub data Link { cell: u32, stamp: Stamp }
 
@@ -47,4 +45,12 @@ pub fn initialize(edit page: [u64], cell: Address, header: Header) {
   at = offset_of(cell)
   page[at] = header.encode()
   page[at + 1..at + 1 + header.refs + header.words].fill(0)
+}
+
+// Visits the cell of each object that this one points at.
+pub fn each_target(page: [u64], cell: Address, visit: fn(Address)) {
+  at = offset_of(cell)
+  for word in page[at + 1..at + 1 + Header.decode(page[at]).refs] {
+    if Link.decode(word) is some(link) { visit(link.cell) }
+  }
 }
