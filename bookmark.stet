@@ -14,6 +14,9 @@ pub const page_bytes = memory.page_words * 8
 // From one page to 32 GiB of them, which is as far as a reference reaches.
 pub type PageCount = memory.PageCount
 
+// Either `:bookmarking`, or `:ordinary` for a heap to compare it with.
+pub type Marking = ledger.Marking
+
 // Refers to an object. Nothing ties it to one heap, so use it only with the one that it came from.
 pub type Ref { link: Link }
 
@@ -59,11 +62,15 @@ pub type Heap {
 }
 
 // Makes a heap that can grow to `heap_pages`, of which `ram_pages` fit in RAM at once.
-pub fn Heap.new(ram_pages: PageCount, heap_pages: PageCount = memory.max_pages) -> Heap {
+pub fn Heap.new(
+  ram_pages: PageCount,
+  heap_pages: PageCount = memory.max_pages,
+  marking: Marking = :bookmarking,
+) -> Heap {
   Heap {
     heap_pages,
     memory: Memory.new(ram_pages),
-    ledger: Ledger.new(),
+    ledger: Ledger.new(marking),
     collector: Collector.new(),
     roots: Tally.new(),
   }
@@ -127,6 +134,15 @@ pub fn Heap.unroot(edit self, ref: Ref) {
   @roots.decrement(cell)
 }
 
+// A routine collection, which touches no swapped-out page. It frees each resident object that
+// neither a root nor a swapped-out page leads to. With `:ordinary` marking, it's a full collection
+// instead.
+pub fn Heap.collect(edit self) {
+  if @ledger.marking is :ordinary { return @collect_fully() }
+  @collector.collect_resident(edit @memory, edit @ledger, @roots.counted)
+  @collections += 1
+}
+
 // Frees every object that no root leads to. This may read the whole heap back from swap.
 pub fn Heap.collect_fully(edit self) {
   faults_before = @memory.traffic.faults
@@ -139,6 +155,12 @@ pub fn Heap.collect_fully(edit self) {
 pub fn Heap.set_ram_pages(edit self, ram_pages: PageCount) {
   @memory.resize(ram_pages, edit @ledger)
 }
+
+// Whether the page with an object's header is in RAM. Asking causes no fault.
+pub fn Heap.is_resident(self, ref: Ref) -> Bool { @memory.is_resident(page_of(@cell_of(ref))) }
+
+// How many references to an object are on swapped-out pages, other than its own.
+pub fn Heap.bookmarks(self, ref: Ref) -> Int { @ledger.bookmarks.count(@cell_of(ref)) }
 
 pub fn Heap.stats(self) -> Stats {
   Stats {

@@ -99,3 +99,75 @@ test "a misused reference is caught before it can damage the heap" {
     }
   })
 }
+
+// Swaps out everything but these objects' pages, and leaves RAM to spare.
+fn Heap.keep_in_ram(edit self, refs: [Ref]) {
+  @set_ram_pages(1)
+  _ = @shape(refs[0])
+  @set_ram_pages(100)
+  for ref in refs { _ = @shape(ref) }
+}
+
+test "an object stays until the last page that bookmarked it has returned" {
+  var heap = Heap.new(ram_pages: 3)
+  (a, b, target) = (heap.whole_page(), heap.whole_page(), heap.whole_page())
+  for holder in [a, b] { heap.set_ref(holder, 0, target) }
+  heap.keep_in_ram([target])
+  for returned, holder in [a, b] {
+    heap.collect()
+    expect heap.has(target) and heap.bookmarks(target) == 2 - returned
+    expect heap.get_ref(holder, 0) == target
+  }
+
+  heap.collect()
+  expect heap.stats() is Stats { objects: 0, collection_faults: 0, .. }
+}
+
+test "a path through swap keeps its far end alive, and only ordinary marking reads it" {
+  marking = each(Marking.all)
+  var heap = Heap.new(ram_pages: 5, marking: marking), chain: List<Ref> = [heap.whole_page()]
+  heap.root(chain[0])
+  for at in 0..3 {
+    chain.push(heap.whole_page())
+    heap.set_ref(chain[at], 0, chain[at + 1])
+  }
+
+  garbage = heap.whole_page()
+  heap.keep_in_ram([chain[0], chain[2], chain[3], garbage])
+  heap.collect()
+  expect chain.all(ref => heap.has(ref)) and not heap.has(garbage)
+  expect heap.stats().collection_faults == if marking is :ordinary { 1 } else { 0 }
+}
+
+test "a dead cycle through swap waits for a full collection, which leaves no bookmark behind" {
+  var heap = Heap.new(ram_pages: 1)
+  (a, b) = (heap.whole_page(), heap.whole_page())
+  heap.set_ref(a, 0, b)
+  heap.set_ref(b, 0, a)
+  heap.collect()
+  expect heap.has(a) and heap.has(b)
+
+  heap.collect_fully()
+  expect heap.stats() is Stats { objects: 0, swapped_pages: 0, .. }
+  for _ in 0..2 {
+    heir = heap.whole_page()
+    expect heap.bookmarks(heir) == 0
+  }
+}
+
+test "a full collection doesn't write garbage back to swap" {
+  var heap = Heap.new(ram_pages: 2)
+  for _ in 0..10 { _ = heap.whole_page() }
+  heap.collect_fully()
+  expect heap.stats() is Stats { objects: 0, swap_outs: 8, empty_pages_offered: 8, .. }
+}
+
+test "data that looks like a reference keeps nothing alive" {
+  var heap = Heap.new(ram_pages: 2)
+  (holder, target) = (heap.whole_page(), heap.whole_page())
+  heap.root(holder)
+  heap.set_word(holder, 0, target.link.encode())
+  if each(true, false) { heap.keep_in_ram([target]) }
+  heap.collect()
+  expect not heap.has(target)
+}

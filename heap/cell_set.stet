@@ -28,6 +28,18 @@ pub fn CellSet.remove(edit self, cell: Address) {
 fn lane_of(cell: Address) -> Size { offset_of(cell) / granule_words / 64 }
 fn bit_of(cell: Address) -> u64 { u64(1) << (cell / granule_words % 64) }
 
+pub fn union(a: PageBits, b: PageBits) -> PageBits {
+  var either = a
+  for lane in 0..lanes { either[lane] |= b[lane] }
+  either
+}
+
+pub fn difference(a: PageBits, b: PageBits) -> PageBits {
+  var rest = a
+  for lane in 0..lanes { rest[lane] &= ~b[lane] }
+  rest
+}
+
 // The cell that the lowest set bit of a lane stands for.
 pub fn lowest_cell(page: Page, lane: Size, bits: u64) -> Address {
   require lane < lanes, bits != 0

@@ -1,8 +1,8 @@
 // Marking and sweeping. Objects never move, and the marks are kept beside the heap.
-import ./cell_set { CellSet, each_cell, no_bits }
+import ./cell_set { CellSet, PageBits, difference, each_cell, no_bits, union }
 import ./ledger { Ledger }
-import ./memory { Address, Memory, page_of }
-import ./object { each_target }
+import ./memory { Address, Memory, Page, page_of }
+import ./object { clear_links, each_target }
 
 // Between collections nothing is marked, and nothing is waiting to be scanned.
 pub type Collector { marks: CellSet = CellSet {}, unscanned: List<u32> = [] }
@@ -10,6 +10,32 @@ pub type Collector { marks: CellSet = CellSet {}, unscanned: List<u32> = [] }
 pub fn Collector.new() -> Collector { Collector {} }
 
 pub fn Collector.add_page(edit self) { @marks.add_page() }
+
+// Collects the resident pages, with bookmarks as extra roots. A path that enters a swapped page can
+// be dropped there, since wherever it comes out again has a bookmark. The work depends only on
+// what's in RAM, and not on the size of the heap.
+pub fn Collector.collect_resident(
+  edit self,
+  edit memory: Memory,
+  edit ledger: Ledger,
+  roots: CellSet,
+) {
+  require ledger.marking is :bookmarking
+
+  for page in memory.frames {
+    starts = union(roots.pages[page], ledger.bookmarks.counted.pages[page])
+    each_cell(page, starts, cell => @mark(cell))
+  }
+
+  while @unscanned.pop() is some(cell) {
+    memory.touch_resident(page_of(cell))
+    each_target(memory.words_of(page_of(cell)), cell, target => {
+      if memory.is_resident(page_of(target)) { @mark(target) }
+    })
+  }
+
+  for page in memory.frames { ledger.space.sweep(page, @take_marks(page), :resident) }
+}
 
 // Ordinary marking, which follows every reference from the roots, whatever it has to read back.
 pub fn Collector.collect_all(edit self, edit memory: Memory, edit ledger: Ledger, roots: CellSet) {
@@ -19,12 +45,43 @@ pub fn Collector.collect_all(edit self, edit memory: Memory, edit ledger: Ledger
     each_target(memory.words_of(page_of(cell)), cell, target => @mark(target))
   }
 
+  if ledger.marking is :bookmarking { @unlink_garbage(edit memory, edit ledger) }
+
   for page in 0..memory.states.size {
-    ledger.space.sweep(page, replace(edit @marks.pages[page], no_bits), memory.states[page])
+    ledger.space.sweep(page, @take_marks(page), memory.states[page])
     if memory.states[page] is :swapped and not ledger.space.holds_objects(page) {
       memory.drop_from_swap(page)
     }
   }
+}
+
+// Garbage on a swapped page holds bookmarks, which only its return can release. So this brings back
+// each such page, and clears the garbage's references in case it leaves again.
+fn Collector.unlink_garbage(self, edit memory: Memory, edit ledger: Ledger) {
+  // The resident pages come first. They cause no eviction, so no page can leave while it points at
+  // something that's freed here.
+  var pages = copy memory.frames
+  for page, state in memory.states {
+    if state is :swapped { pages.push(page) }
+  }
+
+  for page in pages {
+    garbage = difference(ledger.space.live.pages[page], @marks.pages[page])
+    if garbage == no_bits { continue }
+    memory.touch(page, edit ledger)
+    each_cell(page, garbage, cell => clear_links(edit memory.words_of(page), cell))
+
+    // Freeing what we can now often leaves an empty page to offer for the next one.
+    ledger.space.sweep(
+      page,
+      union(@marks.pages[page], ledger.bookmarks.counted.pages[page]),
+      :resident,
+    )
+  }
+}
+
+fn Collector.take_marks(edit self, page: Page) -> PageBits {
+  replace(edit @marks.pages[page], no_bits)
 }
 
 fn Collector.mark(edit self, cell: Address) {

@@ -76,6 +76,13 @@ pub fn Memory.touch<T: Tenant>(edit self, page: Page, edit tenant: T) {
   @was_used[page] = true
 }
 
+// Uses a page that's known to be in RAM. This has no way to fault or to evict.
+pub fn Memory.touch_resident(edit self, page: Page) {
+  require @is_resident(page)
+
+  @was_used[page] = true
+}
+
 // Forgets a swapped page without reading it back.
 pub fn Memory.drop_from_swap(edit self, page: Page) {
   require @states[page] is :swapped

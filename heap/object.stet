@@ -54,3 +54,9 @@ pub fn each_target(page: [u64], cell: Address, visit: fn(Address)) {
     if Link.decode(word) is some(link) { visit(link.cell) }
   }
 }
+
+pub fn clear_links(edit page: [u64], cell: Address) {
+  at = offset_of(cell)
+  refs = Header.decode(page[at]).refs
+  page[at + 1..at + 1 + refs].fill(null)
+}
