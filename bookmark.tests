@@ -1,3 +1,4 @@
+import random
 import sim
 import tasks
 
@@ -170,4 +171,133 @@ test "data that looks like a reference keeps nothing alive" {
   if each(true, false) { heap.keep_in_ram([target]) }
   heap.collect()
   expect not heap.has(target)
+}
+
+// The plain version of the heap is a graph, with no pages or bookmarks.
+data Node { refs: List<Ref?>, words: List<u64>, roots: Int = 0 }
+
+type Graph = Map<Ref, Node>
+
+fn reachable(graph: Graph, starts: [Ref]) -> Set<Ref> {
+  var found = Set<Ref>(), waiting = copy starts
+  while waiting.pop() is some(ref) {
+    if found.has(ref) { continue }
+    found.add(ref)
+    waiting.append(graph[ref].refs.filter_map(target => target))
+  }
+
+  found
+}
+
+// A random program that runs on a heap and a graph together.
+type Trial { heap: Heap, rng: random.Rng, shapes: List<Shape>, graph: Graph = Map() }
+
+fn Trial.pick(edit self) -> Ref { @graph.keys()[@rng.below(@graph.size)] }
+
+fn Trial.allocate(edit self) {
+  Shape { refs, words } = @shapes[@rng.below(@shapes.size)]
+  ref = @heap.allocate(refs, words) catch OutOfMemory(_) {
+    stats = @heap.stats()
+    expect stats.resident_pages + stats.swapped_pages == @heap.heap_pages and @empty_pages() == 0
+    return
+  }
+
+  expect not @graph.has(ref)
+  @graph[ref] = Node { refs: List.filled(refs, none), words: List.filled(words, 0) }
+}
+
+fn Trial.change_object(edit self) {
+  ref = @pick()
+  target = if @rng.below(4) == 0 { none } else { some(@pick()) }
+  edit node = @graph[ref]
+  match @rng.below(6) {
+    0 if node.roots > 0 => {
+      @heap.unroot(ref)
+      node.roots -= 1
+    }
+    1 if @rng.below(3) == 0 => {
+      @heap.root(ref)
+      node.roots += 1
+    }
+    2 if node.words.size > 0 => {
+      index = @rng.below(node.words.size)
+      node.words[index] = u64(@rng.below(1 << 62))
+      @heap.set_word(ref, index, node.words[index])
+    }
+    else => if node.refs.size > 0 {
+      index = @rng.below(node.refs.size)
+      node.refs[index] = target
+      @heap.set_ref(ref, index, target)
+    }
+  }
+}
+
+fn Trial.check_contents(edit self, ref: Ref) {
+  for index, target in @graph[ref].refs { expect @heap.get_ref(ref, index) == target }
+  for index, word in @graph[ref].words { expect @heap.get_word(ref, index) == word }
+}
+
+fn Trial.collect(edit self, fully: Bool) {
+  is_routine = not fully and @heap.ledger.marking is :bookmarking
+  survivors = reachable(@graph, @graph.keys().filter(ref => {
+    @graph[ref].roots > 0 or (is_routine and not @heap.is_resident(ref))
+  }))
+
+  before = (copy @heap.memory.states, @heap.memory.traffic)
+  if fully { @heap.collect_fully() } else { @heap.collect() }
+  if is_routine { expect (@heap.memory.states, @heap.memory.traffic) == before }
+  for ref, _ in @graph { expect @heap.has(ref) == survivors.has(ref) }
+  @graph.retain((ref, _) => survivors.has(ref))
+  expect @heap.stats().objects == @graph.size
+}
+
+fn Trial.check_bookmarks(self) {
+  var counts = Map<Ref, Int>()
+  for ref, node in @graph {
+    if @heap.is_resident(ref) or @heap.ledger.marking is :ordinary { continue }
+    for target in node.refs.filter_map(target => target) {
+      if page_of(target.link.cell) != page_of(ref.link.cell) { counts.increment(target) }
+    }
+  }
+
+  for ref, _ in @graph { expect @heap.bookmarks(ref) == (counts.get(ref) else 0) }
+}
+
+fn Trial.empty_pages(self) -> Int {
+  @heap.memory.frames.count(page => not @graph.any((ref, _) => page_of(ref.link.cell) == page))
+}
+
+fn Trial.step(edit self) {
+  if @graph.is_empty() { return @allocate() }
+  match @rng.below(100) {
+    0 => @collect(fully: true)
+    1..=5 => @collect(fully: false)
+    6..=9 => @heap.set_ram_pages(1 + @rng.below(10))
+    10..=14 => @check_contents(@pick())
+    15..=39 => @allocate()
+    else => @change_object()
+  }
+}
+
+test "a random program keeps every rule, on either kind of heap" (seed: Int, is_tight: Bool) {
+  var trial = Trial {
+    heap: Heap.new(4, if is_tight { 6 } else { 1000 }, each(Marking.all)),
+    rng: random.new(seed),
+    shapes: [(0, 0), (1, 0), (2, 1), (3, 100), (2, 200), (4, 507)].map(((refs, words)) => Shape {
+      refs,
+      words,
+    }),
+  }
+
+  for _ in 0..500 {
+    (before, empty_pages) = (trial.heap.stats(), trial.empty_pages())
+    trial.step()
+    trial.check_bookmarks()
+    after = trial.heap.stats()
+    if after.swap_outs > before.swap_outs {
+      expect after.empty_pages_offered - before.empty_pages_offered >= empty_pages
+    }
+  }
+
+  for ref in trial.graph.keys() { trial.check_contents(ref) }
 }
