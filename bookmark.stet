@@ -5,7 +5,7 @@ pub module
 import ./heap/collector { Collector }
 import ./heap/ledger { Ledger }
 import ./heap/memory { Address, Memory, Page, offset_of, page_of }
-import ./heap/object { Header, Link, SlotCount, Stamp, initialize, max_slots, null }
+import ./heap/object { Header, Link, SlotCount, Stamp, initialize, max_slots, null, slots_per_part }
 import ./heap/space { CellSize, cell_size_for }
 import ./heap/tally { Tally }
 
@@ -45,7 +45,8 @@ pub data Stats {
   collections: Int,
   collection_faults: Int,
 
-  // The objects that haven't been freed, and where their pages are now.
+  // The objects that haven't been freed, and where their pages are now. An object that's
+  // larger than a page counts once more for each of its parts.
   objects: Int,
   resident_pages: Int,
   swapped_pages: Int,
@@ -79,17 +80,8 @@ pub fn Heap.new(
 // Makes an object whose references are none and whose words are 0. It never collects, and it
 // reads swap only if the heap is at its limit and the last room is there.
 pub fn Heap.allocate(edit self, refs: Size = 0, words: Size = 0) -> Ref fails OutOfMemory {
-  require refs + words <= max_slots
-
-  // A cell is only reused after a collection, so their count tells its objects apart.
-  stamp = Stamp(u32(1 + @collections % 0xffff_ffff))
-  header = Header { stamp, refs: SlotCount(refs), words: SlotCount(words) }
-  size = cell_size_for(CellSize(1 + refs + words))
-  page = @page_with_room(size)
-  @touch(page)
-  cell = @ledger.space.take_cell(page, size)
-  initialize(edit @memory.words_of(page), cell, header)
-  Ref { link: Link { cell: u32(cell), stamp } }
+  if refs + words > max_slots { return @allocate_in_parts(refs, words) }
+  @allocate_cell(SlotCount(refs), SlotCount(words), is_spine: false)
 }
 
 // Whether an object is still there. Every other call panics if it's given one that isn't. This
@@ -105,8 +97,8 @@ pub fn Heap.has(self, ref: Ref) -> Bool {
 // An index outside the object's shape is a panic.
 
 pub fn Heap.shape(edit self, ref: Ref) -> Shape {
-  header = @header(@cell_of(ref))
-  Shape { refs: header.refs, words: header.words }
+  cell = @cell_of(ref)
+  @shape_at(cell, @header(cell))
 }
 
 pub fn Heap.get_ref(edit self, ref: Ref, index: Int) -> Ref? {
@@ -175,6 +167,40 @@ pub fn Heap.stats(self) -> Stats {
   }
 }
 
+fn Heap.allocate_cell(edit self, refs: SlotCount, words: SlotCount, is_spine: Bool) -> Ref {
+  size = cell_size_for(CellSize(1 + refs + words))
+  page = @page_with_room(size)
+  @touch(page)
+  cell = @ledger.space.take_cell(page, size)
+
+  // A cell is only reused after a collection, so their count tells its objects apart.
+  stamp = Stamp(u32(1 + @collections % 0xffff_ffff))
+  initialize(edit @memory.words_of(page), cell, Header { stamp, refs, words, is_spine })
+  Ref { link: Link { cell: u32(cell), stamp } }
+}
+
+fn Heap.allocate_in_parts(edit self, refs: Size, words: Size) -> Ref fails OutOfMemory {
+  // What plainly can't fit is refused here, before its parts push everything else out of RAM.
+  slots = refs + words
+  pages_left = @ledger.space.unused_pages() + @heap_pages - @memory.states.size
+  if slots / max_slots > pages_left { fail OutOfMemory { heap_pages: @heap_pages } }
+
+  part_slots = slots_per_part(slots)
+  parts = slots.ceil_div(part_slots)
+  spine = @allocate_cell(SlotCount(parts), 2, is_spine: true)
+  first_slot = Int(spine.link.cell) + 1
+  @store(first_slot + parts, u64(refs))
+  @store(first_slot + parts + 1, u64(words))
+  for index in 0..parts {
+    size = min(part_slots, slots - index * part_slots)
+    part_refs = (refs - index * part_slots).clamp(0, size)
+    part = @allocate(part_refs, size - part_refs)
+    @store(first_slot + index, part.link.encode())
+  }
+
+  spine
+}
+
 fn Heap.page_with_room(edit self, size: CellSize) -> Page {
   if @ledger.space.page_with_room(size) is some(page) { return page }
   if @memory.states.size < @heap_pages { return @add_page() }
@@ -195,14 +221,43 @@ fn Heap.cell_of(self, ref: Ref) -> Address {
 }
 
 fn Heap.ref_slot(edit self, ref: Ref, index: Int) -> Address {
-  if not 0 <= index < @shape(ref).refs { panic("the object has no such reference") }
-  Int(ref.link.cell) + 1 + index
+  cell = @cell_of(ref)
+  header = @header(cell)
+  if not 0 <= index < @shape_at(cell, header).refs { panic("the object has no such reference") }
+  @slot_address(cell, header, index)
 }
 
 fn Heap.word_slot(edit self, ref: Ref, index: Int) -> Address {
-  shape = @shape(ref)
+  cell = @cell_of(ref)
+  header = @header(cell)
+  shape = @shape_at(cell, header)
   if not 0 <= index < shape.words { panic("the object has no such word") }
-  Int(ref.link.cell) + 1 + shape.refs + index
+  @slot_address(cell, header, shape.refs + index)
+}
+
+fn Heap.shape_at(edit self, cell: Address, header: Header) -> Shape {
+  if not header.is_spine { return Shape { refs: header.refs, words: header.words } }
+  at = cell + 1 + header.refs
+  Shape { refs: Size(@load(at)), words: Size(@load(at + 1)) }
+}
+
+fn Heap.slot_address(
+  edit self,
+  object_cell: Address,
+  object_header: Header,
+  object_slot: Size,
+) -> Address {
+  var cell = object_cell, header = object_header, slot = object_slot
+  while header.is_spine {
+    shape = @shape_at(cell, header)
+    part_slots = slots_per_part(shape.refs + shape.words)
+    part = Link.decode(@load(cell + 1 + slot / part_slots)) else panic("a spine has all its parts")
+    cell = part.cell
+    header = @header(cell)
+    slot %= part_slots
+  }
+
+  cell + 1 + slot
 }
 
 fn Heap.header(edit self, cell: Address) -> Header { Header.decode(@load(cell)) }

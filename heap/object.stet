@@ -1,4 +1,8 @@
 // How an object is laid out in its cell: a header, then its references, then its data.
+//
+// No cell crosses a page. An object that's too big for one is a spine, whose references lead to its
+// parts, and a part may be a spine too. So the collector needs no special case for large objects,
+// and each of their pages can be swapped out alone.
 import ./memory { Address, offset_of, page_words }
 
 // A slot is one word of an object, and holds a reference or data.
@@ -6,15 +10,25 @@ pub const max_slots = page_words - 1
 
 pub type SlotCount = Int where 0 <= it <= max_slots
 
+// A spine's two words of data are the shape of the whole.
+pub const max_parts = max_slots - 2
+
+// How many of a large object's slots go in each part but the last.
+pub fn slots_per_part(slots: Size) -> Size {
+  var part: Size = max_slots
+  while part * max_parts < slots { part *= max_parts }
+  part
+}
+
 // Tells apart the objects that have had the same cell. It's never 0, so a link's word isn't either.
 pub type Stamp = u32 where it != 0
 
-pub data Header { stamp: u32, refs: SlotCount, words: SlotCount }
+pub data Header { stamp: u32, refs: SlotCount, words: SlotCount, is_spine: Bool = false }
 
 pub fn Header.encode(self) -> u64 {
   claim Header.decode(result) == self
 
-  (u64(@stamp) << 32) | (u64(@words) << 9) | u64(@refs)
+  (u64(@stamp) << 32) | (u64(Int(@is_spine)) << 18) | (u64(@words) << 9) | u64(@refs)
 }
 
 pub fn Header.decode(word: u64) -> Header {
@@ -22,6 +36,7 @@ pub fn Header.decode(word: u64) -> Header {
     stamp: u32(word >> 32),
     refs: SlotCount(word & 0x1ff),
     words: SlotCount((word >> 9) & 0x1ff),
+    is_spine: ((word >> 18) & 1) == 1,
   }
 }
 

@@ -65,6 +65,10 @@ pub fn Space.add_page(edit self) {
 
 pub fn Space.holds_objects(self, page: Page) -> Bool { @live.pages[page] != no_bits }
 
+pub fn Space.unused_pages(self) -> Int {
+  @pools[Pool.empty.index()].size + @pools[Pool.unmapped.index()].size
+}
+
 // A resident page with no objects.
 pub fn Space.empty_page(self) -> Page? { @page_in(:empty) }
 
