@@ -60,6 +60,7 @@ pub type Heap {
   roots: Tally,
   collections: Size = 0,
   collection_faults: Int = 0,
+  words_since_collection: Int = 0,
 }
 
 // Makes a heap that can grow to `heap_pages`, of which `ram_pages` fit in RAM at once.
@@ -132,7 +133,13 @@ pub fn Heap.unroot(edit self, ref: Ref) {
 pub fn Heap.collect(edit self) {
   if @ledger.marking is :ordinary { return @collect_fully() }
   @collector.collect_resident(edit @memory, edit @ledger, @roots.counted)
-  @collections += 1
+  @count_collection()
+}
+
+// Calls `collect` if a quarter of the RAM has been allocated since the last collection. It's cheap
+// otherwise, so call it wherever all that you need is rooted, such as between requests.
+pub fn Heap.collect_if_due(edit self) {
+  if @words_since_collection >= @memory.ram_pages * memory.page_words / 4 { @collect() }
 }
 
 // Frees every object that no root leads to. This may read the whole heap back from swap.
@@ -140,7 +147,7 @@ pub fn Heap.collect_fully(edit self) {
   faults_before = @memory.traffic.faults
   @collector.collect_all(edit @memory, edit @ledger, @roots.counted)
   @collection_faults += @memory.traffic.faults - faults_before
-  @collections += 1
+  @count_collection()
 }
 
 // Simulates other programs taking RAM or giving it back.
@@ -167,11 +174,17 @@ pub fn Heap.stats(self) -> Stats {
   }
 }
 
+fn Heap.count_collection(edit self) {
+  @collections += 1
+  @words_since_collection = 0
+}
+
 fn Heap.allocate_cell(edit self, refs: SlotCount, words: SlotCount, is_spine: Bool) -> Ref {
   size = cell_size_for(CellSize(1 + refs + words))
   page = @page_with_room(size)
   @touch(page)
   cell = @ledger.space.take_cell(page, size)
+  @words_since_collection += size
 
   // A cell is only reused after a collection, so their count tells its objects apart.
   stamp = Stamp(u32(1 + @collections % 0xffff_ffff))

@@ -229,6 +229,16 @@ test "an object that can't fit is refused, and loses the heap no room" {
   expect heap.allocate(words: 3 * 511) succeeds
 }
 
+test "short-lived objects never reach swap if collections run when they're due" {
+  var heap = Heap.new(ram_pages: 8, marking: each(Marking.all))
+  for _ in 0..400 {
+    _ = heap.allocate(words: 127)
+    heap.collect_if_due()
+  }
+
+  expect heap.stats() is Stats { collections: 50, swap_outs: 0, resident_pages: 2, .. }
+}
+
 // The plain version of the heap is a graph, with no pages or bookmarks.
 data Node { refs: List<Ref?>, words: List<u64>, roots: Int = 0 }
 
