@@ -1,0 +1,39 @@
+// With one page of RAM, each change of page is a fault, so these figures can be counted by hand.
+test "the report on a chain of three pages, with RAM for one" {
+  report = compare(1, (edit heap) => {
+    last = heap.allocate(1, 500)
+    var first = copy last
+    for _ in 0..2 {
+      next = replace(edit first, heap.allocate(1, 500))
+      heap.set_ref(first, 0, next)
+    }
+
+    heap.root(first)
+    for _ in 0..2 { heap.collect() }
+    _ = heap.get_word(last, 0)
+  })
+
+  expect "{report}".lines() == [
+    "                       bookmarking     ordinary",
+    "collections                      2            2",
+    "page faults                      1            5",
+    "  in collections                 0            5",
+    "  in the program                 1            0",
+    "pages written to swap            3            7",
+    "empty pages offered              0            0",
+    "pages left in swap               2            2",
+    "objects left                     3            3",
+  ]
+}
+
+test "the two are alike when nothing is swapped" {
+  report = compare(8, (edit heap) => {
+    heap.root(heap.allocate(words: 500))
+    _ = heap.allocate(words: 500)
+    heap.collect()
+    heap.set_ram_pages(1)
+  })
+
+  expect report.bookmarking == report.ordinary
+  expect report.ordinary is Stats { faults: 0, empty_pages_offered: 1, objects: 1, .. }
+}
