@@ -4,6 +4,8 @@ import ./ledger { Ledger }
 import ./memory { Address, Memory, Page, page_of }
 import ./object { clear_links, each_target }
 
+const batch_size = 32
+
 // Between collections nothing is marked, and nothing is waiting to be scanned.
 pub type Collector { marks: CellSet = CellSet {}, unscanned: List<u32> = [] }
 
@@ -27,14 +29,24 @@ pub fn Collector.collect_resident(
     each_cell(page, starts, cell => @mark(cell))
   }
 
-  while @unscanned.pop() is some(cell) {
-    memory.touch_resident(page_of(cell))
-    each_target(memory.words_of(page_of(cell)), cell, target => {
-      if memory.is_resident(page_of(target)) { @mark(target) }
-    })
+  // Objects are scanned in batches, so that their cache misses overlap.
+  var batch = [u32(0); batch_size]
+  while not @unscanned.is_empty() {
+    size = min(@unscanned.size, batch_size)
+    batch[..size].copy_from(@unscanned.last_items(size))
+    @unscanned.truncate(@unscanned.size - size)
+    for cell in batch[..size] { memory.prefetch(cell) }
+    for cell in batch[..size] { @scan_resident(edit memory, cell) }
   }
 
   for page in memory.frames { ledger.space.sweep(page, @take_marks(page), :resident) }
+}
+
+fn Collector.scan_resident(edit self, edit memory: Memory, cell: Address) {
+  memory.touch_resident(page_of(cell))
+  each_target(memory.words_of(page_of(cell)), cell, target => {
+    if memory.is_resident(page_of(target)) { @mark(target) }
+  })
 }
 
 // Ordinary marking, which follows every reference from the roots, whatever it has to read back.

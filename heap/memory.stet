@@ -69,6 +69,9 @@ pub fn Memory.words_of(self, page: Page) -> edit [u64] {
 // Reads a word wherever it is, from outside the simulation. It's only for catching a caller's bugs.
 pub fn Memory.peek(self, address: Address) -> u64 { @words[address] }
 
+// A hint to the real processor's cache, which the simulation doesn't see.
+pub fn Memory.prefetch(self, address: Address) { @words.prefetch(address) }
+
 // Uses a page, and first brings it into RAM if it isn't there, which may evict another. A page that
 // was unmapped arrives with arbitrary contents.
 pub fn Memory.touch<T: Tenant>(edit self, page: Page, edit tenant: T) {
