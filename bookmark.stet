@@ -81,6 +81,7 @@ pub fn Heap.new(
 // Makes an object whose references are none and whose words are 0. It never collects, and it
 // reads swap only if the heap is at its limit and the last room is there.
 pub fn Heap.allocate(edit self, refs: Size = 0, words: Size = 0) -> Ref fails OutOfMemory {
+  // allow(may-not-terminate): a part is smaller than its whole, and three spines cover the largest heap.
   if refs + words > max_slots { return @allocate_in_parts(refs, words) }
   @allocate_cell(SlotCount(refs), SlotCount(words), is_spine: false)
 }
@@ -198,19 +199,20 @@ fn Heap.allocate_in_parts(edit self, refs: Size, words: Size) -> Ref fails OutOf
   pages_left = @ledger.space.unused_pages() + @heap_pages - @memory.states.size
   if slots / max_slots > pages_left { fail OutOfMemory { heap_pages: @heap_pages } }
 
+  // The spine comes last, or its own parts could push it out to swap before it was filled in.
   part_slots = slots_per_part(slots)
-  parts = slots.ceil_div(part_slots)
-  spine = @allocate_cell(SlotCount(parts), 2, is_spine: true)
-  first_slot = Int(spine.link.cell) + 1
-  @store(first_slot + parts, u64(refs))
-  @store(first_slot + parts + 1, u64(words))
-  for index in 0..parts {
+  var parts = List<Ref>()
+  for index in 0..slots.ceil_div(part_slots) {
     size = min(part_slots, slots - index * part_slots)
     part_refs = (refs - index * part_slots).clamp(0, size)
-    part = @allocate(part_refs, size - part_refs)
-    @store(first_slot + index, part.link.encode())
+    parts.push(@allocate(part_refs, size - part_refs))
   }
 
+  spine = @allocate_cell(SlotCount(parts.size), 2, is_spine: true)
+  first_slot = Int(spine.link.cell) + 1
+  for index, part in parts { @store(first_slot + index, part.link.encode()) }
+  @store(first_slot + parts.size, u64(refs))
+  @store(first_slot + parts.size + 1, u64(words))
   spine
 }
 

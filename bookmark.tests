@@ -178,6 +178,7 @@ test "every slot of a large object is its own, at each size where the layout cha
   refs = each(0, slots / 3, slots)
   var heap = Heap.new(ram_pages: 8)
   large = heap.allocate(refs, slots - refs)
+  expect heap.stats().faults == 0
   expect heap.shape(large) == Shape { refs, words: slots - refs }
   heap.root(large)
   targets = List.filled_by(refs, _ => heap.allocate())
