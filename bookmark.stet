@@ -2,12 +2,16 @@
 
 pub module
 
+import ./heap/cell_set { Cell }
 import ./heap/collector { Collector }
 import ./heap/ledger { Ledger }
 import ./heap/memory { Address, Memory, Page, offset_of, page_of }
 import ./heap/object { Header, Link, SlotCount, Stamp, initialize, max_slots, null, slots_per_part }
 import ./heap/space { CellSize, cell_size_for }
 import ./heap/tally { Tally }
+
+// Only the test for a stale reference looks at a page without using it, so no fault goes uncounted.
+claim never uses Memory.peek except [Heap.has]
 
 pub const page_bytes = memory.page_words * 8
 
@@ -89,10 +93,8 @@ pub fn Heap.allocate(edit self, refs: Size = 0, words: Size = 0) -> Ref fails Ou
 // Whether an object is still there. Every other call panics if it's given one that isn't. This
 // looks from outside the simulation, so it causes no fault.
 pub fn Heap.has(self, ref: Ref) -> Bool {
-  cell = ref.link.cell
-  page_of(cell) < @memory.states.size
-    and @ledger.space.live.has(cell)
-    and Header.decode(@memory.peek(cell)).stamp == ref.link.stamp
+  cell = Cell(ref.link.cell)
+  @ledger.space.live.has(cell) and Header.decode(@memory.peek(cell)).stamp == ref.link.stamp
 }
 
 // These five use the object's page, as a program would, so even a read may swap pages in and out.
@@ -132,6 +134,9 @@ pub fn Heap.unroot(edit self, ref: Ref) {
 // neither a root nor a swapped-out page leads to. With `:ordinary` marking, it's a full collection
 // instead.
 pub fn Heap.collect(edit self) {
+  // No page comes or goes, and no word of the heap changes, so no object moves.
+  claim if old @ledger.marking is :bookmarking { @memory.is_undisturbed_since(old @memory) }
+
   if @ledger.marking is :ordinary { return @collect_fully() }
   @collector.collect_resident(edit @memory, edit @ledger, @roots.counted)
   @count_collection()
@@ -230,9 +235,9 @@ fn Heap.add_page(edit self) -> Page {
   @memory.states.size - 1
 }
 
-fn Heap.cell_of(self, ref: Ref) -> Address {
+fn Heap.cell_of(self, ref: Ref) -> Cell {
   if not @has(ref) { panic("this object has been collected") }
-  ref.link.cell
+  Cell(ref.link.cell)
 }
 
 fn Heap.ref_slot(edit self, ref: Ref, index: Int) -> Address {
@@ -287,4 +292,13 @@ fn Heap.store(edit self, address: Address, word: u64) {
   @memory.words_of(page_of(address))[offset_of(address)] = word
 }
 
-fn Heap.touch(edit self, page: Page) { @memory.touch(page, edit @ledger) }
+fn Heap.touch(edit self, page: Page) {
+  // Making room sends nothing to swap while there's an empty page.
+  claim if (old @ledger).space.empty_page() is not none {
+    every at, state in @memory.states {
+      state is not :swapped or (old @memory).states[at] is :swapped
+    }
+  }
+
+  @memory.touch(page, edit @ledger)
+}

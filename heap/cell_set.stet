@@ -5,6 +5,7 @@ import ./memory { Address, Page, offset_of, page_of, page_words }
 pub const granule_words = 2
 pub const lanes = page_words / granule_words / 64
 
+pub type Cell = Address where it % granule_words == 0
 pub type PageBits = [u64; lanes]
 
 pub const no_bits: PageBits = [0; lanes]
@@ -13,20 +14,24 @@ pub type CellSet { pub pages: List<PageBits> = [] }
 
 pub fn CellSet.add_page(edit self) { @pages.push(no_bits) }
 
-pub fn CellSet.has(self, cell: Address) -> Bool {
-  (@pages[page_of(cell)][lane_of(cell)] & bit_of(cell)) != 0
+pub fn CellSet.has(self, cell: Cell) -> Bool {
+  page_of(cell) < @pages.size and (@pages[page_of(cell)][lane_of(cell)] & bit_of(cell)) != 0
 }
 
-pub fn CellSet.add(edit self, cell: Address) {
+pub fn CellSet.add(edit self, cell: Cell) {
+  claim every other: Cell { @has(other) == (other == cell or (old self).has(other)) }
+
   @pages[page_of(cell)][lane_of(cell)] |= bit_of(cell)
 }
 
-pub fn CellSet.remove(edit self, cell: Address) {
+pub fn CellSet.remove(edit self, cell: Cell) {
+  claim every other: Cell { @has(other) == (other != cell and (old self).has(other)) }
+
   @pages[page_of(cell)][lane_of(cell)] &= ~bit_of(cell)
 }
 
-fn lane_of(cell: Address) -> Size { offset_of(cell) / granule_words / 64 }
-fn bit_of(cell: Address) -> u64 { u64(1) << (cell / granule_words % 64) }
+fn lane_of(cell: Cell) -> Size { offset_of(cell) / granule_words / 64 }
+fn bit_of(cell: Cell) -> u64 { u64(1) << (cell / granule_words % 64) }
 
 pub fn union(a: PageBits, b: PageBits) -> PageBits {
   var either = a
@@ -41,13 +46,13 @@ pub fn difference(a: PageBits, b: PageBits) -> PageBits {
 }
 
 // The cell that the lowest set bit of a lane stands for.
-pub fn lowest_cell(page: Page, lane: Size, bits: u64) -> Address {
+pub fn lowest_cell(page: Page, lane: Size, bits: u64) -> Cell {
   require lane < lanes, bits != 0
 
   page * page_words + (lane * 64 + bits.trailing_zeros()) * granule_words
 }
 
-pub fn each_cell(page: Page, cells: PageBits, visit: fn(Address)) {
+pub fn each_cell(page: Page, cells: PageBits, visit: fn(Cell)) {
   for lane in 0..lanes {
     var bits = cells[lane]
     while bits != 0 {

@@ -1,7 +1,7 @@
 // Marking and sweeping. Objects never move, and the marks are kept beside the heap.
-import ./cell_set { CellSet, PageBits, difference, each_cell, no_bits, union }
+import ./cell_set { Cell, CellSet, PageBits, difference, each_cell, no_bits, union }
 import ./ledger { Ledger }
-import ./memory { Address, Memory, Page, page_of }
+import ./memory { Memory, Page, page_of }
 import ./object { clear_links, each_target }
 
 const batch_size = 32
@@ -23,6 +23,10 @@ pub fn Collector.collect_resident(
   roots: CellSet,
 ) {
   require ledger.marking is :bookmarking
+  claim never uses Memory.touch
+  claim never uses Memory.peek
+  claim memory.is_undisturbed_since(old memory)
+  claim identical(ledger.bookmarks, old ledger.bookmarks)
 
   for page in memory.frames {
     starts = union(roots.pages[page], ledger.bookmarks.counted.pages[page])
@@ -42,7 +46,7 @@ pub fn Collector.collect_resident(
   for page in memory.frames { ledger.space.sweep(page, @take_marks(page), :resident) }
 }
 
-fn Collector.scan_resident(edit self, edit memory: Memory, cell: Address) {
+fn Collector.scan_resident(edit self, edit memory: Memory, cell: Cell) {
   memory.touch_resident(page_of(cell))
   each_target(memory.words_of(page_of(cell)), cell, target => {
     if memory.is_resident(page_of(target)) { @mark(target) }
@@ -96,7 +100,7 @@ fn Collector.take_marks(edit self, page: Page) -> PageBits {
   replace(edit @marks.pages[page], no_bits)
 }
 
-fn Collector.mark(edit self, cell: Address) {
+fn Collector.mark(edit self, cell: Cell) {
   if @marks.has(cell) { return }
   @marks.add(cell)
   @unscanned.push(u32(cell))

@@ -1,6 +1,6 @@
 // The heap's record of its pages, and how it answers the kernel when they come and go.
-import ./cell_set { PageBits, each_cell }
-import ./memory { Address, Answer, Page, Tenant, page_of }
+import ./cell_set { Cell, PageBits, each_cell }
+import ./memory { Answer, Page, Tenant, page_of }
 import ./object { each_target }
 import ./space { Space }
 import ./tally { Tally }
@@ -27,6 +27,9 @@ pub fn Ledger.add_page(edit self) {
 
 pub Ledger is Tenant {
   fn warn_of_eviction(edit self, page: Page, words: [u64]) -> Answer {
+    claim (result is :let_go) == ((old @space).empty_page() is none)
+    claim if result is :offer(offered) { (old @space).empty_page() == offered }
+
     if @space.empty_page() is some(empty) {
       @space.refile(empty, :unmapped)
       return :offer(empty)
@@ -61,7 +64,7 @@ pub Ledger is Tenant {
 }
 
 // A target on the same page needs no bookmark, since it leaves and returns with the page.
-fn each_outside_target(page: Page, objects: PageBits, words: [u64], visit: fn(Address)) {
+fn each_outside_target(page: Page, objects: PageBits, words: [u64], visit: fn(Cell)) {
   each_cell(page, objects, cell => {
     each_target(words, cell, target => if page_of(target) != page { visit(target) })
   })

@@ -155,3 +155,11 @@ fn Memory.turn_to_victim(edit self) -> Page {
 fn Memory.advance_hand(edit self) {
   @hand = if @hand + 1 == @frames.size { 0 } else { @hand + 1 }
 }
+
+// Whether nothing has changed but the clock's record of which pages were used.
+pub spec fn Memory.is_undisturbed_since(self, before: Memory) -> Bool {
+  @states == before.states
+    and @frames == before.frames
+    and @traffic == before.traffic
+    and @words == before.words
+}

@@ -3,7 +3,8 @@
 // No cell crosses a page. An object that's too big for one is a spine, whose references lead to its
 // parts, and a part may be a spine too. So the collector needs no special case for large objects,
 // and each of their pages can be swapped out alone.
-import ./memory { Address, offset_of, page_words }
+import ./cell_set { Cell }
+import ./memory { offset_of, page_words }
 
 // A slot is one word of an object, and holds a reference or data.
 pub const max_slots = page_words - 1
@@ -56,21 +57,21 @@ pub fn Link.decode(word: u64) -> Link? {
 }
 
 // Writes a new object, with null references and data of zeros.
-pub fn initialize(edit page: [u64], cell: Address, header: Header) {
+pub fn initialize(edit page: [u64], cell: Cell, header: Header) {
   at = offset_of(cell)
   page[at] = header.encode()
   page[at + 1..at + 1 + header.refs + header.words].fill(0)
 }
 
 // Visits the cell of each object that this one points at.
-pub fn each_target(page: [u64], cell: Address, visit: fn(Address)) {
+pub fn each_target(page: [u64], cell: Cell, visit: fn(Cell)) {
   at = offset_of(cell)
   for word in page[at + 1..at + 1 + Header.decode(page[at]).refs] {
-    if Link.decode(word) is some(link) { visit(link.cell) }
+    if Link.decode(word) is some(link) { visit(Cell(link.cell)) }
   }
 }
 
-pub fn clear_links(edit page: [u64], cell: Address) {
+pub fn clear_links(edit page: [u64], cell: Cell) {
   at = offset_of(cell)
   refs = Header.decode(page[at]).refs
   page[at + 1..at + 1 + refs].fill(null)

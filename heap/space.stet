@@ -2,8 +2,8 @@
 //
 // A page is cut into cells of one size. All of this is kept beside the heap, with no free lists in
 // its pages, so finding room and sweeping touch none of them.
-import ./cell_set { CellSet, PageBits, granule_words, lanes, lowest_cell, no_bits }
-import ./memory { Address, Page, State, page_words }
+import ./cell_set { Cell, CellSet, PageBits, granule_words, lanes, lowest_cell, no_bits }
+import ./memory { Page, State, page_words }
 
 pub type CellSize = Int where 1 <= it <= page_words
 
@@ -80,7 +80,7 @@ pub fn Space.page_with_room(self, size: CellSize) -> Page? {
 pub fn Space.swapped_page_with_room(self, size: CellSize) -> Page? { @page_in(:open_in_swap(size)) }
 
 // Takes the first free cell of a resident page that has room for this size.
-pub fn Space.take_cell(edit self, page: Page, size: CellSize) -> Address {
+pub fn Space.take_cell(edit self, page: Page, size: CellSize) -> Cell {
   was_empty = not @holds_objects(page)
   cell = @first_free_cell(page, size) else panic("a page that's handed out has room")
   @live.add(cell)
@@ -129,7 +129,7 @@ fn Space.pool_for(self, page: Page, state: State) -> Pool {
 
 fn Space.page_in(self, pool: Pool) -> Page? { try @pools[pool.index()].last() }
 
-fn Space.first_free_cell(self, page: Page, size: CellSize) -> Address? {
+fn Space.first_free_cell(self, page: Page, size: CellSize) -> Cell? {
   for lane in 0..lanes {
     free = cell_starts[size - 1][lane] & ~@live.pages[page][lane]
     if free != 0 { return lowest_cell(page, lane, free) }

@@ -2,29 +2,37 @@
 //
 // This has to stay in RAM while the heap is swapped, so it's kept small. Most objects are pointed
 // at once, and cost one bit. Only the others get an entry in a map.
-import ./cell_set { CellSet }
-import ./memory { Address }
+import ./cell_set { Cell, CellSet }
 
 pub type Tally {
   // The cells whose count isn't zero.
   pub readonly counted: CellSet = CellSet {},
-  beyond_first: Map<Address, Int> = Map(),
+  beyond_first: Map<Cell, Int> = Map(),
 }
+  claim every cell, extra in @beyond_first { extra > 0 and @counted.has(cell) }
 
 pub fn Tally.new() -> Tally { Tally {} }
 
 pub fn Tally.add_page(edit self) { @counted.add_page() }
 
-pub fn Tally.count(self, cell: Address) -> Int {
+pub fn Tally.count(self, cell: Cell) -> Int {
+  // The collector reads only the bits, so a cell keeps its bit until the last count has gone.
+  claim (result > 0) == @counted.has(cell)
+
   if @counted.has(cell) { 1 + (@beyond_first.get(cell) else 0) } else { 0 }
 }
 
-pub fn Tally.increment(edit self, cell: Address) {
+pub fn Tally.increment(edit self, cell: Cell) {
+  claim @count(cell) == (old self).count(cell) + 1
+  claim every other: Cell { other == cell or @count(other) == (old self).count(other) }
+
   if @counted.has(cell) { @beyond_first.get_or_insert(cell, 0) += 1 } else { @counted.add(cell) }
 }
 
-pub fn Tally.decrement(edit self, cell: Address) {
+pub fn Tally.decrement(edit self, cell: Cell) {
   require @counted.has(cell)
+  claim @count(cell) == (old self).count(cell) - 1
+  claim every other: Cell { other == cell or @count(other) == (old self).count(other) }
 
   edit extra = @beyond_first.get(cell) else return @counted.remove(cell)
   if extra > 1 { extra -= 1 } else { @beyond_first.swap_remove(cell) }

@@ -1,7 +1,7 @@
 import ./cell_set { each_cell }
 
 // These lie on both sides of a lane's edge and of a page's.
-const cells: [Address; 6] = [0, 126, 128, 510, 512, 1022]
+const cells: [Cell; 6] = [0, 126, 128, 510, 512, 1022]
 
 type Pick = Int where 0 <= it < 6
 
@@ -17,7 +17,7 @@ test "a tally agrees with a list of counts" (steps: List<(Pick, Bool)>) {
       counts[pick] -= 1
     }
 
-    var listed = List<Address>()
+    var listed = List<Cell>()
     for page in 0..2 {
       each_cell(page, tally.counted.pages[page], cell => listed.push(cell))
     }
