@@ -1,0 +1,39 @@
+// Sizes that the other tests can't reach: a list of five million objects, which hangs from the far
+// end of a table of 1 GiB. That's big enough for three levels of spines, the most that any heap
+// needs.
+import bookmark { Heap, Ref }
+
+const table_slots = 1 << 27
+const list_length = 5_000_000
+
+fn insist(holds: Bool, problem: Str) {
+  if not holds { panic("{problem}") }
+}
+
+fn main() {
+  var heap = Heap.new(ram_pages: 4096), head: Ref? = none
+  huge = heap.allocate(refs: table_slots)
+  heap.root(huge)
+  for number in reverse 0..list_length {
+    node = heap.allocate(refs: 1, words: 1)
+    heap.set_word(node, 0, u64(number))
+    heap.set_ref(node, 0, replace(edit head, node))
+    heap.set_ref(huge, table_slots - 1, node)
+    _ = heap.allocate(refs: 1, words: 1)
+    heap.collect_if_due()
+  }
+
+  insist(heap.stats().collection_faults == 0, "a routine collection read swap")
+  heap.collect_fully()
+
+  var next = heap.get_ref(huge, table_slots - 1), length = 0
+  while next is some(node) and heap.get_word(node, 0) == u64(length) {
+    next = heap.get_ref(node, 0)
+    length += 1
+  }
+
+  insist(length == list_length, "the list was damaged")
+  heap.unroot(huge)
+  heap.collect_fully()
+  insist(heap.stats().objects == 0 and heap.stats().swapped_pages == 0, "garbage was left")
+}
