@@ -18,3 +18,16 @@
 5. Garbage doesn't linger: a routine collection frees every resident object that neither a root nor
    a swapped-out page leads to, and a full one frees all that no root leads to.
 6. The report counts every page fault, and gives both collectors the same work and the same memory.
+
+## Other rules that a user would notice
+- A page fault is a read from swap. Mapping a blank page isn't one, and an offered page isn't written.
+- Allocation grows the heap sooner than read swap. At `heap_pages`, it uses the room on swapped pages.
+- A page holds cells of one size, so `OutOfMemory` can come while other sizes still have room.
+- An object of more than 511 slots is stored in parts, each of which counts in `Stats.objects`. If it
+  just fails to fit, the parts made so far are left as garbage.
+- `collect_if_due` collects once a quarter of the RAM has been allocated since the last collection.
+- Roots are counted: an object that's rooted twice has to be unrooted twice.
+- A reference within one page gets no bookmark, since its target leaves and returns with that page.
+- `collect_fully` keeps rule 3, by bringing a page back before it frees what that page points at.
+- A stale `Ref` is caught unless its cell was reused a multiple of 2^32 - 1 collections later. A `Ref`
+  from another heap may not be caught.
