@@ -95,8 +95,9 @@ routine collection about 20 ns for each.
   has one on it. That the list is right is only tested, as are the evictions made by
   `set_ram_pages` and `collect_fully`.
 
-**Checked at run time,** by a panic: the collector never reads or writes a page that isn't resident.
-Using a freed object or an index outside an object's shape panics too.
+**Checked at run time,** by a panic: the collector never reads or writes a page that isn't resident,
+and never frees a bookmarked object. Using a freed object or an index outside an object's shape
+panics too.
 
 **Only tested:** which objects survive. Random programs run beside a plain graph, and each
 collection has to keep exactly what the roots lead to, plus, if it's a routine one, what swapped

@@ -43,7 +43,7 @@ pub fn Collector.collect_resident(
     for cell in batch[..size] { @scan_resident(edit memory, cell) }
   }
 
-  for page in memory.frames { ledger.space.sweep(page, @take_marks(page), :resident) }
+  for page in memory.frames { ledger.sweep(page, @take_marks(page), :resident) }
 }
 
 fn Collector.scan_resident(edit self, edit memory: Memory, cell: Cell) {
@@ -64,7 +64,7 @@ pub fn Collector.collect_all(edit self, edit memory: Memory, edit ledger: Ledger
   if ledger.marking is :bookmarking { @unlink_garbage(edit memory, edit ledger) }
 
   for page in 0..memory.states.size {
-    ledger.space.sweep(page, @take_marks(page), memory.states[page])
+    ledger.sweep(page, @take_marks(page), memory.states[page])
     if memory.states[page] is :swapped and not ledger.space.holds_objects(page) {
       memory.drop_from_swap(page)
     }
@@ -88,11 +88,8 @@ fn Collector.unlink_garbage(self, edit memory: Memory, edit ledger: Ledger) {
     each_cell(page, garbage, cell => clear_links(edit memory.words_of(page), cell))
 
     // Freeing what we can now often leaves an empty page to offer for the next one.
-    ledger.space.sweep(
-      page,
-      union(@marks.pages[page], ledger.bookmarks.counted.pages[page]),
-      :resident,
-    )
+    survivors = union(@marks.pages[page], ledger.bookmarks.counted.pages[page])
+    ledger.sweep(page, survivors, :resident)
   }
 }
 

@@ -1,6 +1,6 @@
 // The heap's record of its pages, and how it answers the kernel when they come and go.
-import ./cell_set { Cell, PageBits, each_cell }
-import ./memory { Answer, Page, Tenant, page_of }
+import ./cell_set { Cell, PageBits, difference, each_cell, no_bits }
+import ./memory { Answer, Page, State, Tenant, page_of }
 import ./object { each_target }
 import ./space { Space }
 import ./tally { Tally }
@@ -23,6 +23,14 @@ pub fn Ledger.new(marking: Marking) -> Ledger {
 pub fn Ledger.add_page(edit self) {
   @space.add_page()
   @bookmarks.add_page()
+}
+
+// Frees a page's other objects.
+pub fn Ledger.sweep(edit self, page: Page, survivors: PageBits, state: State) {
+  // Nothing that's bookmarked is freed, even for a moment in the middle of a collection.
+  require difference(@bookmarks.counted.pages[page], survivors) == no_bits
+
+  @space.sweep(page, survivors, state)
 }
 
 pub Ledger is Tenant {
