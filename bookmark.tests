@@ -240,6 +240,26 @@ test "short-lived objects never reach swap if collections run when they're due" 
   expect heap.stats() is Stats { collections: 50, swap_outs: 0, resident_pages: 2, .. }
 }
 
+test "the room on a page is used again once it has returned" {
+  var heap = Heap.new(ram_pages: 1)
+  (small, other) = (heap.allocate(), heap.whole_page())
+  heap.keep_in_ram([other, small])
+  _ = heap.allocate()
+  expect heap.stats().resident_pages == 2
+}
+
+// Otherwise the report would favor bookmarking, since a real kernel can't tell who used a page.
+test "a page that a routine collection has scanned counts as lately used" {
+  var heap = Heap.new(ram_pages: 3)
+  objects = List.filled_by(4, _ => heap.whole_page())
+  for ref in objects { heap.root(ref) }
+  _ = heap.shape(objects[1])
+  is_scanned = each(true, false)
+  if is_scanned { heap.collect() }
+  heap.set_ram_pages(2)
+  expect heap.is_resident(objects[2]) == is_scanned
+}
+
 // The plain version of the heap is a graph, with no pages or bookmarks.
 data Node { refs: List<Ref?>, words: List<u64>, roots: Int = 0 }
 
