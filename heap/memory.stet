@@ -1,8 +1,6 @@
 // Simulated paged memory. It plays the kernel: it keeps some pages in RAM, picks the next one to
 // evict by the clock algorithm, warns its tenant first, and counts the traffic to and from swap.
 
-import hint
-
 // A page is 4 KiB, in words of 64 bits.
 pub const page_words = 512
 
@@ -105,7 +103,6 @@ pub fn Memory.resize<T: Tenant>(edit self, ram_pages: PageCount, edit tenant: T)
 }
 
 fn Memory.bring_in<T: Tenant>(edit self, page: Page, edit tenant: T) {
-  hint.no_inline()
   if @frames.size < @ram_pages {
     @frame_of[page] = @frames.size
     @frames.push(page)
