@@ -28,7 +28,9 @@ pub fn Ledger.add_page(edit self) {
 // Frees a page's other objects.
 pub fn Ledger.sweep(edit self, page: Page, survivors: PageBits, state: State) {
   // Nothing that's bookmarked is freed, even for a moment in the middle of a collection.
-  require difference(@bookmarks.counted.pages[page], survivors) == no_bits
+  if difference(@bookmarks.counted.pages[page], survivors) != no_bits {
+    panic("a bookmarked object has to survive")
+  }
 
   @space.sweep(page, survivors, state)
 }
