@@ -81,7 +81,7 @@ returns or you call `collect_fully`.
 | heap/space.stet, heap/object.stet | Cut pages into cells of one size, and lay objects out in them. |
 | heap/cell_set.stet, heap/tally.stet | Hold the marks, roots and bookmarks. These tables count as pinned, on top of `ram_pages`. |
 
-bench/main.stet times a random graph of 8 million objects. Allocating one took about 30 ns, and a
+bench/main.stet times a random graph of 8 million objects. Allocating one took 30 to 40 ns, and a
 routine collection about 20 ns for each.
 
 ## What's proved, and what isn't
