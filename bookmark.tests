@@ -1,6 +1,7 @@
 import random
 import sim
 import tasks
+import ./plain { NoRoom, PlainHeap }
 
 // An object that has a page to itself.
 fn Heap.whole_page(edit self) -> Ref { @allocate(refs: 2, words: 400) }
@@ -387,4 +388,139 @@ test "a random program keeps every rule, on either kind of heap" (seed: Int, is_
   }
 
   for ref in trial.graph.keys() { trial.check_contents(ref) }
+}
+
+// A random program that runs on the heap and on the plain one together.
+data Held { ref: Ref, shape: Shape, roots: Int = 0 }
+
+fn Held.cell(self) -> Int { @ref.link.cell }
+
+type Twins { heap: Heap, plain: PlainHeap, rng: random.Rng, held: List<Held> = [] }
+
+fn Twins.new(seed: Int, heap_pages: PageCount, marking: Marking) -> Twins {
+  Twins {
+    heap: Heap.new(4, heap_pages, marking),
+    plain: PlainHeap.new(4, heap_pages, marking is :ordinary),
+    rng: random.new(seed),
+  }
+}
+
+fn Twins.allocate(edit self, refs: Size, words: Size) {
+  expected = some(@plain.allocate(refs, words)) catch NoRoom(_) { none }
+  ref = some(@heap.allocate(refs, words)) catch OutOfMemory(_) { none }
+  expect ref.map(made => Int(made.link.cell)) == expected
+  if ref is some(made) { @held.push(Held { ref: made, shape: Shape { refs, words } }) }
+}
+
+fn Twins.use_object(edit self) {
+  // Half of all references go to the oldest object, so that its count gets high.
+  target = @held[@rng.below(2) * @rng.below(@held.size)]
+  at = @rng.below(@held.size)
+  Held { ref, shape, roots } = @held[at]
+  cell = @held[at].cell()
+  slot = @rng.below(max(1, if @rng.below(4) == 0 { shape.refs + shape.words } else { shape.refs }))
+  match @rng.below(10) {
+    0 => {
+      change = if roots > 0 and @rng.below(4) > 0 { -1 } else { 1 }
+      if change == 1 { @heap.root(ref) } else { @heap.unroot(ref) }
+      @plain.add_roots(cell, change)
+      @held[at].roots += change
+    }
+    _ if slot == shape.refs + shape.words => {}
+    1..=3 if slot < shape.refs => {
+      expect @heap.get_ref(ref, slot).map(to => Int(to.link.cell)) == @plain.get_ref(cell, slot)
+    }
+    1..=5 if slot >= shape.refs => {
+      expect @heap.get_word(ref, slot - shape.refs) == @plain.get_word(cell, slot)
+    }
+    _ if slot >= shape.refs => {
+      // The word looks just like a reference.
+      @heap.set_word(ref, slot - shape.refs, target.ref.link.encode())
+      @plain.set_word(cell, slot, target.ref.link.encode())
+    }
+    4 => {
+      @heap.set_ref(ref, slot, none)
+      @plain.set_ref(cell, slot, none)
+    }
+    else => {
+      @heap.set_ref(ref, slot, target.ref)
+      @plain.set_ref(cell, slot, target.cell())
+    }
+  }
+}
+
+fn Twins.step(edit self, shapes: [(Size, Size)]) {
+  match @rng.below(200) {
+    0 => {
+      @heap.collect_fully()
+      @plain.collect_fully()
+    }
+    1..=2 => {
+      @heap.collect()
+      @plain.collect()
+    }
+    3..=4 => {
+      @heap.collect_if_due()
+      @plain.collect_if_due()
+    }
+    5..=9 => {
+      ram_pages = PageCount(1 + @rng.below(16))
+      @heap.set_ram_pages(ram_pages)
+      @plain.set_ram_pages(ram_pages)
+    }
+    choice if choice < 60 or @held.is_empty() => {
+      (refs, words) = shapes[@rng.below(shapes.size)]
+      @allocate(refs, words)
+    }
+    else => @use_object()
+  }
+
+  s = @heap.stats()
+  expect @plain.figures() == [
+    s.faults,
+    s.swap_outs,
+    s.empty_pages_offered,
+    s.collections,
+    s.collection_faults,
+    s.objects,
+    s.resident_pages,
+    s.swapped_pages,
+  ]
+  for held in @held { expect @heap.has(held.ref) == @plain.has(held.cell()) }
+  @held.retain(held => @plain.has(held.cell()))
+}
+
+fn Twins.compare_objects(self) {
+  bookmarks = @plain.bookmarks()
+  for held in @held {
+    expect @heap.is_resident(held.ref) == @plain.is_resident(held.cell())
+    expect @heap.bookmarks(held.ref) == (bookmarks.get(held.cell()) else 0)
+  }
+}
+
+const mixes: List<List<(Size, Size)>> = [
+  [(0, 0), (1, 0), (2, 1), (3, 100), (2, 200), (4, 507)],
+  [(1, 0), (9, 50), (3, 160), (2, 160), (600, 500)],
+  [(2, 120), (12, 110)],
+]
+
+test "a random program gets the plain heap's every answer" (seed: Int, is_tight: Bool, mix: u8) {
+  var twins = Twins.new(seed, if is_tight { 12 } else { 1000 }, each(Marking.all))
+  for step in 0..1000 {
+    twins.step(mixes[mix % 3])
+    if step % 20 == 0 { twins.compare_objects() }
+  }
+}
+
+test "an object with two levels of spines faults as in the plain heap" {
+  var twins = Twins.new(1, 10_000, :bookmarking)
+  twins.allocate(100_000, 511 * 509 - 100_000 + each(0, 1, 511, 512, 70_000))
+  twins.heap.set_ram_pages(2)
+  twins.plain.set_ram_pages(2)
+  Held { ref, shape, .. } = twins.held[0]
+  for index in [shape.words - 1, 0, shape.words - 512, shape.words - 513, shape.words - 1] {
+    twins.heap.set_word(ref, index, 1)
+    twins.plain.set_word(twins.held[0].cell(), shape.refs + index, 1)
+    expect twins.heap.stats().faults == twins.plain.figures()[0]
+  }
 }
