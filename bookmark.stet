@@ -135,7 +135,7 @@ pub fn Heap.unroot(edit self, ref: Ref) {
 // instead.
 pub fn Heap.collect(edit self) {
   // No page comes or goes, and no word of the heap changes, so no object moves.
-  claim if old @ledger.marking is :bookmarking { @memory.is_undisturbed_since(old @memory) }
+  tested claim if old @ledger.marking is :bookmarking { @memory.is_undisturbed_since(old @memory) }
 
   if @ledger.marking is :ordinary { return @collect_fully() }
   @collector.collect_resident(edit @memory, edit @ledger, @roots.counted)
@@ -165,7 +165,7 @@ pub fn Heap.set_ram_pages(edit self, ram_pages: PageCount) {
 pub fn Heap.is_resident(self, ref: Ref) -> Bool { @memory.is_resident(page_of(@cell_of(ref))) }
 
 // How many references to an object are on swapped-out pages, other than its own.
-pub fn Heap.bookmarks(self, ref: Ref) -> Int { @ledger.bookmarks.count(@cell_of(ref)) }
+pub fn Heap.bookmarks(self, ref: Ref) -> Int { @ledger.count(@cell_of(ref)) }
 
 pub fn Heap.stats(self) -> Stats {
   Stats {
@@ -294,7 +294,7 @@ fn Heap.store(edit self, address: Address, word: u64) {
 
 fn Heap.touch(edit self, page: Page) {
   // Making room sends nothing to swap while there's an empty page.
-  claim if (old @ledger).space.empty_page() is not none {
+  tested claim if (old @ledger).space.empty_page() is not none {
     every at, state in @memory.states {
       state is not :swapped or (old @memory).states[at] is :swapped
     }

@@ -332,7 +332,12 @@ fn Trial.collect(edit self, fully: Bool) {
   }))
 
   before = (copy @heap.memory.states, @heap.memory.traffic)
+  bookmarks = Map.of(survivors.keys(), ref => (ref, @heap.bookmarks(ref)))
   if fully { @heap.collect_fully() } else { @heap.collect() }
+  if is_routine {
+    expect bookmarks.all((ref, count) => @heap.bookmarks(ref) == count)
+  }
+
   if is_routine { expect (@heap.memory.states, @heap.memory.traffic) == before }
   for ref, _ in @graph { expect @heap.has(ref) == survivors.has(ref) }
   @graph.retain((ref, _) => survivors.has(ref))

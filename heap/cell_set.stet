@@ -52,7 +52,7 @@ pub fn lowest_cell(page: Page, lane: Size, bits: u64) -> Cell {
   page * page_words + (lane * 64 + bits.trailing_zeros()) * granule_words
 }
 
-pub fn each_cell(page: Page, cells: PageBits, visit: fn(Cell)) {
+pub inline fn each_cell(page: Page, cells: PageBits, visit: fn(Cell)) {
   for lane in 0..lanes {
     var bits = cells[lane]
     while bits != 0 {
@@ -62,4 +62,15 @@ pub fn each_cell(page: Page, cells: PageBits, visit: fn(Cell)) {
       bits &= bits - 1
     }
   }
+}
+
+// Those of a page's cells that pass a test.
+pub inline fn select(page: Page, cells: PageBits, passes: fn(Cell) -> Bool) -> PageBits {
+  var selected = no_bits
+  each_cell(
+    page,
+    cells,
+    cell => selected[lane_of(cell)] |= if passes(cell) { bit_of(cell) } else { 0 },
+  )
+  selected
 }

@@ -25,11 +25,11 @@ pub fn Collector.collect_resident(
   require ledger.marking is :bookmarking
   claim never uses Memory.touch
   claim never uses Memory.peek
-  claim memory.is_undisturbed_since(old memory)
-  claim identical(ledger.bookmarks, old ledger.bookmarks)
+  tested claim memory.is_undisturbed_since(old memory)
 
+  ledger.settle()
   for page in memory.frames {
-    starts = union(roots.pages[page], ledger.bookmarks.counted.pages[page])
+    starts = union(roots.pages[page], ledger.counted(page, ledger.space.live.pages[page]))
     each_cell(page, starts, cell => @mark(cell))
   }
 
@@ -63,6 +63,7 @@ pub fn Collector.collect_all(edit self, edit memory: Memory, edit ledger: Ledger
 
   if ledger.marking is :bookmarking { @unlink_garbage(edit memory, edit ledger) }
 
+  ledger.settle()
   for page in 0..memory.states.size {
     ledger.sweep(page, @take_marks(page), memory.states[page])
     if memory.states[page] is :swapped and not ledger.space.holds_objects(page) {
@@ -88,7 +89,8 @@ fn Collector.unlink_garbage(self, edit memory: Memory, edit ledger: Ledger) {
     each_cell(page, garbage, cell => clear_links(edit memory.words_of(page), cell))
 
     // Freeing what we can now often leaves an empty page to offer for the next one.
-    survivors = union(@marks.pages[page], ledger.bookmarks.counted.pages[page])
+    ledger.settle()
+    survivors = union(@marks.pages[page], ledger.counted(page, garbage))
     ledger.sweep(page, survivors, :resident)
   }
 }

@@ -64,7 +64,7 @@ pub fn initialize(edit page: [u64], cell: Cell, header: Header) {
 }
 
 // Visits the cell of each object that this one points at.
-pub fn each_target(page: [u64], cell: Cell, visit: fn(Cell)) {
+pub inline fn each_target(page: [u64], cell: Cell, visit: fn(Cell)) {
   at = offset_of(cell)
   for word in page[at + 1..at + 1 + Header.decode(page[at]).refs] {
     if Link.decode(word) is some(link) { visit(Cell(link.cell)) }

@@ -22,14 +22,17 @@ fn Pool.index(self) -> Size {
   }
 }
 
-// The cell size means nothing while the page has no objects.
-type Entry { cell_size: CellSize, pool: Size, position: Size }
+type Entry { pool: Size, position: Size }
 
 pub type Space {
   pub readonly live: CellSet = CellSet {},
   pub readonly object_count: Size = 0,
   entries: List<Entry> = [],
   pools: List<List<Page>>,
+
+  // Each page's cell size, in granules beyond the first. It means nothing while there are no
+  // objects.
+  extra_granules: List<u8> = [],
 }
 
 // For each number of words, the largest size that gives a page as many cells as that would.
@@ -53,15 +56,18 @@ pub fn Space.new() -> Space { Space { pools: List.filled(pool_count, List<Page>(
 pub fn Space.add_page(edit self) {
   edit unmapped = @pools[Pool.unmapped.index()]
   page = @entries.size
-  @entries.push(Entry {
-    cell_size: page_words,
-    pool: Pool.unmapped.index(),
-    position: unmapped.size,
-  })
+  @entries.push(Entry { pool: Pool.unmapped.index(), position: unmapped.size })
 
   unmapped.push(page)
   @live.add_page()
+  @extra_granules.push(0)
 }
+
+pub fn Space.cell_size(self, page: Page) -> CellSize {
+  (1 + Int(@extra_granules[page])) * granule_words
+}
+
+pub fn Space.prefetch_cell_size(self, page: Page) { @extra_granules.prefetch(page) }
 
 pub fn Space.holds_objects(self, page: Page) -> Bool { @live.pages[page] != no_bits }
 
@@ -86,7 +92,7 @@ pub fn Space.take_cell(edit self, page: Page, size: CellSize) -> Cell {
   @live.add(cell)
   @object_count += 1
   if was_empty or @live.pages[page] == cell_starts[size - 1] {
-    @entries[page].cell_size = size
+    @extra_granules[page] = u8(size / granule_words - 1)
     @refile(page, :resident)
   }
 
@@ -113,12 +119,12 @@ pub fn Space.refile(edit self, page: Page, state: State) {
   }
 
   pool = @pool_for(page, state).index()
-  @entries[page] = Entry { ..entry, pool, position: @pools[pool].size }
+  @entries[page] = Entry { pool, position: @pools[pool].size }
   @pools[pool].push(page)
 }
 
 fn Space.pool_for(self, page: Page, state: State) -> Pool {
-  size = @entries[page].cell_size
+  size = @cell_size(page)
   if not @holds_objects(page) {
     return if state is :resident { :empty } else { :unmapped }
   }

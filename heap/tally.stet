@@ -1,7 +1,7 @@
-// A count for each cell, such as how many bookmarks it has.
+// A count for each cell, of how many times it's been rooted.
 //
-// This has to stay in RAM while the heap is swapped, so it's kept small. Most objects are pointed
-// at once, and cost one bit. Only the others get an entry in a map.
+// This has to stay in RAM while the heap is swapped, so it's kept small. Most roots are rooted
+// once, and cost one bit. Only the others get an entry in a map.
 import ./cell_set { Cell, CellSet }
 
 pub type Tally {
