@@ -7,6 +7,7 @@ import ./heap/collector { Collector }
 import ./heap/ledger { Ledger }
 import ./heap/memory { Address, Memory, Page, offset_of, page_of }
 import ./heap/object { Header, Link, SlotCount, Stamp, initialize, max_slots, null, slots_per_part }
+import ./heap/routine { RoutineCollector }
 import ./heap/space { CellSize, cell_size_for }
 import ./heap/tally { Tally }
 
@@ -61,6 +62,7 @@ pub type Heap {
   memory: Memory,
   ledger: Ledger,
   collector: Collector,
+  routine: RoutineCollector,
   roots: Tally,
   collections: Size = 0,
   collection_faults: Int = 0,
@@ -78,6 +80,7 @@ pub fn Heap.new(
     memory: Memory.new(ram_pages),
     ledger: Ledger.new(marking),
     collector: Collector.new(),
+    routine: RoutineCollector.new(),
     roots: Tally.new(),
   }
 }
@@ -112,7 +115,10 @@ pub fn Heap.get_ref(edit self, ref: Ref, index: Int) -> Ref? {
 pub fn Heap.set_ref(edit self, ref: Ref, index: Int, target: Ref?) {
   require if target is some(to) { @has(to) } else { true }
 
-  @store(@ref_slot(ref, index), target.map(to => to.link.encode()) else null)
+  slot = @ref_slot(ref, index)
+  link = target.map(to => to.link)
+  @ledger.note_write(page_of(slot), Link.decode(@load(slot)), link)
+  @store(slot, link.map(to => to.encode()) else null)
 }
 
 pub fn Heap.get_word(edit self, ref: Ref, index: Int) -> u64 { @load(@word_slot(ref, index)) }
@@ -138,7 +144,7 @@ pub fn Heap.collect(edit self) {
   tested claim if old @ledger.marking is :bookmarking { @memory.is_undisturbed_since(old @memory) }
 
   if @ledger.marking is :ordinary { return @collect_fully() }
-  @collector.collect_resident(edit @memory, edit @ledger, @roots.counted)
+  @routine.collect(edit @memory, edit @ledger, @roots.counted)
   @count_collection()
 }
 
@@ -165,7 +171,7 @@ pub fn Heap.set_ram_pages(edit self, ram_pages: PageCount) {
 pub fn Heap.is_resident(self, ref: Ref) -> Bool { @memory.is_resident(page_of(@cell_of(ref))) }
 
 // How many references to an object are on swapped-out pages, other than its own.
-pub fn Heap.bookmarks(self, ref: Ref) -> Int { @ledger.count(@cell_of(ref)) }
+pub fn Heap.bookmarks(self, ref: Ref) -> Int { @ledger.bookmarks(@cell_of(ref), @memory) }
 
 pub fn Heap.stats(self) -> Stats {
   Stats {
@@ -215,7 +221,11 @@ fn Heap.allocate_in_parts(edit self, refs: Size, words: Size) -> Ref fails OutOf
 
   spine = @allocate_cell(SlotCount(parts.size), 2, is_spine: true)
   first_slot = Int(spine.link.cell) + 1
-  for index, part in parts { @store(first_slot + index, part.link.encode()) }
+  for index, part in parts {
+    @ledger.note_write(page_of(first_slot), none, part.link)
+    @store(first_slot + index, part.link.encode())
+  }
+
   @store(first_slot + parts.size, u64(refs))
   @store(first_slot + parts.size + 1, u64(words))
   spine

@@ -511,6 +511,9 @@ const mixes: List<List<(Size, Size)>> = [
 
 test "a random program gets the plain heap's every answer" (seed: Int, is_tight: Bool, mix: u8) {
   var twins = Twins.new(seed, if is_tight { 12 } else { 1000 }, each(Marking.all))
+
+  // The smallest regions make references cross between them, as they would in a large heap.
+  twins.heap.routine = RoutineCollector.new(pages_per_region: each(1, 100))
   for step in 0..1000 {
     twins.step(mixes[mix % 3])
     if step % 20 == 0 { twins.compare_objects() }

@@ -33,12 +33,6 @@ pub fn CellSet.remove(edit self, cell: Cell) {
 fn lane_of(cell: Cell) -> Size { offset_of(cell) / granule_words / 64 }
 fn bit_of(cell: Cell) -> u64 { u64(1) << (cell / granule_words % 64) }
 
-pub fn union(a: PageBits, b: PageBits) -> PageBits {
-  var either = a
-  for lane in 0..lanes { either[lane] |= b[lane] }
-  either
-}
-
 pub fn difference(a: PageBits, b: PageBits) -> PageBits {
   var rest = a
   for lane in 0..lanes { rest[lane] &= ~b[lane] }

@@ -1,9 +1,15 @@
 // The heap's record of its pages, and how it answers the kernel when they come and go.
-import ./cell_set { Cell, PageBits, difference, each_cell, no_bits, select }
+//
+// A page's references are counted when it first leaves. Pages in a heap that has outgrown its RAM
+// come and go all the time, so the counts stand while the page is back, and follow what's written
+// to it. Its next departure then has nothing to add. An object's bookmarks are its count, less the
+// references from pages that have returned.
+import bitset { BitSet }
+import ./cell_set { Cell, PageBits, each_cell, no_bits, select }
 import ./counts { Counts }
-import ./memory { Answer, Page, State, Tenant, page_of }
-import ./object { each_target }
-import ./space { Space }
+import ./memory { Answer, Memory, Page, Tenant, page_of }
+import ./object { Link, each_target }
+import ./space { CellSize, Space }
 
 // An ordinary heap keeps no bookmarks, so each of its collections has to be a full one.
 pub type Marking = bookmarking | ordinary
@@ -21,7 +27,9 @@ pub type Ledger {
   pub readonly marking: Marking,
   pub space: Space,
 
-  // For each object, how many references to it are on other pages that are swapped out.
+  // The pages that have left since they were last empty, and for each object, how many references
+  // to it are on those pages, apart from its own.
+  counted_pages: BitSet = BitSet.new(),
   counts: Counts,
   changes: List<Change> = [],
 }
@@ -35,7 +43,45 @@ pub fn Ledger.add_page(edit self) {
   @counts.add_page()
 }
 
-pub fn Ledger.count(self, cell: Cell) -> Int {
+pub fn Ledger.is_counted(self, page: Page) -> Bool { @counted_pages.has(page) }
+
+// How many references to an object are on swapped-out pages, other than its own. This may have to
+// search all the pages that have returned.
+pub fn Ledger.bookmarks(self, cell: Cell, memory: Memory) -> Int {
+  var count = @count(cell)
+  for page in memory.frames {
+    if count == 0 { break }
+    if not @is_counted(page) { continue }
+    each_outside_target(
+      page,
+      @space.live.pages[page],
+      memory.words_of(page),
+      target => count -= Int(target == cell),
+    )
+  }
+
+  count
+}
+
+// Call this when a reference slot is written.
+pub inline fn Ledger.note_write(edit self, page: Page, before: Link?, after: Link?) {
+  if @is_counted(page) { @recount(page, before, after) }
+}
+
+fn Ledger.recount(edit self, page: Page, before: Link?, after: Link?) {
+  if after is some(link) and page_of(link.cell) != page { @changes.push(link.cell) }
+  if before is some(link) and page_of(link.cell) != page { @changes.push(link.cell | 1) }
+  @settle_if_due()
+}
+
+// Takes these objects' references out of the counts, before they're cleared or freed.
+pub fn Ledger.withdraw(edit self, page: Page, objects: PageBits, words: [u64]) {
+  if not @is_counted(page) { return }
+  each_outside_target(page, objects, words, target => @changes.push(u32(target) | 1))
+  @settle_if_due()
+}
+
+fn Ledger.count(self, cell: Cell) -> Int {
   var count = @counts.count(cell, @space.cell_size(page_of(cell)))
   for change in @changes {
     if cell_in(change) == cell {
@@ -46,15 +92,23 @@ pub fn Ledger.count(self, cell: Cell) -> Int {
   count
 }
 
-// Those of a page's cells whose count isn't zero.
-pub fn Ledger.counted(self, page: Page, cells: PageBits) -> PageBits {
+pub inline fn Ledger.settled_count(self, cell: Cell, size: CellSize) -> Int {
   require @is_settled()
 
+  @counts.count(cell, size)
+}
+
+// Those of a page's cells whose count isn't zero.
+pub fn Ledger.counted(self, page: Page, cells: PageBits) -> PageBits {
   size = @space.cell_size(page)
-  select(page, cells, cell => @counts.count(cell, size) > 0)
+  select(page, cells, cell => @settled_count(cell, size) > 0)
 }
 
 pub fn Ledger.is_settled(self) -> Bool { @changes.is_empty() }
+
+fn Ledger.settle_if_due(edit self) {
+  if @changes.size >= batch_size { @settle() }
+}
 
 // Makes the changes that are waiting.
 pub fn Ledger.settle(edit self) {
@@ -72,14 +126,12 @@ pub fn Ledger.settle(edit self) {
   @changes.clear()
 }
 
-// Frees a page's other objects.
-pub fn Ledger.sweep(edit self, page: Page, survivors: PageBits, state: State) {
+// Frees some of a page's objects, whose references have been withdrawn. Refile the page next.
+pub fn Ledger.free(edit self, page: Page, objects: PageBits) {
   // Nothing that's bookmarked is freed, even for a moment in the middle of a collection.
-  if @counted(page, difference(@space.live.pages[page], survivors)) != no_bits {
-    panic("a bookmarked object has to survive")
-  }
-
-  @space.sweep(page, survivors, state)
+  if @counted(page, objects) != no_bits { panic("a bookmarked object has to survive") }
+  @space.free(page, objects)
+  if not @space.holds_objects(page) { @counted_pages.remove(page) }
 }
 
 pub Ledger is Tenant {
@@ -92,38 +144,26 @@ pub Ledger is Tenant {
       return :offer(empty)
     }
 
-    if @marking is :bookmarking {
+    if @marking is :bookmarking and not @is_counted(page) {
       each_outside_target(
         page,
         @space.live.pages[page],
         words,
         target => @changes.push(u32(target)),
       )
-      if @changes.size >= batch_size { @settle() }
+      @counted_pages.add(page)
+      @settle_if_due()
     }
 
     @space.refile(page, :swapped)
     :let_go
   }
 
-  // A page is neither written nor swept while it's away, so this finds just what it bookmarked.
-  fn welcome_back(edit self, page: Page, words: [u64]) {
-    if @marking is :bookmarking {
-      each_outside_target(
-        page,
-        @space.live.pages[page],
-        words,
-        target => @changes.push(u32(target) | 1),
-      )
-      if @changes.size >= batch_size { @settle() }
-    }
-
-    @space.refile(page, :resident)
-  }
+  fn welcome_back(edit self, page: Page, _words: [u64]) { @space.refile(page, :resident) }
 }
 
 // A target on the same page needs no bookmark, since it leaves and returns with the page.
-fn each_outside_target(page: Page, objects: PageBits, words: [u64], visit: fn(Cell)) {
+inline fn each_outside_target(page: Page, objects: PageBits, words: [u64], visit: fn(Cell)) {
   each_cell(page, objects, cell => {
     each_target(words, cell, target => if page_of(target) != page { visit(target) })
   })

@@ -4,6 +4,8 @@
 // A page is 4 KiB, in words of 64 bits.
 pub const page_words = 512
 
+const cache_line_words = 8
+
 // An address counts words, and has to fit in 32 bits.
 pub const max_pages = (1 << 32) / page_words
 
@@ -69,6 +71,11 @@ pub fn Memory.peek(self, address: Address) -> u64 { @words[address] }
 
 // A hint to the real processor's cache, which the simulation doesn't see.
 pub fn Memory.prefetch(self, address: Address) { @words.prefetch(address) }
+
+pub fn Memory.prefetch_cells(self, page: Page, size: Size) {
+  step = max(size, cache_line_words)
+  for address in page * page_words..(page + 1) * page_words by step { @words.prefetch(address) }
+}
 
 // Uses a page, and first brings it into RAM if it isn't there, which may evict another. A page that
 // was unmapped arrives with arbitrary contents.

@@ -99,15 +99,13 @@ pub fn Space.take_cell(edit self, page: Page, size: CellSize) -> Cell {
   cell
 }
 
-// Frees the objects of a page that aren't marked.
-pub fn Space.sweep(edit self, page: Page, marked: PageBits, state: State) {
+// Frees some of a page's objects. Refile the page next.
+pub fn Space.free(edit self, page: Page, objects: PageBits) {
   edit live = @live.pages[page]
   for lane in 0..lanes {
-    @object_count -= (live[lane] & ~marked[lane]).count_ones()
-    live[lane] &= marked[lane]
+    @object_count -= (live[lane] & objects[lane]).count_ones()
+    live[lane] &= ~objects[lane]
   }
-
-  @refile(page, state)
 }
 
 // Moves a page to the pool where it now belongs. Call this whenever it enters or leaves RAM.

@@ -1,7 +1,14 @@
+import ./cell_set { difference }
+
 fn space_of(pages: Int) -> Space {
   var space = Space.new()
   for _ in 0..pages { space.add_page() }
   space
+}
+
+fn Space.sweep(edit self, page: Page, marked: PageBits, state: State) {
+  @free(page, difference(@live.pages[page], marked))
+  @refile(page, state)
 }
 
 test "cells of every size are big enough, and fill a page without overlapping" {
