@@ -182,7 +182,7 @@ pub fn Heap.stats(self) -> Stats {
     collection_faults: @collection_faults,
     objects: @ledger.space.object_count,
     resident_pages: @memory.frames.size,
-    swapped_pages: @memory.states.count(state => state is :swapped),
+    swapped_pages: @memory.swapped_pages,
   }
 }
 
@@ -207,7 +207,7 @@ fn Heap.allocate_cell(edit self, refs: SlotCount, words: SlotCount, is_spine: Bo
 fn Heap.allocate_in_parts(edit self, refs: Size, words: Size) -> Ref fails OutOfMemory {
   // What plainly can't fit is refused here, before its parts push everything else out of RAM.
   slots = refs + words
-  pages_left = @ledger.space.unused_pages() + @heap_pages - @memory.states.size
+  pages_left = @ledger.space.unused_pages() + @heap_pages - @memory.page_count()
   if slots / max_slots > pages_left { fail OutOfMemory { heap_pages: @heap_pages } }
 
   // The spine comes last, or its own parts could push it out to swap before it was filled in.
@@ -233,7 +233,7 @@ fn Heap.allocate_in_parts(edit self, refs: Size, words: Size) -> Ref fails OutOf
 
 fn Heap.page_with_room(edit self, size: CellSize) -> Page {
   if @ledger.space.page_with_room(size) is some(page) { return page }
-  if @memory.states.size < @heap_pages { return @add_page() }
+  if @memory.page_count() < @heap_pages { return @add_page() }
   @ledger.space.swapped_page_with_room(size) else fail OutOfMemory { heap_pages: @heap_pages }
 }
 
@@ -242,7 +242,7 @@ fn Heap.add_page(edit self) -> Page {
   @ledger.add_page()
   @collector.add_page()
   @roots.add_page()
-  @memory.states.size - 1
+  @memory.page_count() - 1
 }
 
 fn Heap.cell_of(self, ref: Ref) -> Cell {
@@ -305,8 +305,8 @@ fn Heap.store(edit self, address: Address, word: u64) {
 fn Heap.touch(edit self, page: Page) {
   // Making room sends nothing to swap while there's an empty page.
   tested claim if (old @ledger).space.empty_page() is not none {
-    every at, state in @memory.states {
-      state is not :swapped or (old @memory).states[at] is :swapped
+    every at in 0..@memory.page_count() {
+      @memory.state(at) is not :swapped or (old @memory).state(at) is :swapped
     }
   }
 

@@ -280,6 +280,10 @@ fn reachable(graph: Graph, starts: [Ref]) -> Set<Ref> {
 // A random program that runs on a heap and a graph together.
 type Trial { heap: Heap, rng: random.Rng, shapes: List<Shape>, graph: Graph = Map() }
 
+fn Heap.page_states(self) -> List<memory.State> {
+  List.filled_by(@memory.page_count(), page => @memory.state(page))
+}
+
 fn Trial.pick(edit self) -> Ref { @graph.keys()[@rng.below(@graph.size)] }
 
 fn Trial.allocate(edit self) {
@@ -331,14 +335,14 @@ fn Trial.collect(edit self, fully: Bool) {
     @graph[ref].roots > 0 or (is_routine and not @heap.is_resident(ref))
   }))
 
-  before = (copy @heap.memory.states, @heap.memory.traffic)
+  before = (@heap.page_states(), @heap.memory.traffic)
   bookmarks = Map.of(survivors.keys(), ref => (ref, @heap.bookmarks(ref)))
   if fully { @heap.collect_fully() } else { @heap.collect() }
   if is_routine {
     expect bookmarks.all((ref, count) => @heap.bookmarks(ref) == count)
   }
 
-  if is_routine { expect (@heap.memory.states, @heap.memory.traffic) == before }
+  if is_routine { expect (@heap.page_states(), @heap.memory.traffic) == before }
   for ref, _ in @graph { expect @heap.has(ref) == survivors.has(ref) }
   @graph.retain((ref, _) => survivors.has(ref))
   expect @heap.stats().objects == @graph.size

@@ -22,10 +22,10 @@ pub fn Collector.collect_all(edit self, edit memory: Memory, edit ledger: Ledger
   if ledger.marking is :bookmarking { @unlink_garbage(edit memory, edit ledger) }
 
   ledger.settle()
-  for page in 0..memory.states.size {
+  for page in 0..memory.page_count() {
     ledger.free(page, difference(ledger.space.live.pages[page], @take_marks(page)))
-    ledger.space.refile(page, memory.states[page])
-    if memory.states[page] is :swapped and not ledger.space.holds_objects(page) {
+    ledger.space.refile(page, memory.state(page))
+    if memory.state(page) is :swapped and not ledger.space.holds_objects(page) {
       memory.drop_from_swap(page)
     }
   }
@@ -35,8 +35,8 @@ pub fn Collector.collect_all(edit self, edit memory: Memory, edit ledger: Ledger
 // each such page, and clears the garbage's references in case it leaves again.
 fn Collector.unlink_garbage(self, edit memory: Memory, edit ledger: Ledger) {
   swapped = List
-    .filled_by(memory.states.size, page => Page(page))
-    .filter(page => memory.states[page] is :swapped)
+    .filled_by(memory.page_count(), page => Page(page))
+    .filter(page => memory.state(page) is :swapped)
 
   // The resident pages come first. They cause no eviction, so no page can leave while it points at
   // something that's freed here. Once they're all unlinked, garbage that still has a count is

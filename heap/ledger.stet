@@ -159,7 +159,7 @@ pub Ledger is Tenant {
     :let_go
   }
 
-  fn welcome_back(edit self, page: Page, _words: [u64]) { @space.refile(page, :resident) }
+  fn welcome_back(edit self, page: Page) { @space.refile(page, :resident) }
 }
 
 // A target on the same page needs no bookmark, since it leaves and returns with the page.

@@ -19,14 +19,25 @@ pub fn offset_of(address: Address) -> Size { address % page_words }
 // An unmapped page has no contents, so it takes up neither RAM nor swap.
 pub type State = unmapped | resident | swapped
 
+// A page's state and the clock's record of its use share a byte, which is all that a touch needs.
+table Status | state: State {
+  unmapped   | :unmapped
+  swapped    | :swapped
+  idle       | :resident
+  used       | :resident
+}
+
+// How many frames ahead of the hand a page's status is fetched into the cache.
+const hand_lookahead = 8
+
 // A tenant either lets the page go to swap, or offers a resident page whose contents it doesn't
 // need.
 pub type Answer = let_go | offer(Page)
 
-// The program that lives in the memory. Both calls are given the page's words.
+// The program that lives in the memory. A warning comes with the page's words.
 pub trait Tenant {
   warn_of_eviction(edit self, page: Page, words: [u64]) -> Answer
-  welcome_back(edit self, page: Page, words: [u64])
+  welcome_back(edit self, page: Page)
 }
 
 // A fault is a read from swap. Mapping a blank page needs no disk, and isn't one.
@@ -34,14 +45,14 @@ pub data Traffic { faults: Int = 0, swap_outs: Int = 0, offers_taken: Int = 0 }
 
 pub type Memory {
   pub readonly ram_pages: PageCount,
-  pub readonly states: List<State> = [],
+  statuses: List<Status> = [],
+  pub readonly swapped_pages: Int = 0,
   pub readonly traffic: Traffic = Traffic {},
 
   // The resident pages, in the order that the clock's hand passes them.
-  pub readonly frames: List<Page> = [],
+  pub readonly frames: List<u32> = [],
   hand: Size = 0,
-  frame_of: List<Size> = [],
-  was_used: List<Bool> = [],
+  frame_of: List<u32> = [],
 
   // Swapping copies nothing. A page's words stay here, and `words_of` refuses them while it's away.
   words: List<u64> = [],
@@ -51,13 +62,14 @@ pub fn Memory.new(ram_pages: PageCount) -> Memory { Memory { ram_pages } }
 
 // Extends the address space by one unmapped page.
 pub fn Memory.add_page(edit self) {
-  @states.push(:unmapped)
+  @statuses.push(:unmapped)
   @frame_of.push(0)
-  @was_used.push(false)
   @words.grow_by(page_words, 0)
 }
 
-pub fn Memory.is_resident(self, page: Page) -> Bool { @states[page] is :resident }
+pub fn Memory.page_count(self) -> Size { @statuses.size }
+pub fn Memory.state(self, page: Page) -> State { @statuses[page].state }
+pub fn Memory.is_resident(self, page: Page) -> Bool { @statuses[page] is :idle | :used }
 
 // Lends a page's words, to read or to write. Touch the page first.
 pub fn Memory.words_of(self, page: Page) -> edit [u64] {
@@ -79,23 +91,24 @@ pub fn Memory.prefetch_cells(self, page: Page, size: Size) {
 
 // Uses a page, and first brings it into RAM if it isn't there, which may evict another. A page that
 // was unmapped arrives with arbitrary contents.
-pub fn Memory.touch<T: Tenant>(edit self, page: Page, edit tenant: T) {
+pub inline fn Memory.touch<T: Tenant>(edit self, page: Page, edit tenant: T) {
   if not @is_resident(page) { @bring_in(page, edit tenant) }
-  @was_used[page] = true
+  @statuses[page] = :used
 }
 
 // Uses a page that's known to be in RAM. This has no way to fault or to evict.
 pub fn Memory.touch_resident(edit self, page: Page) {
   require @is_resident(page)
 
-  @was_used[page] = true
+  @statuses[page] = :used
 }
 
 // Forgets a swapped page without reading it back.
 pub fn Memory.drop_from_swap(edit self, page: Page) {
-  require @states[page] is :swapped
+  require @statuses[page] is :swapped
 
-  @states[page] = :unmapped
+  @statuses[page] = :unmapped
+  @swapped_pages -= 1
 }
 
 // Changes how much RAM there is, and evicts pages until the rest fit.
@@ -104,24 +117,25 @@ pub fn Memory.resize<T: Tenant>(edit self, ram_pages: PageCount, edit tenant: T)
   while @frames.size > ram_pages {
     frame = @vacate_frame(edit tenant)
     _ = @frames.swap_remove(frame)
-    if @frames.get(frame) is some(moved) { @frame_of[moved] = frame }
+    if @frames.get(frame) is some(moved) { @frame_of[moved] = u32(frame) }
     if @hand == @frames.size { @hand = 0 }
   }
 }
 
 fn Memory.bring_in<T: Tenant>(edit self, page: Page, edit tenant: T) {
   if @frames.size < @ram_pages {
-    @frame_of[page] = @frames.size
-    @frames.push(page)
+    @frame_of[page] = u32(@frames.size)
+    @frames.push(u32(page))
   } else {
     frame = @vacate_frame(edit tenant)
-    @frame_of[page] = frame
-    @frames[frame] = page
+    @frame_of[page] = u32(frame)
+    @frames[frame] = u32(page)
   }
 
-  if replace(edit @states[page], :resident) is :swapped {
+  if replace(edit @statuses[page], :idle) is :swapped {
+    @swapped_pages -= 1
     @traffic.faults += 1
-    tenant.welcome_back(page, @words_of(page))
+    tenant.welcome_back(page)
   }
 }
 
@@ -131,25 +145,27 @@ fn Memory.vacate_frame<T: Tenant>(edit self, edit tenant: T) -> Size {
   match tenant.warn_of_eviction(victim, @words_of(victim)) {
     :offer(empty) => {
       if not @is_resident(empty) { panic("a tenant may only offer a resident page") }
-      @states[empty] = :unmapped
+      @statuses[empty] = :unmapped
       @traffic.offers_taken += 1
       @frame_of[empty]
     }
     :let_go => {
-      @states[victim] = :swapped
+      @statuses[victim] = :swapped
       @traffic.swap_outs += 1
+      @swapped_pages += 1
+      frame = @hand
       @advance_hand()
-      @frame_of[victim]
+      frame
     }
   }
 }
 
 // Stops the hand at the first page that hasn't been used since the hand last passed it.
 fn Memory.turn_to_victim(edit self) -> Page {
-  while @was_used[@frames[@hand]] {
-    decreases @was_used.count(used => used)
+  while @statuses[@frames[@hand]] is :used {
+    decreases @statuses.count(status => status is :used)
 
-    @was_used[@frames[@hand]] = false
+    @statuses[@frames[@hand]] = :idle
     @advance_hand()
   }
 
@@ -158,11 +174,13 @@ fn Memory.turn_to_victim(edit self) -> Page {
 
 fn Memory.advance_hand(edit self) {
   @hand = if @hand + 1 == @frames.size { 0 } else { @hand + 1 }
+  if @frames.get(@hand + hand_lookahead) is some(page) { @statuses.prefetch(page) }
 }
 
 // Whether nothing has changed but the clock's record of which pages were used.
 pub spec fn Memory.is_undisturbed_since(self, before: Memory) -> Bool {
-  @states == before.states
+  @page_count() == before.page_count()
+    and (every page in 0..@page_count() { @state(page) == before.state(page) })
     and @frames == before.frames
     and @traffic == before.traffic
     and @words == before.words

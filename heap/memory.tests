@@ -7,8 +7,10 @@ Recorder is Tenant {
     if @spare.take() is some(spare) { :offer(spare) } else { :let_go }
   }
 
-  fn welcome_back(edit self, page: Page, _words: [u64]) { @events.push(:returned(page)) }
+  fn welcome_back(edit self, page: Page) { @events.push(:returned(page)) }
 }
+
+fn Memory.states(self) -> List<State> { List.filled_by(@page_count(), page => @state(page)) }
 
 fn six_pages(ram_pages: PageCount) -> Memory {
   var memory = Memory.new(ram_pages)
@@ -21,7 +23,7 @@ test "a page comes back from swap as it left, for one fault" {
   memory.touch(0, edit tenant)
   memory.words_of(0)[511] = 42
   memory.touch(1, edit tenant)
-  expect memory.states[0] == :swapped and memory.traffic.faults == 0
+  expect memory.state(0) == :swapped and memory.traffic.faults == 0
 
   memory.touch(0, edit tenant)
   expect memory.words_of(0)[511] == 42
@@ -38,7 +40,7 @@ test "a page that was used lately gets a second chance" {
 test "an offered page goes in the victim's place, and never reaches swap" {
   var memory = six_pages(2), tenant = Recorder { spare: 1 }
   for page in 0..3 { memory.touch(page, edit tenant) }
-  expect memory.states[..3] == [:resident, :unmapped, :resident]
+  expect memory.states()[..3] == [:resident, :unmapped, :resident]
   expect memory.traffic == Traffic { offers_taken: 1 }
 }
 
@@ -48,7 +50,7 @@ type Step = touch(Few) | resize(Few)
 test "RAM is never overfilled, and every move is announced and counted" (steps: List<Step>) {
   var memory = six_pages(2), tenant = Recorder {}, traffic = Traffic {}
   for step in steps {
-    before = copy memory.states
+    before = memory.states()
     tenant.events.clear()
     match step {
       :touch(page) => memory.touch(page, edit tenant)
@@ -63,7 +65,9 @@ test "RAM is never overfilled, and every move is announced and counted" (steps: 
     expect memory.traffic == traffic and tenant.events.size == left.size + back.size
     expect left.all(page => tenant.events.has(:warned(page)))
     expect back.all(page => tenant.events.has(:returned(page)))
-    expect memory.frames.sorted() == pages.filter(page => memory.is_resident(page))
+    expect memory.frames.map(page => Page(page)).sorted()
+      == pages.filter(page => memory.is_resident(page))
+    expect memory.swapped_pages == memory.states().count(state => state is :swapped)
     expect memory.frames.size <= memory.ram_pages
   }
 }

@@ -58,12 +58,12 @@ pub fn RoutineCollector.collect(
 // Shares out the pages in order of address, since objects that were made together tend to point at
 // each other.
 fn RoutineCollector.divide(edit self, memory: Memory, ledger: Ledger) {
-  var pages = memory.frames.filter(page => ledger.space.holds_objects(page)).map(page => u32(page))
+  var pages = memory.frames.filter(page => ledger.space.holds_objects(page))
   pages.sort_by_int(page => page)
   count = (pages.size / @pages_per_region).clamp(1, max_regions)
   @regions.truncate(count)
   for number in @regions.size..count { @regions.push(Region.new(number)) }
-  @numberings.grow_to(memory.states.size, Numbering {})
+  @numberings.grow_to(memory.page_count(), Numbering {})
   for number in 0..count {
     share = pages[pages.size * number / count..pages.size * (number + 1) / count]
     @regions[number].assign(share, ledger, edit @numberings)

@@ -2,33 +2,37 @@
 //
 // A page is cut into cells of one size. All of this is kept beside the heap, with no free lists in
 // its pages, so finding room and sweeping touch none of them.
+import bitset { BitSet }
 import ./cell_set { Cell, CellSet, PageBits, granule_words, lanes, lowest_cell, no_bits }
 import ./memory { Page, State, page_words }
 
 pub type CellSize = Int where 1 <= it <= page_words
 
-// Each page is in one pool. An open page has both objects and room, and an empty one is resident.
-type Pool = unmapped | empty | full | open(CellSize) | open_in_swap(CellSize)
+// Each page that isn't full is in one pool. An open page has both objects and room, and an empty
+// one is resident.
+type Pool = unmapped | empty | open(CellSize) | open_in_swap(CellSize)
 
-const pool_count = 3 + 2 * page_words
+const pool_count = 2 + 2 * page_words
 
 fn Pool.index(self) -> Size {
   match self {
     :unmapped => 0
     :empty => 1
-    :full => 2
-    :open(size) => 2 + size
-    :open_in_swap(size) => 2 + page_words + size
+    :open(size) => 1 + size
+    :open_in_swap(size) => 1 + page_words + size
   }
 }
 
-type Entry { pool: Size, position: Size }
+type Entry { pool: u16, position: u32 }
 
 pub type Space {
   pub readonly live: CellSet = CellSet {},
   pub readonly object_count: Size = 0,
-  entries: List<Entry> = [],
-  pools: List<List<Page>>,
+  pools: List<List<u32>>,
+
+  // Most pages are full, and come and go at the cost of reading a bit.
+  full_pages: BitSet = BitSet.new(),
+  entries: List<Entry?> = [],
 
   // Each page's cell size, in granules beyond the first. It means nothing while there are no
   // objects.
@@ -51,14 +55,14 @@ const cell_starts: List<PageBits> = List.filled_by(page_words, at => {
 
 pub fn cell_size_for(words: CellSize) -> CellSize { cell_sizes[words - 1] }
 
-pub fn Space.new() -> Space { Space { pools: List.filled(pool_count, List<Page>()) } }
+pub fn Space.new() -> Space { Space { pools: List.filled(pool_count, List<u32>()) } }
 
 pub fn Space.add_page(edit self) {
   edit unmapped = @pools[Pool.unmapped.index()]
   page = @entries.size
-  @entries.push(Entry { pool: Pool.unmapped.index(), position: unmapped.size })
+  @entries.push(Entry { pool: u16(Pool.unmapped.index()), position: u32(unmapped.size) })
 
-  unmapped.push(page)
+  unmapped.push(u32(page))
   @live.add_page()
   @extra_granules.push(0)
 }
@@ -101,6 +105,8 @@ pub fn Space.take_cell(edit self, page: Page, size: CellSize) -> Cell {
 
 // Frees some of a page's objects. Refile the page next.
 pub fn Space.free(edit self, page: Page, objects: PageBits) {
+  if objects == no_bits { return }
+  @full_pages.remove(page)
   edit live = @live.pages[page]
   for lane in 0..lanes {
     @object_count -= (live[lane] & objects[lane]).count_ones()
@@ -109,29 +115,33 @@ pub fn Space.free(edit self, page: Page, objects: PageBits) {
 }
 
 // Moves a page to the pool where it now belongs. Call this whenever it enters or leaves RAM.
-pub fn Space.refile(edit self, page: Page, state: State) {
-  entry = @entries[page]
-  _ = @pools[entry.pool].swap_remove(entry.position)
-  if @pools[entry.pool].get(entry.position) is some(moved) {
-    @entries[moved].position = entry.position
-  }
-
-  pool = @pool_for(page, state).index()
-  @entries[page] = Entry { pool, position: @pools[pool].size }
-  @pools[pool].push(page)
+pub inline fn Space.refile(edit self, page: Page, state: State) {
+  if not @full_pages.has(page) { @move(page, state) }
 }
 
-fn Space.pool_for(self, page: Page, state: State) -> Pool {
+fn Space.move(edit self, page: Page, state: State) {
+  if @entries[page].take() is some(entry) {
+    _ = @pools[entry.pool].swap_remove(entry.position)
+    if @pools[entry.pool].get(entry.position) is some(moved) { @entries[moved] = entry }
+  }
+
   size = @cell_size(page)
   if not @holds_objects(page) {
-    return if state is :resident { :empty } else { :unmapped }
+    @join(page, if state is :resident { :empty } else { :unmapped })
+  } else if @live.pages[page] == cell_starts[size - 1] {
+    @full_pages.add(page)
+  } else {
+    @join(page, if state is :resident { :open(size) } else { :open_in_swap(size) })
   }
-
-  if @live.pages[page] == cell_starts[size - 1] { return :full }
-  if state is :resident { :open(size) } else { :open_in_swap(size) }
 }
 
-fn Space.page_in(self, pool: Pool) -> Page? { try @pools[pool.index()].last() }
+fn Space.join(edit self, page: Page, pool: Pool) {
+  edit pages = @pools[pool.index()]
+  @entries[page] = Entry { pool: u16(pool.index()), position: u32(pages.size) }
+  pages.push(u32(page))
+}
+
+fn Space.page_in(self, pool: Pool) -> Page? { Page(try @pools[pool.index()].last()) }
 
 fn Space.first_free_cell(self, page: Page, size: CellSize) -> Cell? {
   for lane in 0..lanes {
