@@ -5,8 +5,11 @@ pub module
 import ./heap/cell_set { Cell }
 import ./heap/collector { Collector }
 import ./heap/ledger { Ledger }
-import ./heap/memory { Address, Memory, Page, offset_of, page_of }
-import ./heap/object { Header, Link, SlotCount, Stamp, initialize, max_slots, null, slots_per_part }
+import ./heap/memory { Address, Memory, Page, page_of }
+import ./heap/object {
+  Header, Link, SlotCount, Stamp, initialize, large_part, max_slots, medium_part, null,
+  slots_per_part, small_part,
+}
 import ./heap/routine { RoutineCollector }
 import ./heap/space { CellSize, cell_size_for }
 import ./heap/tally { Tally }
@@ -95,7 +98,7 @@ pub fn Heap.allocate(edit self, refs: Size = 0, words: Size = 0) -> Ref fails Ou
 
 // Whether an object is still there. Every other call panics if it's given one that isn't. This
 // looks from outside the simulation, so it causes no fault.
-pub fn Heap.has(self, ref: Ref) -> Bool {
+pub inline fn Heap.has(self, ref: Ref) -> Bool {
   cell = Cell(ref.link.cell)
   @ledger.space.live.has(cell) and Header.decode(@memory.peek(cell)).stamp == ref.link.stamp
 }
@@ -105,26 +108,55 @@ pub fn Heap.has(self, ref: Ref) -> Bool {
 
 pub fn Heap.shape(edit self, ref: Ref) -> Shape {
   cell = @cell_of(ref)
-  @shape_at(cell, @header(cell))
+  @touch(page_of(cell))
+  @shape_at(cell)
 }
 
-pub fn Heap.get_ref(edit self, ref: Ref, index: Int) -> Ref? {
-  Ref { link: try Link.decode(@load(@ref_slot(ref, index))) }
+pub inline fn Heap.get_ref(edit self, ref: Ref, index: Int) -> Ref? {
+  cell = @cell_of(ref)
+  header = @header(cell)
+  word = if header.holds_ref(index) {
+    @memory.word_after(cell, 1 + index)
+  } else {
+    @memory.word_after(@ref_in_parts(cell, index), 0)
+  }
+
+  // The caller is likely to use it next.
+  link = try Link.decode(word)
+  @memory.prefetch(link.cell)
+  Ref { link }
 }
 
-pub fn Heap.set_ref(edit self, ref: Ref, index: Int, target: Ref?) {
+pub inline fn Heap.set_ref(edit self, ref: Ref, index: Int, target: Ref?) {
   require if target is some(to) { @has(to) } else { true }
 
-  slot = @ref_slot(ref, index)
-  link = target.map(to => to.link)
-  @ledger.note_write(page_of(slot), Link.decode(@load(slot)), link)
-  @store(slot, link.map(to => to.encode()) else null)
+  cell = @cell_of(ref)
+  header = @header(cell)
+  word = target.map(to => to.link.encode()) else null
+  if header.holds_ref(index) {
+    @write_ref(cell, 1 + index, word)
+  } else {
+    @write_ref(@ref_in_parts(cell, index), 0, word)
+  }
 }
 
-pub fn Heap.get_word(edit self, ref: Ref, index: Int) -> u64 { @load(@word_slot(ref, index)) }
+pub inline fn Heap.get_word(edit self, ref: Ref, index: Int) -> u64 {
+  @prefetch_word(ref, index)
+  cell = @cell_of(ref)
+  header = @header(cell)
+  if header.holds_word(index) { return @memory.word_after(cell, 1 + header.refs + index) }
+  @memory.word_after(@word_in_parts(cell, index), 0)
+}
 
-pub fn Heap.set_word(edit self, ref: Ref, index: Int, word: u64) {
-  @store(@word_slot(ref, index), word)
+pub inline fn Heap.set_word(edit self, ref: Ref, index: Int, word: u64) {
+  cell = @cell_of(ref)
+  header = @header(cell)
+  if header.holds_word(index) {
+    @memory.word_after(cell, 1 + header.refs + index) = word
+  } else {
+    slot = @word_in_parts(cell, index)
+    @memory.word_after(slot, 0) = word
+  }
 }
 
 // Keeps an object alive, with all that it leads to, until it's been unrooted as many times.
@@ -220,14 +252,10 @@ fn Heap.allocate_in_parts(edit self, refs: Size, words: Size) -> Ref fails OutOf
   }
 
   spine = @allocate_cell(SlotCount(parts.size), 2, is_spine: true)
-  first_slot = Int(spine.link.cell) + 1
-  for index, part in parts {
-    @ledger.note_write(page_of(first_slot), none, part.link)
-    @store(first_slot + index, part.link.encode())
-  }
-
-  @store(first_slot + parts.size, u64(refs))
-  @store(first_slot + parts.size + 1, u64(words))
+  cell = Cell(spine.link.cell)
+  for index, part in parts { @write_ref(cell, 1 + index, part.link.encode()) }
+  @memory.word_after(cell, 1 + parts.size) = u64(refs)
+  @memory.word_after(cell, 2 + parts.size) = u64(words)
   spine
 }
 
@@ -245,64 +273,72 @@ fn Heap.add_page(edit self) -> Page {
   @memory.page_count() - 1
 }
 
-fn Heap.cell_of(self, ref: Ref) -> Cell {
+inline fn Heap.cell_of(self, ref: Ref) -> Cell {
   if not @has(ref) { panic("this object has been collected") }
   Cell(ref.link.cell)
 }
 
-fn Heap.ref_slot(edit self, ref: Ref, index: Int) -> Address {
-  cell = @cell_of(ref)
-  header = @header(cell)
-  if not 0 <= index < @shape_at(cell, header).refs { panic("the object has no such reference") }
-  @slot_address(cell, header, index)
+inline fn Heap.write_ref(edit self, address: Address, distance: Size, word: u64) {
+  before = replace(edit @memory.word_after(address, distance), word)
+  @ledger.note_write(page_of(address), before, word)
 }
 
-fn Heap.word_slot(edit self, ref: Ref, index: Int) -> Address {
-  cell = @cell_of(ref)
-  header = @header(cell)
-  shape = @shape_at(cell, header)
+// A word's place depends on how many references come first. This guesses at a few, so that its
+// cache miss needn't wait for the header's.
+inline fn Heap.prefetch_word(self, ref: Ref, index: Int) {
+  @memory.prefetch(Int(ref.link.cell) + 4 + index)
+}
+
+// These two find a slot that isn't in an object's own cell, and leave its page resident.
+
+fn Heap.ref_in_parts(edit self, cell: Address, index: Int) -> Address {
+  shape = @shape_at(cell)
+  if not 0 <= index < shape.refs { panic("the object has no such reference") }
+  @slot_in_parts(cell, shape, index)
+}
+
+fn Heap.word_in_parts(edit self, cell: Address, index: Int) -> Address {
+  shape = @shape_at(cell)
   if not 0 <= index < shape.words { panic("the object has no such word") }
-  @slot_address(cell, header, shape.refs + index)
+  @slot_in_parts(cell, shape, shape.refs + index)
 }
 
-fn Heap.shape_at(edit self, cell: Address, header: Header) -> Shape {
+inline fn Heap.shape_at(self, cell: Address) -> Shape {
+  header = Header.decode(@memory.word_after(cell, 0))
   if not header.is_spine { return Shape { refs: header.refs, words: header.words } }
-  at = cell + 1 + header.refs
-  Shape { refs: Size(@load(at)), words: Size(@load(at + 1)) }
-}
-
-fn Heap.slot_address(
-  edit self,
-  object_cell: Address,
-  object_header: Header,
-  object_slot: Size,
-) -> Address {
-  var cell = object_cell, header = object_header, slot = object_slot
-  while header.is_spine {
-    shape = @shape_at(cell, header)
-    part_slots = slots_per_part(shape.refs + shape.words)
-    part = Link.decode(@load(cell + 1 + slot / part_slots)) else panic("a spine has all its parts")
-    cell = part.cell
-    header = @header(cell)
-    slot %= part_slots
+  Shape {
+    refs: Size(@memory.word_after(cell, 1 + header.refs)),
+    words: Size(@memory.word_after(cell, 2 + header.refs)),
   }
-
-  cell + 1 + slot
 }
 
-fn Heap.header(edit self, cell: Address) -> Header { Header.decode(@load(cell)) }
+// A slot of an object, or of one of its parts.
+data Place { cell: Address, slots: Size, slot: Size }
 
-fn Heap.load(edit self, address: Address) -> u64 {
-  @touch(page_of(address))
-  @memory.words_of(page_of(address))[offset_of(address)]
+// The shape of the whole says which parts are spines, so their headers needn't be read.
+inline fn Heap.slot_in_parts(edit self, spine: Address, shape: Shape, slot: Size) -> Address {
+  var place = Place { cell: spine, slots: shape.refs + shape.words, slot }
+  if place.slots > large_part { place = @enter_part(place, large_part) }
+  if place.slots > medium_part { place = @enter_part(place, medium_part) }
+  if place.slots > small_part { place = @enter_part(place, small_part) }
+  place.cell + 1 + place.slot
 }
 
-fn Heap.store(edit self, address: Address, word: u64) {
-  @touch(page_of(address))
-  @memory.words_of(page_of(address))[offset_of(address)] = word
+inline fn Heap.enter_part(edit self, whole: Place, part_slots: Size) -> Place {
+  index = whole.slot / part_slots
+  part =
+    Link.decode(@memory.word_after(whole.cell, 1 + index)) else panic("a spine has all its parts")
+  @touch(page_of(part.cell))
+  start = index * part_slots
+  Place { cell: part.cell, slots: min(part_slots, whole.slots - start), slot: whole.slot - start }
 }
 
-fn Heap.touch(edit self, page: Page) {
+inline fn Heap.header(edit self, cell: Address) -> Header {
+  @touch(page_of(cell))
+  Header.decode(@memory.word_after(cell, 0))
+}
+
+inline fn Heap.touch(edit self, page: Page) {
   // Making room sends nothing to swap while there's an empty page.
   tested claim if (old @ledger).space.empty_page() is not none {
     every at in 0..@memory.page_count() {

@@ -12,26 +12,26 @@ pub const no_bits: PageBits = [0; lanes]
 
 pub type CellSet { pub pages: List<PageBits> = [] }
 
-pub fn CellSet.add_page(edit self) { @pages.push(no_bits) }
+pub inline fn CellSet.add_page(edit self) { @pages.push(no_bits) }
 
-pub fn CellSet.has(self, cell: Cell) -> Bool {
+pub inline fn CellSet.has(self, cell: Cell) -> Bool {
   page_of(cell) < @pages.size and (@pages[page_of(cell)][lane_of(cell)] & bit_of(cell)) != 0
 }
 
-pub fn CellSet.add(edit self, cell: Cell) {
+pub inline fn CellSet.add(edit self, cell: Cell) {
   claim every other: Cell { @has(other) == (other == cell or (old self).has(other)) }
 
   @pages[page_of(cell)][lane_of(cell)] |= bit_of(cell)
 }
 
-pub fn CellSet.remove(edit self, cell: Cell) {
+pub inline fn CellSet.remove(edit self, cell: Cell) {
   claim every other: Cell { @has(other) == (other != cell and (old self).has(other)) }
 
   @pages[page_of(cell)][lane_of(cell)] &= ~bit_of(cell)
 }
 
-fn lane_of(cell: Cell) -> Size { offset_of(cell) / granule_words / 64 }
-fn bit_of(cell: Cell) -> u64 { u64(1) << (cell / granule_words % 64) }
+inline fn lane_of(cell: Cell) -> Size { offset_of(cell) / granule_words / 64 }
+inline fn bit_of(cell: Cell) -> u64 { u64(1) << (cell / granule_words % 64) }
 
 pub fn difference(a: PageBits, b: PageBits) -> PageBits {
   var rest = a
@@ -40,7 +40,7 @@ pub fn difference(a: PageBits, b: PageBits) -> PageBits {
 }
 
 // The cell that the lowest set bit of a lane stands for.
-pub fn lowest_cell(page: Page, lane: Size, bits: u64) -> Cell {
+pub inline fn lowest_cell(page: Page, lane: Size, bits: u64) -> Cell {
   require lane < lanes, bits != 0
 
   page * page_words + (lane * 64 + bits.trailing_zeros()) * granule_words

@@ -63,14 +63,17 @@ pub fn Ledger.bookmarks(self, cell: Cell, memory: Memory) -> Int {
   count
 }
 
-// Call this when a reference slot is written.
-pub inline fn Ledger.note_write(edit self, page: Page, before: Link?, after: Link?) {
+// Call this when a reference slot is written, with the words that it held and holds.
+pub inline fn Ledger.note_write(edit self, page: Page, before: u64, after: u64) {
   if @is_counted(page) { @recount(page, before, after) }
 }
 
-fn Ledger.recount(edit self, page: Page, before: Link?, after: Link?) {
-  if after is some(link) and page_of(link.cell) != page { @changes.push(link.cell) }
-  if before is some(link) and page_of(link.cell) != page { @changes.push(link.cell | 1) }
+fn Ledger.recount(edit self, page: Page, before: u64, after: u64) {
+  if Link.decode(after) is some(link) and page_of(link.cell) != page { @changes.push(link.cell) }
+  if Link.decode(before) is some(link) and page_of(link.cell) != page {
+    @changes.push(link.cell | 1)
+  }
+
   @settle_if_due()
 }
 

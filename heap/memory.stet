@@ -78,11 +78,18 @@ pub fn Memory.words_of(self, page: Page) -> edit [u64] {
   @words[page * page_words..(page + 1) * page_words]
 }
 
+// Lends one word in the same way, which is on the same page as the address.
+pub inline fn Memory.word_after(self, address: Address, distance: Size) -> edit u64 {
+  require @is_resident(page_of(address)), offset_of(address) + distance < page_words
+
+  @words[address + distance]
+}
+
 // Reads a word wherever it is, from outside the simulation. It's only for catching a caller's bugs.
 pub fn Memory.peek(self, address: Address) -> u64 { @words[address] }
 
 // A hint to the real processor's cache, which the simulation doesn't see.
-pub fn Memory.prefetch(self, address: Address) { @words.prefetch(address) }
+pub fn Memory.prefetch(self, address: Int) { @words.prefetch(address) }
 
 pub fn Memory.prefetch_cells(self, page: Page, size: Size) {
   step = max(size, cache_line_words)

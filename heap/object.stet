@@ -14,17 +14,30 @@ pub type SlotCount = Int where 0 <= it <= max_slots
 // A spine's two words of data are the shape of the whole.
 pub const max_parts = max_slots - 2
 
+// The size of a whole part, at each level of spines. Three levels cover the largest heap.
+pub const small_part = max_slots
+pub const medium_part = small_part * max_parts
+pub const large_part = medium_part * max_parts
+
 // How many of a large object's slots go in each part but the last.
 pub fn slots_per_part(slots: Size) -> Size {
-  var part: Size = max_slots
-  while part * max_parts < slots { part *= max_parts }
-  part
+  if slots > large_part {
+    large_part
+  } else if slots > medium_part {
+    medium_part
+  } else {
+    small_part
+  }
 }
 
 // Tells apart the objects that have had the same cell. It's never 0, so a link's word isn't either.
 pub type Stamp = u32 where it != 0
 
 pub data Header { stamp: u32, refs: SlotCount, words: SlotCount, is_spine: Bool = false }
+
+// Whether a slot is in the object's own cell. A spine's cell has none of the whole's slots.
+pub fn Header.holds_ref(self, index: Int) -> Bool { not @is_spine and 0 <= index < @refs }
+pub fn Header.holds_word(self, index: Int) -> Bool { not @is_spine and 0 <= index < @words }
 
 pub fn Header.encode(self) -> u64 {
   claim Header.decode(result) == self
