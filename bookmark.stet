@@ -5,10 +5,10 @@ pub module
 import ./heap/cell_set { Cell }
 import ./heap/collector { Collector }
 import ./heap/ledger { Ledger }
-import ./heap/memory { Address, Memory, Page, page_of }
+import ./heap/memory { Address, Memory, Page, offset_of, page_of }
 import ./heap/object {
-  Header, Link, SlotCount, Stamp, initialize, large_part, max_slots, medium_part, null,
-  slots_per_part, small_part,
+  Header, Link, SlotCount, Stamp, large_part, max_slots, medium_part, null, slots_per_part,
+  small_part,
 }
 import ./heap/routine { RoutineCollector }
 import ./heap/space { CellSize, cell_size_for }
@@ -90,7 +90,7 @@ pub fn Heap.new(
 
 // Makes an object whose references are none and whose words are 0. It never collects, and it
 // reads swap only if the heap is at its limit and the last room is there.
-pub fn Heap.allocate(edit self, refs: Size = 0, words: Size = 0) -> Ref fails OutOfMemory {
+pub inline fn Heap.allocate(edit self, refs: Size = 0, words: Size = 0) -> Ref fails OutOfMemory {
   // allow(may-not-terminate): a part is smaller than its whole, and three spines cover the largest heap.
   if refs + words > max_slots { return @allocate_in_parts(refs, words) }
   @allocate_cell(SlotCount(refs), SlotCount(words), is_spine: false)
@@ -182,7 +182,7 @@ pub fn Heap.collect(edit self) {
 
 // Calls `collect` if a quarter of the RAM has been allocated since the last collection. It's cheap
 // otherwise, so call it wherever all that you need is rooted, such as between requests.
-pub fn Heap.collect_if_due(edit self) {
+pub inline fn Heap.collect_if_due(edit self) {
   if @words_since_collection >= @memory.ram_pages * memory.page_words / 4 { @collect() }
 }
 
@@ -223,17 +223,26 @@ fn Heap.count_collection(edit self) {
   @words_since_collection = 0
 }
 
-fn Heap.allocate_cell(edit self, refs: SlotCount, words: SlotCount, is_spine: Bool) -> Ref {
+inline fn Heap.allocate_cell(edit self, refs: SlotCount, words: SlotCount, is_spine: Bool) -> Ref {
   size = cell_size_for(CellSize(1 + refs + words))
-  page = @page_with_room(size)
-  @touch(page)
-  cell = @ledger.space.take_cell(page, size)
+  cell = @ledger.space.take_from_run(size) else @start_run(size)
+  @memory.touch_resident(page_of(cell))
   @words_since_collection += size
 
   // A cell is only reused after a collection, so their count tells its objects apart.
   stamp = Stamp(u32(1 + @collections % 0xffff_ffff))
-  initialize(edit @memory.words_of(page), cell, Header { stamp, refs, words, is_spine })
+  @memory.word_after(cell, 0) = Header { stamp, refs, words, is_spine }.encode()
   Ref { link: Link { cell: u32(cell), stamp } }
+}
+
+// Takes a cell, and blanks it together with the free ones that follow it.
+fn Heap.start_run(edit self, size: CellSize) -> Cell {
+  page = @page_with_room(size)
+  @touch(page)
+  cell = @ledger.space.take_cell(page, size)
+  end = @ledger.space.start_run(cell, size)
+  @memory.words_of(page)[offset_of(cell)..end - page * memory.page_words].fill(0)
+  cell
 }
 
 fn Heap.allocate_in_parts(edit self, refs: Size, words: Size) -> Ref fails OutOfMemory {

@@ -30,6 +30,18 @@ pub inline fn CellSet.remove(edit self, cell: Cell) {
   @pages[page_of(cell)][lane_of(cell)] &= ~bit_of(cell)
 }
 
+// The first cell in the set that comes after this one on its page.
+pub fn CellSet.next_on_page(self, cell: Cell) -> Cell? {
+  var wanted = ~(bit_of(cell) | (bit_of(cell) - 1))
+  for lane in lane_of(cell)..lanes {
+    bits = @pages[page_of(cell)][lane] & wanted
+    if bits != 0 { return lowest_cell(page_of(cell), lane, bits) }
+    wanted = u64.max_value()
+  }
+
+  none
+}
+
 inline fn lane_of(cell: Cell) -> Size { offset_of(cell) / granule_words / 64 }
 inline fn bit_of(cell: Cell) -> u64 { u64(1) << (cell / granule_words % 64) }
 

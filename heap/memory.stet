@@ -104,7 +104,7 @@ pub inline fn Memory.touch<T: Tenant>(edit self, page: Page, edit tenant: T) {
 }
 
 // Uses a page that's known to be in RAM. This has no way to fault or to evict.
-pub fn Memory.touch_resident(edit self, page: Page) {
+pub inline fn Memory.touch_resident(edit self, page: Page) {
   require @is_resident(page)
 
   @statuses[page] = :used

@@ -69,13 +69,6 @@ pub fn Link.decode(word: u64) -> Link? {
   Link { cell: u32.wrap(word), stamp: try Stamp.of(u32(word >> 32)) }
 }
 
-// Writes a new object, with null references and data of zeros.
-pub fn initialize(edit page: [u64], cell: Cell, header: Header) {
-  at = offset_of(cell)
-  page[at] = header.encode()
-  page[at + 1..at + 1 + header.refs + header.words].fill(0)
-}
-
 // Visits the cell of each object that this one points at.
 pub inline fn each_target(page: [u64], cell: Cell, visit: fn(Cell)) {
   at = offset_of(cell)

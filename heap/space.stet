@@ -4,7 +4,7 @@
 // its pages, so finding room and sweeping touch none of them.
 import bitset { BitSet }
 import ./cell_set { Cell, CellSet, PageBits, granule_words, lanes, lowest_cell, no_bits }
-import ./memory { Page, State, page_words }
+import ./memory { Page, State, page_of, page_words }
 
 pub type CellSize = Int where 1 <= it <= page_words
 
@@ -25,10 +25,17 @@ fn Pool.index(self) -> Size {
 
 type Entry { pool: u16, position: u32 }
 
+// Free cells in a row, on the page that their size is to use next. The last isn't taken from here,
+// since it may fill the page.
+data Run { next: Int = 0, last: Int = 0 }
+
 pub type Space {
   pub readonly live: CellSet = CellSet {},
   pub readonly object_count: Size = 0,
   pools: List<List<u32>>,
+
+  // A run for each pool, which only an open one uses, and which ends at any change to the pool.
+  runs: List<Run>,
 
   // Most pages are full, and come and go at the cost of reading a bit.
   full_pages: BitSet = BitSet.new(),
@@ -55,7 +62,9 @@ const cell_starts: List<PageBits> = List.filled_by(page_words, at => {
 
 pub fn cell_size_for(words: CellSize) -> CellSize { cell_sizes[words - 1] }
 
-pub fn Space.new() -> Space { Space { pools: List.filled(pool_count, List<u32>()) } }
+pub fn Space.new() -> Space {
+  Space { pools: List.filled(pool_count, List<u32>()), runs: List.filled(pool_count, Run {}) }
+}
 
 pub fn Space.add_page(edit self) {
   edit unmapped = @pools[Pool.unmapped.index()]
@@ -89,6 +98,26 @@ pub fn Space.page_with_room(self, size: CellSize) -> Page? {
 
 pub fn Space.swapped_page_with_room(self, size: CellSize) -> Page? { @page_in(:open_in_swap(size)) }
 
+// Takes the cell that `take_cell` would, if it's the next in a run.
+pub inline fn Space.take_from_run(edit self, size: CellSize) -> Cell? {
+  edit run = @runs[Pool.open(size).index()]
+  if run.next >= run.last { return none }
+  cell = Cell(run.next)
+  run.next += size
+  @live.add(cell)
+  @object_count += 1
+  cell
+}
+
+// Starts a run after the cell that was just taken, and returns where its last cell ends.
+pub fn Space.start_run(edit self, taken: Cell, size: CellSize) -> Int {
+  page = page_of(taken)
+  page_end = page * page_words + page_words / size * size
+  end = @live.next_on_page(taken) else page_end
+  @runs[Pool.open(size).index()] = Run { next: taken + size, last: end - size }
+  end
+}
+
 // Takes the first free cell of a resident page that has room for this size.
 pub fn Space.take_cell(edit self, page: Page, size: CellSize) -> Cell {
   was_empty = not @holds_objects(page)
@@ -121,6 +150,7 @@ pub inline fn Space.refile(edit self, page: Page, state: State) {
 
 fn Space.move(edit self, page: Page, state: State) {
   if @entries[page].take() is some(entry) {
+    @runs[entry.pool] = Run {}
     _ = @pools[entry.pool].swap_remove(entry.position)
     if @pools[entry.pool].get(entry.position) is some(moved) { @entries[moved] = entry }
   }
@@ -136,6 +166,7 @@ fn Space.move(edit self, page: Page, state: State) {
 }
 
 fn Space.join(edit self, page: Page, pool: Pool) {
+  @runs[pool.index()] = Run {}
   edit pages = @pools[pool.index()]
   @entries[page] = Entry { pool: u16(pool.index()), position: u32(pages.size) }
   pages.push(u32(page))
