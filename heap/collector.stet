@@ -4,6 +4,8 @@ import ./ledger { Ledger }
 import ./memory { Memory, Page, page_of }
 import ./object { clear_links, each_target }
 
+const objects_worth_a_page = 3
+
 // Between collections nothing is marked, and nothing is waiting to be scanned.
 pub type Collector { marks: CellSet = CellSet {}, unscanned: List<u32> = [] }
 
@@ -13,12 +15,7 @@ pub fn Collector.add_page(edit self) { @marks.add_page() }
 
 // Ordinary marking, which follows every reference from the roots, whatever it has to read back.
 pub fn Collector.collect_all(edit self, edit memory: Memory, edit ledger: Ledger, roots: CellSet) {
-  for page, cells in roots.pages { each_cell(page, cells, cell => @mark(cell)) }
-  while @unscanned.pop() is some(cell) {
-    memory.touch(page_of(cell), edit ledger)
-    each_target(memory.words_of(page_of(cell)), cell, target => @mark(target))
-  }
-
+  @mark_all(edit memory, edit ledger, roots)
   if ledger.marking is :bookmarking { @unlink_garbage(edit memory, edit ledger) }
 
   ledger.settle()
@@ -31,12 +28,40 @@ pub fn Collector.collect_all(edit self, edit memory: Memory, edit ledger: Ledger
   }
 }
 
+// The order of this search decides which pages fault, so it's part of every report.
+fn Collector.mark_all(edit self, edit memory: Memory, edit ledger: Ledger, roots: CellSet) {
+  for page, cells in roots.pages { each_cell(page, cells, cell => @mark(cell)) }
+  var scanned = 0, faults = 0
+  while @unscanned.pop() is some(cell) {
+    page = page_of(cell)
+    scanned += 1
+
+    // A page that's away is seldom in the real cache either. If faults have been leading to several
+    // objects each, it's quicker to fetch all of them than to miss on each in turn.
+    if not memory.is_resident(page) {
+      faults += 1
+      if scanned >= faults * objects_worth_a_page {
+        memory.prefetch_cells(page, ledger.space.cell_size(page))
+      }
+    }
+
+    memory.touch(page, edit ledger)
+    each_target(memory.words_of(page), cell, target => {
+      memory.prefetch(target)
+      @mark(target)
+    })
+  }
+}
+
 // Garbage on a swapped page holds bookmarks, which only its return can release. So this brings back
 // each such page, and clears the garbage's references in case it leaves again.
 fn Collector.unlink_garbage(self, edit memory: Memory, edit ledger: Ledger) {
-  swapped = List
-    .filled_by(memory.page_count(), page => Page(page))
-    .filter(page => memory.state(page) is :swapped)
+  var swapped = List<u32>()
+  for page in 0..memory.page_count() {
+    if memory.state(page) is :swapped and @garbage_on(page, ledger) != no_bits {
+      swapped.push(u32(page))
+    }
+  }
 
   // The resident pages come first. They cause no eviction, so no page can leave while it points at
   // something that's freed here. Once they're all unlinked, garbage that still has a count is
@@ -46,8 +71,11 @@ fn Collector.unlink_garbage(self, edit memory: Memory, edit ledger: Ledger) {
   for page in resident { @free_unbookmarked(page, edit ledger) }
 
   // Freeing what we can now often leaves an empty page to offer for the next one.
-  for page in swapped {
-    if @garbage_on(page, ledger) == no_bits { continue }
+  for at, page in swapped {
+    if swapped.get(at + 1) is some(next) {
+      memory.prefetch_cells(next, ledger.space.cell_size(next))
+    }
+
     @unlink(page, edit memory, edit ledger)
     @free_unbookmarked(page, edit ledger)
   }
@@ -75,7 +103,7 @@ fn Collector.take_marks(edit self, page: Page) -> PageBits {
   replace(edit @marks.pages[page], no_bits)
 }
 
-fn Collector.mark(edit self, cell: Cell) {
+inline fn Collector.mark(edit self, cell: Cell) {
   if @marks.has(cell) { return }
   @marks.add(cell)
   @unscanned.push(u32(cell))
