@@ -2,17 +2,20 @@
 
 pub module
 
+import parallel
 import ./bookmark { Heap, Marking, PageCount, Stats }
 
 pub data Report { bookmarking: Stats, ordinary: Stats }
 
-// Runs the workload once on a new heap of each kind. It's pure, so the first run can't change what
-// the second does.
+// Runs the workload once on a new heap of each kind, both at once if there are cores for it. It's
+// pure, so neither run can change what the other does.
 pub fn compare<E>(ram_pages: PageCount, workload: pure fn(edit Heap) fails E) -> Report fails E {
-  Report {
-    bookmarking: run(ram_pages, :bookmarking, workload),
-    ordinary: run(ram_pages, :ordinary, workload),
-  }
+  (bookmarking, ordinary) = parallel.both_complete(
+    () => run(ram_pages, :bookmarking, workload),
+    () => run(ram_pages, :ordinary, workload),
+  )
+
+  Report { bookmarking, ordinary }
 }
 
 fn run<E>(ram_pages: PageCount, marking: Marking, workload: pure fn(edit Heap) fails E) -> Stats

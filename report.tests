@@ -37,3 +37,14 @@ test "the two are alike when nothing is swapped" {
   expect report.bookmarking == report.ordinary
   expect report.ordinary is Stats { faults: 0, empty_pages_offered: 1, objects: 1, .. }
 }
+
+type GaveUp { faults: Int }
+
+test "if both runs fail, the bookmarking one's failure is reported" {
+  expect compare(1, (edit heap) => {
+    for _ in 0..2 { heap.root(heap.allocate(words: 500)) }
+    heap.collect()
+    heap.collect()
+    fail GaveUp { faults: heap.stats().faults }
+  }) fails GaveUp { faults: 0 }
+}
