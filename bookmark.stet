@@ -121,10 +121,7 @@ pub inline fn Heap.get_ref(edit self, ref: Ref, index: Int) -> Ref? {
     @memory.word_after(@ref_in_parts(cell, index), 0)
   }
 
-  // The caller is likely to use it next.
-  link = try Link.decode(word)
-  @memory.prefetch(link.cell)
-  Ref { link }
+  Ref { link: try Link.decode(word) }
 }
 
 pub inline fn Heap.set_ref(edit self, ref: Ref, index: Int, target: Ref?) {
