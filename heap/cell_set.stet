@@ -45,6 +45,11 @@ pub fn CellSet.next_on_page(self, cell: Cell) -> Cell? {
 inline fn lane_of(cell: Cell) -> Size { offset_of(cell) / granule_words / 64 }
 inline fn bit_of(cell: Cell) -> u64 { u64(1) << (cell / granule_words % 64) }
 
+// Whether a page's bits have the cell that starts this many words into it.
+pub inline fn has_offset(bits: PageBits, offset: Size) -> Bool {
+  ((bits[offset / granule_words / 64] >> (offset / granule_words % 64)) & 1) == 1
+}
+
 pub fn difference(a: PageBits, b: PageBits) -> PageBits {
   var rest = a
   for lane in 0..lanes { rest[lane] &= ~b[lane] }

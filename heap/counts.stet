@@ -2,8 +2,8 @@
 //
 // There's a bit for each word of the heap, and a cell's count is a number in its own words' bits.
 // Only a count that outgrows them needs an entry in a map.
-import ./cell_set { Cell }
-import ./memory { page_words }
+import ./cell_set { Cell, granule_words }
+import ./memory { Page, page_words }
 import ./space { CellSize }
 
 pub type Counts { lanes: List<u64> = [], excess: Map<Cell, Int> = Map() }
@@ -13,6 +13,12 @@ pub fn Counts.new() -> Counts { Counts {} }
 pub fn Counts.add_page(edit self) { @lanes.grow_by(page_words / 64, 0) }
 
 pub fn Counts.prefetch(self, cell: Cell) { @lanes.prefetch(cell / 64) }
+
+// A page's counts are a cache line's worth, and may lie across two.
+pub fn Counts.prefetch_page(self, page: Page) {
+  @prefetch(page * page_words)
+  @prefetch((page + 1) * page_words - granule_words)
+}
 
 // A cell has to be given with the same size for as long as its count isn't zero.
 pub inline fn Counts.count(self, cell: Cell, size: CellSize) -> Int {

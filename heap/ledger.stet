@@ -95,6 +95,8 @@ fn Ledger.count(self, cell: Cell) -> Int {
   count
 }
 
+pub fn Ledger.prefetch_counts(self, page: Page) { @counts.prefetch_page(page) }
+
 pub inline fn Ledger.settled_count(self, cell: Cell, size: CellSize) -> Int {
   require @is_settled()
 

@@ -65,8 +65,11 @@ pub fn Link.encode(self) -> u64 {
   (u64(@stamp) << 32) | u64(@cell)
 }
 
+// The cell that a reference slot points at, which is 0 if it's null.
+pub fn cell_in(word: u64) -> u32 { u32.wrap(word) }
+
 pub fn Link.decode(word: u64) -> Link? {
-  Link { cell: u32.wrap(word), stamp: try Stamp.of(u32(word >> 32)) }
+  Link { cell: cell_in(word), stamp: try Stamp.of(u32(word >> 32)) }
 }
 
 // Visits the cell of each object that this one points at.

@@ -2,15 +2,20 @@
 //
 // A region reads its pages once, in order, and copies out the references to resident objects. It
 // then marks on that small graph, which fits in a core's cache where the pages wouldn't.
-import ./cell_set { Cell, CellSet, PageBits, granule_words, no_bits, select }
+import ./cell_set { Cell, CellSet, PageBits, granule_words, has_offset, no_bits, select }
 import ./ledger { Ledger }
-import ./memory { Memory, Page, max_pages, offset_of, page_of, page_words }
-import ./object { each_target }
+import ./memory { Address, Memory, Page, max_pages, offset_of, page_of, page_words }
+import ./object { Header, cell_in, null }
+import ./space { CellSize }
 
 pub const max_regions = 16
 
 // Enough for the smallest cells, on a region's share of the largest heap.
 const nodes_per_region = max_pages / max_regions * page_words / granule_words
+
+// Objects have a few references each, and a loop over them would be mispredicted for most. So this
+// many are copied whatever their number, and the next copy overwrites those that were spare.
+const few = 4
 
 // During a collection, each resident cell has a number, which also tells its region.
 pub type Node = u32
@@ -21,14 +26,26 @@ fn index_of(node: Node) -> Size { node % nodes_per_region }
 // How a resident page's cells are numbered. Multiplying by the reciprocal divides by the cell size.
 pub data Numbering { first: Node = 0, reciprocal: u16 = 0 }
 
-fn Numbering.node(self, cell: Cell) -> Node { @first + Node((offset_of(cell) * @reciprocal) >> 16) }
+fn Numbering.node(self, cell: Address) -> Node {
+  @first + Node((offset_of(cell) * @reciprocal) >> 16)
+}
 
 // Some of a page's objects, which are to be freed.
 pub data Garbage { page: Page, objects: PageBits }
 
+// One page's reference slots, side by side.
+type Slots {
+  words: [u64; page_words + few] = [0; page_words + few],
+
+  // Where each cell's slots start, and for each slot, how many edges come before it.
+  starts: [u16; page_words / granule_words] = [0; page_words / granule_words],
+  edges_before: [u32; page_words] = [0; page_words],
+}
+
 // The lists are kept between collections only for their capacity.
 pub type Region {
   number: Size,
+  slots: Slots = Slots {},
   pages: List<u32> = [],
 
   // What each node points at is in `edges`, from its own start up to the next node's.
@@ -39,8 +56,9 @@ pub type Region {
   discounts: List<u32> = [],
   is_marked: List<Bool> = [],
 
-  // The nodes that have been reached and are still to be marked.
-  pub reached: List<Node> = [],
+  // The nodes that other regions have reached, and room for all that they lead to.
+  pub inbox: List<Node> = [],
+  queue: List<Node> = [],
 
   // Other regions' nodes: first those to discount, and later those that have been reached.
   pub outbox: List<Node> = [],
@@ -75,84 +93,156 @@ pub fn Region.scan(edit self, memory: Memory, ledger: Ledger, numberings: [Numbe
   @discounts.grow_by(nodes, 0)
   @is_marked.clear()
   @is_marked.grow_by(nodes, false)
-  var node: Size = 0, edge_count: Size = 0
-  for at, page in @pages {
+  var first_node: Size = 0, edge_count: Size = 0
+  for at in 0..@pages.size {
+    page = Page(@pages[at])
     if @pages.get(at + 1) is some(next) {
       memory.prefetch_cells(next, ledger.space.cell_size(next))
+      ledger.space.live.pages.prefetch(next)
     }
 
-    @edges.grow_to(edge_count + page_words, 0)
-    edit edges = @edges[..]
-    edit starts = @starts[..]
-    words = memory.words_of(page)
-    first_edge = edge_count
     size = ledger.space.cell_size(page)
-    for index in 0..page_words / size {
-      cell = Cell(page * page_words + index * size)
-      starts[node] = u32(edge_count)
-      node += 1
-      if not ledger.space.live.has(cell) { continue }
-
-      // A path that enters a swapped page can be dropped there, since wherever it comes out again
-      // has a bookmark.
-      each_target(words, cell, target => {
-        edges[edge_count] = u32(target)
-        edge_count += Int(memory.is_resident(page_of(target)))
-      })
+    cells = page_words / size
+    @edges.grow_to(edge_count + page_words, 0)
+    slot_count = @slots.gather(memory.words_of(page), ledger.space.live.pages[page], size)
+    added =
+      @slots.keep_resident(slot_count, memory, edit @edges[edge_count..edge_count + page_words])
+    for index, edit start in @starts[first_node..first_node + cells] {
+      start = u32(edge_count) + @slots.edges_before[@slots.starts[index]]
     }
 
-    is_counted = ledger.is_counted(page)
-    for edit edge in edges[first_edge..edge_count] {
-      target = Cell(edge)
-      edge = numberings[page_of(target)].node(target)
-      if is_counted and page_of(target) != page {
-        if region_of(edge) == @number {
-          @discounts[index_of(edge)] += 1
-        } else {
-          @outbox.push(edge)
-        }
-      }
-    }
+    @number_edges(edge_count, edge_count + added, page, ledger.is_counted(page), numberings)
+    first_node += cells
+    edge_count += added
   }
 
   @starts[nodes] = u32(edge_count)
+  @edges.grow_to(edge_count + few, 0)
+  @queue.grow_to(edge_count + few, 0)
+}
+
+// Copies a page's reference slots, and returns how many there are.
+inline fn Slots.gather(edit self, page: [u64], live: PageBits, size: CellSize) -> Size {
+  var count: Size = 0
+  for index in 0..page_words / size {
+    at = index * size
+    refs = Header.decode(page[at]).refs * Int(has_offset(live, at))
+    @starts[index] = u16(count)
+    if refs <= few and at + few < page_words {
+      @words[count..count + few].copy_from(page[at + 1..at + 1 + few])
+    } else {
+      @words[count..count + refs].copy_from(page[at + 1..at + 1 + refs])
+    }
+
+    count += refs
+  }
+
+  count
+}
+
+// Writes out the resident cells that the slots point at, and returns how many there are. A path
+// that enters a swapped page can be dropped there, since wherever it comes out again has a
+// bookmark.
+inline fn Slots.keep_resident(edit self, count: Size, memory: Memory, edit targets: [u32]) -> Size {
+  var kept: Size = 0
+  for at, word in @words[..count] {
+    @edges_before[at] = u32(kept)
+    target = cell_in(word)
+    targets[kept] = target
+    kept += Int((word != null) & memory.is_resident(page_of(target)))
+  }
+
+  @edges_before[count] = u32(kept)
+  kept
+}
+
+// Turns a page's edges from cells into nodes.
+inline fn Region.number_edges(
+  edit self,
+  from: Size,
+  to: Size,
+  page: Page,
+  is_counted: Bool,
+  numberings: [Numbering],
+) {
+  for edit edge in @edges[from..to] {
+    target = Address(edge)
+    edge = numberings[page_of(target)].node(target)
+    is_discount = is_counted & (page_of(target) != page)
+    if region_of(edge) == @number {
+      @discounts[index_of(edge)] += u32(Int(is_discount))
+    } else if is_discount {
+      @outbox.push(edge)
+    }
+  }
 }
 
 pub fn Region.discount(edit self, node: Node) { @discounts[index_of(node)] += 1 }
 
 // Marks the roots and the bookmarked objects, and all that they lead to within the region.
 pub fn Region.mark_from_roots(edit self, ledger: Ledger, roots: CellSet) {
-  var node: Size = 0
-  for page in @pages {
-    size = ledger.space.cell_size(page)
-    for index in 0..page_words / size {
-      cell = Cell(page * page_words + index * size)
-      if roots.has(cell) or ledger.settled_count(cell, size) > @discounts[node] {
-        @reached.push(Node(@number * nodes_per_region + node))
-      }
+  var node: Size = 0, queued: Size = 0
+  for at in 0..@pages.size {
+    page = Page(@pages[at])
+    if @pages.get(at + 2) is some(later) {
+      ledger.prefetch_counts(later)
+      roots.pages.prefetch(later)
+    }
 
+    size = ledger.space.cell_size(page)
+    rooted = roots.pages[page]
+    for index in 0..page_words / size {
+      count = ledger.settled_count(Cell(page * page_words + index * size), size)
+      is_held = has_offset(rooted, index * size) | (count > @discounts[node])
+      @is_marked[node] = is_held
+      queued = @queue_edges(node, is_held, queued)
       node += 1
     }
   }
 
-  @mark_reached()
+  @mark_queue(queued)
 }
 
-pub fn Region.mark_reached(edit self) {
-  var at: Size = 0
-  while at < @reached.size {
-    // allow(may-not-terminate): a node's edges are only added when it's marked, which happens once.
-    node = @reached[at]
+pub fn Region.mark_inbox(edit self) {
+  var queued: Size = 0
+  for at in 0..@inbox.size { queued = @mark(index_of(@inbox[at]), queued) }
+  @inbox.clear()
+  @mark_queue(queued)
+}
+
+// A node's edges are only queued when it's first marked, so the queue has room for them.
+fn Region.mark_queue(edit self, initial: Size) {
+  var at: Size = 0, queued = initial
+  while at < queued {
+    decreases @queue.size - at
+
+    node = @queue[at]
     at += 1
-    index = index_of(node)
-    if region_of(node) != @number {
+    if region_of(node) == @number {
+      queued = @mark(index_of(node), queued)
+    } else {
       @outbox.push(node)
-    } else if not replace(edit @is_marked[index], true) {
-      @reached.extend(@edges[@starts[index]..@starts[index + 1]])
     }
   }
+}
 
-  @reached.clear()
+// These two return the queue's new length.
+
+inline fn Region.mark(edit self, index: Size, queued: Size) -> Size {
+  was_marked = replace(edit @is_marked[index], true)
+  @queue_edges(index, not was_marked, queued)
+}
+
+inline fn Region.queue_edges(edit self, index: Size, is_wanted: Bool, queued: Size) -> Size {
+  start = Int(@starts[index])
+  count = (@starts[index + 1] - start) * Int(is_wanted)
+  if count <= few {
+    @queue[queued..queued + few].copy_from(@edges[start..start + few])
+  } else {
+    @queue[queued..queued + count].copy_from(@edges[start..start + count])
+  }
+
+  queued + count
 }
 
 // Lists the objects that weren't marked.
@@ -160,6 +250,9 @@ pub fn Region.find_garbage(edit self, ledger: Ledger, numberings: [Numbering]) {
   @garbage.clear()
   for page in @pages {
     numbering = numberings[page]
+    first = index_of(numbering.first)
+    cells = page_words / ledger.space.cell_size(page)
+    if @is_marked[first..first + cells].all(is_marked => is_marked) { continue }
     objects = select(
       page,
       ledger.space.live.pages[page],

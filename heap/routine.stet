@@ -82,12 +82,12 @@ fn find_garbage(
   regions.parallel_each((_, edit region) => region.mark_from_roots(ledger, roots))
   loop {
     // allow(may-not-terminate): a node's edges are only sent when it's marked, which happens once.
-    sent = deliver(edit regions, (edit region, node) => region.reached.push(node))
+    sent = deliver(edit regions, (edit region, node) => region.inbox.push(node))
     if sent == 0 { break }
     if sent < nodes_for_threads {
-      for edit region in regions { region.mark_reached() }
+      for edit region in regions { region.mark_inbox() }
     } else {
-      regions.parallel_each((_, edit region) => region.mark_reached())
+      regions.parallel_each((_, edit region) => region.mark_inbox())
     }
   }
 

@@ -82,7 +82,9 @@ pub fn Space.cell_size(self, page: Page) -> CellSize {
 
 pub fn Space.prefetch_cell_size(self, page: Page) { @extra_granules.prefetch(page) }
 
-pub fn Space.holds_objects(self, page: Page) -> Bool { @live.pages[page] != no_bits }
+pub inline fn Space.holds_objects(self, page: Page) -> Bool {
+  @full_pages.has(page) or @live.pages[page] != no_bits
+}
 
 pub fn Space.unused_pages(self) -> Int {
   @pools[Pool.empty.index()].size + @pools[Pool.unmapped.index()].size
