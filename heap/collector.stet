@@ -7,7 +7,11 @@ import ./object { clear_links, each_target }
 const objects_worth_a_page = 3
 
 // Between collections nothing is marked, and nothing is waiting to be scanned.
-pub type Collector { marks: CellSet = CellSet {}, unscanned: List<u32> = [] }
+pub type Collector {
+  marks: CellSet = CellSet {},
+  unscanned: List<u32> = [],
+  released: List<u32> = [],
+}
 
 pub fn Collector.new() -> Collector { Collector {} }
 
@@ -55,7 +59,7 @@ fn Collector.mark_all(edit self, edit memory: Memory, edit ledger: Ledger, roots
 
 // Garbage on a swapped page holds bookmarks, which only its return can release. So this brings back
 // each such page, and clears the garbage's references in case it leaves again.
-fn Collector.unlink_garbage(self, edit memory: Memory, edit ledger: Ledger) {
+fn Collector.unlink_garbage(edit self, edit memory: Memory, edit ledger: Ledger) {
   var swapped = List<u32>()
   for page in 0..memory.page_count() {
     if memory.state(page) is :swapped and @garbage_on(page, ledger) != no_bits {
@@ -85,10 +89,12 @@ fn Collector.garbage_on(self, page: Page, ledger: Ledger) -> PageBits {
   difference(ledger.space.live.pages[page], @marks.pages[page])
 }
 
-fn Collector.unlink(self, page: Page, edit memory: Memory, edit ledger: Ledger) {
+fn Collector.unlink(edit self, page: Page, edit memory: Memory, edit ledger: Ledger) {
   memory.touch(page, edit ledger)
   garbage = @garbage_on(page, ledger)
-  ledger.withdraw(page, garbage, memory.words_of(page))
+  @released.clear()
+  ledger.list_counted(page, garbage, memory.words_of(page), edit @released)
+  ledger.withdraw(@released)
   each_cell(page, garbage, cell => clear_links(edit memory.words_of(page), cell))
 }
 

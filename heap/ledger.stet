@@ -77,11 +77,25 @@ fn Ledger.recount(edit self, page: Page, before: u64, after: u64) {
   @settle_if_due()
 }
 
-// Takes these objects' references out of the counts, before they're cleared or freed.
-pub fn Ledger.withdraw(edit self, page: Page, objects: PageBits, words: [u64]) {
-  if not @is_counted(page) { return }
-  each_outside_target(page, objects, words, target => @changes.push(u32(target) | 1))
-  @settle_if_due()
+// Adds to a list the target of each counted reference in some of a page's objects.
+pub fn Ledger.list_counted(
+  self,
+  page: Page,
+  objects: PageBits,
+  words: [u64],
+  edit targets: List<u32>,
+) {
+  if @is_counted(page) {
+    each_outside_target(page, objects, words, target => targets.push(u32(target)))
+  }
+}
+
+// Takes references out of the counts, since they're about to be cleared or freed.
+pub fn Ledger.withdraw(edit self, targets: [u32]) {
+  for target in targets {
+    @changes.push(target | 1)
+    @settle_if_due()
+  }
 }
 
 fn Ledger.count(self, cell: Cell) -> Int {
@@ -95,7 +109,10 @@ fn Ledger.count(self, cell: Cell) -> Int {
   count
 }
 
-pub fn Ledger.prefetch_counts(self, page: Page) { @counts.prefetch_page(page) }
+pub fn Ledger.prefetch_page(self, page: Page) {
+  @counts.prefetch_page(page)
+  @space.prefetch_page(page)
+}
 
 pub inline fn Ledger.settled_count(self, cell: Cell, size: CellSize) -> Int {
   require @is_settled()
@@ -111,7 +128,7 @@ pub fn Ledger.counted(self, page: Page, cells: PageBits) -> PageBits {
 
 pub fn Ledger.is_settled(self) -> Bool { @changes.is_empty() }
 
-fn Ledger.settle_if_due(edit self) {
+inline fn Ledger.settle_if_due(edit self) {
   if @changes.size >= batch_size { @settle() }
 }
 

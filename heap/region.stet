@@ -2,7 +2,7 @@
 //
 // A region reads its pages once, in order, and copies out the references to resident objects. It
 // then marks on that small graph, which fits in a core's cache where the pages wouldn't.
-import ./cell_set { Cell, CellSet, PageBits, granule_words, has_offset, no_bits, select }
+import ./cell_set { Cell, CellSet, PageBits, each_cell, granule_words, has_offset, no_bits, select }
 import ./ledger { Ledger }
 import ./memory { Address, Memory, Page, max_pages, offset_of, page_of, page_words }
 import ./object { Header, cell_in, null }
@@ -56,13 +56,16 @@ pub type Region {
   discounts: List<u32> = [],
   is_marked: List<Bool> = [],
 
-  // The nodes that other regions have reached, and room for all that they lead to.
-  pub inbox: List<Node> = [],
+  // The nodes that have been reached, and may not be marked yet.
   queue: List<Node> = [],
 
-  // Other regions' nodes: first those to discount, and later those that have been reached.
+  // Nodes that go from one region to another: first those to discount, and later those to mark.
+  pub inbox: List<Node> = [],
   pub outbox: List<Node> = [],
+
+  // What's to be freed, and the target of each counted reference in it.
   pub readonly garbage: List<Garbage> = [],
+  pub readonly released: List<u32> = [],
 }
 
 pub fn Region.new(number: Size) -> Region { Region { number } }
@@ -177,15 +180,15 @@ inline fn Region.number_edges(
   }
 }
 
-pub fn Region.discount(edit self, node: Node) { @discounts[index_of(node)] += 1 }
-
 // Marks the roots and the bookmarked objects, and all that they lead to within the region.
 pub fn Region.mark_from_roots(edit self, ledger: Ledger, roots: CellSet) {
+  for node in @inbox { @discounts[index_of(node)] += 1 }
+  @inbox.clear()
   var node: Size = 0, queued: Size = 0
   for at in 0..@pages.size {
     page = Page(@pages[at])
     if @pages.get(at + 2) is some(later) {
-      ledger.prefetch_counts(later)
+      ledger.prefetch_page(later)
       roots.pages.prefetch(later)
     }
 
@@ -246,7 +249,7 @@ inline fn Region.queue_edges(edit self, index: Size, is_wanted: Bool, queued: Si
 }
 
 // Lists the objects that weren't marked.
-pub fn Region.find_garbage(edit self, ledger: Ledger, numberings: [Numbering]) {
+pub fn Region.find_garbage(edit self, memory: Memory, ledger: Ledger, numberings: [Numbering]) {
   @garbage.clear()
   for page in @pages {
     numbering = numberings[page]
@@ -259,5 +262,19 @@ pub fn Region.find_garbage(edit self, ledger: Ledger, numberings: [Numbering]) {
       cell => not @is_marked[index_of(numbering.node(cell))],
     )
     if objects != no_bits { @garbage.push(Garbage { page, objects }) }
+  }
+
+  @released.clear()
+  for at, garbage in @garbage {
+    if @garbage.get(at + 2) is some(later) and ledger.is_counted(later.page) {
+      each_cell(later.page, later.objects, cell => memory.prefetch(cell))
+    }
+
+    ledger.list_counted(
+      garbage.page,
+      garbage.objects,
+      memory.words_of(garbage.page),
+      edit @released,
+    )
   }
 }

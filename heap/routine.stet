@@ -2,12 +2,15 @@
 // depends only on what's in RAM, and not on the size of the heap.
 import ./cell_set { CellSet }
 import ./ledger { Ledger }
-import ./memory { Memory }
-import ./region { Node, Numbering, Region, max_regions, region_of }
+import ./memory { Memory, Page }
+import ./region { Numbering, Region, max_regions, region_of }
 
 // With fewer pages than this for each region, or fewer nodes to mark, threads don't pay.
 const pages_per_thread = 256
 const nodes_for_threads = 4096
+
+// How many pages ahead of a loop their records are fetched into the cache.
+const lookahead = 16
 
 pub type RoutineCollector {
   pages_per_region: Size where it > 0,
@@ -37,19 +40,22 @@ pub fn RoutineCollector.collect(
   find_garbage(edit @regions, memory, ledger, roots, @numberings)
 
   // Garbage may point at other garbage, so no count is final until all of it is withdrawn.
+  for region in @regions { ledger.withdraw(region.released) }
+  ledger.settle()
   for region in @regions {
-    for garbage in region.garbage {
-      ledger.withdraw(garbage.page, garbage.objects, memory.words_of(garbage.page))
+    for at, garbage in region.garbage {
+      if region.garbage.get(at + lookahead) is some(later) { ledger.prefetch_page(later.page) }
+      ledger.free(garbage.page, garbage.objects)
     }
   }
 
-  ledger.settle()
-  for region in @regions {
-    for garbage in region.garbage { ledger.free(garbage.page, garbage.objects) }
-  }
+  for at in 0..memory.frames.size {
+    if memory.frames.get(at + lookahead) is some(later) and not ledger.space.is_full(later) {
+      ledger.space.prefetch_page(later)
+    }
 
-  // To the clock, marking an object is a use of its page.
-  for page in memory.frames.list() {
+    // To the clock, marking an object is a use of its page.
+    page = Page(memory.frames[at])
     if ledger.space.holds_objects(page) { memory.touch_resident(page) }
     ledger.space.refile(page, :resident)
   }
@@ -78,11 +84,11 @@ fn find_garbage(
   numberings: [Numbering],
 ) {
   regions.parallel_each((_, edit region) => region.scan(memory, ledger, numberings))
-  _ = deliver(edit regions, (edit region, node) => region.discount(node))
+  _ = deliver(edit regions)
   regions.parallel_each((_, edit region) => region.mark_from_roots(ledger, roots))
   loop {
     // allow(may-not-terminate): a node's edges are only sent when it's marked, which happens once.
-    sent = deliver(edit regions, (edit region, node) => region.inbox.push(node))
+    sent = deliver(edit regions)
     if sent == 0 { break }
     if sent < nodes_for_threads {
       for edit region in regions { region.mark_inbox() }
@@ -91,16 +97,16 @@ fn find_garbage(
     }
   }
 
-  regions.parallel_each((_, edit region) => region.find_garbage(ledger, numberings))
+  regions.parallel_each((_, edit region) => region.find_garbage(memory, ledger, numberings))
 }
 
 // Hands each node in an outbox to its own region, and returns how many there were.
-fn deliver(edit regions: [Region], receive: fn(edit Region, Node)) -> Size {
+fn deliver(edit regions: [Region]) -> Size {
   var sent: Size = 0
   for number in 0..regions.size {
     if regions[number].outbox.is_empty() { continue }
     var outbox = regions[number].outbox.take()
-    for node in outbox { receive(edit regions[region_of(node)], node) }
+    for node in outbox { regions[region_of(node)].inbox.push(node) }
     sent += outbox.size
     outbox.clear()
     regions[number].outbox = outbox

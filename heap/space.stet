@@ -80,6 +80,14 @@ pub fn Space.cell_size(self, page: Page) -> CellSize {
   (1 + Int(@extra_granules[page])) * granule_words
 }
 
+pub fn Space.is_full(self, page: Page) -> Bool { @full_pages.has(page) }
+
+pub fn Space.prefetch_page(self, page: Page) {
+  @live.pages.prefetch(page)
+  @entries.prefetch(page)
+  @prefetch_cell_size(page)
+}
+
 pub fn Space.prefetch_cell_size(self, page: Page) { @extra_granules.prefetch(page) }
 
 pub inline fn Space.holds_objects(self, page: Page) -> Bool {
