@@ -7,7 +7,7 @@
 import bitset { BitSet }
 import ./cell_set { Cell, PageBits, each_cell, no_bits, select }
 import ./counts { Counts }
-import ./memory { Answer, Memory, Page, Tenant, page_of }
+import ./memory { Answer, Memory, Page, Tenant, offset_of, page_of }
 import ./object { Link, each_target }
 import ./space { CellSize, Space }
 
@@ -167,6 +167,7 @@ pub Ledger is Tenant {
     }
 
     if @marking is :bookmarking and not @is_counted(page) {
+      each_cell(page, @space.live.pages[page], cell => words.prefetch(offset_of(cell)))
       each_outside_target(
         page,
         @space.live.pages[page],

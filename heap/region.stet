@@ -17,6 +17,9 @@ const nodes_per_region = max_pages / max_regions * page_words / granule_words
 // many are copied whatever their number, and the next copy overwrites those that were spare.
 const few = 4
 
+// How many items ahead of a loop their records are fetched into the cache.
+pub const lookahead = 16
+
 // During a collection, each resident cell has a number, which also tells its region.
 pub type Node = u32
 
@@ -91,15 +94,16 @@ pub fn Region.assign(edit self, pages: [u32], ledger: Ledger, edit numberings: [
 
 // Copies out the references, and finds the discounts that they give.
 pub fn Region.scan(edit self, memory: Memory, ledger: Ledger, numberings: [Numbering]) {
-  nodes = @starts.size - 1
-  @discounts.clear()
-  @discounts.grow_by(nodes, 0)
-  @is_marked.clear()
-  @is_marked.grow_by(nodes, false)
+  @copy_edges(memory, ledger)
+  @number_edges(ledger, numberings)
+}
+
+// Fills in `starts`, and `edges` with cells in place of nodes.
+fn Region.copy_edges(edit self, memory: Memory, ledger: Ledger) {
   var first_node: Size = 0, edge_count: Size = 0
   for at in 0..@pages.size {
     page = Page(@pages[at])
-    if @pages.get(at + 1) is some(next) {
+    if @pages.get(at + 2) is some(next) {
       memory.prefetch_cells(next, ledger.space.cell_size(next))
       ledger.space.live.pages.prefetch(next)
     }
@@ -114,14 +118,14 @@ pub fn Region.scan(edit self, memory: Memory, ledger: Ledger, numberings: [Numbe
       start = u32(edge_count) + @slots.edges_before[@slots.starts[index]]
     }
 
-    @number_edges(edge_count, edge_count + added, page, ledger.is_counted(page), numberings)
     first_node += cells
     edge_count += added
   }
 
-  @starts[nodes] = u32(edge_count)
+  @starts[first_node] = u32(edge_count)
   @edges.grow_to(edge_count + few, 0)
   @queue.grow_to(edge_count + few, 0)
+  @is_marked.grow_to(first_node, false)
 }
 
 // Copies a page's reference slots, and returns how many there are.
@@ -159,23 +163,28 @@ inline fn Slots.keep_resident(edit self, count: Size, memory: Memory, edit targe
   kept
 }
 
-// Turns a page's edges from cells into nodes.
-inline fn Region.number_edges(
-  edit self,
-  from: Size,
-  to: Size,
-  page: Page,
-  is_counted: Bool,
-  numberings: [Numbering],
-) {
-  for edit edge in @edges[from..to] {
-    target = Address(edge)
-    edge = numberings[page_of(target)].node(target)
-    is_discount = is_counted & (page_of(target) != page)
-    if region_of(edge) == @number {
-      @discounts[index_of(edge)] += u32(Int(is_discount))
-    } else if is_discount {
-      @outbox.push(edge)
+// This is a pass of its own, so that the pages don't push its tables out of the cache.
+fn Region.number_edges(edit self, ledger: Ledger, numberings: [Numbering]) {
+  @discounts.clear()
+  @discounts.grow_by(@starts.size - 1, 0)
+  edit edges = @edges[..]
+  edit discounts = @discounts[..]
+  var node: Size = 0
+  for page in @pages {
+    is_counted = ledger.is_counted(page)
+    first_edge = Int(@starts[node])
+    node += page_words / ledger.space.cell_size(page)
+    for at in first_edge..@starts[node] {
+      if edges.get(at + lookahead) is some(later) { numberings.prefetch(page_of(later)) }
+      target = Address(edges[at])
+      edge = numberings[page_of(target)].node(target)
+      edges[at] = edge
+      is_discount = is_counted & (page_of(target) != page)
+      if region_of(edge) == @number {
+        discounts[index_of(edge)] += u32(Int(is_discount))
+      } else if is_discount {
+        @outbox.push(edge)
+      }
     }
   }
 }

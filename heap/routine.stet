@@ -3,14 +3,11 @@
 import ./cell_set { CellSet }
 import ./ledger { Ledger }
 import ./memory { Memory, Page }
-import ./region { Numbering, Region, max_regions, region_of }
+import ./region { Numbering, Region, lookahead, max_regions, region_of }
 
 // With fewer pages than this for each region, or fewer nodes to mark, threads don't pay.
 const pages_per_thread = 256
 const nodes_for_threads = 4096
-
-// How many pages ahead of a loop their records are fetched into the cache.
-const lookahead = 16
 
 pub type RoutineCollector {
   pages_per_region: Size where it > 0,

@@ -159,6 +159,7 @@ pub inline fn Space.refile(edit self, page: Page, state: State) {
 }
 
 fn Space.move(edit self, page: Page, state: State) {
+  @prefetch_page(page)
   if @entries[page].take() is some(entry) {
     @runs[entry.pool] = Run {}
     _ = @pools[entry.pool].swap_remove(entry.position)

@@ -34,6 +34,7 @@ pub fn Tally.decrement(edit self, cell: Cell) {
   claim @count(cell) == (old self).count(cell) - 1
   claim every other: Cell { other == cell or @count(other) == (old self).count(other) }
 
+  if @beyond_first.is_empty() { return @counted.remove(cell) }
   edit extra = @beyond_first.get(cell) else return @counted.remove(cell)
   if extra > 1 { extra -= 1 } else { @beyond_first.swap_remove(cell) }
 }
