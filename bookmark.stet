@@ -3,7 +3,7 @@
 pub module
 
 import ./heap/cell_set { Cell }
-import ./heap/collector { Collector }
+import ./heap/collector
 import ./heap/ledger { Ledger }
 import ./heap/memory { Address, Memory, Page, offset_of, page_of }
 import ./heap/object {
@@ -64,7 +64,6 @@ pub type Heap {
   heap_pages: PageCount,
   memory: Memory,
   ledger: Ledger,
-  collector: Collector,
   routine: RoutineCollector,
   roots: Tally,
   collections: Size = 0,
@@ -82,7 +81,6 @@ pub fn Heap.new(
     heap_pages,
     memory: Memory.new(ram_pages),
     ledger: Ledger.new(marking),
-    collector: Collector.new(),
     routine: RoutineCollector.new(),
     roots: Tally.new(),
   }
@@ -186,7 +184,8 @@ pub inline fn Heap.collect_if_due(edit self) {
 // Frees every object that no root leads to. This may read the whole heap back from swap.
 pub fn Heap.collect_fully(edit self) {
   faults_before = @memory.traffic.faults
-  @collector.collect_all(edit @memory, edit @ledger, @roots.counted)
+  @routine.free_scratch()
+  collector.collect_all(edit @memory, edit @ledger, @roots.counted)
   @collection_faults += @memory.traffic.faults - faults_before
   @count_collection()
 }
@@ -274,7 +273,6 @@ fn Heap.page_with_room(edit self, size: CellSize) -> Page {
 fn Heap.add_page(edit self) -> Page {
   @memory.add_page()
   @ledger.add_page()
-  @collector.add_page()
   @roots.add_page()
   @memory.page_count() - 1
 }

@@ -6,25 +6,18 @@ import ./object { clear_links, each_target }
 
 const objects_worth_a_page = 3
 
-// Between collections nothing is marked, and nothing is waiting to be scanned.
-pub type Collector {
-  marks: CellSet = CellSet {},
-  unscanned: List<u32> = [],
-  released: List<u32> = [],
-}
-
-pub fn Collector.new() -> Collector { Collector {} }
-
-pub fn Collector.add_page(edit self) { @marks.add_page() }
+// The marks take real memory for every page of the heap, so they last only for one collection.
+type Collector { marks: CellSet, unscanned: List<u32> = [], released: List<u32> = [] }
 
 // Ordinary marking, which follows every reference from the roots, whatever it has to read back.
-pub fn Collector.collect_all(edit self, edit memory: Memory, edit ledger: Ledger, roots: CellSet) {
-  @mark_all(edit memory, edit ledger, roots)
-  if ledger.marking is :bookmarking { @unlink_garbage(edit memory, edit ledger) }
+pub fn collect_all(edit memory: Memory, edit ledger: Ledger, roots: CellSet) {
+  var collector = Collector { marks: CellSet { pages: List.filled(memory.page_count(), no_bits) } }
+  collector.mark_all(edit memory, edit ledger, roots)
+  if ledger.marking is :bookmarking { collector.unlink_garbage(edit memory, edit ledger) }
 
   ledger.settle()
   for page in 0..memory.page_count() {
-    ledger.free(page, difference(ledger.space.live.pages[page], @take_marks(page)))
+    ledger.free(page, collector.garbage_on(page, ledger))
     ledger.space.refile(page, memory.state(page))
     if memory.state(page) is :swapped and not ledger.space.holds_objects(page) {
       memory.drop_from_swap(page)
@@ -78,6 +71,7 @@ fn Collector.unlink_garbage(edit self, edit memory: Memory, edit ledger: Ledger)
   for at, page in swapped {
     if swapped.get(at + 1) is some(next) {
       memory.prefetch_cells(next, ledger.space.cell_size(next))
+      ledger.prefetch_page(next)
     }
 
     @unlink(page, edit memory, edit ledger)
@@ -103,10 +97,6 @@ fn Collector.free_unbookmarked(self, page: Page, edit ledger: Ledger) {
   garbage = @garbage_on(page, ledger)
   ledger.free(page, difference(garbage, ledger.counted(page, garbage)))
   ledger.space.refile(page, :resident)
-}
-
-fn Collector.take_marks(edit self, page: Page) -> PageBits {
-  replace(edit @marks.pages[page], no_bits)
 }
 
 inline fn Collector.mark(edit self, cell: Cell) {

@@ -21,6 +21,12 @@ pub fn RoutineCollector.new(pages_per_region: Size = pages_per_thread) -> Routin
   RoutineCollector { pages_per_region }
 }
 
+// Gives back the real memory that's kept from one collection to the next.
+pub fn RoutineCollector.free_scratch(edit self) {
+  @regions = []
+  @numberings = []
+}
+
 pub fn RoutineCollector.collect(
   edit self,
   edit memory: Memory,
