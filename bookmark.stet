@@ -198,7 +198,8 @@ pub fn Heap.set_ram_pages(edit self, ram_pages: PageCount) {
 // Whether the page with an object's header is in RAM. Asking causes no fault.
 pub fn Heap.is_resident(self, ref: Ref) -> Bool { @memory.is_resident(page_of(@cell_of(ref))) }
 
-// How many references to an object are on swapped-out pages, other than its own.
+// How many references to an object are on swapped-out pages, other than its own. This is for
+// looking into a heap now and then, since it may search all of the RAM.
 pub fn Heap.bookmarks(self, ref: Ref) -> Int { @ledger.bookmarks(@cell_of(ref), @memory) }
 
 pub fn Heap.stats(self) -> Stats {

@@ -536,3 +536,28 @@ test "an object with two levels of spines faults as in the plain heap" {
     expect twins.heap.stats().faults == twins.plain.figures()[0]
   }
 }
+
+test "marking that fans out between regions keeps just what's reached" {
+  var heap = Heap.new(ram_pages: 1000)
+  heap.routine = RoutineCollector.new(pages_per_region: 1)
+
+  // A list leads to a table, whose entries are more than one thread marks alone.
+  entries = heap.allocate(refs: 5000)
+  var head = copy entries, dead = List<Ref>()
+  for index in 0..5000 {
+    (entry, leaf) = (heap.allocate(refs: 1), heap.allocate(words: 5))
+    heap.set_ref(entries, index, entry)
+    heap.set_ref(entry, 0, leaf)
+    if index % 100 == 0 {
+      next = replace(edit head, heap.allocate(1, index / 10))
+      heap.set_ref(head, 0, next)
+      dead.push(heap.allocate(refs: 1))
+      heap.set_ref(dead[dead.size - 1], 0, leaf)
+    }
+  }
+
+  heap.root(head)
+  objects = heap.stats().objects
+  heap.collect()
+  expect heap.stats().objects == objects - dead.size and not dead.any(ref => heap.has(ref))
+}

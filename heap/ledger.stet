@@ -5,10 +5,11 @@
 // to it. Its next departure then has nothing to add. An object's bookmarks are its count, less the
 // references from pages that have returned.
 import bitset { BitSet }
+import parallel
 import ./cell_set { Cell, PageBits, each_cell, no_bits, select }
 import ./counts { Counts }
 import ./memory { Answer, Memory, Page, Tenant, offset_of, page_of }
-import ./object { Link, each_target }
+import ./object { Link, each_target, may_point_at }
 import ./space { CellSize, Space }
 
 // An ordinary heap keeps no bookmarks, so each of its collections has to be a full one.
@@ -45,21 +46,29 @@ pub fn Ledger.add_page(edit self) {
 
 pub fn Ledger.is_counted(self, page: Page) -> Bool { @counted_pages.has(page) }
 
-// How many references to an object are on swapped-out pages, other than its own. This may have to
-// search all the pages that have returned.
+// How many references to an object are on swapped-out pages, other than its own. Unless its count
+// is zero, this searches all the pages that have returned.
 pub fn Ledger.bookmarks(self, cell: Cell, memory: Memory) -> Int {
-  var count = @count(cell)
-  for page in memory.frames {
-    if count == 0 { break }
-    if not @is_counted(page) { continue }
-    each_outside_target(
-      page,
-      @space.live.pages[page],
-      memory.words_of(page),
-      target => count -= Int(target == cell),
-    )
-  }
+  count = @count(cell)
+  if count == 0 { return 0 }
+  count - parallel.reduce(
+    memory.frames,
+    0,
+    (sum, page) => sum + @counted_from(page, cell, memory),
+    (a, b) => a + b,
+  )
+}
 
+// How much of an object's count comes from one resident page.
+fn Ledger.counted_from(self, page: Page, cell: Cell, memory: Memory) -> Int {
+  if not @is_counted(page) or not may_point_at(memory.words_of(page), cell) { return 0 }
+  var count = 0
+  each_outside_target(
+    page,
+    @space.live.pages[page],
+    memory.words_of(page),
+    target => count += Int(target == cell),
+  )
   count
 }
 

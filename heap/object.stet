@@ -80,6 +80,13 @@ pub inline fn each_target(page: [u64], cell: Cell, visit: fn(Cell)) {
   }
 }
 
+// A quick test of a whole page, which data can pass by looking like a reference.
+pub simd fn may_point_at(page: [u64], cell: Cell) -> Bool {
+  var matches: u64 = 0
+  for word in page { matches |= u64(Int(cell_in(word) == cell)) }
+  matches != 0
+}
+
 pub fn clear_links(edit page: [u64], cell: Cell) {
   at = offset_of(cell)
   refs = Header.decode(page[at]).refs

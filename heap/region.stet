@@ -222,6 +222,14 @@ pub fn Region.mark_inbox(edit self) {
   @mark_queue(queued)
 }
 
+// Marks a node, and if that's new, adds what it points at to a list.
+pub inline fn Region.mark_one(edit self, node: Node, edit reached: List<Node>) {
+  index = index_of(node)
+  if not replace(edit @is_marked[index], true) {
+    reached.extend(@edges[@starts[index]..@starts[index + 1]])
+  }
+}
+
 // A node's edges are only queued when it's first marked, so the queue has room for them.
 fn Region.mark_queue(edit self, initial: Size) {
   var at: Size = 0, queued = initial

@@ -3,7 +3,7 @@
 import ./cell_set { CellSet }
 import ./ledger { Ledger }
 import ./memory { Memory, Page }
-import ./region { Numbering, Region, lookahead, max_regions, region_of }
+import ./region { Node, Numbering, Region, lookahead, max_regions, region_of }
 
 // With fewer pages than this for each region, or fewer nodes to mark, threads don't pay.
 const pages_per_thread = 256
@@ -11,6 +11,7 @@ const nodes_for_threads = 4096
 
 pub type RoutineCollector {
   pages_per_region: Size where it > 0,
+  pages: List<u32> = [],
   regions: List<Region> = [],
 
   // This is indexed by page, and means nothing for those that aren't being collected.
@@ -23,6 +24,7 @@ pub fn RoutineCollector.new(pages_per_region: Size = pages_per_thread) -> Routin
 
 // Gives back the real memory that's kept from one collection to the next.
 pub fn RoutineCollector.free_scratch(edit self) {
+  @pages = []
   @regions = []
   @numberings = []
 }
@@ -67,9 +69,14 @@ pub fn RoutineCollector.collect(
 // Shares out the pages in order of address, since objects that were made together tend to point at
 // each other.
 fn RoutineCollector.divide(edit self, memory: Memory, ledger: Ledger) {
-  var pages = memory.frames.filter(page => ledger.space.holds_objects(page))
-  pages.sort_by_int(page => page)
+  edit pages = @pages
+  pages.clear()
+  for page in memory.frames {
+    if ledger.space.holds_objects(page) { pages.push(page) }
+  }
+
   count = (pages.size / @pages_per_region).clamp(1, max_regions)
+  if count > 1 { pages.sort_by_int(page => page) }
   @regions.truncate(count)
   for number in @regions.size..count { @regions.push(Region.new(number)) }
   @numberings.grow_to(memory.page_count(), Numbering {})
@@ -86,21 +93,43 @@ fn find_garbage(
   roots: CellSet,
   numberings: [Numbering],
 ) {
-  regions.parallel_each((_, edit region) => region.scan(memory, ledger, numberings))
+  in_each(edit regions, (edit region) => region.scan(memory, ledger, numberings))
   _ = deliver(edit regions)
-  regions.parallel_each((_, edit region) => region.mark_from_roots(ledger, roots))
+  in_each(edit regions, (edit region) => region.mark_from_roots(ledger, roots))
   loop {
     // allow(may-not-terminate): a node's edges are only sent when it's marked, which happens once.
     sent = deliver(edit regions)
     if sent == 0 { break }
-    if sent < nodes_for_threads {
-      for edit region in regions { region.mark_inbox() }
-    } else {
-      regions.parallel_each((_, edit region) => region.mark_inbox())
-    }
+    if sent < nodes_for_threads { mark_across(edit regions) }
+    in_each(edit regions, (edit region) => region.mark_inbox())
   }
 
-  regions.parallel_each((_, edit region) => region.find_garbage(memory, ledger, numberings))
+  in_each(edit regions, (edit region) => region.find_garbage(memory, ledger, numberings))
+}
+
+inline fn in_each(edit regions: [Region], work: pure fn(edit Region)) {
+  if regions.size == 1 {
+    work(edit regions[0])
+  } else {
+    regions.parallel_each((_, edit region) => work(edit region))
+  }
+}
+
+// Marks from the inboxes on one thread, until there's enough to share out again. Otherwise a list
+// that crosses between regions would take a round for each of its links.
+fn mark_across(edit regions: [Region]) {
+  var reached = List<Node>()
+  for edit region in regions {
+    reached.extend(region.inbox)
+    region.inbox.clear()
+  }
+
+  while reached.size < nodes_for_threads and reached.pop() is some(node) {
+    // allow(may-not-terminate): a node's edges are only added when it's marked, which happens once.
+    regions[region_of(node)].mark_one(node, edit reached)
+  }
+
+  for node in reached { regions[region_of(node)].inbox.push(node) }
 }
 
 // Hands each node in an outbox to its own region, and returns how many there were.

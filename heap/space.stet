@@ -12,14 +12,15 @@ pub type CellSize = Int where 1 <= it <= page_words
 // one is resident.
 type Pool = unmapped | empty | open(CellSize) | open_in_swap(CellSize)
 
-const pool_count = 2 + 2 * page_words
+const page_granules = page_words / granule_words
+const pool_count = 2 + 2 * page_granules
 
 fn Pool.index(self) -> Size {
   match self {
     :unmapped => 0
     :empty => 1
-    :open(size) => 1 + size
-    :open_in_swap(size) => 1 + page_words + size
+    :open(size) => 1 + size / granule_words
+    :open_in_swap(size) => 1 + page_granules + size / granule_words
   }
 }
 
