@@ -168,7 +168,7 @@ pub fn Heap.unroot(edit self, ref: Ref) {
 // instead.
 pub fn Heap.collect(edit self) {
   // No page comes or goes, and no word of the heap changes, so no object moves.
-  tested claim if old @ledger.marking is :bookmarking { @memory.is_undisturbed_since(old @memory) }
+  claim if old @ledger.marking is :bookmarking { @memory.is_undisturbed_since(old @memory) }
 
   if @ledger.marking is :ordinary { return @collect_fully() }
   @routine.collect(edit @memory, edit @ledger, @roots.counted)
@@ -345,9 +345,11 @@ inline fn Heap.header(edit self, cell: Address) -> Header {
 
 inline fn Heap.touch(edit self, page: Page) {
   // Making room sends nothing to swap while there's an empty page.
-  tested claim if (old @ledger).space.empty_page() is not none {
-    every at in 0..@memory.page_count() {
-      @memory.state(at) is not :swapped or (old @memory).state(at) is :swapped
+  claim if (old @ledger).space.empty_page() is not none {
+    every at: Page {
+      at >= @memory.page_count()
+        or @memory.state(at) is not :swapped
+        or (old @memory).state(at) is :swapped
     }
   }
 

@@ -45,8 +45,9 @@ pub inline fn Counts.decrement(edit self, cell: Cell, size: CellSize) {
   @lanes[cell / 64] -= u64(1) << (cell % 64)
 }
 
-// Whether a cell has an entry in the map only because its bits are full.
+// Whether a cell is in the table, and has an entry in the map only because its bits are full.
 spec fn Counts.is_in_order(self, cell: Cell, size: CellSize) -> Bool {
+  if cell / 64 >= @lanes.size { return false }
   extra = @excess.get(cell) else return true
   extra > 0 and @packed(cell, size) == capacity(cell, size)
 }

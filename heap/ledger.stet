@@ -167,8 +167,8 @@ pub fn Ledger.free(edit self, page: Page, objects: PageBits) {
 
 pub Ledger is Tenant {
   fn warn_of_eviction(edit self, page: Page, words: [u64]) -> Answer {
-    tested claim (result is :let_go) == ((old @space).empty_page() is none)
-    tested claim if result is :offer(offered) { (old @space).empty_page() == offered }
+    claim (result is :let_go) == ((old @space).empty_page() is none)
+    claim if result is :offer(offered) { (old @space).empty_page() == offered }
 
     if @space.empty_page() is some(empty) {
       @space.refile(empty, :unmapped)

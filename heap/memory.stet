@@ -187,7 +187,7 @@ fn Memory.advance_hand(edit self) {
 // Whether nothing has changed but the clock's record of which pages were used.
 pub spec fn Memory.is_undisturbed_since(self, before: Memory) -> Bool {
   @page_count() == before.page_count()
-    and (every page in 0..@page_count() { @state(page) == before.state(page) })
+    and (every page, status in @statuses { status.state == before.statuses[page].state })
     and @frames == before.frames
     and @traffic == before.traffic
     and @words == before.words

@@ -38,7 +38,7 @@ pub fn RoutineCollector.collect(
   require ledger.marking is :bookmarking
   claim never uses Memory.touch
   claim never uses Memory.peek
-  tested claim memory.is_undisturbed_since(old memory)
+  claim memory.is_undisturbed_since(old memory)
 
   ledger.settle()
   @divide(memory, ledger)
