@@ -29,5 +29,8 @@
 - Roots are counted: an object that's rooted twice has to be unrooted twice.
 - A reference within one page gets no bookmark, since its target leaves and returns with that page.
 - `collect_fully` keeps rule 3, by bringing a page back before it frees what that page points at.
+- `report.compare` holds both heaps in memory at once. Both runs go to their end even if one fails,
+  and if both do, the bookmarking one's failure is reported.
+- No answer or figure depends on the number of cores.
 - A stale `Ref` is caught unless its cell was reused a multiple of 2^32 - 1 collections later. A `Ref`
   from another heap may not be caught.

@@ -33,7 +33,7 @@ fn main() {
   keep_a_log(edit heap)
   Console.print("{heap.stats().swapped_pages} pages are in swap")
 
-  // This runs it on each kind of heap, and prints their page faults side by side.
+  // This runs it on both kinds of heap at once, and prints their page faults side by side.
   Console.print("{report.compare(16, keep_a_log)}")
 }
 ```
@@ -47,7 +47,7 @@ fn main() {
 | `collect`, `collect_if_due` | Run a routine collection. The heap never starts one by itself. |
 | `collect_fully` | Frees the garbage in swap too, by reading it back. Try it on `OutOfMemory`. |
 | `set_ram_pages` | Simulates other programs taking RAM or giving it back. |
-| `has`, `is_resident`, `bookmarks`, `stats` | Look on without causing a fault. |
+| `has`, `is_resident`, `bookmarks`, `stats` | Look on without causing a fault. `bookmarks` may search all of the RAM, at some 25 us a MiB, so keep it out of busy loops. |
 
 ## The demo
 
@@ -76,21 +76,45 @@ returns or you call `collect_fully`.
 | File | Its job |
 |-|-|
 | heap/memory.stet | The simulated kernel, which evicts by the clock algorithm. Its swap is real memory too. |
-| heap/ledger.stet | Answers warnings, and adds and releases bookmarks. |
-| heap/collector.stet | Marks and sweeps. Nothing ever moves. |
+| heap/ledger.stet | Answers warnings, and keeps the counts that bookmarks are read from. |
+| heap/routine.stet, heap/region.stet | Run a routine collection, on several threads. Nothing ever moves. |
+| heap/collector.stet | Runs a full collection, by ordinary marking. |
 | heap/space.stet, heap/object.stet | Cut pages into cells of one size, and lay objects out in them. |
-| heap/cell_set.stet, heap/tally.stet | Hold the marks, roots and bookmarks. These tables count as pinned, on top of `ram_pages`. |
+| heap/cell_set.stet, heap/counts.stet, heap/tally.stet | Hold the marks, bookmarks and roots. |
 
-bench/main.stet times a random graph of 8 million objects. Allocating one took 30 to 40 ns, and a
-routine collection about 20 ns for each.
+A page is scanned for bookmarks only the first time it leaves. Its counts stand while it's back, and
+`set_ref` keeps them right, so later trips to swap cost almost nothing. A routine collection
+discounts the references from pages that have returned, so those keep nothing alive.
+
+The tables beside the heap count as pinned, on top of `ram_pages`. They take about 4% of the heap's
+size. A routine collection also keeps 9 bytes for each resident cell, and up to 20 for each
+reference between resident objects.
+
+## Speed
+
+bench/server.stet is a server with 1 GiB of lists and trees in 256 MiB of RAM. It serves ten million
+requests, collects fully, and then runs a tenth of that through the report. On four cores:
+
+| | Before tuning | Now |
+|-|-|-|
+| Building 8 million objects | 2.2 s | 1.2 s |
+| Serving, with 11 million faults | 116 s | 16 s |
+| The full collection | 10.7 s | 0.9 s |
+| The report | 21 s | 3.3 s |
+| Peak memory | 3,561 MiB | 3,536 MiB |
+
+Most of the time that's left is the real processor waiting for the objects that requests use. Of the
+memory, 3,350 MiB is simulated pages, and two thirds of those hold garbage that's waiting in swap.
+
+bench/main.stet times a random graph of 8 million objects. Allocating one took 6 ns, and a routine
+collection about 20 ns for each.
 
 ## What's proved, and what isn't
 
 **Proved,** for every call that returns:
-- A routine collection moves no page into or out of RAM, and changes no word of the heap and no
-  bookmark.
-- Adding or releasing a bookmark or a root changes that object's count by one, and no other's. The
-  bit that the collector reads stays set until the count is zero.
+- A routine collection moves no page into or out of RAM, and changes no word of the heap.
+- Adding or releasing a root changes that object's count by one, and no other's. The bit that the
+  collector reads stays set until the count is zero.
 - Allocating a cell or using an object's page sends nothing to swap while the list of empty pages
   has one on it. That the list is right is only tested, as are the evictions made by
   `set_ram_pages` and `collect_fully`.
@@ -101,5 +125,7 @@ panics too.
 
 **Only tested:** which objects survive. Random programs run beside a plain graph, and each
 collection has to keep exactly what the roots lead to, plus, if it's a routine one, what swapped
-pages lead to. Every bookmark is recounted after each step. Objects larger than a page and the
-report's figures have tests of their own.
+pages lead to. The bookmarks are only tested too: every one is recounted after each step, and a
+routine collection has to leave them as they were. Other random programs run beside a plain heap
+(plain.tests), and have to match its every address, fault and figure. Objects larger than a page and
+the report's figures have tests of their own, and test/server.sh checks a run on real threads.
