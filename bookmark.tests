@@ -1,6 +1,7 @@
 import random
 import sim
 import tasks
+import ./heap/cell_set
 import ./plain { NoRoom, PlainHeap }
 
 // An object that has a page to itself.
@@ -261,8 +262,21 @@ test "a page that a routine collection has scanned counts as lately used" {
   expect heap.is_resident(objects[2]) == is_scanned
 }
 
-// The plain version of the heap is a graph, with no pages or bookmarks.
-data Node { refs: List<Ref?>, words: List<u64>, roots: Int = 0 }
+// The plain version of the heap is a graph, with no pages or bookmarks. Each part of a large object
+// is a node, since it may be swapped out alone, and the whole's node refers to its parts.
+data Node {
+  refs: List<Ref?>,
+  words: List<u64>,
+  roots: Int = 0,
+  is_part: Bool = false,
+  whole: Shape? = none,
+}
+
+fn Node.blank(shape: Shape) -> Node {
+  Node { refs: List.filled(shape.refs, none), words: List.filled(shape.words, 0) }
+}
+
+fn Node.shape(self) -> Shape { @whole else Shape { refs: @refs.size, words: @words.size } }
 
 type Graph = Map<Ref, Node>
 
@@ -284,49 +298,104 @@ fn Heap.page_states(self) -> List<memory.State> {
   List.filled_by(@memory.page_count(), page => @memory.state(page))
 }
 
-fn Trial.pick(edit self) -> Ref { @graph.keys()[@rng.below(@graph.size)] }
+// The objects that a program could have a reference to.
+fn Trial.objects(self) -> List<Ref> {
+  @graph.filter_map((ref, node) => if node.is_part { none } else { some(ref) })
+}
+
+fn Trial.pick(edit self) -> Ref { @rng.choice(@objects()) else panic("there's an object") }
 
 fn Trial.allocate(edit self) {
-  Shape { refs, words } = @shapes[@rng.below(@shapes.size)]
-  ref = @heap.allocate(refs, words) catch OutOfMemory(_) {
+  shape = @shapes[@rng.below(@shapes.size)]
+  is_large = shape.refs + shape.words > 511
+  ref = @heap.allocate(shape.refs, shape.words) catch OutOfMemory(_) {
+    if is_large { return @add_parts() }
     stats = @heap.stats()
-    expect stats.resident_pages + stats.swapped_pages == @heap.heap_pages and @empty_pages() == 0
+    expect stats.resident_pages + stats.swapped_pages == @heap.heap_pages
+    expect @empty_pages().is_empty()
     return
   }
 
   expect not @graph.has(ref)
-  @graph[ref] = Node { refs: List.filled(refs, none), words: List.filled(words, 0) }
+  if not is_large {
+    @graph[ref] = Node.blank(shape)
+    return
+  }
+
+  // A spine is written last, so it's still in RAM.
+  spine = Cell(ref.link.cell)
+  parts = List.filled_by((shape.refs + shape.words).ceil_div(511), at => {
+    Link.decode(@heap.memory.word_after(spine, 1 + at)).map(link => Ref { link })
+  })
+
+  @graph[ref] = Node { refs: parts, words: [], whole: shape }
+  @add_parts()
+}
+
+// Adds the cells that a large object has just taken, even if it then didn't fit.
+fn Trial.add_parts(edit self) {
+  for page, cells in copy @heap.ledger.space.live.pages {
+    cell_set.each_cell(page, cells, cell => {
+      Header { stamp, refs, words, .. } = Header.decode(@heap.memory.peek(cell))
+      ref = Ref { link: Link { cell: u32(cell), stamp: Stamp(stamp) } }
+      if not @graph.has(ref) {
+        @graph[ref] = Node { ..Node.blank(Shape { refs, words }), is_part: true }
+      }
+    })
+  }
+}
+
+// The node that holds one of an object's slots, and the slot's index among its references or words.
+fn Trial.find_slot(self, ref: Ref, slot: Int) -> (Ref, Int) {
+  node = @graph[ref]
+  (holder, at) = if node.whole is none {
+    (ref, slot)
+  } else {
+    (node.refs[slot / 511] else panic("a spine has all its parts"), slot % 511)
+  }
+
+  (holder, if at < @graph[holder].refs.size { at } else { at - @graph[holder].refs.size })
 }
 
 fn Trial.change_object(edit self) {
   ref = @pick()
   target = if @rng.below(4) == 0 { none } else { some(@pick()) }
-  edit node = @graph[ref]
+  shape = @graph[ref].shape()
   match @rng.below(6) {
-    0 if node.roots > 0 => {
+    0 if @graph[ref].roots > 0 => {
       @heap.unroot(ref)
-      node.roots -= 1
+      @graph[ref].roots -= 1
     }
     1 if @rng.below(3) == 0 => {
       @heap.root(ref)
-      node.roots += 1
+      @graph[ref].roots += 1
     }
-    2 if node.words.size > 0 => {
-      index = @rng.below(node.words.size)
-      node.words[index] = u64(@rng.below(1 << 62))
-      @heap.set_word(ref, index, node.words[index])
+    2 if shape.words > 0 => {
+      (index, word) = (@rng.below(shape.words), u64(@rng.below(1 << 62)))
+      (holder, at) = @find_slot(ref, shape.refs + index)
+      @graph[holder].words[at] = word
+      @heap.set_word(ref, index, word)
     }
-    else => if node.refs.size > 0 {
-      index = @rng.below(node.refs.size)
-      node.refs[index] = target
+    else => if shape.refs > 0 {
+      // Some writes go to the last slot, so that even a large object's get overwritten.
+      index = if @rng.below(4) == 0 { shape.refs - 1 } else { @rng.below(shape.refs) }
+      (holder, at) = @find_slot(ref, index)
+      @graph[holder].refs[at] = target
       @heap.set_ref(ref, index, target)
     }
   }
 }
 
 fn Trial.check_contents(edit self, ref: Ref) {
-  for index, target in @graph[ref].refs { expect @heap.get_ref(ref, index) == target }
-  for index, word in @graph[ref].words { expect @heap.get_word(ref, index) == word }
+  shape = @graph[ref].shape()
+  for slot in 0..shape.refs + shape.words {
+    (holder, at) = @find_slot(ref, slot)
+    if slot < shape.refs {
+      expect @heap.get_ref(ref, slot) == @graph[holder].refs[at]
+    } else {
+      expect @heap.get_word(ref, slot - shape.refs) == @graph[holder].words[at]
+    }
+  }
 }
 
 fn Trial.collect(edit self, fully: Bool) {
@@ -346,6 +415,19 @@ fn Trial.collect(edit self, fully: Bool) {
   for ref, _ in @graph { expect @heap.has(ref) == survivors.has(ref) }
   @graph.retain((ref, _) => survivors.has(ref))
   expect @heap.stats().objects == @graph.size
+  @check_free_cells()
+}
+
+// A count that's left on a free cell would pass to whatever takes its place, at any size.
+fn Trial.check_free_cells(self) {
+  ledger = @heap.ledger
+  for page in 0..@heap.memory.page_count() {
+    size = ledger.space.cell_size(page)
+    for index in 0..512 / size {
+      cell = Cell(page * 512 + index * size)
+      expect ledger.space.live.has(cell) or ledger.bookmarks(cell, @heap.memory) == 0
+    }
+  }
 }
 
 fn Trial.check_bookmarks(self) {
@@ -360,8 +442,12 @@ fn Trial.check_bookmarks(self) {
   for ref, _ in @graph { expect @heap.bookmarks(ref) == (counts.get(ref) else 0) }
 }
 
-fn Trial.empty_pages(self) -> Int {
-  @heap.memory.frames.count(page => not @graph.any((ref, _) => page_of(ref.link.cell) == page))
+fn Trial.holds_objects(self, page: Int) -> Bool {
+  @graph.any((ref, _) => page_of(ref.link.cell) == page)
+}
+
+fn Trial.empty_pages(self) -> List<u32> {
+  @heap.memory.frames.filter(page => not @holds_objects(page))
 }
 
 fn Trial.step(edit self) {
@@ -370,33 +456,61 @@ fn Trial.step(edit self) {
     0 => @collect(fully: true)
     1..=5 => @collect(fully: false)
     6..=9 => @heap.set_ram_pages(1 + @rng.below(10))
+    _ if @objects().is_empty() => @allocate()
     10..=14 => @check_contents(@pick())
     15..=39 => @allocate()
     else => @change_object()
   }
 }
 
-test "a random program keeps every rule, on either kind of heap" (seed: Int, is_tight: Bool) {
-  var trial = Trial {
-    heap: Heap.new(4, if is_tight { 6 } else { 1000 }, each(Marking.all)),
-    rng: random.new(seed),
-    shapes: [(0, 0), (1, 0), (2, 1), (3, 100), (2, 200), (4, 507)].map(((refs, words)) => Shape {
-      refs,
-      words,
-    }),
-  }
-
-  for _ in 0..500 {
-    (before, empty_pages) = (trial.heap.stats(), trial.empty_pages())
-    trial.step()
-    trial.check_bookmarks()
-    after = trial.heap.stats()
+fn Trial.run(edit self, steps: Int) {
+  for _ in 0..steps {
+    (before, empty_pages) = (@heap.stats(), @empty_pages())
+    @step()
+    @check_bookmarks()
+    after = @heap.stats()
     if after.swap_outs > before.swap_outs {
-      expect after.empty_pages_offered - before.empty_pages_offered >= empty_pages
+      // A large object's first parts may use up the empty pages.
+      taken = empty_pages.count(page => {
+        @graph.any((ref, node) => node.is_part and page_of(ref.link.cell) == page)
+      })
+
+      expect after.empty_pages_offered - before.empty_pages_offered >= empty_pages.size - taken
     }
   }
 
-  for ref in trial.graph.keys() { trial.check_contents(ref) }
+  for ref in @objects() { @check_contents(ref) }
+}
+
+fn Trial.new(seed: Int, heap_pages: PageCount, marking: Marking, shapes: [(Size, Size)]) -> Trial {
+  Trial {
+    heap: Heap.new(4, heap_pages, marking),
+    rng: random.new(seed),
+    shapes: shapes.map(((refs, words)) => Shape { refs, words }),
+  }
+}
+
+test "a random program keeps every rule, on either kind of heap" (seed: Int, is_tight: Bool) {
+  shapes: List<(Size, Size)> = [(0, 0), (1, 0), (2, 1), (3, 100), (2, 200), (4, 507)]
+  var trial = Trial.new(seed, if is_tight { 6 } else { 1000 }, each(Marking.all), shapes)
+  trial.heap.routine = RoutineCollector.new(pages_per_region: each(1, 100))
+  trial.run(500)
+}
+
+test "a random program with large objects keeps every rule" (seed: Int, is_tight: Bool) {
+  shapes: List<(Size, Size)> = [
+    (1, 0),
+    (1, 0),
+    (2, 1),
+    (6, 40),
+    (3, 100),
+    (5, 200),
+    (515, 0),
+    (3, 1100),
+  ]
+  var trial = Trial.new(seed, if is_tight { 12 } else { 1000 }, each(Marking.all), shapes)
+  trial.heap.routine = RoutineCollector.new(pages_per_region: each(1, 3, 100))
+  trial.run(200)
 }
 
 // A random program that runs on the heap and on the plain one together.
