@@ -33,6 +33,13 @@ fn Numbering.node(self, cell: Address) -> Node {
   @first + Node((offset_of(cell) * @reciprocal) >> 16)
 }
 
+fn reciprocal_of(size: CellSize) -> u16 {
+  // It divides exactly wherever a cell starts. Between cells it needn't, as at a size of 151.
+  claim every index in 0..page_words / size { (index * size * result) >> 16 == index }
+
+  u16((1 << 16).ceil_div(size))
+}
+
 // Some of a page's objects, which are to be freed.
 pub data Garbage { page: Page, objects: PageBits }
 
@@ -82,7 +89,7 @@ pub fn Region.assign(edit self, pages: [u32], ledger: Ledger, edit numberings: [
     size = ledger.space.cell_size(page)
     numberings[page] = Numbering {
       first: Node(@number * nodes_per_region + nodes),
-      reciprocal: u16((1 << 16).ceil_div(size)),
+      reciprocal: reciprocal_of(size),
     }
 
     nodes += page_words / size
