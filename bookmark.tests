@@ -335,13 +335,13 @@ fn Trial.allocate(edit self) {
 // Adds the cells that a large object has just taken, even if it then didn't fit.
 fn Trial.add_parts(edit self) {
   for page, cells in copy @heap.ledger.space.live.pages {
-    cell_set.each_cell(page, cells, cell => {
+    for cell in cell_set.cells_in(page, cells) {
       Header { stamp, refs, words, .. } = Header.decode(@heap.memory.peek(cell))
       ref = Ref { link: Link { cell: u32(cell), stamp: Stamp(stamp) } }
       if not @graph.has(ref) {
         @graph[ref] = Node { ..Node.blank(Shape { refs, words }), is_part: true }
       }
-    })
+    }
   }
 }
 

@@ -1,5 +1,5 @@
 // A full collection. Objects never move, and the marks are kept beside the heap.
-import ./cell_set { Cell, CellSet, PageBits, difference, each_cell, no_bits }
+import ./cell_set { Cell, CellSet, PageBits, cells_in, difference, no_bits }
 import ./ledger { Ledger }
 import ./memory { Memory, Page, page_of }
 import ./object { clear_links, each_target }
@@ -27,7 +27,10 @@ pub fn collect_all(edit memory: Memory, edit ledger: Ledger, roots: CellSet) {
 
 // The order of this search decides which pages fault, so it's part of every report.
 fn Collector.mark_all(edit self, edit memory: Memory, edit ledger: Ledger, roots: CellSet) {
-  for page, cells in roots.pages { each_cell(page, cells, cell => @mark(cell)) }
+  for page, cells in roots.pages {
+    for cell in cells_in(page, cells) { @mark(cell) }
+  }
+
   var scanned = 0, faults = 0
   while @unscanned.pop() is some(cell) {
     page = page_of(cell)
@@ -89,7 +92,7 @@ fn Collector.unlink(edit self, page: Page, edit memory: Memory, edit ledger: Led
   @released.clear()
   ledger.list_counted(page, garbage, memory.words_of(page), edit @released)
   ledger.withdraw(@released)
-  each_cell(page, garbage, cell => clear_links(edit memory.words_of(page), cell))
+  for cell in cells_in(page, garbage) { clear_links(edit memory.words_of(page), cell) }
 }
 
 fn Collector.free_unbookmarked(self, page: Page, edit ledger: Ledger) {

@@ -6,7 +6,7 @@
 // references from pages that have returned.
 import bitset { BitSet }
 import parallel
-import ./cell_set { Cell, PageBits, each_cell, no_bits, select }
+import ./cell_set { Cell, PageBits, cells_in, no_bits, select }
 import ./counts { Counts }
 import ./memory { Answer, Memory, Page, Tenant, offset_of, page_of }
 import ./object { Link, each_target, may_point_at }
@@ -176,7 +176,7 @@ pub Ledger is Tenant {
     }
 
     if @marking is :bookmarking and not @is_counted(page) {
-      each_cell(page, @space.live.pages[page], cell => words.prefetch(offset_of(cell)))
+      for cell in cells_in(page, @space.live.pages[page]) { words.prefetch(offset_of(cell)) }
       each_outside_target(
         page,
         @space.live.pages[page],
@@ -196,7 +196,7 @@ pub Ledger is Tenant {
 
 // A target on the same page needs no bookmark, since it leaves and returns with the page.
 inline fn each_outside_target(page: Page, objects: PageBits, words: [u64], visit: fn(Cell)) {
-  each_cell(page, objects, cell => {
+  for cell in cells_in(page, objects) {
     each_target(words, cell, target => if page_of(target) != page { visit(target) })
-  })
+  }
 }

@@ -2,7 +2,7 @@
 //
 // A region reads its pages once, in order, and copies out the references to resident objects. It
 // then marks on that small graph, which fits in a core's cache where the pages wouldn't.
-import ./cell_set { Cell, CellSet, PageBits, each_cell, granule_words, has_offset, no_bits, select }
+import ./cell_set { Cell, CellSet, PageBits, cells_in, granule_words, has_offset, no_bits, select }
 import ./ledger { Ledger }
 import ./memory { Address, Memory, Page, max_pages, offset_of, page_of, page_words }
 import ./object { Header, cell_in, null }
@@ -291,7 +291,7 @@ pub fn Region.find_garbage(edit self, memory: Memory, ledger: Ledger, numberings
   @released.clear()
   for at, garbage in @garbage {
     if @garbage.get(at + 2) is some(later) and ledger.is_counted(later.page) {
-      each_cell(later.page, later.objects, cell => memory.prefetch(cell))
+      for cell in cells_in(later.page, later.objects) { memory.prefetch(cell) }
     }
 
     ledger.list_counted(

@@ -1,4 +1,4 @@
-import ./cell_set { each_cell }
+import ./cell_set { cells_in }
 
 // These lie on both sides of a lane's edge and of a page's.
 const cells: [Cell; 6] = [0, 126, 128, 510, 512, 1022]
@@ -19,7 +19,7 @@ test "a tally agrees with a list of counts" (steps: List<(Pick, Bool)>) {
 
     var listed = List<Cell>()
     for page in 0..2 {
-      each_cell(page, tally.counted.pages[page], cell => listed.push(cell))
+      listed.append(cells_in(page, tally.counted.pages[page]).list())
     }
 
     for at, cell in cells { expect tally.count(cell) == counts[at] }
