@@ -11,7 +11,7 @@ import ./heap/object {
   small_part,
 }
 import ./heap/routine { RoutineCollector }
-import ./heap/space { CellSize, cell_size_for }
+import ./heap/space { CellSize, ObjectSize, cell_size_for }
 import ./heap/tally { Tally }
 
 // Only the test for a stale reference looks at a page without using it, so no fault goes uncounted.
@@ -70,6 +70,8 @@ pub type Heap {
   collection_faults: Int = 0,
   words_since_collection: Int = 0,
 }
+  // The ledger has each page in the right pool, so it knows of every empty page that's in RAM.
+  claim @memory.agrees_with(@ledger)
 
 // Makes a heap that can grow to `heap_pages`, of which `ram_pages` fit in RAM at once.
 pub fn Heap.new(
@@ -88,7 +90,7 @@ pub fn Heap.new(
 
 // Makes an object whose references are none and whose words are 0. It never collects, and it
 // reads swap only if the heap is at its limit and the last room is there.
-pub inline fn Heap.allocate(edit self, refs: Size = 0, words: Size = 0) -> Ref fails OutOfMemory {
+pub fn Heap.allocate(edit self, refs: Size = 0, words: Size = 0) -> Ref fails OutOfMemory {
   // allow(may-not-terminate): a part is smaller than its whole, and three spines cover the largest heap.
   if refs + words > max_slots { return @allocate_in_parts(refs, words) }
   @allocate_cell(SlotCount(refs), SlotCount(words), is_spine: false)
@@ -110,7 +112,7 @@ pub fn Heap.shape(edit self, ref: Ref) -> Shape {
   @shape_at(cell)
 }
 
-pub inline fn Heap.get_ref(edit self, ref: Ref, index: Int) -> Ref? {
+pub fn Heap.get_ref(edit self, ref: Ref, index: Int) -> Ref? {
   cell = @cell_of(ref)
   header = @header(cell)
   word = if header.holds_ref(index) {
@@ -122,7 +124,7 @@ pub inline fn Heap.get_ref(edit self, ref: Ref, index: Int) -> Ref? {
   Ref { link: try Link.decode(word) }
 }
 
-pub inline fn Heap.set_ref(edit self, ref: Ref, index: Int, target: Ref?) {
+pub fn Heap.set_ref(edit self, ref: Ref, index: Int, target: Ref?) {
   require if target is some(to) { @has(to) } else { true }
 
   cell = @cell_of(ref)
@@ -135,7 +137,7 @@ pub inline fn Heap.set_ref(edit self, ref: Ref, index: Int, target: Ref?) {
   }
 }
 
-pub inline fn Heap.get_word(edit self, ref: Ref, index: Int) -> u64 {
+pub fn Heap.get_word(edit self, ref: Ref, index: Int) -> u64 {
   @prefetch_word(ref, index)
   cell = @cell_of(ref)
   header = @header(cell)
@@ -143,7 +145,7 @@ pub inline fn Heap.get_word(edit self, ref: Ref, index: Int) -> u64 {
   @memory.word_after(@word_in_parts(cell, index), 0)
 }
 
-pub inline fn Heap.set_word(edit self, ref: Ref, index: Int, word: u64) {
+pub fn Heap.set_word(edit self, ref: Ref, index: Int, word: u64) {
   cell = @cell_of(ref)
   header = @header(cell)
   if header.holds_word(index) {
@@ -177,7 +179,7 @@ pub fn Heap.collect(edit self) {
 
 // Calls `collect` if a quarter of the RAM has been allocated since the last collection. It's cheap
 // otherwise, so call it wherever all that you need is rooted, such as between requests.
-pub inline fn Heap.collect_if_due(edit self) {
+pub fn Heap.collect_if_due(edit self) {
   if @words_since_collection >= @memory.ram_pages * memory.page_words / 4 { @collect() }
 }
 
@@ -192,6 +194,10 @@ pub fn Heap.collect_fully(edit self) {
 
 // Simulates other programs taking RAM or giving it back.
 pub fn Heap.set_ram_pages(edit self, ram_pages: PageCount) {
+  // No page with objects is given up while an empty one is left.
+  claim if @memory.has_empty_page(@ledger) { @memory.has_kept(old @memory, @ledger) }
+  claim @memory.frames.size <= ram_pages
+
   @memory.resize(ram_pages, edit @ledger)
 }
 
@@ -221,7 +227,7 @@ fn Heap.count_collection(edit self) {
 }
 
 inline fn Heap.allocate_cell(edit self, refs: SlotCount, words: SlotCount, is_spine: Bool) -> Ref {
-  size = cell_size_for(CellSize(1 + refs + words))
+  size = cell_size_for(ObjectSize(1 + refs + words))
   cell = @ledger.space.take_from_run(size) else @start_run(size)
   @memory.touch_resident(page_of(cell))
   @words_since_collection += size
@@ -266,6 +272,8 @@ fn Heap.allocate_in_parts(edit self, refs: Size, words: Size) -> Ref fails OutOf
 }
 
 fn Heap.page_with_room(edit self, size: CellSize) -> Page {
+  claim if succeeds { @ledger.space.can_hold(result, size) }
+
   if @ledger.space.page_with_room(size) is some(page) { return page }
   if @memory.page_count() < @heap_pages { return @add_page() }
   @ledger.space.swapped_page_with_room(size) else fail OutOfMemory { heap_pages: @heap_pages }
@@ -344,14 +352,13 @@ inline fn Heap.header(edit self, cell: Address) -> Header {
 }
 
 inline fn Heap.touch(edit self, page: Page) {
-  // Making room sends nothing to swap while there's an empty page.
-  claim if (old @ledger).space.empty_page() is not none {
-    every at: Page {
-      at >= @memory.page_count()
-        or @memory.state(at) is not :swapped
-        or (old @memory).state(at) is :swapped
-    }
+  // No page with objects is given up while there's an empty one.
+  claim if (old @memory).has_empty_page(old @ledger) {
+    @memory.has_kept(old @memory, @ledger)
+      and @memory.traffic.swap_outs == old @memory.traffic.swap_outs
   }
+
+  claim @memory.state_of(page) is :resident and @ledger.holds_same(old @ledger)
 
   @memory.touch(page, edit @ledger)
 }

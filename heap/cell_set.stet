@@ -69,7 +69,10 @@ pub inline fn CellSet.remove(edit self, cell: Cell) {
 
 // The first cell in the set that comes after this one on its page.
 pub fn CellSet.next_on_page(self, cell: Cell) -> Cell? {
-  claim if result is some(next) { page_of(next) == page_of(cell) }
+  claim if result is some(next) {
+    page_of(next) == page_of(cell) and next > cell and @has(next)
+  }
+
   claim every offset in offset_of(cell) + 1..page_words {
     if holds(@on(page_of(cell)), offset) { result is some(next) and offset_of(next) <= offset }
   }
@@ -111,6 +114,8 @@ pub fn difference(a: PageBits, b: PageBits) -> PageBits {
   claim every offset in 0..page_words {
     holds(result, offset) == (holds(a, offset) and not holds(b, offset))
   }
+
+  claim if a == no_bits or b == no_bits { result == a }
 
   var rest = a
   for lane in 0..lanes { rest[lane] &= ~b[lane] }

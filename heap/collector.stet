@@ -11,12 +11,17 @@ type Collector { marks: CellSet, unscanned: List<u32> = [], released: List<u32> 
 
 // Ordinary marking, which follows every reference from the roots, whatever it has to read back.
 pub fn collect_all(edit memory: Memory, edit ledger: Ledger, roots: CellSet) {
+  proved require memory.agrees_with(ledger)
+  claim memory.agrees_with(ledger)
+
   var collector = Collector { marks: CellSet { pages: List.filled(memory.page_count(), no_bits) } }
   collector.mark_all(edit memory, edit ledger, roots)
   if ledger.marking is :bookmarking { collector.unlink_garbage(edit memory, edit ledger) }
 
   ledger.settle()
   for page in 0..memory.page_count() {
+    invariant memory.agrees_with(ledger)
+
     ledger.free(page, collector.garbage_on(page, ledger))
     ledger.space.refile(page, memory.state(page))
     if memory.state(page) is :swapped and not ledger.space.holds_objects(page) {
@@ -27,12 +32,17 @@ pub fn collect_all(edit memory: Memory, edit ledger: Ledger, roots: CellSet) {
 
 // The order of this search decides which pages fault, so it's part of every report.
 fn Collector.mark_all(edit self, edit memory: Memory, edit ledger: Ledger, roots: CellSet) {
+  proved require memory.agrees_with(ledger)
+  claim memory.agrees_with(ledger)
+
   for page, cells in roots.pages {
     for cell in cells_in(page, cells) { @mark(cell) }
   }
 
   var scanned = 0, faults = 0
   while @unscanned.pop() is some(cell) {
+    invariant memory.agrees_with(ledger)
+
     page = page_of(cell)
     scanned += 1
 
@@ -56,6 +66,9 @@ fn Collector.mark_all(edit self, edit memory: Memory, edit ledger: Ledger, roots
 // Garbage on a swapped page holds bookmarks, which only its return can release. So this brings back
 // each such page, and clears the garbage's references in case it leaves again.
 fn Collector.unlink_garbage(edit self, edit memory: Memory, edit ledger: Ledger) {
+  proved require memory.agrees_with(ledger)
+  claim memory.agrees_with(ledger)
+
   var swapped = List<u32>()
   for page in 0..memory.page_count() {
     if memory.state(page) is :swapped and @garbage_on(page, ledger) != no_bits {
@@ -67,18 +80,29 @@ fn Collector.unlink_garbage(edit self, edit memory: Memory, edit ledger: Ledger)
   // something that's freed here. Once they're all unlinked, garbage that still has a count is
   // bookmarked.
   resident = memory.frames.filter(page => @garbage_on(page, ledger) != no_bits)
-  for page in resident { @unlink(page, edit memory, edit ledger) }
-  for page in resident { @free_unbookmarked(page, edit ledger) }
+  for page in resident {
+    invariant memory.agrees_with(ledger)
+
+    @unlink(page, edit memory, edit ledger)
+  }
+
+  for page in resident {
+    invariant memory.agrees_with(ledger)
+
+    @free_unbookmarked(page, memory, edit ledger)
+  }
 
   // Freeing what we can now often leaves an empty page to offer for the next one.
   for at, page in swapped {
+    invariant memory.agrees_with(ledger)
+
     if swapped.get(at + 1) is some(next) {
       memory.prefetch_cells(next, ledger.space.cell_size(next))
       ledger.prefetch_page(next)
     }
 
     @unlink(page, edit memory, edit ledger)
-    @free_unbookmarked(page, edit ledger)
+    @free_unbookmarked(page, memory, edit ledger)
   }
 }
 
@@ -87,6 +111,9 @@ fn Collector.garbage_on(self, page: Page, ledger: Ledger) -> PageBits {
 }
 
 fn Collector.unlink(edit self, page: Page, edit memory: Memory, edit ledger: Ledger) {
+  proved require memory.agrees_with(ledger)
+  claim memory.agrees_with(ledger)
+
   memory.touch(page, edit ledger)
   garbage = @garbage_on(page, ledger)
   @released.clear()
@@ -95,11 +122,14 @@ fn Collector.unlink(edit self, page: Page, edit memory: Memory, edit ledger: Led
   for cell in cells_in(page, garbage) { clear_links(edit memory.words_of(page), cell) }
 }
 
-fn Collector.free_unbookmarked(self, page: Page, edit ledger: Ledger) {
+fn Collector.free_unbookmarked(self, page: Page, memory: Memory, edit ledger: Ledger) {
+  proved require memory.agrees_with(ledger)
+  claim memory.agrees_with(ledger)
+
   ledger.settle()
   garbage = @garbage_on(page, ledger)
   ledger.free(page, difference(garbage, ledger.counted(page, garbage)))
-  ledger.space.refile(page, :resident)
+  ledger.space.refile(page, memory.state(page))
 }
 
 inline fn Collector.mark(edit self, cell: Cell) {

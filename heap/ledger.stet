@@ -8,7 +8,7 @@ import bitset { BitSet }
 import parallel
 import ./cell_set { Cell, PageBits, cells_in, no_bits, select }
 import ./counts { Counts }
-import ./memory { Answer, Memory, Page, Tenant, offset_of, page_of }
+import ./memory { Answer, Memory, Page, State, Tenant, offset_of, page_of, page_words }
 import ./object { Link, each_target, may_point_at }
 import ./space { CellSize, Space }
 
@@ -159,6 +159,8 @@ pub fn Ledger.settle(edit self) {
 
 // Frees some of a page's objects, whose references have been withdrawn. Refile the page next.
 pub fn Ledger.free(edit self, page: Page, objects: PageBits) {
+  claim @marking == old @marking and @space.has_freed(old @space, page, objects)
+
   // Nothing that's bookmarked is freed, even for a moment in the middle of a collection.
   if @counted(page, objects) != no_bits { panic("a bookmarked object has to survive") }
   @space.free(page, objects)
@@ -166,9 +168,37 @@ pub fn Ledger.free(edit self, page: Page, objects: PageBits) {
 }
 
 pub Ledger is Tenant {
-  fn warn_of_eviction(edit self, page: Page, words: [u64]) -> Answer {
+  spec fn is_right_for(self, words: [u64]) -> Bool {
+    words.size == @space.page_count() * page_words
+  }
+
+  spec fn knows(self, page: Int, state: State) -> Bool { @space.is_filed(page, state) }
+  spec fn needs(self, page: Int) -> Bool { @space.live.on(page) != no_bits }
+
+  spec fn holds_same(self, before: Ledger) -> Bool {
+    @marking == before.marking
+      and @space.live == before.space.live
+      and @space.is_cut_as(before.space)
+  }
+
+  fn warn_of_eviction(edit self, page: Page, memory: Memory) -> Answer {
     claim (result is :let_go) == ((old @space).empty_page() is none)
     claim if result is :offer(offered) { (old @space).empty_page() == offered }
+    claim if memory.agrees_with(old self) and memory.state_of(page) is :resident {
+      (gone, state) = if result is :offer(offered) {
+        (offered, State.unmapped)
+      } else {
+        (page, State.swapped)
+      }
+
+      @is_right_for(memory.contents())
+        and @holds_same(old self)
+        and (result is :offer(_)) == memory.has_empty_page(old self)
+        and (result is :let_go or not @needs(gone))
+        and every other in 0..memory.page_count() {
+          @knows(other, if other == gone { state } else { memory.state_of(other) })
+        }
+    }
 
     if @space.empty_page() is some(empty) {
       @space.refile(empty, :unmapped)
@@ -176,6 +206,7 @@ pub Ledger is Tenant {
     }
 
     if @marking is :bookmarking and not @is_counted(page) {
+      words = memory.words_of(page)
       for cell in cells_in(page, @space.live.pages[page]) { words.prefetch(offset_of(cell)) }
       each_outside_target(
         page,
@@ -191,7 +222,7 @@ pub Ledger is Tenant {
     :let_go
   }
 
-  fn welcome_back(edit self, page: Page) { @space.refile(page, :resident) }
+  fn welcome(edit self, page: Page, _from: State) { @space.refile(page, :resident) }
 }
 
 // A target on the same page needs no bookmark, since it leaves and returns with the page.

@@ -34,10 +34,19 @@ const hand_lookahead = 8
 // need.
 pub type Answer = let_go | offer(Page)
 
-// The program that lives in the memory. A warning comes with the page's words.
+// The program that lives in the memory. It's warned before a page leaves, and told when one
+// arrives.
 pub trait Tenant {
-  warn_of_eviction(edit self, page: Page, words: [u64]) -> Answer
-  welcome_back(edit self, page: Page)
+  warn_of_eviction(edit self, page: Page, memory: Memory) -> Answer
+  welcome(edit self, page: Page, from: State)
+
+  // Whether its records are right for these words, and show a page as being in this state.
+  spec is_right_for(self, _words: [u64]) -> Bool { true }
+  spec knows(self, _page: Int, _state: State) -> Bool { true }
+
+  // Whether it has objects on a page, and whether it has the same ones as it did.
+  spec needs(self, _page: Int) -> Bool { true }
+  spec holds_same(self, _before: Self) -> Bool { true }
 }
 
 // A fault is a read from swap. Mapping a blank page needs no disk, and isn't one.
@@ -57,11 +66,54 @@ pub type Memory {
   // Swapping copies nothing. A page's words stay here, and `words_of` refuses them while it's away.
   words: List<u64> = [],
 }
+  claim @statuses.size <= max_pages and @frame_of.size == @statuses.size
+  claim @words.size == @statuses.size * page_words
+  // The frames have each resident page once, and no other.
+  claim every frame, page in @frames {
+    page < @statuses.size and @statuses[page] is :idle | :used and @frame_of[page] == frame
+  }
+  claim every page, status in @statuses {
+    if status is :idle | :used {
+      @frame_of[page] < @frames.size and @frames[@frame_of[page]] == page
+    }
+  }
+
+// Every word, whether or not it's resident.
+pub spec fn Memory.contents(self) -> [u64] { @words }
+
+pub spec fn Memory.state_of(self, page: Int) -> State {
+  if not 0 <= page < @statuses.size { return :unmapped }
+  match @statuses[page] {
+    :unmapped => :unmapped
+    :swapped => :swapped
+    :idle | :used => :resident
+  }
+}
+
+// Whether a tenant's records are right, and show each page where it really is.
+pub spec fn Memory.agrees_with<T: Tenant>(self, tenant: T) -> Bool {
+  tenant.is_right_for(@words)
+    and every page in 0..@statuses.size { tenant.knows(page, @state_of(page)) }
+}
+
+// Whether RAM has a page that its tenant doesn't need.
+pub spec fn Memory.has_empty_page<T: Tenant>(self, tenant: T) -> Bool {
+  any page in 0..@statuses.size { @state_of(page) is :resident and not tenant.needs(page) }
+}
+
+// Whether each page that a tenant needs, and that was in RAM, is there still.
+pub spec fn Memory.has_kept<T: Tenant>(self, before: Memory, tenant: T) -> Bool {
+  every page in 0..before.statuses.size {
+    if before.state_of(page) is :resident and tenant.needs(page) { @state_of(page) is :resident }
+  }
+}
 
 pub fn Memory.new(ram_pages: PageCount) -> Memory { Memory { ram_pages } }
 
 // Extends the address space by one unmapped page.
 pub fn Memory.add_page(edit self) {
+  require @statuses.size < max_pages
+
   @statuses.push(:unmapped)
   @frame_of.push(0)
   @words.grow_by(page_words, 0)
@@ -99,6 +151,18 @@ pub fn Memory.prefetch_cells(self, page: Page, size: Size) {
 // Uses a page, and first brings it into RAM if it isn't there, which may evict another. A page that
 // was unmapped arrives with arbitrary contents.
 pub inline fn Memory.touch<T: Tenant>(edit self, page: Page, edit tenant: T) {
+  proved require @agrees_with(tenant)
+  claim @agrees_with(tenant)
+    and tenant.holds_same(old tenant)
+    and @contents() == (old self).contents()
+  claim @state_of(page) is :resident
+  claim if (old self).state_of(page) is :resident { @is_undisturbed_since(old self) }
+
+  // No page with objects is given up while there's an empty one.
+  claim if (old self).has_empty_page(old tenant) {
+    @has_kept(old self, tenant) and @traffic.swap_outs == old @traffic.swap_outs
+  }
+
   if not @is_resident(page) { @bring_in(page, edit tenant) }
   @statuses[page] = :used
 }
@@ -106,6 +170,7 @@ pub inline fn Memory.touch<T: Tenant>(edit self, page: Page, edit tenant: T) {
 // Uses a page that's known to be in RAM. This has no way to fault or to evict.
 pub inline fn Memory.touch_resident(edit self, page: Page) {
   require @is_resident(page)
+  claim @is_undisturbed_since(old self)
 
   @statuses[page] = :used
 }
@@ -120,56 +185,122 @@ pub fn Memory.drop_from_swap(edit self, page: Page) {
 
 // Changes how much RAM there is, and evicts pages until the rest fit.
 pub fn Memory.resize<T: Tenant>(edit self, ram_pages: PageCount, edit tenant: T) {
+  proved require @agrees_with(tenant)
+  claim @agrees_with(tenant)
+    and tenant.holds_same(old tenant)
+    and @contents() == (old self).contents()
+  claim @frames.size <= ram_pages
+
+  // No page with objects is given up unless all the empty ones have been.
+  claim if @has_empty_page(tenant) {
+    @has_kept(old self, tenant) and @traffic.swap_outs == old @traffic.swap_outs
+  }
+
   @ram_pages = ram_pages
   while @frames.size > ram_pages {
-    frame = @vacate_frame(edit tenant)
-    _ = @frames.swap_remove(frame)
-    if @frames.get(frame) is some(moved) { @frame_of[moved] = u32(frame) }
-    if @hand == @frames.size { @hand = 0 }
+    invariant @agrees_with(tenant)
+      and tenant.holds_same(old tenant)
+      and @contents() == (old self).contents()
+    invariant if @has_empty_page(tenant) {
+      @has_kept(old self, tenant) and @traffic.swap_outs == old @traffic.swap_outs
+    }
+
+    @give_up_frame(edit tenant)
   }
 }
 
+fn Memory.give_up_frame<T: Tenant>(edit self, edit tenant: T) {
+  proved require @agrees_with(tenant)
+  claim @agrees_with(tenant)
+    and tenant.holds_same(old tenant)
+    and @contents() == (old self).contents()
+  claim @frames.size == old @frames.size - 1
+  claim if @has_empty_page(tenant) {
+    (old self).has_empty_page(old tenant)
+      and @has_kept(old self, tenant)
+      and @traffic.swap_outs == old @traffic.swap_outs
+  }
+
+  Eviction { frame, status } = @choose_eviction(edit tenant)
+  @statuses[@frames.swap_remove(frame)] = status
+  if @frames.get(frame) is some(moved) { @frame_of[moved] = u32(frame) }
+  if @hand == @frames.size { @hand = 0 }
+}
+
 fn Memory.bring_in<T: Tenant>(edit self, page: Page, edit tenant: T) {
+  proved require @agrees_with(tenant) and @state_of(page) is not :resident
+  claim @agrees_with(tenant)
+    and tenant.holds_same(old tenant)
+    and @contents() == (old self).contents()
+  claim @state_of(page) is :resident
+  claim if (old self).has_empty_page(old tenant) {
+    @has_kept(old self, tenant) and @traffic.swap_outs == old @traffic.swap_outs
+  }
+
   if @frames.size < @ram_pages {
     @frame_of[page] = u32(@frames.size)
     @frames.push(u32(page))
   } else {
-    frame = @vacate_frame(edit tenant)
+    Eviction { frame, status } = @choose_eviction(edit tenant)
+    @statuses[replace(edit @frames[frame], u32(page))] = status
     @frame_of[page] = u32(frame)
-    @frames[frame] = u32(page)
   }
 
-  if replace(edit @statuses[page], :idle) is :swapped {
+  from = replace(edit @statuses[page], :idle).state
+  if from is :swapped {
     @swapped_pages -= 1
     @traffic.faults += 1
-    tenant.welcome_back(page)
   }
+
+  tenant.welcome(page, from)
 }
 
-// Evicts one page, and returns the frame that it was in.
-fn Memory.vacate_frame<T: Tenant>(edit self, edit tenant: T) -> Size {
+// A frame that's to be emptied, and what becomes of its page.
+data Eviction { frame: Size, status: Status }
+
+// Agrees with the tenant on a page to evict, and counts it. Every eviction starts here.
+fn Memory.choose_eviction<T: Tenant>(edit self, edit tenant: T) -> Eviction {
+  proved require @agrees_with(tenant)
+  claim @has_same_pages(old self)
+    and result.frame < @frames.size
+    and result.status is :swapped | :unmapped
+  claim tenant.is_right_for(@contents()) and tenant.holds_same(old tenant)
+  claim every page in 0..@statuses.size {
+    tenant.knows(
+      page,
+      if page == @frames[result.frame] { result.status.state } else { @state_of(page) },
+    )
+  }
+
+  // An empty page goes if there is one, and nothing is written to swap for it.
+  claim (result.status is :unmapped) == (old self).has_empty_page(old tenant)
+  claim if result.status is :unmapped {
+    not tenant.needs(@frames[result.frame]) and @traffic.swap_outs == old @traffic.swap_outs
+  }
+
   victim = @turn_to_victim()
-  match tenant.warn_of_eviction(victim, @words_of(victim)) {
+  match tenant.warn_of_eviction(victim, self) {
     :offer(empty) => {
       if not @is_resident(empty) { panic("a tenant may only offer a resident page") }
-      @statuses[empty] = :unmapped
       @traffic.offers_taken += 1
-      @frame_of[empty]
+      Eviction { frame: @frame_of[empty], status: :unmapped }
     }
     :let_go => {
-      @statuses[victim] = :swapped
       @traffic.swap_outs += 1
       @swapped_pages += 1
       frame = @hand
       @advance_hand()
-      frame
+      Eviction { frame, status: :swapped }
     }
   }
 }
 
 // Stops the hand at the first page that hasn't been used since the hand last passed it.
 fn Memory.turn_to_victim(edit self) -> Page {
+  claim @is_undisturbed_since(old self) and @frames.get(@hand) == u32(result)
+
   while @statuses[@frames[@hand]] is :used {
+    invariant @is_undisturbed_since(old self)
     decreases @statuses.count(status => status is :used)
 
     @statuses[@frames[@hand]] = :idle
@@ -186,9 +317,12 @@ fn Memory.advance_hand(edit self) {
 
 // Whether nothing has changed but the clock's record of which pages were used.
 pub spec fn Memory.is_undisturbed_since(self, before: Memory) -> Bool {
-  @page_count() == before.page_count()
-    and (every page, status in @statuses { status.state == before.statuses[page].state })
+  @has_same_pages(before) and @traffic == before.traffic
+}
+
+spec fn Memory.has_same_pages(self, before: Memory) -> Bool {
+  @statuses.size == before.statuses.size
+    and (every page in 0..@statuses.size { @state_of(page) == before.state_of(page) })
     and @frames == before.frames
-    and @traffic == before.traffic
     and @words == before.words
 }

@@ -2,12 +2,14 @@ type Event = warned(Int) | returned(Int)
 type Recorder { spare: Page? = none, events: List<Event> = [] }
 
 Recorder is Tenant {
-  fn warn_of_eviction(edit self, page: Page, _words: [u64]) -> Answer {
+  fn warn_of_eviction(edit self, page: Page, _memory: Memory) -> Answer {
     @events.push(:warned(page))
     if @spare.take() is some(spare) { :offer(spare) } else { :let_go }
   }
 
-  fn welcome_back(edit self, page: Page) { @events.push(:returned(page)) }
+  fn welcome(edit self, page: Page, from: State) {
+    if from is :swapped { @events.push(:returned(page)) }
+  }
 }
 
 fn Memory.states(self) -> List<State> { List.filled_by(@page_count(), page => @state(page)) }

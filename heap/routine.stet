@@ -36,9 +36,10 @@ pub fn RoutineCollector.collect(
   roots: CellSet,
 ) {
   require ledger.marking is :bookmarking
+  proved require memory.agrees_with(ledger)
   claim never uses Memory.touch
   claim never uses Memory.peek
-  claim memory.is_undisturbed_since(old memory)
+  claim memory.is_undisturbed_since(old memory) and memory.agrees_with(ledger)
 
   ledger.settle()
   @divide(memory, ledger)
@@ -48,13 +49,38 @@ pub fn RoutineCollector.collect(
   for region in @regions { ledger.withdraw(region.released) }
   ledger.settle()
   for region in @regions {
+    invariant knows_absent_pages(ledger, memory)
+
     for at, garbage in region.garbage {
+      invariant knows_absent_pages(ledger, memory)
+
+      if not memory.is_resident(garbage.page) { panic("only resident objects are swept") }
       if region.garbage.get(at + lookahead) is some(later) { ledger.prefetch_page(later.page) }
       ledger.free(garbage.page, garbage.objects)
     }
   }
 
+  refile_frames(edit memory, edit ledger)
+}
+
+// Freeing leaves resident pages in the wrong pools, until they're refiled.
+spec fn knows_absent_pages(ledger: Ledger, memory: Memory) -> Bool {
+  ledger.is_right_for(memory.contents()) and every page in 0..memory.page_count() {
+    memory.state_of(page) is :resident or ledger.knows(page, memory.state_of(page))
+  }
+}
+
+fn refile_frames(edit memory: Memory, edit ledger: Ledger) {
+  proved require knows_absent_pages(ledger, memory)
+  claim memory.is_undisturbed_since(old memory)
+    and memory.agrees_with(ledger)
+    and ledger.holds_same(old ledger)
+
   for at in 0..memory.frames.size {
+    invariant memory.is_undisturbed_since(old memory) and ledger.holds_same(old ledger)
+    invariant knows_absent_pages(ledger, memory)
+    invariant every done in 0..at { ledger.knows(memory.frames[done], :resident) }
+
     if memory.frames.get(at + lookahead) is some(later) and not ledger.space.is_full(later) {
       ledger.space.prefetch_page(later)
     }

@@ -3,10 +3,28 @@
 // A page is cut into cells of one size. All of this is kept beside the heap, with no free lists in
 // its pages, so finding room and sweeping touch none of them.
 import bitset { BitSet }
-import ./cell_set { Cell, CellSet, PageBits, granule_words, lanes, lowest_cell, no_bits }
-import ./memory { Page, State, page_of, page_words }
+import ./cell_set {
+  Cell, CellSet, PageBits, cells_in, difference, granule_words, holds, is_one_more, lanes, no_bits,
+}
+import ./memory { Page, State, max_pages, offset_of, page_of, page_words }
 
-pub type CellSize = Int where 1 <= it <= page_words
+// How many words an object takes, and how many a cell has.
+pub type ObjectSize = Int where 1 <= it <= page_words
+pub type CellSize = Int where granule_words <= it <= page_words and it % granule_words == 0
+
+// Whether a cell starts this many words into a page that's cut to this size.
+pub spec fn is_start(offset: Int, size: Int) -> Bool {
+  opaque
+
+  claim if result { 0 <= offset and offset + size <= page_words }
+
+  size > 0 and 0 <= offset and offset % size == 0 and offset + size <= page_words
+}
+
+pub proof fn cells_are_apart(a: Int, b: Int, size: Int) {
+  about is_start(a, size), is_start(b, size)
+  claim if is_start(a, size) and is_start(b, size) and a < b { a + size <= b }
+}
 
 // Each page that isn't full is in one pool. An open page has both objects and room, and an empty
 // one is resident.
@@ -46,6 +64,147 @@ pub type Space {
   // objects.
   extra_granules: List<u8> = [],
 }
+  claim @pools.size == pool_count and @runs.size == pool_count and @live.pages.size <= max_pages
+  claim @entries.size == @live.pages.size and @extra_granules.size == @live.pages.size
+  // Objects start where their page's cells do.
+  claim every page, bits in @live.pages { are_starts(bits, size_from(@extra_granules[page])) }
+  // The pools and the entries lead to each other, so a page is listed once at most.
+  claim every page, entry in @entries {
+    if entry is some(Entry { pool, position }) {
+      pool < pool_count and position < @pools[pool].size and @pools[pool][position] == page
+    }
+  }
+  claim every pool, pages in @pools {
+    every position, page in pages {
+      page < @entries.size
+        and @entries[page] is some(entry)
+        and entry.pool == pool
+        and entry.position == position
+    }
+  }
+  claim every page: Int {
+    if @full_pages.has(page) {
+      0 <= page < @entries.size and @entries[page] is none and @live.pages[page] != no_bits
+    }
+  }
+  // A run is of free cells, on a page that's in its pool.
+  claim every pool, run in @runs {
+    if run.next < run.last {
+      page = run.next / page_words
+      0 <= run.next
+        and page < @entries.size
+        and @entries[page] is some(entry)
+        and entry.pool == pool
+        and pool == 2 + @extra_granules[page]
+        and run.is_free(page, @live.pages[page], size_from(@extra_granules[page]))
+    }
+  }
+
+pub spec fn are_starts(bits: PageBits, size: Int) -> Bool {
+  every offset in 0..page_words { not holds(bits, offset) or is_start(offset, size) }
+}
+
+spec fn Run.has(self, address: Int, size: Int) -> Bool {
+  @next < @last and @next <= address < @last + size
+}
+
+spec fn Run.is_free(self, page: Int, live: PageBits, size: Int) -> Bool {
+  is_start(@next - page * page_words, size)
+    and @last + size <= (page + 1) * page_words
+    and every offset in 0..page_words {
+      not (holds(live, offset) and @has(page * page_words + offset, size))
+    }
+}
+
+// Whether a word is set aside for a run's cells.
+pub spec fn Space.reserves(self, page: Int, offset: Int) -> Bool {
+  opaque
+
+  0 <= page < @page_count()
+    and 0 <= offset < page_words
+    and @runs[2 + @extra_granules[page]].has(page * page_words + offset, @size_on(page))
+}
+
+pub spec fn Space.page_count(self) -> Int { @live.pages.size }
+
+pub spec fn Space.size_on(self, page: Int) -> Int {
+  if 0 <= page < @page_count() { size_from(@extra_granules[page]) } else { page_words }
+}
+
+// Whether a page is in the pool where it belongs, if it's in this state.
+pub spec fn Space.is_filed(self, page: Int, state: State) -> Bool {
+  opaque
+
+  claim if result {
+    0 <= page < @page_count() and (state is not :unmapped or @live.pages[page] == no_bits)
+  }
+
+  if not 0 <= page < @page_count() { return false }
+  pool = @entries[page].map(entry => Int(entry.pool))
+  if @live.pages[page] == no_bits {
+    return pool == if state is :resident { 1 } else { 0 }
+  }
+
+  match state {
+    :unmapped => false
+    :resident => @full_pages.has(page) or pool == 2 + @extra_granules[page]
+    :swapped => @full_pages.has(page) or pool == 2 + page_granules + @extra_granules[page]
+  }
+}
+
+// Whether the other pages have the same objects and are filed as they were.
+pub spec fn Space.differs_only_at(self, before: Space, changed: Int) -> Bool {
+  @page_count() == before.page_count()
+    and (every page in 0..@page_count() {
+      page == changed
+        or (@live.pages[page] == before.live.pages[page] and @size_on(page) == before.size_on(page))
+    })
+    and @keeps_filing(before, changed)
+}
+
+pub spec fn Space.keeps_filing(self, before: Space, changed: Int) -> Bool {
+  every page in 0..@page_count() {
+    every state: State {
+      page == changed or @is_filed(page, state) or not before.is_filed(page, state)
+    }
+  }
+}
+
+// Whether no page's cells have changed in size, and no more of them are set aside.
+pub spec fn Space.is_cut_as(self, before: Space) -> Bool {
+  @page_count() == before.page_count()
+    and (every page in 0..@page_count() { @size_on(page) == before.size_on(page) })
+    and @reserves_no_more(before)
+}
+
+pub spec fn Space.reserves_no_more(self, before: Space) -> Bool {
+  every page in 0..@page_count() {
+    every offset in 0..page_words { before.reserves(page, offset) or not @reserves(page, offset) }
+  }
+}
+
+// Whether the only new object is in this cell. A page's size changes only while it has no objects.
+pub spec fn Space.has_taken(self, before: Space, cell: Cell, size: Int) -> Bool {
+  page = page_of(cell)
+  page < @page_count()
+    and @differs_only_at(before, page)
+    and is_one_more(@live.pages[page], before.live.pages[page], offset_of(cell))
+    and @size_on(page) == size
+    and before.can_hold(page, size)
+    and @reserves_no_more(before)
+}
+
+// Whether just these objects have gone.
+pub spec fn Space.has_freed(self, before: Space, page: Int, objects: PageBits) -> Bool {
+  0 <= page < @page_count()
+    and @differs_only_at(before, page)
+    and @is_cut_as(before)
+    and @live.pages[page] == difference(before.live.pages[page], objects)
+}
+
+pub spec fn Space.can_hold(self, page: Int, size: Int) -> Bool {
+  0 <= page < @page_count() and (@live.pages[page] == no_bits or @size_on(page) == size)
+}
 
 // For each number of words, the largest size that gives a page as many cells as that would.
 const cell_sizes: List<CellSize> = List.filled_by(page_words, at => {
@@ -55,19 +214,53 @@ const cell_sizes: List<CellSize> = List.filled_by(page_words, at => {
 
 // For each size, where a page's cells start.
 const cell_starts: List<PageBits> = List.filled_by(page_words, at => {
-  size = cell_size_for(at + 1)
+  size = (at + 1).round_up(granule_words)
   var starts = CellSet { pages: [no_bits] }
   for cell in 0..page_words / size { starts.add(cell * size) }
   starts.pages[0]
 })
 
-pub fn cell_size_for(words: CellSize) -> CellSize { cell_sizes[words - 1] }
+// The build checks the table, so that a proof needn't follow how it's made.
+const are_cell_starts_right: Bool = are_right(cell_starts)
+
+fn are_right(starts: [PageBits]) -> Bool {
+  every at in 0..starts.size {
+    every granule in 0..page_granules {
+      (at + 1) % granule_words != 0
+        or ((starts[at][granule / 64] >> (granule % 64)) & 1) == 0
+        or (granule * granule_words % (at + 1) == 0 and granule * granule_words + at < page_words)
+    }
+  }
+}
+
+fn starts_of(size: CellSize) -> PageBits {
+  claim are_starts(result, size)
+
+  prove are_cell_starts_right
+  prove are_right(cell_starts)
+
+  cell_starts[size - 1]
+}
+
+pub fn cell_size_for(words: ObjectSize) -> CellSize {
+  claim result >= words
+
+  cell_sizes[words - 1]
+}
+
+fn size_from(extra_granules: u8) -> CellSize { (1 + Int(extra_granules)) * granule_words }
 
 pub fn Space.new() -> Space {
   Space { pools: List.filled(pool_count, List<u32>()), runs: List.filled(pool_count, Run {}) }
 }
 
 pub fn Space.add_page(edit self) {
+  require @live.pages.size < max_pages
+  spec added = (old self).page_count()
+  claim @live.pages == old @live.pages + [no_bits] and @is_filed(added, :unmapped)
+  claim every page in 0..added { @size_on(page) == (old self).size_on(page) }
+  claim @keeps_filing(old self, added) and @reserves_no_more(old self)
+
   edit unmapped = @pools[Pool.unmapped.index()]
   page = @entries.size
   @entries.push(Entry { pool: u16(Pool.unmapped.index()), position: u32(unmapped.size) })
@@ -78,7 +271,9 @@ pub fn Space.add_page(edit self) {
 }
 
 pub fn Space.cell_size(self, page: Page) -> CellSize {
-  (1 + Int(@extra_granules[page])) * granule_words
+  claim page < @page_count() and result == @size_on(page)
+
+  size_from(@extra_granules[page])
 }
 
 pub fn Space.is_full(self, page: Page) -> Bool { @full_pages.has(page) }
@@ -92,6 +287,8 @@ pub fn Space.prefetch_page(self, page: Page) {
 pub fn Space.prefetch_cell_size(self, page: Page) { @extra_granules.prefetch(page) }
 
 pub inline fn Space.holds_objects(self, page: Page) -> Bool {
+  claim page < @page_count() and result == (@live.pages[page] != no_bits)
+
   @full_pages.has(page) or @live.pages[page] != no_bits
 }
 
@@ -100,17 +297,54 @@ pub fn Space.unused_pages(self) -> Int {
 }
 
 // A resident page with no objects.
-pub fn Space.empty_page(self) -> Page? { @page_in(:empty) }
+pub fn Space.empty_page(self) -> Page? {
+  // It finds one if there is one.
+  claim every page in 0..@page_count() {
+    if @is_filed(page, :resident) and @live.pages[page] == no_bits { result is not none }
+  }
+
+  claim if result is some(page) {
+    page < @page_count() and every state: State {
+      if @is_filed(page, state) { state is :resident and @live.pages[page] == no_bits }
+    }
+  }
+
+  @page_in(:empty)
+}
 
 // A page that has room for a cell, and can be used without reading swap.
 pub fn Space.page_with_room(self, size: CellSize) -> Page? {
+  claim if result is some(page) { @suits(page, size) }
+
   @page_in(:open(size)) else @page_in(:empty) else @page_in(:unmapped)
 }
 
-pub fn Space.swapped_page_with_room(self, size: CellSize) -> Page? { @page_in(:open_in_swap(size)) }
+pub fn Space.swapped_page_with_room(self, size: CellSize) -> Page? {
+  claim if result is some(page) { @suits(page, size) }
+
+  @page_in(:open_in_swap(size))
+}
+
+pub spec fn Space.suits(self, page: Int, size: Int) -> Bool {
+  0 <= page < @page_count()
+    and every state: State { @can_hold(page, size) or not @is_filed(page, state) }
+}
 
 // Takes the cell that `take_cell` would, if it's the next in a run.
 pub inline fn Space.take_from_run(edit self, size: CellSize) -> Cell? {
+  claim if result is some(cell) {
+    page = page_of(cell)
+    @has_taken(old self, cell, size)
+      and (every state: State {
+        @is_filed(page, state) or not (old self).is_filed(page, state)
+      })
+      and every offset in offset_of(cell)..offset_of(cell) + size {
+        (old self).reserves(page, offset)
+      }
+  } else {
+    identical(self, old self)
+  }
+
   edit run = @runs[Pool.open(size).index()]
   if run.next >= run.last { return none }
   cell = Cell(run.next)
@@ -122,7 +356,27 @@ pub inline fn Space.take_from_run(edit self, size: CellSize) -> Cell? {
 
 // Starts a run after the cell that was just taken, and returns where its last cell ends.
 pub fn Space.start_run(edit self, taken: Cell, size: CellSize) -> Int {
+  spec on = page_of(taken)
+  proved require @is_filed(on, :resident) and @live.has(taken) and @size_on(on) == size
+  claim taken + size <= result <= (on + 1) * page_words
+  claim every offset in offset_of(taken) + 1..result - on * page_words {
+    not holds(@live.pages[on], offset)
+  }
+
+  claim @live == old @live
+    and @differs_only_at(old self, on)
+    and @size_on(on) == size
+    and @is_filed(on, :resident)
+  claim every page in 0..@page_count() {
+    every offset in 0..page_words {
+      if @reserves(page, offset) {
+        (old self).reserves(page, offset) or taken + size <= page * page_words + offset < result
+      }
+    }
+  }
+
   page = page_of(taken)
+  if @is_full(page) { return taken + size }
   page_end = page * page_words + page_words / size * size
   end = @live.next_on_page(taken) else page_end
   @runs[Pool.open(size).index()] = Run { next: taken + size, last: end - size }
@@ -131,11 +385,18 @@ pub fn Space.start_run(edit self, taken: Cell, size: CellSize) -> Int {
 
 // Takes the first free cell of a resident page that has room for this size.
 pub fn Space.take_cell(edit self, page: Page, size: CellSize) -> Cell {
+  proved require @is_filed(page, :resident) and @can_hold(page, size)
+  claim page_of(result) == page
+    and @has_taken(old self, result, size)
+    and @is_filed(page, :resident)
+
+  // The cell may be one of a run's.
+  @runs[Pool.open(size).index()] = Run {}
   was_empty = not @holds_objects(page)
   cell = @first_free_cell(page, size) else panic("a page that's handed out has room")
   @live.add(cell)
   @object_count += 1
-  if was_empty or @live.pages[page] == cell_starts[size - 1] {
+  if was_empty or @live.pages[page] == starts_of(size) {
     @extra_granules[page] = u8(size / granule_words - 1)
     @refile(page, :resident)
   }
@@ -145,39 +406,55 @@ pub fn Space.take_cell(edit self, page: Page, size: CellSize) -> Cell {
 
 // Frees some of a page's objects. Refile the page next.
 pub fn Space.free(edit self, page: Page, objects: PageBits) {
+  claim @has_freed(old self, page, objects)
+
+  edit live = @live.pages[page]
   if objects == no_bits { return }
   @full_pages.remove(page)
-  edit live = @live.pages[page]
-  for lane in 0..lanes {
-    @object_count -= (live[lane] & objects[lane]).count_ones()
-    live[lane] &= ~objects[lane]
-  }
+  for lane in 0..lanes { @object_count -= (live[lane] & objects[lane]).count_ones() }
+  live = difference(live, objects)
 }
 
 // Moves a page to the pool where it now belongs. Call this whenever it enters or leaves RAM.
 pub inline fn Space.refile(edit self, page: Page, state: State) {
+  claim @live == old @live and @is_cut_as(old self) and @keeps_filing(old self, page)
+  claim if state is not :unmapped or @live.on(page) == no_bits { @is_filed(page, state) }
+
   if not @full_pages.has(page) { @move(page, state) }
 }
 
 fn Space.move(edit self, page: Page, state: State) {
-  @prefetch_page(page)
-  if @entries[page].take() is some(entry) {
-    @runs[entry.pool] = Run {}
-    _ = @pools[entry.pool].swap_remove(entry.position)
-    if @pools[entry.pool].get(entry.position) is some(moved) { @entries[moved] = entry }
-  }
+  proved require not @full_pages.has(page)
+  claim @live == old @live and @is_cut_as(old self) and @keeps_filing(old self, page)
+  claim if state is not :unmapped or @live.on(page) == no_bits { @is_filed(page, state) }
 
+  @prefetch_page(page)
+  @leave_pool(page)
   size = @cell_size(page)
   if not @holds_objects(page) {
     @join(page, if state is :resident { :empty } else { :unmapped })
-  } else if @live.pages[page] == cell_starts[size - 1] {
+  } else if @live.pages[page] == starts_of(size) {
     @full_pages.add(page)
   } else {
     @join(page, if state is :resident { :open(size) } else { :open_in_swap(size) })
   }
 }
 
+inline fn Space.leave_pool(edit self, page: Page) {
+  claim page < @page_count() and @entries[page] is none and identical(@full_pages, old @full_pages)
+  claim @live == old @live and @is_cut_as(old self) and @keeps_filing(old self, page)
+
+  entry = @entries[page].take() else return
+  @runs[entry.pool] = Run {}
+  _ = @pools[entry.pool].swap_remove(entry.position)
+  if @pools[entry.pool].get(entry.position) is some(moved) { @entries[moved] = entry }
+}
+
 fn Space.join(edit self, page: Page, pool: Pool) {
+  proved require page < @page_count() and @entries[page] is none and not @full_pages.has(page)
+  claim @entries[page] is some(entry) and entry.pool == pool.index()
+  claim @live == old @live and @is_cut_as(old self) and @keeps_filing(old self, page)
+
   @runs[pool.index()] = Run {}
   edit pages = @pools[pool.index()]
   @entries[page] = Entry { pool: u16(pool.index()), position: u32(pages.size) }
@@ -187,10 +464,12 @@ fn Space.join(edit self, page: Page, pool: Pool) {
 fn Space.page_in(self, pool: Pool) -> Page? { Page(try @pools[pool.index()].last()) }
 
 fn Space.first_free_cell(self, page: Page, size: CellSize) -> Cell? {
-  for lane in 0..lanes {
-    free = cell_starts[size - 1][lane] & ~@live.pages[page][lane]
-    if free != 0 { return lowest_cell(page, lane, free) }
+  claim if result is some(cell) {
+    page_of(cell) == page
+      and is_start(offset_of(cell), size)
+      and not holds(@live.on(page), offset_of(cell))
   }
 
-  none
+  var free = cells_in(page, difference(starts_of(size), @live.pages[page]))
+  free.next()
 }
