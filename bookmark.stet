@@ -291,7 +291,7 @@ inline fn Heap.cell_of(self, ref: Ref) -> Cell {
   Cell(ref.link.cell)
 }
 
-inline fn Heap.write_ref(edit self, address: Address, distance: Size, word: u64) {
+fn Heap.write_ref(edit self, address: Address, distance: Size, word: u64) {
   before = replace(edit @memory.word_after(address, distance), word)
   @ledger.note_write(page_of(address), before, word)
 }

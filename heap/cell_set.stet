@@ -96,7 +96,7 @@ pub fn CellSet.next_on_page(self, cell: Cell) -> Cell? {
 inline fn lane_of(cell: Cell) -> Size { offset_of(cell) / granule_words / 64 }
 inline fn bit_of(cell: Cell) -> u64 { u64(1) << (cell / granule_words % 64) }
 
-inline fn add_cell(edit bits: PageBits, cell: Cell, is_wanted: Bool) {
+pub inline fn add_cell(edit bits: PageBits, cell: Cell, is_wanted: Bool) {
   claim every offset in 0..page_words {
     holds(bits, offset) == (holds(old bits, offset) or (is_wanted and offset == offset_of(cell)))
   }

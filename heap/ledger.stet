@@ -6,7 +6,7 @@
 // references from pages that have returned.
 import bitset { BitSet }
 import parallel
-import ./cell_set { Cell, PageBits, cells_in, no_bits, select }
+import ./cell_set { Cell, PageBits, add_cell, cells_in, holds, is_within, no_bits }
 import ./counts { Counts }
 import ./memory { Answer, Memory, Page, State, Tenant, offset_of, page_of, page_words }
 import ./object { Link, each_target, may_point_at }
@@ -21,8 +21,9 @@ const batch_size = 256
 // A change is a cell, whose spare low bit is set if its count goes down.
 type Change = u32
 
-fn cell_in(change: Change) -> Cell { Cell(change & ~1) }
-fn is_release(change: Change) -> Bool { (change & 1) == 1 }
+fn cell_in(change: Change) -> Cell { Cell(change - change % 2) }
+fn release_of(cell: Cell) -> Change { u32(cell + 1) }
+fn is_release(change: Change) -> Bool { change % 2 == 1 }
 
 pub type Ledger {
   pub readonly marking: Marking,
@@ -33,6 +34,36 @@ pub type Ledger {
   counted_pages: BitSet = BitSet.new(),
   counts: Counts,
   changes: List<Change> = [],
+}
+
+// An object's count, once the changes that are waiting have been made.
+pub spec fn Ledger.count_of(self, cell: Cell) -> Int {
+  @counts.of(cell) + net_change(@changes, cell)
+}
+
+spec fn net_change(changes: [Change], cell: Cell) -> Int {
+  changes.count(change => change == cell) - changes.count(change => change == cell + 1)
+}
+
+// Whether each cell that has a count holds an object, and has the size that it was counted at.
+pub spec fn Ledger.counts_only_objects(self) -> Bool {
+  every cell, size in @counts.sizes {
+    holds(@space.live.on(page_of(cell)), offset_of(cell)) and size == @space.size_on(page_of(cell))
+  }
+}
+
+// Whether nothing but the counts has changed.
+pub spec fn Ledger.has_same_pages(self, before: Ledger) -> Bool {
+  @marking == before.marking
+    and identical(@space, before.space)
+    and identical(@counted_pages, before.counted_pages)
+}
+
+proof fn admits_objects(ledger: Ledger, cell: Cell) {
+  claim if ledger.counts_only_objects()
+      and holds(ledger.space.live.on(page_of(cell)), offset_of(cell)) {
+    ledger.counts.admits(cell, ledger.space.size_on(page_of(cell)))
+  }
 }
 
 pub fn Ledger.new(marking: Marking) -> Ledger {
@@ -74,10 +105,16 @@ fn Ledger.counted_from(self, page: Page, cell: Cell, memory: Memory) -> Int {
 
 // Call this when a reference slot is written, with the words that it held and holds.
 pub inline fn Ledger.note_write(edit self, page: Page, before: u64, after: u64) {
+  proved require @counts_only_objects()
+  claim @counts_only_objects() and @has_same_pages(old self)
+
   if @is_counted(page) { @recount(page, before, after) }
 }
 
 fn Ledger.recount(edit self, page: Page, before: u64, after: u64) {
+  proved require @counts_only_objects()
+  claim @counts_only_objects() and @has_same_pages(old self)
+
   if Link.decode(after) is some(link) and page_of(link.cell) != page { @changes.push(link.cell) }
   if Link.decode(before) is some(link) and page_of(link.cell) != page {
     @changes.push(link.cell | 1)
@@ -101,15 +138,33 @@ pub fn Ledger.list_counted(
 
 // Takes references out of the counts, since they're about to be cleared or freed.
 pub fn Ledger.withdraw(edit self, targets: [u32]) {
-  for target in targets {
-    @changes.push(target | 1)
+  proved require @counts_only_objects()
+  claim @counts_only_objects() and @has_same_pages(old self)
+  claim every cell: Cell {
+    @count_of(cell) == (old self).count_of(cell) - targets.count(target => target == cell)
+  }
+
+  for at, target in targets {
+    invariant @counts_only_objects() and @has_same_pages(old self)
+    invariant every cell: Cell {
+      @count_of(cell) == (old self).count_of(cell) - targets[..at].count(done => done == cell)
+    }
+
+    @changes.push(release_of(Cell(target)))
     @settle_if_due()
   }
 }
 
 fn Ledger.count(self, cell: Cell) -> Int {
+  claim if @counts_only_objects() and @space.live.has(cell) { result == @count_of(cell) }
+
+  proof admits_objects(self, cell)
+
   var count = @counts.count(cell, @space.cell_size(page_of(cell)))
-  for change in @changes {
+  spec settled = count
+  for at, change in @changes {
+    invariant count == settled + net_change(@changes[..at], cell)
+
     if cell_in(change) == cell {
       count += if is_release(change) { -1 } else { 1 }
     }
@@ -125,31 +180,77 @@ pub fn Ledger.prefetch_page(self, page: Page) {
 
 pub inline fn Ledger.settled_count(self, cell: Cell, size: CellSize) -> Int {
   require @is_settled()
+  claim if @counts_only_objects()
+      and @space.live.has(cell)
+      and size == @space.size_on(page_of(cell)) {
+    result == @count_of(cell)
+  }
+
+  proof admits_objects(self, cell)
 
   @counts.count(cell, size)
 }
 
 // Those of a page's cells whose count isn't zero.
 pub fn Ledger.counted(self, page: Page, cells: PageBits) -> PageBits {
+  require @is_settled()
+  proved require @counts_only_objects()
+  claim is_within(result, cells)
+  claim every offset in 0..page_words {
+    if holds(cells, offset) and holds(@space.live.on(page), offset) {
+      holds(result, offset) == (@count_of(Cell(page * page_words + offset)) > 0)
+    }
+  }
+
   size = @space.cell_size(page)
-  select(page, cells, cell => @settled_count(cell, size) > 0)
+  var found = no_bits
+  for cell in cells_in(page, cells) {
+    invariant _rest.page == page and is_within(_rest.left(), cells)
+    invariant every offset in 0..page_words {
+      if not holds(cells, offset) or holds(_rest.left(), offset) {
+        not holds(found, offset)
+      } else if holds(@space.live.on(page), offset) {
+        holds(found, offset) == (@count_of(Cell(page * page_words + offset)) > 0)
+      }
+    }
+
+    add_cell(edit found, cell, @settled_count(cell, size) > 0)
+  }
+
+  found
 }
 
 pub fn Ledger.is_settled(self) -> Bool { @changes.is_empty() }
 
 inline fn Ledger.settle_if_due(edit self) {
+  proved require @counts_only_objects()
+  claim @counts_only_objects() and @has_same_pages(old self)
+  claim every cell: Cell { @count_of(cell) == (old self).count_of(cell) }
+
   if @changes.size >= batch_size { @settle() }
 }
 
 // Makes the changes that are waiting.
 pub fn Ledger.settle(edit self) {
+  proved require @counts_only_objects()
+  claim @counts_only_objects() and @has_same_pages(old self) and @is_settled()
+  claim every cell: Cell { @count_of(cell) == (old self).count_of(cell) }
+
   for change in @changes {
     @counts.prefetch(cell_in(change))
     @space.prefetch_cell_size(page_of(cell_in(change)))
+    @space.live.pages.prefetch(page_of(cell_in(change)))
   }
 
-  for change in @changes {
+  for at, change in @changes {
+    invariant @counts_only_objects()
+    invariant every cell: Cell {
+      @counts.of(cell) == (old @counts).of(cell) + net_change(@changes[..at], cell)
+    }
+
     cell = cell_in(change)
+    if not @space.live.has(cell) { panic("a counted reference has to lead to an object") }
+    proof admits_objects(self, cell)
     size = @space.cell_size(page_of(cell))
     if is_release(change) { @counts.decrement(cell, size) } else { @counts.increment(cell, size) }
   }
@@ -159,7 +260,10 @@ pub fn Ledger.settle(edit self) {
 
 // Frees some of a page's objects, whose references have been withdrawn. Refile the page next.
 pub fn Ledger.free(edit self, page: Page, objects: PageBits) {
-  claim @marking == old @marking and @space.has_freed(old @space, page, objects)
+  proved require @counts_only_objects()
+  claim @counts_only_objects()
+    and @marking == old @marking
+    and @space.has_freed(old @space, page, objects)
 
   // Nothing that's bookmarked is freed, even for a moment in the middle of a collection.
   if @counted(page, objects) != no_bits { panic("a bookmarked object has to survive") }
@@ -169,7 +273,7 @@ pub fn Ledger.free(edit self, page: Page, objects: PageBits) {
 
 pub Ledger is Tenant {
   spec fn is_right_for(self, words: [u64]) -> Bool {
-    words.size == @space.page_count() * page_words
+    words.size == @space.page_count() * page_words and @counts_only_objects()
   }
 
   spec fn knows(self, page: Int, state: State) -> Bool { @space.is_filed(page, state) }

@@ -38,6 +38,8 @@ pub type Answer = let_go | offer(Page)
 // arrives.
 pub trait Tenant {
   warn_of_eviction(edit self, page: Page, memory: Memory) -> Answer
+    proved require memory.agrees_with(self) and memory.state_of(page) is :resident
+
   welcome(edit self, page: Page, from: State)
 
   // Whether its records are right for these words, and show a page as being in this state.
