@@ -2,10 +2,12 @@
 
 pub module
 
-import ./heap/cell_set { Cell }
+import ./heap/cell_set { Cell, no_bits }
 import ./heap/collector
 import ./heap/ledger { Ledger }
-import ./heap/memory { Address, Memory, Page, offset_of, page_of }
+import ./heap/links
+import ./heap/memory { Address, Memory, Page, page_of }
+import ./heap/mutator
 import ./heap/object {
   Header, Link, SlotCount, Stamp, large_part, max_slots, medium_part, null, slots_per_part,
   small_part,
@@ -70,7 +72,8 @@ pub type Heap {
   collection_faults: Int = 0,
   words_since_collection: Int = 0,
 }
-  // The ledger has each page in the right pool, so it knows of every empty page that's in RAM.
+  // The ledger has each page in the right pool, so it knows of every empty page that's in RAM. Each
+  // swapped page is counted, and each count is just the number of references on counted pages.
   claim @memory.agrees_with(@ledger)
 
 // Makes a heap that can grow to `heap_pages`, of which `ram_pages` fit in RAM at once.
@@ -118,7 +121,7 @@ pub fn Heap.get_ref(edit self, ref: Ref, index: Int) -> Ref? {
   word = if header.holds_ref(index) {
     @memory.word_after(cell, 1 + index)
   } else {
-    @memory.word_after(@ref_in_parts(cell, index), 0)
+    @read(@ref_in_parts(cell, index))
   }
 
   Ref { link: try Link.decode(word) }
@@ -131,9 +134,10 @@ pub fn Heap.set_ref(edit self, ref: Ref, index: Int, target: Ref?) {
   header = @header(cell)
   word = target.map(to => to.link.encode()) else null
   if header.holds_ref(index) {
-    @write_ref(cell, 1 + index, word)
+    @write_ref(cell, index, word)
   } else {
-    @write_ref(@ref_in_parts(cell, index), 0, word)
+    place = @ref_in_parts(cell, index)
+    @write_ref(Cell(place.cell), place.slot, word)
   }
 }
 
@@ -142,17 +146,17 @@ pub fn Heap.get_word(edit self, ref: Ref, index: Int) -> u64 {
   cell = @cell_of(ref)
   header = @header(cell)
   if header.holds_word(index) { return @memory.word_after(cell, 1 + header.refs + index) }
-  @memory.word_after(@word_in_parts(cell, index), 0)
+  @read(@word_in_parts(cell, index))
 }
 
 pub fn Heap.set_word(edit self, ref: Ref, index: Int, word: u64) {
   cell = @cell_of(ref)
   header = @header(cell)
   if header.holds_word(index) {
-    @memory.word_after(cell, 1 + header.refs + index) = word
+    @write_data(cell, header.refs + index, word)
   } else {
-    slot = @word_in_parts(cell, index)
-    @memory.word_after(slot, 0) = word
+    place = @word_in_parts(cell, index)
+    @write_data(Cell(place.cell), place.slot, word)
   }
 }
 
@@ -228,24 +232,22 @@ fn Heap.count_collection(edit self) {
 
 inline fn Heap.allocate_cell(edit self, refs: SlotCount, words: SlotCount, is_spine: Bool) -> Ref {
   size = cell_size_for(ObjectSize(1 + refs + words))
-  cell = @ledger.space.take_from_run(size) else @start_run(size)
+  cell = mutator.take_from_run(@memory, edit @ledger, size) else @start_run(size)
   @memory.touch_resident(page_of(cell))
   @words_since_collection += size
 
   // A cell is only reused after a collection, so their count tells its objects apart.
   stamp = Stamp(u32(1 + @collections % 0xffff_ffff))
-  @memory.word_after(cell, 0) = Header { stamp, refs, words, is_spine }.encode()
+  mutator.write_header(edit @memory, @ledger, cell, Header { stamp, refs, words, is_spine })
   Ref { link: Link { cell: u32(cell), stamp } }
 }
 
-// Takes a cell, and blanks it together with the free ones that follow it.
 fn Heap.start_run(edit self, size: CellSize) -> Cell {
+  claim if succeeds { mutator.is_blank(@memory, @ledger, result, size) }
+
   page = @page_with_room(size)
   @touch(page)
-  cell = @ledger.space.take_cell(page, size)
-  end = @ledger.space.start_run(cell, size)
-  @memory.words_of(page)[offset_of(cell)..end - page * memory.page_words].fill(0)
-  cell
+  mutator.start_run(edit @memory, edit @ledger, page, size)
 }
 
 fn Heap.allocate_in_parts(edit self, refs: Size, words: Size) -> Ref fails OutOfMemory {
@@ -265,9 +267,9 @@ fn Heap.allocate_in_parts(edit self, refs: Size, words: Size) -> Ref fails OutOf
 
   spine = @allocate_cell(SlotCount(parts.size), 2, is_spine: true)
   cell = Cell(spine.link.cell)
-  for index, part in parts { @write_ref(cell, 1 + index, part.link.encode()) }
-  @memory.word_after(cell, 1 + parts.size) = u64(refs)
-  @memory.word_after(cell, 2 + parts.size) = u64(words)
+  for index, part in parts { @write_ref(cell, index, part.link.encode()) }
+  @write_data(cell, parts.size, u64(refs))
+  @write_data(cell, parts.size + 1, u64(words))
   spine
 }
 
@@ -280,8 +282,14 @@ fn Heap.page_with_room(edit self, size: CellSize) -> Page {
 }
 
 fn Heap.add_page(edit self) -> Page {
+  claim @ledger.space.live.on(result) == no_bits and result < @memory.page_count()
+
   @memory.add_page()
   @ledger.add_page()
+  proof links.new_page_adds_nothing(
+    @ledger.sources(@memory.contents()),
+    (old @ledger).sources((old @memory).contents()),
+  )
   @roots.add_page()
   @memory.page_count() - 1
 }
@@ -291,9 +299,14 @@ inline fn Heap.cell_of(self, ref: Ref) -> Cell {
   Cell(ref.link.cell)
 }
 
-fn Heap.write_ref(edit self, address: Address, distance: Size, word: u64) {
-  before = replace(edit @memory.word_after(address, distance), word)
-  @ledger.note_write(page_of(address), before, word)
+inline fn Heap.read(self, place: Place) -> u64 { @memory.word_after(place.cell, 1 + place.slot) }
+
+inline fn Heap.write_ref(edit self, cell: Cell, index: Size, word: u64) {
+  mutator.write_ref(edit @memory, edit @ledger, cell, index, word)
+}
+
+inline fn Heap.write_data(edit self, cell: Cell, slot: Size, word: u64) {
+  mutator.write_data(edit @memory, @ledger, cell, slot, word)
 }
 
 // A word's place depends on how many references come first. This guesses at a few, so that its
@@ -304,13 +317,13 @@ inline fn Heap.prefetch_word(self, ref: Ref, index: Int) {
 
 // These two find a slot that isn't in an object's own cell, and leave its page resident.
 
-fn Heap.ref_in_parts(edit self, cell: Address, index: Int) -> Address {
+fn Heap.ref_in_parts(edit self, cell: Address, index: Int) -> Place {
   shape = @shape_at(cell)
   if not 0 <= index < shape.refs { panic("the object has no such reference") }
   @slot_in_parts(cell, shape, index)
 }
 
-fn Heap.word_in_parts(edit self, cell: Address, index: Int) -> Address {
+fn Heap.word_in_parts(edit self, cell: Address, index: Int) -> Place {
   shape = @shape_at(cell)
   if not 0 <= index < shape.words { panic("the object has no such word") }
   @slot_in_parts(cell, shape, shape.refs + index)
@@ -329,12 +342,12 @@ inline fn Heap.shape_at(self, cell: Address) -> Shape {
 data Place { cell: Address, slots: Size, slot: Size }
 
 // The shape of the whole says which parts are spines, so their headers needn't be read.
-inline fn Heap.slot_in_parts(edit self, spine: Address, shape: Shape, slot: Size) -> Address {
+inline fn Heap.slot_in_parts(edit self, spine: Address, shape: Shape, slot: Size) -> Place {
   var place = Place { cell: spine, slots: shape.refs + shape.words, slot }
   if place.slots > large_part { place = @enter_part(place, large_part) }
   if place.slots > medium_part { place = @enter_part(place, medium_part) }
   if place.slots > small_part { place = @enter_part(place, small_part) }
-  place.cell + 1 + place.slot
+  place
 }
 
 inline fn Heap.enter_part(edit self, whole: Place, part_slots: Size) -> Place {

@@ -175,25 +175,3 @@ pub Cells is Iterator {
     cell
   }
 }
-
-// Those of a page's cells that pass a test.
-pub inline fn select(page: Page, cells: PageBits, passes: fn(Cell) -> Bool) -> PageBits {
-  claim every offset in 0..page_words {
-    holds(result, offset) == (holds(cells, offset) and passes(Cell(page * page_words + offset)))
-  }
-
-  var selected = no_bits
-  for cell in cells_in(page, cells) {
-    invariant _rest.page == page and is_within(_rest.left(), cells)
-    invariant every offset in 0..page_words {
-      holds(selected, offset)
-        == (holds(cells, offset)
-          and not holds(_rest.left(), offset)
-          and passes(Cell(page * page_words + offset)))
-    }
-
-    add_cell(edit selected, cell, passes(cell))
-  }
-
-  selected
-}

@@ -1,13 +1,15 @@
 // A full collection. Objects never move, and the marks are kept beside the heap.
-import ./cell_set { Cell, CellSet, PageBits, cells_in, difference, no_bits }
+import ./cell_set { Cell, CellSet, PageBits, cells_in, difference, holds, is_within, no_bits }
 import ./ledger { Ledger }
-import ./memory { Memory, Page, page_of }
-import ./object { clear_links, each_target }
+import ./mutator { write_ref }
+import ./links { has_null_slots, have_same_cell }
+import ./memory { Memory, Page, offset_of, page_in, page_of, page_words }
+import ./object { Header, null, ref_slots, target_of }
 
 const objects_worth_a_page = 3
 
 // The marks take real memory for every page of the heap, so they last only for one collection.
-type Collector { marks: CellSet, unscanned: List<u32> = [], released: List<u32> = [] }
+type Collector { marks: CellSet, unscanned: List<u32> = [] }
 
 // Ordinary marking, which follows every reference from the roots, whatever it has to read back.
 pub fn collect_all(edit memory: Memory, edit ledger: Ledger, roots: CellSet) {
@@ -17,17 +19,7 @@ pub fn collect_all(edit memory: Memory, edit ledger: Ledger, roots: CellSet) {
   var collector = Collector { marks: CellSet { pages: List.filled(memory.page_count(), no_bits) } }
   collector.mark_all(edit memory, edit ledger, roots)
   if ledger.marking is :bookmarking { collector.unlink_garbage(edit memory, edit ledger) }
-
-  ledger.settle()
-  for page in 0..memory.page_count() {
-    invariant memory.agrees_with(ledger)
-
-    ledger.free(page, collector.garbage_on(page, ledger))
-    ledger.space.refile(page, memory.state(page))
-    if memory.state(page) is :swapped and not ledger.space.holds_objects(page) {
-      memory.drop_from_swap(page)
-    }
-  }
+  collector.sweep(edit memory, edit ledger)
 }
 
 // The order of this search decides which pages fault, so it's part of every report.
@@ -56,45 +48,57 @@ fn Collector.mark_all(edit self, edit memory: Memory, edit ledger: Ledger, roots
     }
 
     memory.touch(page, edit ledger)
-    each_target(memory.words_of(page), cell, target => {
+    for word in ref_slots(memory.words_of(page), cell) {
+      target = target_of(word) else continue
       memory.prefetch(target)
       @mark(target)
-    })
+    }
   }
 }
 
 // Garbage on a swapped page holds bookmarks, which only its return can release. So this brings back
 // each such page, and clears the garbage's references in case it leaves again.
-fn Collector.unlink_garbage(edit self, edit memory: Memory, edit ledger: Ledger) {
+fn Collector.unlink_garbage(self, edit memory: Memory, edit ledger: Ledger) {
   proved require memory.agrees_with(ledger)
-  claim memory.agrees_with(ledger)
+  claim @has_spared(memory, ledger, old memory, old ledger)
+  claim every page in 0..memory.page_count() { @is_unlinked(page, memory, ledger) }
 
-  var swapped = List<u32>()
-  for page in 0..memory.page_count() {
-    if memory.state(page) is :swapped and @garbage_on(page, ledger) != no_bits {
-      swapped.push(u32(page))
-    }
-  }
+  swapped = @swapped_with_garbage(memory, ledger)
 
   // The resident pages come first. They cause no eviction, so no page can leave while it points at
   // something that's freed here. Once they're all unlinked, garbage that still has a count is
   // bookmarked.
   resident = memory.frames.filter(page => @garbage_on(page, ledger) != no_bits)
-  for page in resident {
-    invariant memory.agrees_with(ledger)
+  prove every page in 0..memory.page_count() {
+    resident.has(u32(page)) or swapped.has(u32(page)) or @is_unlinked(page, memory, ledger)
+  }
+
+  for at, page in resident {
+    invariant @has_spared(memory, ledger, old memory, old ledger)
+    invariant every other in 0..memory.page_count() {
+      resident[at..].has(u32(other))
+        or swapped.has(u32(other))
+        or @is_unlinked(other, memory, ledger)
+    }
 
     @unlink(page, edit memory, edit ledger)
   }
 
   for page in resident {
-    invariant memory.agrees_with(ledger)
+    invariant @has_spared(memory, ledger, old memory, old ledger)
+    invariant every other in 0..memory.page_count() {
+      swapped.has(u32(other)) or @is_unlinked(other, memory, ledger)
+    }
 
     @free_unbookmarked(page, memory, edit ledger)
   }
 
   // Freeing what we can now often leaves an empty page to offer for the next one.
   for at, page in swapped {
-    invariant memory.agrees_with(ledger)
+    invariant @has_spared(memory, ledger, old memory, old ledger)
+    invariant every other in 0..memory.page_count() {
+      swapped[at..].has(u32(other)) or @is_unlinked(other, memory, ledger)
+    }
 
     if swapped.get(at + 1) is some(next) {
       memory.prefetch_cells(next, ledger.space.cell_size(next))
@@ -106,30 +110,176 @@ fn Collector.unlink_garbage(edit self, edit memory: Memory, edit ledger: Ledger)
   }
 }
 
+fn Collector.swapped_with_garbage(self, memory: Memory, ledger: Ledger) -> List<u32> {
+  claim every page in 0..memory.page_count() {
+    result.has(u32(page))
+      or memory.state_of(page) is not :swapped
+      or is_within(ledger.space.live.on(page), @marks.on(page))
+  }
+
+  var swapped = List<u32>()
+  for page in 0..memory.page_count() {
+    invariant every done in 0..page {
+      swapped.has(u32(done))
+        or memory.state_of(done) is not :swapped
+        or is_within(ledger.space.live.on(done), @marks.on(done))
+    }
+
+    if memory.state(page) is :swapped and @garbage_on(page, ledger) != no_bits {
+      swapped.push(u32(page))
+    }
+  }
+
+  swapped
+}
+
 fn Collector.garbage_on(self, page: Page, ledger: Ledger) -> PageBits {
   difference(ledger.space.live.pages[page], @marks.pages[page])
 }
 
-fn Collector.unlink(edit self, page: Page, edit memory: Memory, edit ledger: Ledger) {
+fn Collector.unlink(self, page: Page, edit memory: Memory, edit ledger: Ledger) {
   proved require memory.agrees_with(ledger)
-  claim memory.agrees_with(ledger)
+  claim @has_spared(memory, ledger, old memory, old ledger) and @is_unlinked(page, memory, ledger)
 
   memory.touch(page, edit ledger)
   garbage = @garbage_on(page, ledger)
-  @released.clear()
-  ledger.list_counted(page, garbage, memory.words_of(page), edit @released)
-  ledger.withdraw(@released)
-  for cell in cells_in(page, garbage) { clear_links(edit memory.words_of(page), cell) }
+  for cell in cells_in(page, garbage) {
+    invariant _rest.page == page and is_within(_rest.left(), garbage)
+    invariant @has_spared(memory, ledger, old memory, old ledger)
+      and ledger.space.live == old ledger.space.live
+    invariant every offset in 0..page_words {
+      holds(_rest.left(), offset)
+        or not holds(garbage, offset)
+        or has_null_slots(page_in(memory.contents(), page), offset)
+    }
+
+    @unlink_one(cell, edit memory, edit ledger)
+  }
+}
+
+inline fn Collector.unlink_one(self, cell: Cell, edit memory: Memory, edit ledger: Ledger) {
+  spec page = page_of(cell)
+  spec offset = offset_of(cell)
+  proved require memory.agrees_with(ledger) and ledger.space.live.has(cell) and not @marks.has(cell)
+  claim @has_spared(memory, ledger, old memory, old ledger)
+    and ledger.space.live == old ledger.space.live
+  claim has_null_slots(page_in(memory.contents(), page), offset)
+
+  spec was = page_in(memory.contents(), page)
+  refs = Header.decode(memory.word_after(cell, 0)).refs
+  for index in 0..refs {
+    invariant memory.agrees_with(ledger)
+      and ledger.has_same_pages(old ledger)
+      and memory.has_written_on(old memory, page)
+    invariant every at in 0..page_words {
+      page_in(memory.contents(), page)[at]
+        == if offset < at <= offset + index { 0 } else { was[at] }
+    }
+
+    write_ref(edit memory, edit ledger, cell, index, null)
+  }
 }
 
 fn Collector.free_unbookmarked(self, page: Page, memory: Memory, edit ledger: Ledger) {
-  proved require memory.agrees_with(ledger)
-  claim memory.agrees_with(ledger)
+  proved require memory.agrees_with(ledger) and @is_unlinked(page, memory, ledger)
+  claim @has_spared(memory, ledger, memory, old ledger)
 
   ledger.settle()
   garbage = @garbage_on(page, ledger)
-  ledger.free(page, difference(garbage, ledger.counted(page, garbage)))
+  @free(page, difference(garbage, ledger.counted(page, garbage)), memory, edit ledger)
+}
+
+fn Collector.sweep(self, edit memory: Memory, edit ledger: Ledger) {
+  proved require memory.agrees_with(ledger)
+  proved require ledger.marking is :ordinary
+    or every page in 0..memory.page_count() { @is_unlinked(page, memory, ledger) }
+  claim @has_spared(memory, ledger, old memory, old ledger)
+  claim every page in 0..memory.page_count() {
+    is_within(ledger.space.live.on(page), @marks.on(page))
+  }
+
+  ledger.settle()
+  for page in 0..memory.page_count() {
+    invariant @has_spared(memory, ledger, old memory, old ledger)
+      and memory.contents() == (old memory).contents()
+    invariant every done in 0..page { is_within(ledger.space.live.on(done), @marks.on(done)) }
+
+    @free(page, @garbage_on(page, ledger), memory, edit ledger)
+    if memory.state(page) is :swapped and not ledger.space.holds_objects(page) {
+      memory.drop_from_swap(page)
+    }
+  }
+}
+
+// Everything that a full collection frees is freed here.
+fn Collector.free(self, page: Page, objects: PageBits, memory: Memory, edit ledger: Ledger) {
+  proved require memory.agrees_with(ledger)
+    and (ledger.marking is :ordinary or @is_unlinked(page, memory, ledger))
+  proved require is_within(objects, difference(ledger.space.live.on(page), @marks.on(page)))
+  claim @has_spared(memory, ledger, memory, old ledger)
+    and ledger.space.differs_only_at(old ledger.space, page)
+  claim ledger.space.live.on(page) == difference((old ledger).space.live.on(page), objects)
+
+  spec words = page_in(memory.contents(), page)
+  prove every target: Cell {
+    ledger.sources(memory.contents()).share(page, objects, target) == 0
+  } by {
+    if ledger.marking is :bookmarking { links.null_objects_no_links(words, objects, target) }
+  }
+
+  ledger.free(page, objects, memory)
   ledger.space.refile(page, memory.state(page))
+}
+
+// Whether each of a page's objects is either marked or has no references left.
+spec fn Collector.is_unlinked(self, page: Int, memory: Memory, ledger: Ledger) -> Bool {
+  every offset in 0..page_words {
+    not holds(ledger.space.live.on(page), offset)
+      or holds(@marks.on(page), offset)
+      or has_null_slots(page_in(memory.contents(), page), offset)
+  }
+}
+
+// Whether all is still right, and the only change is that some garbage has been cleared or freed.
+spec fn Collector.has_spared(
+  self,
+  memory: Memory,
+  ledger: Ledger,
+  had_memory: Memory,
+  had: Ledger,
+) -> Bool {
+  memory.agrees_with(ledger)
+    and ledger.marking == had.marking
+    and ledger.space.is_cut_as(had.space)
+    and every page in 0..ledger.space.page_count() {
+      spares(
+        @marks.on(page),
+        had.space.size_on(page),
+        page_in(had_memory.contents(), page),
+        had.space.live.on(page),
+        page_in(memory.contents(), page),
+        ledger.space.live.on(page),
+      )
+    }
+}
+
+spec fn spares(
+  marks: PageBits,
+  size: Int,
+  was: [u64],
+  had: PageBits,
+  now: [u64],
+  has: PageBits,
+) -> Bool {
+  every offset in 0..page_words {
+    if not holds(had, offset) {
+      not holds(has, offset)
+    } else if holds(marks, offset) {
+      holds(has, offset) and have_same_cell(was, now, offset, size)
+    } else {
+      not holds(has, offset) or has_null_slots(now, offset) or not has_null_slots(was, offset)
+    }
+  }
 }
 
 inline fn Collector.mark(edit self, cell: Cell) {

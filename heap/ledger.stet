@@ -6,10 +6,11 @@
 // references from pages that have returned.
 import bitset { BitSet }
 import parallel
-import ./cell_set { Cell, PageBits, add_cell, cells_in, holds, is_within, no_bits }
+import ./cell_set { Cell, PageBits, add_cell, cells_in, difference, holds, is_within, no_bits }
 import ./counts { Counts }
-import ./memory { Answer, Memory, Page, State, Tenant, offset_of, page_of, page_words }
-import ./object { Link, each_target, may_point_at }
+import ./links { Sources, fit_their_cells, links_from, links_on }
+import ./memory { Answer, Memory, Page, State, Tenant, offset_of, page_in, page_of, page_words }
+import ./object { may_point_at, points_at, ref_slots, target_of }
 import ./space { CellSize, Space }
 
 // An ordinary heap keeps no bookmarks, so each of its collections has to be a full one.
@@ -42,14 +43,45 @@ pub spec fn Ledger.count_of(self, cell: Cell) -> Int {
 }
 
 spec fn net_change(changes: [Change], cell: Cell) -> Int {
-  changes.count(change => change == cell) - changes.count(change => change == cell + 1)
+  times_in(changes, cell) - times_in(changes, cell + 1)
 }
+
+pub spec fn times_in(items: [u32], wanted: Int) -> Int { items.count(item => item == wanted) }
 
 // Whether each cell that has a count holds an object, and has the size that it was counted at.
 pub spec fn Ledger.counts_only_objects(self) -> Bool {
   every cell, size in @counts.sizes {
     holds(@space.live.on(page_of(cell)), offset_of(cell)) and size == @space.size_on(page_of(cell))
   }
+}
+
+pub spec fn Ledger.sources(self, words: [u64]) -> Sources {
+  Sources { words, live: @space.live, counted: @counted_pages }
+}
+
+// Whether each count is just the number of references that it stands for.
+pub spec fn Ledger.has_right_counts(self, words: [u64]) -> Bool {
+  every cell: Cell { @count_of(cell) == @sources(words).total(cell) }
+}
+
+// Whether objects stay inside their cells, and the cells that are set aside for new ones are blank.
+pub spec fn Ledger.has_right_layout(self, words: [u64]) -> Bool {
+  words.size == @space.page_count() * page_words
+    and (every page in 0..@space.page_count() {
+      fit_their_cells(page_in(words, page), @space.live.pages[page], @space.size_on(page))
+    })
+    and every page in 0..@space.page_count() {
+      every offset in 0..page_words {
+        not @space.reserves(page, offset) or page_in(words, page)[offset] == 0
+      }
+    }
+}
+
+// Whether all is right, except perhaps for how high the counts are.
+pub spec fn Ledger.is_in_order(self, words: [u64]) -> Bool {
+  @has_right_layout(words)
+    and @counts_only_objects()
+    and (@marking is :bookmarking or every page: Int { not @counted_pages.has(page) })
 }
 
 // Whether nothing but the counts has changed.
@@ -93,20 +125,23 @@ pub fn Ledger.bookmarks(self, cell: Cell, memory: Memory) -> Int {
 // How much of an object's count comes from one resident page.
 fn Ledger.counted_from(self, page: Page, cell: Cell, memory: Memory) -> Int {
   if not @is_counted(page) or not may_point_at(memory.words_of(page), cell) { return 0 }
-  var count = 0
-  each_outside_target(
-    page,
-    @space.live.pages[page],
-    memory.words_of(page),
-    target => count += Int(target == cell),
-  )
-  count
+  var targets = List<u32>()
+  list_outside_targets(page, @space.live.pages[page], memory.words_of(page), edit targets)
+  targets.count(target => target == cell)
 }
 
 // Call this when a reference slot is written, with the words that it held and holds.
 pub inline fn Ledger.note_write(edit self, page: Page, before: u64, after: u64) {
   proved require @counts_only_objects()
   claim @counts_only_objects() and @has_same_pages(old self)
+  claim every cell: Cell {
+    @count_of(cell) - (old self).count_of(cell)
+      == if @is_counted(page) and page_of(cell) != page {
+        Int(points_at(after, cell)) - Int(points_at(before, cell))
+      } else {
+        0
+      }
+  }
 
   if @is_counted(page) { @recount(page, before, after) }
 }
@@ -114,10 +149,18 @@ pub inline fn Ledger.note_write(edit self, page: Page, before: u64, after: u64) 
 fn Ledger.recount(edit self, page: Page, before: u64, after: u64) {
   proved require @counts_only_objects()
   claim @counts_only_objects() and @has_same_pages(old self)
+  claim every cell: Cell {
+    @count_of(cell) - (old self).count_of(cell)
+      == if page_of(cell) != page {
+        Int(points_at(after, cell)) - Int(points_at(before, cell))
+      } else {
+        0
+      }
+  }
 
-  if Link.decode(after) is some(link) and page_of(link.cell) != page { @changes.push(link.cell) }
-  if Link.decode(before) is some(link) and page_of(link.cell) != page {
-    @changes.push(link.cell | 1)
+  if target_of(after) is some(target) and page_of(target) != page { @changes.push(u32(target)) }
+  if target_of(before) is some(target) and page_of(target) != page {
+    @changes.push(release_of(target))
   }
 
   @settle_if_due()
@@ -128,11 +171,16 @@ pub fn Ledger.list_counted(
   self,
   page: Page,
   objects: PageBits,
-  words: [u64],
+  memory: Memory,
   edit targets: List<u32>,
 ) {
+  claim every cell: Cell {
+    times_in(targets, cell)
+      == times_in(old targets, cell) + @sources(memory.contents()).share(page, objects, cell)
+  }
+
   if @is_counted(page) {
-    each_outside_target(page, objects, words, target => targets.push(u32(target)))
+    list_outside_targets(page, objects, memory.words_of(page), edit targets)
   }
 }
 
@@ -141,13 +189,13 @@ pub fn Ledger.withdraw(edit self, targets: [u32]) {
   proved require @counts_only_objects()
   claim @counts_only_objects() and @has_same_pages(old self)
   claim every cell: Cell {
-    @count_of(cell) == (old self).count_of(cell) - targets.count(target => target == cell)
+    @count_of(cell) == (old self).count_of(cell) - times_in(targets, cell)
   }
 
   for at, target in targets {
     invariant @counts_only_objects() and @has_same_pages(old self)
     invariant every cell: Cell {
-      @count_of(cell) == (old self).count_of(cell) - targets[..at].count(done => done == cell)
+      @count_of(cell) == (old self).count_of(cell) - times_in(targets[..at], cell)
     }
 
     @changes.push(release_of(Cell(target)))
@@ -259,24 +307,65 @@ pub fn Ledger.settle(edit self) {
 }
 
 // Frees some of a page's objects, whose references have been withdrawn. Refile the page next.
-pub fn Ledger.free(edit self, page: Page, objects: PageBits) {
-  proved require @counts_only_objects()
-  claim @counts_only_objects()
+pub fn Ledger.free(edit self, page: Page, objects: PageBits, memory: Memory) {
+  spec all = memory.contents()
+  proved require @is_in_order(all) and is_within(objects, @space.live.on(page))
+  claim @is_in_order(all)
     and @marking == old @marking
     and @space.has_freed(old @space, page, objects)
+  claim every other: Int {
+    @counted_pages.has(other)
+      == ((old @counted_pages).has(other) and (other != page or @needs(page)))
+  }
+
+  claim every cell: Cell {
+    @count_of(cell) == (old self).count_of(cell)
+      and @sources(all).total(cell)
+        == (old self).sources(all).total(cell) - (old self).sources(all).share(page, objects, cell)
+  }
 
   // Nothing that's bookmarked is freed, even for a moment in the middle of a collection.
   if @counted(page, objects) != no_bits { panic("a bookmarked object has to survive") }
   @space.free(page, objects)
   if not @space.holds_objects(page) { @counted_pages.remove(page) }
+  proof {
+    links.no_objects_no_links(page_in(all, page))
+    links.links_split(page_in(all, page), (old @space).live.on(page), objects)
+    links.totals_differ_at(@sources(all), (old self).sources(all), page)
+  }
+}
+
+// Counts the references on a page that's leaving for the first time.
+fn Ledger.count_page(edit self, page: Page, memory: Memory) {
+  spec all = memory.contents()
+  proved require @is_right_for(all) and not @is_counted(page) and @marking is :bookmarking
+  claim @is_right_for(all) and @marking == old @marking and identical(@space, old @space)
+  claim every other: Int {
+    @counted_pages.has(other) == (other == page or (old @counted_pages).has(other))
+  }
+
+  words = memory.words_of(page)
+  for cell in cells_in(page, @space.live.pages[page]) { words.prefetch(offset_of(cell)) }
+  list_outside_targets(page, @space.live.pages[page], words, edit @changes)
+  @counted_pages.add(page)
+  proof links.totals_differ_at(@sources(all), (old self).sources(all), page)
+  @settle_if_due()
 }
 
 pub Ledger is Tenant {
   spec fn is_right_for(self, words: [u64]) -> Bool {
-    words.size == @space.page_count() * page_words and @counts_only_objects()
+    @is_in_order(words) and @has_right_counts(words)
   }
 
-  spec fn knows(self, page: Int, state: State) -> Bool { @space.is_filed(page, state) }
+  // A page is in the right pool, and its references are counted if it's in swap.
+  spec fn knows(self, page: Int, state: State) -> Bool {
+    @space.is_filed(page, state)
+      and (state is not :swapped
+        or @marking is :ordinary
+        or not @needs(page)
+        or @counted_pages.has(page))
+  }
+
   spec fn needs(self, page: Int) -> Bool { @space.live.on(page) != no_bits }
 
   spec fn holds_same(self, before: Ledger) -> Bool {
@@ -287,21 +376,18 @@ pub Ledger is Tenant {
 
   fn warn_of_eviction(edit self, page: Page, memory: Memory) -> Answer {
     claim (result is :let_go) == ((old @space).empty_page() is none)
-    claim if result is :offer(offered) { (old @space).empty_page() == offered }
-    claim if memory.agrees_with(old self) and memory.state_of(page) is :resident {
-      (gone, state) = if result is :offer(offered) {
-        (offered, State.unmapped)
-      } else {
-        (page, State.swapped)
-      }
+    claim if result is :offer(offered) {
+      (old @space).empty_page() == offered and not @needs(offered)
+    }
 
-      @is_right_for(memory.contents())
-        and @holds_same(old self)
-        and (result is :offer(_)) == memory.has_empty_page(old self)
-        and (result is :let_go or not @needs(gone))
-        and every other in 0..memory.page_count() {
-          @knows(other, if other == gone { state } else { memory.state_of(other) })
-        }
+    claim (result is :offer(_)) == memory.has_empty_page(old self)
+    claim @is_right_for(memory.contents()) and @holds_same(old self)
+    claim every other in 0..memory.page_count() {
+      @knows(other, match result {
+        :offer(offered) if other == offered => :unmapped
+        :let_go if other == page => :swapped
+        else => memory.state_of(other)
+      })
     }
 
     if @space.empty_page() is some(empty) {
@@ -309,19 +395,7 @@ pub Ledger is Tenant {
       return :offer(empty)
     }
 
-    if @marking is :bookmarking and not @is_counted(page) {
-      words = memory.words_of(page)
-      for cell in cells_in(page, @space.live.pages[page]) { words.prefetch(offset_of(cell)) }
-      each_outside_target(
-        page,
-        @space.live.pages[page],
-        words,
-        target => @changes.push(u32(target)),
-      )
-      @counted_pages.add(page)
-      @settle_if_due()
-    }
-
+    if @marking is :bookmarking and not @is_counted(page) { @count_page(page, memory) }
     @space.refile(page, :swapped)
     :let_go
   }
@@ -330,8 +404,62 @@ pub Ledger is Tenant {
 }
 
 // A target on the same page needs no bookmark, since it leaves and returns with the page.
-inline fn each_outside_target(page: Page, objects: PageBits, words: [u64], visit: fn(Cell)) {
-  for cell in cells_in(page, objects) {
-    each_target(words, cell, target => if page_of(target) != page { visit(target) })
+fn list_outside_targets(page: Page, objects: PageBits, words: [u64], edit targets: List<u32>) {
+  claim every cell: Cell {
+    times_in(targets, cell + 1) == times_in(old targets, cell + 1)
+      and times_in(targets, cell)
+        == times_in(old targets, cell)
+          + if page_of(cell) == page { 0 } else { links_on(words, objects, cell) }
+  }
+
+  proof links.no_objects_no_links(words)
+  spec var left = objects
+  for holder in cells_in(page, objects) {
+    invariant _rest.left() == left
+    invariant every cell: Cell {
+      times_in(targets, cell + 1) == times_in(old targets, cell + 1)
+        and times_in(targets, cell)
+          == times_in(old targets, cell)
+            + if page_of(cell) == page {
+              0
+            } else {
+              links_on(words, objects, cell) - links_on(words, left, cell)
+            }
+    }
+
+    list_targets_of(holder, words, edit targets)
+    proof links.links_of_one_more(words, left, _rest.left(), offset_of(holder))
+    spec left = _rest.left()
+  }
+}
+
+inline fn list_targets_of(holder: Cell, words: [u64], edit targets: List<u32>) {
+  claim every cell: Cell {
+    times_in(targets, cell + 1) == times_in(old targets, cell + 1)
+      and times_in(targets, cell)
+        == times_in(old targets, cell)
+          + if page_of(cell) == page_of(holder) {
+            0
+          } else {
+            links_from(words, offset_of(holder), cell)
+          }
+  }
+
+  slots = ref_slots(words, holder)
+  for at, word in slots {
+    invariant every cell: Cell {
+      times_in(targets, cell + 1) == times_in(old targets, cell + 1)
+        and times_in(targets, cell)
+          == times_in(old targets, cell)
+            + if page_of(cell) == page_of(holder) {
+              0
+            } else {
+              slots[..at].count(done => points_at(done, cell))
+            }
+    }
+
+    if target_of(word) is some(target) and page_of(target) != page_of(holder) {
+      targets.push(u32(target))
+    }
   }
 }

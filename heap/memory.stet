@@ -83,6 +83,25 @@ pub type Memory {
 // Every word, whether or not it's resident.
 pub spec fn Memory.contents(self) -> [u64] { @words }
 
+// One page's words, out of all of them.
+pub spec fn page_in(words: [u64], page: Int) -> [u64] {
+  opaque
+
+  claim result.size == page_words
+
+  if 0 <= page and (page + 1) * page_words <= words.size {
+    words[page * page_words..(page + 1) * page_words]
+  } else {
+    [0; page_words]
+  }
+}
+
+// Whether two memories' words are the same on every page but one.
+pub spec fn differ_only_on(a: [u64], b: [u64], changed: Int) -> Bool {
+  a.size == b.size
+    and every page in 0..max_pages { page == changed or page_in(a, page) == page_in(b, page) }
+}
+
 pub spec fn Memory.state_of(self, page: Int) -> State {
   if not 0 <= page < @statuses.size { return :unmapped }
   match @statuses[page] {
@@ -115,6 +134,11 @@ pub fn Memory.new(ram_pages: PageCount) -> Memory { Memory { ram_pages } }
 // Extends the address space by one unmapped page.
 pub fn Memory.add_page(edit self) {
   require @statuses.size < max_pages
+  claim @statuses.size == old @statuses.size + 1
+  claim every page in 0..max_pages {
+    @state_of(page) == (old self).state_of(page)
+      and page_in(@words, page) == page_in(old @words, page)
+  }
 
   @statuses.push(:unmapped)
   @frame_of.push(0)
@@ -125,18 +149,55 @@ pub fn Memory.page_count(self) -> Size { @statuses.size }
 pub fn Memory.state(self, page: Page) -> State { @statuses[page].state }
 pub fn Memory.is_resident(self, page: Page) -> Bool { @statuses[page] is :idle | :used }
 
-// Lends a page's words, to read or to write. Touch the page first.
-pub fn Memory.words_of(self, page: Page) -> edit [u64] {
+// Lends a page's words. Touch the page first.
+pub fn Memory.words_of(self, page: Page) -> [u64] {
   require @is_resident(page)
+  claim result == page_in(@words, page)
 
   @words[page * page_words..(page + 1) * page_words]
 }
 
-// Lends one word in the same way, which is on the same page as the address.
-pub inline fn Memory.word_after(self, address: Address, distance: Size) -> edit u64 {
+// Reads one word in the same way, which is on the same page as the address.
+pub inline fn Memory.word_after(self, address: Address, distance: Size) -> u64 {
   require @is_resident(page_of(address)), offset_of(address) + distance < page_words
+  claim result == page_in(@words, page_of(address))[offset_of(address) + distance]
 
   @words[address + distance]
+}
+
+// Writes that word.
+pub inline fn Memory.write(edit self, address: Address, distance: Size, word: u64) {
+  require @is_resident(page_of(address)), offset_of(address) + distance < page_words
+  spec page = page_of(address)
+  claim @has_written_on(old self, page)
+  claim page_in(@words, page)
+    == page_in(old @words, page).with_item_at(offset_of(address) + distance, word)
+
+  @words[address + distance] = word
+}
+
+// Sets the words from an address to zero, up to an end that's on its page.
+pub fn Memory.blank(edit self, from: Address, end: Int) {
+  require @is_resident(page_of(from)), from <= end <= (page_of(from) + 1) * page_words
+  spec page = page_of(from)
+  claim @has_written_on(old self, page)
+  claim every offset in 0..page_words {
+    page_in(@words, page)[offset]
+      == if from <= page * page_words + offset < end {
+        0
+      } else {
+        page_in(old @words, page)[offset]
+      }
+  }
+
+  @words[from..end].fill(0)
+}
+
+// Whether nothing has changed but the words of one page.
+pub spec fn Memory.has_written_on(self, before: Memory, page: Int) -> Bool {
+  @statuses == before.statuses
+    and @traffic == before.traffic
+    and differ_only_on(@words, before.words, page)
 }
 
 // Reads a word wherever it is, from outside the simulation. It's only for catching a caller's bugs.

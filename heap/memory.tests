@@ -23,7 +23,7 @@ fn six_pages(ram_pages: PageCount) -> Memory {
 test "a page comes back from swap as it left, for one fault" {
   var memory = six_pages(1), tenant = Recorder {}
   memory.touch(0, edit tenant)
-  memory.words_of(0)[511] = 42
+  memory.write(0, 511, 42)
   memory.touch(1, edit tenant)
   expect memory.state(0) == :swapped and memory.traffic.faults == 0
 

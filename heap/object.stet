@@ -39,6 +39,9 @@ pub data Header { stamp: u32, refs: SlotCount, words: SlotCount, is_spine: Bool 
 pub fn Header.holds_ref(self, index: Int) -> Bool { not @is_spine and 0 <= index < @refs }
 pub fn Header.holds_word(self, index: Int) -> Bool { not @is_spine and 0 <= index < @words }
 
+// Whether a slot of the cell itself, counting its references, holds data.
+pub fn Header.holds_data(self, slot: Int) -> Bool { @refs <= slot < @refs + @words }
+
 pub fn Header.encode(self) -> u64 {
   claim Header.decode(result) == self
 
@@ -72,23 +75,42 @@ pub fn Link.decode(word: u64) -> Link? {
   Link { cell: cell_in(word), stamp: try Stamp.of(u32(word >> 32)) }
 }
 
-// Visits the cell of each object that this one points at.
-pub inline fn each_target(page: [u64], cell: Cell, visit: fn(Cell)) {
+// The reference slots of the object that starts this many words into a page.
+pub spec fn slots_at(page: [u64], offset: Int) -> [u64] {
+  if not 0 <= offset < page.size { return [] }
+  page[offset + 1..min(offset + 1 + Header.decode(page[offset]).refs, page.size)]
+}
+
+pub spec fn points_at(word: u64, target: Int) -> Bool {
+  opaque
+
+  Link.decode(word) is some(link) and link.cell == target
+}
+
+pub inline fn ref_slots(page: [u64], cell: Cell) -> [u64] {
+  claim result == slots_at(page, offset_of(cell))
+
   at = offset_of(cell)
-  for word in page[at + 1..at + 1 + Header.decode(page[at]).refs] {
-    if Link.decode(word) is some(link) { visit(Cell(link.cell)) }
-  }
+  page[at + 1..at + 1 + Header.decode(page[at]).refs]
+}
+
+// The cell that a reference slot points at.
+pub inline fn target_of(word: u64) -> Cell? {
+  claim every target: Cell { points_at(word, target) == (result == target) }
+
+  Cell((try Link.decode(word)).cell)
 }
 
 // A quick test of a whole page, which data can pass by looking like a reference.
 pub simd fn may_point_at(page: [u64], cell: Cell) -> Bool {
-  var matches: u64 = 0
-  for word in page { matches |= u64(Int(cell_in(word) == cell)) }
-  matches != 0
-}
+  claim result or every word in page { cell_in(word) != cell }
 
-pub fn clear_links(edit page: [u64], cell: Cell) {
-  at = offset_of(cell)
-  refs = Header.decode(page[at]).refs
-  page[at + 1..at + 1 + refs].fill(null)
+  var matches: u64 = 0
+  for at, word in page {
+    invariant matches != 0 or every done in 0..at { cell_in(page[done]) != cell }
+
+    matches |= u64(Int(cell_in(word) == cell))
+  }
+
+  matches != 0
 }

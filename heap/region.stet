@@ -2,11 +2,14 @@
 //
 // A region reads its pages once, in order, and copies out the references to resident objects. It
 // then marks on that small graph, which fits in a core's cache where the pages wouldn't.
-import ./cell_set { Cell, CellSet, PageBits, cells_in, granule_words, has_offset, no_bits, select }
-import ./ledger { Ledger }
+import ./cell_set {
+  Cell, CellSet, PageBits, cells_in, granule_words, add_cell, has_offset, holds, is_within, no_bits,
+}
+import ./ledger { Ledger, times_in }
+import ./links { Sources }
 import ./memory { Address, Memory, Page, max_pages, offset_of, page_of, page_words }
 import ./object { Header, cell_in, null }
-import ./space { CellSize }
+import ./space { CellSize, Space }
 
 pub const max_regions = 16
 
@@ -33,9 +36,15 @@ fn Numbering.node(self, cell: Address) -> Node {
   @first + Node((offset_of(cell) * @reciprocal) >> 16)
 }
 
+spec fn divides_by(reciprocal: u16, size: Int) -> Bool {
+  opaque
+
+  size > 0 and every index in 0..page_words / size { (index * size * reciprocal) >> 16 == index }
+}
+
 fn reciprocal_of(size: CellSize) -> u16 {
   // It divides exactly wherever a cell starts. Between cells it needn't, as at a size of 151.
-  claim every index in 0..page_words / size { (index * size * result) >> 16 == index }
+  claim divides_by(result, size)
 
   u16((1 << 16).ceil_div(size))
 }
@@ -52,11 +61,30 @@ type Slots {
   edges_before: [u32; page_words] = [0; page_words],
 }
 
+// Whether each entry has some of a resident page's objects, and no page is listed twice.
+pub spec fn is_garbage_list(garbage: [Garbage], memory: Memory, ledger: Ledger) -> Bool {
+  (every entry in garbage {
+    memory.state_of(entry.page) is :resident
+      and is_within(entry.objects, ledger.space.live.on(entry.page))
+  })
+    and every at in 0..garbage.size {
+      every earlier in 0..at { garbage[earlier].page != garbage[at].page }
+    }
+}
+
+// How much of a cell's count comes from some garbage.
+pub spec fn counted_in(garbage: [Garbage], sources: Sources, target: Cell) -> Int {
+  garbage.sum(entry => sources.share(entry.page, entry.objects, target))
+}
+
 // The lists are kept between collections only for their capacity.
 pub type Region {
-  number: Size,
+  pub readonly number: Size = 0,
   slots: Slots = Slots {},
-  pages: List<u32> = [],
+  pub readonly pages: List<u32> = [],
+
+  // The index of each page's first node, and then how many nodes there are.
+  firsts: ProofOnly<List<Size>> = proof_only([]),
 
   // What each node points at is in `edges`, from its own start up to the next node's.
   starts: List<u32> = [],
@@ -78,25 +106,130 @@ pub type Region {
   pub readonly released: List<u32> = [],
 }
 
-pub fn Region.new(number: Size) -> Region { Region { number } }
+pub fn Region.new() -> Region { Region {} }
+
+// Whether its pages are resident, and their cells are numbered in a row, as this region's.
+pub spec fn Region.is_numbered(
+  self,
+  memory: Memory,
+  space: Space,
+  numberings: [Numbering],
+) -> Bool {
+  are_numbered(@number, @pages, @firsts, space, numberings)
+    and @firsts[@pages.size] + 1 == @starts.size
+    and every page in @pages { memory.state_of(page) is :resident }
+}
+
+spec fn are_numbered(
+  region: Int,
+  pages: [u32],
+  firsts: [Size],
+  space: Space,
+  numberings: [Numbering],
+) -> Bool {
+  firsts.size == pages.size + 1
+    and firsts[0] == 0
+    and firsts[pages.size] <= nodes_per_region
+    and (every later in 0..firsts.size {
+      every at in 0..later { firsts[at] < firsts[later] }
+    })
+    and every at, page in pages {
+      page < numberings.size
+        and page < space.page_count()
+        and firsts[at + 1] == firsts[at] + cells_on(space.size_on(page))
+        and numberings[page].first == region * nodes_per_region + firsts[at]
+        and divides_by(numberings[page].reciprocal, space.size_on(page))
+    }
+}
+
+spec fn cells_on(size: Int) -> Int {
+  opaque
+
+  claim 1 <= result <= page_words / granule_words
+
+  if granule_words <= size <= page_words { page_words / size } else { 1 }
+}
+
+fn cell_count(size: CellSize) -> Size {
+  claim result == cells_on(size)
+
+  page_words / size
+}
+
+// Whether it has the same pages, and the same graph of them.
+pub spec fn Region.has_same_graph(self, before: Region) -> Bool {
+  @has_same_pages(before) and @starts == before.starts and @edges == before.edges
+}
+
+pub spec fn Region.has_same_pages(self, before: Region) -> Bool {
+  @number == before.number
+    and @pages == before.pages
+    and @firsts == before.firsts
+    and @starts.size == before.starts.size
+}
+
+// Whether its garbage is on its own pages, and it has listed every counted reference in that.
+pub spec fn Region.has_listed(
+  self,
+  memory: Memory,
+  ledger: Ledger,
+  numberings: [Numbering],
+) -> Bool {
+  is_garbage_list(@garbage, memory, ledger)
+    and (every entry in @garbage {
+      entry.page < numberings.size and region_of(numberings[entry.page].first) == @number
+    })
+    and every target: Cell {
+      times_in(@released, target) == counted_in(@garbage, ledger.sources(memory.contents()), target)
+    }
+}
 
 // Takes on some pages that hold objects, and numbers their cells.
-pub fn Region.assign(edit self, pages: [u32], ledger: Ledger, edit numberings: [Numbering]) {
+pub fn Region.assign(
+  edit self,
+  number: Size,
+  pages: [u32],
+  memory: Memory,
+  space: Space,
+  edit numberings: [Numbering],
+) {
+  require pages.size <= max_pages / max_regions
+  proved require are_distinct(pages) and every page in pages { memory.state_of(page) is :resident }
+  claim @number == number and @pages == pages and @is_numbered(memory, space, numberings)
+  claim every at in 0..numberings.size {
+    numberings[at] == (old numberings)[at] or any page in pages { page == at }
+  }
+
+  @number = number
   @pages.clear()
   @pages.extend(pages)
+  @firsts = proof_only([0])
   var nodes: Size = 0
-  for page in pages {
-    size = ledger.space.cell_size(page)
+  for at, page in pages {
+    invariant are_numbered(number, pages[..at], @firsts, space, numberings) and @firsts[at] == nodes
+    invariant nodes <= at * page_words / granule_words
+    invariant every other in 0..numberings.size {
+      numberings[other] == (old numberings)[other] or any given in pages { given == other }
+    }
+
+    size = space.cell_size(page)
     numberings[page] = Numbering {
-      first: Node(@number * nodes_per_region + nodes),
+      first: Node(number * nodes_per_region + nodes),
       reciprocal: reciprocal_of(size),
     }
 
-    nodes += page_words / size
+    nodes += cell_count(size)
+    @firsts = proof_only(@firsts + [nodes])
   }
 
   @starts.grow_to(nodes + 1, 0)
   @starts.truncate(nodes + 1)
+}
+
+pub spec fn are_distinct(pages: [u32]) -> Bool {
+  every at in 0..pages.size {
+    every earlier in 0..at { pages[earlier] != pages[at] }
+  }
 }
 
 // Copies out the references, and finds the discounts that they give.
@@ -274,31 +407,58 @@ inline fn Region.queue_edges(edit self, index: Size, is_wanted: Bool, queued: Si
 
 // Lists the objects that weren't marked.
 pub fn Region.find_garbage(edit self, memory: Memory, ledger: Ledger, numberings: [Numbering]) {
+  proved require @is_numbered(memory, ledger.space, numberings)
+  claim @has_listed(memory, ledger, numberings) and @has_same_graph(old self)
+
   @garbage.clear()
-  for page in @pages {
-    numbering = numberings[page]
-    first = index_of(numbering.first)
-    cells = page_words / ledger.space.cell_size(page)
-    if @is_marked[first..first + cells].all(is_marked => is_marked) { continue }
-    objects = select(
-      page,
-      ledger.space.live.pages[page],
-      cell => not @is_marked[index_of(numbering.node(cell))],
-    )
+  for at in 0..@pages.size {
+    invariant is_garbage_list(@garbage, memory, ledger)
+    invariant every entry in @garbage {
+      entry.page < numberings.size
+        and 0 <= numberings[entry.page].first - @number * nodes_per_region < @firsts[at]
+    }
+
+    page = Page(@pages[at])
+    objects = unmarked(page, ledger.space, numberings[page], @is_marked)
     if objects != no_bits { @garbage.push(Garbage { page, objects }) }
   }
 
-  @released.clear()
-  for at, garbage in @garbage {
-    if @garbage.get(at + 2) is some(later) and ledger.is_counted(later.page) {
+  list_released(@garbage, memory, ledger, edit @released)
+}
+
+inline fn unmarked(page: Page, space: Space, numbering: Numbering, is_marked: [Bool]) -> PageBits {
+  claim is_within(result, space.live.on(page))
+
+  first = index_of(numbering.first)
+  cells = cell_count(space.cell_size(page))
+  if is_marked[first..first + cells].all(mark => mark) { return no_bits }
+  var objects = no_bits
+  for cell in cells_in(page, space.live.pages[page]) {
+    invariant _rest.page == page and is_within(_rest.left(), space.live.on(page))
+    invariant is_within(objects, space.live.on(page))
+
+    add_cell(edit objects, cell, not is_marked[index_of(numbering.node(cell))])
+  }
+
+  objects
+}
+
+fn list_released(garbage: [Garbage], memory: Memory, ledger: Ledger, edit released: List<u32>) {
+  spec sources = ledger.sources(memory.contents())
+  claim every target: Cell {
+    times_in(released, target) == counted_in(garbage, sources, target)
+  }
+
+  released.clear()
+  for at, entry in garbage {
+    invariant every target: Cell {
+      times_in(released, target) == counted_in(garbage[..at], sources, target)
+    }
+
+    if garbage.get(at + 2) is some(later) and ledger.is_counted(later.page) {
       for cell in cells_in(later.page, later.objects) { memory.prefetch(cell) }
     }
 
-    ledger.list_counted(
-      garbage.page,
-      garbage.objects,
-      memory.words_of(garbage.page),
-      edit @released,
-    )
+    ledger.list_counted(entry.page, entry.objects, memory, edit released)
   }
 }

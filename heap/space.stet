@@ -125,6 +125,12 @@ pub spec fn Space.reserves(self, page: Int, offset: Int) -> Bool {
     and @runs[2 + @extra_granules[page]].has(page * page_words + offset, @size_on(page))
 }
 
+pub proof fn runs_avoid(space: Space, page: Int, object: Int) {
+  require holds(space.live.on(page), object)
+  claim is_start(object, space.size_on(page))
+  claim every offset in object..object + space.size_on(page) { not space.reserves(page, offset) }
+}
+
 pub spec fn Space.page_count(self) -> Int { @live.pages.size }
 
 pub spec fn Space.size_on(self, page: Int) -> Int {
