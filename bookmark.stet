@@ -19,6 +19,9 @@ import ./heap/tally { Tally }
 // Only the test for a stale reference looks at a page without using it, so no fault goes uncounted.
 claim never uses Memory.peek except [Heap.has]
 
+// The ledger checks an object's count before it's freed, and there's no way round that.
+claim never uses space.Space.free except [Ledger.free]
+
 pub const page_bytes = memory.page_words * 8
 
 // From one page to 32 GiB of them, which is as far as a reference reaches.
@@ -176,8 +179,32 @@ pub fn Heap.collect(edit self) {
   // No page comes or goes, and no word of the heap changes, so no object moves.
   claim if old @ledger.marking is :bookmarking { @memory.is_undisturbed_since(old @memory) }
 
+  // No object gains or loses a bookmark.
+  claim if old @ledger.marking is :bookmarking {
+    every cell: Cell { @bookmarks_of(cell) == (old self).bookmarks_of(cell) }
+  }
+
+  // Each object in swap stays, and so does whatever it points at on another page.
+  claim if old @ledger.marking is :bookmarking {
+    every holder: Cell {
+      if (old self).is_in_swap(holder) {
+        @is_in_swap(holder) and every target: Cell {
+          if page_of(target) != page_of(holder)
+              and links.refers(@memory.contents(), holder, target) {
+            @ledger.space.live.has(target)
+          }
+        }
+      }
+    }
+  }
+
   if @ledger.marking is :ordinary { return @collect_fully() }
   @routine.collect(edit @memory, edit @ledger, @roots.counted)
+  proof {
+    links.same_swap_same_bookmarks(@memory, @ledger.space.live, old @memory, old @ledger.space.live)
+    ledger.swap_points_at_objects(@ledger, @memory)
+  }
+
   @count_collection()
 }
 
@@ -210,7 +237,11 @@ pub fn Heap.is_resident(self, ref: Ref) -> Bool { @memory.is_resident(page_of(@c
 
 // How many references to an object are on swapped-out pages, other than its own. This is for
 // looking into a heap now and then, since it may search all of the RAM.
-pub fn Heap.bookmarks(self, ref: Ref) -> Int { @ledger.bookmarks(@cell_of(ref), @memory) }
+pub fn Heap.bookmarks(self, ref: Ref) -> Int {
+  claim if @ledger.marking is :bookmarking { result == @bookmarks_of(Cell(ref.link.cell)) }
+
+  @ledger.bookmarks(@cell_of(ref), @memory)
+}
 
 pub fn Heap.stats(self) -> Stats {
   Stats {
@@ -223,6 +254,16 @@ pub fn Heap.stats(self) -> Stats {
     resident_pages: @memory.frames.size,
     swapped_pages: @memory.swapped_pages,
   }
+}
+
+// These read the pages themselves, and not the counts.
+
+spec fn Heap.bookmarks_of(self, cell: Cell) -> Int {
+  links.bookmarks_of(@memory, @ledger.space.live, cell)
+}
+
+spec fn Heap.is_in_swap(self, cell: Cell) -> Bool {
+  @ledger.space.live.has(cell) and @memory.state_of(page_of(cell)) is :swapped
 }
 
 fn Heap.count_collection(edit self) {

@@ -1,8 +1,8 @@
 // A full collection. Objects never move, and the marks are kept beside the heap.
 import ./cell_set { Cell, CellSet, PageBits, cells_in, difference, holds, is_within, no_bits }
-import ./ledger { Ledger }
+import ./ledger { Ledger, swap_points_at_objects }
 import ./mutator { write_ref }
-import ./links { has_null_slots, have_same_cell }
+import ./links { has_null_slots, have_same_cell, is_held_from_swap }
 import ./memory { Memory, Page, offset_of, page_in, page_of, page_words }
 import ./object { Header, null, ref_slots, target_of }
 
@@ -15,6 +15,7 @@ type Collector { marks: CellSet, unscanned: List<u32> = [] }
 pub fn collect_all(edit memory: Memory, edit ledger: Ledger, roots: CellSet) {
   proved require memory.agrees_with(ledger)
   claim memory.agrees_with(ledger)
+  claim never uses Ledger.free except [Collector.free]
 
   var collector = Collector { marks: CellSet { pages: List.filled(memory.page_count(), no_bits) } }
   collector.mark_all(edit memory, edit ledger, roots)
@@ -220,6 +221,17 @@ fn Collector.free(self, page: Page, objects: PageBits, memory: Memory, edit ledg
     and ledger.space.differs_only_at(old ledger.space, page)
   claim ledger.space.live.on(page) == difference((old ledger).space.live.on(page), objects)
 
+  // Nothing is freed while another page that points at it is in swap, even if that's garbage too.
+  claim every holder: Cell {
+    every target: Cell {
+      if ledger.marking is :bookmarking
+          and is_held_from_swap(memory, (old ledger).space.live, holder, target)
+          and page_of(target) == page {
+        ledger.space.live.has(target)
+      }
+    }
+  }
+
   spec words = page_in(memory.contents(), page)
   prove every target: Cell {
     ledger.sources(memory.contents()).share(page, objects, target) == 0
@@ -229,6 +241,7 @@ fn Collector.free(self, page: Page, objects: PageBits, memory: Memory, edit ledg
 
   ledger.free(page, objects, memory)
   ledger.space.refile(page, memory.state(page))
+  proof if ledger.marking is :bookmarking { swap_points_at_objects(ledger, memory) }
 }
 
 // Whether each of a page's objects is either marked or has no references left.

@@ -8,7 +8,7 @@ import bitset { BitSet }
 import parallel
 import ./cell_set { Cell, PageBits, add_cell, cells_in, difference, holds, is_within, no_bits }
 import ./counts { Counts }
-import ./links { Sources, fit_their_cells, links_from, links_on }
+import ./links { Sources, bookmarks_of, fit_their_cells, is_held_from_swap, links_from, links_on }
 import ./memory { Answer, Memory, Page, State, Tenant, offset_of, page_in, page_of, page_words }
 import ./object { may_point_at, points_at, ref_slots, target_of }
 import ./space { CellSize, Space }
@@ -112,22 +112,60 @@ pub fn Ledger.is_counted(self, page: Page) -> Bool { @counted_pages.has(page) }
 // How many references to an object are on swapped-out pages, other than its own. Unless its count
 // is zero, this searches all the pages that have returned.
 pub fn Ledger.bookmarks(self, cell: Cell, memory: Memory) -> Int {
+  claim if memory.agrees_with(self) and @marking is :bookmarking and @space.live.has(cell) {
+    result == bookmarks_of(memory, @space.live, cell)
+  }
+
+  proof if memory.agrees_with(self) and @marking is :bookmarking {
+    counts_bookmarks(self, memory, cell)
+  }
+
   count = @count(cell)
   if count == 0 { return 0 }
-  count - parallel.reduce(
-    memory.frames,
-    0,
-    (sum, page) => sum + @counted_from(page, cell, memory),
-    (a, b) => a + b,
-  )
+  count - parallel.map(memory.frames, page => @counted_from(page, cell, memory)).sum()
 }
 
 // How much of an object's count comes from one resident page.
 fn Ledger.counted_from(self, page: Page, cell: Cell, memory: Memory) -> Int {
-  if not @is_counted(page) or not may_point_at(memory.words_of(page), cell) { return 0 }
+  claim result == @sources(memory.contents()).share(page, @space.live.on(page), cell)
+
+  if not @is_counted(page) { return 0 }
+  words = memory.words_of(page)
+  if not may_point_at(words, cell) {
+    proof links.no_match_no_links(words, @space.live.on(page), cell)
+    return 0
+  }
+
   var targets = List<u32>()
-  list_outside_targets(page, @space.live.pages[page], memory.words_of(page), edit targets)
+  list_outside_targets(page, @space.live.pages[page], words, edit targets)
   targets.count(target => target == cell)
+}
+
+// An object's count is its bookmarks, plus the references from pages that have returned.
+pub proof fn counts_bookmarks(ledger: Ledger, memory: Memory, cell: Cell) {
+  spec sources = ledger.sources(memory.contents())
+
+  require memory.agrees_with(ledger), ledger.marking is :bookmarking
+
+  claim ledger.count_of(cell)
+    == bookmarks_of(memory, ledger.space.live, cell) + sources.returned(memory, cell)
+
+  links.total_splits(ledger.sources(memory.contents()), memory, cell)
+}
+
+// So once the counts are settled, whatever a swapped-out page points at on another is an object.
+pub proof fn swap_points_at_objects(ledger: Ledger, memory: Memory) {
+  require memory.agrees_with(ledger), ledger.marking is :bookmarking, ledger.is_settled()
+  claim every holder: Cell {
+    every target: Cell {
+      if is_held_from_swap(memory, ledger.space.live, holder, target) {
+        ledger.space.live.has(target)
+      }
+    }
+  } by {
+    links.swap_bookmarks_its_targets(memory, ledger.space.live, holder, target)
+    counts_bookmarks(ledger, memory, target)
+  }
 }
 
 // Call this when a reference slot is written, with the words that it held and holds.
@@ -310,7 +348,8 @@ pub fn Ledger.settle(edit self) {
 pub fn Ledger.free(edit self, page: Page, objects: PageBits, memory: Memory) {
   spec all = memory.contents()
   proved require @is_in_order(all) and is_within(objects, @space.live.on(page))
-  claim @is_in_order(all)
+  claim @is_settled()
+    and @is_in_order(all)
     and @marking == old @marking
     and @space.has_freed(old @space, page, objects)
   claim every other: Int {

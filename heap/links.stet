@@ -35,6 +35,14 @@ pub spec fn refers(words: [u64], cell: Cell, target: Cell) -> Bool {
   links_from(page_in(words, page_of(cell)), offset_of(cell), target) > 0
 }
 
+// Whether an object on a swapped-out page points at a cell on another page.
+pub spec fn is_held_from_swap(memory: Memory, live: CellSet, holder: Cell, target: Cell) -> Bool {
+  live.has(holder)
+    and memory.state_of(page_of(holder)) is :swapped
+    and page_of(holder) != page_of(target)
+    and refers(memory.contents(), holder, target)
+}
+
 // How many references to a cell are on swapped-out pages, other than its own.
 pub spec fn bookmarks_of(memory: Memory, live: CellSet, target: Cell) -> Int {
   opaque
@@ -76,6 +84,13 @@ pub spec fn Sources.total(self, target: Cell) -> Int {
 pub spec fn Sources.share(self, page: Int, objects: PageBits, target: Cell) -> Int {
   if not @counted.has(page) or page == page_of(target) { return 0 }
   links_on(page_in(@words, page), objects, target)
+}
+
+// How much of it comes from the pages that are in RAM.
+pub spec fn Sources.returned(self, memory: Memory, target: Cell) -> Int {
+  claim result >= 0
+
+  memory.frames.sum(page => @share(page, @live.on(page), target))
 }
 
 pub spec fn Sources.differ_only_at(self, before: Sources, changed: Int) -> Bool {

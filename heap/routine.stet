@@ -1,6 +1,6 @@
 // A routine collection, which marks the resident pages with bookmarks as extra roots. The work
 // depends only on what's in RAM, and not on the size of the heap.
-import ./cell_set { Cell, CellSet, difference, holds, no_bits }
+import ./cell_set { Cell, CellSet, difference, holds, is_within, no_bits }
 import ./ledger { Ledger, times_in }
 import ./memory { Memory, Page }
 import ./region {
@@ -46,6 +46,8 @@ pub fn RoutineCollector.collect(
   claim never uses Memory.touch
   claim never uses Memory.peek
   claim memory.is_undisturbed_since(old memory) and memory.agrees_with(ledger)
+  claim ledger.is_settled() and ledger.marking is :bookmarking
+  claim frees_only_resident(ledger.space, (old ledger).space, memory)
 
   ledger.settle()
   @divide(memory, ledger.space)
@@ -71,6 +73,8 @@ fn RoutineCollector.withdraw_garbage(edit self, memory: Memory, edit ledger: Led
   claim every target: Cell {
     ledger.count_of(target) == (old ledger).count_of(target) - counted_in(@garbage, sources, target)
   }
+
+  claim ledger.is_settled()
 
   @garbage.clear()
   for number, region in @regions {
@@ -103,11 +107,15 @@ fn free_garbage(garbage: [Garbage], memory: Memory, edit ledger: Ledger) {
     ledger.count_of(target) == sources.total(target) - counted_in(garbage, sources, target)
   }
 
+  claim frees_only_resident(ledger.space, (old ledger).space, memory)
+    and (ledger.is_settled() or not (old ledger).is_settled())
   claim ledger.is_right_for(words)
     and knows_absent_pages(ledger, memory)
     and ledger.marking == old ledger.marking
 
   for at, entry in garbage {
+    invariant frees_only_resident(ledger.space, (old ledger).space, memory)
+      and (ledger.is_settled() or not (old ledger).is_settled())
     invariant ledger.is_in_order(words)
       and knows_absent_pages(ledger, memory)
       and ledger.marking == old ledger.marking
@@ -128,6 +136,13 @@ fn free_garbage(garbage: [Garbage], memory: Memory, edit ledger: Ledger) {
   }
 }
 
+spec fn frees_only_resident(space: Space, before: Space, memory: Memory) -> Bool {
+  space.page_count() == before.page_count() and every page in 0..space.page_count() {
+    is_within(space.live.on(page), before.live.on(page))
+      and (memory.state_of(page) is :resident or space.live.on(page) == before.live.on(page))
+  }
+}
+
 // Freeing leaves resident pages in the wrong pools, until they're refiled.
 spec fn knows_absent_pages(ledger: Ledger, memory: Memory) -> Bool {
   every page in 0..memory.page_count() {
@@ -140,6 +155,8 @@ fn refile_frames(edit memory: Memory, edit ledger: Ledger) {
   claim memory.is_undisturbed_since(old memory)
     and memory.agrees_with(ledger)
     and ledger.holds_same(old ledger)
+
+  claim ledger.is_settled() == (old ledger).is_settled()
 
   for at in 0..memory.frames.size {
     invariant memory.is_undisturbed_since(old memory) and ledger.holds_same(old ledger)

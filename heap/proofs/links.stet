@@ -196,3 +196,94 @@ pub proof fn new_page_adds_nothing(after: Sources, before: Sources) {
     )
   }
 }
+
+// Adding up over a list of pages is the same as going through all pages, and skipping the others.
+proof fn sum_by_list(pages: [u32], count: Int, amount: fn(Int) -> Int) {
+  require every at, page in pages {
+    page < count and every earlier in 0..at { pages[earlier] != page }
+  }
+
+  decreases pages.size
+  claim pages.sum(page => amount(page))
+    == range_list(0, count).sum(page => if is_listed(pages, page) { amount(page) } else { 0 })
+
+  if pages.size > 0 {
+    rest = pages[..pages.size - 1]
+    sum_by_list(rest, count, amount)
+    sum_differs_at(
+      range_list(0, count),
+      pages[pages.size - 1],
+      page => if is_listed(pages, page) { amount(page) } else { 0 },
+      page => if is_listed(rest, page) { amount(page) } else { 0 },
+    )
+  }
+}
+
+spec fn is_listed(pages: [u32], wanted: Int) -> Bool {
+  any page in pages { page == wanted }
+}
+
+pub proof fn total_splits(sources: Sources, memory: Memory, target: Cell) {
+  require sources.words == memory.contents(), sources.live.pages.size == memory.page_count()
+  require every page in 0..memory.page_count() {
+    sources.live.on(page) == no_bits
+      or memory.state_of(page) is :resident
+      or (memory.state_of(page) is :swapped and sources.counted.has(page))
+  }
+
+  claim sources.total(target)
+    == bookmarks_of(memory, sources.live, target) + sources.returned(memory, target)
+
+  sum_by_list(
+    memory.frames,
+    memory.page_count(),
+    page => sources.share(page, sources.live.on(page), target),
+  )
+  prove every page in 0..memory.page_count() {
+    share = sources.share(page, sources.live.on(page), target)
+    share
+      == bookmarks_from(memory, sources.live, page, target)
+        + if is_listed(memory.frames, page) { share } else { 0 }
+  } by {
+    no_objects_no_links(page_in(sources.words, page))
+  }
+}
+
+// Only the swapped pages have a say in an object's bookmarks.
+pub proof fn same_swap_same_bookmarks(memory: Memory, live: CellSet, before: Memory, had: CellSet) {
+  require memory.is_undisturbed_since(before), live.pages.size == had.pages.size
+  require every page in 0..live.pages.size {
+    memory.state_of(page) is :resident or live.on(page) == had.on(page)
+  }
+
+  claim every target: Cell {
+    bookmarks_of(memory, live, target) == bookmarks_of(before, had, target)
+  } by {
+    sum_same(
+      range_list(0, live.pages.size),
+      page => bookmarks_from(memory, live, page, target),
+      page => bookmarks_from(before, had, page, target),
+    )
+  }
+}
+
+// Whatever an object in swap points at on another page has a bookmark.
+pub proof fn swap_bookmarks_its_targets(memory: Memory, live: CellSet, holder: Cell, target: Cell) {
+  claim if is_held_from_swap(memory, live, holder, target) {
+    bookmarks_of(memory, live, target) > 0
+  }
+
+  links_are_of_objects(
+    page_in(memory.contents(), page_of(holder)),
+    live.on(page_of(holder)),
+    target,
+  )
+  if is_held_from_swap(memory, live, holder, target) {
+    prove bookmarks_from(memory, live, page_of(holder), target) > 0
+    sum_without(
+      range_list(0, live.pages.size),
+      page_of(holder),
+      page => bookmarks_from(memory, live, page, target),
+    )
+  }
+}
