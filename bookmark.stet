@@ -216,6 +216,9 @@ pub fn Heap.collect_if_due(edit self) {
 
 // Frees every object that no root leads to. This may read the whole heap back from swap.
 pub fn Heap.collect_fully(edit self) {
+  // All that a root leads to is still there, with every word as it was.
+  claim @has_kept_what_is_held(old self)
+
   faults_before = @memory.traffic.faults
   @routine.free_scratch()
   collector.collect_all(edit @memory, edit @ledger, @roots.counted)
@@ -260,6 +263,13 @@ pub fn Heap.stats(self) -> Stats {
 
 spec fn Heap.bookmarks_of(self, cell: Cell) -> Int {
   links.bookmarks_of(@memory, @ledger.space.live, cell)
+}
+
+spec fn Heap.has_kept_what_is_held(self, before: Heap) -> Bool {
+  (was, had) = (before.memory.contents(), before.ledger.space)
+  identical(@roots, before.roots)
+    and links.keeps_what_is_held(was, @roots.counted, had.live, @ledger.space.live)
+    and links.keeps_contents(was, had, @memory.contents(), @ledger.space)
 }
 
 spec fn Heap.is_in_swap(self, cell: Cell) -> Bool {

@@ -2,9 +2,11 @@
 import ./cell_set { Cell, CellSet, PageBits, cells_in, difference, holds, is_within, no_bits }
 import ./ledger { Ledger, swap_points_at_objects }
 import ./mutator { write_ref }
-import ./links { has_null_slots, have_same_cell, is_held_from_swap }
+import ./links {
+  has_null_slots, have_same_cell, is_held_from_swap, keeps_contents, keeps_what_is_held, refers,
+}
 import ./memory { Memory, Page, offset_of, page_in, page_of, page_words }
-import ./object { Header, null, ref_slots, target_of }
+import ./object { Header, null, points_at, ref_slots, target_of }
 
 const objects_worth_a_page = 3
 
@@ -15,6 +17,8 @@ type Collector { marks: CellSet, unscanned: List<u32> = [] }
 pub fn collect_all(edit memory: Memory, edit ledger: Ledger, roots: CellSet) {
   proved require memory.agrees_with(ledger)
   claim memory.agrees_with(ledger)
+  claim keeps_what_is_held((old memory).contents(), roots, old ledger.space.live, ledger.space.live)
+  claim keeps_contents((old memory).contents(), old ledger.space, memory.contents(), ledger.space)
   claim never uses Ledger.free except [Collector.free]
 
   var collector = Collector { marks: CellSet { pages: List.filled(memory.page_count(), no_bits) } }
@@ -25,16 +29,18 @@ pub fn collect_all(edit memory: Memory, edit ledger: Ledger, roots: CellSet) {
 
 // The order of this search decides which pages fault, so it's part of every report.
 fn Collector.mark_all(edit self, edit memory: Memory, edit ledger: Ledger, roots: CellSet) {
-  proved require memory.agrees_with(ledger)
-  claim memory.agrees_with(ledger)
+  spec words = (old memory).contents()
+  proved require memory.agrees_with(ledger) and @is_on_track(words)
+  claim memory.agrees_with(ledger) and ledger.holds_same(old ledger) and memory.contents() == words
+  claim has_all(@marks, roots) and @unscanned.is_empty() and @is_on_track(words)
 
-  for page, cells in roots.pages {
-    for cell in cells_in(page, cells) { @mark(cell) }
-  }
-
+  @mark_roots(roots)
   var scanned = 0, faults = 0
   while @unscanned.pop() is some(cell) {
     invariant memory.agrees_with(ledger)
+      and ledger.holds_same(old ledger)
+      and memory.contents() == words
+    invariant has_all(@marks, roots) and @is_on_track(words)
 
     page = page_of(cell)
     scanned += 1
@@ -49,12 +55,72 @@ fn Collector.mark_all(edit self, edit memory: Memory, edit ledger: Ledger, roots
     }
 
     memory.touch(page, edit ledger)
-    for word in ref_slots(memory.words_of(page), cell) {
-      target = target_of(word) else continue
-      memory.prefetch(target)
-      @mark(target)
+    @scan(Cell(cell), memory)
+  }
+}
+
+fn Collector.mark_roots(edit self, roots: CellSet) {
+  claim has_all(@marks, roots) and @has_queued_new_marks(old self)
+
+  for page, cells in roots.pages {
+    invariant @has_queued_new_marks(old self)
+    invariant every root: Cell {
+      if roots.has(root) and page_of(root) < page { @marks.has(root) }
+    }
+
+    for cell in cells_in(page, cells) {
+      invariant _rest.page == page and @has_queued_new_marks(old self)
+      invariant every root: Cell {
+        if roots.has(root) and page_of(root) <= page {
+          @marks.has(root) or (page_of(root) == page and holds(_rest.left(), offset_of(root)))
+        }
+      }
+
+      @mark(cell)
     }
   }
+}
+
+inline fn Collector.scan(edit self, cell: Cell, memory: Memory) {
+  claim @has_queued_new_marks(old self)
+  claim every target: Cell {
+    if refers(memory.contents(), cell, target) { @marks.has(target) }
+  }
+
+  slots = ref_slots(memory.words_of(page_of(cell)), cell)
+  for at, word in slots {
+    invariant @has_queued_new_marks(old self)
+    invariant every target: Cell {
+      @marks.has(target) or slots[..at].count(done => points_at(done, target)) == 0
+    }
+
+    target = target_of(word) else continue
+    memory.prefetch(target)
+    @mark(target)
+  }
+}
+
+// Whether each marked object is waiting to be scanned, or else points only at marked ones.
+spec fn Collector.is_on_track(self, words: [u64]) -> Bool {
+  every holder: Cell {
+    every target: Cell {
+      if @marks.has(holder) and refers(words, holder, target) {
+        @marks.has(target) or @unscanned.has(u32(holder))
+      }
+    }
+  }
+}
+
+spec fn Collector.has_queued_new_marks(self, before: Collector) -> Bool {
+  has_all(@marks, before.marks) and every cell: Cell {
+    if before.unscanned.has(u32(cell)) or (@marks.has(cell) and not before.marks.has(cell)) {
+      @unscanned.has(u32(cell))
+    }
+  }
+}
+
+spec fn has_all(set: CellSet, part: CellSet) -> Bool {
+  every cell: Cell { set.has(cell) or not part.has(cell) }
 }
 
 // Garbage on a swapped page holds bookmarks, which only its return can release. So this brings back
@@ -296,6 +362,8 @@ spec fn spares(
 }
 
 inline fn Collector.mark(edit self, cell: Cell) {
+  claim @marks.has(cell) and @has_queued_new_marks(old self)
+
   if @marks.has(cell) { return }
   @marks.add(cell)
   @unscanned.push(u32(cell))

@@ -4,7 +4,7 @@ import bitset { BitSet }
 import ./cell_set { Cell, CellSet, PageBits, difference, holds, is_one_more, is_within, no_bits }
 import ./memory { Memory, differ_only_on, max_pages, offset_of, page_in, page_of, page_words }
 import ./object { Header, cell_in, points_at, slots_at }
-import ./space { are_starts }
+import ./space { Space }
 
 part proofs/links
 
@@ -33,6 +33,52 @@ spec fn links_if_held(page: [u64], objects: PageBits, offset: Int, target: Int) 
 // Whether one object has a reference to another.
 pub spec fn refers(words: [u64], cell: Cell, target: Cell) -> Bool {
   links_from(page_in(words, page_of(cell)), offset_of(cell), target) > 0
+}
+
+// Whether a collection has kept each root, and whatever any object that it kept points at.
+pub spec fn keeps_what_is_held(words: [u64], roots: CellSet, had: CellSet, has: CellSet) -> Bool {
+  (every root: Cell {
+    if roots.has(root) and had.has(root) { has.has(root) }
+  })
+    and every holder: Cell {
+      every target: Cell {
+        if has.has(holder) and refers(words, holder, target) and had.has(target) { has.has(target) }
+      }
+    }
+}
+
+// So it has kept the end of every path from a root, or from anything else that it kept.
+pub proof fn keeps_every_path(
+  words: [u64],
+  roots: CellSet,
+  had: CellSet,
+  has: CellSet,
+  path: [Cell],
+) {
+  require keeps_what_is_held(words, roots, had, has)
+  require path.size > 0, roots.has(path[0]) or has.has(path[0])
+  require every at, cell in path {
+    had.has(cell) and (at == 0 or refers(words, path[at - 1], cell))
+  }
+
+  decreases path.size
+  claim has.has(path[path.size - 1])
+
+  if path.size > 1 {
+    keeps_every_path(words, roots, had, has, path[..path.size - 1])
+  }
+}
+
+// Whether each object that's left was there before, and has the same words.
+pub spec fn keeps_contents(was: [u64], had: Space, now: [u64], has: Space) -> Bool {
+  every page in 0..has.page_count() {
+    every offset in 0..page_words {
+      if holds(has.live.on(page), offset) {
+        holds(had.live.on(page), offset)
+          and have_same_cell(page_in(was, page), page_in(now, page), offset, had.size_on(page))
+      }
+    }
+  }
 }
 
 // Whether an object on a swapped-out page points at a cell on another page.
