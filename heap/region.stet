@@ -6,10 +6,12 @@ import ./cell_set {
   Cell, CellSet, PageBits, cells_in, granule_words, add_cell, has_offset, holds, is_within, no_bits,
 }
 import ./ledger { Ledger, times_in }
-import ./links { Sources }
-import ./memory { Address, Memory, Page, max_pages, offset_of, page_of, page_words }
-import ./object { Header, cell_in, null }
-import ./space { CellSize, Space }
+import ./links { Sources, links_from }
+import ./memory { Address, Memory, Page, max_pages, offset_of, page_in, page_of, page_words }
+import ./object { Header, cell_in, null, points_at, slots_at }
+import ./space { CellSize, Space, are_starts, is_start }
+
+part proofs/region
 
 pub const max_regions = 16
 
@@ -33,13 +35,9 @@ fn index_of(node: Node) -> Size { node % nodes_per_region }
 pub data Numbering { first: Node = 0, reciprocal: u16 = 0 }
 
 fn Numbering.node(self, cell: Address) -> Node {
+  claim result == @first + scaled(offset_of(cell), @reciprocal)
+
   @first + Node((offset_of(cell) * @reciprocal) >> 16)
-}
-
-spec fn divides_by(reciprocal: u16, size: Int) -> Bool {
-  opaque
-
-  size > 0 and every index in 0..page_words / size { (index * size * reciprocal) >> 16 == index }
 }
 
 fn reciprocal_of(size: CellSize) -> u16 {
@@ -47,6 +45,12 @@ fn reciprocal_of(size: CellSize) -> u16 {
   claim divides_by(result, size)
 
   u16((1 << 16).ceil_div(size))
+}
+
+fn cell_count(size: CellSize) -> Size {
+  claim result == cells_on(size)
+
+  page_words / size
 }
 
 // Some of a page's objects, which are to be freed.
@@ -57,24 +61,8 @@ type Slots {
   words: [u64; page_words + few] = [0; page_words + few],
 
   // Where each cell's slots start, and for each slot, how many edges come before it.
-  starts: [u16; page_words / granule_words] = [0; page_words / granule_words],
+  starts: [u16; page_words / granule_words + 1] = [0; page_words / granule_words + 1],
   edges_before: [u32; page_words] = [0; page_words],
-}
-
-// Whether each entry has some of a resident page's objects, and no page is listed twice.
-pub spec fn is_garbage_list(garbage: [Garbage], memory: Memory, ledger: Ledger) -> Bool {
-  (every entry in garbage {
-    memory.state_of(entry.page) is :resident
-      and is_within(entry.objects, ledger.space.live.on(entry.page))
-  })
-    and every at in 0..garbage.size {
-      every earlier in 0..at { garbage[earlier].page != garbage[at].page }
-    }
-}
-
-// How much of a cell's count comes from some garbage.
-pub spec fn counted_in(garbage: [Garbage], sources: Sources, target: Cell) -> Int {
-  garbage.sum(entry => sources.share(entry.page, entry.objects, target))
 }
 
 // The lists are kept between collections only for their capacity.
@@ -107,82 +95,6 @@ pub type Region {
 }
 
 pub fn Region.new() -> Region { Region {} }
-
-// Whether its pages are resident, and their cells are numbered in a row, as this region's.
-pub spec fn Region.is_numbered(
-  self,
-  memory: Memory,
-  space: Space,
-  numberings: [Numbering],
-) -> Bool {
-  are_numbered(@number, @pages, @firsts, space, numberings)
-    and @firsts[@pages.size] + 1 == @starts.size
-    and every page in @pages { memory.state_of(page) is :resident }
-}
-
-spec fn are_numbered(
-  region: Int,
-  pages: [u32],
-  firsts: [Size],
-  space: Space,
-  numberings: [Numbering],
-) -> Bool {
-  firsts.size == pages.size + 1
-    and firsts[0] == 0
-    and firsts[pages.size] <= nodes_per_region
-    and (every later in 0..firsts.size {
-      every at in 0..later { firsts[at] < firsts[later] }
-    })
-    and every at, page in pages {
-      page < numberings.size
-        and page < space.page_count()
-        and firsts[at + 1] == firsts[at] + cells_on(space.size_on(page))
-        and numberings[page].first == region * nodes_per_region + firsts[at]
-        and divides_by(numberings[page].reciprocal, space.size_on(page))
-    }
-}
-
-spec fn cells_on(size: Int) -> Int {
-  opaque
-
-  claim 1 <= result <= page_words / granule_words
-
-  if granule_words <= size <= page_words { page_words / size } else { 1 }
-}
-
-fn cell_count(size: CellSize) -> Size {
-  claim result == cells_on(size)
-
-  page_words / size
-}
-
-// Whether it has the same pages, and the same graph of them.
-pub spec fn Region.has_same_graph(self, before: Region) -> Bool {
-  @has_same_pages(before) and @starts == before.starts and @edges == before.edges
-}
-
-pub spec fn Region.has_same_pages(self, before: Region) -> Bool {
-  @number == before.number
-    and @pages == before.pages
-    and @firsts == before.firsts
-    and @starts.size == before.starts.size
-}
-
-// Whether its garbage is on its own pages, and it has listed every counted reference in that.
-pub spec fn Region.has_listed(
-  self,
-  memory: Memory,
-  ledger: Ledger,
-  numberings: [Numbering],
-) -> Bool {
-  is_garbage_list(@garbage, memory, ledger)
-    and (every entry in @garbage {
-      entry.page < numberings.size and region_of(numberings[entry.page].first) == @number
-    })
-    and every target: Cell {
-      times_in(@released, target) == counted_in(@garbage, ledger.sources(memory.contents()), target)
-    }
-}
 
 // Takes on some pages that hold objects, and numbers their cells.
 pub fn Region.assign(
@@ -226,55 +138,121 @@ pub fn Region.assign(
   @starts.truncate(nodes + 1)
 }
 
-pub spec fn are_distinct(pages: [u32]) -> Bool {
-  every at in 0..pages.size {
-    every earlier in 0..at { pages[earlier] != pages[at] }
-  }
-}
-
 // Copies out the references, and finds the discounts that they give.
 pub fn Region.scan(edit self, memory: Memory, ledger: Ledger, numberings: [Numbering]) {
-  @copy_edges(memory, ledger)
-  @number_edges(ledger, numberings)
+  proved require @is_numbered(memory, ledger.space, numberings)
+  claim @has_same_pages(old self) and @has_graph(memory, ledger.space, numberings)
+
+  @copy_edges(memory, ledger.space, numberings)
+  @number_edges(memory, ledger, numberings)
 }
 
 // Fills in `starts`, and `edges` with cells in place of nodes.
-fn Region.copy_edges(edit self, memory: Memory, ledger: Ledger) {
-  var first_node: Size = 0, edge_count: Size = 0
-  for at in 0..@pages.size {
-    page = Page(@pages[at])
-    if @pages.get(at + 2) is some(next) {
-      memory.prefetch_cells(next, ledger.space.cell_size(next))
-      ledger.space.live.pages.prefetch(next)
-    }
-
-    size = ledger.space.cell_size(page)
-    cells = page_words / size
-    @edges.grow_to(edge_count + page_words, 0)
-    slot_count = @slots.gather(memory.words_of(page), ledger.space.live.pages[page], size)
-    added =
-      @slots.keep_resident(slot_count, memory, edit @edges[edge_count..edge_count + page_words])
-    for index, edit start in @starts[first_node..first_node + cells] {
-      start = u32(edge_count) + @slots.edges_before[@slots.starts[index]]
-    }
-
-    first_node += cells
-    edge_count += added
+fn Region.copy_edges(edit self, memory: Memory, space: Space, numberings: [Numbering]) {
+  proved require @is_numbered(memory, space, numberings)
+  claim @has_same_pages(old self) and is_rising(@starts, @starts.size - 1)
+  claim every at, page in @pages {
+    has_copied(@starts, @edges, @firsts[at], page, memory, space)
   }
 
-  @starts[first_node] = u32(edge_count)
+  var first_node: Size = 0
+  @starts[0] = 0
+  for at in 0..@pages.size {
+    invariant @has_same_pages(old self)
+      and first_node == @firsts[at]
+      and is_rising(@starts, first_node)
+    invariant every done in 0..at {
+      has_copied(@starts, @edges, @firsts[done], @pages[done], memory, space)
+    }
+
+    page = Page(@pages[at])
+    if @pages.get(at + 2) is some(next) {
+      memory.prefetch_cells(next, space.cell_size(next))
+      space.live.pages.prefetch(next)
+    }
+
+    spec before = self
+    @copy_page(page, first_node, memory, space)
+    proof stays_copied(@starts, @edges, before.starts, before.edges, first_node)
+    first_node += cell_count(space.cell_size(page))
+  }
+
+  edge_count = Int(@starts[first_node])
+  spec before = @edges
   @edges.grow_to(edge_count + few, 0)
+  proof stays_copied(@starts, @edges, @starts, before, first_node)
   @queue.grow_to(edge_count + few, 0)
   @is_marked.grow_to(first_node, false)
 }
 
-// Copies a page's reference slots, and returns how many there are.
-inline fn Slots.gather(edit self, page: [u64], live: PageBits, size: CellSize) -> Size {
+inline fn Region.copy_page(edit self, page: Page, first: Size, memory: Memory, space: Space) {
+  proved require is_rising(@starts, first)
+  claim @has_same_pages(old self) and is_rising(@starts, first + cells_on(space.size_on(page)))
+  claim has_copied(@starts, @edges, first, page, memory, space)
+  claim old @edges.size <= @edges.size
+    and every at in 0..first + 1 { @starts[at] == (old @starts)[at] }
+  claim every at in 0..min(@starts[first], old @edges.size) { @edges[at] == (old @edges)[at] }
+
+  size = space.cell_size(page)
+  cells = cell_count(size)
+  edge_count = @starts[first]
+  @edges.grow_to(Int(edge_count) + page_words, 0)
+  @slots.gather(memory.words_of(page), space.live.pages[page], size)
+  @slots.keep_resident(
+    @slots.starts[cells],
+    memory,
+    edit @edges[edge_count..Int(edge_count) + page_words],
+  )
+  @slots.write_starts(edge_count, edit @starts[first..first + cells + 1])
+  prove every offset in 0..page_words {
+    every target: Cell {
+      if needs_edge(memory, space, page, offset, target) {
+        has_edge(@starts, @edges, first + index_on(offset, size), target)
+      }
+    }
+  } by {
+    slots = slots_at(page_in(memory.contents(), page), offset)
+    if needs_edge(memory, space, page, offset, target)
+        and slots.find_where(word => points_at(word, target)) is some(slot) {
+      index = index_on(offset, size)
+      at = @slots.starts[index] + slot
+      prove at < @slots.starts[index + 1]
+        and @slots.words[at] != null
+        and cell_in(@slots.words[at]) == target
+      prove @edges[edge_count + @slots.edges_before[at]] == target
+      prove @starts[first + index]
+        <= edge_count + @slots.edges_before[at]
+        < @starts[first + index + 1]
+    }
+  }
+}
+
+inline fn Slots.write_starts(self, edge_count: u32, edit starts: [u32]) {
+  claim every index, start in starts {
+    index < @starts.size
+      and @starts[index] < page_words
+      and start == edge_count + @edges_before[@starts[index]]
+  }
+
+  for index, edit start in starts { start = edge_count + @edges_before[@starts[index]] }
+}
+
+// Copies a page's reference slots.
+inline fn Slots.gather(edit self, page: [u64], live: PageBits, size: CellSize) {
+  proved require page.size == page_words and are_starts(live, size)
+  claim @has_gathered(page, live, size, cells_on(size))
+
   var count: Size = 0
-  for index in 0..page_words / size {
+  @starts[0] = 0
+  for index in 0..cell_count(size) {
+    invariant @has_gathered(page, live, size, index) and count == @starts[index]
+
     at = index * size
     refs = Header.decode(page[at]).refs * Int(has_offset(live, at))
-    @starts[index] = u16(count)
+    prove every offset in 0..page_words {
+      if holds(live, offset) and index_on(offset, size) == index { offset == at }
+    }
+
     if refs <= few and at + few < page_words {
       @words[count..count + few].copy_from(page[at + 1..at + 1 + few])
     } else {
@@ -282,39 +260,49 @@ inline fn Slots.gather(edit self, page: [u64], live: PageBits, size: CellSize) -
     }
 
     count += refs
+    @starts[index + 1] = u16(count)
   }
-
-  count
 }
 
-// Writes out the resident cells that the slots point at, and returns how many there are. A path
-// that enters a swapped page can be dropped there, since wherever it comes out again has a
-// bookmark.
-inline fn Slots.keep_resident(edit self, count: Size, memory: Memory, edit targets: [u32]) -> Size {
+// Writes out the resident cells that the first slots point at. A path that enters a swapped page
+// can be dropped there, since wherever it comes out again has a bookmark.
+inline fn Slots.keep_resident(edit self, count: Size, memory: Memory, edit targets: [u32]) {
+  claim @has_kept(count, memory, targets) and @words == old @words and @starts == old @starts
+
   var kept: Size = 0
+  @edges_before[0] = 0
   for at, word in @words[..count] {
-    @edges_before[at] = u32(kept)
+    invariant @has_kept(at, memory, targets) and kept == @edges_before[at]
+
     target = cell_in(word)
     targets[kept] = target
     kept += Int((word != null) & memory.is_resident(page_of(target)))
+    @edges_before[at + 1] = u32(kept)
   }
-
-  @edges_before[count] = u32(kept)
-  kept
 }
 
 // This is a pass of its own, so that the pages don't push its tables out of the cache.
-fn Region.number_edges(edit self, ledger: Ledger, numberings: [Numbering]) {
+fn Region.number_edges(edit self, memory: Memory, ledger: Ledger, numberings: [Numbering]) {
+  proved require @is_numbered(memory, ledger.space, numberings)
+    and is_rising(@starts, @starts.size - 1)
+  claim @has_same_pages(old self) and @starts == old @starts
+  claim are_converted(@edges, old @edges, numberings, @starts[@starts.size - 1])
+
   @discounts.clear()
   @discounts.grow_by(@starts.size - 1, 0)
   edit edges = @edges[..]
   edit discounts = @discounts[..]
   var node: Size = 0
-  for page in @pages {
+  for position, page in @pages {
+    invariant node == @firsts[position]
+      and are_converted(edges, old @edges, numberings, @starts[node])
+
     is_counted = ledger.is_counted(page)
     first_edge = Int(@starts[node])
-    node += page_words / ledger.space.cell_size(page)
+    node += cell_count(ledger.space.cell_size(page))
     for at in first_edge..@starts[node] {
+      invariant are_converted(edges, old @edges, numberings, at)
+
       if edges.get(at + lookahead) is some(later) { numberings.prefetch(page_of(later)) }
       target = Address(edges[at])
       edge = numberings[page_of(target)].node(target)

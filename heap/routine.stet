@@ -246,6 +246,7 @@ fn mark(
   roots: CellSet,
   numberings: [Numbering],
 ) {
+  proved require are_numbered(regions, memory, ledger.space, numberings)
   claim every number, region in regions { region.has_same_pages((old regions)[number]) }
 
   in_each(edit regions, (edit region) => region.scan(memory, ledger, numberings))

@@ -1,0 +1,242 @@
+// What's true of a region after each stage: its numbering, its graph, its marks and its garbage.
+part of region
+
+spec fn divides_by(reciprocal: u16, size: Int) -> Bool {
+  opaque
+
+  size > 0 and every index in 0..page_words / size { scaled(index * size, reciprocal) == index }
+}
+
+// Whether its pages are resident, and their cells are numbered in a row, as this region's.
+pub spec fn Region.is_numbered(
+  self,
+  memory: Memory,
+  space: Space,
+  numberings: [Numbering],
+) -> Bool {
+  are_numbered(@number, @pages, @firsts, space, numberings)
+    and @firsts[@pages.size] + 1 == @starts.size
+    and every page in @pages { memory.state_of(page) is :resident }
+}
+
+spec fn are_numbered(
+  region: Int,
+  pages: [u32],
+  firsts: [Size],
+  space: Space,
+  numberings: [Numbering],
+) -> Bool {
+  firsts.size == pages.size + 1
+    and firsts[0] == 0
+    and firsts[pages.size] <= nodes_per_region
+    and (every later in 0..firsts.size {
+      every at in 0..later { firsts[at] < firsts[later] }
+    })
+    and every at, page in pages {
+      page < numberings.size
+        and page < space.page_count()
+        and firsts[at + 1] == firsts[at] + cells_on(space.size_on(page))
+        and numberings[page].first == region * nodes_per_region + firsts[at]
+        and divides_by(numberings[page].reciprocal, space.size_on(page))
+    }
+}
+
+spec fn cells_on(size: Int) -> Int {
+  opaque
+
+  claim 1 <= result <= page_words / granule_words
+
+  if granule_words <= size <= page_words { page_words / size } else { 1 }
+}
+
+pub spec fn are_distinct(pages: [u32]) -> Bool {
+  every at in 0..pages.size {
+    every earlier in 0..at { pages[earlier] != pages[at] }
+  }
+}
+
+// Whether it has the same pages, and the same graph of them.
+pub spec fn Region.has_same_graph(self, before: Region) -> Bool {
+  @has_same_pages(before) and @starts == before.starts and @edges == before.edges
+}
+
+pub spec fn Region.has_same_pages(self, before: Region) -> Bool {
+  @number == before.number
+    and @pages == before.pages
+    and @firsts == before.firsts
+    and @starts.size == before.starts.size
+}
+
+// Which of its page's cells starts at an offset.
+spec fn index_on(offset: Int, size: Int) -> Int {
+  opaque
+
+  claim if size >= granule_words and is_start(offset, size) {
+    0 <= result < cells_on(size) and result * size == offset
+  }
+
+  if size > 0 { offset / size } else { 0 }
+}
+
+// The node that the numberings give to a cell.
+pub spec fn node_for(numberings: [Numbering], cell: Int) -> Int {
+  opaque
+
+  numbering = numberings.get(cell / page_words) else return 0
+  numbering.first + scaled(cell % page_words, numbering.reciprocal)
+}
+
+spec fn scaled(offset: Int, reciprocal: u16) -> Int {
+  opaque
+
+  (offset * reciprocal) >> 16
+}
+
+proof fn reciprocal_finds_index(reciprocal: u16, size: Int, offset: Int) {
+  about divides_by(reciprocal, size), is_start(offset, size)
+  claim if size >= granule_words and divides_by(reciprocal, size) and is_start(offset, size) {
+    scaled(offset, reciprocal) == index_on(offset, size)
+  }
+
+  if size >= granule_words and divides_by(reciprocal, size) and is_start(offset, size) {
+    index = index_on(offset, size)
+    prove 0 <= index < page_words / size and index * size == offset
+    prove scaled(index * size, reciprocal) == index
+  }
+}
+
+spec fn is_rising(starts: [u32], last: Int) -> Bool {
+  0 <= last < starts.size and starts[0] == 0 and every later in 0..last + 1 {
+    every at in 0..later { starts[at] <= starts[later] }
+  }
+}
+
+spec fn has_edge(starts: [u32], edges: [u32], from: Int, to: Int) -> Bool {
+  0 <= from < starts.size - 1
+    and any at in starts[from]..starts[from + 1] { at < edges.size and edges[at] == to }
+}
+
+// Whether the object at an offset points at a cell that's in RAM.
+spec fn needs_edge(memory: Memory, space: Space, page: Int, offset: Int, target: Cell) -> Bool {
+  holds(space.live.on(page), offset)
+    and links_from(page_in(memory.contents(), page), offset, target) > 0
+    and memory.state_of(page_of(target)) is :resident
+}
+
+// Whether each such reference on a page has an edge, to its target's cell.
+spec fn has_copied(
+  starts: [u32],
+  edges: [u32],
+  first: Int,
+  page: Int,
+  memory: Memory,
+  space: Space,
+) -> Bool {
+  every offset in 0..page_words {
+    every target: Cell {
+      if needs_edge(memory, space, page, offset, target) {
+        has_edge(starts, edges, first + index_on(offset, space.size_on(page)), target)
+      }
+    }
+  }
+}
+
+// Whether each such reference on its pages has an edge, to its target's node.
+pub spec fn Region.has_graph(self, memory: Memory, space: Space, numberings: [Numbering]) -> Bool {
+  @firsts.size == @pages.size + 1 and every at, page in @pages {
+    every offset in 0..page_words {
+      every target: Cell {
+        if needs_edge(memory, space, page, offset, target) {
+          has_edge(
+            @starts,
+            @edges,
+            @firsts[at] + index_on(offset, space.size_on(page)),
+            node_for(numberings, target),
+          )
+        }
+      }
+    }
+  }
+}
+
+// Whether the slots of a page's first cells have been copied, side by side.
+spec fn Slots.has_gathered(self, page: [u64], live: PageBits, size: Int, cells: Int) -> Bool {
+  0 <= cells < @starts.size
+    and @starts[0] == 0
+    and @starts[cells] <= @words.size
+    and (every later in 0..cells + 1 {
+      every at in 0..later { @starts[at] <= @starts[later] }
+    })
+    and every offset in 0..page_words {
+      index = index_on(offset, size)
+      if holds(live, offset) and 0 <= index < cells {
+        slots = slots_at(page, offset)
+        @starts[index] + slots.size == @starts[index + 1]
+          and every at, word in slots { @words[@starts[index] + at] == word }
+      }
+    }
+}
+
+// Whether the first slots' resident targets have been written out, in order.
+spec fn Slots.has_kept(self, count: Int, memory: Memory, targets: [u32]) -> Bool {
+  0 <= count < page_words
+    and is_rising(@edges_before, count)
+    and @edges_before[count] <= min(count, targets.size)
+    and every at in 0..count {
+      word = @words[at]
+      if word != null and memory.state_of(page_of(cell_in(word))) is :resident {
+        @edges_before[at] < @edges_before[at + 1] and targets[@edges_before[at]] == cell_in(word)
+      }
+    }
+}
+
+// Whether the edges up to a point have gone from cells to nodes.
+spec fn are_converted(edges: [u32], cells: [u32], numberings: [Numbering], end: Int) -> Bool {
+  edges.size == cells.size and every at, edge in edges {
+    edge == if at < end { node_for(numberings, cells[at]) } else { cells[at] }
+  }
+}
+
+// Copying a later page leaves an earlier one's edges alone.
+proof fn stays_copied(starts: [u32], edges: [u32], had_starts: [u32], had_edges: [u32], last: Int) {
+  require is_rising(had_starts, last), starts.size == had_starts.size, had_edges.size <= edges.size
+  require every at in 0..last + 1 { starts[at] == had_starts[at] }
+  require every at in 0..min(had_starts[last], had_edges.size) { edges[at] == had_edges[at] }
+  claim every from in 0..last {
+    every to: Cell {
+      if has_edge(had_starts, had_edges, from, to) { has_edge(starts, edges, from, to) }
+    }
+  }
+}
+
+// Whether each entry has some of a resident page's objects, and no page is listed twice.
+pub spec fn is_garbage_list(garbage: [Garbage], memory: Memory, ledger: Ledger) -> Bool {
+  (every entry in garbage {
+    memory.state_of(entry.page) is :resident
+      and is_within(entry.objects, ledger.space.live.on(entry.page))
+  })
+    and every at in 0..garbage.size {
+      every earlier in 0..at { garbage[earlier].page != garbage[at].page }
+    }
+}
+
+// How much of a cell's count comes from some garbage.
+pub spec fn counted_in(garbage: [Garbage], sources: Sources, target: Cell) -> Int {
+  garbage.sum(entry => sources.share(entry.page, entry.objects, target))
+}
+
+// Whether its garbage is on its own pages, and it has listed every counted reference in that.
+pub spec fn Region.has_listed(
+  self,
+  memory: Memory,
+  ledger: Ledger,
+  numberings: [Numbering],
+) -> Bool {
+  is_garbage_list(@garbage, memory, ledger)
+    and (every entry in @garbage {
+      entry.page < numberings.size and region_of(numberings[entry.page].first) == @number
+    })
+    and every target: Cell {
+      times_in(@released, target) == counted_in(@garbage, ledger.sources(memory.contents()), target)
+    }
+}
