@@ -179,6 +179,9 @@ pub fn Heap.collect(edit self) {
   // No page comes or goes, and no word of the heap changes, so no object moves.
   claim if old @ledger.marking is :bookmarking { @memory.is_undisturbed_since(old @memory) }
 
+  // All that a root leads to is still there, and so is all that any other survivor leads to.
+  claim @has_kept_what_is_held(old self)
+
   // No object gains or loses a bookmark.
   claim if old @ledger.marking is :bookmarking {
     every cell: Cell { @bookmarks_of(cell) == (old self).bookmarks_of(cell) }

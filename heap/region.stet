@@ -6,7 +6,7 @@ import ./cell_set {
   Cell, CellSet, PageBits, cells_in, granule_words, add_cell, has_offset, holds, is_within, no_bits,
 }
 import ./ledger { Ledger, times_in }
-import ./links { Sources, links_from }
+import ./links { Sources, links_from, refers }
 import ./memory { Address, Memory, Page, max_pages, offset_of, page_in, page_of, page_words }
 import ./object { Header, cell_in, null, points_at, slots_at }
 import ./space { CellSize, Space, are_starts, is_start }
@@ -16,7 +16,7 @@ part proofs/region
 pub const max_regions = 16
 
 // Enough for the smallest cells, on a region's share of the largest heap.
-const nodes_per_region = max_pages / max_regions * page_words / granule_words
+pub const nodes_per_region = max_pages / max_regions * page_words / granule_words
 
 // Objects have a few references each, and a loop over them would be mispredicted for most. So this
 // many are copied whatever their number, and the next copy overwrites those that were spare.
@@ -29,7 +29,7 @@ pub const lookahead = 16
 pub type Node = u32
 
 pub fn region_of(node: Node) -> Size { node / nodes_per_region }
-fn index_of(node: Node) -> Size { node % nodes_per_region }
+pub fn index_of(node: Node) -> Size { node % nodes_per_region }
 
 // How a resident page's cells are numbered. Multiplying by the reciprocal divides by the cell size.
 pub data Numbering { first: Node = 0, reciprocal: u16 = 0 }
@@ -318,11 +318,29 @@ fn Region.number_edges(edit self, memory: Memory, ledger: Ledger, numberings: [N
 }
 
 // Marks the roots and the bookmarked objects, and all that they lead to within the region.
-pub fn Region.mark_from_roots(edit self, ledger: Ledger, roots: CellSet) {
+pub fn Region.mark_from_roots(
+  edit self,
+  memory: Memory,
+  ledger: Ledger,
+  roots: CellSet,
+  numberings: [Numbering],
+) {
+  proved require @is_numbered(memory, ledger.space, numberings)
+  claim @has_same_graph(old self)
+    and @inbox.is_empty()
+    and @is_closed()
+    and @marks_roots(roots, ledger.space)
+
   for node in @inbox { @discounts[index_of(node)] += 1 }
   @inbox.clear()
   var node: Size = 0, queued: Size = 0
   for at in 0..@pages.size {
+    invariant @has_same_graph(old self)
+      and @inbox.is_empty()
+      and node == @firsts[at]
+      and @has_queued_up_to(node, queued)
+    invariant every done in 0..at { @marks_roots_on(done, page_words, roots, ledger.space) }
+
     page = Page(@pages[at])
     if @pages.get(at + 2) is some(later) {
       ledger.prefetch_page(later)
@@ -331,9 +349,24 @@ pub fn Region.mark_from_roots(edit self, ledger: Ledger, roots: CellSet) {
 
     size = ledger.space.cell_size(page)
     rooted = roots.pages[page]
-    for index in 0..page_words / size {
-      count = ledger.settled_count(Cell(page * page_words + index * size), size)
-      is_held = has_offset(rooted, index * size) | (count > @discounts[node])
+    spec before = self
+    for index in 0..cell_count(size) {
+      invariant @has_same_graph(old self)
+        and @inbox.is_empty()
+        and node == @firsts[at] + index
+        and @has_queued_up_to(node, queued)
+      invariant @marks_roots_on(at, index, roots, ledger.space)
+        and every done in 0..@firsts[at] { @marks(done) == before.marks(done) }
+
+      offset = index * size
+      prove every object in 0..page_words {
+        if holds(ledger.space.live.on(page), object) and index_on(object, size) == index {
+          object == offset
+        }
+      }
+
+      count = ledger.settled_count(Cell(page * page_words + offset), size)
+      is_held = has_offset(rooted, offset) | (count > @discounts[node])
       @is_marked[node] = is_held
       queued = @queue_edges(node, is_held, queued)
       node += 1
@@ -344,24 +377,50 @@ pub fn Region.mark_from_roots(edit self, ledger: Ledger, roots: CellSet) {
 }
 
 pub fn Region.mark_inbox(edit self) {
+  claim @has_followed(old self)
+    and @inbox.is_empty()
+    and every node in old @inbox { @marks(index_of(node)) }
+
   var queued: Size = 0
-  for at in 0..@inbox.size { queued = @mark(index_of(@inbox[at]), queued) }
+  for at in 0..@inbox.size {
+    invariant @has_queued(queued, old self, 0)
+      and every done in 0..at { @marks(index_of(@inbox[done])) }
+
+    queued = @mark(index_of(@inbox[at]), queued)
+  }
+
   @inbox.clear()
   @mark_queue(queued)
 }
 
 // Marks a node, and if that's new, adds what it points at to a list.
 pub inline fn Region.mark_one(edit self, node: Node, edit reached: List<Node>) {
-  index = index_of(node)
-  if not replace(edit @is_marked[index], true) {
-    reached.extend(@edges[@starts[index]..@starts[index + 1]])
+  claim @has_grown(old self) and @inbox == old @inbox and @marks(index_of(node))
+  claim every other: Node { reached.has(other) or not (old reached).has(other) }
+  claim every from: Size {
+    every to: Node {
+      if @marks(from) and not (old self).marks(from) and @leads(from, to) { reached.has(to) }
+    }
   }
+
+  index = index_of(node)
+  (start, end) = (@starts[index], @starts[index + 1])
+  if not replace(edit @is_marked[index], true) { reached.extend(@edges[start..end]) }
 }
 
 // A node's edges are only queued when it's first marked, so the queue has room for them.
 fn Region.mark_queue(edit self, initial: Size) {
+  claim @has_followed(old self) and @inbox == old @inbox
+  claim every node: Node {
+    if is_queued(old @queue, initial, node) { @has_passed_on(node) }
+  }
+
   var at: Size = 0, queued = initial
   while at < queued {
+    invariant @has_queued(queued, old self, initial)
+      and at <= @queue.size
+      and every done in 0..at { @has_passed_on(@queue[done]) }
+    invariant at <= queued
     decreases @queue.size - at
 
     node = @queue[at]
@@ -377,26 +436,36 @@ fn Region.mark_queue(edit self, initial: Size) {
 // These two return the queue's new length.
 
 inline fn Region.mark(edit self, index: Size, queued: Size) -> Size {
+  claim @marks(index) and @has_queued(result, old self, queued)
+
   was_marked = replace(edit @is_marked[index], true)
   @queue_edges(index, not was_marked, queued)
 }
 
 inline fn Region.queue_edges(edit self, index: Size, is_wanted: Bool, queued: Size) -> Size {
+  claim identical(self, Region { ..old self, queue: @queue }) and index < @starts.size - 1
+  claim extends(@queue, result, old @queue, queued)
+  claim every to: Node {
+    if is_wanted and @leads(index, to) { is_queued(@queue, result, to) }
+  }
+
   start = Int(@starts[index])
-  count = (@starts[index + 1] - start) * Int(is_wanted)
+  count = Size(@starts[index + 1] - start) * Int(is_wanted)
   if count <= few {
     @queue[queued..queued + few].copy_from(@edges[start..start + few])
   } else {
     @queue[queued..queued + count].copy_from(@edges[start..start + count])
   }
 
+  prove every at in start..start + count { @queue[queued + at - start] == @edges[at] }
   queued + count
 }
 
 // Lists the objects that weren't marked.
 pub fn Region.find_garbage(edit self, memory: Memory, ledger: Ledger, numberings: [Numbering]) {
   proved require @is_numbered(memory, ledger.space, numberings)
-  claim @has_listed(memory, ledger, numberings) and @has_same_graph(old self)
+  claim @has_listed(memory, ledger, numberings) and @lists_unmarked(ledger.space, numberings)
+  claim @has_same_graph(old self) and every index: Size { @marks(index) == (old self).marks(index) }
 
   @garbage.clear()
   for at in 0..@pages.size {
@@ -406,26 +475,59 @@ pub fn Region.find_garbage(edit self, memory: Memory, ledger: Ledger, numberings
         and 0 <= numberings[entry.page].first - @number * nodes_per_region < @firsts[at]
     }
 
+    invariant every cell: Cell {
+      is_listed(@garbage, cell)
+        == (@pages[..at].has(u32(page_of(cell)))
+          and ledger.space.live.has(cell)
+          and not @marks(node_for(numberings, cell) % nodes_per_region))
+    }
+
     page = Page(@pages[at])
-    objects = unmarked(page, ledger.space, numberings[page], @is_marked)
+    objects = @unmarked(at, memory, ledger.space, numberings)
     if objects != no_bits { @garbage.push(Garbage { page, objects }) }
   }
 
   list_released(@garbage, memory, ledger, edit @released)
 }
 
-inline fn unmarked(page: Page, space: Space, numbering: Numbering, is_marked: [Bool]) -> PageBits {
-  claim is_within(result, space.live.on(page))
+inline fn Region.unmarked(
+  self,
+  at: Size,
+  memory: Memory,
+  space: Space,
+  numberings: [Numbering],
+) -> PageBits {
+  proved require @is_numbered(memory, space, numberings) and at < @pages.size
+  claim is_within(result, space.live.on(@pages[at]))
+  claim every cell: Cell {
+    if page_of(cell) == @pages[at] and space.live.has(cell) {
+      holds(result, offset_of(cell)) != @marks(node_for(numberings, cell) % nodes_per_region)
+    }
+  }
 
+  page = Page(@pages[at])
+  numbering = numberings[page]
   first = index_of(numbering.first)
-  cells = cell_count(space.cell_size(page))
-  if is_marked[first..first + cells].all(mark => mark) { return no_bits }
+  size = space.cell_size(page)
+  prove every cell: Cell {
+    if page_of(cell) == page and space.live.has(cell) {
+      node_for(numberings, cell) % nodes_per_region == first + index_on(offset_of(cell), size)
+        and first + index_on(offset_of(cell), size) < @starts.size - 1
+    }
+  }
+
+  if @is_marked[first..first + cell_count(size)].all(is_marked => is_marked) { return no_bits }
   var objects = no_bits
   for cell in cells_in(page, space.live.pages[page]) {
     invariant _rest.page == page and is_within(_rest.left(), space.live.on(page))
-    invariant is_within(objects, space.live.on(page))
+    invariant every offset in 0..page_words {
+      holds(objects, offset)
+        == (holds(space.live.on(page), offset)
+          and not holds(_rest.left(), offset)
+          and not @marks(first + index_on(offset, size)))
+    }
 
-    add_cell(edit objects, cell, not is_marked[index_of(numbering.node(cell))])
+    add_cell(edit objects, cell, not @is_marked[index_of(numbering.node(cell))])
   }
 
   objects

@@ -1,13 +1,16 @@
 // A routine collection, which marks the resident pages with bookmarks as extra roots. The work
 // depends only on what's in RAM, and not on the size of the heap.
 import ./cell_set { Cell, CellSet, difference, holds, is_within, no_bits }
-import ./ledger { Ledger, times_in }
-import ./memory { Memory, Page }
+import ./ledger { Ledger, swap_points_at_objects, times_in }
+import ./links { keeps_what_is_held, refers }
+import ./memory { Memory, Page, offset_of, page_of }
 import ./region {
-  Garbage, Node, Numbering, Region, are_distinct, counted_in, is_garbage_list, lookahead,
-  max_regions, region_of,
+  Garbage, Node, Numbering, Region, are_distinct, counted_in, finds_node, is_listed, node_for,
+  nodes_per_region, is_garbage_list, lookahead, max_regions, region_of,
 }
 import ./space { Space }
+
+part proofs/routine
 
 // With fewer pages than this for each region, or fewer nodes to mark, threads don't pay.
 const pages_per_thread = 256
@@ -48,6 +51,8 @@ pub fn RoutineCollector.collect(
   claim memory.is_undisturbed_since(old memory) and memory.agrees_with(ledger)
   claim ledger.is_settled() and ledger.marking is :bookmarking
   claim frees_only_resident(ledger.space, (old ledger).space, memory)
+  claim ledger.space.is_cut_as(old ledger.space)
+  claim keeps_what_is_held(memory.contents(), roots, old ledger.space.live, ledger.space.live)
 
   ledger.settle()
   @divide(memory, ledger.space)
@@ -57,6 +62,7 @@ pub fn RoutineCollector.collect(
   @withdraw_garbage(memory, edit ledger)
   free_garbage(@garbage, memory, edit ledger)
   refile_frames(edit memory, edit ledger)
+  proof swap_points_at_objects(ledger, memory)
 }
 
 // Gathers the regions' garbage, and takes its references out of the counts.
@@ -75,9 +81,14 @@ fn RoutineCollector.withdraw_garbage(edit self, memory: Memory, edit ledger: Led
   }
 
   claim ledger.is_settled()
+    and every cell: Cell { is_listed(@garbage, cell) == is_garbage(@regions, cell) }
 
   @garbage.clear()
   for number, region in @regions {
+    invariant every cell: Cell {
+      is_listed(@garbage, cell) == is_garbage(@regions[..number], cell)
+    }
+
     invariant ledger.counts_only_objects()
       and ledger.has_same_pages(old ledger)
       and is_garbage_list(@garbage, memory, old ledger)
@@ -113,7 +124,19 @@ fn free_garbage(garbage: [Garbage], memory: Memory, edit ledger: Ledger) {
     and knows_absent_pages(ledger, memory)
     and ledger.marking == old ledger.marking
 
+  claim ledger.space.is_cut_as(old ledger.space)
+  claim every cell: Cell {
+    ledger.space.live.has(cell)
+      == ((old ledger).space.live.has(cell) and not is_listed(garbage, cell))
+  }
+
   for at, entry in garbage {
+    invariant ledger.space.is_cut_as(old ledger.space)
+    invariant every cell: Cell {
+      ledger.space.live.has(cell)
+        == ((old ledger).space.live.has(cell) and not is_listed(garbage[..at], cell))
+    }
+
     invariant frees_only_resident(ledger.space, (old ledger).space, memory)
       and (ledger.is_settled() or not (old ledger).is_settled())
     invariant ledger.is_in_order(words)
@@ -133,20 +156,6 @@ fn free_garbage(garbage: [Garbage], memory: Memory, edit ledger: Ledger) {
 
     if garbage.get(at + lookahead) is some(later) { ledger.prefetch_page(later.page) }
     ledger.free(entry.page, entry.objects, memory)
-  }
-}
-
-spec fn frees_only_resident(space: Space, before: Space, memory: Memory) -> Bool {
-  space.page_count() == before.page_count() and every page in 0..space.page_count() {
-    is_within(space.live.on(page), before.live.on(page))
-      and (memory.state_of(page) is :resident or space.live.on(page) == before.live.on(page))
-  }
-}
-
-// Freeing leaves resident pages in the wrong pools, until they're refiled.
-spec fn knows_absent_pages(ledger: Ledger, memory: Memory) -> Bool {
-  every page in 0..memory.page_count() {
-    memory.state_of(page) is :resident or ledger.knows(page, memory.state_of(page))
   }
 }
 
@@ -177,7 +186,7 @@ fn refile_frames(edit memory: Memory, edit ledger: Ledger) {
 // Shares out the pages in order of address, since objects that were made together tend to point at
 // each other.
 fn RoutineCollector.divide(edit self, memory: Memory, space: Space) {
-  claim are_numbered(@regions, memory, space, @numberings)
+  claim are_numbered(@regions, memory, space, @numberings) and cover_ram(@regions, memory, space)
 
   @list_pages(memory, space)
   count = (@pages.size / @pages_per_region).clamp(1, max_regions)
@@ -194,6 +203,10 @@ fn RoutineCollector.divide(edit self, memory: Memory, space: Space) {
       every page in @regions[done].pages { @pages[..start].has(page) }
     }
 
+    invariant every at in 0..start {
+      any done in 0..number { @regions[done].pages.has(@pages[at]) }
+    }
+
     end = @pages.size * (number + 1) / count
     @regions[number].assign(number, @pages[start..end], memory, space, edit @numberings)
     start = end
@@ -203,23 +216,18 @@ fn RoutineCollector.divide(edit self, memory: Memory, space: Space) {
 fn RoutineCollector.list_pages(edit self, memory: Memory, space: Space) {
   claim are_distinct(@pages) and every page in @pages { memory.state_of(page) is :resident }
 
+  claim every page in memory.frames { @pages.has(page) or space.live.on(page) == no_bits }
+
   edit pages = @pages
   pages.clear()
   for at, page in memory.frames {
+    invariant every done in memory.frames[..at] {
+      pages.has(done) or space.live.on(done) == no_bits
+    }
+
     invariant are_distinct(pages) and every listed in pages { memory.frames[..at].has(listed) }
 
     if space.holds_objects(page) { pages.push(page) }
-  }
-}
-
-spec fn are_numbered(
-  regions: [Region],
-  memory: Memory,
-  space: Space,
-  numberings: [Numbering],
-) -> Bool {
-  every number, region in regions {
-    region.number == number and region.is_numbered(memory, space, numberings)
   }
 }
 
@@ -231,15 +239,27 @@ fn find_garbage(
   numberings: [Numbering],
 ) {
   proved require are_numbered(regions, memory, ledger.space, numberings)
-  claim every number, region in regions {
-    region.number == number and region.has_listed(memory, ledger, numberings)
-  }
+    and cover_ram(regions, memory, ledger.space)
+  claim know_their_numbers(regions)
+    and every region in regions { region.has_listed(memory, ledger, numberings) }
+  claim spare_what_is_held(regions, memory, ledger.space, roots)
 
-  mark(edit regions, memory, ledger, roots, numberings)
+  start_marking(edit regions, memory, ledger, roots, numberings)
+  finish_marking(edit regions)
+  proof marks_are_of_objects(regions, memory, ledger.space, numberings, roots)
+  spec marked = regions
   in_each(edit regions, (edit region) => region.find_garbage(memory, ledger, numberings))
+  prove every cell: Cell {
+    is_garbage(regions, cell)
+      == (is_in_ram(cell, memory, ledger.space)
+        and not is_marked(marked, node_for(numberings, cell)))
+  } by {
+    garbage_is_unmarked(regions, memory, ledger.space, numberings, cell)
+  }
 }
 
-fn mark(
+// Has each region build its graph, and mark as far as it can alone.
+fn start_marking(
   edit regions: [Region],
   memory: Memory,
   ledger: Ledger,
@@ -247,20 +267,46 @@ fn mark(
   numberings: [Numbering],
 ) {
   proved require are_numbered(regions, memory, ledger.space, numberings)
-  claim every number, region in regions { region.has_same_pages((old regions)[number]) }
+  claim are_on_track(regions, []) and have_empty_inboxes(regions)
+  claim every number, region in regions {
+    region.has_same_pages((old regions)[number])
+      and region.has_graph(memory, ledger.space, numberings)
+      and region.marks_roots(roots, ledger.space)
+  }
 
   in_each(edit regions, (edit region) => region.scan(memory, ledger, numberings))
   _ = deliver(edit regions)
-  in_each(edit regions, (edit region) => region.mark_from_roots(ledger, roots))
+  in_each(edit regions, (edit region) => region.mark_from_roots(memory, ledger, roots, numberings))
+}
+
+// Passes nodes between the regions until none is left.
+fn finish_marking(edit regions: [Region]) {
+  proved require know_their_numbers(regions)
+    and are_on_track(regions, [])
+    and have_empty_inboxes(regions)
+  claim have_more_marks(regions, old regions) and are_closed(regions)
+
   loop {
     // allow(may-not-terminate): a node's edges are only sent when it's marked, which happens once.
-    invariant every number, region in regions { region.has_same_pages((old regions)[number]) }
+    invariant have_more_marks(regions, old regions)
+      and are_on_track(regions, [])
+      and have_empty_inboxes(regions)
 
     sent = deliver(edit regions)
     if sent == 0 { break }
     if sent < nodes_for_threads { mark_across(edit regions) }
-    in_each(edit regions, (edit region) => region.mark_inbox())
+    mark_inboxes(edit regions)
   }
+}
+
+fn mark_inboxes(edit regions: [Region]) {
+  proved require know_their_numbers(regions) and are_on_track(regions, [])
+  claim have_more_marks(regions, old regions)
+    and are_on_track(regions, [])
+    and have_empty_inboxes(regions)
+
+  in_each(edit regions, (edit region) => region.mark_inbox())
+  prove every node: Node { is_due(regions, node) or not is_due(old regions, node) }
 }
 
 inline fn in_each(edit regions: [Region], work: pure fn(edit Region)) {
@@ -274,27 +320,83 @@ inline fn in_each(edit regions: [Region], work: pure fn(edit Region)) {
 // Marks from the inboxes on one thread, until there's enough to share out again. Otherwise a list
 // that crosses between regions would take a round for each of its links.
 fn mark_across(edit regions: [Region]) {
-  var reached = List<Node>()
-  for edit region in regions {
-    reached.extend(region.inbox)
-    region.inbox.clear()
-  }
+  proved require are_on_track(regions, [])
+  claim have_more_marks(regions, old regions) and are_on_track(regions, [])
 
+  var reached = take_inboxes(edit regions)
   while reached.size < nodes_for_threads and reached.pop() is some(node) {
     // allow(may-not-terminate): a node's edges are only added when it's marked, which happens once.
+    invariant have_more_marks(regions, old regions) and are_on_track(regions, reached)
+
+    spec before = regions
     regions[region_of(node)].mark_one(node, edit reached)
+    prove is_marked(regions, node)
+      and every other: Node { is_due(regions, other) or not is_due(before, other) }
   }
 
-  for node in reached { regions[region_of(node)].inbox.push(node) }
+  send(reached, edit regions)
+}
+
+fn take_inboxes(edit regions: [Region]) -> List<Node> {
+  claim have_same_marks(regions, old regions)
+  claim every node: Node {
+    is_due(regions, node) or result.has(node) or not is_due(old regions, node)
+  }
+
+  var nodes = List<Node>()
+  for number in 0..regions.size {
+    invariant have_same_marks(regions, old regions)
+      and every at, region in regions { region.outbox == (old regions)[at].outbox }
+    invariant every node: Node {
+      is_delivered(regions, node) or nodes.has(node) or not is_delivered(old regions, node)
+    }
+
+    nodes.extend(regions[number].inbox)
+    regions[number].inbox.clear()
+  }
+
+  nodes
+}
+
+// Puts each node in its own region's inbox.
+inline fn send(nodes: [Node], edit regions: [Region]) {
+  claim have_same_marks(regions, old regions)
+    and every at, region in regions { region.outbox == (old regions)[at].outbox }
+  claim every node: Node {
+    if nodes.has(node) or is_delivered(old regions, node) { is_delivered(regions, node) }
+  }
+
+  for done, node in nodes {
+    invariant have_same_marks(regions, old regions)
+      and every at, region in regions { region.outbox == (old regions)[at].outbox }
+    invariant every other: Node {
+      if nodes[..done].has(other) or is_delivered(old regions, other) {
+        is_delivered(regions, other)
+      }
+    }
+
+    regions[region_of(node)].inbox.push(node)
+  }
 }
 
 // Hands each node in an outbox to its own region, and returns how many there were.
 fn deliver(edit regions: [Region]) -> Size {
+  claim have_same_marks(regions, old regions)
+    and every node: Node { is_due(regions, node) or not is_due(old regions, node) }
+  claim result > 0
+    or (identical(regions, old regions) and every region in regions { region.outbox.is_empty() })
+
   var sent: Size = 0
   for number in 0..regions.size {
+    invariant have_same_marks(regions, old regions)
+      and every node: Node { is_due(regions, node) or not is_due(old regions, node) }
+    invariant sent > 0
+      or (identical(regions, old regions)
+        and every done in 0..number { regions[done].outbox.is_empty() })
+
     if regions[number].outbox.is_empty() { continue }
     var outbox = regions[number].outbox.take()
-    for node in outbox { regions[region_of(node)].inbox.push(node) }
+    send(outbox, edit regions)
     sent += outbox.size
     outbox.clear()
     regions[number].outbox = outbox

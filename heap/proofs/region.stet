@@ -209,6 +209,147 @@ proof fn stays_copied(starts: [u32], edges: [u32], had_starts: [u32], had_edges:
   }
 }
 
+// Whether it has marked its node with this index. Any later marks are from an earlier collection.
+pub spec fn Region.marks(self, index: Int) -> Bool {
+  0 <= index < @starts.size - 1 and index < @is_marked.size and @is_marked[index]
+}
+
+pub spec fn Region.leads(self, from: Int, to: Int) -> Bool { has_edge(@starts, @edges, from, to) }
+
+// Whether a node has been marked here, or else sent on to its own region.
+pub spec fn Region.has_passed_on(self, node: Node) -> Bool {
+  if region_of(node) == @number { @marks(index_of(node)) } else { @outbox.has(node) }
+}
+
+// Whether it has passed on all that its marked nodes point at.
+pub spec fn Region.is_closed(self) -> Bool {
+  every from: Size {
+    every to: Node {
+      if @marks(from) and @leads(from, to) { @has_passed_on(to) }
+    }
+  }
+}
+
+// Whether it has only gained marks and nodes to send.
+pub spec fn Region.has_grown(self, before: Region) -> Bool {
+  @has_same_graph(before)
+    and (every index: Size { @marks(index) or not before.marks(index) })
+    and every node: Node { @outbox.has(node) or not before.outbox.has(node) }
+}
+
+// Whether it has also passed on all that its newly marked nodes point at.
+pub spec fn Region.has_followed(self, before: Region) -> Bool {
+  @has_grown(before) and every from: Size {
+    every to: Node {
+      if @marks(from) and not before.marks(from) and @leads(from, to) { @has_passed_on(to) }
+    }
+  }
+}
+
+// Whether it has at least queued those, after what was in the queue already.
+spec fn Region.has_queued(self, end: Int, before: Region, before_end: Int) -> Bool {
+  @has_grown(before)
+    and @inbox == before.inbox
+    and extends(@queue, end, before.queue, before_end)
+    and every from: Size {
+      every to: Node {
+        if @marks(from) and not before.marks(from) and @leads(from, to) {
+          is_queued(@queue, end, to)
+        }
+      }
+    }
+}
+
+spec fn is_queued(queue: [Node], end: Int, node: Node) -> Bool {
+  any at in 0..end { at < queue.size and queue[at] == node }
+}
+
+spec fn extends(queue: [Node], end: Int, before: [Node], before_end: Int) -> Bool {
+  before_end <= end
+    and queue.size == before.size
+    and every at in 0..min(before_end, queue.size) { queue[at] == before[at] }
+}
+
+// Whether the marked nodes up to a point have had their edges queued.
+spec fn Region.has_queued_up_to(self, node: Int, end: Int) -> Bool {
+  every from in 0..node {
+    every to: Node {
+      if @marks(from) and @leads(from, to) { is_queued(@queue, end, to) }
+    }
+  }
+}
+
+// Whether the roots in the first cells of one of its pages have been marked.
+spec fn Region.marks_roots_on(self, at: Int, cells: Int, roots: CellSet, space: Space) -> Bool {
+  0 <= at < min(@pages.size, @firsts.size) and every offset in 0..page_words {
+    index = index_on(offset, space.size_on(@pages[at]))
+    if holds(roots.on(@pages[at]), offset)
+        and holds(space.live.on(@pages[at]), offset)
+        and index < cells {
+      @marks(@firsts[at] + index)
+    }
+  }
+}
+
+pub spec fn Region.marks_roots(self, roots: CellSet, space: Space) -> Bool {
+  every at in 0..@pages.size { @marks_roots_on(at, page_words, roots, space) }
+}
+
+// Whether an object is on one of its pages.
+pub spec fn Region.owns(self, cell: Cell, space: Space) -> Bool {
+  @pages.has(u32(page_of(cell))) and holds(space.live.on(page_of(cell)), offset_of(cell))
+}
+
+// What the facts about a region's pages and offsets say of one object, and of its node.
+pub proof fn finds_node(
+  region: Region,
+  cell: Cell,
+  memory: Memory,
+  space: Space,
+  numberings: [Numbering],
+  roots: CellSet,
+) {
+  spec node = node_for(numberings, cell)
+
+  require region.is_numbered(memory, space, numberings), region.owns(cell, space)
+
+  claim node / nodes_per_region == region.number
+  claim if region.marks_roots(roots, space) and roots.has(cell) {
+    region.marks(node % nodes_per_region)
+  }
+
+  claim if region.has_graph(memory, space, numberings) {
+    every target: Cell {
+      if refers(memory.contents(), cell, target) and memory.state_of(page_of(target)) is :resident {
+        region.leads(node % nodes_per_region, node_for(numberings, target))
+      }
+    }
+  }
+
+  if region.pages.find(u32(page_of(cell))) is some(at) {
+    index = index_on(offset_of(cell), space.size_on(page_of(cell)))
+    prove is_start(offset_of(cell), space.size_on(page_of(cell)))
+    prove node_for(numberings, cell) == region.number * nodes_per_region + region.firsts[at] + index
+    prove region.firsts[at] + index < nodes_per_region
+    prove node_for(numberings, cell) % nodes_per_region == region.firsts[at] + index
+  }
+}
+
+// Whether a cell is in a list of garbage.
+pub spec fn is_listed(garbage: [Garbage], cell: Cell) -> Bool {
+  any entry in garbage {
+    entry.page == page_of(cell) and holds(entry.objects, offset_of(cell))
+  }
+}
+
+// Whether its garbage is just those of its objects that it hasn't marked.
+pub spec fn Region.lists_unmarked(self, space: Space, numberings: [Numbering]) -> Bool {
+  every cell: Cell {
+    is_listed(@garbage, cell)
+      == (@owns(cell, space) and not @marks(node_for(numberings, cell) % nodes_per_region))
+  }
+}
+
 // Whether each entry has some of a resident page's objects, and no page is listed twice.
 pub spec fn is_garbage_list(garbage: [Garbage], memory: Memory, ledger: Ledger) -> Bool {
   (every entry in garbage {

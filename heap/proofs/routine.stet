@@ -1,0 +1,203 @@
+// What's true of all the regions together, and why that keeps every object that's reached.
+part of routine
+
+spec fn are_numbered(
+  regions: [Region],
+  memory: Memory,
+  space: Space,
+  numberings: [Numbering],
+) -> Bool {
+  every number, region in regions {
+    region.number == number and region.is_numbered(memory, space, numberings)
+  }
+}
+
+spec fn frees_only_resident(space: Space, before: Space, memory: Memory) -> Bool {
+  space.page_count() == before.page_count() and every page in 0..space.page_count() {
+    is_within(space.live.on(page), before.live.on(page))
+      and (memory.state_of(page) is :resident or space.live.on(page) == before.live.on(page))
+  }
+}
+
+// Freeing leaves resident pages in the wrong pools, until they're refiled.
+spec fn knows_absent_pages(ledger: Ledger, memory: Memory) -> Bool {
+  every page in 0..memory.page_count() {
+    memory.state_of(page) is :resident or ledger.knows(page, memory.state_of(page))
+  }
+}
+
+// Whether each resident page that holds objects is in some region.
+spec fn cover_ram(regions: [Region], memory: Memory, space: Space) -> Bool {
+  every page: Page {
+    if memory.state_of(page) is :resident and space.live.on(page) != no_bits {
+      any region in regions { region.pages.has(u32(page)) }
+    }
+  }
+}
+
+spec fn is_marked(regions: [Region], node: Int) -> Bool {
+  0 <= node / nodes_per_region < regions.size
+    and regions[node / nodes_per_region].marks(node % nodes_per_region)
+}
+
+// Whether a node is marked, or is on its way to its region.
+spec fn is_due(regions: [Region], node: Node) -> Bool {
+  is_marked(regions, node)
+    or is_delivered(regions, node)
+    or any region in regions { region.outbox.has(node) }
+}
+
+spec fn is_delivered(regions: [Region], node: Node) -> Bool {
+  region_of(node) < regions.size and regions[region_of(node)].inbox.has(node)
+}
+
+// Whether all that any marked node points at is due to be marked, or else is in a list.
+spec fn are_on_track(regions: [Region], reached: [Node]) -> Bool {
+  every region in regions {
+    every from: Size {
+      every to: Node {
+        if region.marks(from) and region.leads(from, to) { is_due(regions, to) or reached.has(to) }
+      }
+    }
+  }
+}
+
+spec fn have_more_marks(regions: [Region], before: [Region]) -> Bool {
+  regions.size == before.size and every number, region in regions {
+    region.has_same_graph(before[number])
+      and every index: Size { region.marks(index) or not before[number].marks(index) }
+  }
+}
+
+// Whether nothing has changed but the inboxes and outboxes.
+spec fn have_same_marks(regions: [Region], before: [Region]) -> Bool {
+  regions.size == before.size and every number, region in regions {
+    region.has_same_graph(before[number])
+      and every index: Size { region.marks(index) == before[number].marks(index) }
+  }
+}
+
+spec fn have_empty_inboxes(regions: [Region]) -> Bool {
+  every region in regions { region.inbox.is_empty() }
+}
+
+spec fn know_their_numbers(regions: [Region]) -> Bool {
+  every number, region in regions { region.number == number }
+}
+
+// Whether marking has finished.
+spec fn are_closed(regions: [Region]) -> Bool {
+  every region in regions {
+    every from: Size {
+      every to: Node {
+        if region.marks(from) and region.leads(from, to) { is_marked(regions, to) }
+      }
+    }
+  }
+}
+
+spec fn is_in_ram(cell: Cell, memory: Memory, space: Space) -> Bool {
+  space.live.has(cell) and memory.state_of(page_of(cell)) is :resident
+}
+
+// Whether the resident roots are marked, and so is each resident object that a marked one points
+// at.
+spec fn mark_what_is_held(
+  regions: [Region],
+  memory: Memory,
+  space: Space,
+  numberings: [Numbering],
+  roots: CellSet,
+) -> Bool {
+  every cell: Cell {
+    if is_in_ram(cell, memory, space) {
+      if is_marked(regions, node_for(numberings, cell)) {
+        every target: Cell {
+          if is_in_ram(target, memory, space) and refers(memory.contents(), cell, target) {
+            is_marked(regions, node_for(numberings, target))
+          }
+        }
+      } else {
+        not roots.has(cell)
+      }
+    }
+  }
+}
+
+proof fn marks_are_of_objects(
+  regions: [Region],
+  memory: Memory,
+  space: Space,
+  numberings: [Numbering],
+  roots: CellSet,
+) {
+  require are_numbered(regions, memory, space, numberings),
+    cover_ram(regions, memory, space),
+    are_closed(regions)
+  require every region in regions {
+    region.has_graph(memory, space, numberings) and region.marks_roots(roots, space)
+  }
+
+  claim mark_what_is_held(regions, memory, space, numberings, roots)
+
+  prove every cell: Cell {
+    if is_in_ram(cell, memory, space) {
+      (is_marked(regions, node_for(numberings, cell)) or not roots.has(cell))
+        and every target: Cell {
+          if is_marked(regions, node_for(numberings, cell))
+              and is_in_ram(target, memory, space)
+              and refers(memory.contents(), cell, target) {
+            is_marked(regions, node_for(numberings, target))
+          }
+        }
+    }
+  } by {
+    if regions.find_where(region => region.owns(cell, space)) is some(number) {
+      finds_node(regions[number], cell, memory, space, numberings, roots)
+    }
+  }
+}
+
+spec fn is_garbage(regions: [Region], cell: Cell) -> Bool {
+  any region in regions { is_listed(region.garbage, cell) }
+}
+
+// The garbage is just the resident objects that aren't marked.
+proof fn garbage_is_unmarked(
+  regions: [Region],
+  memory: Memory,
+  space: Space,
+  numberings: [Numbering],
+  cell: Cell,
+) {
+  require are_numbered(regions, memory, space, numberings), cover_ram(regions, memory, space)
+  require every region in regions { region.lists_unmarked(space, numberings) }
+  claim is_garbage(regions, cell)
+    == (is_in_ram(cell, memory, space) and not is_marked(regions, node_for(numberings, cell)))
+
+  prove every region in regions {
+    if region.owns(cell, space) {
+      node_for(numberings, cell) / nodes_per_region == region.number
+    }
+  } by {
+    finds_node(region, cell, memory, space, numberings, space.live)
+  }
+}
+
+// Whether no root is garbage, and nothing else in RAM points at any.
+spec fn spare_what_is_held(
+  regions: [Region],
+  memory: Memory,
+  space: Space,
+  roots: CellSet,
+) -> Bool {
+  every target: Cell {
+    if is_garbage(regions, target) {
+      not roots.has(target) and every holder: Cell {
+        if is_in_ram(holder, memory, space) and refers(memory.contents(), holder, target) {
+          is_garbage(regions, holder)
+        }
+      }
+    }
+  }
+}
