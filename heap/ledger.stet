@@ -168,6 +168,22 @@ pub proof fn swap_points_at_objects(ledger: Ledger, memory: Memory) {
   }
 }
 
+pub proof fn counts_lead_to_objects(ledger: Ledger, words: [u64], page: Page, target: Cell) {
+  require ledger.is_right_for(words), ledger.is_settled()
+  claim ledger.space.live.has(target)
+    or ledger.sources(words).share(page, ledger.space.live.on(page), target) == 0
+
+  sources = ledger.sources(words)
+  links.no_objects_no_links(page_in(words, page))
+  if page < ledger.space.page_count() {
+    sum_without(
+      range_list(0, sources.live.pages.size),
+      page,
+      other => sources.share(other, sources.live.on(other), target),
+    )
+  }
+}
+
 // Call this when a reference slot is written, with the words that it held and holds.
 pub inline fn Ledger.note_write(edit self, page: Page, before: u64, after: u64) {
   proved require @counts_only_objects()

@@ -136,7 +136,13 @@ pub spec fn Sources.share(self, page: Int, objects: PageBits, target: Cell) -> I
 pub spec fn Sources.returned(self, memory: Memory, target: Cell) -> Int {
   claim result >= 0
 
-  memory.frames.sum(page => @share(page, @live.on(page), target))
+  @share_of(memory.frames, target)
+}
+
+pub spec fn Sources.share_of(self, pages: [u32], target: Cell) -> Int {
+  claim result >= 0
+
+  pages.sum(page => @share(page, @live.on(page), target))
 }
 
 pub spec fn Sources.differ_only_at(self, before: Sources, changed: Int) -> Bool {

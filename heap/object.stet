@@ -71,6 +71,14 @@ pub fn Link.encode(self) -> u64 {
 // The cell that a reference slot points at, which is 0 if it's null.
 pub fn cell_in(word: u64) -> u32 { u32.wrap(word) }
 
+pub fn is_link(word: u64) -> Bool {
+  claim every target: Cell {
+    points_at(word, target) == (result and cell_in(word) == target)
+  }
+
+  word >> 32 != 0
+}
+
 pub fn Link.decode(word: u64) -> Link? {
   Link { cell: cell_in(word), stamp: try Stamp.of(u32(word >> 32)) }
 }

@@ -6,9 +6,9 @@ import ./cell_set {
   Cell, CellSet, PageBits, cells_in, granule_words, add_cell, has_offset, holds, is_within, no_bits,
 }
 import ./ledger { Ledger, times_in }
-import ./links { Sources, links_from, refers }
+import ./links { Sources, bookmarks_of, links_from, links_on, refers }
 import ./memory { Address, Memory, Page, max_pages, offset_of, page_in, page_of, page_words }
-import ./object { Header, cell_in, null, points_at, slots_at }
+import ./object { Header, cell_in, is_link, points_at, slots_at }
 import ./space { CellSize, Space, are_starts, is_start }
 
 part proofs/region
@@ -141,7 +141,9 @@ pub fn Region.assign(
 // Copies out the references, and finds the discounts that they give.
 pub fn Region.scan(edit self, memory: Memory, ledger: Ledger, numberings: [Numbering]) {
   proved require @is_numbered(memory, ledger.space, numberings)
+  proved require can_discount(memory, ledger, numberings)
   claim @has_same_pages(old self) and @has_graph(memory, ledger.space, numberings)
+  claim @has_found_discounts(memory, ledger, numberings)
 
   @copy_edges(memory, ledger.space, numberings)
   @number_edges(memory, ledger, numberings)
@@ -151,6 +153,7 @@ pub fn Region.scan(edit self, memory: Memory, ledger: Ledger, numberings: [Numbe
 fn Region.copy_edges(edit self, memory: Memory, space: Space, numberings: [Numbering]) {
   proved require @is_numbered(memory, space, numberings)
   claim @has_same_pages(old self) and is_rising(@starts, @starts.size - 1)
+  claim @has_edges_of(@pages.size, memory, space)
   claim every at, page in @pages {
     has_copied(@starts, @edges, @firsts[at], page, memory, space)
   }
@@ -161,6 +164,7 @@ fn Region.copy_edges(edit self, memory: Memory, space: Space, numberings: [Numbe
     invariant @has_same_pages(old self)
       and first_node == @firsts[at]
       and is_rising(@starts, first_node)
+    invariant @has_edges_of(at, memory, space)
     invariant every done in 0..at {
       has_copied(@starts, @edges, @firsts[done], @pages[done], memory, space)
     }
@@ -174,6 +178,11 @@ fn Region.copy_edges(edit self, memory: Memory, space: Space, numberings: [Numbe
     spec before = self
     @copy_page(page, first_node, memory, space)
     proof stays_copied(@starts, @edges, before.starts, before.edges, first_node)
+    prove every done in 0..at {
+      @edges[@starts[@firsts[done]]..@starts[@firsts[done + 1]]]
+        == before.edges[@starts[@firsts[done]]..@starts[@firsts[done + 1]]]
+    }
+
     first_node += cell_count(space.cell_size(page))
   }
 
@@ -189,6 +198,14 @@ inline fn Region.copy_page(edit self, page: Page, first: Size, memory: Memory, s
   proved require is_rising(@starts, first)
   claim @has_same_pages(old self) and is_rising(@starts, first + cells_on(space.size_on(page)))
   claim has_copied(@starts, @edges, first, page, memory, space)
+  claim are_edges_of(
+    @edges,
+    @starts[first],
+    @starts[first + cells_on(space.size_on(page))],
+    page,
+    memory,
+    space,
+  )
   claim old @edges.size <= @edges.size
     and every at in 0..first + 1 { @starts[at] == (old @starts)[at] }
   claim every at in 0..min(@starts[first], old @edges.size) { @edges[at] == (old @edges)[at] }
@@ -217,7 +234,7 @@ inline fn Region.copy_page(edit self, page: Page, first: Size, memory: Memory, s
       index = index_on(offset, size)
       at = @slots.starts[index] + slot
       prove at < @slots.starts[index + 1]
-        and @slots.words[at] != null
+        and is_link(@slots.words[at])
         and cell_in(@slots.words[at]) == target
       prove @edges[edge_count + @slots.edges_before[at]] == target
       prove @starts[first + index]
@@ -241,11 +258,18 @@ inline fn Slots.write_starts(self, edge_count: u32, edit starts: [u32]) {
 inline fn Slots.gather(edit self, page: [u64], live: PageBits, size: CellSize) {
   proved require page.size == page_words and are_starts(live, size)
   claim @has_gathered(page, live, size, cells_on(size))
+  claim every target: Cell {
+    links_in(@words[..@starts[cells_on(size)]], target) == links_on(page, live, target)
+  }
 
+  proof links_by_cell(page, live, size)
   var count: Size = 0
   @starts[0] = 0
   for index in 0..cell_count(size) {
     invariant @has_gathered(page, live, size, index) and count == @starts[index]
+    invariant every target: Cell {
+      links_in(@words[..count], target) == links_in_first(page, live, size, index, target)
+    }
 
     at = index * size
     refs = Header.decode(page[at]).refs * Int(has_offset(live, at))
@@ -253,6 +277,8 @@ inline fn Slots.gather(edit self, page: [u64], live: PageBits, size: CellSize) {
       if holds(live, offset) and index_on(offset, size) == index { offset == at }
     }
 
+    proof links_of_next_cell(page, live, size, index, at)
+    spec before = @words[..count]
     if refs <= few and at + few < page_words {
       @words[count..count + few].copy_from(page[at + 1..at + 1 + few])
     } else {
@@ -260,6 +286,7 @@ inline fn Slots.gather(edit self, page: [u64], live: PageBits, size: CellSize) {
     }
 
     count += refs
+    prove @words[..count] == before + if holds(live, at) { slots_at(page, at) } else { [] }
     @starts[index + 1] = u16(count)
   }
 }
@@ -268,15 +295,31 @@ inline fn Slots.gather(edit self, page: [u64], live: PageBits, size: CellSize) {
 // can be dropped there, since wherever it comes out again has a bookmark.
 inline fn Slots.keep_resident(edit self, count: Size, memory: Memory, edit targets: [u32]) {
   claim @has_kept(count, memory, targets) and @words == old @words and @starts == old @starts
+  claim every target: Cell {
+    times_in(targets[..@edges_before[count]], target)
+      == if memory.state_of(page_of(target)) is :resident {
+        links_in(@words[..count], target)
+      } else {
+        0
+      }
+  }
 
   var kept: Size = 0
   @edges_before[0] = 0
   for at, word in @words[..count] {
     invariant @has_kept(at, memory, targets) and kept == @edges_before[at]
+    invariant every target: Cell {
+      times_in(targets[..kept], target)
+        == if memory.state_of(page_of(target)) is :resident {
+          links_in(@words[..at], target)
+        } else {
+          0
+        }
+    }
 
     target = cell_in(word)
     targets[kept] = target
-    kept += Int((word != null) & memory.is_resident(page_of(target)))
+    kept += Int(is_link(word) & memory.is_resident(page_of(target)))
     @edges_before[at + 1] = u32(kept)
   }
 }
@@ -285,9 +328,16 @@ inline fn Slots.keep_resident(edit self, count: Size, memory: Memory, edit targe
 fn Region.number_edges(edit self, memory: Memory, ledger: Ledger, numberings: [Numbering]) {
   proved require @is_numbered(memory, ledger.space, numberings)
     and is_rising(@starts, @starts.size - 1)
+  proved require @has_edges_of(@pages.size, memory, ledger.space)
+    and can_discount(memory, ledger, numberings)
   claim @has_same_pages(old self) and @starts == old @starts
   claim are_converted(@edges, old @edges, numberings, @starts[@starts.size - 1])
 
+  claim @has_found_discounts(memory, ledger, numberings)
+
+  spec sources = ledger.sources(memory.contents())
+  @inbox.clear()
+  @outbox.clear()
   @discounts.clear()
   @discounts.grow_by(@starts.size - 1, 0)
   edit edges = @edges[..]
@@ -296,18 +346,38 @@ fn Region.number_edges(edit self, memory: Memory, ledger: Ledger, numberings: [N
   for position, page in @pages {
     invariant node == @firsts[position]
       and are_converted(edges, old @edges, numberings, @starts[node])
+    invariant every target: Cell {
+      if is_in_ram(target, memory, ledger.space) {
+        discounted(@number, discounts, @outbox, node_for(numberings, target))
+          == sources.share_of(@pages[..position], target)
+      }
+    }
 
     is_counted = ledger.is_counted(page)
     first_edge = Int(@starts[node])
     node += cell_count(ledger.space.cell_size(page))
     for at in first_edge..@starts[node] {
       invariant are_converted(edges, old @edges, numberings, at)
+      invariant every target: Cell {
+        if is_in_ram(target, memory, ledger.space) {
+          discounted(@number, discounts, @outbox, node_for(numberings, target))
+            == sources.share_of(@pages[..position], target)
+              + if is_counted and page_of(target) != page {
+                times_in((old @edges)[first_edge..at], target)
+              } else {
+                0
+              }
+        }
+      }
 
       if edges.get(at + lookahead) is some(later) { numberings.prefetch(page_of(later)) }
-      target = Address(edges[at])
+      target = Cell(edges[at])
       edge = numberings[page_of(target)].node(target)
       edges[at] = edge
       is_discount = is_counted & (page_of(target) != page)
+      prove times_in((old @edges)[first_edge..@starts[node]], target) > 0
+      prove edge == node_for(numberings, target)
+        and (not is_discount or is_in_ram(target, memory, ledger.space))
       if region_of(edge) == @number {
         discounts[index_of(edge)] += u32(Int(is_discount))
       } else if is_discount {
@@ -326,20 +396,22 @@ pub fn Region.mark_from_roots(
   numberings: [Numbering],
 ) {
   proved require @is_numbered(memory, ledger.space, numberings)
+  proved require ledger.counts_only_objects() and @has_right_discounts(memory, ledger, numberings)
   claim @has_same_graph(old self)
     and @inbox.is_empty()
     and @is_closed()
-    and @marks_roots(roots, ledger.space)
+    and @marks_held(roots, memory, ledger.space)
 
-  for node in @inbox { @discounts[index_of(node)] += 1 }
-  @inbox.clear()
+  @take_discounts()
   var node: Size = 0, queued: Size = 0
   for at in 0..@pages.size {
     invariant @has_same_graph(old self)
       and @inbox.is_empty()
       and node == @firsts[at]
       and @has_queued_up_to(node, queued)
-    invariant every done in 0..at { @marks_roots_on(done, page_words, roots, ledger.space) }
+    invariant every done in 0..at {
+      @marks_held_on(done, page_words, roots, memory, ledger.space)
+    }
 
     page = Page(@pages[at])
     if @pages.get(at + 2) is some(later) {
@@ -355,7 +427,7 @@ pub fn Region.mark_from_roots(
         and @inbox.is_empty()
         and node == @firsts[at] + index
         and @has_queued_up_to(node, queued)
-      invariant @marks_roots_on(at, index, roots, ledger.space)
+      invariant @marks_held_on(at, index, roots, memory, ledger.space)
         and every done in 0..@firsts[at] { @marks(done) == before.marks(done) }
 
       offset = index * size
@@ -365,15 +437,44 @@ pub fn Region.mark_from_roots(
         }
       }
 
-      count = ledger.settled_count(Cell(page * page_words + offset), size)
-      is_held = has_offset(rooted, offset) | (count > @discounts[node])
-      @is_marked[node] = is_held
-      queued = @queue_edges(node, is_held, queued)
+      cell = Cell(page * page_words + offset)
+      count = ledger.settled_count(cell, size)
+      is_wanted = has_offset(rooted, offset) | (count > @discounts[node])
+
+      // A count that's above its discount means just that the object has a bookmark.
+      prove if ledger.space.live.has(cell) {
+        is_wanted == is_held(cell, roots, memory, ledger.space)
+      } by {
+        node_on_page(self, at, cell, memory, ledger.space, numberings)
+        prove index_on(offset, size) == index and @owns(cell, ledger.space)
+      }
+
+      @is_marked[node] = is_wanted
+      queued = @queue_edges(node, is_wanted, queued)
       node += 1
     }
   }
 
   @mark_queue(queued)
+}
+
+inline fn Region.take_discounts(edit self) {
+  proved require @outbox.is_empty() and @has_own_inbox()
+  claim @has_same_graph(old self) and @inbox.is_empty() and @outbox.is_empty()
+  claim every node: Node {
+    discounted(@number, @discounts, [], node) == (old self).discount_for(node)
+  }
+
+  for at, node in @inbox {
+    invariant every other: Node {
+      discounted(@number, @discounts, [], other)
+        == discounted(@number, old @discounts, [], other) + times_in(@inbox[..at], other)
+    }
+
+    @discounts[index_of(node)] += 1
+  }
+
+  @inbox.clear()
 }
 
 pub fn Region.mark_inbox(edit self) {
@@ -513,6 +614,10 @@ inline fn Region.unmarked(
     if page_of(cell) == page and space.live.has(cell) {
       node_for(numberings, cell) % nodes_per_region == first + index_on(offset_of(cell), size)
         and first + index_on(offset_of(cell), size) < @starts.size - 1
+    }
+  } by {
+    if page_of(cell) == page and space.live.has(cell) {
+      node_on_page(self, at, cell, memory, space, numberings)
     }
   }
 

@@ -1,12 +1,15 @@
 // A routine collection, which marks the resident pages with bookmarks as extra roots. The work
 // depends only on what's in RAM, and not on the size of the heap.
 import ./cell_set { Cell, CellSet, difference, holds, is_within, no_bits }
-import ./ledger { Ledger, swap_points_at_objects, times_in }
-import ./links { keeps_what_is_held, refers }
-import ./memory { Memory, Page, offset_of, page_of }
+import ./ledger {
+  Ledger, counts_bookmarks, counts_lead_to_objects, swap_points_at_objects, times_in,
+}
+import ./links { bookmarks_of, keeps_what_is_held, refers }
+import ./memory { Memory, Page, offset_of, page_in, page_of }
 import ./region {
-  Garbage, Node, Numbering, Region, are_distinct, counted_in, finds_node, is_listed, node_for,
-  nodes_per_region, is_garbage_list, lookahead, max_regions, region_of,
+  Garbage, Node, Numbering, Region, are_distinct, can_discount, counted_in, is_held, is_in_ram,
+  nodes_differ, finds_node, is_listed, node_for, nodes_per_region, is_garbage_list, lookahead,
+  max_regions, region_of,
 }
 import ./space { Space }
 
@@ -55,7 +58,7 @@ pub fn RoutineCollector.collect(
   claim keeps_what_is_held(memory.contents(), roots, old ledger.space.live, ledger.space.live)
 
   ledger.settle()
-  @divide(memory, ledger.space)
+  @divide(memory, ledger)
   find_garbage(edit @regions, memory, ledger, roots, @numberings)
 
   // Garbage may point at other garbage, so no count is final until all of it is withdrawn.
@@ -124,6 +127,11 @@ fn free_garbage(garbage: [Garbage], memory: Memory, edit ledger: Ledger) {
     and knows_absent_pages(ledger, memory)
     and ledger.marking == old ledger.marking
 
+  // So it isn't the ledger's last check that keeps a bookmarked object alive.
+  proved require every cell: Cell {
+    not is_listed(garbage, cell) or bookmarks_of(memory, ledger.space.live, cell) == 0
+  }
+
   claim ledger.space.is_cut_as(old ledger.space)
   claim every cell: Cell {
     ledger.space.live.has(cell)
@@ -185,13 +193,21 @@ fn refile_frames(edit memory: Memory, edit ledger: Ledger) {
 
 // Shares out the pages in order of address, since objects that were made together tend to point at
 // each other.
-fn RoutineCollector.divide(edit self, memory: Memory, space: Space) {
-  claim are_numbered(@regions, memory, space, @numberings) and cover_ram(@regions, memory, space)
+fn RoutineCollector.divide(edit self, memory: Memory, ledger: Ledger) {
+  claim share_out_ram(@regions, memory, ledger)
+  claim are_numbered(@regions, memory, ledger.space, @numberings)
+    and cover_ram(@regions, memory, ledger.space)
 
-  @list_pages(memory, space)
+  space = ledger.space
+  spec sources = ledger.sources(memory.contents())
+  @list_pages(memory, ledger)
   count = (@pages.size / @pages_per_region).clamp(1, max_regions)
   if count > 1 { @pages.sort_by_int(page => page) }
   prove are_distinct(@pages) and every page in @pages { memory.state_of(page) is :resident }
+  prove every target: Cell {
+    sources.share_of(@pages, target) == sources.returned(memory, target)
+  }
+
   @regions.truncate(count)
   @regions.grow_to(count, Region.new())
   @numberings.grow_to(memory.page_count(), Numbering {})
@@ -207,27 +223,58 @@ fn RoutineCollector.divide(edit self, memory: Memory, space: Space) {
       any done in 0..number { @regions[done].pages.has(@pages[at]) }
     }
 
+    invariant every target: Cell {
+      @regions[..number].sum(region => sources.share_of(region.pages, target))
+        == sources.share_of(@pages[..start], target)
+    }
+
     end = @pages.size * (number + 1) / count
     @regions[number].assign(number, @pages[start..end], memory, space, edit @numberings)
     start = end
   }
+
+  prove start == @pages.size and @regions.size == count
+  prove every page in @pages {
+    any region in @regions { region.pages.has(page) }
+  }
+
+  prove every page: Page {
+    if memory.state_of(page) is :resident and space.live.on(page) != no_bits {
+      @pages.has(u32(page))
+    }
+  }
+
+  prove every page in memory.frames { @pages.has(page) or space.live.on(page) == no_bits }
+  prove every page: Page {
+    memory.state_of(page) is not :resident or memory.frames.has(u32(page))
+  }
 }
 
-fn RoutineCollector.list_pages(edit self, memory: Memory, space: Space) {
+fn RoutineCollector.list_pages(edit self, memory: Memory, ledger: Ledger) {
+  spec sources = ledger.sources(memory.contents())
+  claim every target: Cell {
+    sources.share_of(@pages, target) == sources.returned(memory, target)
+  }
+
   claim are_distinct(@pages) and every page in @pages { memory.state_of(page) is :resident }
 
-  claim every page in memory.frames { @pages.has(page) or space.live.on(page) == no_bits }
+  claim every page in memory.frames { @pages.has(page) or ledger.space.live.on(page) == no_bits }
 
   edit pages = @pages
   pages.clear()
   for at, page in memory.frames {
     invariant every done in memory.frames[..at] {
-      pages.has(done) or space.live.on(done) == no_bits
+      pages.has(done) or ledger.space.live.on(done) == no_bits
     }
 
     invariant are_distinct(pages) and every listed in pages { memory.frames[..at].has(listed) }
 
-    if space.holds_objects(page) { pages.push(page) }
+    invariant every target: Cell {
+      sources.share_of(pages, target) == sources.share_of(memory.frames[..at], target)
+    }
+
+    proof links.no_objects_no_links(page_in(memory.contents(), page))
+    if ledger.space.holds_objects(page) { pages.push(page) }
   }
 }
 
@@ -240,15 +287,27 @@ fn find_garbage(
 ) {
   proved require are_numbered(regions, memory, ledger.space, numberings)
     and cover_ram(regions, memory, ledger.space)
+  proved require share_out_ram(regions, memory, ledger)
+    and memory.agrees_with(ledger)
+    and ledger.is_settled()
+    and ledger.marking is :bookmarking
   claim know_their_numbers(regions)
     and every region in regions { region.has_listed(memory, ledger, numberings) }
   claim spare_what_is_held(regions, memory, ledger.space, roots)
 
+  scan(edit regions, memory, ledger, numberings)
   start_marking(edit regions, memory, ledger, roots, numberings)
   finish_marking(edit regions)
   proof marks_are_of_objects(regions, memory, ledger.space, numberings, roots)
   spec marked = regions
   in_each(edit regions, (edit region) => region.find_garbage(memory, ledger, numberings))
+  prove have_same_marks(regions, marked)
+  prove are_numbered(regions, memory, ledger.space, numberings)
+    and cover_ram(regions, memory, ledger.space)
+  prove every cell: Cell {
+    is_marked(regions, node_for(numberings, cell)) == is_marked(marked, node_for(numberings, cell))
+  }
+
   prove every cell: Cell {
     is_garbage(regions, cell)
       == (is_in_ram(cell, memory, ledger.space)
@@ -258,7 +317,54 @@ fn find_garbage(
   }
 }
 
-// Has each region build its graph, and mark as far as it can alone.
+// Has each region build its graph, and gives it the discounts on its objects' counts.
+fn scan(edit regions: [Region], memory: Memory, ledger: Ledger, numberings: [Numbering]) {
+  proved require are_numbered(regions, memory, ledger.space, numberings)
+    and cover_ram(regions, memory, ledger.space)
+  proved require share_out_ram(regions, memory, ledger)
+    and memory.agrees_with(ledger)
+    and ledger.is_settled()
+    and ledger.marking is :bookmarking
+  claim every number, region in regions {
+    region.has_same_pages((old regions)[number])
+      and region.has_graph(memory, ledger.space, numberings)
+  }
+
+  // Just the references from pages that have returned are discounted.
+  claim every region in regions { region.has_right_discounts(memory, ledger, numberings) }
+
+  spec sources = ledger.sources(memory.contents())
+  proof numbering_allows_discounts(regions, memory, ledger, numberings)
+  in_each(edit regions, (edit region) => region.scan(memory, ledger, numberings))
+  prove every cell: Cell {
+    if is_in_ram(cell, memory, ledger.space) {
+      discounts_for(regions, node_for(numberings, cell)) == sources.returned(memory, cell)
+    }
+  } by {
+    if is_in_ram(cell, memory, ledger.space) {
+      prove regions.map(region => region.discount_for(node_for(numberings, cell)))
+        == (old regions).map(region => sources.share_of(region.pages, cell))
+    }
+  }
+
+  _ = deliver(edit regions)
+  prove every number, region in regions {
+    every cell: Cell {
+      if region.owns(cell, ledger.space) {
+        ledger.count_of(cell) - region.discount_for(node_for(numberings, cell))
+          == bookmarks_of(memory, ledger.space.live, cell)
+      }
+    }
+  } by {
+    if region.owns(cell, ledger.space) {
+      finds_node(region, cell, memory, ledger.space, numberings, ledger.space.live)
+      discounts_are_home(regions, number, node_for(numberings, cell))
+      counts_bookmarks(ledger, memory, cell)
+    }
+  }
+}
+
+// Has each region mark as far as it can alone.
 fn start_marking(
   edit regions: [Region],
   memory: Memory,
@@ -267,15 +373,13 @@ fn start_marking(
   numberings: [Numbering],
 ) {
   proved require are_numbered(regions, memory, ledger.space, numberings)
+  proved require ledger.counts_only_objects()
+    and every region in regions { region.has_right_discounts(memory, ledger, numberings) }
   claim are_on_track(regions, []) and have_empty_inboxes(regions)
   claim every number, region in regions {
-    region.has_same_pages((old regions)[number])
-      and region.has_graph(memory, ledger.space, numberings)
-      and region.marks_roots(roots, ledger.space)
+    region.has_same_graph((old regions)[number]) and region.marks_held(roots, memory, ledger.space)
   }
 
-  in_each(edit regions, (edit region) => region.scan(memory, ledger, numberings))
-  _ = deliver(edit regions)
   in_each(edit regions, (edit region) => region.mark_from_roots(memory, ledger, roots, numberings))
 }
 
@@ -366,7 +470,24 @@ inline fn send(nodes: [Node], edit regions: [Region]) {
     if nodes.has(node) or is_delivered(old regions, node) { is_delivered(regions, node) }
   }
 
+  claim if know_their_numbers(old regions) and have_own_inboxes(old regions) {
+    have_own_inboxes(regions)
+  }
+
+  claim every other: Node {
+    discounts_for(regions, other) == discounts_for(old regions, other) + times_in(nodes, other)
+  }
+
   for done, node in nodes {
+    invariant if know_their_numbers(old regions) and have_own_inboxes(old regions) {
+      have_own_inboxes(regions)
+    }
+
+    invariant every other: Node {
+      discounts_for(regions, other)
+        == discounts_for(old regions, other) + times_in(nodes[..done], other)
+    }
+
     invariant have_same_marks(regions, old regions)
       and every at, region in regions { region.outbox == (old regions)[at].outbox }
     invariant every other: Node {
@@ -383,16 +504,30 @@ inline fn send(nodes: [Node], edit regions: [Region]) {
 fn deliver(edit regions: [Region]) -> Size {
   claim have_same_marks(regions, old regions)
     and every node: Node { is_due(regions, node) or not is_due(old regions, node) }
-  claim result > 0
-    or (identical(regions, old regions) and every region in regions { region.outbox.is_empty() })
+  claim result > 0 or identical(regions, old regions)
+  claim every region in regions { region.outbox.is_empty() }
+  claim if know_their_numbers(old regions) and have_own_inboxes(old regions) {
+    have_own_inboxes(regions)
+  }
+
+  claim every node: Node {
+    discounts_for(regions, node) == discounts_for(old regions, node)
+  }
 
   var sent: Size = 0
   for number in 0..regions.size {
+    invariant every done in 0..number { regions[done].outbox.is_empty() }
+    invariant if know_their_numbers(old regions) and have_own_inboxes(old regions) {
+      have_own_inboxes(regions)
+    }
+
+    invariant every node: Node {
+      discounts_for(regions, node) == discounts_for(old regions, node)
+    }
+
     invariant have_same_marks(regions, old regions)
       and every node: Node { is_due(regions, node) or not is_due(old regions, node) }
-    invariant sent > 0
-      or (identical(regions, old regions)
-        and every done in 0..number { regions[done].outbox.is_empty() })
+    invariant sent > 0 or identical(regions, old regions)
 
     if regions[number].outbox.is_empty() { continue }
     var outbox = regions[number].outbox.take()

@@ -184,7 +184,7 @@ spec fn Slots.has_kept(self, count: Int, memory: Memory, targets: [u32]) -> Bool
     and @edges_before[count] <= min(count, targets.size)
     and every at in 0..count {
       word = @words[at]
-      if word != null and memory.state_of(page_of(cell_in(word))) is :resident {
+      if is_link(word) and memory.state_of(page_of(cell_in(word))) is :resident {
         @edges_before[at] < @edges_before[at + 1] and targets[@edges_before[at]] == cell_in(word)
       }
     }
@@ -207,6 +207,177 @@ proof fn stays_copied(starts: [u32], edges: [u32], had_starts: [u32], had_edges:
       if has_edge(had_starts, had_edges, from, to) { has_edge(starts, edges, from, to) }
     }
   }
+}
+
+// How many references to a cell there are in a page's first cells.
+spec fn links_in_first(page: [u64], live: PageBits, size: Int, cells: Int, target: Cell) -> Int {
+  opaque
+
+  range_list(0, page_words).sum(offset => links_if_early(page, live, size, cells, offset, target))
+}
+
+spec fn links_if_early(
+  page: [u64],
+  live: PageBits,
+  size: Int,
+  cells: Int,
+  offset: Int,
+  target: Cell,
+) -> Int {
+  if holds(live, offset) and index_on(offset, size) < cells {
+    links_from(page, offset, target)
+  } else {
+    0
+  }
+}
+
+proof fn links_by_cell(page: [u64], live: PageBits, size: CellSize) {
+  require are_starts(live, size)
+  claim every target: Cell { links_in_first(page, live, size, 0, target) == 0 }
+  claim every target: Cell {
+    links_in_first(page, live, size, cells_on(size), target) == links_on(page, live, target)
+  }
+}
+
+proof fn links_of_next_cell(page: [u64], live: PageBits, size: CellSize, index: Int, at: Int) {
+  require are_starts(live, size), 0 <= index, at == index * size, at < page_words
+  claim every target: Cell {
+    links_in_first(page, live, size, index + 1, target)
+      == links_in_first(page, live, size, index, target)
+        + if holds(live, at) { links_from(page, at, target) } else { 0 }
+  } by {
+    prove index_on(at, size) == index
+    prove every offset in 0..page_words {
+      if holds(live, offset) and index_on(offset, size) == index { offset == at }
+    }
+
+    sum_differs_at(
+      range_list(0, page_words),
+      at,
+      offset => links_if_early(page, live, size, index + 1, offset, target),
+      offset => links_if_early(page, live, size, index, offset, target),
+    )
+  }
+}
+
+spec fn links_in(words: [u64], target: Cell) -> Int { words.count(word => points_at(word, target)) }
+
+// Whether some edges are just a page's references to resident cells, each as often as it's there.
+spec fn are_edges_of(
+  edges: [u32],
+  from: Int,
+  to: Int,
+  page: Int,
+  memory: Memory,
+  space: Space,
+) -> Bool {
+  0 <= from <= to <= edges.size and has_each_once(edges[from..to], page, memory, space)
+}
+
+spec fn has_each_once(edges: [u32], page: Int, memory: Memory, space: Space) -> Bool {
+  opaque
+
+  every target: Cell {
+    times_in(edges, target)
+      == if memory.state_of(page_of(target)) is :resident {
+        links_on(page_in(memory.contents(), page), space.live.on(page), target)
+      } else {
+        0
+      }
+  }
+}
+
+spec fn Region.has_edges_of(self, pages: Int, memory: Memory, space: Space) -> Bool {
+  pages <= @pages.size and pages < @firsts.size and every at in 0..pages {
+    @firsts[at] <= @firsts[at + 1] < @starts.size
+      and are_edges_of(
+        @edges,
+        @starts[@firsts[at]],
+        @starts[@firsts[at + 1]],
+        @pages[at],
+        memory,
+        space,
+      )
+  }
+}
+
+pub spec fn is_in_ram(cell: Cell, memory: Memory, space: Space) -> Bool {
+  space.live.has(cell) and memory.state_of(page_of(cell)) is :resident
+}
+
+// Whether no two resident objects share a node, and each counted reference is to an object.
+pub spec fn can_discount(memory: Memory, ledger: Ledger, numberings: [Numbering]) -> Bool {
+  (every a: Cell {
+    every b: Cell {
+      if is_in_ram(a, memory, ledger.space)
+          and is_in_ram(b, memory, ledger.space)
+          and node_for(numberings, a) == node_for(numberings, b) {
+        a == b
+      }
+    }
+  })
+    and every page: Page {
+      every target: Cell {
+        ledger.space.live.has(target)
+          or ledger.sources(memory.contents()).share(page, ledger.space.live.on(page), target) == 0
+      }
+    }
+}
+
+// How many discounts it has for a node, whether they're its own or in the post.
+pub spec fn Region.discount_for(self, node: Int) -> Int {
+  discounted(@number, @discounts, @outbox, node) + times_in(@inbox, node)
+}
+
+spec fn discounted(region: Int, discounts: [u32], outbox: [Node], node: Int) -> Int {
+  own = if node / nodes_per_region == region {
+    Int(discounts.get(node % nodes_per_region) else 0)
+  } else {
+    0
+  }
+
+  own + times_in(outbox, node)
+}
+
+// Whether it has one discount for each counted reference from its pages to a resident object.
+pub spec fn Region.has_found_discounts(
+  self,
+  memory: Memory,
+  ledger: Ledger,
+  numberings: [Numbering],
+) -> Bool {
+  @inbox.is_empty() and every target: Cell {
+    if is_in_ram(target, memory, ledger.space) {
+      @discount_for(node_for(numberings, target))
+        == ledger.sources(memory.contents()).share_of(@pages, target)
+    }
+  }
+}
+
+// Whether each of its objects' counts, less the discount, is just that object's bookmarks.
+pub spec fn Region.has_right_discounts(
+  self,
+  memory: Memory,
+  ledger: Ledger,
+  numberings: [Numbering],
+) -> Bool {
+  @outbox.is_empty() and @has_own_inbox() and every cell: Cell {
+    if @owns(cell, ledger.space) {
+      ledger.count_of(cell) - @discount_for(node_for(numberings, cell))
+        == bookmarks_of(memory, ledger.space.live, cell)
+    }
+  }
+}
+
+pub spec fn Region.has_own_inbox(self) -> Bool {
+  every node in @inbox { region_of(node) == @number }
+}
+
+// Marking starts from the roots and the bookmarked objects.
+pub spec fn is_held(cell: Cell, roots: CellSet, memory: Memory, space: Space) -> Bool {
+  opaque
+
+  roots.has(cell) or bookmarks_of(memory, space.live, cell) > 0
 }
 
 // Whether it has marked its node with this index. Any later marks are from an earlier collection.
@@ -279,20 +450,28 @@ spec fn Region.has_queued_up_to(self, node: Int, end: Int) -> Bool {
   }
 }
 
-// Whether the roots in the first cells of one of its pages have been marked.
-spec fn Region.marks_roots_on(self, at: Int, cells: Int, roots: CellSet, space: Space) -> Bool {
-  0 <= at < min(@pages.size, @firsts.size) and every offset in 0..page_words {
-    index = index_on(offset, space.size_on(@pages[at]))
-    if holds(roots.on(@pages[at]), offset)
-        and holds(space.live.on(@pages[at]), offset)
+// Whether such objects in the first cells of one of its pages have been marked.
+spec fn Region.marks_held_on(
+  self,
+  at: Int,
+  cells: Int,
+  roots: CellSet,
+  memory: Memory,
+  space: Space,
+) -> Bool {
+  0 <= at < min(@pages.size, @firsts.size) and every cell: Cell {
+    index = index_on(offset_of(cell), space.size_on(@pages[at]))
+    if page_of(cell) == @pages[at]
+        and space.live.has(cell)
+        and is_held(cell, roots, memory, space)
         and index < cells {
       @marks(@firsts[at] + index)
     }
   }
 }
 
-pub spec fn Region.marks_roots(self, roots: CellSet, space: Space) -> Bool {
-  every at in 0..@pages.size { @marks_roots_on(at, page_words, roots, space) }
+pub spec fn Region.marks_held(self, roots: CellSet, memory: Memory, space: Space) -> Bool {
+  every at in 0..@pages.size { @marks_held_on(at, page_words, roots, memory, space) }
 }
 
 // Whether an object is on one of its pages.
@@ -314,7 +493,7 @@ pub proof fn finds_node(
   require region.is_numbered(memory, space, numberings), region.owns(cell, space)
 
   claim node / nodes_per_region == region.number
-  claim if region.marks_roots(roots, space) and roots.has(cell) {
+  claim if region.marks_held(roots, memory, space) and is_held(cell, roots, memory, space) {
     region.marks(node % nodes_per_region)
   }
 
@@ -327,12 +506,49 @@ pub proof fn finds_node(
   }
 
   if region.pages.find(u32(page_of(cell))) is some(at) {
-    index = index_on(offset_of(cell), space.size_on(page_of(cell)))
-    prove is_start(offset_of(cell), space.size_on(page_of(cell)))
-    prove node_for(numberings, cell) == region.number * nodes_per_region + region.firsts[at] + index
-    prove region.firsts[at] + index < nodes_per_region
-    prove node_for(numberings, cell) % nodes_per_region == region.firsts[at] + index
+    node_on_page(region, at, cell, memory, space, numberings)
   }
+}
+
+pub proof fn nodes_differ(
+  region: Region,
+  a: Cell,
+  b: Cell,
+  memory: Memory,
+  space: Space,
+  numberings: [Numbering],
+) {
+  require region.is_numbered(memory, space, numberings),
+    region.owns(a, space),
+    region.owns(b, space)
+  claim a == b or node_for(numberings, a) != node_for(numberings, b)
+
+  if region.pages.find(u32(page_of(a))) is some(at_a)
+      and region.pages.find(u32(page_of(b))) is some(at_b) {
+    node_on_page(region, at_a, a, memory, space, numberings)
+    node_on_page(region, at_b, b, memory, space, numberings)
+    prove at_a >= at_b or region.firsts[at_a + 1] <= region.firsts[at_b]
+    prove at_b >= at_a or region.firsts[at_b + 1] <= region.firsts[at_a]
+  }
+}
+
+proof fn node_on_page(
+  region: Region,
+  at: Int,
+  cell: Cell,
+  memory: Memory,
+  space: Space,
+  numberings: [Numbering],
+) {
+  spec index = index_on(offset_of(cell), space.size_on(page_of(cell)))
+
+  require region.is_numbered(memory, space, numberings), 0 <= at < region.pages.size
+  require region.pages[at] == page_of(cell), space.live.has(cell)
+
+  claim is_start(offset_of(cell), space.size_on(page_of(cell)))
+  claim node_for(numberings, cell) == region.number * nodes_per_region + region.firsts[at] + index
+  claim 0 <= index and region.firsts[at] + index < region.firsts[at + 1] <= nodes_per_region
+  claim node_for(numberings, cell) % nodes_per_region == region.firsts[at] + index
 }
 
 // Whether a cell is in a list of garbage.

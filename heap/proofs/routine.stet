@@ -96,12 +96,8 @@ spec fn are_closed(regions: [Region]) -> Bool {
   }
 }
 
-spec fn is_in_ram(cell: Cell, memory: Memory, space: Space) -> Bool {
-  space.live.has(cell) and memory.state_of(page_of(cell)) is :resident
-}
-
-// Whether the resident roots are marked, and so is each resident object that a marked one points
-// at.
+// Whether the roots and the bookmarked objects are marked, and so is each resident object that a
+// marked one points at.
 spec fn mark_what_is_held(
   regions: [Region],
   memory: Memory,
@@ -118,7 +114,7 @@ spec fn mark_what_is_held(
           }
         }
       } else {
-        not roots.has(cell)
+        not is_held(cell, roots, memory, space)
       }
     }
   }
@@ -135,14 +131,14 @@ proof fn marks_are_of_objects(
     cover_ram(regions, memory, space),
     are_closed(regions)
   require every region in regions {
-    region.has_graph(memory, space, numberings) and region.marks_roots(roots, space)
+    region.has_graph(memory, space, numberings) and region.marks_held(roots, memory, space)
   }
 
   claim mark_what_is_held(regions, memory, space, numberings, roots)
 
   prove every cell: Cell {
     if is_in_ram(cell, memory, space) {
-      (is_marked(regions, node_for(numberings, cell)) or not roots.has(cell))
+      (is_marked(regions, node_for(numberings, cell)) or not is_held(cell, roots, memory, space))
         and every target: Cell {
           if is_marked(regions, node_for(numberings, cell))
               and is_in_ram(target, memory, space)
@@ -184,7 +180,7 @@ proof fn garbage_is_unmarked(
   }
 }
 
-// Whether no root is garbage, and nothing else in RAM points at any.
+// Whether no root or bookmarked object is garbage, and nothing else in RAM points at any.
 spec fn spare_what_is_held(
   regions: [Region],
   memory: Memory,
@@ -193,11 +189,97 @@ spec fn spare_what_is_held(
 ) -> Bool {
   every target: Cell {
     if is_garbage(regions, target) {
-      not roots.has(target) and every holder: Cell {
+      not is_held(target, roots, memory, space) and every holder: Cell {
         if is_in_ram(holder, memory, space) and refers(memory.contents(), holder, target) {
           is_garbage(regions, holder)
         }
       }
     }
   }
+}
+
+// Whether the regions' pages hold all the counted references that are in RAM, and each just once.
+spec fn share_out_ram(regions: [Region], memory: Memory, ledger: Ledger) -> Bool {
+  sources = ledger.sources(memory.contents())
+  every target: Cell {
+    regions.sum(region => sources.share_of(region.pages, target))
+      == sources.returned(memory, target)
+  }
+}
+
+spec fn discounts_for(regions: [Region], node: Int) -> Int {
+  regions.sum(region => region.discount_for(node))
+}
+
+spec fn have_own_inboxes(regions: [Region]) -> Bool {
+  every region in regions { region.has_own_inbox() }
+}
+
+proof fn objects_have_own_nodes(
+  regions: [Region],
+  memory: Memory,
+  space: Space,
+  numberings: [Numbering],
+  a: Cell,
+  b: Cell,
+) {
+  require are_numbered(regions, memory, space, numberings), cover_ram(regions, memory, space)
+  claim if is_in_ram(a, memory, space)
+      and is_in_ram(b, memory, space)
+      and node_for(numberings, a) == node_for(numberings, b) {
+    a == b
+  }
+
+  if regions.find_where(region => region.owns(a, space)) is some(of_a)
+      and regions.find_where(region => region.owns(b, space)) is some(of_b) {
+    finds_node(regions[of_a], a, memory, space, numberings, space.live)
+    finds_node(regions[of_b], b, memory, space, numberings, space.live)
+    if of_a == of_b { nodes_differ(regions[of_a], a, b, memory, space, numberings) }
+  }
+}
+
+proof fn numbering_allows_discounts(
+  regions: [Region],
+  memory: Memory,
+  ledger: Ledger,
+  numberings: [Numbering],
+) {
+  require are_numbered(regions, memory, ledger.space, numberings),
+    cover_ram(regions, memory, ledger.space)
+  require memory.agrees_with(ledger), ledger.is_settled()
+  claim can_discount(memory, ledger, numberings)
+
+  prove every a: Cell {
+    every b: Cell {
+      if is_in_ram(a, memory, ledger.space)
+          and is_in_ram(b, memory, ledger.space)
+          and node_for(numberings, a) == node_for(numberings, b) {
+        a == b
+      }
+    }
+  } by {
+    objects_have_own_nodes(regions, memory, ledger.space, numberings, a, b)
+  }
+
+  prove every page: Page {
+    every target: Cell {
+      ledger.space.live.has(target)
+        or ledger.sources(memory.contents()).share(page, ledger.space.live.on(page), target) == 0
+    }
+  } by {
+    counts_lead_to_objects(ledger, memory.contents(), page, target)
+  }
+}
+
+// Once they've been delivered, all of a node's discounts are in its own region.
+proof fn discounts_are_home(regions: [Region], number: Int, node: Int) {
+  require know_their_numbers(regions),
+    have_own_inboxes(regions),
+    every region in regions { region.outbox.is_empty() }
+  require 0 <= number < regions.size, node / nodes_per_region == number
+  claim discounts_for(regions, node) == regions[number].discount_for(node)
+
+  prove every other, region in regions { other == number or region.discount_for(node) == 0 }
+
+  sum_without(regions, number, region => region.discount_for(node))
 }
