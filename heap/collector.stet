@@ -63,13 +63,11 @@ fn Collector.mark_roots(edit self, roots: CellSet) {
   claim has_all(@marks, roots) and @has_queued_new_marks(old self)
 
   for page, cells in roots.pages {
-    invariant @has_queued_new_marks(old self)
     invariant every root: Cell {
       if roots.has(root) and page_of(root) < page { @marks.has(root) }
     }
 
     for cell in cells_in(page, cells) {
-      invariant _rest.page == page and @has_queued_new_marks(old self)
       invariant every root: Cell {
         if roots.has(root) and page_of(root) <= page {
           @marks.has(root) or (page_of(root) == page and holds(_rest.left(), offset_of(root)))
@@ -153,9 +151,6 @@ fn Collector.unlink_garbage(self, edit memory: Memory, edit ledger: Ledger) {
 
   for page in resident {
     invariant @has_spared(memory, ledger, old memory, old ledger)
-    invariant every other in 0..memory.page_count() {
-      swapped.has(u32(other)) or @is_unlinked(other, memory, ledger)
-    }
 
     @free_unbookmarked(page, memory, edit ledger)
   }
@@ -186,12 +181,6 @@ fn Collector.swapped_with_garbage(self, memory: Memory, ledger: Ledger) -> List<
 
   var swapped = List<u32>()
   for page in 0..memory.page_count() {
-    invariant every done in 0..page {
-      swapped.has(u32(done))
-        or memory.state_of(done) is not :swapped
-        or is_within(ledger.space.live.on(done), @marks.on(done))
-    }
-
     if memory.state(page) is :swapped and @garbage_on(page, ledger) != no_bits {
       swapped.push(u32(page))
     }
@@ -269,7 +258,6 @@ fn Collector.sweep(self, edit memory: Memory, edit ledger: Ledger) {
   for page in 0..memory.page_count() {
     invariant @has_spared(memory, ledger, old memory, old ledger)
       and memory.contents() == (old memory).contents()
-    invariant every done in 0..page { is_within(ledger.space.live.on(done), @marks.on(done)) }
 
     @free(page, @garbage_on(page, ledger), memory, edit ledger)
     if memory.state(page) is :swapped and not ledger.space.holds_objects(page) {

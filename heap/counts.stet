@@ -123,8 +123,6 @@ fn Counts.packed(self, cell: Cell, size: CellSize) -> Int {
   claim cell / 64 < @lanes.size and result == field(@lanes[cell / 64], cell % 64, width(cell, size))
   claim if @admits(cell, size) and result > 0 { @sizes.has(cell) }
 
-  proof has_a_bit(@lanes.get(cell / 64) else 0, cell % 64, width(cell, size))
-
   Int((@lanes[cell / 64] >> (cell % 64)) & u64(capacity(cell, size)))
 }
 

@@ -247,7 +247,6 @@ pub fn Ledger.withdraw(edit self, targets: [u32]) {
   }
 
   for at, target in targets {
-    invariant @counts_only_objects() and @has_same_pages(old self)
     invariant every cell: Cell {
       @count_of(cell) == (old self).count_of(cell) - times_in(targets[..at], cell)
     }
@@ -263,10 +262,7 @@ fn Ledger.count(self, cell: Cell) -> Int {
   proof admits_objects(self, cell)
 
   var count = @counts.count(cell, @space.cell_size(page_of(cell)))
-  spec settled = count
-  for at, change in @changes {
-    invariant count == settled + net_change(@changes[..at], cell)
-
+  for change in @changes {
     if cell_in(change) == cell {
       count += if is_release(change) { -1 } else { 1 }
     }

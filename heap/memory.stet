@@ -261,9 +261,7 @@ pub fn Memory.resize<T: Tenant>(edit self, ram_pages: PageCount, edit tenant: T)
 
   @ram_pages = ram_pages
   while @frames.size > ram_pages {
-    invariant @agrees_with(tenant)
-      and tenant.holds_same(old tenant)
-      and @contents() == (old self).contents()
+    // No page becomes empty meanwhile, so if one is left, there was one at each eviction so far.
     invariant if @has_empty_page(tenant) {
       @has_kept(old self, tenant) and @traffic.swap_outs == old @traffic.swap_outs
     }
@@ -363,7 +361,6 @@ fn Memory.turn_to_victim(edit self) -> Page {
   claim @is_undisturbed_since(old self) and @frames.get(@hand) == u32(result)
 
   while @statuses[@frames[@hand]] is :used {
-    invariant @is_undisturbed_since(old self)
     decreases @statuses.count(status => status is :used)
 
     @statuses[@frames[@hand]] = :idle

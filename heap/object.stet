@@ -114,11 +114,7 @@ pub simd fn may_point_at(page: [u64], cell: Cell) -> Bool {
   claim result or every word in page { cell_in(word) != cell }
 
   var matches: u64 = 0
-  for at, word in page {
-    invariant matches != 0 or every done in 0..at { cell_in(page[done]) != cell }
-
-    matches |= u64(Int(cell_in(word) == cell))
-  }
+  for word in page { matches |= u64(Int(cell_in(word) == cell)) }
 
   matches != 0
 }

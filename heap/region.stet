@@ -120,9 +120,6 @@ pub fn Region.assign(
   for at, page in pages {
     invariant are_numbered(number, pages[..at], @firsts, space, numberings) and @firsts[at] == nodes
     invariant nodes <= at * page_words / granule_words
-    invariant every other in 0..numberings.size {
-      numberings[other] == (old numberings)[other] or any given in pages { given == other }
-    }
 
     size = space.cell_size(page)
     numberings[page] = Numbering {
@@ -175,21 +172,12 @@ fn Region.copy_edges(edit self, memory: Memory, space: Space, numberings: [Numbe
       space.live.pages.prefetch(next)
     }
 
-    spec before = self
     @copy_page(page, first_node, memory, space)
-    proof stays_copied(@starts, @edges, before.starts, before.edges, first_node)
-    prove every done in 0..at {
-      @edges[@starts[@firsts[done]]..@starts[@firsts[done + 1]]]
-        == before.edges[@starts[@firsts[done]]..@starts[@firsts[done + 1]]]
-    }
-
     first_node += cell_count(space.cell_size(page))
   }
 
   edge_count = Int(@starts[first_node])
-  spec before = @edges
   @edges.grow_to(edge_count + few, 0)
-  proof stays_copied(@starts, @edges, @starts, before, first_node)
   @queue.grow_to(edge_count + few, 0)
   @is_marked.grow_to(first_node, false)
 }
@@ -233,9 +221,6 @@ inline fn Region.copy_page(edit self, page: Page, first: Size, memory: Memory, s
         and slots.find_where(word => points_at(word, target)) is some(slot) {
       index = index_on(offset, size)
       at = @slots.starts[index] + slot
-      prove at < @slots.starts[index + 1]
-        and is_link(@slots.words[at])
-        and cell_in(@slots.words[at]) == target
       prove @edges[edge_count + @slots.edges_before[at]] == target
       prove @starts[first + index]
         <= edge_count + @slots.edges_before[at]
@@ -273,9 +258,6 @@ inline fn Slots.gather(edit self, page: [u64], live: PageBits, size: CellSize) {
 
     at = index * size
     refs = Header.decode(page[at]).refs * Int(has_offset(live, at))
-    prove every offset in 0..page_words {
-      if holds(live, offset) and index_on(offset, size) == index { offset == at }
-    }
 
     proof links_of_next_cell(page, live, size, index, at)
     spec before = @words[..count]
@@ -357,7 +339,6 @@ fn Region.number_edges(edit self, memory: Memory, ledger: Ledger, numberings: [N
     first_edge = Int(@starts[node])
     node += cell_count(ledger.space.cell_size(page))
     for at in first_edge..@starts[node] {
-      invariant are_converted(edges, old @edges, numberings, at)
       invariant every target: Cell {
         if is_in_ram(target, memory, ledger.space) {
           discounted(@number, discounts, @outbox, node_for(numberings, target))
@@ -465,15 +446,7 @@ inline fn Region.take_discounts(edit self) {
     discounted(@number, @discounts, [], node) == (old self).discount_for(node)
   }
 
-  for at, node in @inbox {
-    invariant every other: Node {
-      discounted(@number, @discounts, [], other)
-        == discounted(@number, old @discounts, [], other) + times_in(@inbox[..at], other)
-    }
-
-    @discounts[index_of(node)] += 1
-  }
-
+  for node in @inbox { @discounts[index_of(node)] += 1 }
   @inbox.clear()
 }
 
@@ -521,7 +494,6 @@ fn Region.mark_queue(edit self, initial: Size) {
     invariant @has_queued(queued, old self, initial)
       and at <= @queue.size
       and every done in 0..at { @has_passed_on(@queue[done]) }
-    invariant at <= queued
     decreases @queue.size - at
 
     node = @queue[at]
@@ -570,7 +542,6 @@ pub fn Region.find_garbage(edit self, memory: Memory, ledger: Ledger, numberings
 
   @garbage.clear()
   for at in 0..@pages.size {
-    invariant is_garbage_list(@garbage, memory, ledger)
     invariant every entry in @garbage {
       entry.page < numberings.size
         and 0 <= numberings[entry.page].first - @number * nodes_per_region < @firsts[at]
@@ -646,10 +617,6 @@ fn list_released(garbage: [Garbage], memory: Memory, ledger: Ledger, edit releas
 
   released.clear()
   for at, entry in garbage {
-    invariant every target: Cell {
-      times_in(released, target) == counted_in(garbage[..at], sources, target)
-    }
-
     if garbage.get(at + 2) is some(later) and ledger.is_counted(later.page) {
       for cell in cells_in(later.page, later.objects) { memory.prefetch(cell) }
     }

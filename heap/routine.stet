@@ -139,14 +139,11 @@ fn free_garbage(garbage: [Garbage], memory: Memory, edit ledger: Ledger) {
   }
 
   for at, entry in garbage {
-    invariant ledger.space.is_cut_as(old ledger.space)
     invariant every cell: Cell {
       ledger.space.live.has(cell)
         == ((old ledger).space.live.has(cell) and not is_listed(garbage[..at], cell))
     }
 
-    invariant frees_only_resident(ledger.space, (old ledger).space, memory)
-      and (ledger.is_settled() or not (old ledger).is_settled())
     invariant ledger.is_in_order(words)
       and knows_absent_pages(ledger, memory)
       and ledger.marking == old ledger.marking
@@ -176,7 +173,6 @@ fn refile_frames(edit memory: Memory, edit ledger: Ledger) {
   claim ledger.is_settled() == (old ledger).is_settled()
 
   for at in 0..memory.frames.size {
-    invariant memory.is_undisturbed_since(old memory) and ledger.holds_same(old ledger)
     invariant ledger.is_right_for(memory.contents()) and knows_absent_pages(ledger, memory)
     invariant every done in 0..at { ledger.knows(memory.frames[done], :resident) }
 
@@ -213,7 +209,6 @@ fn RoutineCollector.divide(edit self, memory: Memory, ledger: Ledger) {
   @numberings.grow_to(memory.page_count(), Numbering {})
   var start: Size = 0
   for number in 0..count {
-    invariant start == @pages.size * number / count and start <= @pages.size
     invariant are_numbered(@regions[..number], memory, space, @numberings)
     invariant every done in 0..number {
       every page in @regions[done].pages { @pages[..start].has(page) }
@@ -234,19 +229,11 @@ fn RoutineCollector.divide(edit self, memory: Memory, ledger: Ledger) {
   }
 
   prove start == @pages.size and @regions.size == count
-  prove every page in @pages {
-    any region in @regions { region.pages.has(page) }
-  }
 
   prove every page: Page {
     if memory.state_of(page) is :resident and space.live.on(page) != no_bits {
       @pages.has(u32(page))
     }
-  }
-
-  prove every page in memory.frames { @pages.has(page) or space.live.on(page) == no_bits }
-  prove every page: Page {
-    memory.state_of(page) is not :resident or memory.frames.has(u32(page))
   }
 }
 
@@ -263,10 +250,6 @@ fn RoutineCollector.list_pages(edit self, memory: Memory, ledger: Ledger) {
   edit pages = @pages
   pages.clear()
   for at, page in memory.frames {
-    invariant every done in memory.frames[..at] {
-      pages.has(done) or ledger.space.live.on(done) == no_bits
-    }
-
     invariant are_distinct(pages) and every listed in pages { memory.frames[..at].has(listed) }
 
     invariant every target: Cell {
@@ -301,12 +284,8 @@ fn find_garbage(
   proof marks_are_of_objects(regions, memory, ledger.space, numberings, roots)
   spec marked = regions
   in_each(edit regions, (edit region) => region.find_garbage(memory, ledger, numberings))
-  prove have_same_marks(regions, marked)
   prove are_numbered(regions, memory, ledger.space, numberings)
     and cover_ram(regions, memory, ledger.space)
-  prove every cell: Cell {
-    is_marked(regions, node_for(numberings, cell)) == is_marked(marked, node_for(numberings, cell))
-  }
 
   prove every cell: Cell {
     is_garbage(regions, cell)
@@ -449,12 +428,6 @@ fn take_inboxes(edit regions: [Region]) -> List<Node> {
 
   var nodes = List<Node>()
   for number in 0..regions.size {
-    invariant have_same_marks(regions, old regions)
-      and every at, region in regions { region.outbox == (old regions)[at].outbox }
-    invariant every node: Node {
-      is_delivered(regions, node) or nodes.has(node) or not is_delivered(old regions, node)
-    }
-
     nodes.extend(regions[number].inbox)
     regions[number].inbox.clear()
   }
@@ -479,21 +452,9 @@ inline fn send(nodes: [Node], edit regions: [Region]) {
   }
 
   for done, node in nodes {
-    invariant if know_their_numbers(old regions) and have_own_inboxes(old regions) {
-      have_own_inboxes(regions)
-    }
-
     invariant every other: Node {
       discounts_for(regions, other)
         == discounts_for(old regions, other) + times_in(nodes[..done], other)
-    }
-
-    invariant have_same_marks(regions, old regions)
-      and every at, region in regions { region.outbox == (old regions)[at].outbox }
-    invariant every other: Node {
-      if nodes[..done].has(other) or is_delivered(old regions, other) {
-        is_delivered(regions, other)
-      }
     }
 
     regions[region_of(node)].inbox.push(node)
@@ -516,18 +477,9 @@ fn deliver(edit regions: [Region]) -> Size {
 
   var sent: Size = 0
   for number in 0..regions.size {
-    invariant every done in 0..number { regions[done].outbox.is_empty() }
-    invariant if know_their_numbers(old regions) and have_own_inboxes(old regions) {
-      have_own_inboxes(regions)
-    }
-
     invariant every node: Node {
       discounts_for(regions, node) == discounts_for(old regions, node)
     }
-
-    invariant have_same_marks(regions, old regions)
-      and every node: Node { is_due(regions, node) or not is_due(old regions, node) }
-    invariant sent > 0 or identical(regions, old regions)
 
     if regions[number].outbox.is_empty() { continue }
     var outbox = regions[number].outbox.take()

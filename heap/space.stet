@@ -243,7 +243,6 @@ fn starts_of(size: CellSize) -> PageBits {
   claim are_starts(result, size)
 
   prove are_cell_starts_right
-  prove are_right(cell_starts)
 
   cell_starts[size - 1]
 }

@@ -46,20 +46,9 @@ proof fn same_field(a: u64, b: u64, shift: Shift, bits: Width, start: Shift, siz
   claim ((a >> start) & ((u64(1) << size) - 1)) == ((b >> start) & ((u64(1) << size) - 1)) by bits
 }
 
-proof fn same_bit(a: u64, b: u64, shift: Shift, bits: Width, bit: Shift) {
-  require differ_within(a, b, shift, bits), bit < shift or shift + bits <= bit
-  claim has_bit(a, bit) == has_bit(b, bit) by bits
-}
-
 proof fn stays_within(a: u64, b: u64, shift: Shift, bits: Width) {
   require differ_within(a, b, shift, bits)
   claim agree_outside(a, b, shift, bits)
-
-  prove every bit in 0..64 {
-    if bit < shift or shift + bits <= bit { has_bit(a, bit) == has_bit(b, bit) }
-  } by {
-    same_bit(a, b, shift, bits, Shift(bit))
-  }
 
   prove every start: Shift {
     every size: Width {
@@ -69,17 +58,6 @@ proof fn stays_within(a: u64, b: u64, shift: Shift, bits: Width) {
     }
   } by {
     same_field(a, b, shift, bits, start, size)
-  }
-}
-
-proof fn has_a_bit(lane: u64, shift: Shift, bits: Width) {
-  claim (field(lane, shift, bits) > 0) == any bit in shift..shift + bits { has_bit(lane, bit) }
-
-  if field(lane, shift, bits) > 0 {
-    lowest = (lane >> shift).trailing_zeros()
-    prove lowest < bits and has_bit(lane, shift + lowest)
-  } else {
-    prove every bit in 0..64 { not (shift <= bit < shift + bits and has_bit(lane, bit)) }
   }
 }
 
@@ -102,5 +80,4 @@ proof fn takes_one(lane: u64, shift: Shift, bits: Width) {
   claim field(rest, shift, bits) > 0 or every bit in shift..shift + bits { not has_bit(rest, bit) }
 
   stays_within(lane, lane -% (u64(1) << shift), shift, bits)
-  has_a_bit(rest, shift, bits)
 }

@@ -103,16 +103,6 @@ pub proof fn rewrites_one(
   } by {
     links_differ_at(after, has, before, had, changed, target)
   }
-
-  prove every offset in 0..page_words {
-    if offset != changed and holds(had, offset) {
-      after[offset] == before[offset] and every target: Cell {
-        links_from(before, offset, target) == links_from(after, offset, target)
-      }
-    }
-  } by {
-    same_cell_same_links(before, after, offset, size)
-  }
 }
 
 // Writing one of an object's slots changes its references only if that's a reference slot.
@@ -129,10 +119,6 @@ pub proof fn writes_slot(page: [u64], offset: Int, slot: Int, word: u64) {
         0
       }
   }
-
-  slots = slots_at(page, offset)
-  prove slots_at(page.with_item_at(offset + 1 + slot, word), offset)
-    == if slot < slots.size { slots.with_item_at(slot, word) } else { slots }
 }
 
 pub spec fn has_null_slots(page: [u64], offset: Int) -> Bool {
@@ -158,11 +144,7 @@ pub proof fn null_objects_no_links(page: [u64], objects: PageBits, target: Cell)
 
   prove every offset in 0..page_words {
     if holds(objects, offset) { links_from(page, offset, target) == 0 }
-  } by {
-    null_slots_no_links(page, offset)
   }
-
-  links_are_of_objects(page, objects, target)
 }
 
 pub proof fn totals_differ_at(after: Sources, before: Sources, changed: Int) {
@@ -279,7 +261,6 @@ pub proof fn swap_bookmarks_its_targets(memory: Memory, live: CellSet, holder: C
     target,
   )
   if is_held_from_swap(memory, live, holder, target) {
-    prove bookmarks_from(memory, live, page_of(holder), target) > 0
     sum_without(
       range_list(0, live.pages.size),
       page_of(holder),

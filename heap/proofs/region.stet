@@ -100,7 +100,6 @@ proof fn reciprocal_finds_index(reciprocal: u16, size: Int, offset: Int) {
 
   if size >= granule_words and divides_by(reciprocal, size) and is_start(offset, size) {
     index = index_on(offset, size)
-    prove 0 <= index < page_words / size and index * size == offset
     prove scaled(index * size, reciprocal) == index
   }
 }
@@ -197,18 +196,6 @@ spec fn are_converted(edges: [u32], cells: [u32], numberings: [Numbering], end: 
   }
 }
 
-// Copying a later page leaves an earlier one's edges alone.
-proof fn stays_copied(starts: [u32], edges: [u32], had_starts: [u32], had_edges: [u32], last: Int) {
-  require is_rising(had_starts, last), starts.size == had_starts.size, had_edges.size <= edges.size
-  require every at in 0..last + 1 { starts[at] == had_starts[at] }
-  require every at in 0..min(had_starts[last], had_edges.size) { edges[at] == had_edges[at] }
-  claim every from in 0..last {
-    every to: Cell {
-      if has_edge(had_starts, had_edges, from, to) { has_edge(starts, edges, from, to) }
-    }
-  }
-}
-
 // How many references to a cell there are in a page's first cells.
 spec fn links_in_first(page: [u64], live: PageBits, size: Int, cells: Int, target: Cell) -> Int {
   opaque
@@ -246,11 +233,6 @@ proof fn links_of_next_cell(page: [u64], live: PageBits, size: CellSize, index: 
       == links_in_first(page, live, size, index, target)
         + if holds(live, at) { links_from(page, at, target) } else { 0 }
   } by {
-    prove index_on(at, size) == index
-    prove every offset in 0..page_words {
-      if holds(live, offset) and index_on(offset, size) == index { offset == at }
-    }
-
     sum_differs_at(
       range_list(0, page_words),
       at,
@@ -527,8 +509,6 @@ pub proof fn nodes_differ(
       and region.pages.find(u32(page_of(b))) is some(at_b) {
     node_on_page(region, at_a, a, memory, space, numberings)
     node_on_page(region, at_b, b, memory, space, numberings)
-    prove at_a >= at_b or region.firsts[at_a + 1] <= region.firsts[at_b]
-    prove at_b >= at_a or region.firsts[at_b + 1] <= region.firsts[at_a]
   }
 }
 

@@ -278,8 +278,4 @@ proof fn discounts_are_home(regions: [Region], number: Int, node: Int) {
     every region in regions { region.outbox.is_empty() }
   require 0 <= number < regions.size, node / nodes_per_region == number
   claim discounts_for(regions, node) == regions[number].discount_for(node)
-
-  prove every other, region in regions { other == number or region.discount_for(node) == 0 }
-
-  sum_without(regions, number, region => region.discount_for(node))
 }
