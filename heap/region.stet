@@ -3,7 +3,7 @@
 // A region reads its pages once, in order, and copies out the references to resident objects. It
 // then marks on that small graph, which fits in a core's cache where the pages wouldn't.
 import ./cell_set {
-  Cell, CellSet, PageBits, cells_in, granule_words, add_cell, has_offset, holds, is_within, no_bits,
+  Cell, CellSet, PageBits, add_cell, cells_in, granule_words, has_offset, holds, is_within, no_bits,
 }
 import ./ledger { Ledger, times_in }
 import ./links { Sources, bookmarks_of, links_from, links_on, refers }

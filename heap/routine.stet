@@ -7,9 +7,9 @@ import ./ledger {
 import ./links { bookmarks_of, keeps_what_is_held, refers }
 import ./memory { Memory, Page, offset_of, page_in, page_of }
 import ./region {
-  Garbage, Node, Numbering, Region, are_distinct, can_discount, counted_in, is_held, is_in_ram,
-  nodes_differ, finds_node, is_listed, node_for, nodes_per_region, is_garbage_list, lookahead,
-  max_regions, region_of,
+  Garbage, Node, Numbering, Region, are_distinct, can_discount, counted_in, finds_node,
+  is_garbage_list, is_held, is_in_ram, is_listed, lookahead, max_regions, node_for, nodes_differ,
+  nodes_per_region, region_of,
 }
 import ./space { Space }
 

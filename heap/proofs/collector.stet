@@ -1,0 +1,76 @@
+// What's true of a full collection's marks, and of the heap while garbage is cleared and freed.
+part of collector
+
+// Whether each marked object is waiting to be scanned, or else points only at marked ones.
+spec fn Collector.is_on_track(self, words: [u64]) -> Bool {
+  every holder: Cell {
+    every target: Cell {
+      if @marks.has(holder) and refers(words, holder, target) {
+        @marks.has(target) or @unscanned.has(u32(holder))
+      }
+    }
+  }
+}
+
+spec fn Collector.has_queued_new_marks(self, before: Collector) -> Bool {
+  has_all(@marks, before.marks) and every cell: Cell {
+    if before.unscanned.has(u32(cell)) or (@marks.has(cell) and not before.marks.has(cell)) {
+      @unscanned.has(u32(cell))
+    }
+  }
+}
+
+spec fn has_all(set: CellSet, part: CellSet) -> Bool {
+  every cell: Cell { set.has(cell) or not part.has(cell) }
+}
+
+// Whether each of a page's objects is either marked or has no references left.
+spec fn Collector.is_unlinked(self, page: Int, memory: Memory, ledger: Ledger) -> Bool {
+  every offset in 0..page_words {
+    not holds(ledger.space.live.on(page), offset)
+      or holds(@marks.on(page), offset)
+      or has_null_slots(page_in(memory.contents(), page), offset)
+  }
+}
+
+// Whether all is still right, and the only change is that some garbage has been cleared or freed.
+spec fn Collector.has_spared(
+  self,
+  memory: Memory,
+  ledger: Ledger,
+  had_memory: Memory,
+  had: Ledger,
+) -> Bool {
+  memory.agrees_with(ledger)
+    and ledger.marking == had.marking
+    and ledger.space.is_cut_as(had.space)
+    and every page in 0..ledger.space.page_count() {
+      spares(
+        @marks.on(page),
+        had.space.size_on(page),
+        page_in(had_memory.contents(), page),
+        had.space.live.on(page),
+        page_in(memory.contents(), page),
+        ledger.space.live.on(page),
+      )
+    }
+}
+
+spec fn spares(
+  marks: PageBits,
+  size: Int,
+  was: [u64],
+  had: PageBits,
+  now: [u64],
+  has: PageBits,
+) -> Bool {
+  every offset in 0..page_words {
+    if not holds(had, offset) {
+      not holds(has, offset)
+    } else if holds(marks, offset) {
+      holds(has, offset) and have_same_cell(was, now, offset, size)
+    } else {
+      not holds(has, offset) or has_null_slots(now, offset) or not has_null_slots(was, offset)
+    }
+  }
+}
