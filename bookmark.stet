@@ -19,7 +19,8 @@ import ./heap/tally { Tally }
 // Only the test for a stale reference looks at a page without using it, so no fault goes uncounted.
 claim never uses Memory.peek except [Heap.has]
 
-// The ledger checks an object's count before it's freed, and there's no way round that.
+// Only a collection frees an object, and the ledger checks its count first.
+claim never uses Ledger.free except [Heap.collect, Heap.collect_fully]
 claim never uses space.Space.free except [Ledger.free]
 
 pub const page_bytes = memory.page_words * 8
@@ -164,9 +165,15 @@ pub fn Heap.set_word(edit self, ref: Ref, index: Int, word: u64) {
 }
 
 // Keeps an object alive, with all that it leads to, until it's been unrooted as many times.
-pub fn Heap.root(edit self, ref: Ref) { @roots.increment(@cell_of(ref)) }
+pub fn Heap.root(edit self, ref: Ref) {
+  claim @has_changed_roots(old self, ref, 1)
+
+  @roots.increment(@cell_of(ref))
+}
 
 pub fn Heap.unroot(edit self, ref: Ref) {
+  claim @has_changed_roots(old self, ref, -1)
+
   cell = @cell_of(ref)
   if @roots.count(cell) == 0 { panic("this object isn't a root") }
   @roots.decrement(cell)
@@ -259,6 +266,12 @@ pub fn Heap.stats(self) -> Stats {
     objects: @ledger.space.object_count,
     resident_pages: @memory.frames.size,
     swapped_pages: @memory.swapped_pages,
+  }
+}
+
+spec fn Heap.has_changed_roots(self, before: Heap, ref: Ref, change: Int) -> Bool {
+  every cell: Cell {
+    @roots.of(cell) == before.roots.of(cell) + if cell == ref.link.cell { change } else { 0 }
   }
 }
 

@@ -165,6 +165,19 @@ test "a full collection doesn't write garbage back to swap" {
   expect heap.stats() is Stats { objects: 0, swap_outs: 8, empty_pages_offered: 8, .. }
 }
 
+// The proofs say what's kept, and not what's freed.
+test "a collection tells each cell from its neighbors, at every size" {
+  for slots in 1..=511 {
+    var heap = Heap.new(ram_pages: 8)
+    objects =
+      List.filled_by(2 * (512 / (slots + 1).round_up(2)) + 1, _ => heap.allocate(1, slots - 1))
+    heap.root(objects[0])
+    for at in 2..objects.size by 2 { heap.set_ref(objects[at - 2], 0, objects[at]) }
+    heap.collect()
+    for at, ref in objects { expect heap.has(ref) == (at % 2 == 0) }
+  }
+}
+
 test "data that looks like a reference keeps nothing alive" {
   var heap = Heap.new(ram_pages: 2)
   (holder, target) = (heap.whole_page(), heap.whole_page())

@@ -221,6 +221,9 @@ pub inline fn Memory.touch<T: Tenant>(edit self, page: Page, edit tenant: T) {
   claim @state_of(page) is :resident
   claim if (old self).state_of(page) is :resident { @is_undisturbed_since(old self) }
 
+  // Each read from swap is counted, and nothing else is.
+  claim @traffic.faults == old @traffic.faults + Int((old self).state_of(page) is :swapped)
+
   // No page with objects is given up while there's an empty one.
   claim if (old self).has_empty_page(old tenant) {
     @has_kept(old self, tenant) and @traffic.swap_outs == old @traffic.swap_outs
@@ -294,6 +297,7 @@ fn Memory.bring_in<T: Tenant>(edit self, page: Page, edit tenant: T) {
     and tenant.holds_same(old tenant)
     and @contents() == (old self).contents()
   claim @state_of(page) is :resident
+  claim @traffic.faults == old @traffic.faults + Int((old self).state_of(page) is :swapped)
   claim if (old self).has_empty_page(old tenant) {
     @has_kept(old self, tenant) and @traffic.swap_outs == old @traffic.swap_outs
   }
@@ -325,6 +329,7 @@ fn Memory.choose_eviction<T: Tenant>(edit self, edit tenant: T) -> Eviction {
   claim @has_same_pages(old self)
     and result.frame < @frames.size
     and result.status is :swapped | :unmapped
+  claim @traffic.faults == old @traffic.faults
   claim tenant.is_right_for(@contents()) and tenant.holds_same(old tenant)
   claim every page in 0..@statuses.size {
     tenant.knows(

@@ -15,24 +15,30 @@ pub fn Tally.new() -> Tally { Tally {} }
 
 pub fn Tally.add_page(edit self) { @counted.add_page() }
 
+// A cell's count, in arithmetic that can't overflow.
+pub spec fn Tally.of(self, cell: Cell) -> Int {
+  if @counted.has(cell) { 1 + (@beyond_first.get(cell) else 0) } else { 0 }
+}
+
 pub fn Tally.count(self, cell: Cell) -> Int {
   // The collector reads only the bits, so a cell keeps its bit until the last count has gone.
   claim (result > 0) == @counted.has(cell)
+  claim result == @of(cell)
 
   if @counted.has(cell) { 1 + (@beyond_first.get(cell) else 0) } else { 0 }
 }
 
 pub fn Tally.increment(edit self, cell: Cell) {
-  claim @count(cell) == (old self).count(cell) + 1
-  claim every other: Cell { other == cell or @count(other) == (old self).count(other) }
+  claim @of(cell) == (old self).of(cell) + 1
+  claim every other: Cell { other == cell or @of(other) == (old self).of(other) }
 
   if @counted.has(cell) { @beyond_first.get_or_insert(cell, 0) += 1 } else { @counted.add(cell) }
 }
 
 pub fn Tally.decrement(edit self, cell: Cell) {
   require @counted.has(cell)
-  claim @count(cell) == (old self).count(cell) - 1
-  claim every other: Cell { other == cell or @count(other) == (old self).count(other) }
+  claim @of(cell) == (old self).of(cell) - 1
+  claim every other: Cell { other == cell or @of(other) == (old self).of(other) }
 
   if @beyond_first.is_empty() { return @counted.remove(cell) }
   edit extra = @beyond_first.get(cell) else return @counted.remove(cell)
