@@ -80,7 +80,11 @@ returns or you call `collect_fully`.
 | heap/routine.stet, heap/region.stet | Run a routine collection, on several threads. Nothing ever moves. |
 | heap/collector.stet | Runs a full collection, by ordinary marking. |
 | heap/space.stet, heap/object.stet | Cut pages into cells of one size, and lay objects out in them. |
+| heap/mutator.stet | Makes every write to an object, and keeps the counts right. |
 | heap/cell_set.stet, heap/counts.stet, heap/tally.stet | Hold the marks, bookmarks and roots. |
+| heap/links.stet, heap/proofs/ | Define what the claims say, and hold their lemmas. None of it runs. |
+
+To read a file without its claims, run `stet doc FILE --code`.
 
 A page is scanned for bookmarks only the first time it leaves. Its counts stand while it's back, and
 `set_ref` keeps them right, so later trips to swap cost almost nothing. A routine collection
@@ -103,6 +107,8 @@ requests, collects fully, and then runs a tenth of that through the report. On f
 | The report | 21 s | 3.3 s |
 | Peak memory | 3,561 MiB | 3,536 MiB |
 
+Those were timed before the proofs, whose changes cost up to 3%.
+
 Most of the time that's left is the real processor waiting for the objects that requests use. Of the
 memory, 3,350 MiB is simulated pages, and two thirds of those hold garbage that's waiting in swap.
 
@@ -112,20 +118,45 @@ collection about 20 ns for each.
 ## What's proved, and what isn't
 
 **Proved,** for every call that returns:
-- A routine collection moves no page into or out of RAM, and changes no word of the heap.
-- Adding or releasing a root changes that object's count by one, and no other's. The bit that the
-  collector reads stays set until the count is zero.
-- Allocating a cell or using an object's page sends nothing to swap while the list of empty pages
-  has one on it. That the list is right is only tested, as are the evictions made by
-  `set_ram_pages` and `collect_fully`.
+- A routine collection moves no page into or out of RAM, changes no word of the heap, and changes no
+  object's bookmarks.
+- Either kind of collection keeps every root, and all that any object it keeps points at. What it
+  keeps has the same words, in the same place. That holds for every cell size and any number of
+  regions.
+- A routine collection keeps every object that's in swap, and so all that those lead to.
+- Each count is exactly the number of references to its object from the other pages that are counted,
+  and every swapped page that holds objects is counted. A routine collection discounts just the pages
+  that have returned, and `Heap.bookmarks` gives just the references from swap. An `:ordinary` heap
+  keeps no counts.
+- Adding or releasing a bookmark or a root changes that object's count by one, and no other's. A cell
+  whose count isn't zero holds an object, and keeps its size.
+- No page that holds objects is given up while RAM has an empty one, whichever call makes the
+  eviction. The list of empty pages has every one.
+- Only a collection frees an object, and each page that's read back from swap counts as one fault.
 
-**Checked at run time,** by a panic: the collector never reads or writes a page that isn't resident,
-and never frees a bookmarked object. Using a freed object or an index outside an object's shape
-panics too.
+**Where the proofs stop:**
+- They say what's kept, and not what's freed. A collector that freed nothing would pass them.
+- They don't rule out a panic, or a call that never ends.
+- They read objects by the same `Header.decode` and `Link.decode` as the code does. Those are proved
+  to undo the encoding.
+- They assume that threads give a plain loop's result, and that the claims of std and bitset hold.
 
-**Only tested:** which objects survive. Random programs run beside a plain graph, and each
-collection has to keep exactly what the roots lead to, plus, if it's a routine one, what swapped
-pages lead to. The bookmarks are only tested too: every one is recounted after each step, and a
-routine collection has to leave them as they were. Other random programs run beside a plain heap
-(plain.tests), and have to match its every address, fault and figure. Objects larger than a page and
-the report's figures have tests of their own, and test/server.sh checks a run on real threads.
+**Checked at run time,** by a panic, on every call. The proofs rely on these:
+- No page is read or written unless it's resident. Only `Heap.has` looks at one that isn't.
+- No object is freed while its count isn't zero. This is what stops `collect_fully` from freeing
+  garbage that another swapped page still points at, and the counts that it reads are proved right.
+- A count only changes for a cell that holds an object.
+- A write stays inside its object, or inside its part of a large one.
+- An object that's used hasn't been freed, and an index is within its shape.
+
+**Only tested:** that garbage is freed, that a read gives what was last written to that slot, that
+those checks never stop a correct program, and the figures other than faults.
+- Random programs run beside a plain graph, with objects larger than a page and with several
+  regions. Each collection has to keep exactly what the roots lead to, plus, if it's a routine one,
+  what swapped pages lead to. Every bookmark is recounted after each step.
+- Others run beside a plain heap (plain.tests), and have to match its every address, fault and figure.
+- Objects with more than one level of spines and the report have tests of their own, and
+  test/server.sh checks a run on real threads.
+
+A program that imports this package proves some of its claims again, which adds about 40 seconds to
+its first `stet prove`.
