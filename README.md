@@ -129,7 +129,7 @@ collection about 20 ns for each.
   that have returned, and `Heap.bookmarks` gives just the references from swap. An `:ordinary` heap
   keeps no counts.
 - Adding or releasing a bookmark or a root changes that object's count by one, and no other's. A cell
-  whose count isn't zero holds an object, and keeps its size.
+  whose packed count isn't zero holds an object, and keeps its size.
 - No page that holds objects is given up while RAM has an empty one, whichever call makes the
   eviction. The list of empty pages has every one.
 - Only a collection frees an object, and each page that's read back from swap counts as one fault.

@@ -119,6 +119,8 @@ fn Collector.unlink_garbage(self, edit memory: Memory, edit ledger: Ledger) {
 
   for at, page in resident {
     invariant @has_spared(memory, ledger, old memory, old ledger)
+
+    // Each page is either unlinked or still to come, even if it leaves or returns meanwhile.
     invariant every other in 0..memory.page_count() {
       resident[at..].has(u32(other))
         or swapped.has(u32(other))
@@ -128,11 +130,7 @@ fn Collector.unlink_garbage(self, edit memory: Memory, edit ledger: Ledger) {
     @unlink(page, edit memory, edit ledger)
   }
 
-  for page in resident {
-    invariant @has_spared(memory, ledger, old memory, old ledger)
-
-    @free_unbookmarked(page, memory, edit ledger)
-  }
+  for page in resident { @free_unbookmarked(page, memory, edit ledger) }
 
   // Freeing what we can now often leaves an empty page to offer for the next one.
   for at, page in swapped {

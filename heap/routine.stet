@@ -144,9 +144,6 @@ fn free_garbage(garbage: [Garbage], memory: Memory, edit ledger: Ledger) {
         == ((old ledger).space.live.has(cell) and not is_listed(garbage[..at], cell))
     }
 
-    invariant ledger.is_in_order(words)
-      and knows_absent_pages(ledger, memory)
-      and ledger.marking == old ledger.marking
     invariant every target: Cell {
       ledger.count_of(target) == (old ledger).count_of(target)
         and ledger.sources(words).total(target)
@@ -318,11 +315,6 @@ fn scan(edit regions: [Region], memory: Memory, ledger: Ledger, numberings: [Num
   prove every cell: Cell {
     if is_in_ram(cell, memory, ledger.space) {
       discounts_for(regions, node_for(numberings, cell)) == sources.returned(memory, cell)
-    }
-  } by {
-    if is_in_ram(cell, memory, ledger.space) {
-      prove regions.map(region => region.discount_for(node_for(numberings, cell)))
-        == (old regions).map(region => sources.share_of(region.pages, cell))
     }
   }
 
