@@ -245,6 +245,14 @@ test "an object that can't fit is refused, and loses the heap no room" {
   expect heap.allocate(words: 3 * 511) succeeds
 }
 
+test "a large object's last part leaves the last page to its spine" {
+  var heap = Heap.new(ram_pages: each(3, 1), heap_pages: 3)
+
+  // This page has room for the last part. The first part and the spine need one each.
+  _ = heap.allocate(words: 1)
+  expect heap.allocate(words: 512) succeeds
+}
+
 test "short-lived objects never reach swap if collections run when they're due" {
   var heap = Heap.new(ram_pages: 8, marking: each(Marking.all))
   for _ in 0..400 {
