@@ -253,6 +253,40 @@ test "a large object's last part leaves the last page to its spine" {
   expect heap.allocate(words: 512) succeeds
 }
 
+// A large object, and some earlier ones whose pages may have room for its last part or its spines.
+data Squeeze { earlier: List<Size>, slots: Size, ram_pages: PageCount }
+
+fn Squeeze.draw(seed: Int) -> Squeeze {
+  var rng = random.new(seed)
+  sizes: List<Size> = [0, 1, 4, 5, 150, 200, 511]
+  whole_parts = [1, 2, 150, 200, 508, 509, 510, 659, 709, 1018][rng.below(10)]
+  Squeeze {
+    earlier: List.filled_by(rng.below(10), _ => sizes[rng.below(sizes.size)]),
+    slots: whole_parts * 511 + sizes[rng.below(sizes.size)],
+    ram_pages: [1, 2, 4, 2000][rng.below(4)],
+  }
+}
+
+fn Squeeze.heap(self, ram_pages: PageCount, heap_pages: PageCount) -> Heap {
+  var heap = Heap.new(2000, heap_pages)
+  for words in @earlier { _ = heap.allocate(words: words) }
+  heap.set_ram_pages(ram_pages)
+  heap
+}
+
+// How many pages they all take where nothing is short, and nothing is in swap.
+fn Squeeze.pages(self) -> Int {
+  var heap = @heap(2000, 2000)
+  _ = heap.allocate(words: @slots)
+  heap.stats().resident_pages
+}
+
+test "an object fits in a heap that has just enough pages, whichever are in swap" (seed: Int) {
+  squeeze = Squeeze.draw(seed)
+  var heap = squeeze.heap(squeeze.ram_pages, squeeze.pages() + each(0, 1))
+  expect heap.shape(heap.allocate(words: squeeze.slots)).words == squeeze.slots
+}
+
 test "short-lived objects never reach swap if collections run when they're due" {
   var heap = Heap.new(ram_pages: 8, marking: each(Marking.all))
   for _ in 0..400 {
