@@ -96,10 +96,9 @@ pub fn Heap.new(
 }
 
 // Makes an object whose references are none and whose words are 0. It never collects, and it
-// reads swap only if the heap is at its limit and the last room is there.
+// reads swap only if the object may take the heap to its limit, and there's room for it there.
 pub fn Heap.allocate(edit self, refs: Size = 0, words: Size = 0) -> Ref fails OutOfMemory {
-  // allow(may-not-terminate): a part is smaller than its whole, and three spines cover the largest heap.
-  if refs + words > max_slots { return @allocate_in_parts(refs, words) }
+  if refs + words > max_slots { return @allocate_in_parts(refs, words, spines_above: 0) }
   @allocate_cell(SlotCount(refs), SlotCount(words), is_spine: false)
 }
 
@@ -317,11 +316,17 @@ fn Heap.start_run(edit self, size: CellSize) -> Cell {
   mutator.start_run(edit @memory, edit @ledger, page, size)
 }
 
-fn Heap.allocate_in_parts(edit self, refs: Size, words: Size) -> Ref fails OutOfMemory {
-  // What plainly can't fit is refused here, before its parts push everything else out of RAM.
+// Makes a large object, or one of its parts. The spines above it are still to be made.
+fn Heap.allocate_in_parts(edit self, refs: Size, words: Size, spines_above: Int) -> Ref
+    fails OutOfMemory {
   slots = refs + words
-  pages_left = @ledger.space.unused_pages() + @heap_pages - @memory.page_count()
-  if slots / max_slots > pages_left { fail OutOfMemory { heap_pages: @heap_pages } }
+  if slots <= max_slots {
+    @spare_last_pages(SlotCount(slots), spines_above)
+    return @allocate_cell(SlotCount(refs), SlotCount(words), is_spine: false)
+  }
+
+  // What plainly can't fit is refused here, before its parts push everything else out of RAM.
+  if slots / max_slots > @pages_left() { fail OutOfMemory { heap_pages: @heap_pages } }
 
   // The spine comes last, or its own parts could push it out to swap before it was filled in.
   part_slots = slots_per_part(slots)
@@ -329,15 +334,30 @@ fn Heap.allocate_in_parts(edit self, refs: Size, words: Size) -> Ref fails OutOf
   for index in 0..slots.ceil_div(part_slots) {
     size = min(part_slots, slots - index * part_slots)
     part_refs = (refs - index * part_slots).clamp(0, size)
-    parts.push(@allocate(part_refs, size - part_refs))
+
+    // allow(may-not-terminate): a part is smaller than its whole, and three spines cover the largest heap.
+    parts.push(@allocate_in_parts(part_refs, size - part_refs, spines_above + 1))
   }
 
+  @spare_last_pages(SlotCount(parts.size + 2), spines_above)
   spine = @allocate_cell(SlotCount(parts.size), 2, is_spine: true)
   cell = Cell(spine.link.cell)
   for index, part in parts { @write_ref(cell, index, part.link.encode()) }
   @write_data(cell, parts.size, u64(refs))
   @write_data(cell, parts.size + 1, u64(words))
   spine
+}
+
+// A cell takes an unused page sooner than read swap. If the spines above it may need all that are
+// left, this brings in a page that it can share instead.
+fn Heap.spare_last_pages(edit self, slots: SlotCount, spines_above: Int) {
+  if @pages_left() > spines_above { return }
+  if @ledger.space.open_page(cell_size_for(1 + slots)) is some(page) { @touch(page) }
+}
+
+// How many more pages could hold objects.
+fn Heap.pages_left(self) -> Int {
+  @ledger.space.unused_pages() + @heap_pages - @memory.page_count()
 }
 
 fn Heap.page_with_room(edit self, size: CellSize) -> Page {

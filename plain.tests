@@ -70,23 +70,22 @@ pub fn PlainHeap.bookmarks(self) -> Map<Int, Int> {
   counts
 }
 
-pub fn PlainHeap.allocate(edit self, refs: Int, words: Int) -> Int fails NoRoom {
+pub fn PlainHeap.allocate(edit self, refs: Int, words: Int, depth: Int = 0) -> Int fails NoRoom {
   slots = refs + words
   if slots <= 511 {
-    return @place(Object { refs: List.filled(refs, none), words: List.filled(words, 0) })
+    return @place(Object { refs: List.filled(refs, none), words: List.filled(words, 0) }, depth)
   }
 
-  in_use = @pages.count(page => not page.cells.is_empty())
-  if slots / 511 > @heap_pages - in_use { fail NoRoom {} }
+  if slots / 511 > @pages_left() { fail NoRoom {} }
   part_slots = part_slots_for(slots)
   var parts = List<Int?>()
   for start in 0..slots by part_slots {
     size = min(part_slots, slots - start)
     part_refs = (refs - start).clamp(0, size)
-    parts.push(@allocate(part_refs, size - part_refs))
+    parts.push(@allocate(part_refs, size - part_refs, depth + 1))
   }
 
-  @place(Object { refs: parts, words: [u64(refs), u64(words)], is_spine: true })
+  @place(Object { refs: parts, words: [u64(refs), u64(words)], is_spine: true }, depth)
 }
 
 pub fn PlainHeap.get_ref(edit self, cell: Int, index: Int) -> Int? {
@@ -206,10 +205,10 @@ fn PlainHeap.find_slot(edit self, whole: Int, object_slot: Int) -> (Int, Int) {
   }
 }
 
-fn PlainHeap.place(edit self, take object: Object) -> Int fails NoRoom {
+fn PlainHeap.place(edit self, take object: Object, depth: Int) -> Int fails NoRoom {
   cells_per_page = 512 / (1 + object.refs.size + object.words.size).round_up(2)
   size = 512 / cells_per_page / 2 * 2
-  page = @page_with_room(size)
+  page = @page_with_room(size, depth)
   @touch(page)
   var cell = page * 512
   while @objects.has(cell) { cell += size }
@@ -221,7 +220,14 @@ fn PlainHeap.place(edit self, take object: Object) -> Int fails NoRoom {
   cell
 }
 
-fn PlainHeap.page_with_room(edit self, size: Int) -> Int fails NoRoom {
+fn PlainHeap.pages_left(self) -> Int {
+  @heap_pages - @pages.count(page => not page.cells.is_empty())
+}
+
+// A part leaves a page for each spine above it, if it can.
+fn PlainHeap.page_with_room(edit self, size: Int, depth: Int) -> Int fails NoRoom {
+  open = @last_in(:open(size)) else @last_in(:open_in_swap(size))
+  if open is some(page) and @pages_left() <= depth { return page }
   if (@last_in(:open(size)) else @last_in(:empty) else @last_in(:unmapped)) is some(page) {
     return page
   }

@@ -206,6 +206,11 @@ pub fn Space.swapped_page_with_room(self, size: CellSize) -> Page? {
   @page_in(:open_in_swap(size))
 }
 
+// A page that has both objects and room for this size, and is resident if any such page is.
+pub fn Space.open_page(self, size: CellSize) -> Page? {
+  @page_in(:open(size)) else @page_in(:open_in_swap(size))
+}
+
 // Takes the cell that `take_cell` would, if it's the next in a run.
 pub inline fn Space.take_from_run(edit self, size: CellSize) -> Cell? {
   claim if result is some(cell) {
