@@ -241,7 +241,6 @@ test "an object that can't fit is refused, and loses the heap no room" {
   }
 
   expect message == "the heap has no room within its limit, heap_pages = 4"
-  heap.collect_fully()
   expect heap.allocate(words: 3 * 511) succeeds
 }
 
