@@ -98,6 +98,11 @@ pub fn Heap.new(
 // Makes an object whose references are none and whose words are 0. It never collects, and it
 // reads swap only if the object may take the heap to its limit, and there's room for it there.
 pub fn Heap.allocate(edit self, refs: Size = 0, words: Size = 0) -> Ref fails OutOfMemory {
+  // A refusal takes no room, and moves no page.
+  claim if fails {
+    identical(@memory, old @memory) and identical(@ledger, old @ledger)
+  }
+
   if refs + words > max_slots { return @allocate_in_parts(refs, words, spines_above: 0) }
   @allocate_cell(SlotCount(refs), SlotCount(words), is_spine: false)
 }

@@ -286,6 +286,15 @@ test "an object fits in a heap that has just enough pages, whichever are in swap
   expect heap.shape(heap.allocate(words: squeeze.slots)).words == squeeze.slots
 }
 
+test "an object is refused by a heap that's a page short, which stays as it was" (seed: Int) {
+  squeeze = Squeeze.draw(seed)
+  var heap = squeeze.heap(squeeze.ram_pages, squeeze.pages())
+  _ = heap.whole_page()
+  before = heap.stats()
+  expect heap.allocate(words: squeeze.slots) fails OutOfMemory { .. }
+  expect heap.stats() == before
+}
+
 test "short-lived objects never reach swap if collections run when they're due" {
   var heap = Heap.new(ram_pages: 8, marking: each(Marking.all))
   for _ in 0..400 {
