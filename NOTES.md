@@ -22,9 +22,10 @@
 ## Other rules that a user would notice
 - A page fault is a read from swap. Mapping a blank page isn't one, and an offered page isn't written.
 - Allocation grows the heap sooner than read swap. At `heap_pages`, it uses the room on swapped pages.
+  A large object's parts do so up to three pages sooner, to leave room for the rest of it.
 - A page holds cells of one size, so `OutOfMemory` can come while other sizes still have room.
-- An object of more than 511 slots is stored in parts, each of which counts in `Stats.objects`. If it
-  just fails to fit, the parts made so far are left as garbage.
+- An object of more than 511 slots is stored in parts, each of which counts in `Stats.objects`.
+- An object that's refused takes no room and moves no page. What's in swap never decides whether one fits.
 - `collect_if_due` collects once a quarter of the RAM has been allocated since the last collection.
 - Roots are counted: an object that's rooted twice has to be unrooted twice.
 - A reference within one page gets no bookmark, since its target leaves and returns with that page.

@@ -103,7 +103,7 @@ pub fn Heap.allocate(edit self, refs: Size = 0, words: Size = 0) -> Ref fails Ou
     identical(@memory, old @memory) and identical(@ledger, old @ledger)
   }
 
-  if refs + words > max_slots { return @allocate_in_parts(refs, words, spines_above: 0) }
+  if refs + words > max_slots { return @allocate_large(refs, words) }
   @allocate_cell(SlotCount(refs), SlotCount(words), is_spine: false)
 }
 
@@ -321,6 +321,44 @@ fn Heap.start_run(edit self, size: CellSize) -> Cell {
   mutator.start_run(edit @memory, edit @ledger, page, size)
 }
 
+// What can't fit is refused here, before its parts push everything else out of RAM.
+fn Heap.allocate_large(edit self, refs: Size, words: Size) -> Ref {
+  slots = refs + words
+  if slots / max_slots > @pages_left() or @pages_for(slots) > @pages_left() {
+    fail OutOfMemory { heap_pages: @heap_pages }
+  }
+
+  @allocate_in_parts(refs, words, spines_above: 0) catch OutOfMemory(_) {
+    panic("an object that's accepted has room for all its parts")
+  }
+}
+
+// How many unused pages an object needs, if it shares all the others that it can.
+fn Heap.pages_for(self, slots: Size) -> Int {
+  var cells = Map<CellSize, Int>(), pages = 0
+  count_cells(slots, 1, edit cells)
+  for size, count in cells { pages += @ledger.space.pages_for(size, count) }
+  pages
+}
+
+// Adds up how many cells of each size it takes to hold some objects, with their parts.
+fn count_cells(slots: Size, objects: Int, edit cells: Map<CellSize, Int>) {
+  if slots <= max_slots {
+    cells.get_or_insert(cell_size_for(1 + slots), 0) += objects
+    return
+  }
+
+  part_slots = slots_per_part(slots)
+  parts = slots.ceil_div(part_slots)
+
+  // allow(may-not-terminate): this goes as deep as `allocate_in_parts` does.
+  count_cells(part_slots, objects * (parts - 1), edit cells)
+  count_cells(slots - (parts - 1) * part_slots, objects, edit cells)
+
+  // The spine has a reference to each part, and two words for the shape.
+  count_cells(parts + 2, objects, edit cells)
+}
+
 // Makes a large object, or one of its parts. The spines above it are still to be made.
 fn Heap.allocate_in_parts(edit self, refs: Size, words: Size, spines_above: Int) -> Ref
     fails OutOfMemory {
@@ -329,9 +367,6 @@ fn Heap.allocate_in_parts(edit self, refs: Size, words: Size, spines_above: Int)
     @spare_last_pages(SlotCount(slots), spines_above)
     return @allocate_cell(SlotCount(refs), SlotCount(words), is_spine: false)
   }
-
-  // What plainly can't fit is refused here, before its parts push everything else out of RAM.
-  if slots / max_slots > @pages_left() { fail OutOfMemory { heap_pages: @heap_pages } }
 
   // The spine comes last, or its own parts could push it out to swap before it was filled in.
   part_slots = slots_per_part(slots)

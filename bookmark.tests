@@ -371,9 +371,10 @@ fn Trial.pick(edit self) -> Ref { @rng.choice(@objects()) else panic("there's an
 fn Trial.allocate(edit self) {
   shape = @shapes[@rng.below(@shapes.size)]
   is_large = shape.refs + shape.words > 511
+  stats = @heap.stats()
   ref = @heap.allocate(shape.refs, shape.words) catch OutOfMemory(_) {
-    if is_large { return @add_parts() }
-    stats = @heap.stats()
+    expect @heap.stats() == stats
+    if is_large { return }
     expect stats.resident_pages + stats.swapped_pages == @heap.heap_pages
     expect @empty_pages().is_empty()
     return
@@ -395,7 +396,7 @@ fn Trial.allocate(edit self) {
   @add_parts()
 }
 
-// Adds the cells that a large object has just taken, even if it then didn't fit.
+// Adds the cells that a large object has just taken.
 fn Trial.add_parts(edit self) {
   for page, cells in copy @heap.ledger.space.live.pages {
     for cell in cell_set.cells_in(page, cells) {

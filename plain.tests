@@ -70,19 +70,28 @@ pub fn PlainHeap.bookmarks(self) -> Map<Int, Int> {
   counts
 }
 
-pub fn PlainHeap.allocate(edit self, refs: Int, words: Int, depth: Int = 0) -> Int fails NoRoom {
+// A large object is tried on a copy, so that a refusal changes nothing.
+pub fn PlainHeap.allocate(edit self, refs: Int, words: Int) -> Int fails NoRoom {
+  if refs + words > 511 {
+    var trial = copy self
+    _ = trial.build(refs, words, 0)
+  }
+
+  @build(refs, words, 0)
+}
+
+fn PlainHeap.build(edit self, refs: Int, words: Int, depth: Int) -> Int fails NoRoom {
   slots = refs + words
   if slots <= 511 {
     return @place(Object { refs: List.filled(refs, none), words: List.filled(words, 0) }, depth)
   }
 
-  if slots / 511 > @pages_left() { fail NoRoom {} }
   part_slots = part_slots_for(slots)
   var parts = List<Int?>()
   for start in 0..slots by part_slots {
     size = min(part_slots, slots - start)
     part_refs = (refs - start).clamp(0, size)
-    parts.push(@allocate(part_refs, size - part_refs, depth + 1))
+    parts.push(@build(part_refs, size - part_refs, depth + 1))
   }
 
   @place(Object { refs: parts, words: [u64(refs), u64(words)], is_spine: true }, depth)

@@ -211,6 +211,20 @@ pub fn Space.open_page(self, size: CellSize) -> Page? {
   @page_in(:open(size)) else @page_in(:open_in_swap(size))
 }
 
+// How many unused pages some cells would take, once they had filled the open ones.
+pub fn Space.pages_for(self, size: CellSize, cells: Int) -> Int {
+  cells_per_page = page_words / size
+  var left = cells
+  for pool in [Pool.open(size), Pool.open_in_swap(size)] {
+    for page in @pools[pool.index()] {
+      left -= cells_per_page - @live.pages[page].sum(bits => bits.count_ones())
+      if left <= 0 { return 0 }
+    }
+  }
+
+  left.ceil_div(cells_per_page)
+}
+
 // Takes the cell that `take_cell` would, if it's the next in a run.
 pub inline fn Space.take_from_run(edit self, size: CellSize) -> Cell? {
   claim if result is some(cell) {
