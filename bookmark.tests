@@ -305,6 +305,14 @@ test "short-lived objects never reach swap if collections run when they're due" 
   expect heap.stats() is Stats { collections: 50, swap_outs: 0, resident_pages: 2, .. }
 }
 
+test "more RAM doesn't make short-lived objects fill the heap" {
+  var heap = Heap.new(ram_pages: each(4, 16, 17), heap_pages: 4)
+  for _ in 0..400 {
+    expect heap.allocate(words: 7) succeeds
+    heap.collect_if_due()
+  }
+}
+
 test "the room on a page is used again once it has returned" {
   var heap = Heap.new(ram_pages: 1)
   (small, other) = (heap.allocate(), heap.whole_page())
