@@ -313,6 +313,27 @@ test "more RAM doesn't make short-lived objects fill the heap" {
   }
 }
 
+test "garbage in RAM never keeps a program refused, if it collects when that's due" (seed: Int) {
+  var rng = random.new(seed)
+  (kept, words) = (rng.below(40), rng.below(1200))
+  heap_pages = kept + 4 + rng.below(10)
+  var heap = Heap.new(heap_pages * (1 + rng.below(8)), heap_pages, each(Marking.all))
+  for _ in 0..kept { heap.root(heap.whole_page()) }
+  for _ in 0..200 {
+    _ = heap.allocate(words: words) catch OutOfMemory(_) {
+      heap.collect_if_due()
+      expect heap.allocate(words: words) succeeds
+    }
+
+    heap.collect_if_due()
+  }
+
+  // One refusal is worth one collection.
+  collections = heap.stats().collections
+  heap.collect_if_due()
+  expect heap.stats().collections == collections
+}
+
 test "the room on a page is used again once it has returned" {
   var heap = Heap.new(ram_pages: 1)
   (small, other) = (heap.allocate(), heap.whole_page())
