@@ -26,7 +26,8 @@
 - A page holds cells of one size, so `OutOfMemory` can come while other sizes still have room.
 - An object of more than 511 slots is stored in parts, each of which counts in `Stats.objects`.
 - An object that's refused takes no room and moves no page. What's in swap never decides whether one fits.
-- `collect_if_due` collects once a quarter of the RAM has been allocated since the last collection.
+- `collect_if_due` collects once a quarter of the RAM, or of `heap_pages` if that's less, has been
+  allocated since the last collection, or once an object has been refused.
 - Roots are counted: an object that's rooted twice has to be unrooted twice.
 - A reference within one page gets no bookmark, since its target leaves and returns with that page.
 - `collect_fully` keeps rule 3, by bringing a page back before it frees what that page points at.

@@ -75,6 +75,7 @@ pub type Heap {
   collections: Size = 0,
   collection_faults: Int = 0,
   words_since_collection: Int = 0,
+  has_refused_since_collection: Bool = false,
 }
   // The ledger has each page in the right pool, so it knows of every empty page that's in RAM. Each
   // swapped page is counted, and each count is just the number of references on counted pages.
@@ -222,10 +223,12 @@ pub fn Heap.collect(edit self) {
   @count_collection()
 }
 
-// Calls `collect` if a quarter of the RAM has been allocated since the last collection. It's cheap
-// otherwise, so call it wherever all that you need is rooted, such as between requests.
+// Calls `collect` if, since the last collection, an object has been refused or a quarter of the RAM
+// that the heap can use has been allocated. It's cheap otherwise, so call it wherever all that you
+// need is rooted, such as between requests.
 pub fn Heap.collect_if_due(edit self) {
-  if @words_since_collection >= @memory.ram_pages * memory.page_words / 4 { @collect() }
+  usable_words = min(@memory.ram_pages, @heap_pages) * memory.page_words
+  if @has_refused_since_collection or @words_since_collection >= usable_words / 4 { @collect() }
 }
 
 // Frees every object that no root leads to. This may read the whole heap back from swap.
@@ -299,6 +302,13 @@ spec fn Heap.is_in_swap(self, cell: Cell) -> Bool {
 fn Heap.count_collection(edit self) {
   @collections += 1
   @words_since_collection = 0
+  @has_refused_since_collection = false
+}
+
+// A full heap can't allocate its way to the next collection, so a refusal makes one due.
+fn Heap.refuse(edit self) -> OutOfMemory {
+  @has_refused_since_collection = true
+  OutOfMemory { heap_pages: @heap_pages }
 }
 
 inline fn Heap.allocate_cell(edit self, refs: SlotCount, words: SlotCount, is_spine: Bool) -> Ref {
@@ -324,10 +334,7 @@ fn Heap.start_run(edit self, size: CellSize) -> Cell {
 // What can't fit is refused here, before its parts push everything else out of RAM.
 fn Heap.allocate_large(edit self, refs: Size, words: Size) -> Ref {
   slots = refs + words
-  if slots / max_slots > @pages_left() or @pages_for(slots) > @pages_left() {
-    fail OutOfMemory { heap_pages: @heap_pages }
-  }
-
+  if slots / max_slots > @pages_left() or @pages_for(slots) > @pages_left() { fail @refuse() }
   @allocate_in_parts(refs, words, spines_above: 0) catch OutOfMemory(_) {
     panic("an object that's accepted has room for all its parts")
   }
@@ -405,7 +412,7 @@ fn Heap.page_with_room(edit self, size: CellSize) -> Page {
 
   if @ledger.space.page_with_room(size) is some(page) { return page }
   if @memory.page_count() < @heap_pages { return @add_page() }
-  @ledger.space.swapped_page_with_room(size) else fail OutOfMemory { heap_pages: @heap_pages }
+  @ledger.space.swapped_page_with_room(size) else fail @refuse()
 }
 
 fn Heap.add_page(edit self) -> Page {

@@ -26,6 +26,7 @@ pub type PlainHeap {
   frames: List<Int> = [],
   hand: Int = 0,
   words_since_collection: Int = 0,
+  has_refused: Bool = false,
   faults: Int = 0,
   swap_outs: Int = 0,
   offers: Int = 0,
@@ -70,14 +71,19 @@ pub fn PlainHeap.bookmarks(self) -> Map<Int, Int> {
   counts
 }
 
-// A large object is tried on a copy, so that a refusal changes nothing.
+// A large object is tried on a copy, so that a refusal leaves none of its parts.
 pub fn PlainHeap.allocate(edit self, refs: Int, words: Int) -> Int fails NoRoom {
-  if refs + words > 511 {
-    var trial = copy self
-    _ = trial.build(refs, words, 0)
-  }
+  {
+    if refs + words > 511 {
+      var trial = copy self
+      _ = trial.build(refs, words, 0)
+    }
 
-  @build(refs, words, 0)
+    @build(refs, words, 0)
+  } catch e {
+    @has_refused = true
+    fail e
+  }
 }
 
 fn PlainHeap.build(edit self, refs: Int, words: Int, depth: Int) -> Int fails NoRoom {
@@ -129,7 +135,7 @@ pub fn PlainHeap.set_ram_pages(edit self, ram_pages: Int) {
 }
 
 pub fn PlainHeap.collect_if_due(edit self) {
-  if @words_since_collection >= @ram_pages * 128 { @collect() }
+  if @has_refused or @words_since_collection >= min(@ram_pages, @heap_pages) * 128 { @collect() }
 }
 
 pub fn PlainHeap.collect(edit self) {
@@ -185,6 +191,7 @@ fn PlainHeap.roots(self) -> List<Int> {
 fn PlainHeap.count_collection(edit self) {
   @collections += 1
   @words_since_collection = 0
+  @has_refused = false
 }
 
 fn PlainHeap.sweep(edit self, page: Int, survivors: Set<Int>) {
