@@ -80,6 +80,16 @@ pub type Heap {
   // The ledger has each page in the right pool, so it knows of every empty page that's in RAM. Each
   // swapped page is counted, and each count is just the number of references on counted pages.
   claim @memory.agrees_with(@ledger)
+  // Nothing is freed until the caller asks, so it has time to root a new object.
+  claim every method except [collect, collect_if_due, collect_fully] {
+    @has_all_objects_of(old self)
+  }
+  // Only the caller changes the roots or the size of RAM, and nothing changes the marking.
+  claim every method except [root, unroot] {
+    every cell: Cell { @roots.of(cell) == (old @roots).of(cell) }
+  }
+  claim every method except [set_ram_pages] { @memory.ram_pages == old @memory.ram_pages }
+  claim every method { @ledger.marking == old @ledger.marking }
 
 // Makes a heap that can grow to `heap_pages`, of which `ram_pages` fit in RAM at once.
 pub fn Heap.new(
@@ -87,6 +97,8 @@ pub fn Heap.new(
   heap_pages: PageCount = memory.max_pages,
   marking: Marking = :bookmarking,
 ) -> Heap {
+  claim result.memory.ram_pages == ram_pages and result.ledger.marking == marking
+
   Heap {
     heap_pages,
     memory: Memory.new(ram_pages),
@@ -227,6 +239,9 @@ pub fn Heap.collect(edit self) {
 // that the heap can use has been allocated. It's cheap otherwise, so call it wherever all that you
 // need is rooted, such as between requests.
 pub fn Heap.collect_if_due(edit self) {
+  claim if old @ledger.marking is :bookmarking { @memory.is_undisturbed_since(old @memory) }
+  claim @has_kept_what_is_held(old self)
+
   usable_words = min(@memory.ram_pages, @heap_pages) * memory.page_words
   if @has_refused_since_collection or @words_since_collection >= usable_words / 4 { @collect() }
 }
@@ -247,7 +262,10 @@ pub fn Heap.collect_fully(edit self) {
 pub fn Heap.set_ram_pages(edit self, ram_pages: PageCount) {
   // No page with objects is given up while an empty one is left.
   claim if @memory.has_empty_page(@ledger) { @memory.has_kept(old @memory, @ledger) }
-  claim @memory.frames.size <= ram_pages
+
+  // No more pages leave than have to.
+  claim @memory.ram_pages == ram_pages
+    and @memory.frames.size == min(old @memory.frames.size, ram_pages)
 
   @memory.resize(ram_pages, edit @ledger)
 }
@@ -264,6 +282,8 @@ pub fn Heap.bookmarks(self, ref: Ref) -> Int {
 }
 
 pub fn Heap.stats(self) -> Stats {
+  claim result.faults == @memory.traffic.faults
+
   Stats {
     faults: @memory.traffic.faults,
     swap_outs: @memory.traffic.swap_outs,
@@ -279,6 +299,12 @@ pub fn Heap.stats(self) -> Stats {
 spec fn Heap.has_changed_roots(self, before: Heap, ref: Ref, change: Int) -> Bool {
   every cell: Cell {
     @roots.of(cell) == before.roots.of(cell) + if cell == ref.link.cell { change } else { 0 }
+  }
+}
+
+spec fn Heap.has_all_objects_of(self, before: Heap) -> Bool {
+  every cell: Cell {
+    @ledger.space.live.has(cell) or not before.ledger.space.live.has(cell)
   }
 }
 

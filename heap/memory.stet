@@ -70,6 +70,7 @@ pub type Memory {
 }
   claim @statuses.size <= max_pages and @frame_of.size == @statuses.size
   claim @words.size == @statuses.size * page_words
+  claim @frames.size <= @ram_pages
   // The frames have each resident page once, and no other.
   claim every frame, page in @frames {
     page < @statuses.size and @statuses[page] is :idle | :used and @frame_of[page] == frame
@@ -255,14 +256,13 @@ pub fn Memory.resize<T: Tenant>(edit self, ram_pages: PageCount, edit tenant: T)
   claim @agrees_with(tenant)
     and tenant.holds_same(old tenant)
     and @contents() == (old self).contents()
-  claim @frames.size <= ram_pages
+  claim @ram_pages == ram_pages and @frames.size == min(old @frames.size, ram_pages)
 
   // No page with objects is given up unless all the empty ones have been.
   claim if @has_empty_page(tenant) {
     @has_kept(old self, tenant) and @traffic.swap_outs == old @traffic.swap_outs
   }
 
-  @ram_pages = ram_pages
   while @frames.size > ram_pages {
     // No page becomes empty meanwhile, so if one is left, there was one at each eviction so far.
     invariant if @has_empty_page(tenant) {
@@ -271,6 +271,8 @@ pub fn Memory.resize<T: Tenant>(edit self, ram_pages: PageCount, edit tenant: T)
 
     @give_up_frame(edit tenant)
   }
+
+  @ram_pages = ram_pages
 }
 
 fn Memory.give_up_frame<T: Tenant>(edit self, edit tenant: T) {
