@@ -84,6 +84,10 @@ pub type Heap {
   claim every method except [collect, collect_if_due, collect_fully] {
     @has_all_objects_of(old self)
   }
+  // Nor does any call but a write change an object.
+  claim every pub method except [collect, collect_if_due, collect_fully, set_ref, set_word] {
+    @has_contents_of(old self)
+  }
   // Only the caller changes the roots or the size of RAM, and nothing changes the marking.
   claim every method except [root, unroot] {
     every cell: Cell { @roots.of(cell) == (old @roots).of(cell) }
@@ -321,6 +325,20 @@ spec fn Heap.has_kept_what_is_held(self, before: Heap) -> Bool {
     and links.keeps_contents(was, had, @memory.contents(), @ledger.space)
 }
 
+spec fn Heap.has_contents_of(self, before: Heap) -> Bool {
+  mutator.keeps_objects(@memory, @ledger, before.memory, before.ledger)
+}
+
+spec fn Heap.has_changed_only(self, before: Heap, cell: Cell) -> Bool {
+  @ledger.holds_same(before.ledger)
+    and memory.differ_only_on(@memory.contents(), before.memory.contents(), page_of(cell))
+    and mutator.spares_neighbors(@memory, before.memory, before.ledger, cell)
+}
+
+spec fn Heap.has_no_object_at(self, address: Address) -> Bool {
+  not cell_set.holds(@ledger.space.live.on(page_of(address)), memory.offset_of(address))
+}
+
 spec fn Heap.is_in_swap(self, cell: Cell) -> Bool {
   @ledger.space.live.has(cell) and @memory.state_of(page_of(cell)) is :swapped
 }
@@ -338,6 +356,9 @@ fn Heap.refuse(edit self) -> OutOfMemory {
 }
 
 inline fn Heap.allocate_cell(edit self, refs: SlotCount, words: SlotCount, is_spine: Bool) -> Ref {
+  claim @has_contents_of(old self)
+  claim if succeeds { (old self).has_no_object_at(result.link.cell) }
+
   size = cell_size_for(ObjectSize(1 + refs + words))
   cell = mutator.take_from_run(@memory, edit @ledger, size) else @start_run(size)
   @memory.touch_resident(page_of(cell))
@@ -350,7 +371,10 @@ inline fn Heap.allocate_cell(edit self, refs: SlotCount, words: SlotCount, is_sp
 }
 
 fn Heap.start_run(edit self, size: CellSize) -> Cell {
-  claim if succeeds { mutator.is_blank(@memory, @ledger, result, size) }
+  claim @has_contents_of(old self)
+  claim if succeeds {
+    mutator.is_blank(@memory, @ledger, result, size) and (old self).has_no_object_at(result)
+  }
 
   page = @page_with_room(size)
   @touch(page)
@@ -395,6 +419,8 @@ fn count_cells(slots: Size, objects: Int, edit cells: Map<CellSize, Int>) {
 // Makes a large object, or one of its parts. The spines above it are still to be made.
 fn Heap.allocate_in_parts(edit self, refs: Size, words: Size, spines_above: Int) -> Ref
     fails OutOfMemory {
+  claim @has_contents_of(old self)
+
   slots = refs + words
   if slots <= max_slots {
     @spare_last_pages(SlotCount(slots), spines_above)
@@ -405,6 +431,8 @@ fn Heap.allocate_in_parts(edit self, refs: Size, words: Size, spines_above: Int)
   part_slots = slots_per_part(slots)
   var parts = List<Ref>()
   for index in 0..slots.ceil_div(part_slots) {
+    invariant @has_contents_of(old self)
+
     size = min(part_slots, slots - index * part_slots)
     part_refs = (refs - index * part_slots).clamp(0, size)
 
@@ -414,11 +442,22 @@ fn Heap.allocate_in_parts(edit self, refs: Size, words: Size, spines_above: Int)
 
   @spare_last_pages(SlotCount(parts.size + 2), spines_above)
   spine = @allocate_cell(SlotCount(parts.size), 2, is_spine: true)
-  cell = Cell(spine.link.cell)
-  for index, part in parts { @write_ref(cell, index, part.link.encode()) }
-  @write_data(cell, parts.size, u64(refs))
-  @write_data(cell, parts.size + 1, u64(words))
+  prove @has_contents_of(old self) and (old self).has_no_object_at(spine.link.cell)
+  @fill_spine(Cell(spine.link.cell), parts, Shape { refs, words })
   spine
+}
+
+fn Heap.fill_spine(edit self, cell: Cell, parts: [Ref], shape: Shape) {
+  claim @has_changed_only(old self, cell)
+
+  for index, part in parts {
+    invariant @has_changed_only(old self, cell)
+
+    @write_ref(cell, index, part.link.encode())
+  }
+
+  @write_data(cell, parts.size, u64(shape.refs))
+  @write_data(cell, parts.size + 1, u64(shape.words))
 }
 
 // A cell takes an unused page sooner than read swap. If the spines above it may need all that are
@@ -435,6 +474,7 @@ fn Heap.pages_left(self) -> Int {
 
 fn Heap.page_with_room(edit self, size: CellSize) -> Page {
   claim if succeeds { @ledger.space.can_hold(result, size) }
+  claim @has_contents_of(old self)
 
   if @ledger.space.page_with_room(size) is some(page) { return page }
   if @memory.page_count() < @heap_pages { return @add_page() }
@@ -443,6 +483,7 @@ fn Heap.page_with_room(edit self, size: CellSize) -> Page {
 
 fn Heap.add_page(edit self) -> Page {
   claim @ledger.space.live.on(result) == no_bits and result < @memory.page_count()
+  claim @has_contents_of(old self)
 
   @memory.add_page()
   @ledger.add_page()

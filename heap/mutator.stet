@@ -21,6 +21,7 @@ pub inline fn write_ref(
   claim memory.agrees_with(ledger)
     and ledger.has_same_pages(old ledger)
     and has_set(memory, old memory, cell, 1 + index, word)
+  claim spares_neighbors(memory, old memory, ledger, cell)
 
   before = memory.word_after(cell, 1 + index)
   memory.write(cell, 1 + index, word)
@@ -33,6 +34,7 @@ pub inline fn write_data(edit memory: Memory, ledger: Ledger, cell: Cell, slot: 
   require ledger.space.live.has(cell), Header.decode(memory.word_after(cell, 0)).holds_data(slot)
   proved require memory.agrees_with(ledger)
   claim memory.agrees_with(ledger) and has_set(memory, old memory, cell, 1 + slot, word)
+  claim spares_neighbors(memory, old memory, ledger, cell)
 
   memory.write(cell, 1 + slot, word)
   proof sets_slot(old memory, memory, ledger, cell, slot, word)
@@ -47,11 +49,41 @@ pub spec fn has_set(memory: Memory, before: Memory, cell: Cell, distance: Int, w
       == page_in(before.contents(), page).with_item_at(offset_of(cell) + distance, word)
 }
 
+// Whether the other objects on a cell's page have the same words.
+pub spec fn spares_neighbors(memory: Memory, before: Memory, ledger: Ledger, cell: Cell) -> Bool {
+  page = page_of(cell)
+  (was, now) = (page_in(before.contents(), page), page_in(memory.contents(), page))
+  every offset in 0..page_words {
+    if holds(ledger.space.live.on(page), offset) and offset != offset_of(cell) {
+      have_same_cell(was, now, offset, ledger.space.size_on(page))
+    }
+  }
+}
+
+// Whether each object that was there still is, in a cell with the same size and the same words.
+pub spec fn keeps_objects(memory: Memory, ledger: Ledger, before: Memory, had: Ledger) -> Bool {
+  every page in 0..had.space.page_count() {
+    size = had.space.size_on(page)
+    every offset in 0..page_words {
+      if holds(had.space.live.on(page), offset) {
+        holds(ledger.space.live.on(page), offset)
+          and ledger.space.size_on(page) == size
+          and have_same_cell(
+            page_in(before.contents(), page),
+            page_in(memory.contents(), page),
+            offset,
+            size,
+          )
+      }
+    }
+  }
+}
+
 // Makes a blank cell into an object.
 pub inline fn write_header(edit memory: Memory, ledger: Ledger, cell: Cell, header: Header) {
   proved require memory.agrees_with(ledger)
     and is_blank(memory, ledger, cell, 1 + header.refs + header.words)
-  claim memory.agrees_with(ledger)
+  claim memory.agrees_with(ledger) and has_set(memory, old memory, cell, 0, header.encode())
 
   memory.write(cell, 0, header.encode())
   proof {
@@ -89,6 +121,8 @@ pub fn start_run(edit memory: Memory, edit ledger: Ledger, page: Page, size: Cel
     and memory.state_of(page) is :resident
     and ledger.space.can_hold(page, size)
   claim memory.agrees_with(ledger) and is_blank(memory, ledger, result, size)
+  claim keeps_objects(memory, ledger, old memory, old ledger)
+    and not (old ledger).space.live.has(result)
 
   cell = ledger.space.take_cell(page, size)
   end = ledger.space.start_run(cell, size)
