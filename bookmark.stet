@@ -141,6 +141,10 @@ pub fn Heap.shape(edit self, ref: Ref) -> Shape {
 }
 
 pub fn Heap.get_ref(edit self, ref: Ref, index: Int) -> Ref? {
+  claim if not (old self).header_of(ref).is_spine {
+    stands_for((old self).word_of(ref, 1 + index), result)
+  }
+
   cell = @cell_of(ref)
   header = @header(cell)
   word = if header.holds_ref(index) {
@@ -154,6 +158,10 @@ pub fn Heap.get_ref(edit self, ref: Ref, index: Int) -> Ref? {
 
 pub fn Heap.set_ref(edit self, ref: Ref, index: Int, target: Ref?) {
   require if target is some(to) { @has(to) } else { true }
+  claim if not (old self).header_of(ref).is_spine {
+    @has_set(old self, ref, 1 + index, @word_of(ref, 1 + index))
+      and stands_for(@word_of(ref, 1 + index), target)
+  }
 
   cell = @cell_of(ref)
   header = @header(cell)
@@ -167,6 +175,9 @@ pub fn Heap.set_ref(edit self, ref: Ref, index: Int, target: Ref?) {
 }
 
 pub fn Heap.get_word(edit self, ref: Ref, index: Int) -> u64 {
+  spec layout = (old self).header_of(ref)
+  claim if not layout.is_spine { result == (old self).word_of(ref, 1 + layout.refs + index) }
+
   @prefetch_word(ref, index)
   cell = @cell_of(ref)
   header = @header(cell)
@@ -175,6 +186,9 @@ pub fn Heap.get_word(edit self, ref: Ref, index: Int) -> u64 {
 }
 
 pub fn Heap.set_word(edit self, ref: Ref, index: Int, word: u64) {
+  spec layout = (old self).header_of(ref)
+  claim if not layout.is_spine { @has_set(old self, ref, 1 + layout.refs + index, word) }
+
   cell = @cell_of(ref)
   header = @header(cell)
   if header.holds_word(index) {
@@ -333,6 +347,27 @@ spec fn Heap.has_changed_only(self, before: Heap, cell: Cell) -> Bool {
   @ledger.holds_same(before.ledger)
     and memory.differ_only_on(@memory.contents(), before.memory.contents(), page_of(cell))
     and mutator.spares_neighbors(@memory, before.memory, before.ledger, cell)
+}
+
+spec fn Heap.word_of(self, ref: Ref, distance: Int) -> u64 {
+  cell = ref.link.cell
+  memory.page_in(@memory.contents(), page_of(cell)).get(memory.offset_of(cell) + distance) else 0
+}
+
+spec fn Heap.header_of(self, ref: Ref) -> Header { Header.decode(@word_of(ref, 0)) }
+
+spec fn stands_for(word: u64, target: Ref?) -> Bool {
+  if target is some(to) { Link.decode(word) == to.link } else { Link.decode(word) is none }
+}
+
+// Whether one word of an object has been set, and no other word of the heap has changed.
+spec fn Heap.has_set(self, before: Heap, ref: Ref, distance: Int, word: u64) -> Bool {
+  (page, at) = (page_of(ref.link.cell), memory.offset_of(ref.link.cell) + distance)
+  (was, now) = (before.memory.contents(), @memory.contents())
+  0 < distance < links.words_taken(before.word_of(ref, 0))
+    and at < memory.page_words
+    and memory.differ_only_on(now, was, page)
+    and memory.page_in(now, page) == memory.page_in(was, page).with_item_at(at, word)
 }
 
 spec fn Heap.has_no_object_at(self, address: Address) -> Bool {
