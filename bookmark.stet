@@ -269,6 +269,9 @@ pub fn Heap.collect_fully(edit self) {
   // All that a root leads to is still there, with every word as it was.
   claim @has_kept_what_is_held(old self)
 
+  // And nothing else is.
+  claim links.has_no_garbage((old @memory).contents(), @roots.counted, @ledger.space.live)
+
   faults_before = @memory.traffic.faults
   @routine.free_scratch()
   collector.collect_all(edit @memory, edit @ledger, @roots.counted)

@@ -3,7 +3,8 @@ import ./cell_set { Cell, CellSet, PageBits, cells_in, difference, holds, is_wit
 import ./ledger { Ledger, swap_points_at_objects }
 import ./mutator { write_ref }
 import ./links {
-  has_null_slots, have_same_cell, is_held_from_swap, keeps_contents, keeps_what_is_held, refers,
+  has_all, has_no_garbage, has_null_slots, have_same_cell, is_held_from_swap, keeps_contents,
+  keeps_what_is_held, refers,
 }
 import ./memory { Memory, Page, offset_of, page_in, page_of, page_words }
 import ./object { Header, null, points_at, ref_slots, target_of }
@@ -21,6 +22,7 @@ pub fn collect_all(edit memory: Memory, edit ledger: Ledger, roots: CellSet) {
   claim memory.agrees_with(ledger)
   claim keeps_what_is_held((old memory).contents(), roots, old ledger.space.live, ledger.space.live)
   claim keeps_contents((old memory).contents(), old ledger.space, memory.contents(), ledger.space)
+  claim has_no_garbage((old memory).contents(), roots, ledger.space.live)
   claim never uses Ledger.free except [Collector.free]
 
   var collector = Collector { marks: CellSet { pages: List.filled(memory.page_count(), no_bits) } }
@@ -33,8 +35,10 @@ pub fn collect_all(edit memory: Memory, edit ledger: Ledger, roots: CellSet) {
 fn Collector.mark_all(edit self, edit memory: Memory, edit ledger: Ledger, roots: CellSet) {
   spec words = (old memory).contents()
   proved require memory.agrees_with(ledger) and @is_on_track(words)
+  proved require has_all(roots, @marks) and @unscanned.is_empty()
   claim memory.agrees_with(ledger) and ledger.holds_same(old ledger) and memory.contents() == words
   claim has_all(@marks, roots) and @unscanned.is_empty() and @is_on_track(words)
+  claim has_no_garbage(words, roots, @marks)
 
   @mark_roots(roots)
   var scanned = 0, faults = 0
@@ -43,6 +47,7 @@ fn Collector.mark_all(edit self, edit memory: Memory, edit ledger: Ledger, roots
       and ledger.holds_same(old ledger)
       and memory.contents() == words
     invariant has_all(@marks, roots) and @is_on_track(words)
+    invariant has_no_garbage(words, roots, @marks) and @has_queued_only_marks()
 
     page = page_of(cell)
     scanned += 1
@@ -62,14 +67,17 @@ fn Collector.mark_all(edit self, edit memory: Memory, edit ledger: Ledger, roots
 }
 
 fn Collector.mark_roots(edit self, roots: CellSet) {
-  claim has_all(@marks, roots) and @has_queued_new_marks(old self)
+  proved require has_all(roots, @marks)
+  claim has_all(@marks, roots) and has_all(roots, @marks) and @has_queued_new_marks(old self)
 
   for page, cells in roots.pages {
+    invariant has_all(roots, @marks)
     invariant every root: Cell {
       if roots.has(root) and page_of(root) < page { @marks.has(root) }
     }
 
     for cell in cells_in(page, cells) {
+      invariant has_all(roots, @marks) and _rest.page == page and is_within(_rest.left(), cells)
       invariant every root: Cell {
         if roots.has(root) and page_of(root) <= page {
           @marks.has(root) or (page_of(root) == page and holds(_rest.left(), offset_of(root)))
@@ -84,14 +92,15 @@ fn Collector.mark_roots(edit self, roots: CellSet) {
 inline fn Collector.scan(edit self, cell: Cell, memory: Memory) {
   claim @has_queued_new_marks(old self)
   claim every target: Cell {
-    if refers(memory.contents(), cell, target) { @marks.has(target) }
+    @marks.has(target) == ((old @marks).has(target) or refers(memory.contents(), cell, target))
   }
 
   slots = ref_slots(memory.words_of(page_of(cell)), cell)
   for at, word in slots {
     invariant @has_queued_new_marks(old self)
     invariant every target: Cell {
-      @marks.has(target) or slots[..at].count(done => points_at(done, target)) == 0
+      @marks.has(target)
+        == ((old @marks).has(target) or slots[..at].count(done => points_at(done, target)) > 0)
     }
 
     target = target_of(word) else continue
@@ -276,7 +285,10 @@ fn Collector.free(self, page: Page, objects: PageBits, memory: Memory, edit ledg
 }
 
 inline fn Collector.mark(edit self, cell: Cell) {
-  claim @marks.has(cell) and @has_queued_new_marks(old self)
+  claim @has_queued_new_marks(old self)
+  claim every other: Cell {
+    @marks.has(other) == (other == cell or (old @marks).has(other))
+  }
 
   if @marks.has(cell) { return }
   @marks.add(cell)

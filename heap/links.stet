@@ -69,6 +69,28 @@ pub proof fn keeps_every_path(
   }
 }
 
+// Whether a root leads to each of these cells. If so, any set that has the roots, and whatever its
+// own members point at, has them too.
+pub spec fn has_no_garbage(words: [u64], roots: CellSet, cells: CellSet) -> Bool {
+  every set: CellSet {
+    if is_closed(words, roots, set) { has_all(set, cells) }
+  }
+}
+
+pub spec fn is_closed(words: [u64], roots: CellSet, set: CellSet) -> Bool {
+  opaque
+
+  has_all(set, roots) and every holder: Cell {
+    every target: Cell {
+      if set.has(holder) and refers(words, holder, target) { set.has(target) }
+    }
+  }
+}
+
+pub spec fn has_all(set: CellSet, part: CellSet) -> Bool {
+  every cell: Cell { set.has(cell) or not part.has(cell) }
+}
+
 // Whether each object that's left was there before, and has the same words.
 pub spec fn keeps_contents(was: [u64], had: Space, now: [u64], has: Space) -> Bool {
   every page in 0..has.page_count() {

@@ -13,15 +13,17 @@ spec fn Collector.is_on_track(self, words: [u64]) -> Bool {
 }
 
 spec fn Collector.has_queued_new_marks(self, before: Collector) -> Bool {
-  has_all(@marks, before.marks) and every cell: Cell {
-    if before.unscanned.has(u32(cell)) or (@marks.has(cell) and not before.marks.has(cell)) {
-      @unscanned.has(u32(cell))
+  has_all(@marks, before.marks)
+    and (@has_queued_only_marks() or not before.has_queued_only_marks())
+    and every cell: Cell {
+      if before.unscanned.has(u32(cell)) or (@marks.has(cell) and not before.marks.has(cell)) {
+        @unscanned.has(u32(cell))
+      }
     }
-  }
 }
 
-spec fn has_all(set: CellSet, part: CellSet) -> Bool {
-  every cell: Cell { set.has(cell) or not part.has(cell) }
+spec fn Collector.has_queued_only_marks(self) -> Bool {
+  every cell: Cell { @marks.has(cell) or not @unscanned.has(u32(cell)) }
 }
 
 // Whether each of a page's objects is either marked or has no references left.
