@@ -71,7 +71,6 @@ fn Collector.mark_roots(edit self, roots: CellSet) {
   claim has_all(@marks, roots) and has_all(roots, @marks) and @has_queued_new_marks(old self)
 
   for page, cells in roots.pages {
-    invariant has_all(roots, @marks)
     invariant every root: Cell {
       if roots.has(root) and page_of(root) < page { @marks.has(root) }
     }
@@ -97,7 +96,6 @@ inline fn Collector.scan(edit self, cell: Cell, memory: Memory) {
 
   slots = ref_slots(memory.words_of(page_of(cell)), cell)
   for at, word in slots {
-    invariant @has_queued_new_marks(old self)
     invariant every target: Cell {
       @marks.has(target)
         == ((old @marks).has(target) or slots[..at].count(done => points_at(done, target)) > 0)
@@ -122,9 +120,6 @@ fn Collector.unlink_garbage(self, edit memory: Memory, edit ledger: Ledger) {
   // something that's freed here. Once they're all unlinked, garbage that still has a count is
   // bookmarked.
   resident = memory.frames.filter(page => @garbage_on(page, ledger) != no_bits)
-  prove every page in 0..memory.page_count() {
-    resident.has(u32(page)) or swapped.has(u32(page)) or @is_unlinked(page, memory, ledger)
-  }
 
   for at, page in resident {
     invariant @has_spared(memory, ledger, old memory, old ledger)

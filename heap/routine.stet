@@ -249,6 +249,7 @@ fn RoutineCollector.list_pages(edit self, memory: Memory, ledger: Ledger) {
   for at, page in memory.frames {
     invariant are_distinct(pages) and every listed in pages { memory.frames[..at].has(listed) }
 
+    // A page that's left out has no objects, and so no share of any count.
     invariant every target: Cell {
       sources.share_of(pages, target) == sources.share_of(memory.frames[..at], target)
     }
