@@ -8,6 +8,19 @@
 - **Should a warning start a collection, to make an empty page?** We say no, since any read could
   then free an object that the caller hasn't rooted yet. A page is empty once a collection has freed
   all that it held.
+- **Should a full collection ever come due?** We say no, since it's the stall that the spec is there
+  to avoid. But one dead node of a queue, once in swap, keeps every later node: a queue with one live
+  object grew to a million, where ordinary marking kept 578. The alternative is for `collect_if_due`
+  to collect fully whenever swap has doubled.
+- **Should allocation read swap sooner than waste a page?** We say no. But if a page leaves between
+  one small object and the next, each gets its own, for good: 1,000 objects of 16 bytes filled a heap
+  of 1,000 pages. The alternative is a fault, where the swapped page is mostly free.
+- **Should a nearly full heap collect more often?** We say no, so one that's over three quarters live
+  may refuse an object before a collection is due. A retry after `collect_if_due` then gets any room
+  that it frees. Pacing by the pages left would avoid that, but could collect on every request.
+- **Should a `Ref` from another heap be refused?** It isn't, and two heaps hand out the same ones, so
+  it may read or overwrite an unrelated object. Refusing it takes a larger `Ref` and an id for each
+  heap, which the caller would have to supply, since the package uses no ports.
 
 ## Rules that must always hold
 1. An object that I can reach from a root is never freed, and holds what I last wrote in it.
@@ -34,5 +47,4 @@
 - `report.compare` holds both heaps in memory at once. Both runs go to their end even if one fails,
   and if both do, the bookmarking one's failure is reported.
 - No answer or figure depends on the number of cores.
-- A stale `Ref` is caught unless its cell was reused a multiple of 2^32 - 1 collections later. A `Ref`
-  from another heap may not be caught.
+- A stale `Ref` is caught unless its cell was reused a multiple of 2^32 - 1 collections later.

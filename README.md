@@ -44,7 +44,7 @@ fn main() {
 | `allocate(refs, words)` | Makes an object of any size, with references and 64-bit words, or fails with `OutOfMemory`. |
 | `get_ref`, `set_ref`, `get_word`, `set_word`, `shape` | Use an object, and fault its page in if it's away. |
 | `root`, `unroot` | Say which objects the program holds. **A `Ref` in a variable isn't a root.** |
-| `collect`, `collect_if_due` | Run a routine collection. The heap never starts one by itself. |
+| `collect`, `collect_if_due` | Run a routine collection. The heap never starts one by itself. One is due after a refusal too. |
 | `collect_fully` | Frees the garbage in swap too, by reading it back. Try it on `OutOfMemory`. |
 | `set_ram_pages` | Simulates other programs taking RAM or giving it back. |
 | `has`, `is_resident`, `bookmarks`, `stats` | Look on without causing a fault. `bookmarks` may search all of the RAM, at some 25 us a MiB, so keep it out of busy loops. |
@@ -69,7 +69,8 @@ objects left                69,583       66,324
 ```
 
 The last line is the price: garbage in swap stays, with all that it points at, until its page
-returns or you call `collect_fully`.
+returns or you call `collect_fully`. So when you take a node off a queue, clear its link to the next.
+Otherwise one dead node in swap keeps every later one alive.
 
 ## How it works
 
@@ -91,8 +92,10 @@ A page is scanned for bookmarks only the first time it leaves. Its counts stand 
 discounts the references from pages that have returned, so those keep nothing alive.
 
 The tables beside the heap count as pinned, on top of `ram_pages`. They take about 4% of the heap's
-size. A routine collection also keeps 9 bytes for each resident cell, and up to 20 for each
-reference between resident objects.
+size, plus some 40 bytes for each object whose count outgrows its bits. The smallest objects have
+two bits, so in a heap of those with four references to each, the tables took 80%. A routine
+collection also keeps 9 bytes for each resident cell, and up to 20 for each reference between
+resident objects.
 
 ## Speed
 
@@ -119,11 +122,12 @@ collection about 20 ns for each.
 
 **Proved,** for every call that returns:
 - A routine collection moves no page into or out of RAM, changes no word of the heap, and changes no
-  object's bookmarks.
+  object's bookmarks. On a bookmarking heap, `collect_if_due` moves no page and changes no word either.
 - Either kind of collection keeps every root, and all that any object it keeps points at. What it
   keeps has the same words, in the same place. That holds for every cell size and any number of
   regions.
 - A routine collection keeps every object that's in swap, and so all that those lead to.
+- `collect_fully` frees every object that no root leads to.
 - Each count is exactly the number of references to its object from the other pages that are counted,
   and every swapped page that holds objects is counted. A routine collection discounts just the pages
   that have returned, and `Heap.bookmarks` gives just the references from swap. An `:ordinary` heap
@@ -132,10 +136,17 @@ collection about 20 ns for each.
   whose packed count isn't zero holds an object, and keeps its size.
 - No page that holds objects is given up while RAM has an empty one, whichever call makes the
   eviction. The list of empty pages has every one.
-- Only a collection frees an object, and each page that's read back from swap counts as one fault.
+- RAM never holds more than `ram_pages`, and `set_ram_pages` gives up no more pages than it has to.
+  Each page that's read back from swap counts as one fault in `stats`.
+- Only the three `collect` calls free an object, and only `root` and `unroot` change the roots.
+- Allocating, reading and swapping change no object that's already there. An object that's refused
+  takes no room, and moves no page.
+- In an object that isn't stored in parts, a write changes its slot and no other word of the heap,
+  and a read gives what's in that slot.
 
 **Where the proofs stop:**
-- They say what's kept, and not what's freed. A collector that freed nothing would pass them.
+- They don't say what a routine collection frees, when one is due, or when an object is refused. A
+  routine collection that freed nothing would pass them, and so would an `allocate` that always failed.
 - They don't rule out a panic, or a call that never ends.
 - They read objects by the same `Header.decode` and `Link.decode` as the code does. Those are proved
   to undo the encoding.
@@ -147,10 +158,13 @@ collection about 20 ns for each.
   garbage that another swapped page still points at, and the counts that it reads are proved right.
 - A count only changes for a cell that holds an object.
 - A write stays inside its object, or inside its part of a large one.
+- A large object that's been accepted has room for all its parts.
 - An object that's used hasn't been freed, and an index is within its shape.
 
-**Only tested:** that garbage is freed, that a read gives what was last written to that slot, that
-those checks never stop a correct program, and the figures other than faults.
+**Only tested:** that a routine collection frees garbage and comes due in time, that an object is
+refused only if there's no room, that a new one is blank and has the shape that was asked for,
+finding a slot among a large object's parts, that those checks never stop a correct program, the
+figures other than faults, and the report.
 - Random programs run beside a plain graph, with objects larger than a page and with several
   regions. Each collection has to keep exactly what the roots lead to, plus, if it's a routine one,
   what swapped pages lead to. Every bookmark is recounted after each step.
@@ -158,5 +172,5 @@ those checks never stop a correct program, and the figures other than faults.
 - Objects with more than one level of spines and the report have tests of their own, and
   test/server.sh checks a run on real threads.
 
-A program that imports this package proves some of its claims again, which adds about 40 seconds to
+A program that imports this package proves some of its claims again, which adds about 90 seconds to
 its first `stet prove`.

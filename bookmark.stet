@@ -422,6 +422,8 @@ fn Heap.start_run(edit self, size: CellSize) -> Cell {
 // What can't fit is refused here, before its parts push everything else out of RAM.
 fn Heap.allocate_large(edit self, refs: Size, words: Size) -> Ref {
   slots = refs + words
+
+  // The first test keeps sizes that no heap could hold out of the exact count.
   if slots / max_slots > @pages_left() or @pages_for(slots) > @pages_left() { fail @refuse() }
   @allocate_in_parts(refs, words, spines_above: 0) catch OutOfMemory(_) {
     panic("an object that's accepted has room for all its parts")

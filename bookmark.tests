@@ -165,7 +165,7 @@ test "a full collection doesn't write garbage back to swap" {
   expect heap.stats() is Stats { objects: 0, swap_outs: 8, empty_pages_offered: 8, .. }
 }
 
-// The proofs say what's kept, and not what's freed.
+// The proofs say what a routine collection keeps, and not what it frees.
 test "a collection tells each cell from its neighbors, at every size" {
   for slots in 1..=511 {
     var heap = Heap.new(ram_pages: 8)
