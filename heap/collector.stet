@@ -25,10 +25,14 @@ pub fn collect_all(edit memory: Memory, edit ledger: Ledger, roots: CellSet) {
   claim has_no_garbage((old memory).contents(), roots, ledger.space.live)
   claim never uses Ledger.free except [Collector.free]
 
-  var collector = Collector { marks: CellSet { pages: List.filled(memory.page_count(), no_bits) } }
+  var collector = Collector.new(memory)
   collector.mark_all(edit memory, edit ledger, roots)
   if ledger.marking is :bookmarking { collector.unlink_garbage(edit memory, edit ledger) }
   collector.sweep(edit memory, edit ledger)
+}
+
+fn Collector.new(memory: Memory) -> Collector {
+  Collector { marks: CellSet { pages: List.filled(memory.page_count(), no_bits) } }
 }
 
 // The order of this search decides which pages fault, so it's part of every report.
@@ -115,26 +119,7 @@ fn Collector.unlink_garbage(self, edit memory: Memory, edit ledger: Ledger) {
   claim every page in 0..memory.page_count() { @is_unlinked(page, memory, ledger) }
 
   swapped = @swapped_with_garbage(memory, ledger)
-
-  // The resident pages come first. They cause no eviction, so no page can leave while it points at
-  // something that's freed here. Once they're all unlinked, garbage that still has a count is
-  // bookmarked.
-  resident = memory.frames.filter(page => @garbage_on(page, ledger) != no_bits)
-
-  for at, page in resident {
-    invariant @has_spared(memory, ledger, old memory, old ledger)
-
-    // Each page is either unlinked or still to come, even if it leaves or returns meanwhile.
-    invariant every other in 0..memory.page_count() {
-      resident[at..].has(u32(other))
-        or swapped.has(u32(other))
-        or @is_unlinked(other, memory, ledger)
-    }
-
-    @unlink(page, edit memory, edit ledger)
-  }
-
-  for page in resident { @free_unbookmarked(page, memory, edit ledger) }
+  @unlink_resident(edit memory, edit ledger)
 
   // Freeing what we can now often leaves an empty page to offer for the next one.
   for at, page in swapped {
@@ -151,6 +136,33 @@ fn Collector.unlink_garbage(self, edit memory: Memory, edit ledger: Ledger) {
     @unlink(page, edit memory, edit ledger)
     @free_unbookmarked(page, memory, edit ledger)
   }
+}
+
+// The resident pages come first. They cause no eviction, so no page can leave while it points at
+// something that's freed here. Once they're all unlinked, garbage that still has a count is
+// bookmarked.
+fn Collector.unlink_resident(self, edit memory: Memory, edit ledger: Ledger) {
+  proved require memory.agrees_with(ledger)
+  claim @has_spared(memory, ledger, old memory, old ledger)
+  claim every page in 0..memory.page_count() {
+    (old memory).state_of(page) is :swapped or @is_unlinked(page, memory, ledger)
+  }
+
+  resident = memory.frames.filter(page => @garbage_on(page, ledger) != no_bits)
+  for at, page in resident {
+    invariant @has_spared(memory, ledger, old memory, old ledger)
+
+    // Each page is either unlinked or still to come.
+    invariant every other in 0..memory.page_count() {
+      resident[at..].has(u32(other))
+        or (old memory).state_of(other) is :swapped
+        or @is_unlinked(other, memory, ledger)
+    }
+
+    @unlink(page, edit memory, edit ledger)
+  }
+
+  for page in resident { @free_unbookmarked(page, memory, edit ledger) }
 }
 
 fn Collector.swapped_with_garbage(self, memory: Memory, ledger: Ledger) -> List<u32> {
