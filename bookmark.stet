@@ -3,14 +3,14 @@
 pub module
 
 import ./heap/cell_set { Cell, no_bits }
-import ./heap/collector
+import ./heap/collector { Pass }
 import ./heap/ledger { Ledger }
 import ./heap/links
 import ./heap/memory { Address, Memory, Page, page_of }
 import ./heap/mutator
 import ./heap/object {
   Header, Link, SlotCount, Stamp, large_part, max_slots, medium_part, null, slots_per_part,
-  small_part,
+  small_part, target_of,
 }
 import ./heap/routine { RoutineCollector }
 import ./heap/space { CellSize, ObjectSize, cell_size_for }
@@ -19,8 +19,8 @@ import ./heap/tally { Tally }
 // Only the test for a stale reference looks at a page without using it, so no fault goes uncounted.
 claim never uses Memory.peek except [Heap.has]
 
-// Only a collection frees an object, and the ledger checks its count first.
-claim never uses Ledger.free except [Heap.collect, Heap.collect_fully]
+// Only a collection or a step frees an object, and the ledger checks its count first.
+claim never uses Ledger.free except [Heap.collect, Heap.collect_fully, Heap.step]
 claim never uses space.Space.free except [Ledger.free]
 
 pub const page_bytes = memory.page_words * 8
@@ -30,6 +30,9 @@ pub type PageCount = memory.PageCount
 
 // Either `:bookmarking`, or `:ordinary` for a heap to compare it with.
 pub type Marking = ledger.Marking
+
+// How many page faults a step may cause, which is zero or more.
+pub type Budget = collector.Budget
 
 // Refers to an object. Nothing ties it to one heap, so use it only with the one that it came from.
 pub type Ref { link: Link }
@@ -59,6 +62,10 @@ pub data Stats {
   collections: Int,
   collection_faults: Int,
 
+  // The passes that have finished, and how many of the faults were caused by steps.
+  passes: Int,
+  pass_faults: Int,
+
   // The objects that haven't been freed, and where their pages are now. An object that's
   // larger than a page counts once more for each of its parts.
   objects: Int,
@@ -76,16 +83,20 @@ pub type Heap {
   collection_faults: Int = 0,
   words_since_collection: Int = 0,
   has_refused_since_collection: Bool = false,
+  pass: Pass? = none,
+  passes_begun: Size = 0,
+  passes: Int = 0,
+  pass_faults: Int = 0,
 }
   // The ledger has each page in the right pool, so it knows of every empty page that's in RAM. Each
   // swapped page is counted, and each count is just the number of references on counted pages.
   claim @memory.agrees_with(@ledger)
   // Nothing is freed until the caller asks, so it has time to root a new object.
-  claim every method except [collect, collect_if_due, collect_fully] {
+  claim every method except [collect, collect_if_due, collect_fully, step] {
     @has_all_objects_of(old self)
   }
   // Nor does any call but a write change an object.
-  claim every pub method except [collect, collect_if_due, collect_fully, set_ref, set_word] {
+  claim every pub method except [collect, collect_if_due, collect_fully, step, set_ref, set_word] {
     @has_contents_of(old self)
   }
   // Only the caller changes the roots or the size of RAM, and nothing changes the marking.
@@ -124,11 +135,14 @@ pub fn Heap.allocate(edit self, refs: Size = 0, words: Size = 0) -> Ref fails Ou
   @allocate_cell(SlotCount(refs), SlotCount(words), is_spine: false)
 }
 
-// Whether an object is still there. Every other call panics if it's given one that isn't. This
-// looks from outside the simulation, so it causes no fault.
+// Whether an object is still there, and so whole, with all that it leads to. Every other call
+// panics if it's given one that's been freed or declared gone. This looks from outside the
+// simulation, so it causes no fault.
 pub inline fn Heap.has(self, ref: Ref) -> Bool {
   cell = Cell(ref.link.cell)
-  @ledger.space.live.has(cell) and Header.decode(@memory.peek(cell)).stamp == ref.link.stamp
+  @ledger.space.live.has(cell)
+    and Header.decode(@memory.peek(cell)).stamp == ref.link.stamp
+    and not @is_gone(cell)
 }
 
 // These five use the object's page, as a program would, so even a read may swap pages in and out.
@@ -203,7 +217,9 @@ pub fn Heap.set_word(edit self, ref: Ref, index: Int, word: u64) {
 pub fn Heap.root(edit self, ref: Ref) {
   claim @has_changed_roots(old self, ref, 1)
 
-  @roots.increment(@cell_of(ref))
+  cell = @cell_of(ref)
+  if edit @pass is some(pass) { pass.keep(cell) }
+  @roots.increment(cell)
 }
 
 pub fn Heap.unroot(edit self, ref: Ref) {
@@ -264,7 +280,8 @@ pub fn Heap.collect_if_due(edit self) {
   if @has_refused_since_collection or @words_since_collection >= usable_words / 4 { @collect() }
 }
 
-// Frees every object that no root leads to. This may read the whole heap back from swap.
+// Frees every object that no root leads to, and cancels any pass. This may read the whole heap back
+// from swap.
 pub fn Heap.collect_fully(edit self) {
   // All that a root leads to is still there, with every word as it was.
   claim @has_kept_what_is_held(old self)
@@ -273,10 +290,27 @@ pub fn Heap.collect_fully(edit self) {
   claim links.has_no_garbage((old @memory).contents(), @roots.counted, @ledger.space.live)
 
   faults_before = @memory.traffic.faults
+  @pass = none
   @routine.free_scratch()
   collector.collect_all(edit @memory, edit @ledger, @roots.counted)
   @collection_faults += @memory.traffic.faults - faults_before
   @count_collection()
+}
+
+// Carries on the current pass, or starts one, until it's over or needs a fault beyond the budget.
+// Returns whether it's still under way. As with a collection, first root all that you need.
+//
+// A pass frees all that was garbage at its start, in RAM or in swap, unless you root it or link to
+// it again. It may declare garbage gone some steps before freeing it, so ask `has` first. With
+// `:ordinary` marking, this does nothing.
+pub fn Heap.step(edit self, budget: Budget) -> ignorable Bool {
+  if @ledger.marking is :ordinary { return false }
+  var pass = @pass.take() else @begin_pass()
+  faults_before = @memory.traffic.faults
+  is_under_way = pass.step(budget, edit @memory, edit @ledger)
+  @pass_faults += @memory.traffic.faults - faults_before
+  if is_under_way { @pass = pass } else { @passes += 1 }
+  is_under_way
 }
 
 // Simulates other programs taking RAM or giving it back.
@@ -311,6 +345,8 @@ pub fn Heap.stats(self) -> Stats {
     empty_pages_offered: @memory.traffic.offers_taken,
     collections: @collections,
     collection_faults: @collection_faults,
+    passes: @passes,
+    pass_faults: @pass_faults,
     objects: @ledger.space.object_count,
     resident_pages: @memory.frames.size,
     swapped_pages: @memory.swapped_pages,
@@ -387,6 +423,13 @@ fn Heap.count_collection(edit self) {
   @has_refused_since_collection = false
 }
 
+fn Heap.begin_pass(edit self) -> Pass {
+  @passes_begun += 1
+  Pass.new(@memory, @roots.counted)
+}
+
+inline fn Heap.is_gone(self, cell: Cell) -> Bool { @pass is some(pass) and pass.is_gone(cell) }
+
 // A full heap can't allocate its way to the next collection, so a refusal makes one due.
 fn Heap.refuse(edit self) -> OutOfMemory {
   @has_refused_since_collection = true
@@ -401,9 +444,11 @@ inline fn Heap.allocate_cell(edit self, refs: SlotCount, words: SlotCount, is_sp
   cell = mutator.take_from_run(@memory, edit @ledger, size) else @start_run(size)
   @memory.touch_resident(page_of(cell))
   @words_since_collection += size
+  if edit @pass is some(pass) { pass.keep_new(cell) }
 
-  // A cell is only reused after a collection, so their count tells its objects apart.
-  stamp = Stamp(u32(1 + @collections % 0xffff_ffff))
+  // An object is only freed by a collection or a pass that began after it was made, so their count
+  // tells a cell's objects apart.
+  stamp = Stamp(u32(1 + (@collections + @passes_begun) % 0xffff_ffff))
   mutator.write_header(edit @memory, @ledger, cell, Header { stamp, refs, words, is_spine })
   Ref { link: Link { cell: u32(cell), stamp } }
 }
@@ -532,6 +577,7 @@ fn Heap.add_page(edit self) -> Page {
     (old @ledger).sources((old @memory).contents()),
   )
   @roots.add_page()
+  if edit @pass is some(pass) { pass.add_page() }
   @memory.page_count() - 1
 }
 
@@ -543,6 +589,7 @@ inline fn Heap.cell_of(self, ref: Ref) -> Cell {
 inline fn Heap.read(self, place: Place) -> u64 { @memory.word_after(place.cell, 1 + place.slot) }
 
 inline fn Heap.write_ref(edit self, cell: Cell, index: Size, word: u64) {
+  if edit @pass is some(pass) and target_of(word) is some(target) { pass.keep(target) }
   mutator.write_ref(edit @memory, edit @ledger, cell, index, word)
 }
 

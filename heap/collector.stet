@@ -9,11 +9,12 @@ import ./links {
 import ./memory { Memory, Page, offset_of, page_in, page_of, page_words }
 import ./object { Header, null, points_at, ref_slots, target_of }
 
-part proofs/collector
+part pass, proofs/collector
 
 const objects_worth_a_page = 3
 
-// The marks take real memory for every page of the heap, so they last only for one collection.
+// The marks take real memory for every page of the heap, so they last for just one collection or
+// pass.
 type Collector { marks: CellSet, unscanned: List<u32> = [] }
 
 // Ordinary marking, which follows every reference from the roots, whatever it has to read back.

@@ -7,9 +7,9 @@ trap 'rm -rf "$work"' EXIT
 stet build bench/server.stet -o "$work/server"
 "$work/server" 10 > "$work/figures"
 diff - "$work/figures" <<'END'
-Stats { faults: 138, swap_outs: 23795, empty_pages_offered: 0, collections: 18, collection_faults: 0, objects: 786831, resident_pages: 6553, swapped_pages: 23657 }
-Stats { faults: 1181646, swap_outs: 1278778, empty_pages_offered: 12752, collections: 96, collection_faults: 0, objects: 2646320, resident_pages: 4915, swapped_pages: 97132 }
-Stats { faults: 1353759, swap_outs: 1446414, empty_pages_offered: 17229, collections: 97, collection_faults: 172113, objects: 788956, resident_pages: 4915, swapped_pages: 37344 }
+Stats { faults: 138, swap_outs: 23795, empty_pages_offered: 0, collections: 18, collection_faults: 0, passes: 0, pass_faults: 0, objects: 786831, resident_pages: 6553, swapped_pages: 23657 }
+Stats { faults: 1181646, swap_outs: 1278778, empty_pages_offered: 12752, collections: 96, collection_faults: 0, passes: 0, pass_faults: 0, objects: 2646320, resident_pages: 4915, swapped_pages: 97132 }
+Stats { faults: 1353759, swap_outs: 1446414, empty_pages_offered: 17229, collections: 97, collection_faults: 172113, passes: 0, pass_faults: 0, objects: 788956, resident_pages: 4915, swapped_pages: 37344 }
 checksum 4798829732539067927
                        bookmarking     ordinary
 collections                     97           97

@@ -1,0 +1,102 @@
+// A pass is a full collection that can stop before any fault, and let the program run.
+//
+// It marks first. Whatever the program makes, roots or links to meanwhile is marked too, so no
+// object has to be scanned twice. Once none is left to scan, the marked objects lead only to each
+// other, and all the rest are declared gone at once. The program can't reach those again, so the
+// sweep can take them apart a page at a time.
+part of collector
+
+pub type Budget = Int where it >= 0
+
+pub type Pass {
+  collector: Collector,
+  is_sweeping: Bool = false,
+
+  // The pages whose garbage the sweep has still to unlink. The next one is last.
+  unswept: List<u32> = [],
+}
+
+pub fn Pass.new(memory: Memory, roots: CellSet) -> Pass {
+  var collector = Collector.new(memory)
+  collector.mark_roots(roots)
+  Pass { collector }
+}
+
+pub fn Pass.add_page(edit self) { @collector.marks.add_page() }
+
+// Whether an object has been declared gone, though it may still have its cell.
+pub fn Pass.is_gone(self, cell: Cell) -> Bool { @is_sweeping and not @collector.marks.has(cell) }
+
+// Call this before an object is rooted or linked to.
+pub fn Pass.keep(edit self, cell: Cell) {
+  require not @is_gone(cell)
+
+  @collector.mark(cell)
+}
+
+// A new object points at nothing, so it needs no scan, and can't make the pass longer.
+pub fn Pass.keep_new(edit self, cell: Cell) { @collector.marks.add(cell) }
+
+// Carries on until the pass is over, or needs a fault beyond the budget. Returns whether it's still
+// under way.
+pub fn Pass.step(edit self, budget: Budget, edit memory: Memory, edit ledger: Ledger) -> Bool {
+  var left: Budget = budget
+  if not @is_sweeping {
+    @mark(edit left, edit memory, edit ledger)
+    if not @collector.unscanned.is_empty() { return true }
+    @start_sweep(edit memory, edit ledger)
+  }
+
+  @unlink(edit left, edit memory, edit ledger)
+  if not @unswept.is_empty() { return true }
+
+  // No garbage is bookmarked now, so what's left can be freed wherever it is, with no fault.
+  @collector.sweep(edit memory, edit ledger)
+  false
+}
+
+fn Pass.mark(edit self, edit budget: Budget, edit memory: Memory, edit ledger: Ledger) {
+  while @collector.unscanned.last() is some(last) {
+    // allow(may-not-terminate): an object is only queued when it's marked, which happens once.
+    cell = Cell(last)
+
+    // A routine collection may have freed it while it waited.
+    is_live = ledger.space.live.has(cell)
+    if is_live and not pay_for(page_of(cell), edit budget, memory) { return }
+    _ = @collector.unscanned.pop()
+    if is_live {
+      memory.touch(page_of(cell), edit ledger)
+      @collector.scan(cell, memory)
+    }
+  }
+}
+
+// The resident pages can't wait for another step, since their references may not be counted.
+fn Pass.start_sweep(edit self, edit memory: Memory, edit ledger: Ledger) {
+  @is_sweeping = true
+  @unswept = @collector.swapped_with_garbage(memory, ledger).reversed()
+  @collector.unlink_resident(edit memory, edit ledger)
+}
+
+fn Pass.unlink(edit self, edit budget: Budget, edit memory: Memory, edit ledger: Ledger) {
+  while @unswept.last() is some(last) {
+    page = Page(last)
+
+    // The page may have returned meanwhile, and lost its garbage to a routine collection.
+    if @collector.garbage_on(page, ledger) != no_bits {
+      if not pay_for(page, edit budget, memory) { return }
+      @collector.unlink(page, edit memory, edit ledger)
+      @collector.free_unbookmarked(page, memory, edit ledger)
+    }
+
+    _ = @unswept.pop()
+  }
+}
+
+// Takes what it costs to use a page out of a budget. Returns false if the budget doesn't cover it.
+fn pay_for(page: Page, edit budget: Budget, memory: Memory) -> Bool {
+  if memory.state(page) is not :swapped { return true }
+  if budget == 0 { return false }
+  budget -= 1
+  true
+}
