@@ -87,18 +87,29 @@ pub type Heap {
   passes_begun: Size = 0,
   passes: Int = 0,
   pass_faults: Int = 0,
+
+  // How many pages the last pass or full collection left in swap, and whether an object has been
+  // refused since the last one began.
+  pages_left_in_swap: Int = 0,
+  has_refused_since_pass: Bool = false,
 }
   // The ledger has each page in the right pool, so it knows of every empty page that's in RAM. Each
   // swapped page is counted, and each count is just the number of references on counted pages.
   claim @memory.agrees_with(@ledger)
   // Nothing is freed until the caller asks, so it has time to root a new object.
-  claim every method except [collect, collect_if_due, collect_fully, step] {
+  claim every method except [collect, collect_if_due, collect_fully, step, step_if_due] {
     @has_all_objects_of(old self)
   }
   // Nor does any call but a write change an object.
-  claim every pub method except [collect, collect_if_due, collect_fully, step, set_ref, set_word] {
-    @has_contents_of(old self)
-  }
+  claim every pub method except [
+    collect,
+    collect_if_due,
+    collect_fully,
+    step,
+    step_if_due,
+    set_ref,
+    set_word,
+  ] { @has_contents_of(old self) }
   // Only the caller changes the roots or the size of RAM, and nothing changes the marking.
   claim every method except [root, unroot] {
     every cell: Cell { @roots.of(cell) == (old @roots).of(cell) }
@@ -291,9 +302,11 @@ pub fn Heap.collect_fully(edit self) {
 
   faults_before = @memory.traffic.faults
   @pass = none
+  @has_refused_since_pass = false
   @routine.free_scratch()
   collector.collect_all(edit @memory, edit @ledger, @roots.counted)
   @collection_faults += @memory.traffic.faults - faults_before
+  @pages_left_in_swap = @memory.swapped_pages
   @count_collection()
 }
 
@@ -309,8 +322,16 @@ pub fn Heap.step(edit self, budget: Budget) -> ignorable Bool {
   faults_before = @memory.traffic.faults
   is_under_way = pass.step(budget, edit @memory, edit @ledger)
   @pass_faults += @memory.traffic.faults - faults_before
-  if is_under_way { @pass = pass } else { @passes += 1 }
+  if is_under_way { @pass = pass } else { @count_pass() }
   is_under_way
+}
+
+// Calls `step` if a pass is under way or due, and otherwise returns false. One is due once swap is
+// as large as RAM and has doubled, or isn't empty when an object has been refused. It's cheap
+// enough to call after every request.
+pub fn Heap.step_if_due(edit self, budget: Budget) -> ignorable Bool {
+  if @pass is none and not @is_pass_due() { return false }
+  @step(budget)
 }
 
 // Simulates other programs taking RAM or giving it back.
@@ -423,16 +444,29 @@ fn Heap.count_collection(edit self) {
   @has_refused_since_collection = false
 }
 
+fn Heap.is_pass_due(self) -> Bool {
+  swapped = @memory.swapped_pages
+  swapped >= max(@memory.ram_pages, 2 * @pages_left_in_swap)
+    or (swapped > 0 and @has_refused_since_pass)
+}
+
 fn Heap.begin_pass(edit self) -> Pass {
+  @has_refused_since_pass = false
   @passes_begun += 1
   Pass.new(@memory, @roots.counted)
 }
 
+fn Heap.count_pass(edit self) {
+  @passes += 1
+  @pages_left_in_swap = @memory.swapped_pages
+}
+
 inline fn Heap.is_gone(self, cell: Cell) -> Bool { @pass is some(pass) and pass.is_gone(cell) }
 
-// A full heap can't allocate its way to the next collection, so a refusal makes one due.
+// A full heap can't allocate its way to the next collection or pass, so a refusal makes one due.
 fn Heap.refuse(edit self) -> OutOfMemory {
   @has_refused_since_collection = true
+  @has_refused_since_pass = true
   OutOfMemory { heap_pages: @heap_pages }
 }
 
