@@ -30,9 +30,14 @@ pub Report is Shown {
     [
       row("", "bookmarking", "ordinary"),
       @figure("collections", stats => stats.collections),
+      @figure("passes", stats => stats.passes),
       @figure("page faults", stats => stats.faults),
       @figure("  in collections", stats => stats.collection_faults),
-      @figure("  in the program", stats => stats.faults - stats.collection_faults),
+      @figure("  in passes", stats => stats.pass_faults),
+      @figure(
+        "  in the program",
+        stats => stats.faults - stats.collection_faults - stats.pass_faults,
+      ),
       @figure("pages written to swap", stats => stats.swap_outs),
       @figure("empty pages offered", stats => stats.empty_pages_offered),
       @figure("pages left in swap", stats => stats.swapped_pages),

@@ -16,14 +16,43 @@ test "the report on a chain of three pages, with RAM for one" {
   expect "{report}".lines() == [
     "                       bookmarking     ordinary",
     "collections                      2            2",
+    "passes                           0            0",
     "page faults                      1            5",
     "  in collections                 0            5",
+    "  in passes                      0            0",
     "  in the program                 1            0",
     "pages written to swap            3            7",
     "empty pages offered              0            0",
     "pages left in swap               2            2",
     "objects left                     3            3",
   ]
+}
+
+test "the report counts a pass, and doesn't blame its faults on the program" {
+  report = compare(4, (edit heap) => {
+    first = heap.allocate(2, 400)
+    var last = copy first
+    for _ in 1..100 {
+      next = heap.allocate(2, 400)
+      heap.set_ref(replace(edit last, next), 0, next)
+    }
+
+    heap.set_ref(last, 0, first)
+    while heap.step(10) {}
+  })
+
+  // Each of the dead ring's 96 pages in swap returns once.
+  lines = "{report}".lines()
+  expect lines[..7] == [
+    "                       bookmarking     ordinary",
+    "collections                      0            0",
+    "passes                           1            0",
+    "page faults                     96            0",
+    "  in collections                 0            0",
+    "  in passes                     96            0",
+    "  in the program                 0            0",
+  ]
+  expect lines.last() == "objects left                     0          100"
 }
 
 test "the two are alike when nothing is swapped" {

@@ -13,8 +13,10 @@ Stats { faults: 1353759, swap_outs: 1446414, empty_pages_offered: 17229, collect
 checksum 4798829732539067927
                        bookmarking     ordinary
 collections                     97           97
+passes                           0            0
 page faults                148,770    1,053,248
   in collections            21,411      974,170
+  in passes                      0            0
   in the program           127,359       79,078
 pages written to swap      160,783    1,059,152
 empty pages offered            406            0
