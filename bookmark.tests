@@ -361,6 +361,7 @@ data Node {
   words: List<u64>,
   roots: Int = 0,
   is_part: Bool = false,
+  is_gone: Bool = false,
   whole: Shape? = none,
 }
 
@@ -384,7 +385,29 @@ fn reachable(graph: Graph, starts: [Ref]) -> Set<Ref> {
 }
 
 // A random program that runs on a heap and a graph together.
-type Trial { heap: Heap, rng: random.Rng, shapes: List<Shape>, graph: Graph = Map() }
+type Trial {
+  heap: Heap,
+  rng: random.Rng,
+  shapes: List<Shape>,
+  graph: Graph = Map(),
+
+  // How often it takes a step of a pass, and what the one that's under way owes it.
+  step_percent: Int = 0,
+  promise: Promise? = none,
+}
+
+// What a pass has still to free, and how many more faults it may take.
+data Promise { garbage: Set<Ref>, faults: Int }
+
+// Unlike `bookmarks` and `is_resident`, these two can be asked of garbage that's gone.
+
+fn Heap.bookmarks_on(self, ref: Ref) -> Int {
+  if @has(ref) { @bookmarks(ref) } else { @ledger.bookmarks(Cell(ref.link.cell), @memory) }
+}
+
+fn Heap.is_in_ram(self, ref: Ref) -> Bool {
+  if @has(ref) { @is_resident(ref) } else { @memory.is_resident(page_of(ref.link.cell)) }
+}
 
 fn Heap.page_states(self) -> List<memory.State> {
   List.filled_by(@memory.page_count(), page => @memory.state(page))
@@ -392,7 +415,7 @@ fn Heap.page_states(self) -> List<memory.State> {
 
 // The objects that a program could have a reference to.
 fn Trial.objects(self) -> List<Ref> {
-  @graph.filter_map((ref, node) => if node.is_part { none } else { some(ref) })
+  @graph.filter_map((ref, node) => if node.is_part or node.is_gone { none } else { some(ref) })
 }
 
 fn Trial.pick(edit self) -> Ref { @rng.choice(@objects()) else panic("there's an object") }
@@ -462,6 +485,7 @@ fn Trial.change_object(edit self) {
     1 if @rng.below(3) == 0 => {
       @heap.root(ref)
       @graph[ref].roots += 1
+      @revive(ref)
     }
     2 if shape.words > 0 => {
       (index, word) = (@rng.below(shape.words), u64(@rng.below(1 << 62)))
@@ -475,8 +499,80 @@ fn Trial.change_object(edit self) {
       (holder, at) = @find_slot(ref, index)
       @graph[holder].refs[at] = target
       @heap.set_ref(ref, index, target)
+      if target is some(to) { @revive(to) }
     }
   }
+}
+
+// A pass needn't free garbage that's been rooted or linked to since its start.
+fn Trial.revive(edit self, ref: Ref) {
+  if edit @promise is some(promise) {
+    promise.garbage = promise.garbage.difference(reachable(@graph, [ref]))
+  }
+}
+
+fn Trial.rooted(self) -> Set<Ref> {
+  reachable(@graph, @graph.keys().filter(ref => @graph[ref].roots > 0))
+}
+
+fn Trial.step_pass(edit self) {
+  (before, states) = (@heap.stats(), @heap.page_states())
+  var promise = @promise.take() else Promise {
+    garbage: Set.of(@graph.keys()).difference(@rooted()),
+    faults: before.objects + before.resident_pages + before.swapped_pages,
+  }
+
+  budget = Budget([0, 1, 1, 1, 2, 5][@rng.below(6)])
+  is_under_way = @heap.step(budget)
+  faults = @heap.stats().faults - before.faults
+  promise.faults -= faults
+  expect promise.faults >= 0 and if is_under_way { faults == budget } else { faults <= budget }
+
+  // Each page in swap that has given up a bookmark must have returned to do so.
+  expect @follow_sweep().count(page => states[page] is :swapped) <= faults
+  @check_what_is_there()
+  if is_under_way {
+    @promise = promise
+    return
+  }
+
+  expect not @graph.any((ref, node) => node.is_gone or promise.garbage.has(ref))
+  for page, state in @heap.page_states() { expect state is not :swapped or @holds_objects(page) }
+}
+
+// Copies to the graph what a step has declared gone, unlinked and freed. Returns the pages that no
+// longer point at something on another.
+fn Trial.follow_sweep(edit self) -> Set<Int> {
+  var pages = Set<Int>()
+  live = @heap.ledger.space.live
+  for ref in @graph.keys() {
+    cell = Cell(ref.link.cell)
+    edit node = @graph[ref]
+    if @heap.has(ref) { continue }
+    node.is_gone = true
+    for at, edit slot in node.refs {
+      if live.has(cell) and @heap.memory.peek(cell + 1 + at) != null { continue }
+      if slot.take() is some(to) and page_of(to.link.cell) != page_of(cell) {
+        pages.add(page_of(cell))
+      }
+    }
+  }
+
+  @graph.retain((ref, _) => live.has(Cell(ref.link.cell)))
+  pages
+}
+
+// What's rooted or said to be there is whole, and even garbage that's gone points at nothing freed.
+fn Trial.check_what_is_there(self) {
+  expect @heap.stats().objects == @graph.size
+  for ref, node in @graph {
+    expect @heap.has(ref) != node.is_gone
+    expect node.refs.filter_map(target => target).all(target => @graph.has(target))
+  }
+
+  held = @graph.keys().filter(ref => @graph[ref].roots > 0 or @heap.has(ref))
+  expect reachable(@graph, held).all(ref => @heap.has(ref))
+  @check_free_cells()
 }
 
 fn Trial.check_contents(edit self, ref: Ref) {
@@ -494,18 +590,22 @@ fn Trial.check_contents(edit self, ref: Ref) {
 fn Trial.collect(edit self, fully: Bool) {
   is_routine = not fully and @heap.ledger.marking is :bookmarking
   survivors = reachable(@graph, @graph.keys().filter(ref => {
-    @graph[ref].roots > 0 or (is_routine and not @heap.is_resident(ref))
+    @graph[ref].roots > 0 or (is_routine and not @heap.is_in_ram(ref))
   }))
 
   before = (@heap.page_states(), @heap.memory.traffic)
-  bookmarks = Map.of(survivors.keys(), ref => (ref, @heap.bookmarks(ref)))
+  bookmarks = Map.of(survivors.keys(), ref => (ref, @heap.bookmarks_on(ref)))
   if fully { @heap.collect_fully() } else { @heap.collect() }
   if is_routine {
-    expect bookmarks.all((ref, count) => @heap.bookmarks(ref) == count)
+    expect bookmarks.all((ref, count) => @heap.bookmarks_on(ref) == count)
   }
 
   if is_routine { expect (@heap.page_states(), @heap.memory.traffic) == before }
-  for ref, _ in @graph { expect @heap.has(ref) == survivors.has(ref) }
+  if fully { @promise = none }
+  for ref, node in @graph {
+    expect @heap.has(ref) == (survivors.has(ref) and not node.is_gone)
+  }
+
   @graph.retain((ref, _) => survivors.has(ref))
   expect @heap.stats().objects == @graph.size
   @check_free_cells()
@@ -526,13 +626,13 @@ fn Trial.check_free_cells(self) {
 fn Trial.check_bookmarks(self) {
   var counts = Map<Ref, Int>()
   for ref, node in @graph {
-    if @heap.is_resident(ref) or @heap.ledger.marking is :ordinary { continue }
+    if @heap.is_in_ram(ref) or @heap.ledger.marking is :ordinary { continue }
     for target in node.refs.filter_map(target => target) {
       if page_of(target.link.cell) != page_of(ref.link.cell) { counts.increment(target) }
     }
   }
 
-  for ref, _ in @graph { expect @heap.bookmarks(ref) == (counts.get(ref) else 0) }
+  for ref, _ in @graph { expect @heap.bookmarks_on(ref) == (counts.get(ref) else 0) }
 }
 
 fn Trial.holds_objects(self, page: Int) -> Bool {
@@ -545,6 +645,7 @@ fn Trial.empty_pages(self) -> List<u32> {
 
 fn Trial.step(edit self) {
   if @graph.is_empty() { return @allocate() }
+  if @step_percent > 0 and @rng.below(100) < @step_percent { return @step_pass() }
   match @rng.below(100) {
     0 => @collect(fully: true)
     1..=5 => @collect(fully: false)
@@ -604,6 +705,24 @@ test "a random program with large objects keeps every rule" (seed: Int, is_tight
   var trial = Trial.new(seed, if is_tight { 12 } else { 1000 }, each(Marking.all), shapes)
   trial.heap.routine = RoutineCollector.new(pages_per_region: each(1, 3, 100))
   trial.run(200)
+}
+
+test "a random program keeps every rule between the steps of its passes" (
+  seed: Int,
+  is_tight: Bool,
+) {
+  shapes: List<(Size, Size)> = [
+    (1, 0),
+    (2, 1),
+    (3, 100),
+    (2, 200),
+    (2, 400),
+    each((1, 400), (3, 600)),
+  ]
+  var trial = Trial.new(seed, if is_tight { 12 } else { 1000 }, :bookmarking, shapes)
+  trial.heap.routine = RoutineCollector.new(pages_per_region: 2)
+  trial.step_percent = each(3, 15)
+  trial.run(600)
 }
 
 // A random program that runs on the heap and on the plain one together.
