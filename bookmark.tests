@@ -810,6 +810,21 @@ fn Twins.step(edit self, shapes: [(Size, Size)]) {
     else => @use_object()
   }
 
+  @compare_figures()
+}
+
+fn Twins.step_pass(edit self) {
+  budget = Budget(@rng.below(4))
+  if @rng.below(4) == 0 {
+    expect @heap.step(budget) == @plain.step(budget)
+  } else {
+    expect @heap.step_if_due(budget) == @plain.step_if_due(budget)
+  }
+
+  @compare_figures()
+}
+
+fn Twins.compare_figures(edit self) {
   s = @heap.stats()
   expect @plain.figures() == [
     s.faults,
@@ -817,6 +832,8 @@ fn Twins.step(edit self, shapes: [(Size, Size)]) {
     s.empty_pages_offered,
     s.collections,
     s.collection_faults,
+    s.passes,
+    s.pass_faults,
     s.objects,
     s.resident_pages,
     s.swapped_pages,
@@ -846,6 +863,19 @@ test "a random program gets the plain heap's every answer" (seed: Int, is_tight:
   twins.heap.routine = RoutineCollector.new(pages_per_region: each(1, 100))
   for step in 0..1000 {
     twins.step(mixes[mix % 3])
+    if step % 20 == 0 { twins.compare_objects() }
+  }
+}
+
+test "a random program that takes steps gets the plain heap's every answer" (
+  seed: Int,
+  is_tight: Bool,
+  mix: u8,
+) {
+  var twins = Twins.new(seed, if is_tight { 12 } else { 1000 }, each(Marking.all))
+  for step in 0..1000 {
+    twins.step(mixes[mix % 3])
+    if twins.rng.below(6) == 0 { twins.step_pass() }
     if step % 20 == 0 { twins.compare_objects() }
   }
 }

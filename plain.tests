@@ -16,6 +16,10 @@ data Page {
   cells: List<Int> = [],
 }
 
+// A pass suspects every object that was there at its start, until it finds a use for it. Once it
+// has listed the pages to sweep, those that it still suspects are gone.
+data Pass { suspects: Set<Int>, waiting: List<Int>, unswept: List<Int>? = none }
+
 pub type PlainHeap {
   ram_pages: Int,
   heap_pages: Int,
@@ -32,6 +36,11 @@ pub type PlainHeap {
   offers: Int = 0,
   collections: Int = 0,
   collection_faults: Int = 0,
+  pass: Pass? = none,
+  passes: Int = 0,
+  pass_faults: Int = 0,
+  left_in_swap: Int = 0,
+  wants_pass: Bool = false,
 }
 
 pub type NoRoom {}
@@ -42,22 +51,31 @@ pub fn PlainHeap.new(ram_pages: Int, heap_pages: Int, is_ordinary: Bool) -> Plai
 
 // The fields of `Stats`, in order.
 pub fn PlainHeap.figures(self) -> List<Int> {
-  swapped = @pages.count(page => page.place is :swapped)
   [
     @faults,
     @swap_outs,
     @offers,
     @collections,
     @collection_faults,
+    @passes,
+    @pass_faults,
     @objects.size,
     @frames.size,
-    swapped,
+    @swapped().size,
   ]
 }
 
-pub fn PlainHeap.has(self, cell: Int) -> Bool { @objects.has(cell) }
+pub fn PlainHeap.has(self, cell: Int) -> Bool {
+  is_gone = @pass is some(pass) and pass.unswept is not none and pass.suspects.has(cell)
+  @objects.has(cell) and not is_gone
+}
+
 pub fn PlainHeap.is_resident(self, cell: Int) -> Bool { @pages[cell / 512].place is :resident }
-pub fn PlainHeap.add_roots(edit self, cell: Int, change: Int) { @objects[cell].roots += change }
+
+pub fn PlainHeap.add_roots(edit self, cell: Int, change: Int) {
+  @objects[cell].roots += change
+  if change > 0 { @spare(cell) }
+}
 
 pub fn PlainHeap.bookmarks(self) -> Map<Int, Int> {
   var counts = Map<Int, Int>()
@@ -82,6 +100,7 @@ pub fn PlainHeap.allocate(edit self, refs: Int, words: Int) -> Int fails NoRoom 
     @build(refs, words, 0)
   } catch e {
     @has_refused = true
+    @wants_pass = true
     fail e
   }
 }
@@ -111,6 +130,7 @@ pub fn PlainHeap.get_ref(edit self, cell: Int, index: Int) -> Int? {
 pub fn PlainHeap.set_ref(edit self, cell: Int, index: Int, target: Int?) {
   (part, slot) = @find_slot(cell, index)
   @objects[part].refs[slot] = target
+  if target is some(to) { @spare(to) }
 }
 
 // A word's slot counts the object's references too.
@@ -164,18 +184,115 @@ pub fn PlainHeap.collect_fully(edit self) {
   }
 
   if not @is_ordinary { @unlink_garbage(marked) }
-  for page in 0..@pages.size {
-    @sweep(page, marked)
-    if @pages[page].pool is :unmapped { @pages[page].place = :unmapped }
-  }
-
+  @sweep_all(marked)
   @collection_faults += @faults - faults_before
   @count_collection()
+  @pass = none
+  @wants_pass = false
+  @left_in_swap = @swapped().size
+}
+
+pub fn PlainHeap.step_if_due(edit self, budget: Int) -> Bool {
+  swapped = @swapped().size
+  has_grown = swapped >= @ram_pages and swapped >= 2 * @left_in_swap
+  (@pass is not none or has_grown or (swapped > 0 and @wants_pass)) and @step(budget)
+}
+
+pub fn PlainHeap.step(edit self, budget: Int) -> Bool {
+  if @is_ordinary { return false }
+  if @pass is none {
+    @pass = Pass { suspects: Set.of(@objects.keys()), waiting: [] }
+    @wants_pass = false
+    for root in @roots() { @spare(root) }
+  }
+
+  faults_before = @faults
+  is_over = @search(faults_before + budget) and @take_apart(faults_before + budget)
+  @pass_faults += @faults - faults_before
+  if not is_over { return true }
+  @sweep_all(Set.of(@objects.keys().filter(cell => @has(cell))))
+  @pass = none
+  @passes += 1
+  @left_in_swap = @swapped().size
+  false
+}
+
+fn PlainHeap.current_pass(self) -> edit Pass { @pass else panic("a pass is under way") }
+
+fn PlainHeap.spare(edit self, cell: Int) {
+  if edit @pass is some(pass) and pass.suspects.has(cell) {
+    pass.suspects.swap_remove(cell)
+    pass.waiting.push(cell)
+  }
+}
+
+// These three return false sooner than take the count of faults past a limit.
+
+fn PlainHeap.search(edit self, limit: Int) -> Bool {
+  while @current_pass().waiting.last() is some(cell) {
+    if @objects.has(cell) and not @try_touch(cell / 512, limit) { return false }
+    _ = @current_pass().waiting.pop()
+    if not @objects.has(cell) { continue }
+    for target in @objects[cell].refs.filter_map(target => target) { @spare(target) }
+  }
+
+  true
+}
+
+fn PlainHeap.take_apart(edit self, limit: Int) -> Bool {
+  if @current_pass().unswept is none {
+    @current_pass().unswept = @swapped()
+    @release(@frames.filter(page => not @gone_on(page).is_empty()))
+  }
+
+  pages = copy (@current_pass().unswept else [])
+  for at, page in pages {
+    if not @gone_on(page).is_empty() {
+      if not @try_touch(page, limit) { return false }
+      @release([page])
+    }
+
+    @current_pass().unswept = copy pages[at + 1..]
+  }
+
+  true
+}
+
+fn PlainHeap.try_touch(edit self, page: Int, limit: Int) -> Bool {
+  if @pages[page].place is :swapped and @faults == limit { return false }
+  @touch(page)
+  true
+}
+
+// Clears the references of what's gone from some resident pages, and frees what nothing points at.
+fn PlainHeap.release(edit self, pages: [Int]) {
+  for page in pages {
+    @touch(page)
+    for cell in @gone_on(page) { @objects[cell].refs.fill(none) }
+  }
+
+  var kept = Set.of(@objects.keys().filter(cell => @has(cell)))
+  for _, object in @objects { kept.extend(object.refs.filter_map(target => target)) }
+  for page in pages { @sweep(page, kept) }
+}
+
+fn PlainHeap.gone_on(self, page: Int) -> List<Int> {
+  @pages[page].cells.filter(cell => not @has(cell))
+}
+
+fn PlainHeap.sweep_all(edit self, survivors: Set<Int>) {
+  for page in 0..@pages.size {
+    @sweep(page, survivors)
+    if @pages[page].pool is :unmapped { @pages[page].place = :unmapped }
+  }
+}
+
+fn PlainHeap.swapped(self) -> List<Int> {
+  List.filled_by(@pages.size, page => page).filter(page => @pages[page].place is :swapped)
 }
 
 fn PlainHeap.unlink_garbage(edit self, marked: Set<Int>) {
-  swapped = List.filled_by(@pages.size, page => page).filter(page => @pages[page].place is :swapped)
-  for page in @frames + swapped {
+  for page in @frames + @swapped() {
     garbage = @pages[page].cells.filter(cell => not marked.has(cell))
     if garbage.is_empty() { continue }
     @touch(page)
@@ -229,6 +346,7 @@ fn PlainHeap.place(edit self, take object: Object, depth: Int) -> Int fails NoRo
   var cell = page * 512
   while @objects.has(cell) { cell += size }
   @objects[cell] = object
+  if edit @pass is some(pass) { pass.suspects.swap_remove(cell) }
   @pages[page].cells.push(cell)
   @pages[page].cell_size = size
   if @pages[page].cells.size == 1 or @pages[page].cells.size == 512 / size { @refile(page) }
