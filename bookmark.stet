@@ -2,6 +2,7 @@
 
 pub module
 
+import hint
 import ./heap/cell_set { Cell, no_bits }
 import ./heap/collector { Pass }
 import ./heap/ledger { Ledger }
@@ -10,7 +11,7 @@ import ./heap/memory { Address, Memory, Page, page_of }
 import ./heap/mutator
 import ./heap/object {
   Header, Link, SlotCount, Stamp, large_part, max_slots, medium_part, null, slots_per_part,
-  small_part, target_of,
+  small_part,
 }
 import ./heap/routine { RoutineCollector }
 import ./heap/space { CellSize, ObjectSize, cell_size_for }
@@ -461,7 +462,12 @@ fn Heap.count_pass(edit self) {
   @pages_left_in_swap = @memory.swapped_pages
 }
 
-inline fn Heap.is_gone(self, cell: Cell) -> Bool { @pass is some(pass) and pass.is_gone(cell) }
+// Every use of an object asks this, and it mustn't slow a program that takes no step.
+inline fn Heap.is_gone(self, cell: Cell) -> Bool {
+  pass = @pass else return false
+  hint.cold_path()
+  pass.is_gone(cell)
+}
 
 // A full heap can't allocate its way to the next collection or pass, so a refusal makes one due.
 fn Heap.refuse(edit self) -> OutOfMemory {
@@ -623,7 +629,7 @@ inline fn Heap.cell_of(self, ref: Ref) -> Cell {
 inline fn Heap.read(self, place: Place) -> u64 { @memory.word_after(place.cell, 1 + place.slot) }
 
 inline fn Heap.write_ref(edit self, cell: Cell, index: Size, word: u64) {
-  if edit @pass is some(pass) and target_of(word) is some(target) { pass.keep(target) }
+  if edit @pass is some(pass) { pass.note_write(cell, word) }
   mutator.write_ref(edit @memory, edit @ledger, cell, index, word)
 }
 

@@ -27,11 +27,18 @@ pub fn Pass.add_page(edit self) { @collector.marks.add_page() }
 // Whether an object has been declared gone, though it may still have its cell.
 pub fn Pass.is_gone(self, cell: Cell) -> Bool { @is_sweeping and not @collector.marks.has(cell) }
 
-// Call this before an object is rooted or linked to.
+// Call this before an object is rooted.
 pub fn Pass.keep(edit self, cell: Cell) {
   require not @is_gone(cell)
 
   @collector.mark(cell)
+}
+
+// Call this before a reference slot is written.
+pub fn Pass.note_write(edit self, holder: Cell, word: u64) {
+  require not @is_gone(holder)
+
+  if target_of(word) is some(target) { @keep(target) }
 }
 
 // A new object points at nothing, so it needs no scan, and can't make the pass longer.
