@@ -10,7 +10,21 @@ fn insist(holds: Bool, problem: Str) {
   if not holds { panic("{problem}") }
 }
 
-fn main() {
+// This takes a step for each of some 300,000 pages, so it would hardly end if a step's time
+// depended on the size of the heap.
+fn run_pass(edit heap: Heap) {
+  start = heap.stats()
+  var steps = 1
+  while heap.step(1) { steps += 1 }
+  faults = heap.stats().faults - start.faults
+  insist(steps - 1 <= faults <= steps, "a step didn't keep to its budget")
+  insist(
+    faults <= start.objects + start.resident_pages + start.swapped_pages,
+    "a pass took too many faults",
+  )
+}
+
+fn try_with(reclaim: fn(edit Heap)) {
   var heap = Heap.new(ram_pages: 4096), head: Ref? = none
   huge = heap.allocate(refs: table_slots)
   heap.root(huge)
@@ -24,7 +38,7 @@ fn main() {
   }
 
   insist(heap.stats().collection_faults == 0, "a routine collection read swap")
-  heap.collect_fully()
+  reclaim(edit heap)
 
   var next = heap.get_ref(huge, table_slots - 1), length = 0
   while next is some(node) and heap.get_word(node, 0) == u64(length) {
@@ -34,6 +48,11 @@ fn main() {
 
   insist(length == list_length, "the list was damaged")
   heap.unroot(huge)
-  heap.collect_fully()
+  reclaim(edit heap)
   insist(heap.stats().objects == 0 and heap.stats().swapped_pages == 0, "garbage was left")
+}
+
+fn main() {
+  try_with((edit heap) => heap.collect_fully())
+  try_with((edit heap) => run_pass(edit heap))
 }
