@@ -97,6 +97,12 @@ pub type Heap {
   // The ledger has each page in the right pool, so it knows of every empty page that's in RAM. Each
   // swapped page is counted, and each count is just the number of references on counted pages.
   claim @memory.agrees_with(@ledger)
+  // Whatever the program does between steps, a pass's marks miss nothing that it could reach.
+  claim if @pass is some(pass) {
+    pass.is_sound(@memory.contents(), @ledger.space.live, @roots.counted)
+  }
+  // Only a step declares an object gone.
+  claim every method except [step, step_if_due] { @has_no_more_gone_than(old self) }
   // Nothing is freed until the caller asks, so it has time to root a new object.
   claim every method except [collect, collect_if_due, collect_fully, step, step_if_due] {
     @has_all_objects_of(old self)
@@ -318,6 +324,13 @@ pub fn Heap.collect_fully(edit self) {
 // it again. It may declare garbage gone some steps before freeing it, so ask `has` first. With
 // `:ordinary` marking, this does nothing.
 pub fn Heap.step(edit self, budget: Budget) -> ignorable Bool {
+  claim @faults_since(old self) <= budget
+  claim @pass_faults == old @pass_faults + @faults_since(old self)
+
+  // It doesn't stop while it has faults to spare.
+  claim if result { @faults_since(old self) == budget }
+  claim @has_kept_what_is_needed(old self)
+
   if @ledger.marking is :ordinary { return false }
   var pass = @pass.take() else @begin_pass()
   faults_before = @memory.traffic.faults
@@ -331,6 +344,9 @@ pub fn Heap.step(edit self, budget: Budget) -> ignorable Bool {
 // as large as RAM and has doubled, or isn't empty when an object has been refused. It's cheap
 // enough to call after every request.
 pub fn Heap.step_if_due(edit self, budget: Budget) -> ignorable Bool {
+  claim @faults_since(old self) <= budget
+  claim @has_kept_what_is_needed(old self)
+
   if @pass is none and not @is_pass_due() { return false }
   @step(budget)
 }
@@ -387,6 +403,18 @@ spec fn Heap.has_all_objects_of(self, before: Heap) -> Bool {
   }
 }
 
+spec fn Heap.faults_since(self, before: Heap) -> Int {
+  @memory.traffic.faults - before.memory.traffic.faults
+}
+
+spec fn Heap.is_there(self, cell: Cell) -> Bool {
+  @ledger.space.live.has(cell) and not @is_gone(cell)
+}
+
+spec fn Heap.has_no_more_gone_than(self, before: Heap) -> Bool {
+  every cell: Cell { before.is_gone(cell) or not @is_gone(cell) }
+}
+
 // These read the pages themselves, and not the counts.
 
 spec fn Heap.bookmarks_of(self, cell: Cell) -> Int {
@@ -398,6 +426,34 @@ spec fn Heap.has_kept_what_is_held(self, before: Heap) -> Bool {
   identical(@roots, before.roots)
     and links.keeps_what_is_held(was, @roots.counted, had.live, @ledger.space.live)
     and links.keeps_contents(was, had, @memory.contents(), @ledger.space)
+}
+
+// Whether each root is there, and so is whatever an object that's there points at. Each of those
+// was there before, with the same words.
+spec fn Heap.has_kept_what_is_needed(self, before: Heap) -> Bool {
+  (was, now, had) = (before.memory.contents(), @memory.contents(), before.ledger.space)
+  (every root: Cell {
+    if @roots.counted.has(root) and had.live.has(root) { @is_there(root) }
+  })
+    and (every holder: Cell {
+      every target: Cell {
+        if @is_there(holder) and links.refers(was, holder, target) and had.live.has(target) {
+          @is_there(target)
+        }
+      }
+    })
+    and every cell: Cell {
+      page = page_of(cell)
+      if @is_there(cell) {
+        before.is_there(cell)
+          and links.have_same_cell(
+            memory.page_in(was, page),
+            memory.page_in(now, page),
+            memory.offset_of(cell),
+            had.size_on(page),
+          )
+      }
+    }
 }
 
 spec fn Heap.has_contents_of(self, before: Heap) -> Bool {
@@ -481,16 +537,55 @@ inline fn Heap.allocate_cell(edit self, refs: SlotCount, words: SlotCount, is_sp
   claim if succeeds { (old self).has_no_object_at(result.link.cell) }
 
   size = cell_size_for(ObjectSize(1 + refs + words))
-  cell = mutator.take_from_run(@memory, edit @ledger, size) else @start_run(size)
-  @memory.touch_resident(page_of(cell))
-  @words_since_collection += size
-  if edit @pass is some(pass) { pass.keep_new(cell) }
+  cell = @take_cell(size)
 
   // An object is only freed by a collection or a pass that began after it was made, so their count
   // tells a cell's objects apart.
   stamp = Stamp(u32(1 + (@collections + @passes_begun) % 0xffff_ffff))
+  spec blank = @memory
   mutator.write_header(edit @memory, @ledger, cell, Header { stamp, refs, words, is_spine })
+  proof if @pass is some(pass) {
+    collector.outlasts_allocation(pass, @roots.counted, blank, @ledger, @memory, @ledger)
+  }
+
   Ref { link: Link { cell: u32(cell), stamp } }
+}
+
+inline fn Heap.take_cell(edit self, size: CellSize) -> Cell {
+  claim @has_contents_of(old self)
+  claim if succeeds {
+    mutator.is_blank(@memory, @ledger, result, size) and (old self).has_no_object_at(result)
+  }
+
+  cell = @take_from_run(size) else @start_run(size)
+  @memory.touch_resident(page_of(cell))
+  @words_since_collection += size
+  @keep_new(cell)
+  cell
+}
+
+inline fn Heap.keep_new(edit self, cell: Cell) {
+  proved require mutator.is_blank(@memory, @ledger, cell, 1)
+
+  proof links.null_slots_no_links(
+    memory.page_in(@memory.contents(), page_of(cell)),
+    memory.offset_of(cell),
+  )
+  if edit @pass is some(pass) { pass.keep_new(cell) }
+}
+
+inline fn Heap.take_from_run(edit self, size: CellSize) -> Cell? {
+  claim @has_contents_of(old self)
+  claim if result is some(cell) {
+    mutator.is_blank(@memory, @ledger, cell, size) and (old self).has_no_object_at(cell)
+  }
+
+  cell = mutator.take_from_run(@memory, edit @ledger, size)
+  proof if @pass is some(pass) {
+    collector.outlasts_allocation(pass, @roots.counted, @memory, old @ledger, @memory, @ledger)
+  }
+
+  cell
 }
 
 fn Heap.start_run(edit self, size: CellSize) -> Cell {
@@ -501,7 +596,15 @@ fn Heap.start_run(edit self, size: CellSize) -> Cell {
 
   page = @page_with_room(size)
   @touch(page)
-  mutator.start_run(edit @memory, edit @ledger, page, size)
+  spec before = self
+  cell = mutator.start_run(edit @memory, edit @ledger, page, size)
+  proof if @pass is some(pass) {
+    collector.outlasts_allocation(
+      pass, @roots.counted, before.memory, before.ledger, @memory, @ledger,
+    )
+  }
+
+  cell
 }
 
 // What can't fit is refused here, before its parts push everything else out of RAM.
@@ -631,10 +734,25 @@ inline fn Heap.read(self, place: Place) -> u64 { @memory.word_after(place.cell, 
 inline fn Heap.write_ref(edit self, cell: Cell, index: Size, word: u64) {
   if edit @pass is some(pass) { pass.note_write(cell, word) }
   mutator.write_ref(edit @memory, edit @ledger, cell, index, word)
+  proof if @pass is some(pass) {
+    collector.outlasts_write(
+      pass,
+      @roots.counted,
+      old @memory,
+      @memory,
+      old @ledger,
+      cell,
+      index,
+      word,
+    )
+  }
 }
 
 inline fn Heap.write_data(edit self, cell: Cell, slot: Size, word: u64) {
   mutator.write_data(edit @memory, @ledger, cell, slot, word)
+  proof if @pass is some(pass) {
+    collector.outlasts_write(pass, @roots.counted, old @memory, @memory, @ledger, cell, slot, word)
+  }
 }
 
 // A word's place depends on how many references come first. This guesses at a few, so that its

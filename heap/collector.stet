@@ -9,7 +9,7 @@ import ./links {
 import ./memory { Memory, Page, offset_of, page_in, page_of, page_words }
 import ./object { Header, null, points_at, ref_slots, target_of }
 
-part pass, proofs/collector
+part pass, proofs/collector, proofs/pass
 
 const objects_worth_a_page = 3
 
@@ -149,9 +149,12 @@ fn Collector.unlink_resident(self, edit memory: Memory, edit ledger: Ledger) {
     (old memory).state_of(page) is :swapped or @is_unlinked(page, memory, ledger)
   }
 
+  claim memory.traffic == old memory.traffic
+
   resident = memory.frames.filter(page => @garbage_on(page, ledger) != no_bits)
   for at, page in resident {
     invariant @has_spared(memory, ledger, old memory, old ledger)
+    invariant memory.traffic == old memory.traffic and memory.frames == old memory.frames
 
     // Each page is either unlinked or still to come.
     invariant every other in 0..memory.page_count() {
@@ -190,6 +193,11 @@ fn Collector.garbage_on(self, page: Page, ledger: Ledger) -> PageBits {
 fn Collector.unlink(self, page: Page, edit memory: Memory, edit ledger: Ledger) {
   proved require memory.agrees_with(ledger)
   claim @has_spared(memory, ledger, old memory, old ledger) and @is_unlinked(page, memory, ledger)
+  claim memory.traffic.faults
+    == old memory.traffic.faults + Int((old memory).state_of(page) is :swapped)
+  claim if (old memory).state_of(page) is :resident {
+    memory.traffic == old memory.traffic and memory.frames == old memory.frames
+  }
 
   memory.touch(page, edit ledger)
   garbage = @garbage_on(page, ledger)
@@ -247,6 +255,8 @@ fn Collector.sweep(self, edit memory: Memory, edit ledger: Ledger) {
   claim every page in 0..memory.page_count() {
     is_within(ledger.space.live.on(page), @marks.on(page))
   }
+
+  claim memory.traffic == old memory.traffic
 
   ledger.settle()
   for page in 0..memory.page_count() {

@@ -1,7 +1,7 @@
 // Every write to the heap's words. Each one stays inside its object, and keeps the counts right.
 import ./cell_set { Cell, holds, is_one_more }
 import ./ledger { Ledger }
-import ./links { have_same_cell, links_from, words_taken }
+import ./links { has_null_slots, have_same_cell, links_from, words_taken }
 import ./memory { Memory, Page, differ_only_on, offset_of, page_in, page_of, page_words }
 import ./object { Header, points_at }
 import ./space { CellSize }
@@ -79,11 +79,25 @@ pub spec fn keeps_objects(memory: Memory, ledger: Ledger, before: Memory, had: L
   }
 }
 
+// Whether each object either points at nothing, or was there before with the same words.
+pub spec fn adds_only_blanks(memory: Memory, ledger: Ledger, before: Memory, had: Ledger) -> Bool {
+  every page in 0..ledger.space.page_count() {
+    (was, now) = (page_in(before.contents(), page), page_in(memory.contents(), page))
+    every offset in 0..page_words {
+      if holds(ledger.space.live.on(page), offset) and not has_null_slots(now, offset) {
+        holds(had.space.live.on(page), offset)
+          and have_same_cell(was, now, offset, had.space.size_on(page))
+      }
+    }
+  }
+}
+
 // Makes a blank cell into an object.
 pub inline fn write_header(edit memory: Memory, ledger: Ledger, cell: Cell, header: Header) {
   proved require memory.agrees_with(ledger)
     and is_blank(memory, ledger, cell, 1 + header.refs + header.words)
   claim memory.agrees_with(ledger) and has_set(memory, old memory, cell, 0, header.encode())
+  claim adds_only_blanks(memory, ledger, old memory, ledger)
 
   memory.write(cell, 0, header.encode())
   proof {
@@ -108,6 +122,7 @@ pub spec fn is_blank(memory: Memory, ledger: Ledger, cell: Cell, words: Int) -> 
 pub inline fn take_from_run(memory: Memory, edit ledger: Ledger, size: CellSize) -> Cell? {
   proved require memory.agrees_with(ledger)
   claim memory.agrees_with(ledger)
+  claim adds_only_blanks(memory, ledger, memory, old ledger)
   claim if result is some(cell) { is_blank(memory, ledger, cell, size) }
 
   cell = try ledger.space.take_from_run(size)
@@ -123,6 +138,7 @@ pub fn start_run(edit memory: Memory, edit ledger: Ledger, page: Page, size: Cel
   claim memory.agrees_with(ledger) and is_blank(memory, ledger, result, size)
   claim keeps_objects(memory, ledger, old memory, old ledger)
     and not (old ledger).space.live.has(result)
+  claim adds_only_blanks(memory, ledger, old memory, old ledger)
 
   cell = ledger.space.take_cell(page, size)
   end = ledger.space.start_run(cell, size)

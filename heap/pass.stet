@@ -17,6 +17,9 @@ pub type Pass {
 }
 
 pub fn Pass.new(memory: Memory, roots: CellSet) -> Pass {
+  claim not result.is_sweeping
+    and every live: CellSet { result.is_sound(memory.contents(), live, roots) }
+
   var collector = Collector.new(memory)
   collector.mark_roots(roots)
   Pass { collector }
@@ -47,6 +50,28 @@ pub fn Pass.keep_new(edit self, cell: Cell) { @collector.marks.add(cell) }
 // Carries on until the pass is over, or needs a fault beyond the budget. Returns whether it's still
 // under way.
 pub fn Pass.step(edit self, budget: Budget, edit memory: Memory, edit ledger: Ledger) -> Bool {
+  spec words = (old memory).contents()
+  proved require memory.agrees_with(ledger)
+  proved require @is_on_track(words, ledger.space.live)
+    and @knows_what_is_linked(words, ledger.space.live)
+  claim never uses Ledger.free except [Collector.free]
+
+  spec limit = old memory.traffic.faults + budget
+  claim if result { memory.traffic.faults == limit } else { memory.traffic.faults <= limit }
+
+  // Only what isn't marked is changed or freed, and not until the marks are final.
+  claim @collector.has_spared(memory, ledger, old memory, old ledger)
+  claim has_all(@collector.marks, old @collector.marks)
+    and @is_on_track(words, old ledger.space.live)
+  claim @is_sweeping or (memory.contents() == words and ledger.holds_same(old ledger))
+  claim if old @is_sweeping { @is_sweeping and @collector.marks == old @collector.marks }
+  claim if result {
+    @is_on_track(memory.contents(), ledger.space.live)
+      and @knows_what_is_linked(memory.contents(), ledger.space.live)
+  } else {
+    @is_sweeping and has_all(@collector.marks, ledger.space.live)
+  }
+
   var left: Budget = budget
   if not @is_sweeping {
     @mark(edit left, edit memory, edit ledger)
@@ -55,6 +80,7 @@ pub fn Pass.step(edit self, budget: Budget, edit memory: Memory, edit ledger: Le
   }
 
   @unlink(edit left, edit memory, edit ledger)
+  proof outlasts_sweep(self, old memory, old ledger, memory, ledger)
   if not @unswept.is_empty() { return true }
 
   // No garbage is bookmarked now, so what's left can be freed wherever it is, with no fault.
@@ -63,8 +89,24 @@ pub fn Pass.step(edit self, budget: Budget, edit memory: Memory, edit ledger: Le
 }
 
 fn Pass.mark(edit self, edit budget: Budget, edit memory: Memory, edit ledger: Ledger) {
+  spec words = (old memory).contents()
+  proved require memory.agrees_with(ledger)
+    and @is_on_track(words, ledger.space.live)
+    and not @is_sweeping
+  claim memory.agrees_with(ledger) and ledger.holds_same(old ledger) and memory.contents() == words
+  claim has_all(@collector.marks, old @collector.marks) and @is_on_track(words, ledger.space.live)
+  claim memory.traffic.faults + budget == old memory.traffic.faults + old budget
+  claim budget == 0 or @collector.unscanned.is_empty()
+
   while @collector.unscanned.last() is some(last) {
     // allow(may-not-terminate): an object is only queued when it's marked, which happens once.
+    invariant memory.agrees_with(ledger)
+      and ledger.holds_same(old ledger)
+      and memory.contents() == words
+    invariant has_all(@collector.marks, old @collector.marks)
+      and @is_on_track(words, old ledger.space.live)
+    invariant memory.traffic.faults + budget == old memory.traffic.faults + old budget
+
     cell = Cell(last)
 
     // A routine collection may have freed it while it waited.
@@ -80,13 +122,29 @@ fn Pass.mark(edit self, edit budget: Budget, edit memory: Memory, edit ledger: L
 
 // The resident pages can't wait for another step, since their references may not be counted.
 fn Pass.start_sweep(edit self, edit memory: Memory, edit ledger: Ledger) {
+  proved require memory.agrees_with(ledger)
+  claim @is_sweeping and @collector.has_spared(memory, ledger, old memory, old ledger)
+  claim @knows_what_is_linked(memory.contents(), ledger.space.live)
+    and memory.traffic == old memory.traffic
+
   @is_sweeping = true
   @unswept = @collector.swapped_with_garbage(memory, ledger).reversed()
   @collector.unlink_resident(edit memory, edit ledger)
 }
 
 fn Pass.unlink(edit self, edit budget: Budget, edit memory: Memory, edit ledger: Ledger) {
+  proved require memory.agrees_with(ledger)
+    and @knows_what_is_linked(memory.contents(), ledger.space.live)
+  claim @collector.has_spared(memory, ledger, old memory, old ledger)
+  claim @knows_what_is_linked(memory.contents(), ledger.space.live)
+  claim memory.traffic.faults + budget == old memory.traffic.faults + old budget
+  claim budget == 0 or @unswept.is_empty()
+
   while @unswept.last() is some(last) {
+    invariant @collector.has_spared(memory, ledger, old memory, old ledger)
+    invariant @knows_what_is_linked(memory.contents(), ledger.space.live)
+    invariant memory.traffic.faults + budget == old memory.traffic.faults + old budget
+
     page = Page(last)
 
     // The page may have returned meanwhile, and lost its garbage to a routine collection.
