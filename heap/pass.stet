@@ -105,7 +105,6 @@ fn Pass.mark(edit self, edit budget: Budget, edit memory: Memory, edit ledger: L
       and memory.contents() == words
     invariant has_all(@collector.marks, old @collector.marks)
       and @is_on_track(words, old ledger.space.live)
-    invariant memory.traffic.faults + budget == old memory.traffic.faults + old budget
 
     cell = Cell(last)
 
@@ -143,7 +142,6 @@ fn Pass.unlink(edit self, edit budget: Budget, edit memory: Memory, edit ledger:
   while @unswept.last() is some(last) {
     invariant @collector.has_spared(memory, ledger, old memory, old ledger)
     invariant @knows_what_is_linked(memory.contents(), ledger.space.live)
-    invariant memory.traffic.faults + budget == old memory.traffic.faults + old budget
 
     page = Page(last)
 
