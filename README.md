@@ -5,7 +5,8 @@ A garbage collector that doesn't drag its heap back from swap, after Hertz, Feng
 
 The memory warns the heap before each eviction. The heap offers an empty page if it has one.
 Otherwise it bookmarks each object that the departing page points at, until that page returns.
-A routine collection treats bookmarks as roots, and skips the pages that are away.
+A routine collection treats bookmarks as roots, and skips the pages that are away. The garbage in
+swap is freed by a *pass*, which a server runs between its requests, in *steps* of a few faults each.
 
 ## Using it
 
@@ -25,6 +26,7 @@ fn keep_a_log(edit heap: Heap) {
     heap.set_ref(entry, 0, heap.get_ref(log, 0))
     heap.set_ref(log, 0, entry)
     heap.collect_if_due()
+    heap.step_if_due(budget: 8)
   }
 }
 
@@ -45,9 +47,16 @@ fn main() {
 | `get_ref`, `set_ref`, `get_word`, `set_word`, `shape` | Use an object, and fault its page in if it's away. |
 | `root`, `unroot` | Say which objects the program holds. **A `Ref` in a variable isn't a root.** |
 | `collect`, `collect_if_due` | Run a routine collection. The heap never starts one by itself. One is due after a refusal too. |
-| `collect_fully` | Frees the garbage in swap too, by reading it back. Try it on `OutOfMemory`. |
+| `step(budget)` | Starts or carries on a pass, with at most `budget` faults, and says whether it's still under way. |
+| `step_if_due(budget)` | Takes a step if a pass is under way or due. One is due once swap is as large as RAM and has doubled, or has any page after a refusal. |
+| `collect_fully` | Frees the garbage in swap in one call, however many faults that takes. It cancels any pass. |
 | `set_ram_pages` | Simulates other programs taking RAM or giving it back. |
 | `has`, `is_resident`, `bookmarks`, `stats` | Look on without causing a fault. `bookmarks` may search all of the RAM, at some 25 us a MiB, so keep it out of busy loops. |
+
+Root all that you need before a collection or a step. A pass frees all that was garbage at its start,
+unless you root it or link to it again, which you may do for as long as `has` says that it's there.
+Partway through, a step declares the rest *gone*. Using it then panics, though it counts in
+`Stats.objects` until it's freed. On an `:ordinary` heap, steps do nothing.
 
 ## The demo
 
@@ -59,8 +68,10 @@ $ stet build demo/main.stet -o tmp/demo && tmp/demo
 
                        bookmarking     ordinary
 collections                     30           30
+passes                           0            0
 page faults                    929      137,954
   in collections                 0      136,821
+  in passes                      0            0
   in the program               929        1,133
 pages written to swap        4,628      142,803
 empty pages offered            447            0
@@ -68,9 +79,10 @@ pages left in swap           3,699        3,746
 objects left                69,583       66,324
 ```
 
-The last line is the price: garbage in swap stays, with all that it points at, until its page
-returns or you call `collect_fully`. So when you take a node off a queue, clear its link to the next.
-Otherwise one dead node in swap keeps every later one alive.
+The demo takes no steps, and the last line is the price: garbage in swap stays, with all that it
+points at, until its page returns. In a long run that adds up. A cache of 250 pages in 64 of RAM grew
+to 20,777 pages without steps, and stayed under 1,500 with `step_if_due(8)` after each entry. That
+cost about one fault for every three entries.
 
 ## How it works
 
@@ -80,6 +92,7 @@ Otherwise one dead node in swap keeps every later one alive.
 | heap/ledger.stet | Answers warnings, and keeps the counts that bookmarks are read from. |
 | heap/routine.stet, heap/region.stet | Run a routine collection, on several threads. Nothing ever moves. |
 | heap/collector.stet | Runs a full collection, by ordinary marking. |
+| heap/pass.stet | Runs the same in steps, and marks what the program makes, roots or links to between them. |
 | heap/space.stet, heap/object.stet | Cut pages into cells of one size, and lay objects out in them. |
 | heap/mutator.stet | Makes every write to an object, and keeps the counts right. |
 | heap/cell_set.stet, heap/counts.stet, heap/tally.stet | Hold the marks, bookmarks and roots. |
@@ -95,7 +108,8 @@ The tables beside the heap count as pinned, on top of `ram_pages`. They take abo
 size, plus some 40 bytes for each object whose count outgrows its bits. The smallest objects have
 two bits, so in a heap of those with four references to each, the tables took 80%. A routine
 collection also keeps 9 bytes for each resident cell, and up to 20 for each reference between
-resident objects.
+resident objects. A pass keeps up to 36 bytes for each page, and 4 for each object that's waiting
+to be scanned.
 
 ## Speed
 
@@ -118,6 +132,10 @@ memory, 3,350 MiB is simulated pages, and two thirds of those hold garbage that'
 bench/main.stet times a random graph of 8 million objects. Allocating one took 6 ns, and a routine
 collection about 20 ns for each.
 
+On heaps of 4 million objects, a pass in steps of one fault took 1.1 to 1.3 times as long as a full
+collection. A budget limits faults and not time, so a step does all that it can reach without one. With
+40 MiB of RAM, the longest took about 25 ms.
+
 ## What's proved, and what isn't
 
 **Proved,** for every call that returns:
@@ -128,6 +146,10 @@ collection about 20 ns for each.
   regions.
 - A routine collection keeps every object that's in swap, and so all that those lead to.
 - `collect_fully` frees every object that no root leads to.
+- A step, paced or not, causes no more faults than its budget. `step` uses all of it unless it answers
+  that no pass is under way.
+- After a step, every root is still there, and so is all that any object that's there points at,
+  whatever the program did between steps. Each was there before, with the same words in the same place.
 - Each count is exactly the number of references to its object from the other pages that are counted,
   and every swapped page that holds objects is counted. A routine collection discounts just the pages
   that have returned, and `Heap.bookmarks` gives just the references from swap. An `:ordinary` heap
@@ -138,15 +160,17 @@ collection about 20 ns for each.
   eviction. The list of empty pages has every one.
 - RAM never holds more than `ram_pages`, and `set_ram_pages` gives up no more pages than it has to.
   Each page that's read back from swap counts as one fault in `stats`.
-- Only the three `collect` calls free an object, and only `root` and `unroot` change the roots.
+- Only the three `collect` calls and the two `step` calls free an object, and only a step declares one
+  gone. Only `root` and `unroot` change the roots.
 - Allocating, reading and swapping change no object that's already there. An object that's refused
   takes no room, and moves no page.
 - In an object that isn't stored in parts, a write changes its slot and no other word of the heap,
   and a read gives what's in that slot.
 
 **Where the proofs stop:**
-- They don't say what a routine collection frees, when one is due, or when an object is refused. A
-  routine collection that freed nothing would pass them, and so would an `allocate` that always failed.
+- They don't say what a routine collection or a pass frees, when one is due, how many faults a whole
+  pass takes, or when an object is refused. A routine collection or a pass that freed nothing would
+  satisfy them, and so would an `allocate` that always failed.
 - They don't rule out a panic, or a call that never ends.
 - They read objects by the same `Header.decode` and `Link.decode` as the code does. Those are proved
   to undo the encoding.
@@ -154,23 +178,26 @@ collection about 20 ns for each.
 
 **Checked at run time,** by a panic, on every call. The proofs rely on these:
 - No page is read or written unless it's resident. Only `Heap.has` looks at one that isn't.
-- No object is freed while its count isn't zero. This is what stops `collect_fully` from freeing
-  garbage that another swapped page still points at, and the counts that it reads are proved right.
+- No object is freed while its count isn't zero. This is what stops `collect_fully` or a step from
+  freeing garbage that another swapped page still points at. The counts that it reads are proved right.
 - A count only changes for a cell that holds an object.
 - A write stays inside its object, or inside its part of a large one.
 - A large object that's been accepted has room for all its parts.
-- An object that's used hasn't been freed, and an index is within its shape.
+- An object that's used hasn't been freed or declared gone, and an index is within its shape.
 
-**Only tested:** that a routine collection frees garbage and comes due in time, that an object is
-refused only if there's no room, that a new one is blank and has the shape that was asked for,
-finding a slot among a large object's parts, that those checks never stop a correct program, the
-figures other than faults, and the report.
+**Only tested:** that routine collections and passes free garbage and come due in time, that a pass
+takes at most a fault for each object and page, that a `Ref` stays stale once its cell is reused or its
+pass is canceled, that an object is refused only if there's no room, that a new one is blank and has
+the shape that was asked for, finding a slot among a large object's parts, that those checks never
+stop a correct program, the figures other than total faults, and the report. A pass's processor time
+was measured by hand.
 - Random programs run beside a plain graph, with objects larger than a page and with several
   regions. Each collection has to keep exactly what the roots lead to, plus, if it's a routine one,
-  what swapped pages lead to. Every bookmark is recounted after each step.
+  what swapped pages lead to. Each pass has to free the garbage from its start, within its faults.
+  Every bookmark is recounted after each call.
 - Others run beside a plain heap (plain.tests), and have to match its every address, fault and figure.
 - Objects with more than one level of spines and the report have tests of their own, and
-  test/server.sh checks a run on real threads.
+  test/server.sh checks a run on real threads. test/large.stet runs passes over 1 GiB, a fault at a time.
 
 A program that imports this package proves some of its claims again, which adds about 90 seconds to
 its first `stet prove`.
