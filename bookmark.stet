@@ -2,7 +2,6 @@
 
 pub module
 
-import hint
 import ./heap/cell_set { Cell, no_bits }
 import ./heap/collector { Pass }
 import ./heap/ledger { Ledger }
@@ -518,12 +517,7 @@ fn Heap.count_pass(edit self) {
   @pages_left_in_swap = @memory.swapped_pages
 }
 
-// Every use of an object asks this, and it mustn't slow a program that takes no step.
-inline fn Heap.is_gone(self, cell: Cell) -> Bool {
-  pass = @pass else return false
-  hint.cold_path()
-  pass.is_gone(cell)
-}
+inline fn Heap.is_gone(self, cell: Cell) -> Bool { @pass is some(pass) and pass.is_gone(cell) }
 
 // A full heap can't allocate its way to the next collection or pass, so a refusal makes one due.
 fn Heap.refuse(edit self) -> OutOfMemory {
