@@ -157,9 +157,8 @@ pub fn Heap.allocate(edit self, refs: Size = 0, words: Size = 0) -> Ref fails Ou
 // simulation, so it causes no fault.
 pub inline fn Heap.has(self, ref: Ref) -> Bool {
   cell = Cell(ref.link.cell)
-  @ledger.space.live.has(cell)
-    and Header.decode(@memory.peek(cell)).stamp == ref.link.stamp
-    and not @is_gone(cell)
+  if @is_gone(cell) { return false }
+  @ledger.space.live.has(cell) and Header.decode(@memory.peek(cell)).stamp == ref.link.stamp
 }
 
 // These five use the object's page, as a program would, so even a read may swap pages in and out.
