@@ -1,9 +1,10 @@
 # Notes
 
 ## Open questions about the spec
-- **Should a step's processor time be limited too?** We say no, since the ticket's budget is of faults,
-  and a step stops only for want of one. So even with a budget of 0, a step may scan all that's in RAM.
-  The alternative is a second budget, of objects.
+- **Should shelving be let off rule 4?** The ticket sends a page to swap even if RAM isn't full, and
+  doesn't mention empty pages. We keep both rules: before a page is shelved, every empty page in RAM
+  is offered. That costs no fault and no write, but it shows in `empty_pages_offered` and
+  `resident_pages`. The alternative is to leave the empty pages in RAM, and change SPEC.md.
 
 ## Rules that must always hold
 1. An object that I can reach from a root is never freed or declared gone, and holds what I last
@@ -12,17 +13,19 @@
 3. Anything that a swapped-out page points at stays alive and in place until all the pages that
    bookmarked it have returned. For garbage that a step has declared gone, that means that it keeps
    its cell and counts as an object.
-4. A page that holds objects is never given up while an empty one is available.
+4. A page that holds objects is never given up while an empty one is available, even by shelving.
 5. Garbage doesn't linger: a routine collection frees every resident object that neither a root nor
    a swapped-out page leads to, and a full one frees all that no root leads to. When a pass ends, all
    that was garbage at its start has been freed, unless the program has used some of it since, and the
    pages that it emptied have left swap.
 6. The report counts every page fault, and gives both collectors the same work and the same memory.
-7. A step never causes more page faults than its budget.
+7. A step never causes more page faults than its budget. The budget doesn't limit processor time.
 8. A pass takes at most one fault for each object and one for each page that the heap had at its
    start. However finely it's cut, its processor time stays within a few times a full collection's.
 9. An object that the heap says is there is whole, with all that it leads to, and may be rooted or
    linked at any point in a pass. One that's been declared gone never comes back.
+10. Shelving never causes a page fault.
+11. Shelving frees no object, and changes nothing that I wrote in one.
 
 ## Other rules that a user would notice
 - Only a pass or a full collection frees garbage in swap. A full collection never comes due.
@@ -42,10 +45,15 @@
 - A pass is due when swap has at least `ram_pages` pages, and at least twice what the last pass or full
   collection left there. It's also due when swap isn't empty, and an object has been refused since the
   last pass or full collection began.
-- A pass keeps what's made, rooted or linked to while it runs. Reading or writing garbage doesn't keep it.
+- A pass keeps what's made, rooted or linked to while it runs. Reading, writing or shelving garbage
+  doesn't keep it.
 - The step that ends a pass doesn't start the next, whatever is left of its budget.
 - A full collection cancels the pass, which isn't counted, though its faults are.
 - On an ordinary heap, both kinds of step do nothing, and answer that no pass is under way.
+- Shelving an object that isn't resident does nothing: it offers no empty page, and leaves any parts
+  that are in RAM. Otherwise it sends each part whose spines were all in RAM when the call began.
+- Shelving uses no page, as the clock sees it. As when RAM shrinks, the page in the clock's last frame
+  takes the place of one that leaves, so its turn may come sooner or later than it would have.
 - Roots are counted: an object that's rooted twice has to be unrooted twice.
 - A reference within one page gets no bookmark, since its target leaves and returns with that page.
 - `collect_fully` and passes keep rule 3, by bringing a page back before they free what it points at.
