@@ -275,6 +275,16 @@ pub fn Memory.resize<T: Tenant>(edit self, ram_pages: PageCount, edit tenant: T)
   @ram_pages = ram_pages
 }
 
+// Sends a page to swap if it's in RAM, however much room there is. The tenant is warned as for any
+// eviction, so each page that it offers instead goes first.
+pub fn Memory.swap_out<T: Tenant>(edit self, page: Page, edit tenant: T) {
+  while @is_resident(page) {
+    decreases @frames.size
+
+    @remove_frame(@propose_eviction(@frame_of[page], edit tenant))
+  }
+}
+
 fn Memory.give_up_frame<T: Tenant>(edit self, edit tenant: T) {
   proved require @agrees_with(tenant)
   claim @agrees_with(tenant)
@@ -287,7 +297,12 @@ fn Memory.give_up_frame<T: Tenant>(edit self, edit tenant: T) {
       and @traffic.swap_outs == old @traffic.swap_outs
   }
 
-  Eviction { frame, status } = @choose_eviction(edit tenant)
+  @remove_frame(@choose_eviction(edit tenant))
+}
+
+// Carries out an eviction whose frame no page is waiting for.
+inline fn Memory.remove_frame(edit self, eviction: Eviction) {
+  Eviction { frame, status } = eviction
   @statuses[@frames.swap_remove(frame)] = status
   if @frames.get(frame) is some(moved) { @frame_of[moved] = u32(frame) }
   if @hand == @frames.size { @hand = 0 }
@@ -325,7 +340,7 @@ fn Memory.bring_in<T: Tenant>(edit self, page: Page, edit tenant: T) {
 // A frame that's to be emptied, and what becomes of its page.
 data Eviction { frame: Size, status: Status }
 
-// Agrees with the tenant on a page to evict, and counts it. Every eviction starts here.
+// Proposes the clock's victim, and moves the hand past it unless another page goes instead.
 fn Memory.choose_eviction<T: Tenant>(edit self, edit tenant: T) -> Eviction {
   proved require @agrees_with(tenant)
   claim @has_same_pages(old self)
@@ -346,8 +361,16 @@ fn Memory.choose_eviction<T: Tenant>(edit self, edit tenant: T) -> Eviction {
     not tenant.needs(@frames[result.frame]) and @traffic.swap_outs == old @traffic.swap_outs
   }
 
-  victim = @turn_to_victim()
-  match tenant.warn_of_eviction(victim, self) {
+  @turn_to_victim()
+  eviction = @propose_eviction(@hand, edit tenant)
+  if eviction.status is :swapped { @advance_hand() }
+  eviction
+}
+
+// Agrees with the tenant to evict a frame's page or an empty one, and counts it. Every eviction
+// comes through here.
+inline fn Memory.propose_eviction<T: Tenant>(edit self, frame: Size, edit tenant: T) -> Eviction {
+  match tenant.warn_of_eviction(@frames[frame], self) {
     :offer(empty) => {
       if not @is_resident(empty) { panic("a tenant may only offer a resident page") }
       @traffic.offers_taken += 1
@@ -356,16 +379,14 @@ fn Memory.choose_eviction<T: Tenant>(edit self, edit tenant: T) -> Eviction {
     :let_go => {
       @traffic.swap_outs += 1
       @swapped_pages += 1
-      frame = @hand
-      @advance_hand()
       Eviction { frame, status: :swapped }
     }
   }
 }
 
 // Stops the hand at the first page that hasn't been used since the hand last passed it.
-fn Memory.turn_to_victim(edit self) -> Page {
-  claim @is_undisturbed_since(old self) and @frames.get(@hand) == u32(result)
+fn Memory.turn_to_victim(edit self) {
+  claim @is_undisturbed_since(old self) and @hand < @frames.size
 
   while @statuses[@frames[@hand]] is :used {
     decreases @statuses.count(status => status is :used)
@@ -373,8 +394,6 @@ fn Memory.turn_to_victim(edit self) -> Page {
     @statuses[@frames[@hand]] = :idle
     @advance_hand()
   }
-
-  @frames[@hand]
 }
 
 fn Memory.advance_hand(edit self) {

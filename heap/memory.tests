@@ -46,8 +46,25 @@ test "an offered page goes in the victim's place, and never reaches swap" {
   expect memory.traffic == Traffic { offers_taken: 1 }
 }
 
+test "a page that's swapped out by request is written once, and leaves its frame free" {
+  var memory = six_pages(2), tenant = Recorder {}
+  for page in 0..2 { memory.touch(page, edit tenant) }
+  for _ in 0..2 { memory.swap_out(1, edit tenant) }
+  memory.touch(2, edit tenant)
+  expect memory.states()[..3] == [:resident, :swapped, :resident]
+  expect memory.traffic == Traffic { swap_outs: 1 } and tenant.events == [:warned(1)]
+}
+
+test "an offer doesn't save a page that's swapped out by request" {
+  var memory = six_pages(4), tenant = Recorder { spare: 0 }
+  for page in 0..3 { memory.touch(page, edit tenant) }
+  memory.swap_out(2, edit tenant)
+  expect memory.states()[..3] == [:unmapped, :resident, :swapped]
+  expect memory.traffic == Traffic { swap_outs: 1, offers_taken: 1 }
+}
+
 type Few = Int where 0 <= it < 6
-type Step = touch(Few) | resize(Few)
+type Step = touch(Few) | resize(Few) | swap_out(Few)
 
 test "RAM is never overfilled, and every move is announced and counted" (steps: List<Step>) {
   var memory = six_pages(2), tenant = Recorder {}, traffic = Traffic {}
@@ -57,6 +74,7 @@ test "RAM is never overfilled, and every move is announced and counted" (steps: 
     match step {
       :touch(page) => memory.touch(page, edit tenant)
       :resize(extra) => memory.resize(1 + extra, edit tenant)
+      :swap_out(page) => memory.swap_out(page, edit tenant)
     }
 
     pages: List<Page> = [0, 1, 2, 3, 4, 5]
