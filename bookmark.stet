@@ -246,6 +246,10 @@ pub fn Heap.unroot(edit self, ref: Ref) {
   @roots.decrement(cell)
 }
 
+// Sends an object's page to swap, with all that shares it, unless it's there already. This causes
+// no fault. As before any eviction of objects, RAM's empty pages are given up first.
+pub fn Heap.shelve(edit self, ref: Ref) { @memory.swap_out(page_of(@cell_of(ref)), edit @ledger) }
+
 // A routine collection, which touches no swapped-out page. It frees each resident object that
 // neither a root nor a swapped-out page leads to. With `:ordinary` marking, it's a full collection
 // instead.

@@ -86,7 +86,7 @@ test "a freed object isn't mistaken for the one that takes its cell, which start
   expect heap.get_ref(heir, 0) is none and heap.get_word(heir, 0) == 0
 }
 
-type Misuse = write_freed | store_freed | root_freed | unroot_other
+type Misuse = write_freed | store_freed | root_freed | shelve_freed | unroot_other
 
 test "a misused reference is caught before it can damage the heap" {
   misuse = each(Misuse.all)
@@ -98,6 +98,7 @@ test "a misused reference is caught before it can damage the heap" {
       :write_freed => heap.set_word(gone, 0, 1)
       :store_freed => heap.set_ref(heir, 0, gone)
       :root_freed => heap.root(gone)
+      :shelve_freed => heap.shelve(gone)
       :unroot_other => heap.unroot(heir)
     }
   })

@@ -55,6 +55,29 @@ test "the report counts a pass, and doesn't blame its faults on the program" {
   expect lines.last() == "objects left                     0          100"
 }
 
+test "shelving costs both heaps the same" {
+  report = compare(8, (edit heap) => {
+    blocks = List.filled_by(3, _ => heap.allocate(2, 400))
+    for ref in blocks { heap.root(ref) }
+    for ref in blocks { heap.shelve(ref) }
+    for ref in blocks { _ = heap.get_word(ref, 0) }
+  })
+
+  expect "{report}".lines() == [
+    "                       bookmarking     ordinary",
+    "collections                      0            0",
+    "passes                           0            0",
+    "page faults                      3            3",
+    "  in collections                 0            0",
+    "  in passes                      0            0",
+    "  in the program                 3            3",
+    "pages written to swap            3            3",
+    "empty pages offered              0            0",
+    "pages left in swap               0            0",
+    "objects left                     3            3",
+  ]
+}
+
 test "the two are alike when nothing is swapped" {
   report = compare(8, (edit heap) => {
     heap.root(heap.allocate(words: 500))

@@ -3,37 +3,7 @@ import bookmark { Budget, Heap, OutOfMemory, Ref, Stats }
 import random
 import sim
 import tasks
-
-// A block takes a page, and holds its own number.
-fn block(edit heap: Heap, number: Int) -> Ref {
-  ref = heap.allocate(refs: 2, words: 400)
-  heap.set_word(ref, 0, u64(number))
-  ref
-}
-
-fn list_of(edit heap: Heap, count: Int) -> List<Ref> {
-  var blocks = List<Ref>()
-  for number in 0..count {
-    blocks.push(block(edit heap, number))
-    if number > 0 { heap.set_ref(blocks[number - 1], 0, blocks[number]) }
-  }
-
-  blocks
-}
-
-fn ring_of(edit heap: Heap, count: Int) -> List<Ref> {
-  blocks = list_of(edit heap, count)
-  heap.set_ref(blocks[count - 1], 0, blocks[0])
-  blocks
-}
-
-// Checks each block's number, and its link to the next.
-fn check_blocks(edit heap: Heap, blocks: [Ref], after_last: Ref?) {
-  for number, ref in blocks {
-    expect heap.has(ref) and heap.get_word(ref, 0) == u64(number)
-    expect heap.get_ref(ref, 0) == (blocks.get(number + 1) else after_last)
-  }
-}
+import ./helpers { block, check_blocks, list_of, ring_of }
 
 // Takes a step, which has to use its whole budget unless it ends the pass.
 fn step(edit heap: Heap, budget: Budget) -> Bool {
@@ -153,7 +123,7 @@ test "garbage that's gone counts as an object until the page that bookmarked it 
   expect heap.stats().objects == 0
 }
 
-type Use = nothing | read_word | write_ref | link_to | root | count_bookmarks
+type Use = nothing | read_word | write_ref | link_to | root | count_bookmarks | shelve
 
 test "using garbage that's gone fails as it would if it had been freed" {
   use = each(Use.all)
@@ -169,6 +139,7 @@ test "using garbage that's gone fails as it would if it had been freed" {
       :link_to => heap.set_ref(heap.allocate(refs: 1), 0, gone)
       :root => heap.root(gone)
       :count_bookmarks => _ = heap.bookmarks(gone)
+      :shelve => heap.shelve(gone)
     }
 
     false

@@ -1,0 +1,128 @@
+// Shelving, as a caller sees it.
+import bookmark { Heap, Marking, Ref, Stats }
+import ./helpers { block, check_blocks, list_of, ring_of }
+
+fn rooted_blocks(edit heap: Heap, count: Size) -> List<Ref> {
+  blocks = List.filled_by(count, number => block(edit heap, 1 + number))
+  for ref in blocks { heap.root(ref) }
+  blocks
+}
+
+fn not_resident(heap: Heap, refs: [Ref]) -> List<Ref> {
+  refs.filter(ref => not heap.is_resident(ref))
+}
+
+test "a shelved object is written once, and returns by a fault" {
+  marking = each(Marking.all)
+  var heap = Heap.new(ram_pages: 8, marking: marking)
+  blocks = rooted_blocks(edit heap, 3)
+  (a, b) = (blocks[0], blocks[1])
+  heap.set_ref(a, 0, b)
+  heap.shelve(a)
+  shelved = heap.stats()
+  expect not_resident(heap, blocks) == [a] and heap.bookmarks(b) == Int(marking is :bookmarking)
+  expect shelved is Stats { faults: 0, swap_outs: 1, swapped_pages: 1, resident_pages: 2, .. }
+
+  heap.shelve(a)
+  expect heap.stats() == shelved
+  expect heap.get_word(a, 0) == 1 and heap.bookmarks(b) == 0
+  expect heap.stats() is Stats { faults: 1, swapped_pages: 0, resident_pages: 3, .. }
+}
+
+test "shelving makes room for the next page" {
+  var heap = Heap.new(ram_pages: 4)
+  var blocks = rooted_blocks(edit heap, 4)
+  shelves = each(true, false)
+  if shelves { heap.shelve(blocks[2]) }
+  blocks.push(block(edit heap, 5))
+  expect not_resident(heap, blocks) == [blocks[if shelves { 2 } else { 0 }]]
+  expect heap.stats().swap_outs == 1
+}
+
+test "objects that share a page are shelved together, and the next gets a page in RAM" {
+  var heap = Heap.new(ram_pages: 8)
+  (first, second) = (heap.allocate(1, 6), heap.allocate(1, 6))
+  other = block(edit heap, 1)
+  heap.set_ref(first, 0, second)
+  heap.set_ref(second, 0, other)
+  heap.shelve(first)
+  expect not_resident(heap, [first, second, other]) == [first, second]
+  expect heap.bookmarks(second) == 0 and heap.bookmarks(other) == 1
+
+  third = heap.allocate(1, 6)
+  expect heap.is_resident(third) and heap.stats() is Stats { faults: 0, swap_outs: 1, .. }
+}
+
+test "no page is shelved until every empty one has been offered" {
+  var heap = Heap.new(ram_pages: each(5, 8), marking: each(Marking.all))
+  blocks = rooted_blocks(edit heap, 2)
+  _ = list_of(edit heap, 3)
+  heap.collect()
+  heap.shelve(blocks[0])
+  expect not_resident(heap, blocks) == [blocks[0]]
+  expect heap.stats() is Stats { empty_pages_offered: 3, swap_outs: 1, resident_pages: 1, .. }
+
+  // It costs nothing to use them again.
+  _ = list_of(edit heap, 4)
+  expect heap.stats() is Stats { faults: 0, swap_outs: 1, resident_pages: 5, .. }
+}
+
+test "shelving what's in swap already offers no empty page" {
+  var heap = Heap.new(ram_pages: 4)
+  cold = block(edit heap, 1)
+  heap.shelve(cold)
+  _ = list_of(edit heap, 3)
+  heap.collect()
+  before = heap.stats()
+  heap.shelve(cold)
+  expect heap.stats() == before and before is Stats { objects: 1, resident_pages: 3, .. }
+}
+
+test "shelved garbage outlasts a routine collection, but not a pass" {
+  var heap = Heap.new(ram_pages: 8)
+  (a, b, c) = (block(edit heap, 1), block(edit heap, 2), block(edit heap, 3))
+  heap.set_ref(a, 0, b)
+  heap.shelve(a)
+  heap.collect()
+  expect heap.has(a) and heap.has(b) and not heap.has(c) and heap.stats().faults == 0
+
+  expect not heap.step(10)
+  expect heap.stats() is Stats { objects: 0, swapped_pages: 0, .. }
+}
+
+test "shelving garbage during a pass doesn't save it" {
+  var heap = Heap.new(ram_pages: 4)
+  blocks = list_of(edit heap, 10)
+  heap.root(blocks[0])
+  ring = ring_of(edit heap, 10)
+  while heap.step(1) {
+    for ref in ring.filter(ref => heap.has(ref)) { heap.shelve(ref) }
+  }
+
+  expect heap.stats() is Stats { objects: 10, passes: 1, .. }
+  check_blocks(edit heap, blocks, none)
+}
+
+test "a pass ends, though all that it reads is shelved after each step" {
+  var heap = Heap.new(ram_pages: 4)
+  blocks = list_of(edit heap, 100)
+  heap.root(blocks[0])
+  while heap.stats().passes == 0 {
+    heap.step(1)
+    for ref in blocks { heap.shelve(ref) }
+    expect heap.stats().faults <= 200 and heap.stats().resident_pages == 0
+  }
+
+  check_blocks(edit heap, blocks, none)
+}
+
+test "shelved pages count toward a pass being due" {
+  var heap = Heap.new(ram_pages: 4)
+  for number in 1..=4 {
+    ref = block(edit heap, number)
+    heap.root(ref)
+    heap.shelve(ref)
+    heap.step_if_due(1000)
+    expect heap.stats().passes == Int(number == 4)
+  }
+}
