@@ -246,9 +246,15 @@ pub fn Heap.unroot(edit self, ref: Ref) {
   @roots.decrement(cell)
 }
 
-// Sends an object's page to swap, with all that shares it, unless it's there already. This causes
-// no fault. As before any eviction of objects, RAM's empty pages are given up first.
-pub fn Heap.shelve(edit self, ref: Ref) { @memory.swap_out(page_of(@cell_of(ref)), edit @ledger) }
+// Sends an object's page to swap, with all that shares it, unless it's there already. Its parts go
+// too, but for any that only a fault could find. As before any eviction of objects, RAM's empty
+// pages are given up first.
+pub fn Heap.shelve(edit self, ref: Ref) {
+  // All are found before any leaves, since a page may hold a spine that's still to be read.
+  var pages = List<Page>()
+  @list_resident_pages(@cell_of(ref), edit pages)
+  for page in pages { @memory.swap_out(page, edit @ledger) }
+}
 
 // A routine collection, which touches no swapped-out page. It frees each resident object that
 // neither a root nor a swapped-out page leads to. With `:ordinary` marking, it's a full collection
@@ -795,11 +801,26 @@ inline fn Heap.slot_in_parts(edit self, spine: Address, shape: Shape, slot: Size
 
 inline fn Heap.enter_part(edit self, whole: Place, part_slots: Size) -> Place {
   index = whole.slot / part_slots
-  part =
-    Link.decode(@memory.word_after(whole.cell, 1 + index)) else panic("a spine has all its parts")
+  part = @part_of(whole.cell, index)
   @touch(page_of(part.cell))
   start = index * part_slots
   Place { cell: part.cell, slots: min(part_slots, whole.slots - start), slot: whole.slot - start }
+}
+
+inline fn Heap.part_of(self, spine: Address, index: Size) -> Link {
+  Link.decode(@memory.word_after(spine, 1 + index)) else panic("a spine has all its parts")
+}
+
+// Lists the page of an object and those of its parts, as far as they can be followed in RAM.
+fn Heap.list_resident_pages(self, cell: Address, edit pages: List<Page>) {
+  if not @memory.is_resident(page_of(cell)) { return }
+  pages.push(page_of(cell))
+  header = Header.decode(@memory.word_after(cell, 0))
+  if not header.is_spine { return }
+  for index in 0..header.refs {
+    // allow(may-not-terminate): this goes as deep as `allocate_in_parts` did.
+    @list_resident_pages(@part_of(cell, index).cell, edit pages)
+  }
 }
 
 inline fn Heap.header(edit self, cell: Address) -> Header {

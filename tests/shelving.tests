@@ -53,6 +53,50 @@ test "objects that share a page are shelved together, and the next gets a page i
   expect heap.is_resident(third) and heap.stats() is Stats { faults: 0, swap_outs: 1, .. }
 }
 
+test "a large object goes with its parts, and only those that have returned are written again" {
+  var heap = Heap.new(ram_pages: 16, marking: each(Marking.all))
+  large = heap.allocate(words: 2000)
+  heap.root(large)
+  heap.set_word(large, 1999, 7)
+  heap.shelve(large)
+  expect heap.stats() is Stats { swapped_pages: 5, resident_pages: 0, .. }
+  expect heap.get_word(large, 1999) == 7 and heap.stats().faults == 2
+
+  heap.shelve(large)
+  expect heap.stats() is Stats { swapped_pages: 5, swap_outs: 7, faults: 2, .. }
+}
+
+test "what a large object points at is bookmarked, and stays in RAM" {
+  var heap = Heap.new(ram_pages: 16)
+  (large, target) = (heap.allocate(refs: 2000), block(edit heap, 1))
+  for index in [0, 1999] { heap.set_ref(large, index, target) }
+  heap.shelve(large)
+  expect heap.is_resident(target) and heap.bookmarks(target) == 2
+  expect heap.stats().resident_pages == 1
+}
+
+// The most slots that one level of spines covers.
+const one_level = 511 * 509
+
+test "every part is shelved, even if a spine shares its page with another or with a part" {
+  var heap = Heap.new(ram_pages: 1000)
+  words = each(0, one_level) + each(5, 511 + 5, 2 * 511)
+  heap.shelve(heap.allocate(words: words))
+  stats = heap.stats()
+  expect stats is Stats { faults: 0, resident_pages: 0, .. }
+  expect stats.swap_outs == stats.swapped_pages
+}
+
+test "the parts below a spine that's in swap stay in RAM" {
+  var heap = Heap.new(ram_pages: 1000)
+  large = heap.allocate(words: each(0, one_level) + 4 * 511)
+
+  // This shares a page with the spine of the last four parts.
+  heap.shelve(heap.allocate(words: 7))
+  heap.shelve(large)
+  expect not heap.is_resident(large) and heap.stats() is Stats { faults: 0, resident_pages: 4, .. }
+}
+
 test "no page is shelved until every empty one has been offered" {
   var heap = Heap.new(ram_pages: each(5, 8), marking: each(Marking.all))
   blocks = rooted_blocks(edit heap, 2)
