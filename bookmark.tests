@@ -391,6 +391,7 @@ type Trial {
   rng: random.Rng,
   shapes: List<Shape>,
   graph: Graph = Map(),
+  shelve_percent: Int = 0,
 
   // How often it takes a step of a pass, and what the one that's under way owes it.
   step_percent: Int = 0,
@@ -576,6 +577,23 @@ fn Trial.check_what_is_there(self) {
   @check_free_cells()
 }
 
+// Just the pages of the object and its parts leave, and none if its own is away.
+fn Trial.shelve(edit self) {
+  ref = @pick()
+  parts = if @graph[ref].whole is none { [] } else { @graph[ref].refs.filter_map(part => part) }
+  leaving = (parts + [ref]).filter(part => @heap.is_in_ram(ref) and @heap.is_in_ram(part))
+  pages = Set.of(leaving.map(part => page_of(part.link.cell)))
+  (before, states) = (@heap.stats(), @heap.page_states())
+  @heap.shelve(ref)
+  for page, state in @heap.page_states() {
+    expect (state is :swapped) == (states[page] is :swapped or pages.has(page))
+  }
+
+  after = @heap.stats()
+  expect after.faults == before.faults and after.swap_outs == before.swap_outs + pages.size
+  @check_what_is_there()
+}
+
 fn Trial.check_contents(edit self, ref: Ref) {
   shape = @graph[ref].shape()
   for slot in 0..shape.refs + shape.words {
@@ -652,6 +670,7 @@ fn Trial.step(edit self) {
     1..=5 => @collect(fully: false)
     6..=9 => @heap.set_ram_pages(1 + @rng.below(10))
     _ if @objects().is_empty() => @allocate()
+    choice if choice >= 100 - @shelve_percent => @shelve()
     10..=14 => @check_contents(@pick())
     15..=39 => @allocate()
     else => @change_object()
@@ -724,6 +743,15 @@ test "a random program keeps every rule between the steps of its passes" (
   trial.heap.routine = RoutineCollector.new(pages_per_region: 2)
   trial.step_percent = each(3, 15)
   trial.run(600)
+}
+
+test "a random program that shelves keeps every rule" (seed: Int, is_tight: Bool) {
+  shapes: List<(Size, Size)> = [(1, 0), (2, 3), (3, 100), (2, 400), (515, 0), (3, 1100)]
+  marking = each(Marking.all)
+  var trial = Trial.new(seed, if is_tight { 12 } else { 1000 }, marking, shapes)
+  trial.shelve_percent = 10
+  if marking is :bookmarking { trial.step_percent = 15 }
+  trial.run(400)
 }
 
 // A random program that runs on the heap and on the plain one together.
@@ -825,6 +853,13 @@ fn Twins.step_pass(edit self) {
   @compare_figures()
 }
 
+fn Twins.shelve(edit self) {
+  held = @rng.choice(@held) else return
+  @heap.shelve(held.ref)
+  @plain.shelve(held.cell())
+  @compare_figures()
+}
+
 fn Twins.compare_figures(edit self) {
   s = @heap.stats()
   expect @plain.figures() == [
@@ -877,6 +912,20 @@ test "a random program that takes steps gets the plain heap's every answer" (
   for step in 0..1000 {
     twins.step(mixes[mix % 3])
     if twins.rng.below(6) == 0 { twins.step_pass() }
+    if step % 20 == 0 { twins.compare_objects() }
+  }
+}
+
+test "a random program that shelves gets the plain heap's every answer" (
+  seed: Int,
+  is_tight: Bool,
+  mix: u8,
+) {
+  var twins = Twins.new(seed, if is_tight { 12 } else { 1000 }, each(Marking.all))
+  for step in 0..1000 {
+    twins.step(mixes[mix % 3])
+    if twins.rng.below(6) == 0 { twins.step_pass() }
+    if twins.rng.below(6) == 0 { twins.shelve() }
     if step % 20 == 0 { twins.compare_objects() }
   }
 }

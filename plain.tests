@@ -147,11 +147,21 @@ pub fn PlainHeap.set_word(edit self, cell: Int, object_slot: Int, word: u64) {
 
 pub fn PlainHeap.set_ram_pages(edit self, ram_pages: Int) {
   @ram_pages = ram_pages
-  while @frames.size > ram_pages {
-    frame = @vacate_frame()
-    _ = @frames.swap_remove(frame)
-    if @hand == @frames.size { @hand = 0 }
+  while @frames.size > ram_pages { @remove_frame(@vacate_frame()) }
+}
+
+pub fn PlainHeap.shelve(edit self, whole: Int) {
+  for cell in @found_in_ram(whole) {
+    while @last_in(:empty) is some(empty) { @remove_frame(@evict(empty)) }
+    if @is_resident(cell) { @remove_frame(@evict(cell / 512)) }
   }
+}
+
+// An object and its parts, less any that are in swap or below a spine that is.
+fn PlainHeap.found_in_ram(self, cell: Int) -> List<Int> {
+  if not @is_resident(cell) { return [] }
+  if not @objects[cell].is_spine { return [cell] }
+  [cell] + @objects[cell].refs.filter_map(part => part).flat_map(part => @found_in_ram(part))
 }
 
 pub fn PlainHeap.collect_if_due(edit self) {
@@ -413,12 +423,22 @@ fn PlainHeap.touch(edit self, page: Int) {
 
 fn PlainHeap.vacate_frame(edit self) -> Int {
   while replace(edit @pages[@frames[@hand]].was_used, false) { @hand = (@hand + 1) % @frames.size }
-  empty = @last_in(:empty)
-  page = empty else @frames[@hand]
-  if empty is none {
+  if @last_in(:empty) is some(empty) { return @evict(empty) }
+  frame = @evict(@frames[@hand])
+  @hand = (@hand + 1) % @frames.size
+  frame
+}
+
+fn PlainHeap.remove_frame(edit self, frame: Int) {
+  _ = @frames.swap_remove(frame)
+  if @hand == @frames.size { @hand = 0 }
+}
+
+// Returns the frame that the page had.
+fn PlainHeap.evict(edit self, page: Int) -> Int {
+  if not @pages[page].cells.is_empty() {
     @pages[page].place = :swapped
     @swap_outs += 1
-    @hand = (@hand + 1) % @frames.size
   } else {
     @pages[page].place = :unmapped
     @offers += 1
