@@ -52,7 +52,27 @@ fn try_with(reclaim: fn(edit Heap)) {
   insist(heap.stats().objects == 0 and heap.stats().swapped_pages == 0, "garbage was left")
 }
 
+// The table fits in RAM, so one call has to find all its parts, and offer 65,000 empty pages.
+fn try_shelving() {
+  var heap = Heap.new(ram_pages: 1 << 20)
+  huge = heap.allocate(refs: table_slots)
+  heap.root(huge)
+  leaf = heap.allocate(words: 400)
+  heap.set_ref(huge, table_slots - 1, leaf)
+  _ = heap.allocate(words: table_slots / 4)
+  heap.collect()
+  heap.shelve(huge)
+
+  stats = heap.stats()
+  insist(stats.faults == 0, "shelving read swap")
+  insist(stats.resident_pages == 1 and heap.is_resident(leaf), "the wrong pages were shelved")
+  insist(stats.swap_outs == stats.swapped_pages, "a page wasn't written just once")
+  insist(heap.bookmarks(leaf) == 1, "a shelved page left no bookmark")
+  insist(heap.get_ref(huge, table_slots - 1) == leaf, "the table was damaged")
+}
+
 fn main() {
+  try_shelving()
   try_with((edit heap) => heap.collect_fully())
   try_with((edit heap) => run_pass(edit heap))
 }
