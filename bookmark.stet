@@ -250,10 +250,32 @@ pub fn Heap.unroot(edit self, ref: Ref) {
 // too, but for any that only a fault could find. As before any eviction of objects, RAM's empty
 // pages are given up first.
 pub fn Heap.shelve(edit self, ref: Ref) {
+  spec home = page_of(ref.link.cell)
+  claim @memory.state_of(home) is :swapped
+
+  // It causes no fault, frees nothing and changes no word.
+  claim @faults_since(old self) == 0
+  claim @ledger.holds_same(old @ledger) and @memory.has_only_evicted_since(old @memory)
+
+  // No page with objects is given up while an empty one is left.
+  claim if @memory.has_empty_page(@ledger) { @memory.has_kept(old @memory, @ledger) }
+
+  // A page isn't written twice, and the objects on other pages stay where they are.
+  claim if (old @memory).state_of(home) is :swapped {
+    @memory.is_undisturbed_since(old @memory)
+  } else if not (old self).header_of(ref).is_spine {
+    @has_sent_only(old self, home)
+  }
+
   // All are found before any leaves, since a page may hold a spine that's still to be read.
   var pages = List<Page>()
   @list_resident_pages(@cell_of(ref), edit pages)
-  for page in pages { @memory.swap_out(page, edit @ledger) }
+  for at, page in pages {
+    invariant if at == 0 { identical(self, old self) }
+    invariant if at == 1 { @has_sent_only(old self, home) }
+
+    @memory.swap_out(page, edit @ledger)
+  }
 }
 
 // A routine collection, which touches no swapped-out page. It frees each resident object that
@@ -472,6 +494,11 @@ spec fn Heap.has_changed_only(self, before: Heap, cell: Cell) -> Bool {
   @ledger.holds_same(before.ledger)
     and memory.differ_only_on(@memory.contents(), before.memory.contents(), page_of(cell))
     and mutator.spares_neighbors(@memory, before.memory, before.ledger, cell)
+}
+
+spec fn Heap.has_sent_only(self, before: Heap, page: Page) -> Bool {
+  @memory.traffic.swap_outs == before.memory.traffic.swap_outs + 1
+    and @memory.has_kept_all_but(page, before.memory, @ledger)
 }
 
 spec fn Heap.word_of(self, ref: Ref, distance: Int) -> u64 {
@@ -813,6 +840,12 @@ inline fn Heap.part_of(self, spine: Address, index: Size) -> Link {
 
 // Lists the page of an object and those of its parts, as far as they can be followed in RAM.
 fn Heap.list_resident_pages(self, cell: Address, edit pages: List<Page>) {
+  spec page = page_of(cell)
+  spec layout = Header.decode(memory.page_in(@memory.contents(), page)[memory.offset_of(cell)])
+  spec listed = if @memory.state_of(page) is :resident { old pages + [page] } else { old pages }
+  claim pages.size >= listed.size and pages[..listed.size] == listed
+  claim pages == listed or (layout.is_spine and @memory.state_of(page) is :resident)
+
   if not @memory.is_resident(page_of(cell)) { return }
   pages.push(page_of(cell))
   header = Header.decode(@memory.word_after(cell, 0))

@@ -130,6 +130,12 @@ pub spec fn Memory.has_kept<T: Tenant>(self, before: Memory, tenant: T) -> Bool 
   }
 }
 
+pub spec fn Memory.has_kept_all_but<T: Tenant>(self, sent: Int, before: Memory, tenant: T) -> Bool {
+  every page in 0..before.statuses.size {
+    if page != sent and tenant.needs(page) { @state_of(page) == before.state_of(page) }
+  }
+}
+
 pub fn Memory.new(ram_pages: PageCount) -> Memory { Memory { ram_pages } }
 
 // Extends the address space by one unmapped page.
@@ -278,7 +284,24 @@ pub fn Memory.resize<T: Tenant>(edit self, ram_pages: PageCount, edit tenant: T)
 // Sends a page to swap if it's in RAM, however much room there is. The tenant is warned as for any
 // eviction, so each page that it offers instead goes first.
 pub fn Memory.swap_out<T: Tenant>(edit self, page: Page, edit tenant: T) {
+  proved require @agrees_with(tenant)
+  claim @agrees_with(tenant) and tenant.holds_same(old tenant) and @has_only_evicted_since(old self)
+  claim @state_of(page) is not :resident and @has_kept_all_but(page, old self, tenant)
+
+  // It's written once, and not while there's an empty page.
+  spec is_written = (old self).state_of(page) is :resident and (old tenant).needs(page)
+  claim @traffic.swap_outs == old @traffic.swap_outs + Int(is_written)
+  claim if is_written { not @has_empty_page(tenant) }
+
   while @is_resident(page) {
+    invariant @agrees_with(tenant) and tenant.holds_same(old tenant)
+    invariant @has_only_evicted_since(old self) and @has_kept_all_but(page, old self, tenant)
+    invariant if is_written and @state_of(page) is not :resident {
+      @traffic.swap_outs == old @traffic.swap_outs + 1 and not @has_empty_page(tenant)
+    } else {
+      @traffic.swap_outs == old @traffic.swap_outs
+    }
+
     decreases @frames.size
 
     @remove_frame(@propose_eviction(@frame_of[page], edit tenant))
@@ -302,6 +325,8 @@ fn Memory.give_up_frame<T: Tenant>(edit self, edit tenant: T) {
 
 // Carries out an eviction whose frame no page is waiting for.
 inline fn Memory.remove_frame(edit self, eviction: Eviction) {
+  proved require eviction.status is :swapped | :unmapped
+
   Eviction { frame, status } = eviction
   @statuses[@frames.swap_remove(frame)] = status
   if @frames.get(frame) is some(moved) { @frame_of[moved] = u32(frame) }
@@ -343,6 +368,17 @@ data Eviction { frame: Size, status: Status }
 // Proposes the clock's victim, and moves the hand past it unless another page goes instead.
 fn Memory.choose_eviction<T: Tenant>(edit self, edit tenant: T) -> Eviction {
   proved require @agrees_with(tenant)
+
+  @turn_to_victim()
+  eviction = @propose_eviction(@hand, edit tenant)
+  if eviction.status is :swapped { @advance_hand() }
+  eviction
+}
+
+// Agrees with the tenant to evict a frame's page or an empty one, and counts it. Every eviction
+// comes through here.
+inline fn Memory.propose_eviction<T: Tenant>(edit self, frame: Size, edit tenant: T) -> Eviction {
+  proved require @agrees_with(tenant)
   claim @has_same_pages(old self)
     and result.frame < @frames.size
     and result.status is :swapped | :unmapped
@@ -361,15 +397,6 @@ fn Memory.choose_eviction<T: Tenant>(edit self, edit tenant: T) -> Eviction {
     not tenant.needs(@frames[result.frame]) and @traffic.swap_outs == old @traffic.swap_outs
   }
 
-  @turn_to_victim()
-  eviction = @propose_eviction(@hand, edit tenant)
-  if eviction.status is :swapped { @advance_hand() }
-  eviction
-}
-
-// Agrees with the tenant to evict a frame's page or an empty one, and counts it. Every eviction
-// comes through here.
-inline fn Memory.propose_eviction<T: Tenant>(edit self, frame: Size, edit tenant: T) -> Eviction {
   match tenant.warn_of_eviction(@frames[frame], self) {
     :offer(empty) => {
       if not @is_resident(empty) { panic("a tenant may only offer a resident page") }
@@ -404,6 +431,16 @@ fn Memory.advance_hand(edit self) {
 // Whether nothing has changed but the clock's record of which pages were used.
 pub spec fn Memory.is_undisturbed_since(self, before: Memory) -> Bool {
   @has_same_pages(before) and @traffic == before.traffic
+}
+
+// Whether no word has changed and no page has arrived, and each that swap has gained was one write.
+pub spec fn Memory.has_only_evicted_since(self, before: Memory) -> Bool {
+  @words == before.words
+    and @traffic.faults == before.traffic.faults
+    and @traffic.swap_outs - before.traffic.swap_outs == @swapped_pages - before.swapped_pages
+    and every page in 0..@statuses.size {
+      before.state_of(page) is :resident or @state_of(page) == before.state_of(page)
+    }
 }
 
 spec fn Memory.has_same_pages(self, before: Memory) -> Bool {
