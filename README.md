@@ -46,6 +46,7 @@ fn main() {
 | `allocate(refs, words)` | Makes an object of any size, with references and 64-bit words, or fails with `OutOfMemory`. |
 | `get_ref`, `set_ref`, `get_word`, `set_word`, `shape` | Use an object, and fault its page in if it's away. |
 | `root`, `unroot` | Say which objects the program holds. **A `Ref` in a variable isn't a root.** |
+| `shelve` | Sends a cold object's page to swap now, with no fault, and leaves its room in RAM free. |
 | `collect`, `collect_if_due` | Run a routine collection. The heap never starts one by itself. One is due after a refusal too. |
 | `step(budget)` | Starts or carries on a pass, with at most `budget` faults, and says whether it's still under way. |
 | `step_if_due(budget)` | Takes a step if a pass is under way or due. One is due once swap is as large as RAM and has doubled, or has any page after a refusal. |
@@ -57,6 +58,12 @@ Root all that you need before a collection or a step. A pass frees all that was 
 unless you root it or link to it again, which you may do for as long as `has` says that it's there.
 Partway through, a step declares the rest *gone*. Using it then panics, though it counts in
 `Stats.objects` until it's freed. On an `:ordinary` heap, steps do nothing.
+
+A shelved object takes with it all that shares its page, and those of its parts that can be found
+without reading swap. What it points at on other pages stays. RAM's empty pages are offered first, as
+before any eviction of objects. From then on the page is like any other in swap, so a pass or a full
+collection may bring it back. New objects avoid it, so shelve small ones in batches: if each is
+shelved as soon as it's made, each takes a page.
 
 ## The demo
 
@@ -136,6 +143,8 @@ On heaps of 4 million objects, a pass in steps of one fault took 1.1 to 1.3 time
 collection. A budget limits faults and not time, so a step does all that it can reach without one. With
 40 MiB of RAM, the longest took about 25 ms.
 
+Shelving a page of data took about 40 ns, and a table of 8 GiB about half a second.
+
 ## What's proved, and what isn't
 
 **Proved,** for every call that returns:
@@ -150,6 +159,9 @@ collection. A budget limits faults and not time, so a step does all that it can 
   that no pass is under way.
 - After a step, every root is still there, and so is all that any object that's there points at,
   whatever the program did between steps. Each was there before, with the same words in the same place.
+- Shelving causes no fault, frees no object and changes no word of the heap, and the object's page is
+  then in swap. If it was there already, no page moves. Otherwise, for an object that isn't stored in
+  parts, one page is written, and the objects on other pages stay where they are.
 - Each count is exactly the number of references to its object from the other pages that are counted,
   and every swapped page that holds objects is counted. A routine collection discounts just the pages
   that have returned, and `Heap.bookmarks` gives just the references from swap. An `:ordinary` heap
@@ -188,16 +200,17 @@ collection. A budget limits faults and not time, so a step does all that it can 
 **Only tested:** that routine collections and passes free garbage and come due in time, that a pass
 takes at most a fault for each object and page, that a `Ref` stays stale once its cell is reused or its
 pass is canceled, that an object is refused only if there's no room, that a new one is blank and has
-the shape that was asked for, finding a slot among a large object's parts, that those checks never
-stop a correct program, the figures other than total faults, and the report. A pass's processor time
-was measured by hand.
+the shape that was asked for, finding a slot among a large object's parts, which other pages go when a
+large object is shelved, that those checks never stop a correct program, the figures other than total
+faults, and the report. A pass's processor time was measured by hand.
 - Random programs run beside a plain graph, with objects larger than a page and with several
   regions. Each collection has to keep exactly what the roots lead to, plus, if it's a routine one,
   what swapped pages lead to. Each pass has to free the garbage from its start, within its faults.
-  Every bookmark is recounted after each call.
+  Shelving has to send just the object's pages. Every bookmark is recounted after each call.
 - Others run beside a plain heap (plain.tests), and have to match its every address, fault and figure.
 - Objects with more than one level of spines and the report have tests of their own, and
-  test/server.sh checks a run on real threads. test/large.stet runs passes over 1 GiB, a fault at a time.
+  test/server.sh checks a run on real threads. test/large.stet runs passes over 1 GiB, a fault at a time,
+  and shelves a table of that size.
 
 A program that imports this package proves some of its claims again, which adds about 90 seconds to
 its first `stet prove`.
