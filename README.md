@@ -147,42 +147,42 @@ Shelving a page of data took about 40 ns, and a table of 8 GiB about half a seco
 
 ## What's proved, and what isn't
 
-**Proved,** for every call that returns:
+**Proved,** for every call that returns. On an `:ordinary` heap, every collection is a full one and
+nothing is bookmarked, so the rules for routine collections and bookmarks don't apply there.
 - A routine collection moves no page into or out of RAM, changes no word of the heap, and changes no
   object's bookmarks. On a bookmarking heap, `collect_if_due` moves no page and changes no word either.
-- Either kind of collection keeps every root, and all that any object it keeps points at. What it
-  keeps has the same words, in the same place. That holds for every cell size and any number of
-  regions.
 - A routine collection keeps every object that's in swap, and so all that those lead to.
+- Any collection, routine or full, keeps every root, and all that any object it keeps points at. What
+  it keeps has the same words, in the same place.
 - `collect_fully` frees every object that no root leads to.
 - A step, paced or not, causes no more faults than its budget. `step` uses all of it unless it answers
   that no pass is under way.
-- After a step, every root is still there, and so is all that any object that's there points at,
-  whatever the program did between steps. Each was there before, with the same words in the same place.
+- After a step, every root is still there, whatever the program did between steps. Any object that's
+  still there has the same words in the same place, and all that it points at is there too.
 - Shelving causes no fault, frees no object and changes no word of the heap, and the object's page is
-  then in swap. If it was there already, no page moves. Otherwise, for an object that isn't stored in
-  parts, one page is written, and the objects on other pages stay where they are.
-- Each count is exactly the number of references to its object from the other pages that are counted,
-  and every swapped page that holds objects is counted. A routine collection discounts just the pages
-  that have returned, and `Heap.bookmarks` gives just the references from swap. An `:ordinary` heap
-  keeps no counts.
-- Adding or releasing a bookmark or a root changes that object's count by one, and no other's. A cell
-  whose packed count isn't zero holds an object, and keeps its size.
+  then in swap. If it was there already, no page moves. Otherwise, for a small object, one page is
+  written, and the objects on other pages stay where they are.
+- An object has one bookmark for each reference to it from a swapped-out page other than its own, and
+  none from a page that has returned. `Heap.bookmarks` gives that number, and a routine collection
+  goes by it.
+- Only `root` and `unroot` change the roots. Each adds or removes one rooting of just that object.
 - No page that holds objects is given up while RAM has an empty one, whichever call makes the
-  eviction. The list of empty pages has every one.
+  eviction.
 - RAM never holds more than `ram_pages`, and `set_ram_pages` gives up no more pages than it has to.
-  Each page that's read back from swap counts as one fault in `stats`.
+- Each page that's read back from swap counts as one fault in `stats`.
 - Only the three `collect` calls and the two `step` calls free an object, and only a step declares one
-  gone. Only `root` and `unroot` change the roots.
+  gone.
 - Allocating, reading and swapping change no object that's already there. An object that's refused
   takes no room, and moves no page.
-- In an object that isn't stored in parts, a write changes its slot and no other word of the heap,
-  and a read gives what's in that slot.
+- In a small object, a write changes its slot and no other word of the heap, and a read gives what's
+  in that slot.
 
 **Where the proofs stop:**
-- They don't say what a routine collection or a pass frees, when one is due, how many faults a whole
-  pass takes, or when an object is refused. A routine collection or a pass that freed nothing would
-  satisfy them, and so would an `allocate` that always failed.
+- A *small* object has at most 511 slots, counting both references and words. A larger one is stored
+  in parts. That a read or a write finds the right slot in it is only tested, and so is which other
+  pages go when it's shelved.
+- They don't say that a routine collection or a pass frees anything, or that `allocate` ever succeeds.
+- They don't cover the answers of `has`, `is_resident` or `shape`, or any figure of `stats` but `faults`.
 - They don't rule out a panic, or a call that never ends.
 - They read objects by the same `Header.decode` and `Link.decode` as the code does. Those are proved
   to undo the encoding.
@@ -190,19 +190,25 @@ Shelving a page of data took about 40 ns, and a table of 8 GiB about half a seco
 
 **Checked at run time,** by a panic, on every call. The proofs rely on these:
 - No page is read or written unless it's resident. Only `Heap.has` looks at one that isn't.
-- No object is freed while its count isn't zero. This is what stops `collect_fully` or a step from
-  freeing garbage that another swapped page still points at. The counts that it reads are proved right.
-- A count only changes for a cell that holds an object.
+- No object is freed while it has a bookmark. This is what stops `collect_fully` or a step from
+  freeing garbage that another swapped page still points at, though a step may declare it gone.
+- A bookmark is only added or released for an object that hasn't been freed.
 - A write stays inside its object, or inside its part of a large one.
 - A large object that's been accepted has room for all its parts.
 - An object that's used hasn't been freed or declared gone, and an index is within its shape.
+  **Nothing checks which heap a `Ref` came from,** so one from another heap may read or overwrite an
+  unrelated object.
 
-**Only tested:** that routine collections and passes free garbage and come due in time, that a pass
-takes at most a fault for each object and page, that a `Ref` stays stale once its cell is reused or its
-pass is canceled, that an object is refused only if there's no room, that a new one is blank and has
-the shape that was asked for, finding a slot among a large object's parts, which other pages go when a
-large object is shelved, that those checks never stop a correct program, the figures other than total
-faults, and the report. A pass's processor time was measured by hand.
+**Only tested,** along with the large objects and the answers that are named above:
+- Routine collections and passes free garbage, and come due in time.
+- A pass takes at most a fault for each object and page. Its processor time was measured by hand.
+- A `Ref` stays stale once its cell is reused or its pass is canceled.
+- The heap keeps to `heap_pages`, and refuses an object only if there's no room.
+- A new object is blank, and has the shape that was asked for.
+- The checks at run time never stop a correct program.
+- The clock picks the right page to evict, and the report is right.
+
+**The tests:**
 - Random programs run beside a plain graph, with objects larger than a page and with several
   regions. Each collection has to keep exactly what the roots lead to, plus, if it's a routine one,
   what swapped pages lead to. Each pass has to free the garbage from its start, within its faults.
