@@ -67,3 +67,73 @@ Each of these keeps to the tickets or to NOTES.md, but could hurt a user.
 6. **Garbage in swap waits for good if swap stops growing.** With 16 pages of RAM, root an object of
    5 million words, run a pass, and unroot it. A million short-lived objects later, with paced steps
    throughout, 9,794 pages are still in swap and no pass has come due. Should one?
+
+## 2027-01-08, a second review, at 67b6bdb
+
+Two small bugs, each a cost beyond what's promised. I found no lost object, wrong answer or panic.
+
+### What I tried
+I looked where the review above didn't. All but the demo ran from a program that imported the package.
+- 250 random programs that are large enough to collect on several threads, with up to 5,800 pages of
+  RAM and 5 million objects made. A model of my own checked what each collection and pass kept, over
+  some 12,000 threaded collections. Twenty of them gave the same figures on one, two and four cores.
+- Copying a heap, even in a pass, reading every link from the copy, and carrying on with it.
+- A live heap of just over 16 GiB, where addresses pass 2^31, through shelving, passes and both
+  collections. Also 4 million objects that are each rooted three times, and 13 million bookmarks on one.
+- Chains in order and shuffled, objects of many sizes in a small RAM, and repeated refusals.
+- Bad indexes, stale references and a spare `unroot`, at seven sizes of object. Each panics, as it should.
+- The memory that a routine collection keeps, a caller's `stet prove`, and the demo up to 512 MiB.
+
+### Bug 1: routine collections can keep three times the memory that README.md says
+**Input.**
+
+```stet
+var heap = Heap.new(ram_pages: 20_000), all = List<Ref>(), rng = random.new(1)
+for _ in 0..4_000_000 { all.push(heap.allocate(refs: 1)) }
+for holder in all { heap.root(holder) }
+for _ in 0..60 {
+  owner = all[rng.below(all.size)]
+  for holder in all { heap.set_ref(holder, 0, owner) }
+  heap.collect()
+}
+```
+
+**The right answer.** The collections should add at most 111 MiB, since README.md says that one keeps
+"9 bytes for each resident cell, and up to 20 for each reference between resident objects". There are
+4 million of each throughout.
+
+**What it did.** They added 340 MiB, for 61 MiB of objects. The process peaked at 98 MiB without the
+`collect` line, 181 MiB after one round, and 438 MiB after 60. With 16,384 objects of 511 references
+each, it leveled off at 73 bytes for each reference.
+
+### Bug 2: collecting between steps makes a pass take hundreds of times a full collection's time
+**Input.** With 16,384 pages of RAM, root a list of 32,768 objects of 1 reference and 400 words, each
+linked from the one before, and collect fully. Then call `collect()` and `step(1)` in turn until the
+pass ends, and time only the steps.
+
+**The right answer.** A few milliseconds, by NOTES.md's rule 8, since a full collection takes 1.1 ms.
+With nothing between them, the steps take 1 to 3 ms.
+
+**What it did.** The steps took 510 ms, for the same 32,768 faults. At a quarter of both sizes they
+took 33 ms, so the time grows as the square. Few users would notice, since the collections themselves
+took over 15 s. The owner may prefer to reword the rule.
+
+### For the owner to decide
+Each of these keeps to the tickets or to NOTES.md, but could hurt a user.
+1. **A request that no heap could hold still starts a collection and a pass.** With 8,192 pages of RAM,
+   root a list of 2^20 objects of 1 reference and 6 words, and collect fully. Serve 100,000 requests that
+   each make an object of 31 words, and call `collect_if_due` and `step_if_due(8)`. That takes 24 ms and
+   no fault. If one in 1,000 also asks for 2^40 words and is refused, it takes 0.9 s, 48 passes and
+   800,000 faults. At one in ten it takes 52 s. So a stranger who chooses a size can keep a server
+   reading its swap. Should a refusal count when the object is larger than `heap_pages` itself?
+2. **Mixed sizes in a small RAM take six times the pages, with no shelving.** Make and root a million
+   objects whose words cycle from 1 to 60. They take 67,553 pages with 32 of RAM, but 400,004 with 16,
+   the RAM of README.md's example. With a limit of 10,000 pages, 30,000 of them take 2,060 pages with 32
+   of RAM. With 16 they take all 10,000, and an object of 100 words is refused, even after a full
+   collection. That follows from NOTES.md's rule on allocation, but NOTES.md also says "What's in swap
+   never decides whether one fits". Should README.md give a least RAM, or allocation read swap sooner?
+3. **The report can't take a limit, and the way around that gives wrong figures without warning.**
+   `report.compare` has no `heap_pages`. A workload that begins `heap = Heap.new(4, heap_pages: 1000)`
+   is accepted, and then both columns are of bookmarking heaps. Making and rooting 100 objects of 400
+   words in 4 pages of RAM, with `collect_if_due` after each, then shows 0 faults under "ordinary" in
+   place of 4,938. Should `compare` take a limit, or refuse a heap whose marking has changed?
