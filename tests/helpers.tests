@@ -31,3 +31,9 @@ pub fn check_blocks(edit heap: Heap, blocks: [Ref], after_last: Ref?) {
     expect heap.get_ref(ref, 0) == (blocks.get(number + 1) else after_last)
   }
 }
+
+// What a server does after each request.
+pub fn pace(edit heap: Heap) {
+  heap.collect_if_due()
+  heap.step_if_due(8)
+}
