@@ -148,6 +148,9 @@ pub fn Heap.allocate(edit self, refs: Size = 0, words: Size = 0) -> Ref fails Ou
     identical(@memory, old @memory) and identical(@ledger, old @ledger)
   }
 
+  // Asking for more than the limit's pages could hold changes nothing at all.
+  claim if refs + words >= @heap_pages * memory.page_words { identical(self, old self) }
+
   if refs + words > max_slots { return @allocate_large(refs, words) }
   @allocate_cell(SlotCount(refs), SlotCount(words), is_spine: false)
 }

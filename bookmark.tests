@@ -832,6 +832,8 @@ fn Twins.step(edit self, shapes: [(Size, Size)]) {
       @heap.set_ram_pages(ram_pages)
       @plain.set_ram_pages(ram_pages)
     }
+    // In a tight heap, this is on either side of the most that could ever fit.
+    10 if @heap.heap_pages < 100 => @allocate(1, (@heap.heap_pages - 1) * 511 - @rng.below(2))
     choice if choice < 60 or @held.is_empty() => {
       (refs, words) = shapes[@rng.below(shapes.size)]
       @allocate(refs, words)

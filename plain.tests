@@ -99,6 +99,9 @@ pub fn PlainHeap.allocate(edit self, refs: Int, words: Int) -> Int fails NoRoom 
 
     @build(refs, words, 0)
   } catch e {
+    // If a new heap refuses it too, that's the failure, and nothing comes due.
+    var new = PlainHeap.new(@ram_pages, @heap_pages, @is_ordinary)
+    _ = new.build(refs, words, 0)
     @has_refused = true
     @wants_pass = true
     fail e

@@ -1,5 +1,6 @@
 // What a refusal makes due, as a caller sees it.
 import bookmark { Heap, OutOfMemory, Ref, Stats }
+import random
 import ./helpers { block, pace }
 
 test "a server that's asked for what could never fit stays out of its swap" {
@@ -42,4 +43,26 @@ test "a refusal counts only if the object would fit in a new heap" {
   expect heap.allocate(words: 2045) fails OutOfMemory { heap_pages: 5 }
   pace(edit heap)
   expect heap.stats() is Stats { collections: 2, passes: 1, .. }
+}
+
+// The sizes are near what the limit allows, where it matters which spines and parts share a page.
+test "a refusal changes what's due just if a new heap would accept the object" (seed: Int) {
+  var rng = random.new(seed)
+  for _ in 0..20 {
+    heap_pages = [1, 4, 509, 513][rng.below(4)] + rng.below(4)
+    slots = 511 * max(0, heap_pages - rng.below(5)) + [0, 1, 4, 5, 7, 300][rng.below(6)]
+    refs = rng.below(slots + 1)
+    var heap = Heap.new(max(1, heap_pages - 1), heap_pages), new = copy heap
+    could_fit = (some(new.allocate(refs, slots - refs)) catch OutOfMemory(_) { none }) is not none
+    for number in 0..heap_pages { heap.root(block(edit heap, number)) }
+    heap.collect_fully()
+
+    was_due = rng.below(4) == 0
+    if was_due { expect block(edit heap, 0) fails OutOfMemory { .. } }
+    expect heap.allocate(refs, slots - refs) fails OutOfMemory { .. }
+    heap.collect_if_due()
+    heap.step_if_due(Int.max_value())
+    expect heap.stats().collections == 1 + Int(could_fit or was_due)
+    expect heap.stats().passes == Int((could_fit or was_due) and heap_pages > 1)
+  }
 }
