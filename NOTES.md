@@ -26,6 +26,7 @@
    linked at any point in a pass. One that's been declared gone never comes back.
 10. Shelving never causes a page fault.
 11. Shelving frees no object, and changes nothing that I wrote in one.
+12. Asking for an object that could never fit changes nothing that the heap later does.
 
 ## Other rules that a user would notice
 - Only a pass or a full collection frees garbage in swap. A full collection never comes due.
@@ -39,6 +40,7 @@
 - A page holds cells of one size, so `OutOfMemory` can come while other sizes still have room.
 - An object of more than 511 slots is stored in parts, each of which counts in `Stats.objects`.
 - An object that's refused takes no room and moves no page. What's in swap never decides whether one fits.
+  In the next two rules, a refusal counts only if the object would fit in a new heap with the same limit.
 - `collect_if_due` collects once a quarter of the RAM, or of `heap_pages` if that's less, has been
   allocated since the last collection, or once an object has been refused. So a heap that's over three
   quarters live may refuse an object before a collection is due. Steps don't change when one is.

@@ -54,6 +54,9 @@ fn main() {
 | `set_ram_pages` | Simulates other programs taking RAM or giving it back. |
 | `has`, `is_resident`, `bookmarks`, `stats` | Look on without causing a fault. `bookmarks` may search all of the RAM, at some 25 us a MiB, so keep it out of busy loops. |
 
+A refusal makes a collection or a pass due only if the object would fit in a new heap with the same
+limit. Asking for a larger one changes nothing.
+
 Root all that you need before a collection or a step. A pass frees all that was garbage at its start,
 unless you root it or link to it again, which you may do for as long as `has` says that it's there.
 Partway through, a step declares the rest *gone*. Using it then panics, though it counts in
@@ -173,7 +176,8 @@ nothing is bookmarked, so the rules for routine collections and bookmarks don't 
 - Only the three `collect` calls and the two `step` calls free an object, and only a step declares one
   gone.
 - Allocating, reading and swapping change no object that's already there. An object that's refused
-  takes no room, and moves no page.
+  takes no room, and moves no page. Asking for as many slots as `heap_pages` has words, or more,
+  changes nothing at all.
 - In a small object, a write changes its slot and no other word of the heap, and a read gives what's
   in that slot.
 
@@ -204,6 +208,7 @@ nothing is bookmarked, so the rules for routine collections and bookmarks don't 
 - A pass takes at most a fault for each object and page. Its processor time was measured by hand.
 - A `Ref` stays stale once its cell is reused or its pass is canceled.
 - The heap keeps to `heap_pages`, and refuses an object only if there's no room.
+- Nearer the limit, a refusal makes nothing due unless a new heap would accept the object.
 - A new object is blank, and has the shape that was asked for.
 - The checks at run time never stop a correct program.
 - The clock picks the right page to evict, and the report is right.

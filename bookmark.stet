@@ -640,21 +640,30 @@ fn Heap.start_run(edit self, size: CellSize) -> Cell {
   cell
 }
 
-// What can't fit is refused here, before its parts push everything else out of RAM.
+// What can't fit is refused here, before its parts push everything else out of RAM. If it couldn't
+// fit in a new heap either, freeing won't help, so nothing comes due.
 fn Heap.allocate_large(edit self, refs: Size, words: Size) -> Ref {
-  slots = refs + words
-
-  // The first test keeps sizes that no heap could hold out of the exact count.
-  if slots / max_slots > @pages_left() or @pages_for(slots) > @pages_left() { fail @refuse() }
+  cells = cells_within(@heap_pages, refs + words) else fail OutOfMemory { heap_pages: @heap_pages }
+  if @pages_for(cells) > @pages_left() { fail @refuse() }
   @allocate_in_parts(refs, words, spines_above: 0) catch OutOfMemory(_) {
     panic("an object that's accepted has room for all its parts")
   }
 }
 
-// How many unused pages an object needs, if it shares all the others that it can.
-fn Heap.pages_for(self, slots: Size) -> Int {
+// How many cells of each size a large object takes, or none if they alone need more pages than
+// this.
+fn cells_within(heap_pages: PageCount, slots: Int) -> Map<CellSize, Int>? {
+  // This keeps sizes that no heap could hold out of the exact count.
+  if slots / max_slots >= heap_pages { return none }
   var cells = Map<CellSize, Int>(), pages = 0
   count_cells(slots, 1, edit cells)
+  for size, count in cells { pages += count.ceil_div(memory.page_words / size) }
+  if pages <= heap_pages { cells } else { none }
+}
+
+// How many unused pages some cells need, if they share all the others that they can.
+fn Heap.pages_for(self, cells: Map<CellSize, Int>) -> Int {
+  var pages = 0
   for size, count in cells { pages += @ledger.space.pages_for(size, count) }
   pages
 }

@@ -242,7 +242,10 @@ test "a pass doesn't change when a collection is due" {
   var heap = Heap.new(ram_pages: 8, heap_pages: 8)
   (blocks, is_refused) = (each(1, 2), each(true, false))
   _ = list_of(edit heap, blocks)
-  if is_refused { expect heap.allocate(words: 9000) fails OutOfMemory { .. } }
+  if is_refused {
+    expect heap.allocate(words: 7 * 511) fails OutOfMemory { .. }
+  }
+
   finish_pass(edit heap, 1)
   heap.collect_if_due()
   expect heap.stats().collections == Int(blocks == 2 or is_refused)
