@@ -87,14 +87,45 @@ test "every part is shelved, even if a spine shares its page with another or wit
   expect stats.swap_outs == stats.swapped_pages
 }
 
-test "the parts below a spine that's in swap stay in RAM" {
-  var heap = Heap.new(ram_pages: 1000)
-  large = heap.allocate(words: each(0, one_level) + 4 * 511)
+test "large objects that are shelved in a batch all go, though their spines share pages" {
+  var heap = Heap.new(ram_pages: 1000, marking: each(Marking.all))
+  batch = List.filled_by(100, _ => heap.allocate(words: 2000))
+  for ref in batch { heap.root(ref) }
+  for ref in batch { heap.shelve(ref) }
+  expect heap.stats()
+    is Stats { swapped_pages: 402, swap_outs: 402, resident_pages: 0, faults: 0, .. }
+}
 
-  // This shares a page with the spine of the last four parts.
+test "the rest of an object that's partly in swap goes, after the empty pages" {
+  var heap = Heap.new(ram_pages: 16)
+  (a, b) = (heap.allocate(words: 2000), heap.allocate(words: 2000))
+  for ref in [a, b] { heap.root(ref) }
+  heap.set_word(b, 1999, 7)
+  heap.shelve(a)
+  expect heap.stats() is Stats { swapped_pages: 5, resident_pages: 4, .. }
+
+  for number in 0..3 { _ = block(edit heap, number) }
+  heap.collect()
+  heap.shelve(b)
+  shelved = heap.stats()
+  expect shelved is Stats { empty_pages_offered: 3, swap_outs: 9, resident_pages: 0, faults: 0, .. }
+
+  heap.shelve(b)
+  expect heap.stats() == shelved
+  expect heap.get_word(b, 1999) == 7 and heap.stats().faults == 2
+}
+
+test "the parts below a spine that's in swap go too" {
+  (words, pages) = each((4 * 511, 5), (262_143, 516))
+  var heap = Heap.new(ram_pages: 1000)
+  large = heap.allocate(words: words)
+
+  // This shares a page with the spine of the last few parts.
   heap.shelve(heap.allocate(words: 7))
   heap.shelve(large)
-  expect not heap.is_resident(large) and heap.stats() is Stats { faults: 0, resident_pages: 4, .. }
+  stats = heap.stats()
+  expect stats is Stats { faults: 0, resident_pages: 0, .. }
+  expect stats.swapped_pages == pages and stats.swap_outs == pages
 }
 
 test "no page is shelved until every empty one has been offered" {
