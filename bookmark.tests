@@ -231,6 +231,46 @@ test "a large table keeps its entries, whichever of its pages are away" (seed: I
   for index, entry in entries { expect heap.get_ref(large, index) == entry }
 }
 
+// The pages of an object and its parts, as its spines give them, wherever those are.
+fn Heap.pages_under(self, cell: Address) -> List<Page> {
+  header = Header.decode(@memory.peek(cell))
+  var pages: List<Page> = [page_of(cell)]
+  if not header.is_spine { return pages }
+  for at in 1..=header.refs {
+    pages.append(@pages_under(object.cell_in(@memory.peek(cell + at))))
+  }
+
+  pages
+}
+
+// Most of these sizes give a spine or a last part that shares a page with the others.
+test "shelving sends just an object's pages, whatever sent some of them before" (seed: Int) {
+  sizes: List<Size> = [5, 7, 7, 511 + 7, 3 * 511, 2000, 2000, 511 * 513, 511 * 512 + 7]
+  var heap = Heap.new(2000, marking: each(Marking.all)), rng = random.new(seed), held = List<Ref>()
+  for _ in 0..30 {
+    held.push(heap.allocate(words: sizes[rng.below(sizes.size)]))
+    heap.root(held[held.size - 1])
+    ref = copy held[rng.below(held.size)]
+    match rng.below(5) {
+      0 => heap.set_ram_pages(1 + rng.below(2000))
+      1 => _ = heap.get_word(ref, rng.below(heap.shape(ref).words))
+      2 => heap.step(rng.below(2000))
+      3 => heap.collect()
+      else => {}
+    }
+
+    (pages, states) = (Set.of(heap.pages_under(ref.link.cell)), heap.page_states())
+    faults = heap.stats().faults
+    heap.shelve(ref)
+    expect heap.stats().faults == faults
+    for page, state in heap.page_states() {
+      expect (state is :swapped) == (states[page] is :swapped or pages.has(page))
+    }
+
+    if rng.below(2) == 0 { heap.unroot(held.swap_remove(rng.below(held.size))) }
+  }
+}
+
 test "an object that can't fit is refused, and loses the heap no room" {
   var heap = Heap.new(ram_pages: 2, heap_pages: 4)
   slots = each(1022, 1 << 56)
@@ -577,11 +617,11 @@ fn Trial.check_what_is_there(self) {
   @check_free_cells()
 }
 
-// Just the pages of the object and its parts leave, and none if its own is away.
+// Just the pages of the object and its parts leave.
 fn Trial.shelve(edit self) {
   ref = @pick()
   parts = if @graph[ref].whole is none { [] } else { @graph[ref].refs.filter_map(part => part) }
-  leaving = (parts + [ref]).filter(part => @heap.is_in_ram(ref) and @heap.is_in_ram(part))
+  leaving = (parts + [ref]).filter(part => @heap.is_in_ram(part))
   pages = Set.of(leaving.map(part => page_of(part.link.cell)))
   (before, states) = (@heap.stats(), @heap.page_states())
   @heap.shelve(ref)

@@ -154,17 +154,16 @@ pub fn PlainHeap.set_ram_pages(edit self, ram_pages: Int) {
 }
 
 pub fn PlainHeap.shelve(edit self, whole: Int) {
-  for cell in @found_in_ram(whole) {
+  for cell in @cells_of(whole).filter(cell => @is_resident(cell)) {
     while @last_in(:empty) is some(empty) { @remove_frame(@evict(empty)) }
     if @is_resident(cell) { @remove_frame(@evict(cell / 512)) }
   }
 }
 
-// An object and its parts, less any that are in swap or below a spine that is.
-fn PlainHeap.found_in_ram(self, cell: Int) -> List<Int> {
-  if not @is_resident(cell) { return [] }
+// An object and all its parts.
+fn PlainHeap.cells_of(self, cell: Int) -> List<Int> {
   if not @objects[cell].is_spine { return [cell] }
-  [cell] + @objects[cell].refs.filter_map(part => part).flat_map(part => @found_in_ram(part))
+  [cell] + @objects[cell].refs.filter_map(part => part).flat_map(part => @cells_of(part))
 }
 
 pub fn PlainHeap.collect_if_due(edit self) {
