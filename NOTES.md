@@ -1,10 +1,7 @@
 # Notes
 
 ## Open questions about the spec
-- **Should shelving be let off rule 4?** The ticket sends a page to swap even if RAM isn't full, and
-  doesn't mention empty pages. We keep both rules: before a page is shelved, every empty page in RAM
-  is offered. That costs no fault and no write, but it shows in `empty_pages_offered` and
-  `resident_pages`. The alternative is to leave the empty pages in RAM, and change SPEC.md.
+None.
 
 ## Rules that must always hold
 1. An object that I can reach from a root is never freed or declared gone, and holds what I last
@@ -24,7 +21,7 @@
    start. However finely it's cut, its processor time stays within a few times a full collection's.
 9. An object that the heap says is there is whole, with all that it leads to, and may be rooted or
    linked at any point in a pass. One that's been declared gone never comes back.
-10. Shelving never causes a page fault.
+10. When shelving returns, no page of that object is in RAM, and no swapped page has been read.
 11. Shelving frees no object, and changes nothing that I wrote in one.
 12. Asking for an object that could never fit changes nothing that the heap later does.
 
@@ -52,8 +49,9 @@
 - The step that ends a pass doesn't start the next, whatever is left of its budget.
 - A full collection cancels the pass, which isn't counted, though its faults are.
 - On an ordinary heap, both kinds of step do nothing, and answer that no pass is under way.
-- Shelving an object that isn't resident does nothing: it offers no empty page, and leaves any parts
-  that are in RAM. Otherwise it sends each part whose spines were all in RAM when the call began.
+- Shelving an object that has no page in RAM does nothing, and offers no empty page.
+- Like every call that takes a `Ref`, shelving first asks `has`, which looks at the object's stamp from
+  outside the simulation. That can only cause a panic, and isn't a read of swap under rule 10.
 - Shelving uses no page, as the clock sees it. As when RAM shrinks, the page in the clock's last frame
   takes the place of one that leaves, so its turn may come sooner or later than it would have.
 - Roots are counted: an object that's rooted twice has to be unrooted twice.

@@ -46,7 +46,7 @@ fn main() {
 | `allocate(refs, words)` | Makes an object of any size, with references and 64-bit words, or fails with `OutOfMemory`. |
 | `get_ref`, `set_ref`, `get_word`, `set_word`, `shape` | Use an object, and fault its page in if it's away. |
 | `root`, `unroot` | Say which objects the program holds. **A `Ref` in a variable isn't a root.** |
-| `shelve` | Sends a cold object's page to swap now, with no fault, and leaves its room in RAM free. |
+| `shelve` | Sends a cold object's pages to swap now, with no fault, and leaves their room in RAM free. |
 | `collect`, `collect_if_due` | Run a routine collection. The heap never starts one by itself. One is due after a refusal too. |
 | `step(budget)` | Starts or carries on a pass, with at most `budget` faults, and says whether it's still under way. |
 | `step_if_due(budget)` | Takes a step if a pass is under way or due. One is due once swap is as large as RAM and has doubled, or has any page after a refusal. |
@@ -62,11 +62,11 @@ unless you root it or link to it again, which you may do for as long as `has` sa
 Partway through, a step declares the rest *gone*. Using it then panics, though it counts in
 `Stats.objects` until it's freed. On an `:ordinary` heap, steps do nothing.
 
-A shelved object takes with it all that shares its page, and those of its parts that can be found
-without reading swap. What it points at on other pages stays. RAM's empty pages are offered first, as
-before any eviction of objects. From then on the page is like any other in swap, so a pass or a full
-collection may bring it back. New objects avoid it, so shelve small ones in batches: if each is
-shelved as soon as it's made, each takes a page.
+Shelving sends every page of the object that's in RAM, with all that shares those, even if its other
+pages are in swap. What it points at on other pages stays. If there's a page to send, RAM's empty
+pages are offered first, as before any eviction of objects. From then on the page is like any other in
+swap, so a pass or a full collection may bring it back. New objects avoid it, so shelve small ones in
+batches: if each is shelved as soon as it's made, each takes a page.
 
 ## The demo
 
@@ -106,6 +106,7 @@ cost about one fault for every three entries.
 | heap/space.stet, heap/object.stet | Cut pages into cells of one size, and lay objects out in them. |
 | heap/mutator.stet | Makes every write to an object, and keeps the counts right. |
 | heap/cell_set.stet, heap/counts.stet, heap/tally.stet | Hold the marks, bookmarks and roots. |
+| heap/page_lists.stet | Lists each large object's pages, for shelving. |
 | heap/links.stet, heap/proofs/ | Define what the claims say, and hold their lemmas. None of it runs. |
 
 To read a file without its claims, run `stet doc FILE --code`.
@@ -146,7 +147,8 @@ On heaps of 4 million objects, a pass in steps of one fault took 1.1 to 1.3 time
 collection. A budget limits faults and not time, so a step does all that it can reach without one. With
 40 MiB of RAM, the longest took about 25 ms.
 
-Shelving a page of data took about 40 ns, and a table of 8 GiB about half a second.
+Shelving a page of data took about 40 ns, and a table of 8 GiB about half a second. A call checks
+every page of the object, so shelving a table again takes 0.2 ms a GiB, however little has returned.
 
 ## What's proved, and what isn't
 
@@ -163,8 +165,9 @@ nothing is bookmarked, so the rules for routine collections and bookmarks don't 
 - After a step, every root is still there, whatever the program did between steps. Any object that's
   still there has the same words in the same place, and all that it points at is there too.
 - Shelving causes no fault, frees no object and changes no word of the heap, and the object's page is
-  then in swap. If it was there already, no page moves. Otherwise, for a small object, one page is
-  written, and the objects on other pages stay where they are.
+  then in swap. No page that's listed for a large object is left in RAM. For a small object, no page
+  moves if its own was in swap already. Otherwise one is written, and the objects on other pages stay
+  where they are.
 - An object has one bookmark for each reference to it from a swapped-out page other than its own, and
   none from a page that has returned. `Heap.bookmarks` gives that number, and a routine collection
   goes by it.
@@ -183,8 +186,8 @@ nothing is bookmarked, so the rules for routine collections and bookmarks don't 
 
 **Where the proofs stop:**
 - A *small* object has at most 511 slots, counting both references and words. A larger one is stored
-  in parts. That a read or a write finds the right slot in it is only tested, and so is which other
-  pages go when it's shelved.
+  in parts. That a read or a write finds the right slot in it is only tested, and so is that the
+  list that shelving goes by has just its pages.
 - They don't say that a routine collection or a pass frees anything, or that `allocate` ever succeeds.
 - They don't cover the answers of `has`, `is_resident` or `shape`, or any figure of `stats` but `faults`.
 - They don't rule out a panic, or a call that never ends.
@@ -193,7 +196,8 @@ nothing is bookmarked, so the rules for routine collections and bookmarks don't 
 - They assume that threads give a plain loop's result, and that the claims of std and bitset hold.
 
 **Checked at run time,** by a panic, on every call. The proofs rely on these:
-- No page is read or written unless it's resident. Only `Heap.has` looks at one that isn't.
+- No page is read or written unless it's resident. Only `Heap.has` looks at one that isn't, and
+  every call that takes a `Ref` asks it, to catch a stale one.
 - No object is freed while it has a bookmark. This is what stops `collect_fully` or a step from
   freeing garbage that another swapped page still points at, though a step may declare it gone.
 - A bookmark is only added or released for an object that hasn't been freed.
@@ -217,7 +221,8 @@ nothing is bookmarked, so the rules for routine collections and bookmarks don't 
 - Random programs run beside a plain graph, with objects larger than a page and with several
   regions. Each collection has to keep exactly what the roots lead to, plus, if it's a routine one,
   what swapped pages lead to. Each pass has to free the garbage from its start, within its faults.
-  Shelving has to send just the object's pages. Every bookmark is recounted after each call.
+  Shelving has to send all of the object's pages, and no other.
+  Every bookmark is recounted after each call.
 - Others run beside a plain heap (plain.tests), and have to match its every address, fault and figure.
 - Objects with more than one level of spines and the report have tests of their own, and
   test/server.sh checks a run on real threads. test/large.stet runs passes over 1 GiB, a fault at a time,

@@ -249,9 +249,8 @@ pub fn Heap.unroot(edit self, ref: Ref) {
   @roots.decrement(cell)
 }
 
-// Sends an object's page to swap, with all that shares it, unless it's there already. Its parts go
-// too, but for any that only a fault could find. As before any eviction of objects, RAM's empty
-// pages are given up first.
+// Sends each of an object's pages that's in RAM to swap, with all that shares it. As before any
+// eviction of objects, RAM's empty pages are given up first.
 pub fn Heap.shelve(edit self, ref: Ref) {
   spec home = page_of(ref.link.cell)
   claim @memory.state_of(home) is :swapped
@@ -264,18 +263,26 @@ pub fn Heap.shelve(edit self, ref: Ref) {
   claim if @memory.has_empty_page(@ledger) { @memory.has_kept(old @memory, @ledger) }
 
   // A page isn't written twice, and the objects on other pages stay where they are.
-  claim if (old @memory).state_of(home) is :swapped {
-    @memory.is_undisturbed_since(old @memory)
-  } else if not (old self).header_of(ref).is_spine {
-    @has_sent_only(old self, home)
+  claim if not (old self).header_of(ref).is_spine {
+    if (old @memory).state_of(home) is :swapped {
+      @memory.is_undisturbed_since(old @memory)
+    } else {
+      @has_sent_only(old self, home)
+    }
   }
 
-  // All are found before any leaves, since a page may hold a spine that's still to be read.
-  var pages = List<Page>()
-  @list_resident_pages(@cell_of(ref), edit pages)
+  // No page that's listed for a large object is left in RAM.
+  claim every page in (old @ledger).page_lists.of(Cell(ref.link.cell)) {
+    @memory.state_of(page) is not :resident
+  }
+
+  cell = @cell_of(ref)
+  pages = @ledger.page_lists.of(cell).filter(page => @memory.is_resident(page))
+  @memory.swap_out(page_of(cell), edit @ledger)
+  spec before = self
   for at, page in pages {
-    invariant if at == 0 { identical(self, old self) }
-    invariant if at == 1 { @has_sent_only(old self, home) }
+    invariant if at == 0 { identical(self, before) }
+    invariant every sent in pages[..at] { @memory.state_of(sent) is not :resident }
 
     @memory.swap_out(page, edit @ledger)
   }
@@ -495,6 +502,8 @@ spec fn Heap.has_contents_of(self, before: Heap) -> Bool {
 
 spec fn Heap.has_changed_only(self, before: Heap, cell: Cell) -> Bool {
   @ledger.holds_same(before.ledger)
+    and @ledger.has_spine_at(cell, @memory.contents())
+      == before.ledger.has_spine_at(cell, before.memory.contents())
     and memory.differ_only_on(@memory.contents(), before.memory.contents(), page_of(cell))
     and mutator.spares_neighbors(@memory, before.memory, before.ledger, cell)
 }
@@ -568,6 +577,7 @@ fn Heap.refuse(edit self) -> OutOfMemory {
 inline fn Heap.allocate_cell(edit self, refs: SlotCount, words: SlotCount, is_spine: Bool) -> Ref {
   claim @has_contents_of(old self)
   claim if succeeds { (old self).has_no_object_at(result.link.cell) }
+  claim if succeeds and is_spine { @ledger.has_spine_at(result.link.cell, @memory.contents()) }
 
   size = cell_size_for(ObjectSize(1 + refs + words))
   cell = @take_cell(size)
@@ -643,11 +653,18 @@ fn Heap.start_run(edit self, size: CellSize) -> Cell {
 // What can't fit is refused here, before its parts push everything else out of RAM. If it couldn't
 // fit in a new heap either, freeing won't help, so nothing comes due.
 fn Heap.allocate_large(edit self, refs: Size, words: Size) -> Ref {
+  proved require refs + words > max_slots
+
   cells = cells_within(@heap_pages, refs + words) else fail OutOfMemory { heap_pages: @heap_pages }
   if @pages_for(cells) > @pages_left() { fail @refuse() }
-  @allocate_in_parts(refs, words, spines_above: 0) catch OutOfMemory(_) {
+  var pages = List<u32>()
+  pages.reserve_exact(cells.values().sum())
+  whole = @allocate_in_parts(refs, words, edit pages, spines_above: 0) catch OutOfMemory(_) {
     panic("an object that's accepted has room for all its parts")
   }
+
+  @ledger.page_lists.add(Cell(whole.link.cell), pages)
+  whole
 }
 
 // How many cells of each size a large object takes, or none if they alone need more pages than
@@ -686,19 +703,31 @@ fn count_cells(slots: Size, objects: Int, edit cells: Map<CellSize, Int>) {
   count_cells(parts + 2, objects, edit cells)
 }
 
-// Makes a large object, or one of its parts. The spines above it are still to be made.
-fn Heap.allocate_in_parts(edit self, refs: Size, words: Size, spines_above: Int) -> Ref
-    fails OutOfMemory {
+// Makes a large object, or one of its parts. The spines above it are still to be made. It lists
+// each cell's page, a spine's before its parts', which is the order in which they're shelved.
+fn Heap.allocate_in_parts(
+  edit self,
+  refs: Size,
+  words: Size,
+  edit pages: List<u32>,
+  spines_above: Int,
+) -> Ref fails OutOfMemory {
   claim @has_contents_of(old self)
+  claim if succeeds and refs + words > max_slots {
+    @ledger.has_spine_at(result.link.cell, @memory.contents())
+  }
 
   slots = refs + words
   if slots <= max_slots {
     @spare_last_pages(SlotCount(slots), spines_above)
-    return @allocate_cell(SlotCount(refs), SlotCount(words), is_spine: false)
+    part = @allocate_cell(SlotCount(refs), SlotCount(words), is_spine: false)
+    pages.push(u32(page_of(part.link.cell)))
+    return part
   }
 
   // The spine comes last, or its own parts could push it out to swap before it was filled in.
   part_slots = slots_per_part(slots)
+  listed = pages.size
   var parts = List<Ref>()
   for index in 0..slots.ceil_div(part_slots) {
     invariant @has_contents_of(old self)
@@ -707,13 +736,14 @@ fn Heap.allocate_in_parts(edit self, refs: Size, words: Size, spines_above: Int)
     part_refs = (refs - index * part_slots).clamp(0, size)
 
     // allow(may-not-terminate): a part is smaller than its whole, and three spines cover the largest heap.
-    parts.push(@allocate_in_parts(part_refs, size - part_refs, spines_above + 1))
+    parts.push(@allocate_in_parts(part_refs, size - part_refs, edit pages, spines_above + 1))
   }
 
   @spare_last_pages(SlotCount(parts.size + 2), spines_above)
   spine = @allocate_cell(SlotCount(parts.size), 2, is_spine: true)
   prove @has_contents_of(old self) and (old self).has_no_object_at(spine.link.cell)
   @fill_spine(Cell(spine.link.cell), parts, Shape { refs, words })
+  pages.insert(listed, u32(page_of(spine.link.cell)))
   spine
 }
 
@@ -840,32 +870,11 @@ inline fn Heap.slot_in_parts(edit self, spine: Address, shape: Shape, slot: Size
 
 inline fn Heap.enter_part(edit self, whole: Place, part_slots: Size) -> Place {
   index = whole.slot / part_slots
-  part = @part_of(whole.cell, index)
+  part =
+    Link.decode(@memory.word_after(whole.cell, 1 + index)) else panic("a spine has all its parts")
   @touch(page_of(part.cell))
   start = index * part_slots
   Place { cell: part.cell, slots: min(part_slots, whole.slots - start), slot: whole.slot - start }
-}
-
-inline fn Heap.part_of(self, spine: Address, index: Size) -> Link {
-  Link.decode(@memory.word_after(spine, 1 + index)) else panic("a spine has all its parts")
-}
-
-// Lists the page of an object and those of its parts, as far as they can be followed in RAM.
-fn Heap.list_resident_pages(self, cell: Address, edit pages: List<Page>) {
-  spec page = page_of(cell)
-  spec layout = Header.decode(memory.page_in(@memory.contents(), page)[memory.offset_of(cell)])
-  spec listed = if @memory.state_of(page) is :resident { old pages + [page] } else { old pages }
-  claim pages.size >= listed.size and pages[..listed.size] == listed
-  claim pages == listed or (layout.is_spine and @memory.state_of(page) is :resident)
-
-  if not @memory.is_resident(page_of(cell)) { return }
-  pages.push(page_of(cell))
-  header = Header.decode(@memory.word_after(cell, 0))
-  if not header.is_spine { return }
-  for index in 0..header.refs {
-    // allow(may-not-terminate): this goes as deep as `allocate_in_parts` did.
-    @list_resident_pages(@part_of(cell, index).cell, edit pages)
-  }
 }
 
 inline fn Heap.header(edit self, cell: Address) -> Header {

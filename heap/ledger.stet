@@ -9,8 +9,11 @@ import parallel
 import ./cell_set { Cell, PageBits, add_cell, cells_in, difference, holds, is_within, no_bits }
 import ./counts { Counts }
 import ./links { Sources, bookmarks_of, fit_their_cells, is_held_from_swap, links_from, links_on }
-import ./memory { Answer, Memory, Page, State, Tenant, offset_of, page_in, page_of, page_words }
-import ./object { may_point_at, points_at, ref_slots, target_of }
+import ./memory {
+  Address, Answer, Memory, Page, State, Tenant, offset_of, page_in, page_of, page_words,
+}
+import ./object { Header, may_point_at, points_at, ref_slots, target_of }
+import ./page_lists { PageLists }
 import ./space { CellSize, Space }
 
 part proofs/ledger
@@ -31,6 +34,7 @@ fn is_release(change: Change) -> Bool { change % 2 == 1 }
 pub type Ledger {
   pub readonly marking: Marking,
   pub space: Space,
+  pub page_lists: PageLists = PageLists.new(),
 
   // The pages that have left since they were last empty, and for each object, how many references
   // to it are on those pages, apart from its own.
@@ -79,10 +83,16 @@ pub spec fn Ledger.has_right_layout(self, words: [u64]) -> Bool {
     }
 }
 
+pub spec fn Ledger.has_spine_at(self, cell: Address, words: [u64]) -> Bool {
+  holds(@space.live.on(page_of(cell)), offset_of(cell))
+    and Header.decode(page_in(words, page_of(cell))[offset_of(cell)]).is_spine
+}
+
 // Whether all is right, except perhaps for how high the counts are.
 pub spec fn Ledger.is_in_order(self, words: [u64]) -> Bool {
   @has_right_layout(words)
     and @counts_only_objects()
+    and (every cell: Cell { @has_spine_at(cell, words) or not @page_lists.has(cell) })
     and (@marking is :bookmarking or every page: Int { not @counted_pages.has(page) })
 }
 
@@ -90,6 +100,7 @@ pub spec fn Ledger.is_in_order(self, words: [u64]) -> Bool {
 pub spec fn Ledger.has_same_pages(self, before: Ledger) -> Bool {
   @marking == before.marking
     and identical(@space, before.space)
+    and identical(@page_lists, before.page_lists)
     and identical(@counted_pages, before.counted_pages)
 }
 
@@ -330,6 +341,7 @@ pub fn Ledger.free(edit self, page: Page, objects: PageBits, memory: Memory) {
   // Nothing that's bookmarked is freed, even for a moment in the middle of a collection.
   if @counted(page, objects) != no_bits { panic("a bookmarked object has to survive") }
   @space.free(page, objects)
+  if objects != no_bits { @page_lists.forget(page, objects) }
   if not @space.holds_objects(page) { @counted_pages.remove(page) }
   proof {
     links.no_objects_no_links(page_in(all, page))

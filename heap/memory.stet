@@ -287,6 +287,7 @@ pub fn Memory.swap_out<T: Tenant>(edit self, page: Page, edit tenant: T) {
   proved require @agrees_with(tenant)
   claim @agrees_with(tenant) and tenant.holds_same(old tenant) and @has_only_evicted_since(old self)
   claim @state_of(page) is not :resident and @has_kept_all_but(page, old self, tenant)
+  claim if (old self).state_of(page) is not :resident { @is_undisturbed_since(old self) }
 
   // It's written once, and not while there's an empty page.
   spec is_written = (old self).state_of(page) is :resident and (old tenant).needs(page)
@@ -296,6 +297,7 @@ pub fn Memory.swap_out<T: Tenant>(edit self, page: Page, edit tenant: T) {
   while @is_resident(page) {
     invariant @agrees_with(tenant) and tenant.holds_same(old tenant)
     invariant @has_only_evicted_since(old self) and @has_kept_all_but(page, old self, tenant)
+    invariant if (old self).state_of(page) is not :resident { @is_undisturbed_since(old self) }
     invariant if is_written and @state_of(page) is not :resident {
       @traffic.swap_outs == old @traffic.swap_outs + 1 and not @has_empty_page(tenant)
     } else {
