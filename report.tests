@@ -1,3 +1,8 @@
+import runtime
+import sim
+import tasks
+import ./bookmark { OutOfMemory }
+
 // With one page of RAM, each change of page is a fault, so these figures can be counted by hand.
 test "the report on a chain of three pages, with RAM for one" {
   report = compare(1, (edit heap) => {
@@ -99,4 +104,29 @@ test "if both runs fail, the bookmarking one's failure is reported" {
     heap.collect()
     fail GaveUp { faults: heap.stats().faults }
   }) fails GaveUp { faults: 0 }
+}
+
+fn keep_blocks(edit heap: Heap) {
+  for _ in 0..100 {
+    heap.root(heap.allocate(words: 400))
+    heap.collect_if_due()
+  }
+}
+
+fn panic_of(work: concurrent fn() fails OutOfMemory) -> Text? {
+  sim.allow_panics(1)
+  tasks.isolated(() => work() catch OutOfMemory(_) {}) catch tasks.StopReport(_) {
+    return runtime.last_stop()?.message
+  }
+
+  none
+}
+
+test "a workload that puts a bookmarking heap in the ordinary one's place gets no report" {
+  message = panic_of(() => _ = compare(4, (edit heap) => {
+    heap = Heap.new(4, heap_pages: 1000)
+    keep_blocks(edit heap)
+  }))
+
+  expect message is some(text) and text.contains("a heap of the other marking")
 }
