@@ -130,3 +130,17 @@ test "a workload that puts a bookmarking heap in the ordinary one's place gets n
 
   expect message is some(text) and text.contains("a heap of the other marking")
 }
+
+test "the report panics just if a run ends with the other marking, even by failing" {
+  (for_bookmarking, for_ordinary) = (each(Marking.all), each(Marking.all))
+  heap_pages = PageCount(each(1000, 99))
+  message = panic_of(() => _ = compare(4, (edit heap) => {
+    // Only a bookmarking heap runs a pass.
+    heap.step(0)
+    heap =
+      Heap.new(4, heap_pages, if heap.stats().passes == 1 { for_bookmarking } else { for_ordinary })
+    keep_blocks(edit heap)
+  }))
+
+  expect (message is none) == (for_bookmarking is :bookmarking and for_ordinary is :ordinary)
+}
