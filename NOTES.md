@@ -24,6 +24,7 @@ None.
 10. When shelving returns, no page of that object is in RAM, and no swapped page has been read.
 11. Shelving frees no object, and changes nothing that I wrote in one.
 12. Asking for an object that could never fit changes nothing that the heap later does.
+13. Each column of a report comes from a heap of the kind that heads it.
 
 ## Other rules that a user would notice
 - Only a pass or a full collection frees garbage in swap. A full collection never comes due.
@@ -58,7 +59,8 @@ None.
 - A reference within one page gets no bookmark, since its target leaves and returns with that page.
 - `collect_fully` and passes keep rule 3, by bringing a page back before they free what it points at.
 - `report.compare` holds both heaps in memory at once. Both runs go to their end even if one fails,
-  and if both do, the bookmarking one's failure is reported.
+  and if both do, the bookmarking one's failure is reported. A run that ends with a heap of the other
+  marking is a panic, even if it ends by failing. One that replaces its heap with the same kind isn't.
 - No answer or figure depends on the number of cores.
 - A stale `Ref` is caught unless its cell was reused a multiple of 2^32 - 1 collections and passes later.
 - A `Ref` from another heap isn't refused, and may read or overwrite an unrelated object.

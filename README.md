@@ -53,6 +53,7 @@ fn main() {
 | `collect_fully` | Frees the garbage in swap in one call, however many faults that takes. It cancels any pass. |
 | `set_ram_pages` | Simulates other programs taking RAM or giving it back. |
 | `has`, `is_resident`, `bookmarks`, `stats` | Look on without causing a fault. `bookmarks` may search all of the RAM, at some 25 us a MiB, so keep it out of busy loops. |
+| `report.compare(ram_pages, workload, heap_pages)` | Runs a workload on a new heap of each kind, with the same limit, which by default is 32 GiB. It panics if a run ends with a heap of the other marking. |
 
 A refusal makes a collection or a pass due only if the object would fit in a new heap with the same
 limit. Asking for a larger one changes nothing.

@@ -414,6 +414,8 @@ pub fn Heap.bookmarks(self, ref: Ref) -> Int {
   @ledger.bookmarks(@cell_of(ref), @memory)
 }
 
+internal fn Heap.marking(self) -> Marking { @ledger.marking }
+
 pub fn Heap.stats(self) -> Stats {
   claim result.faults == @memory.traffic.faults
 

@@ -4,25 +4,41 @@ pub module
 
 import parallel
 import ./bookmark { Heap, Marking, PageCount, Stats }
+import ./heap/memory { max_pages }
 
 pub data Report { bookmarking: Stats, ordinary: Stats }
 
 // Runs the workload once on a new heap of each kind, both at once if there are cores for it. It's
-// pure, so neither run can change what the other does.
-pub fn compare<E>(ram_pages: PageCount, workload: pure fn(edit Heap) fails E) -> Report fails E {
+// pure, so neither run can change what the other does. A run that returns or fails with a heap of
+// the other kind in place of its own is a panic.
+pub fn compare<E>(
+  ram_pages: PageCount,
+  workload: pure fn(edit Heap) fails E,
+  heap_pages: PageCount = max_pages,
+) -> Report fails E {
   (bookmarking, ordinary) = parallel.both_complete(
-    () => run(ram_pages, :bookmarking, workload),
-    () => run(ram_pages, :ordinary, workload),
+    () => run(Heap.new(ram_pages, heap_pages, :bookmarking), workload),
+    () => run(Heap.new(ram_pages, heap_pages, :ordinary), workload),
   )
 
   Report { bookmarking, ordinary }
 }
 
-fn run<E>(ram_pages: PageCount, marking: Marking, workload: pure fn(edit Heap) fails E) -> Stats
-    fails E {
-  var heap = Heap.new(ram_pages, marking: marking)
-  workload(edit heap)
+fn run<E>(take heap: Heap, workload: pure fn(edit Heap) fails E) -> Stats fails E {
+  given = heap.marking()
+  workload(edit heap) catch e {
+    check_marking(heap, given)
+    fail e
+  }
+
+  check_marking(heap, given)
   heap.stats()
+}
+
+fn check_marking(heap: Heap, given: Marking) {
+  if heap.marking() != given {
+    panic("the workload ended with a heap of the other marking than it was given")
+  }
 }
 
 pub Report is Shown {

@@ -113,6 +113,16 @@ fn keep_blocks(edit heap: Heap) {
   }
 }
 
+test "both heaps get the limit, which by default is the largest" {
+  for report in [compare(4, keep_blocks), compare(4, keep_blocks, heap_pages: 1000)] {
+    expect "{report}".lines().has("page faults                      0        4,938")
+  }
+
+  expect compare(4, keep_blocks, heap_pages: 99) fails OutOfMemory { heap_pages: 99 }
+  filled = compare(4, (edit heap) => keep_blocks(edit heap) catch OutOfMemory(_) {}, heap_pages: 99)
+  expect filled.bookmarking.objects == 99 and filled.ordinary.objects == 99
+}
+
 fn panic_of(work: concurrent fn() fails OutOfMemory) -> Text? {
   sim.allow_panics(1)
   tasks.isolated(() => work() catch OutOfMemory(_) {}) catch tasks.StopReport(_) {
