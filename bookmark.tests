@@ -855,10 +855,7 @@ fn Twins.use_object(edit self) {
 
 fn Twins.step(edit self, shapes: [(Size, Size)]) {
   match @rng.below(200) {
-    0 => {
-      @heap.collect_fully()
-      @plain.collect_fully()
-    }
+    0 => @collect_fully()
     1..=2 => {
       @heap.collect()
       @plain.collect()
@@ -881,6 +878,12 @@ fn Twins.step(edit self, shapes: [(Size, Size)]) {
     else => @use_object()
   }
 
+  @compare_figures()
+}
+
+fn Twins.collect_fully(edit self) {
+  @heap.collect_fully()
+  @plain.collect_fully()
   @compare_figures()
 }
 
@@ -969,6 +972,21 @@ test "a random program that shelves gets the plain heap's every answer" (
     if twins.rng.below(6) == 0 { twins.step_pass() }
     if twins.rng.below(6) == 0 { twins.shelve() }
     if step % 20 == 0 { twins.compare_objects() }
+  }
+}
+
+// Which unused page comes next depends on every sweep since the heap shrank, and decides the order
+// of later faults.
+test "a heap that grows large and shrinks gets the plain heap's every answer" (seed: Int, mix: u8) {
+  var twins = Twins.new(seed, 10_000, each(Marking.all))
+  for _ in 0..3 {
+    twins.allocate(0, 511 * twins.rng.below(700))
+    for _ in 0..150 {
+      twins.step(mixes[mix % 3])
+      if twins.rng.below(3) == 0 { twins.step_pass() }
+      if twins.rng.below(6) == 0 { twins.shelve() }
+      if twins.rng.below(20) == 0 { twins.collect_fully() }
+    }
   }
 }
 

@@ -1,5 +1,6 @@
 // A heap that was once large has to be about as quick as one that never was.
 import bookmark { Heap, Ref }
+import random
 import unix
 
 const gibibyte_words = 1 << 27
@@ -62,7 +63,51 @@ fn time_requests(label: Str, keeps_last_page: Bool, shelves: Bool) {
   compare_times(label, () => large.serve(), () => small.serve())
 }
 
+type Freeing = full | ordinary | pass | routine
+
+// Makes a heap that holds 20 pages of objects, and has freed the others that were made among them.
+fn shrunk_from(pages: Size, freeing: Freeing) -> Heap {
+  marking: bookmark.Marking = if freeing is :ordinary { :ordinary } else { :bookmarking }
+  var heap = Heap.new(if freeing is :routine { pages } else { 8 }, marking: marking)
+  var blocks = List.filled_by(pages, _ => heap.allocate(words: 400)), rng = random.new(1)
+  rng.shuffle(edit blocks)
+  for ref in blocks[..20] { heap.root(ref) }
+  match freeing {
+    :full | :ordinary => heap.collect_fully()
+    :pass => while heap.step(1000) {}
+    :routine => heap.collect()
+  }
+
+  heap.set_ram_pages(8)
+  heap
+}
+
+type Work = full | pass | canceled_pass | routine_and_full
+
+fn repeat(work: Work, edit heap: Heap) {
+  for _ in 0..5000 {
+    _ = heap.allocate(words: 2000)
+    if work is :canceled_pass { heap.step(1) }
+    if work is :routine_and_full { heap.collect() }
+    if work is :pass {
+      while heap.step(8) {}
+    } else {
+      heap.collect_fully()
+    }
+  }
+}
+
+fn time_collections(freeing: Freeing) {
+  var large = shrunk_from(1 << 17, freeing), small = shrunk_from(20, freeing)
+  for work in Work.all {
+    if freeing is :ordinary and work is not :full { continue }
+    label = "{work}, once freed by {freeing}"
+    compare_times(label, () => repeat(work, edit large), () => repeat(work, edit small))
+  }
+}
+
 fn main() {
+  for freeing in Freeing.all { time_collections(freeing) }
   check_figures()
   time_requests("requests", keeps_last_page: false, shelves: false)
   time_requests("with the last page in use", keeps_last_page: true, shelves: false)
