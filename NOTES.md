@@ -1,7 +1,11 @@
 # Notes
 
 ## Open questions about the spec
-None.
+- **Are RAM's empty pages part of what the heap "holds now", in rule 14?** We say yes, since they count
+  in `resident_pages`. So if an object of 1 GiB dies in a RAM that has room for it, a full collection
+  takes 10 ms until those pages are reused or offered. Paced steps hardly notice, since swap has to be
+  as large as RAM before a pass is due. Skipping them would change the order in which they're reused,
+  and so later figures.
 
 ## Rules that must always hold
 1. An object that I can reach from a root is never freed or declared gone, and holds what I last
@@ -18,13 +22,16 @@ None.
 6. The report counts every page fault, and gives both collectors the same work and the same memory.
 7. A step never causes more page faults than its budget. The budget doesn't limit processor time.
 8. A pass takes at most one fault for each object and one for each page that the heap had at its
-   start. However finely it's cut, its processor time stays within a few times a full collection's.
+   start. However finely it's cut, its processor time stays within a few times a full collection's,
+   provided that no routine collection runs between its steps.
 9. An object that the heap says is there is whole, with all that it leads to, and may be rooted or
    linked at any point in a pass. One that's been declared gone never comes back.
 10. When shelving returns, no page of that object is in RAM, and no swapped page has been read.
 11. Shelving frees no object, and changes nothing that I wrote in one.
 12. Asking for an object that could never fit changes nothing that the heap later does.
 13. Each column of a report comes from a heap of the kind that heads it.
+14. The time of a pass or a full collection follows the pages that the heap holds now, in RAM and in
+    swap, and not the size that it once had. One of them pays, just once, for the pages that have gone.
 
 ## Other rules that a user would notice
 - Only a pass or a full collection frees garbage in swap. A full collection never comes due.

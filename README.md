@@ -107,6 +107,7 @@ cost about one fault for every three entries.
 | heap/space.stet, heap/object.stet | Cut pages into cells of one size, and lay objects out in them. |
 | heap/mutator.stet | Makes every write to an object, and keeps the counts right. |
 | heap/cell_set.stet, heap/counts.stet, heap/tally.stet | Hold the marks, bookmarks and roots. |
+| heap/page_set.stet, heap/unmapped.stet, heap/sequence.stet | Let a sweep skip the pages that the heap has given up. |
 | heap/page_lists.stet | Lists each large object's pages, for shelving. |
 | heap/links.stet, heap/proofs/ | Define what the claims say, and hold their lemmas. None of it runs. |
 
@@ -116,12 +117,18 @@ A page is scanned for bookmarks only the first time it leaves. Its counts stand 
 `set_ref` keeps them right, so later trips to swap cost almost nothing. A routine collection
 discounts the references from pages that have returned, so those keep nothing alive.
 
-The tables beside the heap count as pinned, on top of `ram_pages`. They take about 4% of the heap's
-size, plus some 40 bytes for each object whose count outgrows its bits. The smallest objects have
-two bits, so in a heap of those with four references to each, the tables took 80%. A routine
-collection also keeps 9 bytes for each resident cell, and up to 20 for each reference between
-resident objects. A pass keeps up to 36 bytes for each page, and 4 for each object that's waiting
-to be scanned.
+The tables beside the heap count as pinned, on top of `ram_pages`:
+- They take about 4.6% of the largest size that the heap has had. Of that, 0.8% is the marks, 32 bytes
+  for each page, which stay from the first pass or full collection on.
+- An object whose count outgrows its bits adds some 40 bytes. The smallest objects have two bits, so in
+  a heap of those with four references to each, the tables took 80%.
+- A large object adds 4 bytes for each of its parts and about 50 for itself, or up to 250 if no other's
+  spine is on its page.
+- Once a heap has shrunk to a ninth of its size, each page that it has given up adds 32 bytes.
+
+A routine collection also keeps 9 bytes for each resident cell, and up to 20 for each reference between
+resident objects. A pass keeps up to 4 bytes for each page, and 4 for each object that's waiting to be
+scanned.
 
 ## Speed
 
@@ -147,6 +154,10 @@ collection about 20 ns for each.
 On heaps of 4 million objects, a pass in steps of one fault took 1.1 to 1.3 times as long as a full
 collection. A budget limits faults and not time, so a step does all that it can reach without one. With
 40 MiB of RAM, the longest took about 25 ms.
+
+A pass or a full collection takes time for the pages that are in RAM, empty or not, and in swap. A million
+paced requests took 0.11 s after an object of 1 GiB had been freed, and 0.10 s on a heap that was never
+large. Setting that object's pages aside added 0.07 s to the collection that freed it.
 
 Shelving a page of data took about 40 ns, and a table of 8 GiB about half a second. A call checks
 every page of the object, so shelving a table again takes 0.2 ms a GiB, however little has returned.
@@ -203,6 +214,7 @@ nothing is bookmarked, so the rules for routine collections and bookmarks don't 
   freeing garbage that another swapped page still points at, though a step may declare it gone.
 - A bookmark is only added or released for an object that hasn't been freed.
 - A write stays inside its object, or inside its part of a large one.
+- An unmapped page that's handed out holds no objects.
 - A large object that's been accepted has room for all its parts.
 - An object that's used hasn't been freed or declared gone, and an index is within its shape.
   **Nothing checks which heap a `Ref` came from,** so one from another heap may read or overwrite an
@@ -211,6 +223,7 @@ nothing is bookmarked, so the rules for routine collections and bookmarks don't 
 **Only tested,** along with the large objects and the answers that are named above:
 - Routine collections and passes free garbage, and come due in time.
 - A pass takes at most a fault for each object and page. Its processor time was measured by hand.
+- A heap's past size doesn't slow its passes and full collections.
 - A `Ref` stays stale once its cell is reused or its pass is canceled.
 - The heap keeps to `heap_pages`, and refuses an object only if there's no room.
 - Nearer the limit, a refusal makes nothing due unless a new heap would accept the object.
@@ -227,7 +240,7 @@ nothing is bookmarked, so the rules for routine collections and bookmarks don't 
 - Others run beside a plain heap (plain.tests), and have to match its every address, fault and figure.
 - Objects with more than one level of spines and the report have tests of their own, and
   test/server.sh checks a run on real threads. test/large.stet runs passes over 1 GiB, a fault at a time,
-  and shelves a table of that size.
+  and shelves a table of that size. test/once_large.stet times heaps that have shrunk.
 
 A program that imports this package proves some of its claims again, which adds about 90 seconds to
 its first `stet prove`.

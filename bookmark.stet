@@ -2,7 +2,7 @@
 
 pub module
 
-import ./heap/cell_set { Cell, no_bits }
+import ./heap/cell_set { Cell, CellSet, no_bits }
 import ./heap/collector { Pass }
 import ./heap/ledger { Ledger }
 import ./heap/links
@@ -92,10 +92,15 @@ pub type Heap {
   // refused since the last one began.
   pages_left_in_swap: Int = 0,
   has_refused_since_pass: Bool = false,
+
+  // The marks of the last pass or full collection, for the next to reuse.
+  spare_marks: CellSet = CellSet {},
 }
   // The ledger has each page in the right pool, so it knows of every empty page that's in RAM. Each
   // swapped page is counted, and each count is just the number of references on counted pages.
   claim @memory.agrees_with(@ledger)
+  // Each root is an object, so none is on a page that collections skip.
+  claim links.has_all(@ledger.space.live, @roots.counted)
   // Whatever the program does between steps, a pass's marks miss nothing that it could reach.
   claim if @pass is some(pass) {
     pass.is_sound(@memory.contents(), @ledger.space.live, @roots.counted)
@@ -348,10 +353,10 @@ pub fn Heap.collect_fully(edit self) {
   claim links.has_no_garbage((old @memory).contents(), @roots.counted, @ledger.space.live)
 
   faults_before = @memory.traffic.faults
-  @pass = none
+  if @pass.take() is some(pass) { @spare_marks = pass.into_marks() }
   @has_refused_since_pass = false
   @routine.free_scratch()
-  collector.collect_all(edit @memory, edit @ledger, @roots.counted)
+  collector.collect_all(edit @memory, edit @ledger, @roots.counted, edit @spare_marks)
   @collection_faults += @memory.traffic.faults - faults_before
   @pages_left_in_swap = @memory.swapped_pages
   @count_collection()
@@ -376,7 +381,7 @@ pub fn Heap.step(edit self, budget: Budget) -> ignorable Bool {
   faults_before = @memory.traffic.faults
   is_under_way = pass.step(budget, edit @memory, edit @ledger)
   @pass_faults += @memory.traffic.faults - faults_before
-  if is_under_way { @pass = pass } else { @count_pass() }
+  if is_under_way { @pass = pass } else { @end_pass(pass) }
   is_under_way
 }
 
@@ -559,10 +564,11 @@ fn Heap.is_pass_due(self) -> Bool {
 fn Heap.begin_pass(edit self) -> Pass {
   @has_refused_since_pass = false
   @passes_begun += 1
-  Pass.new(@memory, @roots.counted)
+  Pass.new(@memory, @roots.counted, edit @spare_marks)
 }
 
-fn Heap.count_pass(edit self) {
+fn Heap.end_pass(edit self, take pass: Pass) {
+  @spare_marks = pass.into_marks()
   @passes += 1
   @pages_left_in_swap = @memory.swapped_pages
 }

@@ -13,46 +13,68 @@ part pass, proofs/collector, proofs/pass
 
 const objects_worth_a_page = 3
 
-// The marks take real memory for every page of the heap, so they last for just one collection or
-// pass.
+// The marks have bits for every page that the heap ever had, so one collection or pass hands them
+// on to the next. Those on cells that had no object at its start may be left from an earlier one.
 type Collector { marks: CellSet, unscanned: List<u32> = [] }
 
 // Ordinary marking, which follows every reference from the roots, whatever it has to read back.
-pub fn collect_all(edit memory: Memory, edit ledger: Ledger, roots: CellSet) {
-  proved require memory.agrees_with(ledger)
+pub fn collect_all(edit memory: Memory, edit ledger: Ledger, roots: CellSet, edit marks: CellSet) {
+  proved require memory.agrees_with(ledger) and has_all(ledger.space.live, roots)
   claim memory.agrees_with(ledger)
   claim keeps_what_is_held((old memory).contents(), roots, old ledger.space.live, ledger.space.live)
   claim keeps_contents((old memory).contents(), old ledger.space, memory.contents(), ledger.space)
   claim has_no_garbage((old memory).contents(), roots, ledger.space.live)
   claim never uses Ledger.free except [Collector.free]
 
-  var collector = Collector.new(memory)
+  var collector = Collector.new(memory, edit marks)
+  prove every cell: Cell {
+    not (collector.marks.has(cell) and ledger.space.live.has(cell))
+  }
+
   collector.mark_all(edit memory, edit ledger, roots)
   if ledger.marking is :bookmarking { collector.unlink_garbage(edit memory, edit ledger) }
   collector.sweep(edit memory, edit ledger)
+  prove every cell: Cell {
+    ledger.space.live.has(cell) == ((old ledger).space.live.has(cell) and collector.marks.has(cell))
+  }
+
+  marks = collector.marks
 }
 
-fn Collector.new(memory: Memory) -> Collector {
-  Collector { marks: CellSet { pages: List.filled(memory.page_count(), no_bits) } }
+fn Collector.new(memory: Memory, edit spare: CellSet) -> Collector {
+  claim result.unscanned.is_empty() and are_unmapped(result.marks, memory)
+
+  var pages = spare.pages.take()
+  pages.grow_to(memory.page_count(), no_bits)
+  mapped = memory.mapped_pages()
+  for at, page in mapped {
+    invariant every done in mapped[..at] { done < pages.size and pages[done] == no_bits }
+
+    pages[page] = no_bits
+  }
+
+  Collector { marks: CellSet { pages } }
 }
 
 // The order of this search decides which pages fault, so it's part of every report.
 fn Collector.mark_all(edit self, edit memory: Memory, edit ledger: Ledger, roots: CellSet) {
   spec words = (old memory).contents()
-  proved require memory.agrees_with(ledger) and @is_on_track(words)
-  proved require has_all(roots, @marks) and @unscanned.is_empty()
+  spec stale = old @marks
+  proved require memory.agrees_with(ledger)
+    and has_all(ledger.space.live, roots)
+    and @unscanned.is_empty()
   claim memory.agrees_with(ledger) and ledger.holds_same(old ledger) and memory.contents() == words
-  claim has_all(@marks, roots) and @unscanned.is_empty() and @is_on_track(words)
-  claim has_no_garbage(words, roots, @marks)
+  claim has_all(@marks, roots) and @unscanned.is_empty() and @is_on_track(words, stale)
+  claim @marks_no_garbage(words, roots, stale)
 
-  @mark_roots(roots)
+  @mark_roots(roots, memory)
   var scanned = 0, faults = 0
   while @unscanned.pop() is some(cell) {
     invariant memory.agrees_with(ledger)
       and ledger.holds_same(old ledger)
       and memory.contents() == words
-    invariant has_all(@marks, roots) and @is_on_track(words)
-    invariant has_no_garbage(words, roots, @marks) and @has_queued_only_marks()
+    invariant has_all(@marks, roots) and has_all(@marks, stale) and @is_on_track(words, stale)
+    invariant @marks_no_garbage(words, roots, stale) and @has_queued_only_marks(stale)
 
     page = page_of(cell)
     scanned += 1
@@ -71,19 +93,25 @@ fn Collector.mark_all(edit self, edit memory: Memory, edit ledger: Ledger, roots
   }
 }
 
-fn Collector.mark_roots(edit self, roots: CellSet) {
-  proved require has_all(roots, @marks)
-  claim has_all(@marks, roots) and has_all(roots, @marks) and @has_queued_new_marks(old self)
+fn Collector.mark_roots(edit self, roots: CellSet, memory: Memory) {
+  proved require are_mapped(roots, memory)
+  claim has_all(@marks, roots)
+    and @has_added_only(roots, old self)
+    and @has_queued_new_marks(old self)
 
-  for page, cells in roots.pages {
+  pages = memory.mapped_pages()
+  for at, page in pages {
     invariant every root: Cell {
-      if roots.has(root) and page_of(root) < page { @marks.has(root) }
+      if roots.has(root) { @marks.has(root) or pages[at..].has(u32(page_of(root))) }
     }
 
+    cells = roots.pages[page]
     for cell in cells_in(page, cells) {
-      invariant has_all(roots, @marks) and _rest.page == page and is_within(_rest.left(), cells)
+      invariant @has_added_only(roots, old self)
+        and _rest.page == page
+        and is_within(_rest.left(), cells)
       invariant every root: Cell {
-        if roots.has(root) and page_of(root) <= page {
+        if roots.has(root) and not pages[at + 1..].has(u32(page_of(root))) {
           @marks.has(root) or (page_of(root) == page and holds(_rest.left(), offset_of(root)))
         }
       }
@@ -176,14 +204,8 @@ fn Collector.swapped_with_garbage(self, memory: Memory, ledger: Ledger) -> List<
       or is_within(ledger.space.live.on(page), @marks.on(page))
   }
 
-  var swapped = List<u32>()
-  for page in 0..memory.page_count() {
-    if memory.state(page) is :swapped and @garbage_on(page, ledger) != no_bits {
-      swapped.push(u32(page))
-    }
-  }
-
-  swapped
+  memory.mapped_pages()
+    .filter(page => memory.state(page) is :swapped and @garbage_on(page, ledger) != no_bits)
 }
 
 fn Collector.garbage_on(self, page: Page, ledger: Ledger) -> PageBits {
@@ -259,15 +281,21 @@ fn Collector.sweep(self, edit memory: Memory, edit ledger: Ledger) {
   claim memory.traffic == old memory.traffic
 
   ledger.settle()
-  for page in 0..memory.page_count() {
+  (pages, swapped) = (memory.mapped_pages(), memory.swapped_pages)
+  for at, page in pages {
     invariant @has_spared(memory, ledger, old memory, old ledger)
       and memory.contents() == (old memory).contents()
+    invariant every other in 0..memory.page_count() {
+      pages[at..].has(u32(other)) or is_within(ledger.space.live.on(other), @marks.on(other))
+    }
 
     @free(page, @garbage_on(page, ledger), memory, edit ledger)
     if memory.state(page) is :swapped and not ledger.space.holds_objects(page) {
       memory.drop_from_swap(page)
     }
   }
+
+  ledger.space.finish_sweep(dropped: swapped - memory.swapped_pages)
 }
 
 // Everything that a full collection frees is freed here.

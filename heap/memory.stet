@@ -1,5 +1,6 @@
 // Simulated paged memory. It plays the kernel: it keeps some pages in RAM, picks the next one to
 // evict by the clock algorithm, warns its tenant first, and counts the traffic to and from swap.
+import ./page_set { PageSet }
 
 // A page is 4 KiB, in words of 64 bits.
 pub const page_words = 512
@@ -57,6 +58,7 @@ pub data Traffic { faults: Int = 0, swap_outs: Int = 0, offers_taken: Int = 0 }
 pub type Memory {
   pub readonly ram_pages: PageCount,
   statuses: List<Status> = [],
+  mapped: PageSet = PageSet.new(),
   pub readonly swapped_pages: Int = 0,
   pub readonly traffic: Traffic = Traffic {},
 
@@ -71,6 +73,7 @@ pub type Memory {
   claim @statuses.size <= max_pages and @frame_of.size == @statuses.size
   claim @words.size == @statuses.size * page_words
   claim @frames.size <= @ram_pages
+  claim every page, status in @statuses { status is :unmapped or @mapped.has(page) }
   // The frames have each resident page once, and no other.
   claim every frame, page in @frames {
     page < @statuses.size and @statuses[page] is :idle | :used and @frame_of[page] == frame
@@ -155,6 +158,13 @@ pub fn Memory.add_page(edit self) {
 pub fn Memory.page_count(self) -> Size { @statuses.size }
 pub fn Memory.state(self, page: Page) -> State { @statuses[page].state }
 pub fn Memory.is_resident(self, page: Page) -> Bool { @statuses[page] is :idle | :used }
+
+// The pages that are in RAM or in swap, in order of address. It takes no time for the others.
+pub fn Memory.mapped_pages(self) -> List<u32> {
+  claim every page in 0..@page_count() { result.has(u32(page)) or @state_of(page) is :unmapped }
+
+  @mapped.list()
+}
 
 // Lends a page's words. Touch the page first.
 pub fn Memory.words_of(self, page: Page) -> [u64] {
@@ -253,6 +263,7 @@ pub fn Memory.drop_from_swap(edit self, page: Page) {
   require @statuses[page] is :swapped
 
   @statuses[page] = :unmapped
+  @mapped.remove(page)
   @swapped_pages -= 1
 }
 
@@ -330,6 +341,7 @@ inline fn Memory.remove_frame(edit self, eviction: Eviction) {
   proved require eviction.status is :swapped | :unmapped
 
   Eviction { frame, status } = eviction
+  if status is :unmapped { @mapped.remove(@frames[frame]) }
   @statuses[@frames.swap_remove(frame)] = status
   if @frames.get(frame) is some(moved) { @frame_of[moved] = u32(frame) }
   if @hand == @frames.size { @hand = 0 }
@@ -351,6 +363,7 @@ fn Memory.bring_in<T: Tenant>(edit self, page: Page, edit tenant: T) {
     @frames.push(u32(page))
   } else {
     Eviction { frame, status } = @choose_eviction(edit tenant)
+    if status is :unmapped { @mapped.remove(@frames[frame]) }
     @statuses[replace(edit @frames[frame], u32(page))] = status
     @frame_of[page] = u32(frame)
   }
@@ -359,6 +372,8 @@ fn Memory.bring_in<T: Tenant>(edit self, page: Page, edit tenant: T) {
   if from is :swapped {
     @swapped_pages -= 1
     @traffic.faults += 1
+  } else {
+    @mapped.add(page)
   }
 
   tenant.welcome(page, from)

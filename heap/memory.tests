@@ -60,6 +60,7 @@ test "an offer doesn't save a page that's swapped out by request" {
   for page in 0..3 { memory.touch(page, edit tenant) }
   memory.swap_out(2, edit tenant)
   expect memory.states()[..3] == [:unmapped, :resident, :swapped]
+    and memory.mapped_pages() == [1, 2]
   expect memory.traffic == Traffic { swap_outs: 1, offers_taken: 1 }
 }
 

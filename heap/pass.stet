@@ -16,14 +16,19 @@ pub type Pass {
   unswept: List<u32> = [],
 }
 
-pub fn Pass.new(memory: Memory, roots: CellSet) -> Pass {
-  claim not result.is_sweeping
-    and every live: CellSet { result.is_sound(memory.contents(), live, roots) }
+// This takes the marks, and `into_marks` gives them back.
+pub fn Pass.new(memory: Memory, roots: CellSet, edit marks: CellSet) -> Pass {
+  proved require are_mapped(roots, memory)
+  claim not result.is_sweeping and every live: CellSet {
+    if are_mapped(live, memory) { result.is_sound(memory.contents(), live, roots) }
+  }
 
-  var collector = Collector.new(memory)
-  collector.mark_roots(roots)
+  var collector = Collector.new(memory, edit marks)
+  collector.mark_roots(roots, memory)
   Pass { collector }
 }
+
+pub fn Pass.into_marks(take self) -> CellSet { @collector.marks }
 
 pub fn Pass.add_page(edit self) { @collector.marks.add_page() }
 

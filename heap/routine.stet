@@ -33,12 +33,12 @@ pub fn RoutineCollector.new(pages_per_region: Size = pages_per_thread) -> Routin
   RoutineCollector { pages_per_region }
 }
 
-// Gives back the real memory that's kept from one collection to the next.
+// Gives back the real memory that's kept from one collection to the next. The numberings stay,
+// since making them again would take time for every page that the heap ever had.
 pub fn RoutineCollector.free_scratch(edit self) {
   @pages = []
   @regions = []
   @garbage = []
-  @numberings = []
 }
 
 pub fn RoutineCollector.collect(

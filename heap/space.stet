@@ -7,6 +7,7 @@ import ./cell_set {
   Cell, CellSet, PageBits, cells_in, difference, granule_words, holds, is_one_more, lanes, no_bits,
 }
 import ./memory { Page, State, max_pages, offset_of, page_of, page_words }
+import ./unmapped { UnmappedPool }
 
 part proofs/space
 
@@ -32,6 +33,8 @@ fn Pool.index(self) -> Size {
 
 type Entry { pool: u16, position: u32 }
 
+const unmapped_entry = Entry { pool: u16(Pool.unmapped.index()), position: 0 }
+
 // Free cells in a row, on the page that their size is to use next. The last isn't taken from here,
 // since it may fill the page.
 data Run { next: Int = 0, last: Int = 0 }
@@ -39,7 +42,10 @@ data Run { next: Int = 0, last: Int = 0 }
 pub type Space {
   pub readonly live: CellSet = CellSet {},
   pub readonly object_count: Size = 0,
+
+  // The unmapped pages aren't in these lists, and their entries' positions mean nothing.
   pools: List<List<u32>>,
+  unmapped: UnmappedPool = UnmappedPool.new(),
 
   // A run for each pool, which only an open one uses, and which ends at any change to the pool.
   runs: List<Run>,
@@ -53,13 +59,15 @@ pub type Space {
   extra_granules: List<u8> = [],
 }
   claim @pools.size == pool_count and @runs.size == pool_count and @live.pages.size <= max_pages
+  claim Pool.unmapped.index() < @pools.size and @pools[Pool.unmapped.index()].is_empty()
   claim @entries.size == @live.pages.size and @extra_granules.size == @live.pages.size
   // Objects start where their page's cells do.
   claim every page, bits in @live.pages { are_starts(bits, size_from(@extra_granules[page])) }
-  // The pools and the entries lead to each other, so a page is listed once at most.
+  // The lists and the entries lead to each other, so a page is listed once at most.
   claim every page, entry in @entries {
     if entry is some(Entry { pool, position }) {
-      pool < pool_count and position < @pools[pool].size and @pools[pool][position] == page
+      pool == Pool.unmapped.index()
+        or (pool < pool_count and position < @pools[pool].size and @pools[pool][position] == page)
     }
   }
   claim every pool, pages in @pools {
@@ -142,11 +150,8 @@ pub fn Space.add_page(edit self) {
   claim every page in 0..added { @size_on(page) == (old self).size_on(page) }
   claim @keeps_filing(old self, added) and @reserves_no_more(old self)
 
-  edit unmapped = @pools[Pool.unmapped.index()]
-  page = @entries.size
-  @entries.push(Entry { pool: u16(Pool.unmapped.index()), position: u32(unmapped.size) })
-
-  unmapped.push(u32(page))
+  @unmapped.push(@entries.size)
+  @entries.push(unmapped_entry)
   @live.add_page()
   @extra_granules.push(0)
 }
@@ -173,9 +178,7 @@ pub inline fn Space.holds_objects(self, page: Page) -> Bool {
   @full_pages.has(page) or @live.pages[page] != no_bits
 }
 
-pub fn Space.unused_pages(self) -> Int {
-  @pools[Pool.empty.index()].size + @pools[Pool.unmapped.index()].size
-}
+pub fn Space.unused_pages(self) -> Int { @pools[Pool.empty.index()].size + @unmapped.size() }
 
 // A resident page with no objects.
 pub fn Space.empty_page(self) -> Page? {
@@ -197,7 +200,7 @@ pub fn Space.empty_page(self) -> Page? {
 pub fn Space.page_with_room(self, size: CellSize) -> Page? {
   claim if result is some(page) { @suits(page, size) }
 
-  @page_in(:open(size)) else @page_in(:empty) else @page_in(:unmapped)
+  @page_in(:open(size)) else @page_in(:empty) else @unmapped_page()
 }
 
 pub fn Space.swapped_page_with_room(self, size: CellSize) -> Page? {
@@ -318,6 +321,13 @@ pub inline fn Space.refile(edit self, page: Page, state: State) {
   if not @full_pages.has(page) { @move(page, state) }
 }
 
+// Refiles the unmapped pages, once a sweep has refiled all the others and dropped some from swap.
+pub fn Space.finish_sweep(edit self, dropped: Size) {
+  claim @live == old @live and @is_cut_as(old self) and @keeps_filing(old self, @page_count())
+
+  @unmapped.finish_sweep(dropped, pages_held: @entries.size - @unmapped.size())
+}
+
 fn Space.move(edit self, page: Page, state: State) {
   proved require not @full_pages.has(page)
   claim @live == old @live and @is_cut_as(old self) and @keeps_filing(old self, page)
@@ -340,6 +350,7 @@ inline fn Space.leave_pool(edit self, page: Page) {
   claim @live == old @live and @is_cut_as(old self) and @keeps_filing(old self, page)
 
   entry = @entries[page].take() else return
+  if entry.pool == Pool.unmapped.index() { return @unmapped.remove(page) }
   @runs[entry.pool] = Run {}
   _ = @pools[entry.pool].swap_remove(entry.position)
   if @pools[entry.pool].get(entry.position) is some(moved) { @entries[moved] = entry }
@@ -350,6 +361,11 @@ fn Space.join(edit self, page: Page, pool: Pool) {
   claim @entries[page] is some(entry) and entry.pool == pool.index()
   claim @live == old @live and @is_cut_as(old self) and @keeps_filing(old self, page)
 
+  if pool is :unmapped {
+    @entries[page] = unmapped_entry
+    return @unmapped.push(page)
+  }
+
   @runs[pool.index()] = Run {}
   edit pages = @pools[pool.index()]
   @entries[page] = Entry { pool: u16(pool.index()), position: u32(pages.size) }
@@ -357,6 +373,12 @@ fn Space.join(edit self, page: Page, pool: Pool) {
 }
 
 fn Space.page_in(self, pool: Pool) -> Page? { Page(try @pools[pool.index()].last()) }
+
+fn Space.unmapped_page(self) -> Page? {
+  page = try @unmapped.last()
+  if @holds_objects(page) { panic("an unmapped page has no objects") }
+  page
+}
 
 fn Space.first_free_cell(self, page: Page, size: CellSize) -> Cell? {
   claim if result is some(cell) {

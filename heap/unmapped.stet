@@ -8,7 +8,7 @@ import ./memory { Page, max_pages }
 import ./sequence { Sequence }
 
 // Burying a page and digging it up cost as much as refiling it many times. So that waits until
-// there are this many for each page that the heap holds or has lately reused.
+// there are this many for each page that's in demand.
 const spare_per_page = 8
 
 pub type UnmappedPool {
@@ -43,8 +43,12 @@ pub fn UnmappedPool.remove(edit self, page: Page) {
 pub fn UnmappedPool.finish_sweep(edit self, pushed: Size, pages_held: Int) {
   has_others = pushed < @top.size
   if has_others { @top.push(@top.remove(@top.size - pushed - 1)) }
-  if @top.size > spare_per_page * (1 + pages_held + @reused) {
-    for at in 0..@top.size - 1 { @bury(@top[at], u32(@buried.size())) }
+
+  // Refiling is itself slow among buried pages, so then only recent reuse counts as demand.
+  demand = 1 + @reused + if @buried.size() == 0 { pages_held } else { 0 }
+  if @top.size > spare_per_page * demand {
+    start = u32(@buried.size())
+    for at in @top_by_address() { @bury(@top[at], start + at) }
     @top.remove_range(0, @top.size - 1)
   }
 
@@ -55,14 +59,19 @@ pub fn UnmappedPool.finish_sweep(edit self, pushed: Size, pages_held: Int) {
 fn UnmappedPool.refile_all(edit self) {
   last = @top.size - 1
   @refile_lowest()
-  var order = List.filled_by(last, at => u32(at))
-  order.sort_by_int(at => @top[at])
-  for at in order {
+  for at in @top_by_address() {
     @refile_buried_below(@top[at])
     @top.swap(at, last)
   }
 
   @refile_buried_below(max_pages)
+}
+
+// Each index of `top` but the last, in order of its page's address.
+fn UnmappedPool.top_by_address(self) -> List<u32> {
+  var indexes = List.filled_by(@top.size - 1, at => u32(at))
+  indexes.sort_by_int(at => @top[at])
+  indexes
 }
 
 fn UnmappedPool.refile_lowest(edit self) {

@@ -1,5 +1,5 @@
 // A heap that was once large has to be about as quick as one that never was.
-import bookmark { Heap, Ref }
+import bookmark { Heap, Marking, Ref }
 import random
 import unix
 
@@ -63,15 +63,18 @@ fn time_requests(label: Str, keeps_last_page: Bool, shelves: Bool) {
   compare_times(label, () => large.serve(), () => small.serve())
 }
 
+const pages_kept = 100
+
 type Freeing = full | ordinary | pass | routine
 
-// Makes a heap that holds 20 pages of objects, and has freed the others that were made among them.
+// Makes a heap that holds a few pages of objects, and has freed the others that were made among
+// them.
 fn shrunk_from(pages: Size, freeing: Freeing) -> Heap {
-  marking: bookmark.Marking = if freeing is :ordinary { :ordinary } else { :bookmarking }
+  marking: Marking = if freeing is :ordinary { :ordinary } else { :bookmarking }
   var heap = Heap.new(if freeing is :routine { pages } else { 8 }, marking: marking)
   var blocks = List.filled_by(pages, _ => heap.allocate(words: 400)), rng = random.new(1)
   rng.shuffle(edit blocks)
-  for ref in blocks[..20] { heap.root(ref) }
+  for ref in blocks[..pages_kept] { heap.root(ref) }
   match freeing {
     :full | :ordinary => heap.collect_fully()
     :pass => while heap.step(1000) {}
@@ -98,7 +101,7 @@ fn repeat(work: Work, edit heap: Heap) {
 }
 
 fn time_collections(freeing: Freeing) {
-  var large = shrunk_from(1 << 17, freeing), small = shrunk_from(20, freeing)
+  var large = shrunk_from(1 << 17, freeing), small = shrunk_from(pages_kept, freeing)
   for work in Work.all {
     if freeing is :ordinary and work is not :full { continue }
     label = "{work}, once freed by {freeing}"

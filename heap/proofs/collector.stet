@@ -1,29 +1,55 @@
 // What's true of a full collection's marks, and of the heap while garbage is cleared and freed.
 part of collector
 
-// Whether each marked object is waiting to be scanned, or else points only at marked ones.
-spec fn Collector.is_on_track(self, words: [u64]) -> Bool {
+spec fn are_mapped(cells: CellSet, memory: Memory) -> Bool {
+  every cell: Cell {
+    not cells.has(cell) or memory.state_of(page_of(cell)) is not :unmapped
+  }
+}
+
+spec fn are_unmapped(cells: CellSet, memory: Memory) -> Bool {
+  every cell: Cell {
+    not cells.has(cell) or memory.state_of(page_of(cell)) is :unmapped
+  }
+}
+
+// Whether each marked object is waiting to be scanned, or else points only at marked ones. The
+// stale marks are those that the collection began with.
+spec fn Collector.is_on_track(self, words: [u64], stale: CellSet) -> Bool {
   every holder: Cell {
     every target: Cell {
-      if @marks.has(holder) and refers(words, holder, target) {
+      if @marks.has(holder) and not stale.has(holder) and refers(words, holder, target) {
         @marks.has(target) or @unscanned.has(u32(holder))
       }
     }
   }
 }
 
-spec fn Collector.has_queued_new_marks(self, before: Collector) -> Bool {
-  has_all(@marks, before.marks)
-    and (@has_queued_only_marks() or not before.has_queued_only_marks())
-    and every cell: Cell {
-      if before.unscanned.has(u32(cell)) or (@marks.has(cell) and not before.marks.has(cell)) {
-        @unscanned.has(u32(cell))
-      }
+spec fn Collector.marks_no_garbage(self, words: [u64], roots: CellSet, stale: CellSet) -> Bool {
+  every set: CellSet {
+    if links.is_closed(words, roots, set) {
+      every cell: Cell { set.has(cell) or stale.has(cell) or not @marks.has(cell) }
     }
+  }
 }
 
-spec fn Collector.has_queued_only_marks(self) -> Bool {
-  every cell: Cell { @marks.has(cell) or not @unscanned.has(u32(cell)) }
+spec fn Collector.has_added_only(self, cells: CellSet, before: Collector) -> Bool {
+  every cell: Cell {
+    cells.has(cell) or before.marks.has(cell) or not @marks.has(cell)
+  }
+}
+
+spec fn Collector.has_queued_new_marks(self, before: Collector) -> Bool {
+  has_all(@marks, before.marks) and every cell: Cell {
+    @unscanned.has(u32(cell))
+      == (before.unscanned.has(u32(cell)) or (@marks.has(cell) and not before.marks.has(cell)))
+  }
+}
+
+spec fn Collector.has_queued_only_marks(self, stale: CellSet) -> Bool {
+  every cell: Cell {
+    if @unscanned.has(u32(cell)) { @marks.has(cell) and not stale.has(cell) }
+  }
 }
 
 // Whether each of a page's objects is either marked or has no references left.
