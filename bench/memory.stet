@@ -35,11 +35,82 @@ fn move_owner(count: Size, refs: Size) -> Usage {
   Usage { peak_before, cells: count, refs: count * refs }
 }
 
-type Load = owner
+// Only a sixteenth of the objects hold references, and which they are changes. If their pages have
+// been to swap, or if they die, a collection has more to do for each.
+fn move_holders(have_been_away: Bool, die: Bool) -> Usage {
+  (count, holders) = (32_768, 2048)
+  var heap = Heap.new(ram_pages: count), rng = random.new(1)
+  var all = rooted(edit heap, count, 511)
+  peak_before = peak_bytes()
+  for round in 0..24 {
+    start = rng.below(16) * holders
+    targets = if round % 2 == 0 { holders } else { count - holders }
+    for holder in all[start..start + holders] {
+      if have_been_away { heap.shelve(holder) }
+      for index in 0..511 {
+        heap.set_ref(holder, index, all[(start + holders + rng.below(targets)) % count])
+      }
+    }
+
+    heap.collect()
+    if die {
+      for holder in all[start..start + holders] { heap.unroot(holder) }
+      heap.collect()
+      all.replace_range(start, start + holders, rooted(edit heap, holders, 511))
+    }
+
+    for holder in all[start..start + holders] {
+      for index in 0..511 { heap.set_ref(holder, index, none) }
+    }
+  }
+
+  Usage { peak_before, cells: count, refs: holders * 511 }
+}
+
+// Only a sixteenth of the pages have small cells, which may be linked in a list, and which they are
+// changes.
+fn move_cells(links: Bool) -> Usage {
+  (count, pages) = (65_536, 4096)
+  var heap = Heap.new(ram_pages: count), rng = random.new(1)
+  var all = rooted(edit heap, count, 511)
+  peak_before = peak_bytes()
+  for _ in 0..32 {
+    start = rng.below(16) * pages
+    for ref in all[start..start + pages] { heap.unroot(ref) }
+    heap.collect()
+    var head = heap.allocate(refs: 1)
+    for _ in 1..pages * 256 {
+      next = replace(edit head, heap.allocate(refs: 1))
+      if links { heap.set_ref(head, 0, next) }
+    }
+
+    heap.collect()
+    all.replace_range(start, start + pages, rooted(edit heap, pages, 511))
+  }
+
+  Usage { peak_before, cells: count - pages + pages * 256, refs: Int(links) * pages * 256 }
+}
+
+type Load =
+  | owner
+  | owner_of_tables
+  | holders
+  | returned_holders
+  | dying_holders
+  | cells
+  | bare_cells
+  | bare
 
 fn Load.run(self) -> Usage {
   match self {
     :owner => move_owner(4_000_000, refs: 1)
+    :bare => move_owner(4_000_000, refs: 0)
+    :owner_of_tables => move_owner(8192, refs: 511)
+    :holders => move_holders(have_been_away: false, die: false)
+    :returned_holders => move_holders(have_been_away: true, die: false)
+    :dying_holders => move_holders(have_been_away: true, die: true)
+    :cells => move_cells(links: true)
+    :bare_cells => move_cells(links: false)
   }
 }
 
@@ -55,7 +126,11 @@ fn main() -> u8 {
   }
 
   Usage { peak_before, cells, refs } = load.run()
-  (added, allowed) = (peak_bytes() - peak_before, 9 * cells + 20 * refs)
+
+  // This is what README.md allows whatever the size. The owner's loads are large enough to need
+  // none.
+  overhead = if load is :owner | :owner_of_tables { 0 } else { 12 << 20 }
+  (added, allowed) = (peak_bytes() - peak_before, 9 * cells + 20 * refs + overhead)
   Console.print("{load}: collections added {added >> 10} KiB, of {allowed >> 10} allowed")
   if added <= allowed { 0 } else { 1 }
 }

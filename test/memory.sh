@@ -4,4 +4,6 @@ set -e
 work=$(mktemp -d)
 trap 'rm -rf "$work"' EXIT
 stet build bench/memory.stet -o "$work/memory"
-"$work/memory" owner
+for load in owner owner_of_tables holders returned_holders dying_holders cells bare_cells bare; do
+  "$work/memory" $load
+done
