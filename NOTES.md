@@ -6,6 +6,9 @@
   takes 10 ms until those pages are reused or offered. Paced steps hardly notice, since swap has to be
   as large as RAM before a pass is due. Skipping them would change the order in which they're reused,
   and so later figures.
+- **May collections add a little that doesn't depend on cells or references?** README.md's 9 and 20 bytes
+  never covered the lists of pages, or freed memory that the runtime holds on to. It now gives both. They
+  only show in a small heap, or one with few references.
 
 ## Rules that must always hold
 1. An object that I can reach from a root is never freed or declared gone, and holds what I last
@@ -32,6 +35,8 @@
 13. Each column of a report comes from a heap of the kind that heads it.
 14. The time of a pass or a full collection follows the pages that the heap holds now, in RAM and in
     swap, and not the size that it once had. One of them pays, just once, for the pages that have gone.
+15. Routine collections keep to README.md's figures for memory, however many have run and however the
+    references have moved.
 
 ## Other rules that a user would notice
 - Only a pass or a full collection frees garbage in swap. A full collection never comes due.

@@ -122,13 +122,15 @@ The tables beside the heap count as pinned, on top of `ram_pages`:
   for each page, which stay from the first pass or full collection on.
 - An object whose count outgrows its bits adds some 40 bytes. The smallest objects have two bits, so in
   a heap of those with four references to each, the tables took 80%.
-- A large object adds 4 bytes for each of its parts and about 50 for itself, or up to 250 if no other's
+- A large object adds 4 bytes for each of its parts and about 60 for itself, or some 150 if no other's
   spine is on its page.
 - Once a heap has shrunk to a ninth of its size, each page that it has given up adds 32 bytes.
 
-A routine collection also keeps 9 bytes for each resident cell, and up to 20 for each reference between
-resident objects. A pass keeps up to 4 bytes for each page, and 4 for each object that's waiting to be
-scanned.
+Routine collections also keep 9 bytes for each resident cell, and up to 20 for each reference that those
+hold, for the most that RAM has had at any one collection. Their lists of pages take up to 100 bytes for
+each resident page, and the runtime may hold on to some 10 MiB that they've freed. Sixty collections of
+4 million objects, with a reference each, added 81 MiB to the process's peak. A pass keeps up to 4 bytes
+for each page, and 4 for each object that's waiting to be scanned.
 
 ## Speed
 
@@ -224,6 +226,7 @@ nothing is bookmarked, so the rules for routine collections and bookmarks don't 
 - Routine collections and passes free garbage, and come due in time.
 - A pass takes at most a fault for each object and page. Its processor time was measured by hand.
 - A heap's past size doesn't slow its passes and full collections.
+- Routine collections keep to their memory, however the cells and references move.
 - A `Ref` stays stale once its cell is reused or its pass is canceled.
 - The heap keeps to `heap_pages`, and refuses an object only if there's no room.
 - Nearer the limit, a refusal makes nothing due unless a new heap would accept the object.
@@ -240,7 +243,8 @@ nothing is bookmarked, so the rules for routine collections and bookmarks don't 
 - Others run beside a plain heap (plain.tests), and have to match its every address, fault and figure.
 - Objects with more than one level of spines and the report have tests of their own, and
   test/server.sh checks a run on real threads. test/large.stet runs passes over 1 GiB, a fault at a time,
-  and shelves a table of that size. test/once_large.stet times heaps that have shrunk.
+  and shelves a table of that size. test/once_large.stet times heaps that have shrunk, and
+  test/memory.sh measures what routine collections add to the process's peak.
 
 A program that imports this package proves some of its claims again, which adds about 90 seconds to
 its first `stet prove`.

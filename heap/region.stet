@@ -25,6 +25,9 @@ const few = 4
 // How many items ahead of a loop their records are fetched into the cache.
 pub const lookahead = 16
 
+// A list may keep room for this many more items than it needs.
+const spare_items = 4096
+
 // During a collection, each resident cell has a number, which also tells its region.
 pub type Node = u32
 
@@ -65,7 +68,36 @@ type Slots {
   edges_before: [u32; page_words] = [0; page_words],
 }
 
-// The lists are kept between collections only for their capacity.
+// The nodes that have been reached, with room for one for each edge. It starts with the outbox,
+// whose nodes take the place of those that have been dealt with.
+pub type Queue {
+  nodes: List<Node> = [],
+  posted: Size = 0,
+
+  // How many of the outbox's nodes are for each region.
+  pub readonly posted_to: [Size; max_regions] = [0; max_regions],
+}
+  claim @posted <= @nodes.size
+
+pub fn Queue.new() -> Queue { Queue {} }
+pub fn Queue.outbox(self) -> [Node] { @nodes[..@posted] }
+
+pub fn Queue.clear_outbox(edit self) {
+  @posted = 0
+  @posted_to = [0; max_regions]
+}
+
+inline fn Queue.post(edit self, node: Node) {
+  claim @outbox() == (old self).outbox() + [node]
+  claim @posted == old @posted + 1 and @nodes == (old @nodes).with_item_at(old @posted, node)
+
+  @nodes[@posted] = node
+  @posted += 1
+  @posted_to[region_of(node)] += 1
+}
+
+// Lists are kept between collections only for their capacity. Cells and references move among the
+// regions, so none may keep much more room than it needs, or each could end up with room for all.
 pub type Region {
   pub readonly number: Size = 0,
   slots: Slots = Slots {},
@@ -82,12 +114,10 @@ pub type Region {
   discounts: List<u32> = [],
   is_marked: List<Bool> = [],
 
-  // The nodes that have been reached, and may not be marked yet.
-  queue: List<Node> = [],
-
-  // Nodes that go from one region to another: first those to discount, and later those to mark.
+  // Nodes go from one region's outbox to another's inbox: first those to discount, and later those
+  // to mark.
+  pub queue: Queue = Queue {},
   pub inbox: List<Node> = [],
-  pub outbox: List<Node> = [],
 
   // What's to be freed, and the target of each counted reference in it.
   pub readonly garbage: List<Garbage> = [],
@@ -95,6 +125,18 @@ pub type Region {
 }
 
 pub fn Region.new() -> Region { Region {} }
+
+// Gives back the lists that have an item for each node, if these pages need shorter ones.
+pub fn Region.trim_nodes(edit self, pages: [u32], space: Space) {
+  // `is_marked` is never cut short, so its size is the room that all three have.
+  excess = @is_marked.size - spare_items
+  if excess > 0 and excess > pages.sum(page => cell_count(space.cell_size(page))) {
+    (@starts, @discounts, @is_marked) = ([], [], [])
+  }
+}
+
+// Gives back the lists that last for one collection. By now, `released` has the queue's room.
+pub fn Region.finish(edit self) { (@inbox, @released, @garbage) = ([], [], []) }
 
 // Takes on some pages that hold objects, and numbers their cells.
 pub fn Region.assign(
@@ -178,7 +220,11 @@ fn Region.copy_edges(edit self, memory: Memory, space: Space, numberings: [Numbe
 
   edge_count = Int(@starts[first_node])
   @edges.grow_to(edge_count + few, 0)
-  @queue.grow_to(edge_count + few, 0)
+  if @edges.size > edge_count + edge_count / 8 + spare_items {
+    @edges.truncate(edge_count + few)
+    @edges.shrink_to_fit()
+  }
+
   @is_marked.grow_to(first_node, false)
 }
 
@@ -319,7 +365,7 @@ fn Region.number_edges(edit self, memory: Memory, ledger: Ledger, numberings: [N
 
   spec sources = ledger.sources(memory.contents())
   @inbox.clear()
-  @outbox.clear()
+  @queue = Queue { nodes: List.filled(@starts[@starts.size - 1] + few, 0) }
   @discounts.clear()
   @discounts.grow_by(@starts.size - 1, 0)
   edit edges = @edges[..]
@@ -330,7 +376,7 @@ fn Region.number_edges(edit self, memory: Memory, ledger: Ledger, numberings: [N
       and are_converted(edges, old @edges, numberings, @starts[node])
     invariant every target: Cell {
       if is_in_ram(target, memory, ledger.space) {
-        discounted(@number, discounts, @outbox, node_for(numberings, target))
+        discounted(@number, discounts, @queue.outbox(), node_for(numberings, target))
           == sources.share_of(@pages[..position], target)
       }
     }
@@ -341,7 +387,7 @@ fn Region.number_edges(edit self, memory: Memory, ledger: Ledger, numberings: [N
     for at in first_edge..@starts[node] {
       invariant every target: Cell {
         if is_in_ram(target, memory, ledger.space) {
-          discounted(@number, discounts, @outbox, node_for(numberings, target))
+          discounted(@number, discounts, @queue.outbox(), node_for(numberings, target))
             == sources.share_of(@pages[..position], target)
               + if is_counted and page_of(target) != page {
                 times_in((old @edges)[first_edge..at], target)
@@ -362,7 +408,7 @@ fn Region.number_edges(edit self, memory: Memory, ledger: Ledger, numberings: [N
       if region_of(edge) == @number {
         discounts[index_of(edge)] += u32(Int(is_discount))
       } else if is_discount {
-        @outbox.push(edge)
+        @queue.post(edge)
       }
     }
   }
@@ -440,8 +486,8 @@ pub fn Region.mark_from_roots(
 }
 
 inline fn Region.take_discounts(edit self) {
-  proved require @outbox.is_empty() and @has_own_inbox()
-  claim @has_same_graph(old self) and @inbox.is_empty() and @outbox.is_empty()
+  proved require @queue.outbox().is_empty() and @has_own_inbox()
+  claim @has_same_graph(old self) and @inbox.is_empty() and @queue.outbox().is_empty()
   claim every node: Node {
     discounted(@number, @discounts, [], node) == (old self).discount_for(node)
   }
@@ -451,6 +497,7 @@ inline fn Region.take_discounts(edit self) {
 }
 
 pub fn Region.mark_inbox(edit self) {
+  proved require @queue.outbox().is_empty()
   claim @has_followed(old self)
     and @inbox.is_empty()
     and every node in old @inbox { @marks(index_of(node)) }
@@ -484,24 +531,39 @@ pub inline fn Region.mark_one(edit self, node: Node, edit reached: List<Node>) {
 
 // A node's edges are only queued when it's first marked, so the queue has room for them.
 fn Region.mark_queue(edit self, initial: Size) {
+  proved require @queue.outbox().is_empty()
   claim @has_followed(old self) and @inbox == old @inbox
   claim every node: Node {
-    if is_queued(old @queue, initial, node) { @has_passed_on(node) }
+    if is_queued(old @queue.nodes, initial, node) { @has_passed_on(node) }
   }
 
   var at: Size = 0, queued = initial
   while at < queued {
-    invariant @has_queued(queued, old self, initial)
-      and at <= @queue.size
-      and every done in 0..at { @has_passed_on(@queue[done]) }
-    decreases @queue.size - at
+    invariant @has_grown(old self)
+      and @inbox == old @inbox
+      and @queue.nodes.size == old @queue.nodes.size
+    invariant @queue.posted <= at <= @queue.nodes.size
+      and every done in 0..at { @has_passed_on(@queue.nodes[done]) }
+    invariant every node: Node {
+      if is_queued(old @queue.nodes, initial, node) { @has_reached(node, queued) }
+    }
 
-    node = @queue[at]
+    invariant every from: Size {
+      every to: Node {
+        if @marks(from) and not (old self).marks(from) and @leads(from, to) {
+          @has_reached(to, queued)
+        }
+      }
+    }
+
+    decreases @queue.nodes.size - at
+
+    node = @queue.nodes[at]
     at += 1
     if region_of(node) == @number {
       queued = @mark(index_of(node), queued)
     } else {
-      @outbox.push(node)
+      @queue.post(node)
     }
   }
 }
@@ -509,6 +571,7 @@ fn Region.mark_queue(edit self, initial: Size) {
 // These two return the queue's new length.
 
 inline fn Region.mark(edit self, index: Size, queued: Size) -> Size {
+  proved require @queue.posted <= queued
   claim @marks(index) and @has_queued(result, old self, queued)
 
   was_marked = replace(edit @is_marked[index], true)
@@ -516,21 +579,23 @@ inline fn Region.mark(edit self, index: Size, queued: Size) -> Size {
 }
 
 inline fn Region.queue_edges(edit self, index: Size, is_wanted: Bool, queued: Size) -> Size {
+  proved require @queue.posted <= queued
   claim identical(self, Region { ..old self, queue: @queue }) and index < @starts.size - 1
-  claim extends(@queue, result, old @queue, queued)
+  claim extends(@queue.nodes, result, old @queue.nodes, queued)
+    and @queue.outbox() == (old @queue).outbox()
   claim every to: Node {
-    if is_wanted and @leads(index, to) { is_queued(@queue, result, to) }
+    if is_wanted and @leads(index, to) { is_queued(@queue.nodes, result, to) }
   }
 
   start = Int(@starts[index])
   count = Size(@starts[index + 1] - start) * Int(is_wanted)
   if count <= few {
-    @queue[queued..queued + few].copy_from(@edges[start..start + few])
+    @queue.nodes[queued..queued + few].copy_from(@edges[start..start + few])
   } else {
-    @queue[queued..queued + count].copy_from(@edges[start..start + count])
+    @queue.nodes[queued..queued + count].copy_from(@edges[start..start + count])
   }
 
-  prove every at in start..start + count { @queue[queued + at - start] == @edges[at] }
+  prove every at in start..start + count { @queue.nodes[queued + at - start] == @edges[at] }
   queued + count
 }
 
@@ -559,6 +624,7 @@ pub fn Region.find_garbage(edit self, memory: Memory, ledger: Ledger, numberings
     if objects != no_bits { @garbage.push(Garbage { page, objects }) }
   }
 
+  @released = replace(edit @queue, Queue {}).nodes
   list_released(@garbage, memory, ledger, edit @released)
 }
 

@@ -7,7 +7,7 @@ import ./ledger {
 import ./links { bookmarks_of, keeps_what_is_held, refers }
 import ./memory { Memory, Page, offset_of, page_in, page_of }
 import ./region {
-  Garbage, Node, Numbering, Region, are_distinct, can_discount, counted_in, finds_node,
+  Garbage, Node, Numbering, Queue, Region, are_distinct, can_discount, counted_in, finds_node,
   is_garbage_list, is_held, is_in_ram, is_listed, lookahead, max_regions, node_for, nodes_differ,
   nodes_per_region, region_of,
 }
@@ -63,6 +63,7 @@ pub fn RoutineCollector.collect(
 
   // Garbage may point at other garbage, so no count is final until all of it is withdrawn.
   @withdraw_garbage(memory, edit ledger)
+  for edit region in @regions { region.finish() }
   free_garbage(@garbage, memory, edit ledger)
   refile_frames(edit memory, edit ledger)
   proof swap_points_at_objects(ledger, memory)
@@ -204,6 +205,15 @@ fn RoutineCollector.divide(edit self, memory: Memory, ledger: Ledger) {
   @regions.truncate(count)
   @regions.grow_to(count, Region.new())
   @numberings.grow_to(memory.page_count(), Numbering {})
+
+  // All give room back before any takes more.
+  for number, edit region in @regions {
+    region.trim_nodes(
+      @pages[@pages.size * number / count..@pages.size * (number + 1) / count],
+      space,
+    )
+  }
+
   var start: Size = 0
   for number in 0..count {
     invariant are_numbered(@regions[..number], memory, space, @numberings)
@@ -376,6 +386,7 @@ fn finish_marking(edit regions: [Region]) {
 }
 
 fn mark_inboxes(edit regions: [Region]) {
+  proved require have_empty_outboxes(regions)
   proved require know_their_numbers(regions) and are_on_track(regions, [])
   claim have_more_marks(regions, old regions)
     and are_on_track(regions, [])
@@ -398,6 +409,7 @@ inline fn in_each(edit regions: [Region], work: pure fn(edit Region)) {
 fn mark_across(edit regions: [Region]) {
   proved require are_on_track(regions, [])
   claim have_more_marks(regions, old regions) and are_on_track(regions, [])
+  claim have_empty_outboxes(regions) or not have_empty_outboxes(old regions)
 
   var reached = take_inboxes(edit regions)
   while reached.size < nodes_for_threads and reached.pop() is some(node) {
@@ -431,7 +443,7 @@ fn take_inboxes(edit regions: [Region]) -> List<Node> {
 // Puts each node in its own region's inbox.
 inline fn send(nodes: [Node], edit regions: [Region]) {
   claim have_same_marks(regions, old regions)
-    and every at, region in regions { region.outbox == (old regions)[at].outbox }
+    and every at, region in regions { region.queue.outbox() == (old regions)[at].queue.outbox() }
   claim every node: Node {
     if nodes.has(node) or is_delivered(old regions, node) { is_delivered(regions, node) }
   }
@@ -459,7 +471,7 @@ fn deliver(edit regions: [Region]) -> Size {
   claim have_same_marks(regions, old regions)
     and every node: Node { is_due(regions, node) or not is_due(old regions, node) }
   claim result > 0 or identical(regions, old regions)
-  claim every region in regions { region.outbox.is_empty() }
+  claim have_empty_outboxes(regions)
   claim if know_their_numbers(old regions) and have_own_inboxes(old regions) {
     have_own_inboxes(regions)
   }
@@ -468,19 +480,30 @@ fn deliver(edit regions: [Region]) -> Size {
     discounts_for(regions, node) == discounts_for(old regions, node)
   }
 
+  reserve_inboxes(edit regions)
   var sent: Size = 0
   for number in 0..regions.size {
     invariant every node: Node {
       discounts_for(regions, node) == discounts_for(old regions, node)
     }
 
-    if regions[number].outbox.is_empty() { continue }
-    var outbox = regions[number].outbox.take()
-    send(outbox, edit regions)
-    sent += outbox.size
-    outbox.clear()
-    regions[number].outbox = outbox
+    if regions[number].queue.outbox().is_empty() { continue }
+    var queue = replace(edit regions[number].queue, Queue.new())
+    send(queue.outbox(), edit regions)
+    sent += queue.outbox().size
+    queue.clear_outbox()
+    regions[number].queue = queue
   }
 
   sent
+}
+
+// An inbox that grew by doubling would leave the runtime holding as much again.
+fn reserve_inboxes(edit regions: [Region]) {
+  claim identical(regions, old regions)
+
+  for number in 0..regions.size {
+    incoming = regions.sum(region => region.queue.posted_to[number])
+    regions[number].inbox.reserve_exact(incoming)
+  }
 }

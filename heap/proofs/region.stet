@@ -308,7 +308,7 @@ pub spec fn can_discount(memory: Memory, ledger: Ledger, numberings: [Numbering]
 
 // How many discounts it has for a node, whether they're its own or in the post.
 pub spec fn Region.discount_for(self, node: Int) -> Int {
-  discounted(@number, @discounts, @outbox, node) + times_in(@inbox, node)
+  discounted(@number, @discounts, @queue.outbox(), node) + times_in(@inbox, node)
 }
 
 spec fn discounted(region: Int, discounts: [u32], outbox: [Node], node: Int) -> Int {
@@ -343,7 +343,7 @@ pub spec fn Region.has_right_discounts(
   ledger: Ledger,
   numberings: [Numbering],
 ) -> Bool {
-  @outbox.is_empty() and @has_own_inbox() and every cell: Cell {
+  @queue.outbox().is_empty() and @has_own_inbox() and every cell: Cell {
     if @owns(cell, ledger.space) {
       ledger.count_of(cell) - @discount_for(node_for(numberings, cell))
         == bookmarks_of(memory, ledger.space.live, cell)
@@ -371,7 +371,7 @@ pub spec fn Region.leads(self, from: Int, to: Int) -> Bool { has_edge(@starts, @
 
 // Whether a node has been marked here, or else sent on to its own region.
 pub spec fn Region.has_passed_on(self, node: Node) -> Bool {
-  if region_of(node) == @number { @marks(index_of(node)) } else { @outbox.has(node) }
+  if region_of(node) == @number { @marks(index_of(node)) } else { @queue.outbox().has(node) }
 }
 
 // Whether it has passed on all that its marked nodes point at.
@@ -387,7 +387,9 @@ pub spec fn Region.is_closed(self) -> Bool {
 pub spec fn Region.has_grown(self, before: Region) -> Bool {
   @has_same_graph(before)
     and (every index: Size { @marks(index) or not before.marks(index) })
-    and every node: Node { @outbox.has(node) or not before.outbox.has(node) }
+    and every node: Node {
+      @queue.outbox().has(node) or not before.queue.outbox().has(node)
+    }
 }
 
 // Whether it has also passed on all that its newly marked nodes point at.
@@ -403,14 +405,19 @@ pub spec fn Region.has_followed(self, before: Region) -> Bool {
 spec fn Region.has_queued(self, end: Int, before: Region, before_end: Int) -> Bool {
   @has_grown(before)
     and @inbox == before.inbox
-    and extends(@queue, end, before.queue, before_end)
+    and @queue.outbox() == before.queue.outbox()
+    and extends(@queue.nodes, end, before.queue.nodes, before_end)
     and every from: Size {
       every to: Node {
         if @marks(from) and not before.marks(from) and @leads(from, to) {
-          is_queued(@queue, end, to)
+          is_queued(@queue.nodes, end, to)
         }
       }
     }
+}
+
+spec fn Region.has_reached(self, node: Node, end: Int) -> Bool {
+  @has_passed_on(node) or is_queued(@queue.nodes, end, node)
 }
 
 spec fn is_queued(queue: [Node], end: Int, node: Node) -> Bool {
@@ -427,7 +434,7 @@ spec fn extends(queue: [Node], end: Int, before: [Node], before_end: Int) -> Boo
 spec fn Region.has_queued_up_to(self, node: Int, end: Int) -> Bool {
   every from in 0..node {
     every to: Node {
-      if @marks(from) and @leads(from, to) { is_queued(@queue, end, to) }
+      if @marks(from) and @leads(from, to) { is_queued(@queue.nodes, end, to) }
     }
   }
 }

@@ -44,7 +44,7 @@ spec fn is_marked(regions: [Region], node: Int) -> Bool {
 spec fn is_due(regions: [Region], node: Node) -> Bool {
   is_marked(regions, node)
     or is_delivered(regions, node)
-    or any region in regions { region.outbox.has(node) }
+    or any region in regions { region.queue.outbox().has(node) }
 }
 
 spec fn is_delivered(regions: [Region], node: Node) -> Bool {
@@ -79,6 +79,10 @@ spec fn have_same_marks(regions: [Region], before: [Region]) -> Bool {
 
 spec fn have_empty_inboxes(regions: [Region]) -> Bool {
   every region in regions { region.inbox.is_empty() }
+}
+
+spec fn have_empty_outboxes(regions: [Region]) -> Bool {
+  every region in regions { region.queue.outbox().is_empty() }
 }
 
 spec fn know_their_numbers(regions: [Region]) -> Bool {
@@ -273,9 +277,7 @@ proof fn numbering_allows_discounts(
 
 // Once they've been delivered, all of a node's discounts are in its own region.
 proof fn discounts_are_home(regions: [Region], number: Int, node: Int) {
-  require know_their_numbers(regions),
-    have_own_inboxes(regions),
-    every region in regions { region.outbox.is_empty() }
+  require know_their_numbers(regions), have_own_inboxes(regions), have_empty_outboxes(regions)
   require 0 <= number < regions.size, node / nodes_per_region == number
   claim discounts_for(regions, node) == regions[number].discount_for(node)
 }
