@@ -122,7 +122,7 @@ The tables beside the heap count as pinned, on top of `ram_pages`:
   for each page, which stay from the first pass or full collection on.
 - An object whose count outgrows its bits adds some 40 bytes. The smallest objects have two bits, so in
   a heap of those with four references to each, the tables took 80%.
-- A large object adds 4 bytes for each of its parts and about 60 for itself, or some 150 if no other's
+- A large object adds 4 bytes for each of its parts and about 80 for itself, or some 150 if no other's
   spine is on its page.
 - Once a heap has shrunk to a ninth of its size, each page that it has given up adds 32 bytes.
 

@@ -9,8 +9,8 @@ import ./heap/links
 import ./heap/memory { Address, Memory, Page, page_of }
 import ./heap/mutator
 import ./heap/object {
-  Header, Link, SlotCount, Stamp, large_part, max_slots, medium_part, null, slots_per_part,
-  small_part,
+  Header, Link, SlotCount, Stamp, large_part, max_parts, max_slots, medium_part, null,
+  slots_per_part, small_part,
 }
 import ./heap/routine { RoutineCollector }
 import ./heap/space { CellSize, ObjectSize, cell_size_for }
@@ -658,15 +658,22 @@ fn Heap.start_run(edit self, size: CellSize) -> Cell {
   cell
 }
 
-// What can't fit is refused here, before its parts push everything else out of RAM. If it couldn't
-// fit in a new heap either, freeing won't help, so nothing comes due.
 fn Heap.allocate_large(edit self, refs: Size, words: Size) -> Ref {
   proved require refs + words > max_slots
 
-  cells = cells_within(@heap_pages, refs + words) else fail OutOfMemory { heap_pages: @heap_pages }
-  if @pages_for(cells) > @pages_left() { fail @refuse() }
+  // This allows for a short last part, and a short spine at each of three levels.
+  most_cells = (refs + words) / max_parts + 4
+
+  // What can't fit is refused here, before its parts push everything else out of RAM. If it
+  // couldn't fit in a new heap either, freeing won't help, so nothing comes due.
+  if most_cells > min(@pages_left(), @heap_pages) {
+    cells = cells_within(@heap_pages, refs + words)
+      else fail OutOfMemory { heap_pages: @heap_pages }
+    if @pages_for(cells) > @pages_left() { fail @refuse() }
+  }
+
   var pages = List<u32>()
-  pages.reserve_exact(cells.values().sum())
+  pages.reserve_exact(most_cells)
   whole = @allocate_in_parts(refs, words, edit pages, spines_above: 0) catch OutOfMemory(_) {
     panic("an object that's accepted has room for all its parts")
   }
@@ -735,7 +742,8 @@ fn Heap.allocate_in_parts(
 
   // The spine comes last, or its own parts could push it out to swap before it was filled in.
   part_slots = slots_per_part(slots)
-  listed = pages.size
+  spine_at = pages.size
+  pages.push(0)
   var parts = List<Ref>()
   for index in 0..slots.ceil_div(part_slots) {
     invariant @has_contents_of(old self)
@@ -751,7 +759,7 @@ fn Heap.allocate_in_parts(
   spine = @allocate_cell(SlotCount(parts.size), 2, is_spine: true)
   prove @has_contents_of(old self) and (old self).has_no_object_at(spine.link.cell)
   @fill_spine(Cell(spine.link.cell), parts, Shape { refs, words })
-  pages.insert(listed, u32(page_of(spine.link.cell)))
+  pages[spine_at] = u32(page_of(spine.link.cell))
   spine
 }
 
