@@ -284,9 +284,7 @@ pub fn Heap.shelve(edit self, ref: Ref) {
   cell = @cell_of(ref)
   pages = @ledger.page_lists.of(cell).filter(page => @memory.is_resident(page))
   @memory.swap_out(page_of(cell), edit @ledger)
-  spec before = self
   for at, page in pages {
-    invariant if at == 0 { identical(self, before) }
     invariant every sent in pages[..at] { @memory.state_of(sent) is not :resident }
 
     @memory.swap_out(page, edit @ledger)

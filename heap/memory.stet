@@ -308,7 +308,10 @@ pub fn Memory.swap_out<T: Tenant>(edit self, page: Page, edit tenant: T) {
   while @is_resident(page) {
     invariant @agrees_with(tenant) and tenant.holds_same(old tenant)
     invariant @has_only_evicted_since(old self) and @has_kept_all_but(page, old self, tenant)
+
+    // For a page that isn't in RAM, the loop never runs.
     invariant if (old self).state_of(page) is not :resident { @is_undisturbed_since(old self) }
+
     invariant if is_written and @state_of(page) is not :resident {
       @traffic.swap_outs == old @traffic.swap_outs + 1 and not @has_empty_page(tenant)
     } else {

@@ -2,7 +2,8 @@
 import bitset { BitSet }
 import ./memory { Page, max_pages }
 
-// A lane has a bit for each of 64 pages.
+// A lane has a bit for each of 64 pages. Listing reads only the lanes in use, and a word for every
+// 64 of the others, which is 2,048 words in the largest heap.
 pub type PageSet { lanes: List<u64> = [], lanes_in_use: BitSet = BitSet.new() }
   claim every lane, bits in @lanes { bits == 0 or @lanes_in_use.has(lane) }
 
@@ -54,6 +55,7 @@ fn list_lane(lane: Size, bits: u64, edit pages: List<u32>) {
 
   var rest = bits
   while rest != 0 {
+    // Each bit that has been cleared has had its page listed.
     invariant every page in 0..max_pages {
       if (old pages).has(u32(page))
           or (page / 64 == lane and has_bit(bits, page % 64) and not has_bit(rest, page % 64)) {

@@ -146,7 +146,6 @@ fn Pass.unlink(edit self, edit budget: Budget, edit memory: Memory, edit ledger:
 
   while @unswept.last() is some(last) {
     invariant @collector.has_spared(memory, ledger, old memory, old ledger)
-    invariant @knows_what_is_linked(memory.contents(), ledger.space.live)
 
     page = Page(last)
 

@@ -203,6 +203,8 @@ fn Region.copy_edges(edit self, memory: Memory, space: Space, numberings: [Numbe
     invariant @has_same_pages(old self)
       and first_node == @firsts[at]
       and is_rising(@starts, first_node)
+
+    // Each page's edges follow those of the pages before it, which stay as they are.
     invariant @has_edges_of(at, memory, space)
     invariant every done in 0..at {
       has_copied(@starts, @edges, @firsts[done], @pages[done], memory, space)
@@ -268,6 +270,8 @@ inline fn Region.copy_page(edit self, page: Page, first: Size, memory: Memory, s
       index = index_on(offset, size)
       at = @slots.starts[index] + slot
       prove @edges[edge_count + @slots.edges_before[at]] == target
+
+      // That edge is one of this cell's.
       prove @starts[first + index]
         <= edge_count + @slots.edges_before[at]
         < @starts[first + index + 1]

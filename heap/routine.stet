@@ -393,7 +393,6 @@ fn mark_inboxes(edit regions: [Region]) {
     and have_empty_inboxes(regions)
 
   in_each(edit regions, (edit region) => region.mark_inbox())
-  prove every node: Node { is_due(regions, node) or not is_due(old regions, node) }
 }
 
 inline fn in_each(edit regions: [Region], work: pure fn(edit Region)) {

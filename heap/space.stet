@@ -63,7 +63,7 @@ pub type Space {
   claim @entries.size == @live.pages.size and @extra_granules.size == @live.pages.size
   // Objects start where their page's cells do.
   claim every page, bits in @live.pages { are_starts(bits, size_from(@extra_granules[page])) }
-  // The lists and the entries lead to each other, so a page is listed once at most.
+  // The lists and the entries lead to each other, so a page is in those lists once at most.
   claim every page, entry in @entries {
     if entry is some(Entry { pool, position }) {
       pool == Pool.unmapped.index()
