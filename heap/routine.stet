@@ -8,8 +8,8 @@ import ./links { bookmarks_of, keeps_what_is_held, refers }
 import ./memory { Memory, Page, offset_of, page_in, page_of }
 import ./region {
   Garbage, Node, Numbering, Queue, Region, are_distinct, can_discount, counted_in, finds_node,
-  is_garbage_list, is_held, is_in_ram, is_listed, lookahead, max_regions, node_for, nodes_differ,
-  nodes_per_region, region_of,
+  is_garbage_list, is_held, is_in_ram, is_listed, keeps_graph, lookahead, max_regions, node_for,
+  nodes_differ, nodes_per_region, region_of,
 }
 import ./space { Space }
 
@@ -329,7 +329,14 @@ fn scan(edit regions: [Region], memory: Memory, ledger: Ledger, numberings: [Num
     }
   }
 
+  spec scanned = regions
   _ = deliver(edit regions)
+
+  // Delivering changes no graph.
+  prove every number, region in regions { region.has_graph(memory, ledger.space, numberings) } by {
+    keeps_graph(region, scanned[number], memory, ledger.space, numberings)
+  }
+
   prove every number, region in regions {
     every cell: Cell {
       if region.owns(cell, ledger.space) {

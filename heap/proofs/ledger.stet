@@ -41,6 +41,11 @@ pub proof fn counts_lead_to_objects(ledger: Ledger, words: [u64], page: Page, ta
     or ledger.sources(words).share(page, ledger.space.live.on(page), target) == 0
 
   sources = ledger.sources(words)
+
+  // Only an object has a count, and a page's share is no more than that.
+  prove ledger.space.live.has(target) or not ledger.counts.sizes.has(target)
+  prove ledger.count_of(target) == ledger.counts.of(target)
+  prove ledger.space.live.has(target) or sources.total(target) == 0
   links.no_objects_no_links(page_in(words, page))
   if page < ledger.space.page_count() {
     sum_without(

@@ -158,6 +158,17 @@ pub spec fn Region.has_graph(self, memory: Memory, space: Space, numberings: [Nu
   }
 }
 
+pub proof fn keeps_graph(
+  region: Region,
+  before: Region,
+  memory: Memory,
+  space: Space,
+  numberings: [Numbering],
+) {
+  require region.has_same_graph(before), before.has_graph(memory, space, numberings)
+  claim region.has_graph(memory, space, numberings)
+}
+
 // Whether the slots of a page's first cells have been copied, side by side.
 spec fn Slots.has_gathered(self, page: [u64], live: PageBits, size: Int, cells: Int) -> Bool {
   0 <= cells < @starts.size
