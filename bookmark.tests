@@ -2,7 +2,7 @@ import random
 import sim
 import tasks
 import ./heap/cell_set
-import ./plain { NoRoom, PlainHeap }
+import ./test/plain_heap { NoRoom, PlainHeap }
 
 // An object that has a page to itself.
 fn Heap.whole_page(edit self) -> Ref { @allocate(refs: 2, words: 400) }

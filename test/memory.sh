@@ -3,7 +3,7 @@
 set -e
 work=$(mktemp -d)
 trap 'rm -rf "$work"' EXIT
-stet build bench/memory.stet -o "$work/memory"
+stet build test/programs/memory.stet -o "$work/memory"
 for load in owner owner_of_tables holders returned_holders dying_holders cells bare_cells bare; do
   "$work/memory" $load
 done

@@ -1,4 +1,4 @@
-// The heap as it was before it was tuned, written for clarity alone. It makes the same choice of
+// A slow model of the whole heap, which is written for clarity alone. It makes the same choice of
 // cell, victim and empty page at every step, so the real heap has to match each of its figures.
 // It shares no code with the real one, and keeps no bookmarks, but counts them afresh when asked.
 
