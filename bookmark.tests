@@ -1,29 +1,13 @@
 import random
-import sim
-import tasks
 import ./heap/cell_set
+import ./test/helpers { block, panic_of }
 import ./test/plain_heap { NoRoom, PlainHeap }
-
-// An object that has a page to itself.
-fn Heap.whole_page(edit self) -> Ref { @allocate(refs: 2, words: 400) }
-
-fn panics(misuse: concurrent fn(edit Heap) fails OutOfMemory) -> Bool {
-  sim.allow_panics(1)
-  tasks.isolated(() => {
-    var heap = Heap.new(ram_pages: 4)
-    misuse(edit heap)
-  }) catch tasks.StopReport(_) {
-    return true
-  }
-
-  false
-}
 
 test "objects keep their contents through swap" {
   var heap = Heap.new(ram_pages: 1)
-  first = heap.whole_page()
+  first = block(edit heap)
   heap.set_word(first, 399, u64.max_value())
-  second = heap.whole_page()
+  second = block(edit heap)
   heap.set_ref(second, 1, first)
   expect heap.get_ref(second, 0) is none and heap.get_ref(second, 1) == first
   expect heap.has(first) and heap.stats().faults == 0
@@ -36,21 +20,26 @@ test "objects keep their contents through swap" {
 test "allocation reads swap only when the heap can't grow" {
   var heap = Heap.new(ram_pages: 1, heap_pages: each(2, 3))
   _ = heap.allocate(words: 1)
-  _ = heap.whole_page()
+  _ = block(edit heap)
   _ = heap.allocate(words: 1)
   expect heap.stats().faults == if heap.heap_pages == 2 { 1 } else { 0 }
-  expect heap.whole_page() fails OutOfMemory { .. }
+  expect block(edit heap) fails OutOfMemory { .. }
 }
 
 test "a word can't be used as a reference, or reach the next object" {
-  index = each(-1, 0, 1)
-  expect panics((edit heap) => _ = heap.get_ref(heap.allocate(1, 1), index)) == (index != 0)
-  expect panics((edit heap) => heap.set_word(heap.allocate(1, 1), index, 7)) == (index != 0)
+  (index, is_word) = (each(-1, 0, 1), each(true, false))
+  message = panic_of(() => {
+    var heap = Heap.new(ram_pages: 4)
+    ref = heap.allocate(1, 1)
+    if is_word { heap.set_word(ref, index, 7) } else { _ = heap.get_ref(ref, index) }
+  })
+
+  expect (message is none) == (index == 0)
 }
 
 test "a cycle lives until its last root is gone" {
   var heap = Heap.new(ram_pages: each(1, 4))
-  (a, b) = (heap.whole_page(), heap.whole_page())
+  (a, b) = (block(edit heap), block(edit heap))
   heap.set_ref(a, 0, b)
   heap.set_ref(b, 0, a)
   for _ in 0..2 { heap.root(a) }
@@ -65,8 +54,8 @@ test "a cycle lives until its last root is gone" {
 
 test "empty pages are offered until there are none left" {
   var heap = Heap.new(ram_pages: 4)
-  for _ in 0..2 { heap.root(heap.whole_page()) }
-  for _ in 0..2 { _ = heap.whole_page() }
+  for _ in 0..2 { heap.root(block(edit heap)) }
+  for _ in 0..2 { _ = block(edit heap) }
   heap.collect_fully()
   heap.set_ram_pages(2)
   expect heap.stats() is Stats { empty_pages_offered: 2, swap_outs: 0, .. }
@@ -90,7 +79,8 @@ type Misuse = write_freed | store_freed | root_freed | shelve_freed | unroot_oth
 
 test "a misused reference is caught before it can damage the heap" {
   misuse = each(Misuse.all)
-  expect panics((edit heap) => {
+  message = panic_of(() => {
+    var heap = Heap.new(ram_pages: 4)
     gone = heap.allocate(1, 1)
     heap.collect_fully()
     heir = heap.allocate(1, 1)
@@ -102,6 +92,8 @@ test "a misused reference is caught before it can damage the heap" {
       :unroot_other => heap.unroot(heir)
     }
   })
+
+  expect message is not none
 }
 
 // Swaps out everything but these objects' pages, and leaves RAM to spare.
@@ -114,7 +106,7 @@ fn Heap.keep_in_ram(edit self, refs: [Ref]) {
 
 test "an object stays until the last page that bookmarked it has returned" {
   var heap = Heap.new(ram_pages: 3)
-  (a, b, target) = (heap.whole_page(), heap.whole_page(), heap.whole_page())
+  (a, b, target) = (block(edit heap), block(edit heap), block(edit heap))
   for holder in [a, b] { heap.set_ref(holder, 0, target) }
   heap.keep_in_ram([target])
   for returned, holder in [a, b] {
@@ -129,14 +121,14 @@ test "an object stays until the last page that bookmarked it has returned" {
 
 test "a path through swap keeps its far end alive, and only ordinary marking reads it" {
   marking = each(Marking.all)
-  var heap = Heap.new(ram_pages: 5, marking: marking), chain: List<Ref> = [heap.whole_page()]
+  var heap = Heap.new(ram_pages: 5, marking: marking), chain: List<Ref> = [block(edit heap)]
   heap.root(chain[0])
   for at in 0..3 {
-    chain.push(heap.whole_page())
+    chain.push(block(edit heap))
     heap.set_ref(chain[at], 0, chain[at + 1])
   }
 
-  garbage = heap.whole_page()
+  garbage = block(edit heap)
   heap.keep_in_ram([chain[0], chain[2], chain[3], garbage])
   heap.collect()
   expect chain.all(ref => heap.has(ref)) and not heap.has(garbage)
@@ -145,7 +137,7 @@ test "a path through swap keeps its far end alive, and only ordinary marking rea
 
 test "a dead cycle through swap waits for a full collection, which leaves no bookmark behind" {
   var heap = Heap.new(ram_pages: 1)
-  (a, b) = (heap.whole_page(), heap.whole_page())
+  (a, b) = (block(edit heap), block(edit heap))
   heap.set_ref(a, 0, b)
   heap.set_ref(b, 0, a)
   heap.collect()
@@ -154,14 +146,14 @@ test "a dead cycle through swap waits for a full collection, which leaves no boo
   heap.collect_fully()
   expect heap.stats() is Stats { objects: 0, swapped_pages: 0, .. }
   for _ in 0..2 {
-    heir = heap.whole_page()
+    heir = block(edit heap)
     expect heap.bookmarks(heir) == 0
   }
 }
 
 test "a full collection doesn't write garbage back to swap" {
   var heap = Heap.new(ram_pages: 2)
-  for _ in 0..10 { _ = heap.whole_page() }
+  for _ in 0..10 { _ = block(edit heap) }
   heap.collect_fully()
   expect heap.stats() is Stats { objects: 0, swap_outs: 8, empty_pages_offered: 8, .. }
 }
@@ -181,7 +173,7 @@ test "a collection tells each cell from its neighbors, at every size" {
 
 test "data that looks like a reference keeps nothing alive" {
   var heap = Heap.new(ram_pages: 2)
-  (holder, target) = (heap.whole_page(), heap.whole_page())
+  (holder, target) = (block(edit heap), block(edit heap))
   heap.root(holder)
   heap.set_word(holder, 0, target.link.encode())
   if each(true, false) { heap.keep_in_ram([target]) }
@@ -330,7 +322,7 @@ test "an object fits in a heap that has just enough pages, whichever are in swap
 test "an object is refused by a heap that's a page short, which stays as it was" (seed: Int) {
   squeeze = Squeeze.draw(seed)
   var heap = squeeze.heap(squeeze.ram_pages, squeeze.pages())
-  _ = heap.whole_page()
+  _ = block(edit heap)
   before = heap.stats()
   expect heap.allocate(words: squeeze.slots) fails OutOfMemory { .. }
   expect heap.stats() == before
@@ -359,7 +351,7 @@ test "garbage in RAM never keeps a program refused, if it collects when that's d
   (kept, words) = (rng.below(40), rng.below(1200))
   heap_pages = kept + 4 + rng.below(10)
   var heap = Heap.new(heap_pages * (1 + rng.below(8)), heap_pages, each(Marking.all))
-  for _ in 0..kept { heap.root(heap.whole_page()) }
+  for _ in 0..kept { heap.root(block(edit heap)) }
   for _ in 0..200 {
     _ = heap.allocate(words: words) catch OutOfMemory(_) {
       heap.collect_if_due()
@@ -377,7 +369,7 @@ test "garbage in RAM never keeps a program refused, if it collects when that's d
 
 test "the room on a page is used again once it has returned" {
   var heap = Heap.new(ram_pages: 1)
-  (small, other) = (heap.allocate(), heap.whole_page())
+  (small, other) = (heap.allocate(), block(edit heap))
   heap.keep_in_ram([other, small])
   _ = heap.allocate()
   expect heap.stats().resident_pages == 2
@@ -386,7 +378,7 @@ test "the room on a page is used again once it has returned" {
 // Otherwise the report would favor bookmarking, since a real kernel can't tell who used a page.
 test "a page that a routine collection has scanned counts as lately used" {
   var heap = Heap.new(ram_pages: 3)
-  objects = List.filled_by(4, _ => heap.whole_page())
+  objects = List.filled_by(4, _ => block(edit heap))
   for ref in objects { heap.root(ref) }
   _ = heap.shape(objects[1])
   is_scanned = each(true, false)

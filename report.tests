@@ -1,15 +1,13 @@
-import runtime
-import sim
-import tasks
 import ./bookmark { OutOfMemory }
+import ./test/helpers { block, panic_of, ring_of }
 
 // With one page of RAM, each change of page is a fault, so these figures can be counted by hand.
 test "the report on a chain of three pages, with RAM for one" {
   report = compare(1, (edit heap) => {
-    last = heap.allocate(1, 500)
+    last = block(edit heap)
     var first = copy last
     for _ in 0..2 {
-      next = replace(edit first, heap.allocate(1, 500))
+      next = replace(edit first, block(edit heap))
       heap.set_ref(first, 0, next)
     }
 
@@ -35,14 +33,7 @@ test "the report on a chain of three pages, with RAM for one" {
 
 test "the report counts a pass, and doesn't blame its faults on the program" {
   report = compare(4, (edit heap) => {
-    first = heap.allocate(2, 400)
-    var last = copy first
-    for _ in 1..100 {
-      next = heap.allocate(2, 400)
-      heap.set_ref(replace(edit last, next), 0, next)
-    }
-
-    heap.set_ref(last, 0, first)
+    _ = ring_of(edit heap, 100)
     while heap.step(10) {}
   })
 
@@ -62,7 +53,7 @@ test "the report counts a pass, and doesn't blame its faults on the program" {
 
 test "shelving costs both heaps the same" {
   report = compare(8, (edit heap) => {
-    blocks = List.filled_by(3, _ => heap.allocate(2, 400))
+    blocks = List.filled_by(3, _ => block(edit heap))
     for ref in blocks { heap.root(ref) }
     for ref in blocks { heap.shelve(ref) }
     for ref in blocks { _ = heap.get_word(ref, 0) }
@@ -85,8 +76,8 @@ test "shelving costs both heaps the same" {
 
 test "the two are alike when nothing is swapped" {
   report = compare(8, (edit heap) => {
-    heap.root(heap.allocate(words: 500))
-    _ = heap.allocate(words: 500)
+    heap.root(block(edit heap))
+    _ = block(edit heap)
     heap.collect()
     heap.set_ram_pages(1)
   })
@@ -99,7 +90,7 @@ type GaveUp { faults: Int }
 
 test "if both runs fail, the bookmarking one's failure is reported" {
   expect compare(1, (edit heap) => {
-    for _ in 0..2 { heap.root(heap.allocate(words: 500)) }
+    for _ in 0..2 { heap.root(block(edit heap)) }
     heap.collect()
     heap.collect()
     fail GaveUp { faults: heap.stats().faults }
@@ -108,7 +99,7 @@ test "if both runs fail, the bookmarking one's failure is reported" {
 
 fn keep_blocks(edit heap: Heap) {
   for _ in 0..100 {
-    heap.root(heap.allocate(words: 400))
+    heap.root(block(edit heap))
     heap.collect_if_due()
   }
 }
@@ -123,15 +114,6 @@ test "both heaps get the limit, which by default is the largest" {
   expect filled.bookmarking.objects == 99 and filled.ordinary.objects == 99
 }
 
-fn panic_of(work: concurrent fn() fails OutOfMemory) -> Text? {
-  sim.allow_panics(1)
-  tasks.isolated(() => work() catch OutOfMemory(_) {}) catch tasks.StopReport(_) {
-    return runtime.last_stop()?.message
-  }
-
-  none
-}
-
 test "a workload that puts a bookmarking heap in the ordinary one's place gets no report" {
   message = panic_of(() => _ = compare(4, (edit heap) => {
     heap = Heap.new(4, heap_pages: 1000)
@@ -144,13 +126,18 @@ test "a workload that puts a bookmarking heap in the ordinary one's place gets n
 test "the report panics just if a run ends with the other marking, even by failing" {
   (for_bookmarking, for_ordinary) = (each(Marking.all), each(Marking.all))
   heap_pages = PageCount(each(1000, 99))
-  message = panic_of(() => _ = compare(4, (edit heap) => {
-    // Only a bookmarking heap runs a pass.
-    heap.step(0)
-    heap =
-      Heap.new(4, heap_pages, if heap.stats().passes == 1 { for_bookmarking } else { for_ordinary })
-    keep_blocks(edit heap)
-  }))
+  message = panic_of(
+    () => _ = compare(4, (edit heap) => {
+      // Only a bookmarking heap runs a pass.
+      heap.step(0)
+      heap = Heap.new(
+        4,
+        heap_pages,
+        if heap.stats().passes == 1 { for_bookmarking } else { for_ordinary },
+      )
+      keep_blocks(edit heap)
+    }) catch OutOfMemory(_) {}
+  )
 
   expect (message is none) == (for_bookmarking is :bookmarking and for_ordinary is :ordinary)
 }

@@ -1,8 +1,11 @@
-// The objects that the tickets' cases are made of.
-import bookmark { Heap, Ref }
+// What the tests share: the objects that their cases are made of, and a way to catch a panic.
+import bookmark { Heap, OutOfMemory, Ref }
+import runtime
+import sim
+import tasks
 
 // A block takes a page, and holds its own number.
-pub fn block(edit heap: Heap, number: Int) -> Ref {
+pub fn block(edit heap: Heap, number: Int = 0) -> Ref {
   ref = heap.allocate(refs: 2, words: 400)
   heap.set_word(ref, 0, u64(number))
   ref
@@ -36,4 +39,12 @@ pub fn check_blocks(edit heap: Heap, blocks: [Ref], after_last: Ref?) {
 pub fn pace(edit heap: Heap) {
   heap.collect_if_due()
   heap.step_if_due(8)
+}
+
+// Runs some work, and returns its panic's message if it has one.
+pub fn panic_of(work: concurrent fn() fails OutOfMemory) -> Text? {
+  sim.allow_panics(1)
+  tasks.isolated(work) catch tasks.StopReport(_) { return runtime.last_stop()?.message }
+
+  none
 }

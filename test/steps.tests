@@ -1,9 +1,7 @@
 // Steps and passes, as a caller sees them.
 import bookmark { Budget, Heap, OutOfMemory, Ref, Stats }
 import random
-import sim
-import tasks
-import ./helpers { block, check_blocks, list_of, ring_of }
+import ./helpers { block, check_blocks, list_of, panic_of, ring_of }
 
 // Takes a step, which has to use its whole budget unless it ends the pass.
 fn step(edit heap: Heap, budget: Budget) -> Bool {
@@ -127,8 +125,7 @@ type Use = nothing | read_word | write_ref | link_to | root | count_bookmarks | 
 
 test "using garbage that's gone fails as it would if it had been freed" {
   use = each(Use.all)
-  sim.allow_panics(1)
-  has_panicked = tasks.isolated(() => {
+  message = panic_of(() => {
     var heap = Heap.new(ram_pages: 1)
     gone = ring_of(edit heap, 3)[0]
     heap.step(0)
@@ -141,13 +138,9 @@ test "using garbage that's gone fails as it would if it had been freed" {
       :count_bookmarks => _ = heap.bookmarks(gone)
       :shelve => heap.shelve(gone)
     }
+  })
 
-    false
-  }) catch tasks.StopReport(_) {
-    true
-  }
-
-  expect has_panicked == (use is not :nothing)
+  expect (message is none) == (use is :nothing)
 }
 
 test "a pass outlasts a routine collection, and a full one cancels it" {
