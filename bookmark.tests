@@ -1,7 +1,23 @@
 import random
-import ./heap/cell_set
 import ./test/helpers { block, panic_of }
 import ./test/plain_heap { NoRoom, PlainHeap }
+
+// These let the tests in test/ look inside a heap.
+
+pub fn cell_of(ref: Ref) -> Cell { Cell(ref.link.cell) }
+pub fn ref_from(link: Link) -> Ref { Ref { link } }
+pub fn memory_of(heap: Heap) -> read Memory { heap.memory }
+pub fn ledger_of(heap: Heap) -> read Ledger { heap.ledger }
+pub fn limit_of(heap: Heap) -> PageCount { heap.heap_pages }
+
+pub fn page_states(heap: Heap) -> List<memory.State> {
+  List.filled_by(heap.memory.page_count(), page => heap.memory.state(page))
+}
+
+// Small regions make references cross between them, as they would in a large heap.
+pub fn set_pages_per_region(edit heap: Heap, pages: Size) {
+  heap.routine = RoutineCollector.new(pages)
+}
 
 test "objects keep their contents through swap" {
   var heap = Heap.new(ram_pages: 1)
@@ -251,11 +267,11 @@ test "shelving sends just an object's pages, whatever sent some of them before" 
       else => {}
     }
 
-    (pages, states) = (Set.of(heap.pages_under(ref.link.cell)), heap.page_states())
+    (pages, states) = (Set.of(heap.pages_under(ref.link.cell)), page_states(heap))
     faults = heap.stats().faults
     heap.shelve(ref)
     expect heap.stats().faults == faults
-    for page, state in heap.page_states() {
+    for page, state in page_states(heap) {
       expect (state is :swapped) == (states[page] is :swapped or pages.has(page))
     }
 
@@ -385,405 +401,6 @@ test "a page that a routine collection has scanned counts as lately used" {
   if is_scanned { heap.collect() }
   heap.set_ram_pages(2)
   expect heap.is_resident(objects[2]) == is_scanned
-}
-
-// The plain version of the heap is a graph, with no pages or bookmarks. Each part of a large object
-// is a node, since it may be swapped out alone, and the whole's node refers to its parts.
-data Node {
-  refs: List<Ref?>,
-  words: List<u64>,
-  roots: Int = 0,
-  is_part: Bool = false,
-  is_gone: Bool = false,
-  whole: Shape? = none,
-}
-
-fn Node.blank(shape: Shape) -> Node {
-  Node { refs: List.filled(shape.refs, none), words: List.filled(shape.words, 0) }
-}
-
-fn Node.shape(self) -> Shape { @whole else Shape { refs: @refs.size, words: @words.size } }
-
-type Graph = Map<Ref, Node>
-
-fn reachable(graph: Graph, starts: [Ref]) -> Set<Ref> {
-  var found = Set<Ref>(), waiting = copy starts
-  while waiting.pop() is some(ref) {
-    if found.has(ref) { continue }
-    found.add(ref)
-    waiting.append(graph[ref].refs.filter_map(target => target))
-  }
-
-  found
-}
-
-// A random program that runs on a heap and a graph together.
-type Trial {
-  heap: Heap,
-  rng: random.Rng,
-  shapes: List<Shape>,
-  graph: Graph = Map(),
-  shelve_percent: Int = 0,
-
-  // How often it takes a step of a pass, and what the one that's under way owes it.
-  step_percent: Int = 0,
-  promise: Promise? = none,
-}
-
-// What a pass has still to free, and how many more faults it may take.
-data Promise { garbage: Set<Ref>, faults: Int }
-
-// Unlike `bookmarks` and `is_resident`, these two can be asked of garbage that's gone.
-
-fn Heap.bookmarks_on(self, ref: Ref) -> Int {
-  if @has(ref) { @bookmarks(ref) } else { @ledger.bookmarks(Cell(ref.link.cell), @memory) }
-}
-
-fn Heap.is_in_ram(self, ref: Ref) -> Bool {
-  if @has(ref) { @is_resident(ref) } else { @memory.is_resident(page_of(ref.link.cell)) }
-}
-
-fn Heap.page_states(self) -> List<memory.State> {
-  List.filled_by(@memory.page_count(), page => @memory.state(page))
-}
-
-// The objects that a program could have a reference to.
-fn Trial.objects(self) -> List<Ref> {
-  @graph.filter_map((ref, node) => if node.is_part or node.is_gone { none } else { some(ref) })
-}
-
-fn Trial.pick(edit self) -> Ref { @rng.choice(@objects()) else panic("there's an object") }
-
-fn Trial.allocate(edit self) {
-  shape = @shapes[@rng.below(@shapes.size)]
-  is_large = shape.refs + shape.words > 511
-  stats = @heap.stats()
-  ref = @heap.allocate(shape.refs, shape.words) catch OutOfMemory(_) {
-    expect @heap.stats() == stats
-    if is_large { return }
-    expect stats.resident_pages + stats.swapped_pages == @heap.heap_pages
-    expect @empty_pages().is_empty()
-    return
-  }
-
-  expect not @graph.has(ref)
-  if not is_large {
-    @graph[ref] = Node.blank(shape)
-    return
-  }
-
-  // A spine is written last, so it's still in RAM.
-  spine = Cell(ref.link.cell)
-  parts = List.filled_by((shape.refs + shape.words).ceil_div(511), at => {
-    Link.decode(@heap.memory.word_after(spine, 1 + at)).map(link => Ref { link })
-  })
-
-  @graph[ref] = Node { refs: parts, words: [], whole: shape }
-  @add_parts()
-}
-
-// Adds the cells that a large object has just taken.
-fn Trial.add_parts(edit self) {
-  for page, cells in copy @heap.ledger.space.live.pages {
-    for cell in cell_set.cells_in(page, cells) {
-      Header { stamp, refs, words, .. } = Header.decode(@heap.memory.peek(cell))
-      ref = Ref { link: Link { cell: u32(cell), stamp: Stamp(stamp) } }
-      if not @graph.has(ref) {
-        @graph[ref] = Node { ..Node.blank(Shape { refs, words }), is_part: true }
-      }
-    }
-  }
-}
-
-// The node that holds one of an object's slots, and the slot's index among its references or words.
-fn Trial.find_slot(self, ref: Ref, slot: Int) -> (Ref, Int) {
-  node = @graph[ref]
-  (holder, at) = if node.whole is none {
-    (ref, slot)
-  } else {
-    (node.refs[slot / 511] else panic("a spine has all its parts"), slot % 511)
-  }
-
-  (holder, if at < @graph[holder].refs.size { at } else { at - @graph[holder].refs.size })
-}
-
-fn Trial.change_object(edit self) {
-  ref = @pick()
-  target = if @rng.below(4) == 0 { none } else { some(@pick()) }
-  shape = @graph[ref].shape()
-  match @rng.below(6) {
-    0 if @graph[ref].roots > 0 => {
-      @heap.unroot(ref)
-      @graph[ref].roots -= 1
-    }
-    1 if @rng.below(3) == 0 => {
-      @heap.root(ref)
-      @graph[ref].roots += 1
-      @revive(ref)
-    }
-    2 if shape.words > 0 => {
-      (index, word) = (@rng.below(shape.words), u64(@rng.below(1 << 62)))
-      (holder, at) = @find_slot(ref, shape.refs + index)
-      @graph[holder].words[at] = word
-      @heap.set_word(ref, index, word)
-    }
-    else => if shape.refs > 0 {
-      // Some writes go to the last slot, so that even a large object's get overwritten.
-      index = if @rng.below(4) == 0 { shape.refs - 1 } else { @rng.below(shape.refs) }
-      (holder, at) = @find_slot(ref, index)
-      @graph[holder].refs[at] = target
-      @heap.set_ref(ref, index, target)
-      if target is some(to) { @revive(to) }
-    }
-  }
-}
-
-// A pass needn't free garbage that's been rooted or linked to since its start.
-fn Trial.revive(edit self, ref: Ref) {
-  if edit @promise is some(promise) {
-    promise.garbage = promise.garbage.difference(reachable(@graph, [ref]))
-  }
-}
-
-fn Trial.rooted(self) -> Set<Ref> {
-  reachable(@graph, @graph.keys().filter(ref => @graph[ref].roots > 0))
-}
-
-fn Trial.step_pass(edit self) {
-  (before, states) = (@heap.stats(), @heap.page_states())
-  var promise = @promise.take() else Promise {
-    garbage: Set.of(@graph.keys()).difference(@rooted()),
-    faults: before.objects + before.resident_pages + before.swapped_pages,
-  }
-
-  budget = Budget([0, 1, 1, 1, 2, 5][@rng.below(6)])
-  is_under_way = @heap.step(budget)
-  faults = @heap.stats().faults - before.faults
-  promise.faults -= faults
-  expect promise.faults >= 0 and if is_under_way { faults == budget } else { faults <= budget }
-
-  // Each page in swap that has given up a bookmark must have returned to do so.
-  expect @follow_sweep().count(page => states[page] is :swapped) <= faults
-  @check_what_is_there()
-  if is_under_way {
-    @promise = promise
-    return
-  }
-
-  expect not @graph.any((ref, node) => node.is_gone or promise.garbage.has(ref))
-  for page, state in @heap.page_states() { expect state is not :swapped or @holds_objects(page) }
-}
-
-// Copies to the graph what a step has declared gone, unlinked and freed. Returns the pages that no
-// longer point at something on another.
-fn Trial.follow_sweep(edit self) -> Set<Int> {
-  var pages = Set<Int>()
-  live = @heap.ledger.space.live
-  for ref in @graph.keys() {
-    cell = Cell(ref.link.cell)
-    edit node = @graph[ref]
-    if @heap.has(ref) { continue }
-    node.is_gone = true
-    for at, edit slot in node.refs {
-      if live.has(cell) and @heap.memory.peek(cell + 1 + at) != null { continue }
-      if slot.take() is some(to) and page_of(to.link.cell) != page_of(cell) {
-        pages.add(page_of(cell))
-      }
-    }
-  }
-
-  @graph.retain((ref, _) => live.has(Cell(ref.link.cell)))
-  pages
-}
-
-// What's rooted or said to be there is whole, and even garbage that's gone points at nothing freed.
-fn Trial.check_what_is_there(self) {
-  expect @heap.stats().objects == @graph.size
-  for ref, node in @graph {
-    expect @heap.has(ref) != node.is_gone
-    expect node.refs.filter_map(target => target).all(target => @graph.has(target))
-  }
-
-  held = @graph.keys().filter(ref => @graph[ref].roots > 0 or @heap.has(ref))
-  expect reachable(@graph, held).all(ref => @heap.has(ref))
-  @check_free_cells()
-}
-
-// Just the pages of the object and its parts leave.
-fn Trial.shelve(edit self) {
-  ref = @pick()
-  parts = if @graph[ref].whole is none { [] } else { @graph[ref].refs.filter_map(part => part) }
-  leaving = (parts + [ref]).filter(part => @heap.is_in_ram(part))
-  pages = Set.of(leaving.map(part => page_of(part.link.cell)))
-  (before, states) = (@heap.stats(), @heap.page_states())
-  @heap.shelve(ref)
-  for page, state in @heap.page_states() {
-    expect (state is :swapped) == (states[page] is :swapped or pages.has(page))
-  }
-
-  after = @heap.stats()
-  expect after.faults == before.faults and after.swap_outs == before.swap_outs + pages.size
-  @check_what_is_there()
-}
-
-fn Trial.check_contents(edit self, ref: Ref) {
-  shape = @graph[ref].shape()
-  for slot in 0..shape.refs + shape.words {
-    (holder, at) = @find_slot(ref, slot)
-    if slot < shape.refs {
-      expect @heap.get_ref(ref, slot) == @graph[holder].refs[at]
-    } else {
-      expect @heap.get_word(ref, slot - shape.refs) == @graph[holder].words[at]
-    }
-  }
-}
-
-fn Trial.collect(edit self, fully: Bool) {
-  is_routine = not fully and @heap.ledger.marking is :bookmarking
-  survivors = reachable(@graph, @graph.keys().filter(ref => {
-    @graph[ref].roots > 0 or (is_routine and not @heap.is_in_ram(ref))
-  }))
-
-  before = (@heap.page_states(), @heap.memory.traffic)
-  bookmarks = Map.of(survivors.keys(), ref => (ref, @heap.bookmarks_on(ref)))
-  if fully { @heap.collect_fully() } else { @heap.collect() }
-  if is_routine {
-    expect bookmarks.all((ref, count) => @heap.bookmarks_on(ref) == count)
-  }
-
-  if is_routine { expect (@heap.page_states(), @heap.memory.traffic) == before }
-  if fully { @promise = none }
-  for ref, node in @graph {
-    expect @heap.has(ref) == (survivors.has(ref) and not node.is_gone)
-  }
-
-  @graph.retain((ref, _) => survivors.has(ref))
-  expect @heap.stats().objects == @graph.size
-  @check_free_cells()
-}
-
-// A count that's left on a free cell would pass to whatever takes its place, at any size.
-fn Trial.check_free_cells(self) {
-  ledger = @heap.ledger
-  for page in 0..@heap.memory.page_count() {
-    size = ledger.space.cell_size(page)
-    for index in 0..512 / size {
-      cell = Cell(page * 512 + index * size)
-      expect ledger.space.live.has(cell) or ledger.bookmarks(cell, @heap.memory) == 0
-    }
-  }
-}
-
-fn Trial.check_bookmarks(self) {
-  var counts = Map<Ref, Int>()
-  for ref, node in @graph {
-    if @heap.is_in_ram(ref) or @heap.ledger.marking is :ordinary { continue }
-    for target in node.refs.filter_map(target => target) {
-      if page_of(target.link.cell) != page_of(ref.link.cell) { counts.increment(target) }
-    }
-  }
-
-  for ref, _ in @graph { expect @heap.bookmarks_on(ref) == (counts.get(ref) else 0) }
-}
-
-fn Trial.holds_objects(self, page: Int) -> Bool {
-  @graph.any((ref, _) => page_of(ref.link.cell) == page)
-}
-
-fn Trial.empty_pages(self) -> List<u32> {
-  @heap.memory.frames.filter(page => not @holds_objects(page))
-}
-
-fn Trial.step(edit self) {
-  if @graph.is_empty() { return @allocate() }
-  if @step_percent > 0 and @rng.below(100) < @step_percent { return @step_pass() }
-  match @rng.below(100) {
-    0 => @collect(fully: true)
-    1..=5 => @collect(fully: false)
-    6..=9 => @heap.set_ram_pages(1 + @rng.below(10))
-    _ if @objects().is_empty() => @allocate()
-    choice if choice >= 100 - @shelve_percent => @shelve()
-    10..=14 => @check_contents(@pick())
-    15..=39 => @allocate()
-    else => @change_object()
-  }
-}
-
-fn Trial.run(edit self, steps: Int) {
-  for _ in 0..steps {
-    (before, empty_pages) = (@heap.stats(), @empty_pages())
-    @step()
-    @check_bookmarks()
-    after = @heap.stats()
-    if after.swap_outs > before.swap_outs {
-      // A large object's first parts may use up the empty pages.
-      taken = empty_pages.count(page => {
-        @graph.any((ref, node) => node.is_part and page_of(ref.link.cell) == page)
-      })
-
-      expect after.empty_pages_offered - before.empty_pages_offered >= empty_pages.size - taken
-    }
-  }
-
-  for ref in @objects() { @check_contents(ref) }
-}
-
-fn Trial.new(seed: Int, heap_pages: PageCount, marking: Marking, shapes: [(Size, Size)]) -> Trial {
-  Trial {
-    heap: Heap.new(4, heap_pages, marking),
-    rng: random.new(seed),
-    shapes: shapes.map(((refs, words)) => Shape { refs, words }),
-  }
-}
-
-test "a random program keeps every rule, on either kind of heap" (seed: Int, is_tight: Bool) {
-  shapes: List<(Size, Size)> = [(0, 0), (1, 0), (2, 1), (3, 100), (2, 200), (4, 507)]
-  var trial = Trial.new(seed, if is_tight { 6 } else { 1000 }, each(Marking.all), shapes)
-  trial.heap.routine = RoutineCollector.new(pages_per_region: each(1, 100))
-  trial.run(500)
-}
-
-test "a random program with large objects keeps every rule" (seed: Int, is_tight: Bool) {
-  shapes: List<(Size, Size)> = [
-    (1, 0),
-    (1, 0),
-    (2, 1),
-    (6, 40),
-    (3, 100),
-    (5, 200),
-    (515, 0),
-    (3, 1100),
-  ]
-  var trial = Trial.new(seed, if is_tight { 12 } else { 1000 }, each(Marking.all), shapes)
-  trial.heap.routine = RoutineCollector.new(pages_per_region: each(1, 3, 100))
-  trial.run(200)
-}
-
-test "a random program keeps every rule between the steps of its passes" (
-  seed: Int,
-  is_tight: Bool,
-) {
-  shapes: List<(Size, Size)> = [
-    (1, 0),
-    (2, 1),
-    (3, 100),
-    (2, 200),
-    (2, 400),
-    each((1, 400), (3, 600)),
-  ]
-  var trial = Trial.new(seed, if is_tight { 12 } else { 1000 }, :bookmarking, shapes)
-  trial.heap.routine = RoutineCollector.new(pages_per_region: 2)
-  trial.step_percent = each(3, 15)
-  trial.run(600)
-}
-
-test "a random program that shelves keeps every rule" (seed: Int, is_tight: Bool) {
-  shapes: List<(Size, Size)> = [(1, 0), (2, 3), (3, 100), (2, 400), (515, 0), (3, 1100)]
-  marking = each(Marking.all)
-  var trial = Trial.new(seed, if is_tight { 12 } else { 1000 }, marking, shapes)
-  trial.shelve_percent = 10
-  if marking is :bookmarking { trial.step_percent = 15 }
-  trial.run(400)
 }
 
 // A random program that runs on the heap and on the plain one together.
