@@ -19,66 +19,6 @@ pub fn set_pages_per_region(edit heap: Heap, pages: Size) {
   heap.routine = RoutineCollector.new(pages)
 }
 
-test "objects keep their contents through swap" {
-  var heap = Heap.new(ram_pages: 1)
-  first = block(edit heap)
-  heap.set_word(first, 399, u64.max_value())
-  second = block(edit heap)
-  heap.set_ref(second, 1, first)
-  expect heap.get_ref(second, 0) is none and heap.get_ref(second, 1) == first
-  expect heap.has(first) and heap.stats().faults == 0
-
-  expect heap.get_word(first, 399) == u64.max_value() and heap.get_word(first, 0) == 0
-  expect heap.shape(first) == Shape { refs: 2, words: 400 }
-  expect heap.stats() is Stats { faults: 1, swap_outs: 2, resident_pages: 1, swapped_pages: 1, .. }
-}
-
-test "allocation reads swap only when the heap can't grow" {
-  var heap = Heap.new(ram_pages: 1, heap_pages: each(2, 3))
-  _ = heap.allocate(words: 1)
-  _ = block(edit heap)
-  _ = heap.allocate(words: 1)
-  expect heap.stats().faults == if heap.heap_pages == 2 { 1 } else { 0 }
-  expect block(edit heap) fails OutOfMemory { .. }
-}
-
-test "a word can't be used as a reference, or reach the next object" {
-  (index, is_word) = (each(-1, 0, 1), each(true, false))
-  message = panic_of(() => {
-    var heap = Heap.new(ram_pages: 4)
-    ref = heap.allocate(1, 1)
-    if is_word { heap.set_word(ref, index, 7) } else { _ = heap.get_ref(ref, index) }
-  })
-
-  expect (message is none) == (index == 0)
-}
-
-test "a cycle lives until its last root is gone" {
-  var heap = Heap.new(ram_pages: each(1, 4))
-  (a, b) = (block(edit heap), block(edit heap))
-  heap.set_ref(a, 0, b)
-  heap.set_ref(b, 0, a)
-  for _ in 0..2 { heap.root(a) }
-  heap.unroot(a)
-  heap.collect_fully()
-  expect heap.has(a) and heap.has(b)
-
-  heap.unroot(a)
-  heap.collect_fully()
-  expect heap.stats() is Stats { objects: 0, swapped_pages: 0, .. }
-}
-
-test "empty pages are offered until there are none left" {
-  var heap = Heap.new(ram_pages: 4)
-  for _ in 0..2 { heap.root(block(edit heap)) }
-  for _ in 0..2 { _ = block(edit heap) }
-  heap.collect_fully()
-  heap.set_ram_pages(2)
-  expect heap.stats() is Stats { empty_pages_offered: 2, swap_outs: 0, .. }
-  heap.set_ram_pages(1)
-  expect heap.stats() is Stats { empty_pages_offered: 2, swap_outs: 1, .. }
-}
-
 test "a freed object isn't mistaken for the one that takes its cell, which starts blank" {
   var heap = Heap.new(ram_pages: 1)
   heap.collections = each(0, 0xffff_fffe)
@@ -89,112 +29,6 @@ test "a freed object isn't mistaken for the one that takes its cell, which start
   heir = heap.allocate(1, 1)
   expect heir.link.cell == gone.link.cell and heap.has(heir) and not heap.has(gone)
   expect heap.get_ref(heir, 0) is none and heap.get_word(heir, 0) == 0
-}
-
-type Misuse = write_freed | store_freed | root_freed | shelve_freed | unroot_other
-
-test "a misused reference is caught before it can damage the heap" {
-  misuse = each(Misuse.all)
-  message = panic_of(() => {
-    var heap = Heap.new(ram_pages: 4)
-    gone = heap.allocate(1, 1)
-    heap.collect_fully()
-    heir = heap.allocate(1, 1)
-    match misuse {
-      :write_freed => heap.set_word(gone, 0, 1)
-      :store_freed => heap.set_ref(heir, 0, gone)
-      :root_freed => heap.root(gone)
-      :shelve_freed => heap.shelve(gone)
-      :unroot_other => heap.unroot(heir)
-    }
-  })
-
-  expect message is not none
-}
-
-// Swaps out everything but these objects' pages, and leaves RAM to spare.
-fn Heap.keep_in_ram(edit self, refs: [Ref]) {
-  @set_ram_pages(1)
-  _ = @shape(refs[0])
-  @set_ram_pages(100)
-  for ref in refs { _ = @shape(ref) }
-}
-
-test "an object stays until the last page that bookmarked it has returned" {
-  var heap = Heap.new(ram_pages: 3)
-  (a, b, target) = (block(edit heap), block(edit heap), block(edit heap))
-  for holder in [a, b] { heap.set_ref(holder, 0, target) }
-  heap.keep_in_ram([target])
-  for returned, holder in [a, b] {
-    heap.collect()
-    expect heap.has(target) and heap.bookmarks(target) == 2 - returned
-    expect heap.get_ref(holder, 0) == target
-  }
-
-  heap.collect()
-  expect heap.stats() is Stats { objects: 0, collection_faults: 0, .. }
-}
-
-test "a path through swap keeps its far end alive, and only ordinary marking reads it" {
-  marking = each(Marking.all)
-  var heap = Heap.new(ram_pages: 5, marking: marking), chain: List<Ref> = [block(edit heap)]
-  heap.root(chain[0])
-  for at in 0..3 {
-    chain.push(block(edit heap))
-    heap.set_ref(chain[at], 0, chain[at + 1])
-  }
-
-  garbage = block(edit heap)
-  heap.keep_in_ram([chain[0], chain[2], chain[3], garbage])
-  heap.collect()
-  expect chain.all(ref => heap.has(ref)) and not heap.has(garbage)
-  expect heap.stats().collection_faults == if marking is :ordinary { 1 } else { 0 }
-}
-
-test "a dead cycle through swap waits for a full collection, which leaves no bookmark behind" {
-  var heap = Heap.new(ram_pages: 1)
-  (a, b) = (block(edit heap), block(edit heap))
-  heap.set_ref(a, 0, b)
-  heap.set_ref(b, 0, a)
-  heap.collect()
-  expect heap.has(a) and heap.has(b)
-
-  heap.collect_fully()
-  expect heap.stats() is Stats { objects: 0, swapped_pages: 0, .. }
-  for _ in 0..2 {
-    heir = block(edit heap)
-    expect heap.bookmarks(heir) == 0
-  }
-}
-
-test "a full collection doesn't write garbage back to swap" {
-  var heap = Heap.new(ram_pages: 2)
-  for _ in 0..10 { _ = block(edit heap) }
-  heap.collect_fully()
-  expect heap.stats() is Stats { objects: 0, swap_outs: 8, empty_pages_offered: 8, .. }
-}
-
-// The proofs say what a routine collection keeps, and not what it frees.
-test "a collection tells each cell from its neighbors, at every size" {
-  for slots in 1..=511 {
-    var heap = Heap.new(ram_pages: 8)
-    objects =
-      List.filled_by(2 * (512 / (slots + 1).round_up(2)) + 1, _ => heap.allocate(1, slots - 1))
-    heap.root(objects[0])
-    for at in 2..objects.size by 2 { heap.set_ref(objects[at - 2], 0, objects[at]) }
-    heap.collect()
-    for at, ref in objects { expect heap.has(ref) == (at % 2 == 0) }
-  }
-}
-
-test "data that looks like a reference keeps nothing alive" {
-  var heap = Heap.new(ram_pages: 2)
-  (holder, target) = (block(edit heap), block(edit heap))
-  heap.root(holder)
-  heap.set_word(holder, 0, target.link.encode())
-  if each(true, false) { heap.keep_in_ram([target]) }
-  heap.collect()
-  expect not heap.has(target)
 }
 
 test "every slot of a large object is its own, at each size where the layout changes" {
@@ -381,49 +215,4 @@ test "garbage in RAM never keeps a program refused, if it collects when that's d
   collections = heap.stats().collections
   heap.collect_if_due()
   expect heap.stats().collections == collections
-}
-
-test "the room on a page is used again once it has returned" {
-  var heap = Heap.new(ram_pages: 1)
-  (small, other) = (heap.allocate(), block(edit heap))
-  heap.keep_in_ram([other, small])
-  _ = heap.allocate()
-  expect heap.stats().resident_pages == 2
-}
-
-// Otherwise the report would favor bookmarking, since a real kernel can't tell who used a page.
-test "a page that a routine collection has scanned counts as lately used" {
-  var heap = Heap.new(ram_pages: 3)
-  objects = List.filled_by(4, _ => block(edit heap))
-  for ref in objects { heap.root(ref) }
-  _ = heap.shape(objects[1])
-  is_scanned = each(true, false)
-  if is_scanned { heap.collect() }
-  heap.set_ram_pages(2)
-  expect heap.is_resident(objects[2]) == is_scanned
-}
-
-test "marking that fans out between regions keeps just what's reached" {
-  var heap = Heap.new(ram_pages: 1000)
-  heap.routine = RoutineCollector.new(pages_per_region: 1)
-
-  // A list leads to a table, whose entries are more than one thread marks alone.
-  entries = heap.allocate(refs: 5000)
-  var head = copy entries, dead = List<Ref>()
-  for index in 0..5000 {
-    (entry, leaf) = (heap.allocate(refs: 1), heap.allocate(words: 5))
-    heap.set_ref(entries, index, entry)
-    heap.set_ref(entry, 0, leaf)
-    if index % 100 == 0 {
-      next = replace(edit head, heap.allocate(1, index / 10))
-      heap.set_ref(head, 0, next)
-      dead.push(heap.allocate(refs: 1))
-      heap.set_ref(dead[dead.size - 1], 0, leaf)
-    }
-  }
-
-  heap.root(head)
-  objects = heap.stats().objects
-  heap.collect()
-  expect heap.stats().objects == objects - dead.size and not dead.any(ref => heap.has(ref))
 }

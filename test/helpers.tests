@@ -35,6 +35,14 @@ pub fn check_blocks(edit heap: Heap, blocks: [Ref], after_last: Ref?) {
   }
 }
 
+// Swaps out everything but these objects' pages, and leaves RAM to spare.
+pub fn keep_in_ram(edit heap: Heap, refs: [Ref]) {
+  heap.set_ram_pages(1)
+  _ = heap.shape(refs[0])
+  heap.set_ram_pages(100)
+  for ref in refs { _ = heap.shape(ref) }
+}
+
 // What a server does after each request.
 pub fn pace(edit heap: Heap) {
   heap.collect_if_due()
