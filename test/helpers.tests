@@ -1,5 +1,6 @@
-// What the tests share: the objects that their cases are made of, and a way to catch a panic.
-import bookmark { Heap, OutOfMemory, Ref }
+// What the tests share: the objects that their cases are made of, checked steps, and a way to catch
+// a panic.
+import bookmark { Budget, Heap, OutOfMemory, Ref }
 import runtime
 import sim
 import tasks
@@ -41,6 +42,26 @@ pub fn keep_in_ram(edit heap: Heap, refs: [Ref]) {
   _ = heap.shape(refs[0])
   heap.set_ram_pages(100)
   for ref in refs { _ = heap.shape(ref) }
+}
+
+// Takes a step, which has to use its whole budget unless it ends the pass.
+pub fn step(edit heap: Heap, budget: Budget) -> Bool {
+  before = heap.stats()
+  is_under_way = heap.step(budget)
+  faults = heap.stats().faults - before.faults
+  expect if is_under_way { faults == budget } else { faults <= budget }
+  expect heap.stats().pass_faults == before.pass_faults + faults
+  is_under_way
+}
+
+pub fn finish_pass(edit heap: Heap, budget: Budget) {
+  while step(edit heap, budget) {}
+}
+
+pub fn check_no_pass_due(edit heap: Heap) {
+  before = heap.stats()
+  expect not heap.step_if_due(1000)
+  expect heap.stats() == before
 }
 
 // What a server does after each request.

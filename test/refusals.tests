@@ -1,7 +1,123 @@
-// What a refusal makes due, as a caller sees it.
-import bookmark { Heap, OutOfMemory, Ref, Stats }
+// When an object is refused, and what that makes due.
+import bookmark { Heap, Marking, OutOfMemory, PageCount, Ref, Stats }
 import random
-import ./helpers { block, pace }
+import ./helpers { block, check_no_pass_due, list_of, pace, ring_of }
+
+test "an object that can't fit is refused, and loses the heap no room" {
+  var heap = Heap.new(ram_pages: 2, heap_pages: 4)
+  slots = each(1022, 1 << 56)
+  message = {
+    _ = heap.allocate(slots, slots)
+    "it fit"
+  } catch e {
+    "{e}"
+  }
+
+  expect message == "the heap has no room within its limit, heap_pages = 4"
+  expect heap.allocate(words: 3 * 511) succeeds
+}
+
+test "a large object's last part leaves the last page to its spine" {
+  var heap = Heap.new(ram_pages: each(3, 1), heap_pages: 3)
+
+  // This page has room for the last part. The first part and the spine need one each.
+  _ = heap.allocate(words: 1)
+  expect heap.allocate(words: 512) succeeds
+}
+
+// A large object, and some earlier ones whose pages may have room for its last part or its spines.
+data Squeeze { earlier: List<Size>, slots: Size, ram_pages: PageCount }
+
+fn Squeeze.draw(seed: Int) -> Squeeze {
+  var rng = random.new(seed)
+  sizes: List<Size> = [0, 1, 4, 5, 150, 200, 511]
+  whole_parts = [1, 2, 150, 200, 508, 509, 510, 659, 709, 1018][rng.below(10)]
+  Squeeze {
+    earlier: List.filled_by(rng.below(10), _ => sizes[rng.below(sizes.size)]),
+    slots: whole_parts * 511 + sizes[rng.below(sizes.size)],
+    ram_pages: [1, 2, 4, 2000][rng.below(4)],
+  }
+}
+
+fn Squeeze.heap(self, ram_pages: PageCount, heap_pages: PageCount) -> Heap {
+  var heap = Heap.new(2000, heap_pages)
+  for words in @earlier { _ = heap.allocate(words: words) }
+  heap.set_ram_pages(ram_pages)
+  heap
+}
+
+// How many pages they all take where nothing is short, and nothing is in swap.
+fn Squeeze.pages(self) -> Int {
+  var heap = @heap(2000, 2000)
+  _ = heap.allocate(words: @slots)
+  heap.stats().resident_pages
+}
+
+test "an object fits in a heap that has just enough pages, whichever are in swap" (seed: Int) {
+  squeeze = Squeeze.draw(seed)
+  var heap = squeeze.heap(squeeze.ram_pages, squeeze.pages() + each(0, 1))
+  expect heap.shape(heap.allocate(words: squeeze.slots)).words == squeeze.slots
+}
+
+test "an object is refused by a heap that's a page short, which stays as it was" (seed: Int) {
+  squeeze = Squeeze.draw(seed)
+  var heap = squeeze.heap(squeeze.ram_pages, squeeze.pages())
+  _ = block(edit heap)
+  before = heap.stats()
+  expect heap.allocate(words: squeeze.slots) fails OutOfMemory { .. }
+  expect heap.stats() == before
+}
+
+test "garbage in RAM never keeps a program refused, if it collects when that's due" (seed: Int) {
+  var rng = random.new(seed)
+  (kept, words) = (rng.below(40), rng.below(1200))
+  heap_pages = kept + 4 + rng.below(10)
+  var heap = Heap.new(heap_pages * (1 + rng.below(8)), heap_pages, each(Marking.all))
+  for _ in 0..kept { heap.root(block(edit heap)) }
+  for _ in 0..200 {
+    _ = heap.allocate(words: words) catch OutOfMemory(_) {
+      heap.collect_if_due()
+      expect heap.allocate(words: words) succeeds
+    }
+
+    heap.collect_if_due()
+  }
+
+  // One refusal is worth one collection.
+  collections = heap.stats().collections
+  heap.collect_if_due()
+  expect heap.stats().collections == collections
+}
+
+test "a refusal makes a pass due, which makes room" {
+  var heap = Heap.new(ram_pages: 8, heap_pages: 10)
+  _ = ring_of(edit heap, 10)
+  check_no_pass_due(edit heap)
+  expect block(edit heap, 10) fails OutOfMemory { .. }
+
+  // A routine collection can't make room here, and leaves the pass due.
+  collects = each(true, false)
+  if collects { heap.collect_if_due() }
+  while heap.step_if_due(1) {}
+  expect heap.stats() is Stats { objects: 0, swapped_pages: 0, passes: 1, .. }
+  expect heap.stats().collections == Int(collects)
+  expect block(edit heap, 10) succeeds
+}
+
+test "a refusal is answered by the next pass or full collection to begin, once swap has a page" {
+  var heap = Heap.new(ram_pages: 10, heap_pages: 10)
+  heap.root(list_of(edit heap, 10)[0])
+  expect heap.allocate(words: each(400, 4000)) fails OutOfMemory { .. }
+  check_no_pass_due(edit heap)
+  heap.set_ram_pages(8)
+  expect heap.step_if_due(0)
+
+  expect block(edit heap, 10) fails OutOfMemory { .. }
+  is_canceled = each(true, false)
+  if is_canceled { heap.collect_fully() }
+  for _ in 0..3 { heap.step_if_due(1000) }
+  expect heap.stats().passes == if is_canceled { 0 } else { 2 }
+}
 
 test "a server that's asked for what could never fit stays out of its swap" {
   var asked = Heap.new(ram_pages: 8192), head: Ref? = none

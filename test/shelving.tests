@@ -1,5 +1,8 @@
-// Shelving, as a caller sees it.
-import bookmark { Heap, Marking, Ref, Stats }
+// Shelving: what it sends to swap, and what becomes of that.
+import bookmark { Heap, Marking, Ref, Stats, cell_of, memory_of, page_states }
+import random
+import /heap/memory { Address, Page, page_of }
+import /heap/object { Header }
 import ./helpers { block, check_blocks, list_of, ring_of }
 
 fn rooted_blocks(edit heap: Heap, count: Size) -> List<Ref> {
@@ -199,5 +202,45 @@ test "shelved pages count toward a pass being due" {
     heap.shelve(ref)
     heap.step_if_due(1000)
     expect heap.stats().passes == Int(number == 4)
+  }
+}
+
+// The pages of an object and its parts, as its spines give them, wherever those are.
+fn pages_under(heap: Heap, cell: Address) -> List<Page> {
+  header = Header.decode(memory_of(heap).peek(cell))
+  var pages: List<Page> = [page_of(cell)]
+  if not header.is_spine { return pages }
+  for at in 1..=header.refs {
+    pages.append(pages_under(heap, object.cell_in(memory_of(heap).peek(cell + at))))
+  }
+
+  pages
+}
+
+// Most of these sizes give a spine or a last part that shares a page with the others.
+test "shelving sends just an object's pages, whatever sent some of them before" (seed: Int) {
+  sizes: List<Size> = [5, 7, 7, 511 + 7, 3 * 511, 2000, 2000, 511 * 513, 511 * 512 + 7]
+  var heap = Heap.new(2000, marking: each(Marking.all)), rng = random.new(seed), held = List<Ref>()
+  for _ in 0..30 {
+    held.push(heap.allocate(words: sizes[rng.below(sizes.size)]))
+    heap.root(held[held.size - 1])
+    ref = copy held[rng.below(held.size)]
+    match rng.below(5) {
+      0 => heap.set_ram_pages(1 + rng.below(2000))
+      1 => _ = heap.get_word(ref, rng.below(heap.shape(ref).words))
+      2 => heap.step(rng.below(2000))
+      3 => heap.collect()
+      else => {}
+    }
+
+    (pages, states) = (Set.of(pages_under(heap, cell_of(ref))), page_states(heap))
+    faults = heap.stats().faults
+    heap.shelve(ref)
+    expect heap.stats().faults == faults
+    for page, state in page_states(heap) {
+      expect (state is :swapped) == (states[page] is :swapped or pages.has(page))
+    }
+
+    if rng.below(2) == 0 { heap.unroot(held.swap_remove(rng.below(held.size))) }
   }
 }

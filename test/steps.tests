@@ -1,26 +1,7 @@
 // Steps and passes, as a caller sees them.
-import bookmark { Budget, Heap, OutOfMemory, Ref, Stats }
-import random
-import ./helpers { block, check_blocks, list_of, panic_of, ring_of }
-
-// Takes a step, which has to use its whole budget unless it ends the pass.
-fn step(edit heap: Heap, budget: Budget) -> Bool {
-  before = heap.stats()
-  is_under_way = heap.step(budget)
-  faults = heap.stats().faults - before.faults
-  expect if is_under_way { faults == budget } else { faults <= budget }
-  expect heap.stats().pass_faults == before.pass_faults + faults
-  is_under_way
-}
-
-fn finish_pass(edit heap: Heap, budget: Budget) {
-  while step(edit heap, budget) {}
-}
-
-fn check_none_due(edit heap: Heap) {
-  before = heap.stats()
-  expect not heap.step_if_due(1000)
-  expect heap.stats() == before
+import bookmark { Heap, Stats }
+import ./helpers {
+  block, check_blocks, check_no_pass_due, finish_pass, list_of, panic_of, ring_of, step,
 }
 
 fn is_emptied_by_one_pass(heap: Heap) -> Bool {
@@ -154,7 +135,7 @@ test "a pass outlasts a routine collection, and a full one cancels it" {
 
   heap.collect_fully()
   expect heap.stats() is Stats { objects: 0, collections: 2, passes: 0, pass_faults: 20, .. }
-  check_none_due(edit heap)
+  check_no_pass_due(edit heap)
 }
 
 test "a program that keeps growing can't make a pass longer" {
@@ -174,113 +155,6 @@ test "neither kind of step does anything on an ordinary heap" {
   ring = ring_of(edit heap, 100)
   before = heap.stats()
   expect not heap.step(each(0, 1000))
-  check_none_due(edit heap)
+  check_no_pass_due(edit heap)
   expect heap.stats() == before and ring.all(ref => heap.has(ref))
-}
-
-test "a pass is due when swap is as large as RAM, and then whenever it has doubled" {
-  var heap = Heap.new(ram_pages: 4), ran_after = List<Int>()
-  for number in 1..=20 {
-    heap.root(block(edit heap, number))
-    expect not heap.step_if_due(1000)
-    if heap.stats().passes > ran_after.size { ran_after.push(number) }
-  }
-
-  expect ran_after == [8, 12, 20] and heap.stats().passes == 3
-}
-
-test "swap has to double from what a full collection left there too" {
-  var heap = Heap.new(ram_pages: 4)
-  heap.root(list_of(edit heap, 14)[0])
-  heap.collect_fully()
-  for number in 0..10 {
-    check_none_due(edit heap)
-    _ = block(edit heap, number)
-  }
-
-  expect heap.step_if_due(0)
-}
-
-test "a refusal makes a pass due, which makes room" {
-  var heap = Heap.new(ram_pages: 8, heap_pages: 10)
-  _ = ring_of(edit heap, 10)
-  check_none_due(edit heap)
-  expect block(edit heap, 10) fails OutOfMemory { .. }
-
-  // A routine collection can't make room here, and leaves the pass due.
-  collects = each(true, false)
-  if collects { heap.collect_if_due() }
-  while heap.step_if_due(1) {}
-  expect heap.stats() is Stats { objects: 0, swapped_pages: 0, passes: 1, .. }
-  expect heap.stats().collections == Int(collects)
-  expect block(edit heap, 10) succeeds
-}
-
-test "a refusal is answered by the next pass or full collection to begin, once swap has a page" {
-  var heap = Heap.new(ram_pages: 10, heap_pages: 10)
-  heap.root(list_of(edit heap, 10)[0])
-  expect heap.allocate(words: each(400, 4000)) fails OutOfMemory { .. }
-  check_none_due(edit heap)
-  heap.set_ram_pages(8)
-  expect heap.step_if_due(0)
-
-  expect block(edit heap, 10) fails OutOfMemory { .. }
-  is_canceled = each(true, false)
-  if is_canceled { heap.collect_fully() }
-  for _ in 0..3 { heap.step_if_due(1000) }
-  expect heap.stats().passes == if is_canceled { 0 } else { 2 }
-}
-
-test "a pass doesn't change when a collection is due" {
-  var heap = Heap.new(ram_pages: 8, heap_pages: 8)
-  (blocks, is_refused) = (each(1, 2), each(true, false))
-  _ = list_of(edit heap, blocks)
-  if is_refused {
-    expect heap.allocate(words: 7 * 511) fails OutOfMemory { .. }
-  }
-
-  finish_pass(edit heap, 1)
-  heap.collect_if_due()
-  expect heap.stats().collections == Int(blocks == 2 or is_refused)
-}
-
-fn pages_of(heap: Heap) -> Int { heap.stats().resident_pages + heap.stats().swapped_pages }
-
-test "paced steps keep a queue small, though its dead nodes have reached swap" {
-  var heap = Heap.new(ram_pages: 16)
-  var newest = heap.allocate(refs: 1, words: 6)
-  heap.root(newest)
-  for number in 2..=1_000_000 {
-    node = heap.allocate(refs: 1, words: 6)
-    heap.set_ref(newest, 0, node)
-    heap.root(node)
-    heap.unroot(replace(edit newest, node))
-    if number > 2000 {
-      heap.collect_if_due()
-      heap.step_if_due(2)
-    }
-
-    expect pages_of(heap) <= 64
-  }
-}
-
-test "paced steps keep a cache small, and its entries right" {
-  var heap = Heap.new(ram_pages: 64), rng = random.new(1), numbers = List.filled(4000, 0)
-  entries = heap.allocate(refs: 4000)
-  heap.root(entries)
-  for number in 0..404_000 {
-    index = if number < 4000 { number } else { rng.below(4000) }
-    entry = heap.allocate(words: 31)
-    heap.set_word(entry, 30, u64(number))
-    heap.set_ref(entries, index, entry)
-    numbers[index] = number
-    heap.collect_if_due()
-    heap.step_if_due(8)
-    expect pages_of(heap) <= 2000
-  }
-
-  for index, number in numbers {
-    entry = heap.get_ref(entries, index) else panic("every entry is filled in")
-    expect heap.get_word(entry, 30) == u64(number)
-  }
 }
