@@ -1,5 +1,5 @@
 import ./bookmark { OutOfMemory }
-import ./test/helpers { block, panic_of, ring_of }
+import ./test/helpers { block, pace, panic_of, ring_of }
 
 // With one page of RAM, each change of page is a fault, so these figures can be counted by hand.
 test "the report on a chain of three pages, with RAM for one" {
@@ -84,6 +84,25 @@ test "the two are alike when nothing is swapped" {
 
   expect report.bookmarking == report.ordinary
   expect report.ordinary is Stats { faults: 0, empty_pages_offered: 1, objects: 1, .. }
+}
+
+test "the report on a log that's ten times the size of RAM" {
+  report = compare(16, (edit heap) => {
+    log = heap.allocate(refs: 1)
+    heap.root(log)
+    for number in 0..10_240 {
+      entry = heap.allocate(refs: 1, words: 6)
+      heap.set_word(entry, 0, u64(number))
+      heap.set_ref(entry, 0, heap.get_ref(log, 0))
+      heap.set_ref(log, 0, entry)
+      pace(edit heap)
+    }
+  })
+
+  expect report.bookmarking
+    is Stats { collections: 40, passes: 4, faults: 260, objects: 10_241, .. }
+  expect report.ordinary is Stats { collections: 40, passes: 0, faults: 3116, objects: 10_241, .. }
+  expect report.bookmarking.swapped_pages == 156
 }
 
 type GaveUp { faults: Int }

@@ -1,7 +1,7 @@
 // When collections and passes come due, and that running them then keeps a heap small.
 import bookmark { Heap, Marking, OutOfMemory, Stats }
 import random
-import ./helpers { block, check_no_pass_due, finish_pass, list_of }
+import ./helpers { block, check_no_pass_due, finish_pass, list_of, pace }
 
 test "short-lived objects never reach swap if collections run when they're due" {
   var heap = Heap.new(ram_pages: 8, marking: each(Marking.all))
@@ -55,6 +55,20 @@ test "a pass doesn't change when a collection is due" {
   finish_pass(edit heap, 1)
   heap.collect_if_due()
   expect heap.stats().collections == Int(blocks == 2 or is_refused)
+}
+
+test "what's due follows the RAM" {
+  var heap = Heap.new(ram_pages: 4)
+  for _ in 0..8 { heap.root(block(edit heap)) }
+  heap.set_ram_pages(33)
+  pace(edit heap)
+  expect heap.stats() is Stats { collections: 0, passes: 0, faults: 0, swapped_pages: 4, .. }
+  heap.set_ram_pages(32)
+  pace(edit heap)
+  expect heap.stats() is Stats { collections: 1, passes: 0, faults: 0, .. }
+  heap.set_ram_pages(4)
+  pace(edit heap)
+  expect heap.stats() is Stats { collections: 1, passes: 1, faults: 4, .. }
 }
 
 fn pages_of(heap: Heap) -> Int { heap.stats().resident_pages + heap.stats().swapped_pages }

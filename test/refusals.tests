@@ -182,3 +182,17 @@ test "a refusal changes what's due just if a new heap would accept the object" (
     expect heap.stats().passes == Int((could_fit or was_due) and heap_pages > 1)
   }
 }
+
+test "objects with nothing in them fill a page, whose room is only for their own size" {
+  var heap = Heap.new(ram_pages: 1, heap_pages: 1)
+  objects = List.filled_by(256, _ => heap.allocate())
+  for ref in objects { heap.root(ref) }
+  expect heap.allocate() fails OutOfMemory { .. }
+
+  heap.unroot(objects[100])
+  heap.collect_if_due()
+  expect heap.stats().objects == 255
+  expect heap.allocate(words: 2) fails OutOfMemory { .. }
+  expect heap.allocate(words: 1) succeeds
+  expect heap.allocate() fails OutOfMemory { .. }
+}

@@ -244,3 +244,18 @@ test "shelving sends just an object's pages, whatever sent some of them before" 
     if rng.below(2) == 0 { heap.unroot(held.swap_remove(rng.below(held.size))) }
   }
 }
+
+test "the heir of a large object's spine doesn't take the pages of its parts to swap" {
+  var heap = Heap.new(ram_pages: 16)
+  heap.root(heap.allocate(words: 6))
+  large = heap.allocate(words: 2000)
+  heap.collect()
+  blocks = rooted_blocks(edit heap, 4)
+  heir = heap.allocate(words: 6)
+  heap.root(heir)
+  expect cell_of(heir) == cell_of(large) and heap.stats().resident_pages == 5
+
+  heap.shelve(heir)
+  expect heap.stats() is Stats { swap_outs: 1, empty_pages_offered: 0, .. }
+  expect not_resident(heap, blocks).is_empty()
+}

@@ -158,3 +158,28 @@ test "neither kind of step does anything on an ordinary heap" {
   check_no_pass_due(edit heap)
   expect heap.stats() == before and ring.all(ref => heap.has(ref))
 }
+
+test "a full collection frees what the pass that it cancels had reached" {
+  var heap = Heap.new(ram_pages: 4)
+  blocks = list_of(edit heap, 10)
+  heap.root(blocks[0])
+  expect step(edit heap, 3)
+  heap.unroot(blocks[0])
+  heap.collect_fully()
+  expect heap.stats() is Stats { objects: 0, swapped_pages: 0, passes: 0, pass_faults: 3, .. }
+}
+
+test "a pass keeps what's made while it runs, but not garbage that's read or written" {
+  var heap = Heap.new(ram_pages: 4)
+  heap.root(list_of(edit heap, 10)[0])
+  garbage = block(edit heap)
+  expect step(edit heap, 1)
+  heap.set_word(garbage, 0, 7)
+  expect heap.get_word(garbage, 0) == 7
+  new = block(edit heap)
+  expect not step(edit heap, 1000)
+  expect not heap.has(garbage) and heap.has(new) and heap.stats().objects == 11
+
+  expect not step(edit heap, 1000)
+  expect not heap.has(new) and heap.stats().objects == 10
+}
