@@ -14,7 +14,7 @@ import ./heap/object {
 }
 import ./heap/routine { RoutineCollector }
 import ./heap/space { CellSize, ObjectSize, cell_size_for }
-import ./heap/tally { Tally }
+import ./heap/roots { Roots }
 
 // Only the test for a stale reference looks at a page without using it, so no fault goes uncounted.
 claim never uses Memory.peek except [Heap.has]
@@ -78,7 +78,7 @@ pub type Heap {
   memory: Memory,
   ledger: Ledger,
   routine: RoutineCollector,
-  roots: Tally,
+  roots: Roots,
   collections: Size = 0,
   collection_faults: Int = 0,
   words_since_collection: Int = 0,
@@ -100,10 +100,10 @@ pub type Heap {
   // swapped page is counted, and each count is just the number of references on counted pages.
   claim @memory.agrees_with(@ledger)
   // Each root is an object, so none is on a page that collections skip.
-  claim links.has_all(@ledger.space.live, @roots.counted)
+  claim links.has_all(@ledger.space.live, @roots.cells)
   // Whatever the program does between steps, a pass's marks miss nothing that it could reach.
   claim if @pass is some(pass) {
-    pass.is_sound(@memory.contents(), @ledger.space.live, @roots.counted)
+    pass.is_sound(@memory.contents(), @ledger.space.live, @roots.cells)
   }
   // Only a step declares an object gone.
   claim every method except [step, step_if_due] { @has_no_more_gone_than(old self) }
@@ -141,7 +141,7 @@ pub fn Heap.new(
     memory: Memory.new(ram_pages),
     ledger: Ledger.new(marking),
     routine: RoutineCollector.new(),
-    roots: Tally.new(),
+    roots: Roots.new(),
   }
 }
 
@@ -243,7 +243,7 @@ pub fn Heap.root(edit self, ref: Ref) {
 
   cell = @cell_of(ref)
   if edit @pass is some(pass) { pass.keep(cell) }
-  @roots.increment(cell)
+  @roots.add(cell)
 }
 
 pub fn Heap.unroot(edit self, ref: Ref) {
@@ -251,7 +251,7 @@ pub fn Heap.unroot(edit self, ref: Ref) {
 
   cell = @cell_of(ref)
   if @roots.count(cell) == 0 { panic("this object isn't a root") }
-  @roots.decrement(cell)
+  @roots.remove(cell)
 }
 
 // Sends each of an object's pages that's in RAM to swap, with all that shares it. As before any
@@ -321,7 +321,7 @@ pub fn Heap.collect(edit self) {
   }
 
   if @ledger.marking is :ordinary { return @collect_fully() }
-  @routine.collect(edit @memory, edit @ledger, @roots.counted)
+  @routine.collect(edit @memory, edit @ledger, @roots.cells)
   proof {
     links.same_swap_same_bookmarks(@memory, @ledger.space.live, old @memory, old @ledger.space.live)
     ledger.swap_points_at_objects(@ledger, @memory)
@@ -348,13 +348,13 @@ pub fn Heap.collect_fully(edit self) {
   claim @has_kept_what_is_held(old self)
 
   // And nothing else is.
-  claim links.has_no_garbage((old @memory).contents(), @roots.counted, @ledger.space.live)
+  claim links.has_no_garbage((old @memory).contents(), @roots.cells, @ledger.space.live)
 
   faults_before = @memory.traffic.faults
   if @pass.take() is some(pass) { @spare_marks = pass.into_marks() }
   @has_refused_since_pass = false
   @routine.free_scratch()
-  collector.collect_all(edit @memory, edit @ledger, @roots.counted, edit @spare_marks)
+  collector.collect_all(edit @memory, edit @ledger, @roots.cells, edit @spare_marks)
   @collection_faults += @memory.traffic.faults - faults_before
   @pages_left_in_swap = @memory.swapped_pages
   @count_collection()
@@ -469,7 +469,7 @@ spec fn Heap.bookmarks_of(self, cell: Cell) -> Int {
 spec fn Heap.has_kept_what_is_held(self, before: Heap) -> Bool {
   (was, had) = (before.memory.contents(), before.ledger.space)
   identical(@roots, before.roots)
-    and links.keeps_what_is_held(was, @roots.counted, had.live, @ledger.space.live)
+    and links.keeps_what_is_held(was, @roots.cells, had.live, @ledger.space.live)
     and links.keeps_contents(was, had, @memory.contents(), @ledger.space)
 }
 
@@ -478,7 +478,7 @@ spec fn Heap.has_kept_what_is_held(self, before: Heap) -> Bool {
 spec fn Heap.has_kept_what_is_needed(self, before: Heap) -> Bool {
   (was, now, had) = (before.memory.contents(), @memory.contents(), before.ledger.space)
   (every root: Cell {
-    if @roots.counted.has(root) and had.live.has(root) { @is_there(root) }
+    if @roots.cells.has(root) and had.live.has(root) { @is_there(root) }
   })
     and (every holder: Cell {
       every target: Cell {
@@ -562,7 +562,7 @@ fn Heap.is_pass_due(self) -> Bool {
 fn Heap.begin_pass(edit self) -> Pass {
   @has_refused_since_pass = false
   @passes_begun += 1
-  Pass.new(@memory, @roots.counted, edit @spare_marks)
+  Pass.new(@memory, @roots.cells, edit @spare_marks)
 }
 
 fn Heap.end_pass(edit self, take pass: Pass) {
@@ -594,7 +594,7 @@ inline fn Heap.allocate_cell(edit self, refs: SlotCount, words: SlotCount, is_sp
   spec blank = @memory
   mutator.write_header(edit @memory, @ledger, cell, Header { stamp, refs, words, is_spine })
   proof if @pass is some(pass) {
-    collector.outlasts_allocation(pass, @roots.counted, blank, @ledger, @memory, @ledger)
+    collector.outlasts_allocation(pass, @roots.cells, blank, @ledger, @memory, @ledger)
   }
 
   Ref { link: Link { cell: u32(cell), stamp } }
@@ -631,7 +631,7 @@ inline fn Heap.take_from_run(edit self, size: CellSize) -> Cell? {
 
   cell = mutator.take_from_run(@memory, edit @ledger, size)
   proof if @pass is some(pass) {
-    collector.outlasts_allocation(pass, @roots.counted, @memory, old @ledger, @memory, @ledger)
+    collector.outlasts_allocation(pass, @roots.cells, @memory, old @ledger, @memory, @ledger)
   }
 
   cell
@@ -649,7 +649,7 @@ fn Heap.start_run(edit self, size: CellSize) -> Cell {
   cell = mutator.start_run(edit @memory, edit @ledger, page, size)
   proof if @pass is some(pass) {
     collector.outlasts_allocation(
-      pass, @roots.counted, before.memory, before.ledger, @memory, @ledger,
+      pass, @roots.cells, before.memory, before.ledger, @memory, @ledger,
     )
   }
 
@@ -823,7 +823,7 @@ inline fn Heap.write_ref(edit self, cell: Cell, index: Size, word: u64) {
   proof if @pass is some(pass) {
     collector.outlasts_write(
       pass,
-      @roots.counted,
+      @roots.cells,
       old @memory,
       @memory,
       old @ledger,
@@ -837,7 +837,7 @@ inline fn Heap.write_ref(edit self, cell: Cell, index: Size, word: u64) {
 inline fn Heap.write_data(edit self, cell: Cell, slot: Size, word: u64) {
   mutator.write_data(edit @memory, @ledger, cell, slot, word)
   proof if @pass is some(pass) {
-    collector.outlasts_write(pass, @roots.counted, old @memory, @memory, @ledger, cell, slot, word)
+    collector.outlasts_write(pass, @roots.cells, old @memory, @memory, @ledger, cell, slot, word)
   }
 }
 
