@@ -97,7 +97,7 @@ pub type Heap {
   spare_marks: CellSet = CellSet {},
 }
   // The ledger has each page in the right pool, so it knows of every empty page that's in RAM. Each
-  // swapped page is counted, and each count is just the number of references on counted pages.
+  // swapped page is recorded, and each count is just the number of references on recorded pages.
   claim @memory.agrees_with(@ledger)
   // Each root is an object, so none is on a page that collections skip.
   claim links.has_all(@ledger.space.live, @roots.cells)

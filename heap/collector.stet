@@ -266,7 +266,7 @@ fn Collector.free_unbookmarked(self, page: Page, memory: Memory, edit ledger: Le
 
   ledger.settle()
   garbage = @garbage_on(page, ledger)
-  @free(page, difference(garbage, ledger.counted(page, garbage)), memory, edit ledger)
+  @free(page, difference(garbage, ledger.pointed_at(page, garbage)), memory, edit ledger)
 }
 
 fn Collector.sweep(self, edit memory: Memory, edit ledger: Ledger) {

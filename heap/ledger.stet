@@ -1,9 +1,9 @@
 // The heap's record of its pages, and how it answers the kernel when they come and go.
 //
-// A page's references are counted when it first leaves. Pages in a heap that has outgrown its RAM
-// come and go all the time, so the counts stand while the page is back, and follow what's written
-// to it. Its next departure then has nothing to add. An object's bookmarks are its count, less the
-// references from pages that have returned.
+// A page is *recorded* when it first leaves: each reference on it adds to its target's *count*.
+// Pages in a heap that has outgrown its RAM come and go all the time, so it stays recorded while
+// it's back, and the counts follow what's written to it. Its next departure then has nothing to
+// add. An object's bookmarks are its count, less the references from pages that have returned.
 import bitset { BitSet }
 import parallel
 import ./cell_set { Cell, PageBits, add_cell, cells_in, difference, holds, is_within, no_bits }
@@ -27,7 +27,7 @@ const batch_size = 256
 // A change is a cell, whose spare low bit is set if its count goes down.
 type Change = u32
 
-fn cell_in(change: Change) -> Cell { Cell(change - change % 2) }
+fn changed_cell(change: Change) -> Cell { Cell(change - change % 2) }
 fn release_of(cell: Cell) -> Change { u32(cell + 1) }
 fn is_release(change: Change) -> Bool { change % 2 == 1 }
 
@@ -38,7 +38,7 @@ pub type Ledger {
 
   // The pages that have left since they were last empty, and for each object, how many references
   // to it are on those pages, apart from its own.
-  counted_pages: BitSet = BitSet.new(),
+  recorded_pages: BitSet = BitSet.new(),
   counts: Counts,
   changes: List<Change> = [],
 }
@@ -62,7 +62,7 @@ pub spec fn Ledger.counts_only_objects(self) -> Bool {
 }
 
 pub spec fn Ledger.sources(self, words: [u64]) -> Sources {
-  Sources { words, live: @space.live, counted: @counted_pages }
+  Sources { words, live: @space.live, recorded: @recorded_pages }
 }
 
 // Whether each count is just the number of references that it stands for.
@@ -93,7 +93,7 @@ pub spec fn Ledger.is_in_order(self, words: [u64]) -> Bool {
   @has_right_layout(words)
     and @counts_only_objects()
     and (every cell: Cell { @has_spine_at(cell, words) or not @page_lists.has(cell) })
-    and (@marking is :bookmarking or every page: Int { not @counted_pages.has(page) })
+    and (@marking is :bookmarking or every page: Int { not @recorded_pages.has(page) })
 }
 
 // Whether nothing but the counts has changed.
@@ -101,7 +101,7 @@ pub spec fn Ledger.has_same_pages(self, before: Ledger) -> Bool {
   @marking == before.marking
     and identical(@space, before.space)
     and identical(@page_lists, before.page_lists)
-    and identical(@counted_pages, before.counted_pages)
+    and identical(@recorded_pages, before.recorded_pages)
 }
 
 pub fn Ledger.new(marking: Marking) -> Ledger {
@@ -113,7 +113,7 @@ pub fn Ledger.add_page(edit self) {
   @counts.add_page()
 }
 
-pub fn Ledger.is_counted(self, page: Page) -> Bool { @counted_pages.has(page) }
+pub fn Ledger.is_recorded(self, page: Page) -> Bool { @recorded_pages.has(page) }
 
 // How many references to an object are on swapped-out pages, other than its own. Unless its count
 // is zero, this searches all the pages that have returned.
@@ -128,14 +128,14 @@ pub fn Ledger.bookmarks(self, cell: Cell, memory: Memory) -> Int {
 
   count = @count(cell)
   if count == 0 { return 0 }
-  count - parallel.map(memory.frames, page => @counted_from(page, cell, memory)).sum()
+  count - parallel.map(memory.frames, page => @count_from(page, cell, memory)).sum()
 }
 
 // How much of an object's count comes from one resident page.
-fn Ledger.counted_from(self, page: Page, cell: Cell, memory: Memory) -> Int {
+fn Ledger.count_from(self, page: Page, cell: Cell, memory: Memory) -> Int {
   claim result == @sources(memory.contents()).share(page, @space.live.on(page), cell)
 
-  if not @is_counted(page) { return 0 }
+  if not @is_recorded(page) { return 0 }
   words = memory.words_of(page)
   if not may_point_at(words, cell) {
     proof links.no_match_no_links(words, @space.live.on(page), cell)
@@ -153,14 +153,14 @@ pub inline fn Ledger.note_write(edit self, page: Page, before: u64, after: u64) 
   claim @counts_only_objects() and @has_same_pages(old self)
   claim every cell: Cell {
     @count_of(cell) - (old self).count_of(cell)
-      == if @is_counted(page) and page_of(cell) != page {
+      == if @is_recorded(page) and page_of(cell) != page {
         Int(points_at(after, cell)) - Int(points_at(before, cell))
       } else {
         0
       }
   }
 
-  if @is_counted(page) { @recount(page, before, after) }
+  if @is_recorded(page) { @recount(page, before, after) }
 }
 
 fn Ledger.recount(edit self, page: Page, before: u64, after: u64) {
@@ -183,8 +183,8 @@ fn Ledger.recount(edit self, page: Page, before: u64, after: u64) {
   @settle_if_due()
 }
 
-// Adds to a list the target of each counted reference in some of a page's objects.
-pub fn Ledger.list_counted(
+// Adds to a list the target of each recorded reference in some of a page's objects.
+pub fn Ledger.list_recorded(
   self,
   page: Page,
   objects: PageBits,
@@ -196,7 +196,7 @@ pub fn Ledger.list_counted(
       == times_in(old targets, cell) + @sources(memory.contents()).share(page, objects, cell)
   }
 
-  if @is_counted(page) {
+  if @is_recorded(page) {
     list_outside_targets(page, objects, memory.words_of(page), edit targets)
   }
 }
@@ -226,7 +226,7 @@ fn Ledger.count(self, cell: Cell) -> Int {
 
   var count = @counts.count(cell, @space.cell_size(page_of(cell)))
   for change in @changes {
-    if cell_in(change) == cell {
+    if changed_cell(change) == cell {
       count += if is_release(change) { -1 } else { 1 }
     }
   }
@@ -252,8 +252,8 @@ pub inline fn Ledger.settled_count(self, cell: Cell, size: CellSize) -> Int {
   @counts.count(cell, size)
 }
 
-// Those of a page's cells whose count isn't zero.
-pub fn Ledger.counted(self, page: Page, cells: PageBits) -> PageBits {
+// Those of a page's cells that a recorded reference points at.
+pub fn Ledger.pointed_at(self, page: Page, cells: PageBits) -> PageBits {
   require @is_settled()
   proved require @counts_only_objects()
   claim is_within(result, cells)
@@ -298,9 +298,9 @@ pub fn Ledger.settle(edit self) {
   claim every cell: Cell { @count_of(cell) == (old self).count_of(cell) }
 
   for change in @changes {
-    @counts.prefetch(cell_in(change))
-    @space.prefetch_cell_size(page_of(cell_in(change)))
-    @space.live.pages.prefetch(page_of(cell_in(change)))
+    @counts.prefetch(changed_cell(change))
+    @space.prefetch_cell_size(page_of(changed_cell(change)))
+    @space.live.pages.prefetch(page_of(changed_cell(change)))
   }
 
   for at, change in @changes {
@@ -309,8 +309,8 @@ pub fn Ledger.settle(edit self) {
       @counts.of(cell) == (old @counts).of(cell) + net_change(@changes[..at], cell)
     }
 
-    cell = cell_in(change)
-    if not @space.live.has(cell) { panic("a counted reference has to lead to an object") }
+    cell = changed_cell(change)
+    if not @space.live.has(cell) { panic("a recorded reference has to lead to an object") }
     proof admits_objects(self, cell)
     size = @space.cell_size(page_of(cell))
     if is_release(change) { @counts.decrement(cell, size) } else { @counts.increment(cell, size) }
@@ -328,8 +328,8 @@ pub fn Ledger.free(edit self, page: Page, objects: PageBits, memory: Memory) {
     and @marking == old @marking
     and @space.has_freed(old @space, page, objects)
   claim every other: Int {
-    @counted_pages.has(other)
-      == ((old @counted_pages).has(other) and (other != page or @needs(page)))
+    @recorded_pages.has(other)
+      == ((old @recorded_pages).has(other) and (other != page or @needs(page)))
   }
 
   claim every cell: Cell {
@@ -339,10 +339,10 @@ pub fn Ledger.free(edit self, page: Page, objects: PageBits, memory: Memory) {
   }
 
   // Nothing that's bookmarked is freed, even for a moment in the middle of a collection.
-  if @counted(page, objects) != no_bits { panic("a bookmarked object has to survive") }
+  if @pointed_at(page, objects) != no_bits { panic("a bookmarked object has to survive") }
   @space.free(page, objects)
   if objects != no_bits { @page_lists.forget(page, objects) }
-  if not @space.holds_objects(page) { @counted_pages.remove(page) }
+  if not @space.holds_objects(page) { @recorded_pages.remove(page) }
   proof {
     links.no_objects_no_links(page_in(all, page))
     links.links_split(page_in(all, page), (old @space).live.on(page), objects)
@@ -350,19 +350,19 @@ pub fn Ledger.free(edit self, page: Page, objects: PageBits, memory: Memory) {
   }
 }
 
-// Counts the references on a page that's leaving for the first time.
-fn Ledger.count_page(edit self, page: Page, memory: Memory) {
+// Records the references on a page that's leaving for the first time.
+fn Ledger.record_page(edit self, page: Page, memory: Memory) {
   spec all = memory.contents()
-  proved require @is_right_for(all) and not @is_counted(page) and @marking is :bookmarking
+  proved require @is_right_for(all) and not @is_recorded(page) and @marking is :bookmarking
   claim @is_right_for(all) and @marking == old @marking and identical(@space, old @space)
   claim every other: Int {
-    @counted_pages.has(other) == (other == page or (old @counted_pages).has(other))
+    @recorded_pages.has(other) == (other == page or (old @recorded_pages).has(other))
   }
 
   words = memory.words_of(page)
   for cell in cells_in(page, @space.live.pages[page]) { words.prefetch(offset_of(cell)) }
   list_outside_targets(page, @space.live.pages[page], words, edit @changes)
-  @counted_pages.add(page)
+  @recorded_pages.add(page)
   proof links.totals_differ_at(@sources(all), (old self).sources(all), page)
   @settle_if_due()
 }
@@ -372,13 +372,13 @@ pub Ledger is Tenant {
     @is_in_order(words) and @has_right_counts(words)
   }
 
-  // A page is in the right pool, and its references are counted if it's in swap.
+  // A page is in the right pool, and its references are recorded if it's in swap.
   spec fn knows(self, page: Int, state: State) -> Bool {
     @space.is_filed(page, state)
       and (state is not :swapped
         or @marking is :ordinary
         or not @needs(page)
-        or @counted_pages.has(page))
+        or @recorded_pages.has(page))
   }
 
   spec fn needs(self, page: Int) -> Bool { @space.live.on(page) != no_bits }
@@ -410,7 +410,7 @@ pub Ledger is Tenant {
       return :offer(empty)
     }
 
-    if @marking is :bookmarking and not @is_counted(page) { @count_page(page, memory) }
+    if @marking is :bookmarking and not @is_recorded(page) { @record_page(page, memory) }
     @space.refile(page, :swapped)
     :let_go
   }

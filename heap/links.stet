@@ -3,7 +3,7 @@
 import bitset { BitSet }
 import ./cell_set { Cell, CellSet, PageBits, difference, holds, is_one_more, is_within, no_bits }
 import ./memory { Memory, differ_only_on, max_pages, offset_of, page_in, page_of, page_words }
-import ./object { Header, cell_in, points_at, slots_at }
+import ./object { Header, linked_cell, points_at, slots_at }
 import ./space { Space }
 
 part proofs/links
@@ -136,8 +136,8 @@ pub spec fn words_taken(header: u64) -> Int {
   1 + Header.decode(header).refs + Header.decode(header).words
 }
 
-// The objects, and which pages' references are counted.
-pub spec data Sources { words: List<u64>, live: CellSet, counted: BitSet }
+// The objects, and which pages' references are recorded.
+pub spec data Sources { words: List<u64>, live: CellSet, recorded: BitSet }
 
 // What a cell's count should be.
 pub spec fn Sources.total(self, target: Cell) -> Int {
@@ -150,7 +150,7 @@ pub spec fn Sources.total(self, target: Cell) -> Int {
 
 // How much of that comes from some of one page's objects.
 pub spec fn Sources.share(self, page: Int, objects: PageBits, target: Cell) -> Int {
-  if not @counted.has(page) or page == page_of(target) { return 0 }
+  if not @recorded.has(page) or page == page_of(target) { return 0 }
   links_on(page_in(@words, page), objects, target)
 }
 
@@ -173,7 +173,7 @@ pub spec fn Sources.differ_only_at(self, before: Sources, changed: Int) -> Bool 
     and every page in 0..@live.pages.size {
       page == changed
         or (@live.on(page) == before.live.on(page)
-          and @counted.has(page) == before.counted.has(page)
+          and @recorded.has(page) == before.recorded.has(page)
           and page_in(@words, page) == page_in(before.words, page))
     }
 }

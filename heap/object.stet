@@ -69,18 +69,18 @@ pub fn Link.encode(self) -> u64 {
 }
 
 // The cell that a reference slot points at, which is 0 if it's null.
-pub fn cell_in(word: u64) -> u32 { u32.wrap(word) }
+pub fn linked_cell(word: u64) -> u32 { u32.wrap(word) }
 
 pub fn is_link(word: u64) -> Bool {
   claim every target: Cell {
-    points_at(word, target) == (result and cell_in(word) == target)
+    points_at(word, target) == (result and linked_cell(word) == target)
   }
 
   word >> 32 != 0
 }
 
 pub fn Link.decode(word: u64) -> Link? {
-  Link { cell: cell_in(word), stamp: try Stamp.of(u32(word >> 32)) }
+  Link { cell: linked_cell(word), stamp: try Stamp.of(u32(word >> 32)) }
 }
 
 // The reference slots of the object that starts this many words into a page.
@@ -111,10 +111,10 @@ pub inline fn target_of(word: u64) -> Cell? {
 
 // A quick test of a whole page, which data can pass by looking like a reference.
 pub simd fn may_point_at(page: [u64], cell: Cell) -> Bool {
-  claim result or every word in page { cell_in(word) != cell }
+  claim result or every word in page { linked_cell(word) != cell }
 
   var matches: u64 = 0
-  for word in page { matches |= u64(Int(cell_in(word) == cell)) }
+  for word in page { matches |= u64(Int(linked_cell(word) == cell)) }
 
   matches != 0
 }

@@ -124,7 +124,7 @@ fn Pass.mark(edit self, edit budget: Budget, edit memory: Memory, edit ledger: L
   }
 }
 
-// The resident pages can't wait for another step, since their references may not be counted.
+// The resident pages can't wait for another step, since their references may not be recorded.
 fn Pass.start_sweep(edit self, edit memory: Memory, edit ledger: Ledger) {
   proved require memory.agrees_with(ledger)
   claim @is_sweeping and @collector.has_spared(memory, ledger, old memory, old ledger)

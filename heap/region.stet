@@ -8,7 +8,7 @@ import ./cell_set {
 import ./ledger { Ledger, times_in }
 import ./links { Sources, bookmarks_of, links_from, links_on, refers }
 import ./memory { Address, Memory, Page, max_pages, offset_of, page_in, page_of, page_words }
-import ./object { Header, cell_in, is_link, points_at, slots_at }
+import ./object { Header, linked_cell, is_link, points_at, slots_at }
 import ./space { CellSize, Space, are_starts, is_start }
 
 part proofs/region
@@ -119,7 +119,7 @@ pub type Region {
   pub queue: Queue = Queue {},
   pub inbox: List<Node> = [],
 
-  // What's to be freed, and the target of each counted reference in it.
+  // What's to be freed, and the target of each recorded reference in it.
   pub readonly garbage: List<Garbage> = [],
   pub readonly released: List<u32> = [],
 }
@@ -349,14 +349,14 @@ inline fn Slots.keep_resident(edit self, count: Size, memory: Memory, edit targe
         }
     }
 
-    target = cell_in(word)
+    target = linked_cell(word)
     targets[kept] = target
     kept += Int(is_link(word) & memory.is_resident(page_of(target)))
     @edges_before[at + 1] = u32(kept)
   }
 }
 
-// This is a pass of its own, so that the pages don't push its tables out of the cache.
+// This is a loop of its own, so that the pages don't push its tables out of the cache.
 fn Region.number_edges(edit self, memory: Memory, ledger: Ledger, numberings: [Numbering]) {
   proved require @is_numbered(memory, ledger.space, numberings)
     and is_rising(@starts, @starts.size - 1)
@@ -385,7 +385,7 @@ fn Region.number_edges(edit self, memory: Memory, ledger: Ledger, numberings: [N
       }
     }
 
-    is_counted = ledger.is_counted(page)
+    is_recorded = ledger.is_recorded(page)
     first_edge = Int(@starts[node])
     node += cell_count(ledger.space.cell_size(page))
     for at in first_edge..@starts[node] {
@@ -393,7 +393,7 @@ fn Region.number_edges(edit self, memory: Memory, ledger: Ledger, numberings: [N
         if is_in_ram(target, memory, ledger.space) {
           discounted(@number, discounts, @queue.outbox(), node_for(numberings, target))
             == sources.share_of(@pages[..position], target)
-              + if is_counted and page_of(target) != page {
+              + if is_recorded and page_of(target) != page {
                 times_in((old @edges)[first_edge..at], target)
               } else {
                 0
@@ -405,7 +405,7 @@ fn Region.number_edges(edit self, memory: Memory, ledger: Ledger, numberings: [N
       target = Cell(edges[at])
       edge = numberings[page_of(target)].node(target)
       edges[at] = edge
-      is_discount = is_counted & (page_of(target) != page)
+      is_discount = is_recorded & (page_of(target) != page)
       prove times_in((old @edges)[first_edge..@starts[node]], target) > 0
       prove edge == node_for(numberings, target)
         and (not is_discount or is_in_ram(target, memory, ledger.space))
@@ -682,15 +682,15 @@ inline fn Region.unmarked(
 fn list_released(garbage: [Garbage], memory: Memory, ledger: Ledger, edit released: List<u32>) {
   spec sources = ledger.sources(memory.contents())
   claim every target: Cell {
-    times_in(released, target) == counted_in(garbage, sources, target)
+    times_in(released, target) == recorded_in(garbage, sources, target)
   }
 
   released.clear()
   for at, entry in garbage {
-    if garbage.get(at + 2) is some(later) and ledger.is_counted(later.page) {
+    if garbage.get(at + 2) is some(later) and ledger.is_recorded(later.page) {
       for cell in cells_in(later.page, later.objects) { memory.prefetch(cell) }
     }
 
-    ledger.list_counted(entry.page, entry.objects, memory, edit released)
+    ledger.list_recorded(entry.page, entry.objects, memory, edit released)
   }
 }

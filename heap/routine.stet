@@ -7,7 +7,7 @@ import ./ledger {
 import ./links { bookmarks_of, keeps_what_is_held, refers }
 import ./memory { Memory, Page, offset_of, page_in, page_of }
 import ./region {
-  Garbage, Node, Numbering, Queue, Region, are_distinct, can_discount, counted_in, finds_node,
+  Garbage, Node, Numbering, Queue, Region, are_distinct, can_discount, recorded_in, finds_node,
   is_garbage_list, is_held, is_in_ram, is_listed, keeps_graph, lookahead, max_regions, node_for,
   nodes_differ, nodes_per_region, region_of,
 }
@@ -81,7 +81,8 @@ fn RoutineCollector.withdraw_garbage(edit self, memory: Memory, edit ledger: Led
     and ledger.has_same_pages(old ledger)
     and is_garbage_list(@garbage, memory, ledger)
   claim every target: Cell {
-    ledger.count_of(target) == (old ledger).count_of(target) - counted_in(@garbage, sources, target)
+    ledger.count_of(target)
+      == (old ledger).count_of(target) - recorded_in(@garbage, sources, target)
   }
 
   claim ledger.is_settled()
@@ -98,7 +99,7 @@ fn RoutineCollector.withdraw_garbage(edit self, memory: Memory, edit ledger: Led
       and is_garbage_list(@garbage, memory, old ledger)
     invariant every target: Cell {
       ledger.count_of(target)
-        == (old ledger).count_of(target) - counted_in(@garbage, sources, target)
+        == (old ledger).count_of(target) - recorded_in(@garbage, sources, target)
     }
 
     invariant every entry in @garbage {
@@ -119,7 +120,7 @@ fn free_garbage(garbage: [Garbage], memory: Memory, edit ledger: Ledger) {
     and knows_absent_pages(ledger, memory)
     and is_garbage_list(garbage, memory, ledger)
   proved require every target: Cell {
-    ledger.count_of(target) == sources.total(target) - counted_in(garbage, sources, target)
+    ledger.count_of(target) == sources.total(target) - recorded_in(garbage, sources, target)
   }
 
   claim frees_only_resident(ledger.space, (old ledger).space, memory)
@@ -148,13 +149,13 @@ fn free_garbage(garbage: [Garbage], memory: Memory, edit ledger: Ledger) {
     invariant every target: Cell {
       ledger.count_of(target) == (old ledger).count_of(target)
         and ledger.sources(words).total(target)
-          == sources.total(target) - counted_in(garbage[..at], sources, target)
+          == sources.total(target) - recorded_in(garbage[..at], sources, target)
     }
 
     invariant every later in at..garbage.size {
       page = garbage[later].page
       ledger.space.live.on(page) == sources.live.on(page)
-        and ledger.is_counted(page) == sources.counted.has(page)
+        and ledger.is_recorded(page) == sources.recorded.has(page)
     }
 
     if garbage.get(at + lookahead) is some(later) { ledger.prefetch_page(later.page) }
@@ -424,8 +425,9 @@ fn mark_across(edit regions: [Region]) {
 
     spec before = regions
     regions[region_of(node)].mark_one(node, edit reached)
-    prove is_marked(regions, node)
-      and every other: Node { is_due(regions, other) or not is_due(before, other) }
+    prove is_marked(regions, node) and every other: Node {
+      is_marked_or_sent(regions, other) or not is_marked_or_sent(before, other)
+    }
   }
 
   send(reached, edit regions)
@@ -434,7 +436,7 @@ fn mark_across(edit regions: [Region]) {
 fn take_inboxes(edit regions: [Region]) -> List<Node> {
   claim have_same_marks(regions, old regions)
   claim every node: Node {
-    is_due(regions, node) or result.has(node) or not is_due(old regions, node)
+    is_marked_or_sent(regions, node) or result.has(node) or not is_marked_or_sent(old regions, node)
   }
 
   var nodes = List<Node>()
@@ -474,8 +476,10 @@ inline fn send(nodes: [Node], edit regions: [Region]) {
 
 // Hands each node in an outbox to its own region, and returns how many there were.
 fn deliver(edit regions: [Region]) -> Size {
-  claim have_same_marks(regions, old regions)
-    and every node: Node { is_due(regions, node) or not is_due(old regions, node) }
+  claim have_same_marks(regions, old regions) and every node: Node {
+    is_marked_or_sent(regions, node) or not is_marked_or_sent(old regions, node)
+  }
+
   claim result > 0 or identical(regions, old regions)
   claim have_empty_outboxes(regions)
   claim if know_their_numbers(old regions) and have_own_inboxes(old regions) {

@@ -211,7 +211,7 @@ fn pages_under(heap: Heap, cell: Address) -> List<Page> {
   var pages: List<Page> = [page_of(cell)]
   if not header.is_spine { return pages }
   for at in 1..=header.refs {
-    pages.append(pages_under(heap, object.cell_in(memory_of(heap).peek(cell + at))))
+    pages.append(pages_under(heap, object.linked_cell(memory_of(heap).peek(cell + at))))
   }
 
   pages

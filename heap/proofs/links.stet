@@ -56,7 +56,7 @@ pub proof fn links_are_of_objects(page: [u64], objects: PageBits, target: Cell) 
 }
 
 pub proof fn no_match_no_links(page: [u64], objects: PageBits, target: Cell) {
-  require every word in page { cell_in(word) != target }
+  require every word in page { linked_cell(word) != target }
   claim links_on(page, objects, target) == 0
 
   links_are_of_objects(page, objects, target)
@@ -164,7 +164,7 @@ pub proof fn totals_differ_at(after: Sources, before: Sources, changed: Int) {
 
 pub proof fn new_page_adds_nothing(after: Sources, before: Sources) {
   require after.live.pages == before.live.pages + [no_bits],
-    identical(after.counted, before.counted)
+    identical(after.recorded, before.recorded)
   require every page in 0..before.live.pages.size {
     page_in(after.words, page) == page_in(before.words, page)
   }
@@ -210,7 +210,7 @@ pub proof fn total_splits(sources: Sources, memory: Memory, target: Cell) {
   require every page in 0..memory.page_count() {
     sources.live.on(page) == no_bits
       or memory.state_of(page) is :resident
-      or (memory.state_of(page) is :swapped and sources.counted.has(page))
+      or (memory.state_of(page) is :swapped and sources.recorded.has(page))
   }
 
   claim sources.total(target)

@@ -16,7 +16,7 @@ proof fn rewrites_cell(before: Memory, after: Memory, ledger: Ledger, cell: Cell
   claim ledger.has_right_layout(after.contents())
   claim every target: Cell {
     ledger.sources(after.contents()).total(target) - ledger.sources(before.contents()).total(target)
-      == if ledger.is_counted(page) and page_of(target) != page {
+      == if ledger.is_recorded(page) and page_of(target) != page {
         links_from(now, offset, target) - links_from(was, offset, target)
       } else {
         0
@@ -46,7 +46,7 @@ proof fn sets_slot(
   claim ledger.has_right_layout(after.contents())
   claim every target: Cell {
     ledger.sources(after.contents()).total(target) - ledger.sources(before.contents()).total(target)
-      == if ledger.is_counted(page)
+      == if ledger.is_recorded(page)
           and page_of(target) != page
           and slot < Header.decode(was[offset_of(cell)]).refs {
             Int(points_at(word, target)) - Int(points_at(was[offset_of(cell) + 1 + slot], target))
@@ -68,7 +68,7 @@ proof fn takes_blank_cell(before: Memory, had: Ledger, after: Memory, has: Ledge
   require had.has_right_layout(before.contents()), is_blank(after, has, cell, 0)
   require differ_only_on(after.contents(), before.contents(), page)
   require has.space.differs_only_at(had.space, page), had.space.can_hold(page, size)
-  require identical(has.sources([]).counted, had.sources([]).counted)
+  require identical(has.sources([]).recorded, had.sources([]).recorded)
   require is_one_more(has.space.live.on(page), had.space.live.on(page), offset_of(cell))
   require every offset in 0..page_words {
     not holds(had.space.live.on(page), offset) or have_same_cell(was, now, offset, size)

@@ -194,8 +194,9 @@ spec fn Slots.has_kept(self, count: Int, memory: Memory, targets: [u32]) -> Bool
     and @edges_before[count] <= min(count, targets.size)
     and every at in 0..count {
       word = @words[at]
-      if is_link(word) and memory.state_of(page_of(cell_in(word))) is :resident {
-        @edges_before[at] < @edges_before[at + 1] and targets[@edges_before[at]] == cell_in(word)
+      if is_link(word) and memory.state_of(page_of(linked_cell(word))) is :resident {
+        @edges_before[at] < @edges_before[at + 1]
+          and targets[@edges_before[at]] == linked_cell(word)
       }
     }
 }
@@ -298,7 +299,7 @@ pub spec fn is_in_ram(cell: Cell, memory: Memory, space: Space) -> Bool {
   space.live.has(cell) and memory.state_of(page_of(cell)) is :resident
 }
 
-// Whether no two resident objects share a node, and each counted reference is to an object.
+// Whether no two resident objects share a node, and each recorded reference is to an object.
 pub spec fn can_discount(memory: Memory, ledger: Ledger, numberings: [Numbering]) -> Bool {
   (every a: Cell {
     every b: Cell {
@@ -332,7 +333,7 @@ spec fn discounted(region: Int, discounts: [u32], outbox: [Node], node: Int) -> 
   own + times_in(outbox, node)
 }
 
-// Whether it has one discount for each counted reference from its pages to a resident object.
+// Whether it has one discount for each recorded reference from its pages to a resident object.
 pub spec fn Region.has_found_discounts(
   self,
   memory: Memory,
@@ -576,11 +577,11 @@ pub spec fn is_garbage_list(garbage: [Garbage], memory: Memory, ledger: Ledger) 
 }
 
 // How much of a cell's count comes from some garbage.
-pub spec fn counted_in(garbage: [Garbage], sources: Sources, target: Cell) -> Int {
+pub spec fn recorded_in(garbage: [Garbage], sources: Sources, target: Cell) -> Int {
   garbage.sum(entry => sources.share(entry.page, entry.objects, target))
 }
 
-// Whether its garbage is on its own pages, and it has listed every counted reference in that.
+// Whether its garbage is on its own pages, and it has listed every recorded reference in that.
 pub spec fn Region.has_listed(
   self,
   memory: Memory,
@@ -592,6 +593,7 @@ pub spec fn Region.has_listed(
       entry.page < numberings.size and region_of(numberings[entry.page].first) == @number
     })
     and every target: Cell {
-      times_in(@released, target) == counted_in(@garbage, ledger.sources(memory.contents()), target)
+      times_in(@released, target)
+        == recorded_in(@garbage, ledger.sources(memory.contents()), target)
     }
 }

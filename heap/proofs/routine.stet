@@ -41,7 +41,7 @@ spec fn is_marked(regions: [Region], node: Int) -> Bool {
 }
 
 // Whether a node is marked, or is on its way to its region.
-spec fn is_due(regions: [Region], node: Node) -> Bool {
+spec fn is_marked_or_sent(regions: [Region], node: Node) -> Bool {
   is_marked(regions, node)
     or is_delivered(regions, node)
     or any region in regions { region.queue.outbox().has(node) }
@@ -51,12 +51,14 @@ spec fn is_delivered(regions: [Region], node: Node) -> Bool {
   region_of(node) < regions.size and regions[region_of(node)].inbox.has(node)
 }
 
-// Whether all that any marked node points at is due to be marked, or else is in a list.
+// Whether all that any marked node points at is marked or sent, or else is in a list.
 spec fn are_on_track(regions: [Region], reached: [Node]) -> Bool {
   every region in regions {
     every from: Size {
       every to: Node {
-        if region.marks(from) and region.leads(from, to) { is_due(regions, to) or reached.has(to) }
+        if region.marks(from) and region.leads(from, to) {
+          is_marked_or_sent(regions, to) or reached.has(to)
+        }
       }
     }
   }
@@ -202,7 +204,7 @@ spec fn spare_what_is_held(
   }
 }
 
-// Whether the regions' pages hold all the counted references that are in RAM, and each just once.
+// Whether the regions' pages hold all the recorded references that are in RAM, and each just once.
 spec fn share_out_ram(regions: [Region], memory: Memory, ledger: Ledger) -> Bool {
   sources = ledger.sources(memory.contents())
   every target: Cell {
