@@ -320,7 +320,7 @@ pub fn Memory.swap_out<T: Tenant>(edit self, page: Page, edit tenant: T) {
 
     decreases @frames.size
 
-    @remove_frame(@propose_eviction(@frame_of[page], edit tenant))
+    @evict(@propose_eviction(@frame_of[page], edit tenant), arriving: none)
   }
 }
 
@@ -336,18 +336,7 @@ fn Memory.give_up_frame<T: Tenant>(edit self, edit tenant: T) {
       and @traffic.swap_outs == old @traffic.swap_outs
   }
 
-  @remove_frame(@choose_eviction(edit tenant))
-}
-
-// Carries out an eviction whose frame no page is waiting for.
-inline fn Memory.remove_frame(edit self, eviction: Eviction) {
-  proved require eviction.status is :swapped | :unmapped
-
-  Eviction { frame, status } = eviction
-  if status is :unmapped { @mapped.remove(@frames[frame]) }
-  @statuses[@frames.swap_remove(frame)] = status
-  if @frames.get(frame) is some(moved) { @frame_of[moved] = u32(frame) }
-  if @hand == @frames.size { @hand = 0 }
+  @evict(@choose_eviction(edit tenant), arriving: none)
 }
 
 fn Memory.bring_in<T: Tenant>(edit self, page: Page, edit tenant: T) {
@@ -361,22 +350,20 @@ fn Memory.bring_in<T: Tenant>(edit self, page: Page, edit tenant: T) {
     @has_kept(old self, tenant) and @traffic.swap_outs == old @traffic.swap_outs
   }
 
-  if @frames.size < @ram_pages {
-    @frame_of[page] = u32(@frames.size)
-    @frames.push(u32(page))
-  } else {
-    Eviction { frame, status } = @choose_eviction(edit tenant)
-    if status is :unmapped { @mapped.remove(@frames[frame]) }
-    @statuses[replace(edit @frames[frame], u32(page))] = status
-    @frame_of[page] = u32(frame)
-  }
-
-  from = replace(edit @statuses[page], :idle).state
+  from = @state(page)
   if from is :swapped {
     @swapped_pages -= 1
     @traffic.faults += 1
   } else {
     @mapped.add(page)
+  }
+
+  if @frames.size < @ram_pages {
+    @statuses[page] = :idle
+    @frame_of[page] = u32(@frames.size)
+    @frames.push(u32(page))
+  } else {
+    @evict(@choose_eviction(edit tenant), arriving: page)
   }
 
   tenant.welcome(page, from)
@@ -395,14 +382,11 @@ fn Memory.choose_eviction<T: Tenant>(edit self, edit tenant: T) -> Eviction {
   eviction
 }
 
-// Agrees with the tenant to evict a frame's page or an empty one, and counts it. Every eviction
-// comes through here.
-inline fn Memory.propose_eviction<T: Tenant>(edit self, frame: Size, edit tenant: T) -> Eviction {
+// Warns the tenant that a frame's page is to leave, and returns the eviction that it agrees to,
+// which may be of an empty page instead.
+inline fn Memory.propose_eviction<T: Tenant>(self, frame: Size, edit tenant: T) -> Eviction {
   proved require @agrees_with(tenant)
-  claim @has_same_pages(old self)
-    and result.frame < @frames.size
-    and result.status is :swapped | :unmapped
-  claim @traffic.faults == old @traffic.faults
+  claim result.frame < @frames.size and result.status is :swapped | :unmapped
   claim tenant.is_right_for(@contents()) and tenant.holds_same(old tenant)
   claim every page in 0..@statuses.size {
     tenant.knows(
@@ -411,24 +395,51 @@ inline fn Memory.propose_eviction<T: Tenant>(edit self, frame: Size, edit tenant
     )
   }
 
-  // An empty page goes if there is one, and nothing is written to swap for it.
-  claim (result.status is :unmapped) == (old self).has_empty_page(old tenant)
-  claim if result.status is :unmapped {
-    not tenant.needs(@frames[result.frame]) and @traffic.swap_outs == old @traffic.swap_outs
-  }
+  // An empty page goes if there is one.
+  claim (result.status is :unmapped) == @has_empty_page(old tenant)
+  claim if result.status is :unmapped { not tenant.needs(@frames[result.frame]) }
 
   match tenant.warn_of_eviction(@frames[frame], self) {
     :offer(empty) => {
       if not @is_resident(empty) { panic("a tenant may only offer a resident page") }
-      @traffic.offers_taken += 1
       Eviction { frame: @frame_of[empty], status: :unmapped }
     }
-    :let_go => {
-      @traffic.swap_outs += 1
-      @swapped_pages += 1
-      Eviction { frame, status: :swapped }
-    }
+    :let_go => Eviction { frame, status: :swapped }
   }
+}
+
+// Every eviction is carried out and counted here. Its frame goes to the page that's arriving, or
+// with none, to the page in the last frame, which is given up.
+inline fn Memory.evict(edit self, eviction: Eviction, arriving: Page?) {
+  proved require eviction.status is :swapped | :unmapped
+  proved require if arriving is some(page) {
+    @state_of(page) is not :resident and @mapped.has(page)
+  }
+
+  // Nothing is written to swap for an empty page.
+  claim @traffic.swap_outs == old @traffic.swap_outs + Int(eviction.status is :swapped)
+  claim @traffic.faults == old @traffic.faults
+
+  Eviction { frame, status } = eviction
+  leaving = @frames[frame]
+  @statuses[leaving] = status
+  if status is :swapped {
+    @traffic.swap_outs += 1
+    @swapped_pages += 1
+  } else {
+    @traffic.offers_taken += 1
+    @mapped.remove(leaving)
+  }
+
+  if arriving is some(page) {
+    @statuses[page] = :idle
+    @frames[frame] = u32(page)
+  } else {
+    @frames.swap_remove(frame)
+    if @hand == @frames.size { @hand = 0 }
+  }
+
+  if @frames.get(frame) is some(heir) { @frame_of[heir] = u32(frame) }
 }
 
 // Stops the hand at the first page that hasn't been used since the hand last passed it.
