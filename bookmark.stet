@@ -2,8 +2,8 @@
 
 pub module
 
-import ./heap/cell_set { Cell, CellSet, no_bits }
-import ./heap/collector { Pass }
+import ./heap/cell_set { Cell, no_bits }
+import ./heap/collector { Collector }
 import ./heap/ledger { Ledger }
 import ./heap/links
 import ./heap/memory { Address, Memory, Page, page_of }
@@ -78,12 +78,12 @@ pub type Heap {
   memory: Memory,
   ledger: Ledger,
   routine: RoutineCollector,
+  collector: Collector,
   roots: Roots,
   collections: Size = 0,
   collection_faults: Int = 0,
   words_since_collection: Int = 0,
   has_refused_since_collection: Bool = false,
-  pass: Pass? = none,
   passes_begun: Size = 0,
   passes: Int = 0,
   pass_faults: Int = 0,
@@ -92,9 +92,6 @@ pub type Heap {
   // refused since the last one began.
   pages_left_in_swap: Int = 0,
   has_refused_since_pass: Bool = false,
-
-  // The marks of the last pass or full collection, for the next to reuse.
-  spare_marks: CellSet = CellSet {},
 }
   // The ledger has each page in the right pool, so it knows of every empty page that's in RAM. Each
   // swapped page is recorded, and each count is just the number of references on recorded pages.
@@ -102,9 +99,7 @@ pub type Heap {
   // Each root is an object, so none is on a page that collections skip.
   claim links.has_all(@ledger.space.live, @roots.cells)
   // Whatever the program does between steps, a pass's marks miss nothing that it could reach.
-  claim if @pass is some(pass) {
-    pass.is_sound(@memory.contents(), @ledger.space.live, @roots.cells)
-  }
+  claim @collector.is_sound(@memory.contents(), @ledger.space.live, @roots.cells)
   // Only a step declares an object gone.
   claim every method except [step, step_if_due] { @has_no_more_gone_than(old self) }
   // Nothing is freed until the caller asks, so it has time to root a new object.
@@ -141,6 +136,7 @@ pub fn Heap.new(
     memory: Memory.new(ram_pages),
     ledger: Ledger.new(marking),
     routine: RoutineCollector.new(),
+    collector: Collector.new(),
     roots: Roots.new(),
   }
 }
@@ -165,7 +161,7 @@ pub fn Heap.allocate(edit self, refs: Size = 0, words: Size = 0) -> Ref fails Ou
 // simulation, so it causes no fault.
 pub inline fn Heap.has(self, ref: Ref) -> Bool {
   cell = Cell(ref.link.cell)
-  if @is_gone(cell) { return false }
+  if @collector.is_gone(cell) { return false }
   @ledger.space.live.has(cell) and Header.decode(@memory.peek(cell)).stamp == ref.link.stamp
 }
 
@@ -242,7 +238,7 @@ pub fn Heap.root(edit self, ref: Ref) {
   claim @has_changed_roots(old self, ref, 1)
 
   cell = @cell_of(ref)
-  if edit @pass is some(pass) { pass.keep(cell) }
+  @collector.note_root(cell)
   @roots.add(cell)
 }
 
@@ -351,10 +347,9 @@ pub fn Heap.collect_fully(edit self) {
   claim links.has_no_garbage((old @memory).contents(), @roots.cells, @ledger.space.live)
 
   faults_before = @memory.traffic.faults
-  if @pass.take() is some(pass) { @spare_marks = pass.into_marks() }
   @has_refused_since_pass = false
   @routine.free_scratch()
-  collector.collect_all(edit @memory, edit @ledger, @roots.cells, edit @spare_marks)
+  @collector.collect_all(edit @memory, edit @ledger, @roots.cells)
   @collection_faults += @memory.traffic.faults - faults_before
   @pages_left_in_swap = @memory.swapped_pages
   @count_collection()
@@ -375,11 +370,15 @@ pub fn Heap.step(edit self, budget: Budget) -> ignorable Bool {
   claim @has_kept_what_is_needed(old self)
 
   if @ledger.marking is :ordinary { return false }
-  var pass = @pass.take() else @begin_pass()
+  if not @collector.is_in_pass() { @begin_pass() }
   faults_before = @memory.traffic.faults
-  is_under_way = pass.step(budget, edit @memory, edit @ledger)
+  is_under_way = @collector.step(budget, edit @memory, edit @ledger)
   @pass_faults += @memory.traffic.faults - faults_before
-  if is_under_way { @pass = pass } else { @end_pass(pass) }
+  if not is_under_way {
+    @collector.stop()
+    @count_pass()
+  }
+
   is_under_way
 }
 
@@ -390,7 +389,7 @@ pub fn Heap.step_if_due(edit self, budget: Budget) -> ignorable Bool {
   claim @faults_since(old self) <= budget
   claim @has_kept_what_is_needed(old self)
 
-  if @pass is none and not @is_pass_due() { return false }
+  if not @collector.is_in_pass() and not @is_pass_due() { return false }
   @step(budget)
 }
 
@@ -453,11 +452,13 @@ spec fn Heap.faults_since(self, before: Heap) -> Int {
 }
 
 spec fn Heap.is_there(self, cell: Cell) -> Bool {
-  @ledger.space.live.has(cell) and not @is_gone(cell)
+  @ledger.space.live.has(cell) and not @collector.is_gone(cell)
 }
 
 spec fn Heap.has_no_more_gone_than(self, before: Heap) -> Bool {
-  every cell: Cell { before.is_gone(cell) or not @is_gone(cell) }
+  every cell: Cell {
+    before.collector.is_gone(cell) or not @collector.is_gone(cell)
+  }
 }
 
 // These read the pages themselves, and not the counts.
@@ -559,19 +560,16 @@ fn Heap.is_pass_due(self) -> Bool {
     or (swapped > 0 and @has_refused_since_pass)
 }
 
-fn Heap.begin_pass(edit self) -> Pass {
+fn Heap.begin_pass(edit self) {
   @has_refused_since_pass = false
   @passes_begun += 1
-  Pass.new(@memory, @roots.cells, edit @spare_marks)
+  @collector.begin_pass(@memory, @roots.cells)
 }
 
-fn Heap.end_pass(edit self, take pass: Pass) {
-  @spare_marks = pass.into_marks()
+fn Heap.count_pass(edit self) {
   @passes += 1
   @pages_left_in_swap = @memory.swapped_pages
 }
-
-inline fn Heap.is_gone(self, cell: Cell) -> Bool { @pass is some(pass) and pass.is_gone(cell) }
 
 // A full heap can't allocate its way to the next collection or pass, so a refusal makes one due.
 fn Heap.refuse(edit self) -> OutOfMemory {
@@ -593,9 +591,7 @@ inline fn Heap.allocate_cell(edit self, refs: SlotCount, words: SlotCount, is_sp
   stamp = Stamp(u32(1 + (@collections + @passes_begun) % 0xffff_ffff))
   spec blank = @memory
   mutator.write_header(edit @memory, @ledger, cell, Header { stamp, refs, words, is_spine })
-  proof if @pass is some(pass) {
-    collector.outlasts_allocation(pass, @roots.cells, blank, @ledger, @memory, @ledger)
-  }
+  proof collector.outlasts_allocation(@collector, @roots.cells, blank, @ledger, @memory, @ledger)
 
   Ref { link: Link { cell: u32(cell), stamp } }
 }
@@ -620,7 +616,7 @@ inline fn Heap.keep_new(edit self, cell: Cell) {
     memory.page_in(@memory.contents(), page_of(cell)),
     memory.offset_of(cell),
   )
-  if edit @pass is some(pass) { pass.keep_new(cell) }
+  @collector.note_new_object(cell)
 }
 
 inline fn Heap.take_from_run(edit self, size: CellSize) -> Cell? {
@@ -630,9 +626,14 @@ inline fn Heap.take_from_run(edit self, size: CellSize) -> Cell? {
   }
 
   cell = mutator.take_from_run(@memory, edit @ledger, size)
-  proof if @pass is some(pass) {
-    collector.outlasts_allocation(pass, @roots.cells, @memory, old @ledger, @memory, @ledger)
-  }
+  proof collector.outlasts_allocation(
+    @collector,
+    @roots.cells,
+    @memory,
+    old @ledger,
+    @memory,
+    @ledger,
+  )
 
   cell
 }
@@ -647,11 +648,9 @@ fn Heap.start_run(edit self, size: CellSize) -> Cell {
   @touch(page)
   spec before = self
   cell = mutator.start_run(edit @memory, edit @ledger, page, size)
-  proof if @pass is some(pass) {
-    collector.outlasts_allocation(
-      pass, @roots.cells, before.memory, before.ledger, @memory, @ledger,
-    )
-  }
+  proof collector.outlasts_allocation(
+    @collector, @roots.cells, before.memory, before.ledger, @memory, @ledger,
+  )
 
   cell
 }
@@ -806,7 +805,7 @@ fn Heap.add_page(edit self) -> Page {
     (old @ledger).sources((old @memory).contents()),
   )
   @roots.add_page()
-  if edit @pass is some(pass) { pass.add_page() }
+  @collector.note_new_page()
   @memory.page_count() - 1
 }
 
@@ -818,11 +817,11 @@ inline fn Heap.cell_of(self, ref: Ref) -> Cell {
 inline fn Heap.read(self, place: Place) -> u64 { @memory.word_after(place.cell, 1 + place.slot) }
 
 inline fn Heap.write_ref(edit self, cell: Cell, index: Size, word: u64) {
-  if edit @pass is some(pass) { pass.note_write(cell, word) }
+  @collector.note_write(cell, word)
   mutator.write_ref(edit @memory, edit @ledger, cell, index, word)
-  proof if @pass is some(pass) {
+  proof if @collector.is_in_pass() {
     collector.outlasts_write(
-      pass,
+      @collector,
       @roots.cells,
       old @memory,
       @memory,
@@ -836,8 +835,17 @@ inline fn Heap.write_ref(edit self, cell: Cell, index: Size, word: u64) {
 
 inline fn Heap.write_data(edit self, cell: Cell, slot: Size, word: u64) {
   mutator.write_data(edit @memory, @ledger, cell, slot, word)
-  proof if @pass is some(pass) {
-    collector.outlasts_write(pass, @roots.cells, old @memory, @memory, @ledger, cell, slot, word)
+  proof if @collector.is_in_pass() {
+    collector.outlasts_write(
+      @collector,
+      @roots.cells,
+      old @memory,
+      @memory,
+      @ledger,
+      cell,
+      slot,
+      word,
+    )
   }
 }
 

@@ -1,4 +1,6 @@
-// A full collection. Objects never move, and the marks are kept beside the heap.
+// Marks and sweeps the whole heap, swap included. A full collection does that in one call, and a
+// pass (pass.stet) shares this code to do it in steps. Objects never move, and the marks are kept
+// beside the heap.
 import ./cell_set { Cell, CellSet, PageBits, cells_in, difference, holds, is_within, no_bits }
 import ./ledger { Ledger, swap_points_at_objects }
 import ./mutator { write_ref }
@@ -13,38 +15,62 @@ part pass, proofs/collector, proofs/pass
 
 const objects_worth_a_page = 3
 
-// The marks have bits for every page that the heap ever had, so one collection or pass hands them
-// on to the next. Those on cells that had no object at its start may be left from an earlier one.
-type Collector { marks: CellSet, unscanned: List<u32> = [] }
+// A heap keeps one of these for life. The marks have bits for every page that it ever had, so
+// making them afresh each time would leave a heap that was once large slow for good.
+pub type Collector {
+  marks: CellSet = CellSet {},
 
-// Ordinary marking, which follows every reference from the roots, whatever it has to read back.
-pub fn collect_all(edit memory: Memory, edit ledger: Ledger, roots: CellSet, edit marks: CellSet) {
+  // The marked objects whose references have still to be followed.
+  unscanned: List<u32> = [],
+
+  // How far a pass has got, and the pages whose garbage it has still to unlink. The next one is
+  // last.
+  phase: Phase = :no_pass,
+  unswept: List<u32> = [],
+}
+
+pub fn Collector.new() -> Collector { Collector {} }
+
+// A full collection, which follows every reference from the roots, whatever it has to read back. It
+// cancels any pass.
+pub fn Collector.collect_all(edit self, edit memory: Memory, edit ledger: Ledger, roots: CellSet) {
   proved require memory.agrees_with(ledger) and has_all(ledger.space.live, roots)
   claim memory.agrees_with(ledger)
   claim keeps_what_is_held((old memory).contents(), roots, old ledger.space.live, ledger.space.live)
   claim keeps_contents((old memory).contents(), old ledger.space, memory.contents(), ledger.space)
   claim has_no_garbage((old memory).contents(), roots, ledger.space.live)
   claim never uses Ledger.free except [Collector.free]
+  claim not @is_in_pass()
 
-  var collector = Collector.new(memory, edit marks)
+  @stop()
+  @clear_marks(memory)
+  prove every cell: Cell { not (@marks.has(cell) and ledger.space.live.has(cell)) }
+
+  @mark_all(edit memory, edit ledger, roots)
+  if ledger.marking is :bookmarking { @unlink_garbage(edit memory, edit ledger) }
+  @sweep(edit memory, edit ledger)
   prove every cell: Cell {
-    not (collector.marks.has(cell) and ledger.space.live.has(cell))
+    ledger.space.live.has(cell) == ((old ledger).space.live.has(cell) and @marks.has(cell))
   }
 
-  collector.mark_all(edit memory, edit ledger, roots)
-  if ledger.marking is :bookmarking { collector.unlink_garbage(edit memory, edit ledger) }
-  collector.sweep(edit memory, edit ledger)
-  prove every cell: Cell {
-    ledger.space.live.has(cell) == ((old ledger).space.live.has(cell) and collector.marks.has(cell))
-  }
-
-  marks = collector.marks
+  @stop()
 }
 
-fn Collector.new(memory: Memory, edit spare: CellSet) -> Collector {
-  claim result.unscanned.is_empty() and are_unmapped(result.marks, memory)
+// Ends whatever is under way, and gives back all but the marks.
+pub fn Collector.stop(edit self) {
+  @phase = :no_pass
+  (@unscanned, @unswept) = ([], [])
+}
 
-  var pages = spare.pages.take()
+// Clears the marks on the pages that are in RAM or in swap, and so those of every object.
+//
+// Marks may be left over on the unmapped pages. That's safe because those pages hold no objects,
+// and a mark only matters on a cell that holds one. A full collection makes no object. One that's
+// made during a pass may find its cell marked already, but the pass would have marked it anyway.
+fn Collector.clear_marks(edit self, memory: Memory) {
+  claim are_unmapped(@marks, memory)
+
+  edit pages = @marks.pages
   pages.grow_to(memory.page_count(), no_bits)
   mapped = memory.mapped_pages()
   for at, page in mapped {
@@ -52,8 +78,6 @@ fn Collector.new(memory: Memory, edit spare: CellSet) -> Collector {
 
     pages[page] = no_bits
   }
-
-  Collector { marks: CellSet { pages } }
 }
 
 // The order of this search decides which pages fault, so it's part of every report.
@@ -298,7 +322,7 @@ fn Collector.sweep(self, edit memory: Memory, edit ledger: Ledger) {
   ledger.space.finish_sweep(dropped: swapped - memory.swapped_pages)
 }
 
-// Everything that a full collection frees is freed here.
+// Everything that a pass or a full collection frees is freed here.
 fn Collector.free(self, page: Page, objects: PageBits, memory: Memory, edit ledger: Ledger) {
   proved require memory.agrees_with(ledger)
     and (ledger.marking is :ordinary or @is_unlinked(page, memory, ledger))

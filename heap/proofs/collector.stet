@@ -1,4 +1,4 @@
-// What's true of a full collection's marks, and of the heap while garbage is cleared and freed.
+// What's true of the marks, and of the heap while garbage is cleared and freed.
 part of collector
 
 spec fn are_mapped(cells: CellSet, memory: Memory) -> Bool {

@@ -1,19 +1,20 @@
 // What's true of a pass between its steps, and why nothing that the program does can break it.
 part of collector
 
-pub spec fn Pass.is_sound(self, words: [u64], live: CellSet, roots: CellSet) -> Bool {
-  has_all(@collector.marks, roots)
-    and @is_on_track(words, live)
-    and @knows_what_is_linked(words, live)
+pub spec fn Collector.is_sound(self, words: [u64], live: CellSet, roots: CellSet) -> Bool {
+  not @is_in_pass()
+    or (has_all(@marks, roots)
+      and @is_pass_on_track(words, live)
+      and @knows_what_is_linked(words, live))
 }
 
 // Whether each marked object is waiting to be scanned, or else points only at marked ones. A mark
 // means nothing once a routine collection has freed its cell.
-spec fn Pass.is_on_track(self, words: [u64], live: CellSet) -> Bool {
-  (@collector.unscanned.is_empty() or not @is_sweeping) and every holder: Cell {
+spec fn Collector.is_pass_on_track(self, words: [u64], live: CellSet) -> Bool {
+  (@unscanned.is_empty() or not @is_sweeping()) and every holder: Cell {
     every target: Cell {
-      if live.has(holder) and @collector.marks.has(holder) and refers(words, holder, target) {
-        @collector.marks.has(target) or @collector.unscanned.has(u32(holder))
+      if live.has(holder) and @marks.has(holder) and refers(words, holder, target) {
+        @marks.has(target) or @unscanned.has(u32(holder))
       }
     }
   }
@@ -21,12 +22,10 @@ spec fn Pass.is_on_track(self, words: [u64], live: CellSet) -> Bool {
 
 // Whether each object that's gone has no references left, or else is on a page that's still to
 // come.
-spec fn Pass.knows_what_is_linked(self, words: [u64], live: CellSet) -> Bool {
+spec fn Collector.knows_what_is_linked(self, words: [u64], live: CellSet) -> Bool {
   every page in 0..live.pages.size {
     every offset in 0..page_words {
-      if @is_sweeping
-          and holds(live.on(page), offset)
-          and not holds(@collector.marks.on(page), offset) {
+      if @is_sweeping() and holds(live.on(page), offset) and not holds(@marks.on(page), offset) {
         (any listed in @unswept { listed == page }) or has_null_slots(page_in(words, page), offset)
       }
     }
@@ -34,23 +33,22 @@ spec fn Pass.knows_what_is_linked(self, words: [u64], live: CellSet) -> Bool {
 }
 
 // Whether a word may be written to one of an object's reference slots.
-pub spec fn Pass.allows(self, holder: Cell, word: u64) -> Bool {
-  not @is_gone(holder)
-    and every target: Cell { @collector.marks.has(target) or not points_at(word, target) }
+pub spec fn Collector.allows(self, holder: Cell, word: u64) -> Bool {
+  not @is_gone(holder) and every target: Cell { @marks.has(target) or not points_at(word, target) }
 }
 
 pub proof fn outlasts_allocation(
-  pass: Pass,
+  collector: Collector,
   roots: CellSet,
   before: Memory,
   had: Ledger,
   memory: Memory,
   ledger: Ledger,
 ) {
-  require pass.is_sound(before.contents(), had.space.live, roots),
+  require collector.is_sound(before.contents(), had.space.live, roots),
     had.has_right_layout(before.contents())
   require mutator.adds_only_blanks(memory, ledger, before, had)
-  claim pass.is_sound(memory.contents(), ledger.space.live, roots)
+  claim collector.is_sound(memory.contents(), ledger.space.live, roots)
 
   prove every holder: Cell {
     every target: Cell {
@@ -70,7 +68,7 @@ pub proof fn outlasts_allocation(
 }
 
 pub proof fn outlasts_write(
-  pass: Pass,
+  collector: Collector,
   roots: CellSet,
   before: Memory,
   memory: Memory,
@@ -83,20 +81,21 @@ pub proof fn outlasts_write(
   spec was = page_in(before.contents(), page)
   spec now = page_in(memory.contents(), page)
 
-  require pass.is_sound(before.contents(), ledger.space.live, roots),
+  require collector.is_sound(before.contents(), ledger.space.live, roots),
     ledger.has_right_layout(before.contents())
   require ledger.space.live.has(cell), slot < links.words_taken(was[offset_of(cell)]) - 1
   require mutator.has_set(memory, before, cell, 1 + slot, word),
     mutator.spares_neighbors(memory, before, ledger, cell)
-  require slot >= Header.decode(was[offset_of(cell)]).refs or pass.allows(cell, word)
+  require slot >= Header.decode(was[offset_of(cell)]).refs or collector.allows(cell, word)
+  require collector.is_in_pass()
 
-  claim pass.is_sound(memory.contents(), ledger.space.live, roots)
+  claim collector.is_sound(memory.contents(), ledger.space.live, roots)
 
   links.writes_slot(was, offset_of(cell), slot, word)
   prove every holder: Cell {
     every target: Cell {
       if ledger.space.live.has(holder) and refers(memory.contents(), holder, target) {
-        refers(before.contents(), holder, target) or pass.collector.marks.has(target)
+        refers(before.contents(), holder, target) or collector.marks.has(target)
       }
     }
   } by {
@@ -107,22 +106,28 @@ pub proof fn outlasts_write(
 }
 
 // The sweep changes no marked object, so they still lead only to each other.
-proof fn outlasts_sweep(pass: Pass, before: Memory, had: Ledger, memory: Memory, ledger: Ledger) {
-  require pass.is_on_track(before.contents(), had.space.live),
+proof fn outlasts_sweep(
+  collector: Collector,
+  before: Memory,
+  had: Ledger,
+  memory: Memory,
+  ledger: Ledger,
+) {
+  require collector.is_pass_on_track(before.contents(), had.space.live),
     had.has_right_layout(before.contents())
-  require pass.collector.has_spared(memory, ledger, before, had)
-  claim pass.is_on_track(memory.contents(), ledger.space.live)
+  require collector.has_spared(memory, ledger, before, had)
+  claim collector.is_pass_on_track(memory.contents(), ledger.space.live)
 
   prove every holder: Cell {
     every target: Cell {
-      if ledger.space.live.has(holder) and pass.collector.marks.has(holder) {
+      if ledger.space.live.has(holder) and collector.marks.has(holder) {
         had.space.live.has(holder)
           and refers(memory.contents(), holder, target) == refers(before.contents(), holder, target)
       }
     }
   } by {
     page = page_of(holder)
-    if ledger.space.live.has(holder) and pass.collector.marks.has(holder) {
+    if ledger.space.live.has(holder) and collector.marks.has(holder) {
       links.same_cell_same_links(
         page_in(before.contents(), page),
         page_in(memory.contents(), page),
