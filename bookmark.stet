@@ -12,6 +12,7 @@ import ./heap/object {
   Header, Link, SlotCount, Stamp, large_part, max_parts, max_slots, medium_part, null,
   slots_per_part, small_part,
 }
+import ./heap/pacing { Pacing }
 import ./heap/routine { RoutineCollector }
 import ./heap/space { CellSize, ObjectSize, cell_size_for }
 import ./heap/roots { Roots }
@@ -80,18 +81,12 @@ pub type Heap {
   routine: RoutineCollector,
   collector: Collector,
   roots: Roots,
+  pacing: Pacing,
   collections: Size = 0,
   collection_faults: Int = 0,
-  words_since_collection: Int = 0,
-  has_refused_since_collection: Bool = false,
   passes_begun: Size = 0,
   passes: Int = 0,
   pass_faults: Int = 0,
-
-  // How many pages the last pass or full collection left in swap, and whether an object has been
-  // refused since the last one began.
-  pages_left_in_swap: Int = 0,
-  has_refused_since_pass: Bool = false,
 }
   // The ledger has each page in the right pool, so it knows of every empty page that's in RAM. Each
   // swapped page is recorded, and each count is just the number of references on recorded pages.
@@ -138,6 +133,7 @@ pub fn Heap.new(
     routine: RoutineCollector.new(),
     collector: Collector.new(),
     roots: Roots.new(),
+    pacing: Pacing.new(),
   }
 }
 
@@ -323,7 +319,8 @@ pub fn Heap.collect(edit self) {
     ledger.swap_points_at_objects(@ledger, @memory)
   }
 
-  @count_collection()
+  @collections += 1
+  @pacing.note_routine_collection()
 }
 
 // Calls `collect` if, since the last collection, an object has been refused or a quarter of the RAM
@@ -333,8 +330,7 @@ pub fn Heap.collect_if_due(edit self) {
   claim if old @ledger.marking is :bookmarking { @memory.is_undisturbed_since(old @memory) }
   claim @has_kept_what_is_held(old self)
 
-  usable_words = min(@memory.ram_pages, @heap_pages) * memory.page_words
-  if @has_refused_since_collection or @words_since_collection >= usable_words / 4 { @collect() }
+  if @pacing.is_collection_due(@memory.ram_pages, @heap_pages) { @collect() }
 }
 
 // Frees every object that no root leads to, and cancels any pass. This may read the whole heap back
@@ -347,12 +343,11 @@ pub fn Heap.collect_fully(edit self) {
   claim links.has_no_garbage((old @memory).contents(), @roots.cells, @ledger.space.live)
 
   faults_before = @memory.traffic.faults
-  @has_refused_since_pass = false
   @routine.free_scratch()
   @collector.collect_all(edit @memory, edit @ledger, @roots.cells)
   @collection_faults += @memory.traffic.faults - faults_before
-  @pages_left_in_swap = @memory.swapped_pages
-  @count_collection()
+  @collections += 1
+  @pacing.note_full_collection(@memory.swapped_pages)
 }
 
 // Carries on the current pass, or starts one, until it's over or needs a fault beyond the budget.
@@ -370,13 +365,19 @@ pub fn Heap.step(edit self, budget: Budget) -> ignorable Bool {
   claim @has_kept_what_is_needed(old self)
 
   if @ledger.marking is :ordinary { return false }
-  if not @collector.is_in_pass() { @begin_pass() }
+  if not @collector.is_in_pass() {
+    @collector.begin_pass(@memory, @roots.cells)
+    @passes_begun += 1
+    @pacing.note_pass_begun()
+  }
+
   faults_before = @memory.traffic.faults
   is_under_way = @collector.step(budget, edit @memory, edit @ledger)
   @pass_faults += @memory.traffic.faults - faults_before
   if not is_under_way {
     @collector.stop()
-    @count_pass()
+    @passes += 1
+    @pacing.note_pass_ended(@memory.swapped_pages)
   }
 
   is_under_way
@@ -389,7 +390,8 @@ pub fn Heap.step_if_due(edit self, budget: Budget) -> ignorable Bool {
   claim @faults_since(old self) <= budget
   claim @has_kept_what_is_needed(old self)
 
-  if not @collector.is_in_pass() and not @is_pass_due() { return false }
+  is_due = @collector.is_in_pass() or @pacing.is_pass_due(@memory.ram_pages, @memory.swapped_pages)
+  if not is_due { return false }
   @step(budget)
 }
 
@@ -548,33 +550,9 @@ spec fn Heap.is_in_swap(self, cell: Cell) -> Bool {
   @ledger.space.live.has(cell) and @memory.state_of(page_of(cell)) is :swapped
 }
 
-fn Heap.count_collection(edit self) {
-  @collections += 1
-  @words_since_collection = 0
-  @has_refused_since_collection = false
-}
-
-fn Heap.is_pass_due(self) -> Bool {
-  swapped = @memory.swapped_pages
-  swapped >= max(@memory.ram_pages, 2 * @pages_left_in_swap)
-    or (swapped > 0 and @has_refused_since_pass)
-}
-
-fn Heap.begin_pass(edit self) {
-  @has_refused_since_pass = false
-  @passes_begun += 1
-  @collector.begin_pass(@memory, @roots.cells)
-}
-
-fn Heap.count_pass(edit self) {
-  @passes += 1
-  @pages_left_in_swap = @memory.swapped_pages
-}
-
-// A full heap can't allocate its way to the next collection or pass, so a refusal makes one due.
+// Refuses an object that freeing some garbage could make room for.
 fn Heap.refuse(edit self) -> OutOfMemory {
-  @has_refused_since_collection = true
-  @has_refused_since_pass = true
+  @pacing.note_refusal()
   OutOfMemory { heap_pages: @heap_pages }
 }
 
@@ -604,7 +582,7 @@ inline fn Heap.take_cell(edit self, size: CellSize) -> Cell {
 
   cell = @take_from_run(size) else @start_run(size)
   @memory.touch_resident(page_of(cell))
-  @words_since_collection += size
+  @pacing.note_allocation(size)
   @keep_new(cell)
   cell
 }
