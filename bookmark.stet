@@ -1,21 +1,23 @@
 // A garbage-collected heap on simulated paged memory, which collects without reading swap.
+//
+// This file has the public calls and what each of them claims. Their helpers are in parts/.
 
 pub module
 
 import ./heap/cell_set { Cell, no_bits }
 import ./heap/collector { Collector }
+import ./heap/layout { Footprint, Split, large_part, medium_part, shape_words, small_part }
 import ./heap/ledger { Ledger }
 import ./heap/links
 import ./heap/memory { Address, Memory, Page, page_of }
 import ./heap/mutator
-import ./heap/object {
-  Header, Link, SlotCount, Stamp, large_part, max_parts, max_slots, medium_part, null,
-  slots_per_part, small_part,
-}
+import ./heap/object { Header, Link, SlotCount, Stamp, max_slots, null }
 import ./heap/pacing { Pacing }
 import ./heap/routine { RoutineCollector }
 import ./heap/space { CellSize, ObjectSize, cell_size_for }
 import ./heap/roots { Roots }
+
+part parts/cells, parts/large_objects, parts/specs
 
 // Only the test for a stale reference looks at a page without using it, so no fault goes uncounted.
 claim never uses Memory.peek except [Heap.has]
@@ -205,8 +207,8 @@ pub fn Heap.set_ref(edit self, ref: Ref, index: Int, target: Ref?) {
 }
 
 pub fn Heap.get_word(edit self, ref: Ref, index: Int) -> u64 {
-  spec layout = (old self).header_of(ref)
-  claim if not layout.is_spine { result == (old self).word_of(ref, 1 + layout.refs + index) }
+  spec own = (old self).header_of(ref)
+  claim if not own.is_spine { result == (old self).word_of(ref, 1 + own.refs + index) }
 
   @prefetch_word(ref, index)
   cell = @cell_of(ref)
@@ -216,8 +218,8 @@ pub fn Heap.get_word(edit self, ref: Ref, index: Int) -> u64 {
 }
 
 pub fn Heap.set_word(edit self, ref: Ref, index: Int, word: u64) {
-  spec layout = (old self).header_of(ref)
-  claim if not layout.is_spine { @has_set(old self, ref, 1 + layout.refs + index, word) }
+  spec own = (old self).header_of(ref)
+  claim if not own.is_spine { @has_set(old self, ref, 1 + own.refs + index, word) }
 
   cell = @cell_of(ref)
   header = @header(cell)
@@ -435,461 +437,4 @@ pub fn Heap.stats(self) -> Stats {
     resident_pages: @memory.frames.size,
     swapped_pages: @memory.swapped_pages,
   }
-}
-
-spec fn Heap.has_changed_roots(self, before: Heap, ref: Ref, change: Int) -> Bool {
-  every cell: Cell {
-    @roots.of(cell) == before.roots.of(cell) + if cell == ref.link.cell { change } else { 0 }
-  }
-}
-
-spec fn Heap.has_all_objects_of(self, before: Heap) -> Bool {
-  every cell: Cell {
-    @ledger.space.live.has(cell) or not before.ledger.space.live.has(cell)
-  }
-}
-
-spec fn Heap.faults_since(self, before: Heap) -> Int {
-  @memory.traffic.faults - before.memory.traffic.faults
-}
-
-spec fn Heap.is_there(self, cell: Cell) -> Bool {
-  @ledger.space.live.has(cell) and not @collector.is_gone(cell)
-}
-
-spec fn Heap.has_no_more_gone_than(self, before: Heap) -> Bool {
-  every cell: Cell {
-    before.collector.is_gone(cell) or not @collector.is_gone(cell)
-  }
-}
-
-// These read the pages themselves, and not the counts.
-
-spec fn Heap.bookmarks_of(self, cell: Cell) -> Int {
-  links.bookmarks_of(@memory, @ledger.space.live, cell)
-}
-
-spec fn Heap.has_kept_what_is_held(self, before: Heap) -> Bool {
-  (was, had) = (before.memory.contents(), before.ledger.space)
-  identical(@roots, before.roots)
-    and links.keeps_what_is_held(was, @roots.cells, had.live, @ledger.space.live)
-    and links.keeps_contents(was, had, @memory.contents(), @ledger.space)
-}
-
-// Whether each root is there, and so is whatever an object that's there points at. Each of those
-// was there before, with the same words.
-spec fn Heap.has_kept_what_is_needed(self, before: Heap) -> Bool {
-  (was, now, had) = (before.memory.contents(), @memory.contents(), before.ledger.space)
-  (every root: Cell {
-    if @roots.cells.has(root) and had.live.has(root) { @is_there(root) }
-  })
-    and (every holder: Cell {
-      every target: Cell {
-        if @is_there(holder) and links.refers(was, holder, target) and had.live.has(target) {
-          @is_there(target)
-        }
-      }
-    })
-    and every cell: Cell {
-      page = page_of(cell)
-      if @is_there(cell) {
-        before.is_there(cell)
-          and links.have_same_cell(
-            memory.page_in(was, page),
-            memory.page_in(now, page),
-            memory.offset_of(cell),
-            had.size_on(page),
-          )
-      }
-    }
-}
-
-spec fn Heap.has_contents_of(self, before: Heap) -> Bool {
-  mutator.keeps_objects(@memory, @ledger, before.memory, before.ledger)
-}
-
-spec fn Heap.has_changed_only(self, before: Heap, cell: Cell) -> Bool {
-  @ledger.holds_same(before.ledger)
-    and @ledger.has_spine_at(cell, @memory.contents())
-      == before.ledger.has_spine_at(cell, before.memory.contents())
-    and memory.differ_only_on(@memory.contents(), before.memory.contents(), page_of(cell))
-    and mutator.spares_neighbors(@memory, before.memory, before.ledger, cell)
-}
-
-spec fn Heap.has_sent_only(self, before: Heap, page: Page) -> Bool {
-  @memory.traffic.swap_outs == before.memory.traffic.swap_outs + 1
-    and @memory.has_kept_all_but(page, before.memory, @ledger)
-}
-
-spec fn Heap.word_of(self, ref: Ref, distance: Int) -> u64 {
-  cell = ref.link.cell
-  memory.page_in(@memory.contents(), page_of(cell)).get(memory.offset_of(cell) + distance) else 0
-}
-
-spec fn Heap.header_of(self, ref: Ref) -> Header { Header.decode(@word_of(ref, 0)) }
-
-spec fn stands_for(word: u64, target: Ref?) -> Bool {
-  if target is some(to) { Link.decode(word) == to.link } else { Link.decode(word) is none }
-}
-
-// Whether one word of an object has been set, and no other word of the heap has changed.
-spec fn Heap.has_set(self, before: Heap, ref: Ref, distance: Int, word: u64) -> Bool {
-  (page, at) = (page_of(ref.link.cell), memory.offset_of(ref.link.cell) + distance)
-  (was, now) = (before.memory.contents(), @memory.contents())
-  0 < distance < links.words_taken(before.word_of(ref, 0))
-    and at < memory.page_words
-    and memory.differ_only_on(now, was, page)
-    and memory.page_in(now, page) == memory.page_in(was, page).with_item_at(at, word)
-}
-
-spec fn Heap.has_no_object_at(self, address: Address) -> Bool {
-  not cell_set.holds(@ledger.space.live.on(page_of(address)), memory.offset_of(address))
-}
-
-spec fn Heap.is_in_swap(self, cell: Cell) -> Bool {
-  @ledger.space.live.has(cell) and @memory.state_of(page_of(cell)) is :swapped
-}
-
-// Refuses an object that freeing some garbage could make room for.
-fn Heap.refuse(edit self) -> OutOfMemory {
-  @pacing.note_refusal()
-  OutOfMemory { heap_pages: @heap_pages }
-}
-
-inline fn Heap.allocate_cell(edit self, refs: SlotCount, words: SlotCount, is_spine: Bool) -> Ref {
-  claim @has_contents_of(old self)
-  claim if succeeds { (old self).has_no_object_at(result.link.cell) }
-  claim if succeeds and is_spine { @ledger.has_spine_at(result.link.cell, @memory.contents()) }
-
-  size = cell_size_for(ObjectSize(1 + refs + words))
-  cell = @take_cell(size)
-
-  // An object is only freed by a collection or a pass that began after it was made, so their count
-  // tells a cell's objects apart.
-  stamp = Stamp(u32(1 + (@collections + @passes_begun) % 0xffff_ffff))
-  spec blank = @memory
-  mutator.write_header(edit @memory, @ledger, cell, Header { stamp, refs, words, is_spine })
-  proof collector.outlasts_allocation(@collector, @roots.cells, blank, @ledger, @memory, @ledger)
-
-  Ref { link: Link { cell: u32(cell), stamp } }
-}
-
-inline fn Heap.take_cell(edit self, size: CellSize) -> Cell {
-  claim @has_contents_of(old self)
-  claim if succeeds {
-    mutator.is_blank(@memory, @ledger, result, size) and (old self).has_no_object_at(result)
-  }
-
-  cell = @take_from_run(size) else @start_run(size)
-  @memory.touch_resident(page_of(cell))
-  @pacing.note_allocation(size)
-  @keep_new(cell)
-  cell
-}
-
-inline fn Heap.keep_new(edit self, cell: Cell) {
-  proved require mutator.is_blank(@memory, @ledger, cell, 1)
-
-  proof links.null_slots_no_links(
-    memory.page_in(@memory.contents(), page_of(cell)),
-    memory.offset_of(cell),
-  )
-  @collector.note_new_object(cell)
-}
-
-inline fn Heap.take_from_run(edit self, size: CellSize) -> Cell? {
-  claim @has_contents_of(old self)
-  claim if result is some(cell) {
-    mutator.is_blank(@memory, @ledger, cell, size) and (old self).has_no_object_at(cell)
-  }
-
-  cell = mutator.take_from_run(@memory, edit @ledger, size)
-  proof collector.outlasts_allocation(
-    @collector,
-    @roots.cells,
-    @memory,
-    old @ledger,
-    @memory,
-    @ledger,
-  )
-
-  cell
-}
-
-fn Heap.start_run(edit self, size: CellSize) -> Cell {
-  claim @has_contents_of(old self)
-  claim if succeeds {
-    mutator.is_blank(@memory, @ledger, result, size) and (old self).has_no_object_at(result)
-  }
-
-  page = @page_with_room(size)
-  @touch(page)
-  spec before = self
-  cell = mutator.start_run(edit @memory, edit @ledger, page, size)
-  proof collector.outlasts_allocation(
-    @collector, @roots.cells, before.memory, before.ledger, @memory, @ledger,
-  )
-
-  cell
-}
-
-fn Heap.allocate_large(edit self, refs: Size, words: Size) -> Ref {
-  proved require refs + words > max_slots
-
-  // This allows for a short last part, and a short spine at each of three levels.
-  most_cells = (refs + words) / max_parts + 4
-
-  // What can't fit is refused here, before its parts push everything else out of RAM. If it
-  // couldn't fit in a new heap either, freeing won't help, so nothing comes due.
-  if most_cells > min(@pages_left(), @heap_pages) {
-    cells = cells_within(@heap_pages, refs + words)
-      else fail OutOfMemory { heap_pages: @heap_pages }
-    if @pages_for(cells) > @pages_left() { fail @refuse() }
-  }
-
-  var pages = List<u32>()
-  pages.reserve_exact(most_cells)
-  whole = @allocate_in_parts(refs, words, edit pages, spines_above: 0) catch OutOfMemory(_) {
-    panic("an object that's accepted has room for all its parts")
-  }
-
-  @ledger.page_lists.add(Cell(whole.link.cell), pages)
-  whole
-}
-
-// How many cells of each size a large object takes, or none if they alone need more pages than
-// this.
-fn cells_within(heap_pages: PageCount, slots: Int) -> Map<CellSize, Int>? {
-  // This keeps sizes that no heap could hold out of the exact count.
-  if slots / max_slots >= heap_pages { return none }
-  var cells = Map<CellSize, Int>(), pages = 0
-  count_cells(slots, 1, edit cells)
-  for size, count in cells { pages += count.ceil_div(memory.page_words / size) }
-  if pages <= heap_pages { cells } else { none }
-}
-
-// How many unused pages some cells need, if they share all the others that they can.
-fn Heap.pages_for(self, cells: Map<CellSize, Int>) -> Int {
-  var pages = 0
-  for size, count in cells { pages += @ledger.space.pages_for(size, count) }
-  pages
-}
-
-// Adds up how many cells of each size it takes to hold some objects, with their parts.
-fn count_cells(slots: Size, objects: Int, edit cells: Map<CellSize, Int>) {
-  if slots <= max_slots {
-    cells.get_or_insert(cell_size_for(1 + slots), 0) += objects
-    return
-  }
-
-  part_slots = slots_per_part(slots)
-  parts = slots.ceil_div(part_slots)
-
-  // allow(may-not-terminate): this goes as deep as `allocate_in_parts` does.
-  count_cells(part_slots, objects * (parts - 1), edit cells)
-  count_cells(slots - (parts - 1) * part_slots, objects, edit cells)
-
-  // The spine has a reference to each part, and two words for the shape.
-  count_cells(parts + 2, objects, edit cells)
-}
-
-// Makes a large object, or one of its parts. The spines above it are still to be made. It lists
-// each cell's page, a spine's before its parts', which is the order in which they're shelved.
-fn Heap.allocate_in_parts(
-  edit self,
-  refs: Size,
-  words: Size,
-  edit pages: List<u32>,
-  spines_above: Int,
-) -> Ref fails OutOfMemory {
-  claim @has_contents_of(old self)
-  claim if succeeds and refs + words > max_slots {
-    @ledger.has_spine_at(result.link.cell, @memory.contents())
-  }
-
-  slots = refs + words
-  if slots <= max_slots {
-    @spare_last_pages(SlotCount(slots), spines_above)
-    part = @allocate_cell(SlotCount(refs), SlotCount(words), is_spine: false)
-    pages.push(u32(page_of(part.link.cell)))
-    return part
-  }
-
-  // The spine comes last, or its own parts could push it out to swap before it was filled in.
-  part_slots = slots_per_part(slots)
-  spine_at = pages.size
-  pages.push(0)
-  var parts = List<Ref>()
-  for index in 0..slots.ceil_div(part_slots) {
-    invariant @has_contents_of(old self)
-
-    size = min(part_slots, slots - index * part_slots)
-    part_refs = (refs - index * part_slots).clamp(0, size)
-
-    // allow(may-not-terminate): a part is smaller than its whole, and three spines cover the largest heap.
-    parts.push(@allocate_in_parts(part_refs, size - part_refs, edit pages, spines_above + 1))
-  }
-
-  @spare_last_pages(SlotCount(parts.size + 2), spines_above)
-  spine = @allocate_cell(SlotCount(parts.size), 2, is_spine: true)
-  prove @has_contents_of(old self) and (old self).has_no_object_at(spine.link.cell)
-  @fill_spine(Cell(spine.link.cell), parts, Shape { refs, words })
-  pages[spine_at] = u32(page_of(spine.link.cell))
-  spine
-}
-
-fn Heap.fill_spine(edit self, cell: Cell, parts: [Ref], shape: Shape) {
-  claim @has_changed_only(old self, cell)
-
-  for index, part in parts {
-    invariant @has_changed_only(old self, cell)
-
-    @write_ref(cell, index, part.link.encode())
-  }
-
-  @write_data(cell, parts.size, u64(shape.refs))
-  @write_data(cell, parts.size + 1, u64(shape.words))
-}
-
-// A cell takes an unused page sooner than read swap. If the spines above it may need all that are
-// left, this brings in a page that it can share instead.
-fn Heap.spare_last_pages(edit self, slots: SlotCount, spines_above: Int) {
-  if @pages_left() > spines_above { return }
-  if @ledger.space.open_page(cell_size_for(1 + slots)) is some(page) { @touch(page) }
-}
-
-// How many more pages could hold objects.
-fn Heap.pages_left(self) -> Int {
-  @ledger.space.unused_pages() + @heap_pages - @memory.page_count()
-}
-
-fn Heap.page_with_room(edit self, size: CellSize) -> Page {
-  claim if succeeds { @ledger.space.can_hold(result, size) }
-  claim @has_contents_of(old self)
-
-  if @ledger.space.page_with_room(size) is some(page) { return page }
-  if @memory.page_count() < @heap_pages { return @add_page() }
-  @ledger.space.swapped_page_with_room(size) else fail @refuse()
-}
-
-fn Heap.add_page(edit self) -> Page {
-  claim @ledger.space.live.on(result) == no_bits and result < @memory.page_count()
-  claim @has_contents_of(old self)
-
-  @memory.add_page()
-  @ledger.add_page()
-  proof links.new_page_adds_nothing(
-    @ledger.sources(@memory.contents()),
-    (old @ledger).sources((old @memory).contents()),
-  )
-  @roots.add_page()
-  @collector.note_new_page()
-  @memory.page_count() - 1
-}
-
-inline fn Heap.cell_of(self, ref: Ref) -> Cell {
-  if not @has(ref) { panic("this object has been collected") }
-  Cell(ref.link.cell)
-}
-
-inline fn Heap.read(self, place: Place) -> u64 { @memory.word_after(place.cell, 1 + place.slot) }
-
-inline fn Heap.write_ref(edit self, cell: Cell, index: Size, word: u64) {
-  @collector.note_write(cell, word)
-  mutator.write_ref(edit @memory, edit @ledger, cell, index, word)
-  proof if @collector.is_in_pass() {
-    collector.outlasts_write(
-      @collector,
-      @roots.cells,
-      old @memory,
-      @memory,
-      old @ledger,
-      cell,
-      index,
-      word,
-    )
-  }
-}
-
-inline fn Heap.write_data(edit self, cell: Cell, slot: Size, word: u64) {
-  mutator.write_data(edit @memory, @ledger, cell, slot, word)
-  proof if @collector.is_in_pass() {
-    collector.outlasts_write(
-      @collector,
-      @roots.cells,
-      old @memory,
-      @memory,
-      @ledger,
-      cell,
-      slot,
-      word,
-    )
-  }
-}
-
-// A word's place depends on how many references come first. This guesses at a few, so that its
-// cache miss needn't wait for the header's.
-inline fn Heap.prefetch_word(self, ref: Ref, index: Int) {
-  @memory.prefetch(Int(ref.link.cell) + 4 + index)
-}
-
-// These two find a slot that isn't in an object's own cell, and leave its page resident.
-
-fn Heap.ref_in_parts(edit self, cell: Address, index: Int) -> Place {
-  shape = @shape_at(cell)
-  if not 0 <= index < shape.refs { panic("the object has no such reference") }
-  @slot_in_parts(cell, shape, index)
-}
-
-fn Heap.word_in_parts(edit self, cell: Address, index: Int) -> Place {
-  shape = @shape_at(cell)
-  if not 0 <= index < shape.words { panic("the object has no such word") }
-  @slot_in_parts(cell, shape, shape.refs + index)
-}
-
-inline fn Heap.shape_at(self, cell: Address) -> Shape {
-  header = Header.decode(@memory.word_after(cell, 0))
-  if not header.is_spine { return Shape { refs: header.refs, words: header.words } }
-  Shape {
-    refs: Size(@memory.word_after(cell, 1 + header.refs)),
-    words: Size(@memory.word_after(cell, 2 + header.refs)),
-  }
-}
-
-// A slot of an object, or of one of its parts.
-data Place { cell: Address, slots: Size, slot: Size }
-
-// The shape of the whole says which parts are spines, so their headers needn't be read.
-inline fn Heap.slot_in_parts(edit self, spine: Address, shape: Shape, slot: Size) -> Place {
-  var place = Place { cell: spine, slots: shape.refs + shape.words, slot }
-  if place.slots > large_part { place = @enter_part(place, large_part) }
-  if place.slots > medium_part { place = @enter_part(place, medium_part) }
-  if place.slots > small_part { place = @enter_part(place, small_part) }
-  place
-}
-
-inline fn Heap.enter_part(edit self, whole: Place, part_slots: Size) -> Place {
-  index = whole.slot / part_slots
-  part =
-    Link.decode(@memory.word_after(whole.cell, 1 + index)) else panic("a spine has all its parts")
-  @touch(page_of(part.cell))
-  start = index * part_slots
-  Place { cell: part.cell, slots: min(part_slots, whole.slots - start), slot: whole.slot - start }
-}
-
-inline fn Heap.header(edit self, cell: Address) -> Header {
-  @touch(page_of(cell))
-  Header.decode(@memory.word_after(cell, 0))
-}
-
-inline fn Heap.touch(edit self, page: Page) {
-  // No page with objects is given up while there's an empty one.
-  claim if (old @memory).has_empty_page(old @ledger) {
-    @memory.has_kept(old @memory, @ledger)
-      and @memory.traffic.swap_outs == old @memory.traffic.swap_outs
-  }
-
-  claim @memory.state_of(page) is :resident and @ledger.holds_same(old @ledger)
-
-  @memory.touch(page, edit @ledger)
 }

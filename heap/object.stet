@@ -1,8 +1,6 @@
 // How an object is laid out in its cell: a header, then its references, then its data.
 //
-// No cell crosses a page. An object that's too big for one is a spine, whose references lead to its
-// parts, and a part may be a spine too. So the collector needs no special case for large objects,
-// and each of their pages can be swapped out alone.
+// No cell crosses a page, so an object that's too big for one is split, as layout.stet says.
 import ./cell_set { Cell }
 import ./memory { offset_of, page_words }
 
@@ -10,25 +8,6 @@ import ./memory { offset_of, page_words }
 pub const max_slots = page_words - 1
 
 pub type SlotCount = Int where 0 <= it <= max_slots
-
-// A spine's two words of data are the shape of the whole.
-pub const max_parts = max_slots - 2
-
-// The size of a whole part, at each level of spines. Three levels cover the largest heap.
-pub const small_part = max_slots
-pub const medium_part = small_part * max_parts
-pub const large_part = medium_part * max_parts
-
-// How many of a large object's slots go in each part but the last.
-pub fn slots_per_part(slots: Size) -> Size {
-  if slots > large_part {
-    large_part
-  } else if slots > medium_part {
-    medium_part
-  } else {
-    small_part
-  }
-}
 
 // Tells apart the objects that have had the same cell. It's never 0, so a link's word isn't either.
 pub type Stamp = u32 where it != 0
