@@ -15,25 +15,25 @@ part proofs/space
 pub type ObjectSize = Int where 1 <= it <= page_words
 pub type CellSize = Int where granule_words <= it <= page_words and it % granule_words == 0
 
-// Each page that isn't full is in one pool. An open page has both objects and room, and an empty
+// The pages in RAM or swap that aren't full. An open page has both objects and room, and an empty
 // one is resident.
-type Pool = unmapped | empty | open(CellSize) | open_in_swap(CellSize)
+type Pool = empty | open(CellSize) | open_in_swap(CellSize)
 
 const page_granules = page_words / granule_words
-const pool_count = 2 + 2 * page_granules
+const pool_count = 1 + 2 * page_granules
 
 fn Pool.index(self) -> Size {
   match self {
-    :unmapped => 0
-    :empty => 1
-    :open(size) => 1 + size / granule_words
-    :open_in_swap(size) => 1 + page_granules + size / granule_words
+    :empty => 0
+    :open(size) => size / granule_words
+    :open_in_swap(size) => page_granules + size / granule_words
   }
 }
 
-type Entry { pool: u16, position: u32 }
+// Where a page is listed. A full one isn't, and nor is one that's being refiled.
+type Entry = unlisted | unmapped | pooled(Listing)
 
-const unmapped_entry = Entry { pool: u16(Pool.unmapped.index()), position: 0 }
+data Listing { pool: u16, position: u32 }
 
 // Free cells in a row, on the page that their size is to use next. The last isn't taken from here,
 // since it may fill the page.
@@ -42,8 +42,6 @@ data Run { next: Int = 0, last: Int = 0 }
 pub type Space {
   pub readonly live: CellSet = CellSet {},
   pub readonly object_count: Size = 0,
-
-  // The unmapped pages aren't in these lists, and their entries' positions mean nothing.
   pools: List<List<u32>>,
   unmapped: UnmappedPool = UnmappedPool.new(),
 
@@ -52,35 +50,33 @@ pub type Space {
 
   // Most pages are full, and come and go at the cost of reading a bit.
   full_pages: BitSet = BitSet.new(),
-  entries: List<Entry?> = [],
+  entries: List<Entry> = [],
 
   // Each page's cell size, in granules beyond the first. It means nothing while there are no
   // objects.
   extra_granules: List<u8> = [],
 }
   claim @pools.size == pool_count and @runs.size == pool_count and @live.pages.size <= max_pages
-  claim Pool.unmapped.index() < @pools.size and @pools[Pool.unmapped.index()].is_empty()
   claim @entries.size == @live.pages.size and @extra_granules.size == @live.pages.size
   // Objects start where their page's cells do.
   claim every page, bits in @live.pages { are_starts(bits, size_from(@extra_granules[page])) }
-  // The lists and the entries lead to each other, so a page is in those lists once at most.
+  // The pools and the entries lead to each other, so a page is in them once at most.
   claim every page, entry in @entries {
-    if entry is some(Entry { pool, position }) {
-      pool == Pool.unmapped.index()
-        or (pool < pool_count and position < @pools[pool].size and @pools[pool][position] == page)
+    if entry is :pooled(Listing { pool, position }) {
+      pool < pool_count and position < @pools[pool].size and @pools[pool][position] == page
     }
   }
   claim every pool, pages in @pools {
     every position, page in pages {
       page < @entries.size
-        and @entries[page] is some(entry)
-        and entry.pool == pool
-        and entry.position == position
+        and @entries[page] is :pooled(listing)
+        and listing.pool == pool
+        and listing.position == position
     }
   }
   claim every page: Int {
     if @full_pages.has(page) {
-      0 <= page < @entries.size and @entries[page] is none and @live.pages[page] != no_bits
+      0 <= page < @entries.size and @entries[page] is :unlisted and @live.pages[page] != no_bits
     }
   }
   // A run is of free cells, on a page that's in its pool.
@@ -89,8 +85,8 @@ pub type Space {
       page = run.next / page_words
       0 <= run.next
         and page < @entries.size
-        and @entries[page] is some(entry)
-        and entry.pool == pool
+        and @entries[page] is :pooled(listing)
+        and listing.pool == pool
         and pool == Pool.open(size_from(@extra_granules[page])).index()
         and run.is_free(page, @live.pages[page], size_from(@extra_granules[page]))
     }
@@ -150,10 +146,10 @@ pub fn Space.add_page(edit self) {
   claim every page in 0..added { @size_on(page) == (old self).size_on(page) }
   claim @keeps_filing(old self, added) and @reserves_no_more(old self)
 
-  @unmapped.push(@entries.size)
-  @entries.push(unmapped_entry)
+  @entries.push(:unlisted)
   @live.add_page()
   @extra_granules.push(0)
+  @list_as_unmapped(@entries.size - 1)
 }
 
 pub fn Space.cell_size(self, page: Page) -> CellSize {
@@ -334,10 +330,10 @@ fn Space.move(edit self, page: Page, state: State) {
   claim if state is not :unmapped or @live.on(page) == no_bits { @is_filed(page, state) }
 
   @prefetch_page(page)
-  @leave_pool(page)
+  @unlist(page)
   size = @cell_size(page)
   if not @holds_objects(page) {
-    @join(page, if state is :resident { :empty } else { :unmapped })
+    if state is :resident { @join(page, :empty) } else { @list_as_unmapped(page) }
   } else if @live.pages[page] == starts_of(size) {
     @full_pages.add(page)
   } else {
@@ -345,31 +341,42 @@ fn Space.move(edit self, page: Page, state: State) {
   }
 }
 
-inline fn Space.leave_pool(edit self, page: Page) {
-  claim page < @page_count() and @entries[page] is none and identical(@full_pages, old @full_pages)
+inline fn Space.unlist(edit self, page: Page) {
+  claim page < @page_count()
+    and @entries[page] is :unlisted
+    and identical(@full_pages, old @full_pages)
   claim @live == old @live and @is_cut_as(old self) and @keeps_filing(old self, page)
 
-  entry = @entries[page].take() else return
-  if entry.pool == Pool.unmapped.index() { return @unmapped.remove(page) }
-  @runs[entry.pool] = Run {}
-  _ = @pools[entry.pool].swap_remove(entry.position)
-  if @pools[entry.pool].get(entry.position) is some(moved) { @entries[moved] = entry }
+  match replace(edit @entries[page], :unlisted) {
+    :unlisted => {}
+    :unmapped => @unmapped.remove(page)
+    :pooled(listing) => {
+      @runs[listing.pool] = Run {}
+      edit pages = @pools[listing.pool]
+      pages.swap_remove(listing.position)
+      if pages.get(listing.position) is some(moved) { @entries[moved] = :pooled(listing) }
+    }
+  }
 }
 
 fn Space.join(edit self, page: Page, pool: Pool) {
-  proved require page < @page_count() and @entries[page] is none and not @full_pages.has(page)
-  claim @entries[page] is some(entry) and entry.pool == pool.index()
+  proved require page < @page_count() and @entries[page] is :unlisted and not @full_pages.has(page)
+  claim @entries[page] is :pooled(listing) and listing.pool == pool.index()
   claim @live == old @live and @is_cut_as(old self) and @keeps_filing(old self, page)
-
-  if pool is :unmapped {
-    @entries[page] = unmapped_entry
-    return @unmapped.push(page)
-  }
 
   @runs[pool.index()] = Run {}
   edit pages = @pools[pool.index()]
-  @entries[page] = Entry { pool: u16(pool.index()), position: u32(pages.size) }
+  @entries[page] = :pooled(Listing { pool: u16(pool.index()), position: u32(pages.size) })
   pages.push(u32(page))
+}
+
+fn Space.list_as_unmapped(edit self, page: Page) {
+  proved require page < @page_count() and @entries[page] is :unlisted and not @full_pages.has(page)
+  claim @entries[page] is :unmapped
+  claim @live == old @live and @is_cut_as(old self) and @keeps_filing(old self, page)
+
+  @entries[page] = :unmapped
+  @unmapped.push(page)
 }
 
 fn Space.page_in(self, pool: Pool) -> Page? { Page(try @pools[pool.index()].last()) }

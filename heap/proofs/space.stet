@@ -55,6 +55,10 @@ pub spec fn Space.size_on(self, page: Int) -> Int {
   if 0 <= page < @page_count() { size_from(@extra_granules[page]) } else { page_words }
 }
 
+spec fn Entry.is_in(self, pool: Pool) -> Bool {
+  self is :pooled(listing) and listing.pool == pool.index()
+}
+
 // Whether a page is in the pool where it belongs, if it's in this state.
 pub spec fn Space.is_filed(self, page: Int, state: State) -> Bool {
   opaque
@@ -64,16 +68,16 @@ pub spec fn Space.is_filed(self, page: Int, state: State) -> Bool {
   }
 
   if not 0 <= page < @page_count() { return false }
-  pool = @entries[page].map(entry => Int(entry.pool))
+  entry = @entries[page]
   if @live.pages[page] == no_bits {
-    return pool == if state is :resident { Pool.empty.index() } else { Pool.unmapped.index() }
+    return if state is :resident { entry.is_in(:empty) } else { entry is :unmapped }
   }
 
   size = size_from(@extra_granules[page])
   match state {
     :unmapped => false
-    :resident => @full_pages.has(page) or pool == Pool.open(size).index()
-    :swapped => @full_pages.has(page) or pool == Pool.open_in_swap(size).index()
+    :resident => @full_pages.has(page) or entry.is_in(:open(size))
+    :swapped => @full_pages.has(page) or entry.is_in(:open_in_swap(size))
   }
 }
 
