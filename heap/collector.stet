@@ -305,7 +305,7 @@ fn Collector.sweep(self, edit memory: Memory, edit ledger: Ledger) {
   claim memory.traffic == old memory.traffic
 
   ledger.settle()
-  (pages, swapped) = (memory.mapped_pages(), memory.swapped_pages)
+  pages = memory.mapped_pages()
   for at, page in pages {
     invariant @has_spared(memory, ledger, old memory, old ledger)
       and memory.contents() == (old memory).contents()
@@ -319,7 +319,7 @@ fn Collector.sweep(self, edit memory: Memory, edit ledger: Ledger) {
     }
   }
 
-  ledger.space.finish_sweep(dropped: swapped - memory.swapped_pages)
+  ledger.space.finish_sweep()
 }
 
 // Everything that a pass or a full collection frees is freed here.

@@ -149,7 +149,7 @@ pub fn Space.add_page(edit self) {
   @entries.push(:unlisted)
   @live.add_page()
   @extra_granules.push(0)
-  @list_as_unmapped(@entries.size - 1)
+  @list_as_unmapped(@entries.size - 1, :unmapped)
 }
 
 pub fn Space.cell_size(self, page: Page) -> CellSize {
@@ -317,11 +317,11 @@ pub inline fn Space.refile(edit self, page: Page, state: State) {
   if not @full_pages.has(page) { @move(page, state) }
 }
 
-// Refiles the unmapped pages, once a sweep has refiled all the others and dropped some from swap.
-pub fn Space.finish_sweep(edit self, dropped: Size) {
+// Call this once a sweep has refiled every page that was in RAM or in swap.
+pub fn Space.finish_sweep(edit self) {
   claim @live == old @live and @is_cut_as(old self) and @keeps_filing(old self, @page_count())
 
-  @unmapped.finish_sweep(dropped, pages_held: @entries.size - @unmapped.size())
+  @unmapped.finish_sweep(pages_held: @entries.size - @unmapped.size())
 }
 
 fn Space.move(edit self, page: Page, state: State) {
@@ -333,7 +333,7 @@ fn Space.move(edit self, page: Page, state: State) {
   @unlist(page)
   size = @cell_size(page)
   if not @holds_objects(page) {
-    if state is :resident { @join(page, :empty) } else { @list_as_unmapped(page) }
+    if state is :resident { @join(page, :empty) } else { @list_as_unmapped(page, state) }
   } else if @live.pages[page] == starts_of(size) {
     @full_pages.add(page)
   } else {
@@ -370,13 +370,14 @@ fn Space.join(edit self, page: Page, pool: Pool) {
   pages.push(u32(page))
 }
 
-fn Space.list_as_unmapped(edit self, page: Page) {
+// Only a sweep can empty a page that's in swap, and it then drops it.
+fn Space.list_as_unmapped(edit self, page: Page, state: State) {
   proved require page < @page_count() and @entries[page] is :unlisted and not @full_pages.has(page)
   claim @entries[page] is :unmapped
   claim @live == old @live and @is_cut_as(old self) and @keeps_filing(old self, page)
 
   @entries[page] = :unmapped
-  @unmapped.push(page)
+  if state is :swapped { @unmapped.add_dropped(page) } else { @unmapped.push(page) }
 }
 
 fn Space.page_in(self, pool: Pool) -> Page? { Page(try @pools[pool.index()].last()) }

@@ -21,11 +21,11 @@ test "the pool hands out pages as a list would, whose every page a sweep refiles
       else => {
         emptied = mapped.split_off(max(0, mapped.size - count))
         for page in (list + emptied).sorted() {
-          if list.find(page) is some(at) { list.swap_remove(at) } else { pool.push(page) }
+          if list.find(page) is some(at) { list.swap_remove(at) } else { pool.add_dropped(page) }
           list.push(page)
         }
 
-        pool.finish_sweep(emptied.size, pages_held: rng.below(3))
+        pool.finish_sweep(pages_held: rng.below(3))
       }
     }
 
@@ -44,11 +44,11 @@ test "pages are buried once they're spare, but not while each sweep's are reused
   var pool = UnmappedPool.new()
   for round in 0..3 {
     while pool.last() is some(page) { pool.remove(page) }
-    for page in 0..100 { pool.push(page) }
-    pool.finish_sweep(100, pages_held: 2)
+    for page in 0..100 { pool.add_dropped(page) }
+    pool.finish_sweep(pages_held: 2)
     expect pool.top.size == if round == 0 { 1 } else { 100 }
   }
 
-  pool.finish_sweep(0, pages_held: 2)
+  pool.finish_sweep(pages_held: 2)
   expect pool.top.size == 1
 }
