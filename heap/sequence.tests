@@ -29,9 +29,9 @@ test "evenly spaced numbers make a shallow tree" {
   for item in sequence.items() {
     var id = item + 1
     for _ in 0..40 {
-      if id != sequence.root { id = sequence.nodes[id].parent }
+      if id != sequence.tree.root { id = sequence.tree.nodes[id].parent }
     }
 
-    expect id == sequence.root
+    expect id == sequence.tree.root
   }
 }
