@@ -74,6 +74,10 @@ pub type Space {
         and listing.position == position
     }
   }
+  // The unmapped pool has just the pages whose entries say so, and lists each of them once.
+  claim every page: Int {
+    @unmapped.has(page) == (0 <= page < @entries.size and @entries[page] is :unmapped)
+  }
   claim every page: Int {
     if @full_pages.has(page) {
       0 <= page < @entries.size and @entries[page] is :unlisted and @live.pages[page] != no_bits
@@ -383,9 +387,14 @@ fn Space.list_as_unmapped(edit self, page: Page, state: State) {
 fn Space.page_in(self, pool: Pool) -> Page? { Page(try @pools[pool.index()].last()) }
 
 fn Space.unmapped_page(self) -> Page? {
-  page = try @unmapped.last()
-  if @holds_objects(page) { panic("an unmapped page has no objects") }
-  page
+  // It holds no objects, given that each page is filed where it belongs, which `Heap` claims.
+  claim if result is some(page) {
+    page < @page_count() and every state: State {
+      if @is_filed(page, state) { state is not :resident and @live.pages[page] == no_bits }
+    }
+  }
+
+  @unmapped.last()
 }
 
 fn Space.first_free_cell(self, page: Page, size: CellSize) -> Cell? {
