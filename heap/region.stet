@@ -9,6 +9,8 @@ import ./ledger { Ledger, times_in }
 import ./links { Sources, bookmarks_of, links_from, links_on, refers }
 import ./memory { Address, Memory, Page, max_pages, offset_of, page_in, page_of, page_words }
 import ./object { Header, linked_cell, is_link, points_at, slots_at }
+import ./outbox { Outbox }
+import ./queue { Queue }
 import ./space { CellSize, Space, are_starts, is_start }
 
 part proofs/region
@@ -20,7 +22,7 @@ pub const nodes_per_region = max_pages / max_regions * page_words / granule_word
 
 // Objects have a few references each, and a loop over them would be mispredicted for most. So this
 // many are copied whatever their number, and the next copy overwrites those that were spare.
-const few = 4
+pub const few = 4
 
 // How many items ahead of a loop their records are fetched into the cache.
 pub const lookahead = 16
@@ -68,34 +70,6 @@ type Slots {
   edges_before: [u32; page_words] = [0; page_words],
 }
 
-// The nodes that have been reached, with room for one for each edge. It starts with the outbox,
-// whose nodes take the place of those that have been dealt with.
-pub type Queue {
-  nodes: List<Node> = [],
-  posted: Size = 0,
-
-  // How many of the outbox's nodes are for each region.
-  pub readonly posted_to: [Size; max_regions] = [0; max_regions],
-}
-  claim @posted <= @nodes.size
-
-pub fn Queue.new() -> Queue { Queue {} }
-pub fn Queue.outbox(self) -> [Node] { @nodes[..@posted] }
-
-pub fn Queue.clear_outbox(edit self) {
-  @posted = 0
-  @posted_to = [0; max_regions]
-}
-
-inline fn Queue.post(edit self, node: Node) {
-  claim @outbox() == (old self).outbox() + [node]
-  claim @posted == old @posted + 1 and @nodes == (old @nodes).with_item_at(old @posted, node)
-
-  @nodes[@posted] = node
-  @posted += 1
-  @posted_to[region_of(node)] += 1
-}
-
 // Lists are kept between collections only for their capacity. Cells and references move among the
 // regions, so none may keep much more room than it needs, or each could end up with room for all.
 pub type Region {
@@ -116,7 +90,7 @@ pub type Region {
 
   // Nodes go from one region's outbox to another's inbox: first those to discount, and later those
   // to mark.
-  pub queue: Queue = Queue {},
+  pub outbox: Outbox = Outbox.new(),
   pub inbox: List<Node> = [],
 
   // What's to be freed, and the target of each recorded reference in it.
@@ -135,8 +109,8 @@ pub fn Region.trim_nodes(edit self, pages: [u32], space: Space) {
   }
 }
 
-// Gives back the lists that last for one collection. By now, `released` has the queue's room.
-pub fn Region.finish(edit self) { (@inbox, @released, @garbage) = ([], [], []) }
+// Gives back the lists that last for one collection.
+pub fn Region.finish(edit self) { (@released, @garbage) = ([], []) }
 
 // Takes on some pages that hold objects, and numbers their cells.
 pub fn Region.assign(
@@ -369,7 +343,7 @@ fn Region.number_edges(edit self, memory: Memory, ledger: Ledger, numberings: [N
 
   spec sources = ledger.sources(memory.contents())
   @inbox.clear()
-  @queue = Queue { nodes: List.filled(@starts[@starts.size - 1] + few, 0) }
+  @outbox = Outbox.new(List.filled(@starts[@starts.size - 1] + few, 0))
   @discounts.clear()
   @discounts.grow_by(@starts.size - 1, 0)
   edit edges = @edges[..]
@@ -380,7 +354,7 @@ fn Region.number_edges(edit self, memory: Memory, ledger: Ledger, numberings: [N
       and are_converted(edges, old @edges, numberings, @starts[node])
     invariant every target: Cell {
       if is_in_ram(target, memory, ledger.space) {
-        discounted(@number, discounts, @queue.outbox(), node_for(numberings, target))
+        discounted(@number, discounts, @outbox.nodes(), node_for(numberings, target))
           == sources.share_of(@pages[..position], target)
       }
     }
@@ -391,7 +365,7 @@ fn Region.number_edges(edit self, memory: Memory, ledger: Ledger, numberings: [N
     for at in first_edge..@starts[node] {
       invariant every target: Cell {
         if is_in_ram(target, memory, ledger.space) {
-          discounted(@number, discounts, @queue.outbox(), node_for(numberings, target))
+          discounted(@number, discounts, @outbox.nodes(), node_for(numberings, target))
             == sources.share_of(@pages[..position], target)
               + if is_recorded and page_of(target) != page {
                 times_in((old @edges)[first_edge..at], target)
@@ -412,7 +386,7 @@ fn Region.number_edges(edit self, memory: Memory, ledger: Ledger, numberings: [N
       if region_of(edge) == @number {
         discounts[index_of(edge)] += u32(Int(is_discount))
       } else if is_discount {
-        @queue.post(edge)
+        @outbox.post(edge)
       }
     }
   }
@@ -434,12 +408,12 @@ pub fn Region.mark_from_roots(
     and @marks_held(roots, memory, ledger.space)
 
   @take_discounts()
-  var node: Size = 0, queued: Size = 0
+  var node: Size = 0, queue = Queue.new(@outbox.take_room())
   for at in 0..@pages.size {
     invariant @has_same_graph(old self)
       and @inbox.is_empty()
       and node == @firsts[at]
-      and @has_queued_up_to(node, queued)
+      and @has_queued_up_to(node, queue)
     invariant every done in 0..at {
       @marks_held_on(done, page_words, roots, memory, ledger.space)
     }
@@ -457,7 +431,7 @@ pub fn Region.mark_from_roots(
       invariant @has_same_graph(old self)
         and @inbox.is_empty()
         and node == @firsts[at] + index
-        and @has_queued_up_to(node, queued)
+        and @has_queued_up_to(node, queue)
       invariant @marks_held_on(at, index, roots, memory, ledger.space)
         and every done in 0..@firsts[at] { @marks(done) == before.marks(done) }
 
@@ -481,17 +455,17 @@ pub fn Region.mark_from_roots(
       }
 
       @is_marked[node] = is_wanted
-      queued = @queue_edges(node, is_wanted, queued)
+      @queue_edges(node, is_wanted, edit queue)
       node += 1
     }
   }
 
-  @mark_queue(queued)
+  @mark_queue(queue)
 }
 
 inline fn Region.take_discounts(edit self) {
-  proved require @queue.outbox().is_empty() and @has_own_inbox()
-  claim @has_same_graph(old self) and @inbox.is_empty() and @queue.outbox().is_empty()
+  proved require @outbox.nodes().is_empty() and @has_own_inbox()
+  claim @has_same_graph(old self) and @inbox.is_empty() and @outbox.nodes().is_empty()
   claim every node: Node {
     discounted(@number, @discounts, [], node) == (old self).discount_for(node)
   }
@@ -501,21 +475,21 @@ inline fn Region.take_discounts(edit self) {
 }
 
 pub fn Region.mark_inbox(edit self) {
-  proved require @queue.outbox().is_empty()
+  proved require @outbox.nodes().is_empty()
   claim @has_followed(old self)
     and @inbox.is_empty()
     and every node in old @inbox { @marks(index_of(node)) }
 
-  var queued: Size = 0
+  var queue = Queue.new(@outbox.take_room())
   for at in 0..@inbox.size {
-    invariant @has_queued(queued, old self, 0)
+    invariant @has_queued(queue, old self)
       and every done in 0..at { @marks(index_of(@inbox[done])) }
 
-    queued = @mark(index_of(@inbox[at]), queued)
+    @mark(index_of(@inbox[at]), edit queue)
   }
 
   @inbox.clear()
-  @mark_queue(queued)
+  @mark_queue(queue)
 }
 
 // Marks a node, and if that's new, adds what it points at to a list.
@@ -533,74 +507,57 @@ pub inline fn Region.mark_one(edit self, node: Node, edit reached: List<Node>) {
   if not replace(edit @is_marked[index], true) { reached.extend(@edges[start..end]) }
 }
 
-// A node's edges are only queued when it's first marked, so the queue has room for them.
-fn Region.mark_queue(edit self, initial: Size) {
-  proved require @queue.outbox().is_empty()
+// Marks this region's nodes in a queue, and all that they lead to here. Other regions' nodes end up
+// in the outbox.
+inline fn Region.mark_queue(edit self, take queue: Queue) {
+  proved require @outbox.nodes().is_empty()
   claim @has_followed(old self) and @inbox == old @inbox
   claim every node: Node {
-    if is_queued(old @queue.nodes, initial, node) { @has_passed_on(node) }
+    if (old queue).has(node) { @has_passed_on(node) }
   }
 
-  var at: Size = 0, queued = initial
-  while at < queued {
-    invariant @has_grown(old self)
-      and @inbox == old @inbox
-      and @queue.nodes.size == old @queue.nodes.size
-    invariant @queue.posted <= at <= @queue.nodes.size
-      and every done in 0..at { @has_passed_on(@queue.nodes[done]) }
-    invariant every node: Node {
-      if is_queued(old @queue.nodes, initial, node) { @has_reached(node, queued) }
+  while queue.pop() is some(node) {
+    invariant @has_grown(old self) and @inbox == old @inbox
+    invariant every earlier: Node {
+      if (old queue).has(earlier) { @has_reached(earlier, queue) }
     }
 
     invariant every from: Size {
       every to: Node {
         if @marks(from) and not (old self).marks(from) and @leads(from, to) {
-          @has_reached(to, queued)
+          @has_reached(to, queue)
         }
       }
     }
 
-    decreases @queue.nodes.size - at
+    decreases queue.pops_left()
 
-    node = @queue.nodes[at]
-    at += 1
     if region_of(node) == @number {
-      queued = @mark(index_of(node), queued)
+      @mark(index_of(node), edit queue)
     } else {
-      @queue.post(node)
+      queue.set_aside(node)
     }
   }
+
+  @outbox = queue.into_outbox()
 }
 
-// These two return the queue's new length.
-
-inline fn Region.mark(edit self, index: Size, queued: Size) -> Size {
-  proved require @queue.posted <= queued
-  claim @marks(index) and @has_queued(result, old self, queued)
+inline fn Region.mark(edit self, index: Size, edit queue: Queue) {
+  claim @marks(index) and @has_queued(queue, old self) and queue.extends(old queue)
 
   was_marked = replace(edit @is_marked[index], true)
-  @queue_edges(index, not was_marked, queued)
+  @queue_edges(index, not was_marked, edit queue)
 }
 
-inline fn Region.queue_edges(edit self, index: Size, is_wanted: Bool, queued: Size) -> Size {
-  proved require @queue.posted <= queued
-  claim identical(self, Region { ..old self, queue: @queue }) and index < @starts.size - 1
-  claim extends(@queue.nodes, result, old @queue.nodes, queued)
-    and @queue.outbox() == (old @queue).outbox()
+// A node's edges are only queued when it's first marked, so the queue has room for them.
+inline fn Region.queue_edges(self, index: Size, is_wanted: Bool, edit queue: Queue) {
+  claim index < @starts.size - 1 and queue.extends(old queue)
   claim every to: Node {
-    if is_wanted and @leads(index, to) { is_queued(@queue.nodes, result, to) }
+    if is_wanted and @leads(index, to) { queue.has(to) }
   }
 
   start = Int(@starts[index])
-  count = Size(@starts[index + 1] - start) * Int(is_wanted)
-  if count <= few {
-    @queue.nodes[queued..queued + few].copy_from(@edges[start..start + few])
-  } else {
-    @queue.nodes[queued..queued + count].copy_from(@edges[start..start + count])
-  }
-
-  prove every at in start..start + count { @queue.nodes[queued + at - start] == @edges[at] }
-  queued + count
+  queue.add(@edges, start, Size(@starts[index + 1] - start) * Int(is_wanted))
 }
 
 // Lists the objects that weren't marked.
@@ -628,7 +585,8 @@ pub fn Region.find_garbage(edit self, memory: Memory, ledger: Ledger, numberings
     if objects != no_bits { @garbage.push(Garbage { page, objects }) }
   }
 
-  @released = replace(edit @queue, Queue {}).nodes
+  (@inbox, @outbox) = ([], Outbox.new())
+  @released.reserve_exact(@starts[@starts.size - 1] + few)
   list_released(@garbage, memory, ledger, edit @released)
 }
 

@@ -6,8 +6,9 @@ import ./ledger {
 }
 import ./links { bookmarks_of, keeps_what_is_held, refers }
 import ./memory { Memory, Page, offset_of, page_in, page_of }
+import ./outbox { Outbox }
 import ./region {
-  Garbage, Node, Numbering, Queue, Region, are_distinct, can_discount, recorded_in, finds_node,
+  Garbage, Node, Numbering, Region, are_distinct, can_discount, recorded_in, finds_node,
   is_garbage_list, is_held, is_in_ram, is_listed, keeps_graph, lookahead, max_regions, node_for,
   nodes_differ, nodes_per_region, region_of,
 }
@@ -451,7 +452,7 @@ fn take_inboxes(edit regions: [Region]) -> List<Node> {
 // Puts each node in its own region's inbox.
 inline fn send(nodes: [Node], edit regions: [Region]) {
   claim have_same_marks(regions, old regions)
-    and every at, region in regions { region.queue.outbox() == (old regions)[at].queue.outbox() }
+    and every at, region in regions { region.outbox.nodes() == (old regions)[at].outbox.nodes() }
   claim every node: Node {
     if nodes.has(node) or is_delivered(old regions, node) { is_delivered(regions, node) }
   }
@@ -497,12 +498,12 @@ fn deliver(edit regions: [Region]) -> Size {
       discounts_for(regions, node) == discounts_for(old regions, node)
     }
 
-    if regions[number].queue.outbox().is_empty() { continue }
-    var queue = replace(edit regions[number].queue, Queue.new())
-    send(queue.outbox(), edit regions)
-    sent += queue.outbox().size
-    queue.clear_outbox()
-    regions[number].queue = queue
+    if regions[number].outbox.nodes().is_empty() { continue }
+    var outbox = replace(edit regions[number].outbox, Outbox.new())
+    send(outbox.nodes(), edit regions)
+    sent += outbox.nodes().size
+    outbox.clear()
+    regions[number].outbox = outbox
   }
 
   sent
@@ -513,7 +514,7 @@ fn reserve_inboxes(edit regions: [Region]) {
   claim identical(regions, old regions)
 
   for number in 0..regions.size {
-    incoming = regions.sum(region => region.queue.posted_to[number])
+    incoming = regions.sum(region => region.outbox.posted_to[number])
     regions[number].inbox.reserve_exact(incoming)
   }
 }

@@ -320,7 +320,7 @@ pub spec fn can_discount(memory: Memory, ledger: Ledger, numberings: [Numbering]
 
 // How many discounts it has for a node, whether they're its own or in the post.
 pub spec fn Region.discount_for(self, node: Int) -> Int {
-  discounted(@number, @discounts, @queue.outbox(), node) + times_in(@inbox, node)
+  discounted(@number, @discounts, @outbox.nodes(), node) + times_in(@inbox, node)
 }
 
 spec fn discounted(region: Int, discounts: [u32], outbox: [Node], node: Int) -> Int {
@@ -355,7 +355,7 @@ pub spec fn Region.has_right_discounts(
   ledger: Ledger,
   numberings: [Numbering],
 ) -> Bool {
-  @queue.outbox().is_empty() and @has_own_inbox() and every cell: Cell {
+  @outbox.nodes().is_empty() and @has_own_inbox() and every cell: Cell {
     if @owns(cell, ledger.space) {
       ledger.count_of(cell) - @discount_for(node_for(numberings, cell))
         == bookmarks_of(memory, ledger.space.live, cell)
@@ -383,7 +383,7 @@ pub spec fn Region.leads(self, from: Int, to: Int) -> Bool { has_edge(@starts, @
 
 // Whether a node has been marked here, or else sent on to its own region.
 pub spec fn Region.has_passed_on(self, node: Node) -> Bool {
-  if region_of(node) == @number { @marks(index_of(node)) } else { @queue.outbox().has(node) }
+  if region_of(node) == @number { @marks(index_of(node)) } else { @outbox.nodes().has(node) }
 }
 
 // Whether it has passed on all that its marked nodes point at.
@@ -400,7 +400,7 @@ pub spec fn Region.has_grown(self, before: Region) -> Bool {
   @has_same_graph(before)
     and (every index: Size { @marks(index) or not before.marks(index) })
     and every node: Node {
-      @queue.outbox().has(node) or not before.queue.outbox().has(node)
+      @outbox.nodes().has(node) or not before.outbox.nodes().has(node)
     }
 }
 
@@ -414,39 +414,31 @@ pub spec fn Region.has_followed(self, before: Region) -> Bool {
 }
 
 // Whether it has at least queued those, after what was in the queue already.
-spec fn Region.has_queued(self, end: Int, before: Region, before_end: Int) -> Bool {
+spec fn Region.has_queued(self, queue: Queue, before: Region) -> Bool {
   @has_grown(before)
     and @inbox == before.inbox
-    and @queue.outbox() == before.queue.outbox()
-    and extends(@queue.nodes, end, before.queue.nodes, before_end)
+    and @outbox.nodes() == before.outbox.nodes()
     and every from: Size {
       every to: Node {
-        if @marks(from) and not before.marks(from) and @leads(from, to) {
-          is_queued(@queue.nodes, end, to)
-        }
+        if @marks(from) and not before.marks(from) and @leads(from, to) { queue.has(to) }
       }
     }
 }
 
-spec fn Region.has_reached(self, node: Node, end: Int) -> Bool {
-  @has_passed_on(node) or is_queued(@queue.nodes, end, node)
-}
-
-spec fn is_queued(queue: [Node], end: Int, node: Node) -> Bool {
-  any at in 0..end { at < queue.size and queue[at] == node }
-}
-
-spec fn extends(queue: [Node], end: Int, before: [Node], before_end: Int) -> Bool {
-  before_end <= end
-    and queue.size == before.size
-    and every at in 0..min(before_end, queue.size) { queue[at] == before[at] }
+spec fn Region.has_reached(self, node: Node, queue: Queue) -> Bool {
+  queue.has(node)
+    or if region_of(node) == @number {
+      @marks(index_of(node))
+    } else {
+      queue.nodes_aside().has(node)
+    }
 }
 
 // Whether the marked nodes up to a point have had their edges queued.
-spec fn Region.has_queued_up_to(self, node: Int, end: Int) -> Bool {
+spec fn Region.has_queued_up_to(self, node: Int, queue: Queue) -> Bool {
   every from in 0..node {
     every to: Node {
-      if @marks(from) and @leads(from, to) { is_queued(@queue.nodes, end, to) }
+      if @marks(from) and @leads(from, to) { queue.has(to) }
     }
   }
 }

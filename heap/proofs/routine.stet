@@ -44,7 +44,7 @@ spec fn is_marked(regions: [Region], node: Int) -> Bool {
 spec fn is_marked_or_sent(regions: [Region], node: Node) -> Bool {
   is_marked(regions, node)
     or is_delivered(regions, node)
-    or any region in regions { region.queue.outbox().has(node) }
+    or any region in regions { region.outbox.nodes().has(node) }
 }
 
 spec fn is_delivered(regions: [Region], node: Node) -> Bool {
@@ -84,7 +84,7 @@ spec fn have_empty_inboxes(regions: [Region]) -> Bool {
 }
 
 spec fn have_empty_outboxes(regions: [Region]) -> Bool {
-  every region in regions { region.queue.outbox().is_empty() }
+  every region in regions { region.outbox.nodes().is_empty() }
 }
 
 spec fn know_their_numbers(regions: [Region]) -> Bool {
