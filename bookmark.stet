@@ -345,7 +345,7 @@ pub fn Heap.collect_fully(edit self) {
   claim links.has_no_garbage((old @memory).contents(), @roots.cells, @ledger.space.live)
 
   faults_before = @memory.traffic.faults
-  @routine.free_scratch()
+  @routine.drop_kept_lists()
   @collector.collect_all(edit @memory, edit @ledger, @roots.cells)
   @collection_faults += @memory.traffic.faults - faults_before
   @collections += 1

@@ -13,7 +13,7 @@ import ./outbox { Outbox }
 import ./queue { Queue }
 import ./space { CellSize, Space, are_starts, is_start }
 
-part proofs/region
+part region_lists, proofs/region
 
 pub const max_regions = 16
 
@@ -26,9 +26,6 @@ pub const few = 4
 
 // How many items ahead of a loop their records are fetched into the cache.
 pub const lookahead = 16
-
-// A list may keep room for this many more items than it needs.
-const spare_items = 4096
 
 // During a collection, each resident cell has a number, which also tells its region.
 pub type Node = u32
@@ -70,8 +67,7 @@ type Slots {
   edges_before: [u32; page_words] = [0; page_words],
 }
 
-// Lists are kept between collections only for their capacity. Cells and references move among the
-// regions, so none may keep much more room than it needs, or each could end up with room for all.
+// region_lists.stet says how long each list lives, and gives its room back.
 pub type Region {
   pub readonly number: Size = 0,
   slots: Slots = Slots {},
@@ -88,6 +84,9 @@ pub type Region {
   discounts: List<u32> = [],
   is_marked: List<Bool> = [],
 
+  // The most nodes that those two and `starts` have had since they were last trimmed.
+  node_room: Size = 0,
+
   // Nodes go from one region's outbox to another's inbox: first those to discount, and later those
   // to mark.
   pub outbox: Outbox = Outbox.new(),
@@ -99,18 +98,6 @@ pub type Region {
 }
 
 pub fn Region.new() -> Region { Region {} }
-
-// Gives back the lists that have an item for each node, if these pages need shorter ones.
-pub fn Region.trim_nodes(edit self, pages: [u32], space: Space) {
-  // `is_marked` is never cut short, so its size is the room that all three have.
-  excess = @is_marked.size - spare_items
-  if excess > 0 and excess > pages.sum(page => cell_count(space.cell_size(page))) {
-    (@starts, @discounts, @is_marked) = ([], [], [])
-  }
-}
-
-// Gives back the lists that last for one collection.
-pub fn Region.finish(edit self) { (@released, @garbage) = ([], []) }
 
 // Takes on some pages that hold objects, and numbers their cells.
 pub fn Region.assign(
@@ -147,6 +134,7 @@ pub fn Region.assign(
     @firsts = proof_only(@firsts + [nodes])
   }
 
+  @node_room = max(@node_room, nodes)
   @starts.grow_to(nodes + 1, 0)
   @starts.truncate(nodes + 1)
 }
@@ -194,14 +182,8 @@ fn Region.copy_edges(edit self, memory: Memory, space: Space, numberings: [Numbe
     first_node += cell_count(space.cell_size(page))
   }
 
-  edge_count = Int(@starts[first_node])
-  @edges.grow_to(edge_count + few, 0)
-  if @edges.size > edge_count + edge_count / 8 + spare_items {
-    @edges.truncate(edge_count + few)
-    @edges.shrink_to_fit()
-  }
-
-  @is_marked.grow_to(first_node, false)
+  @edges.grow_to(@edge_room(), 0)
+  @trim_edges()
 }
 
 inline fn Region.copy_page(edit self, page: Page, first: Size, memory: Memory, space: Space) {
@@ -342,10 +324,7 @@ fn Region.number_edges(edit self, memory: Memory, ledger: Ledger, numberings: [N
   claim @has_found_discounts(memory, ledger, numberings)
 
   spec sources = ledger.sources(memory.contents())
-  @inbox.clear()
-  @outbox = Outbox.new(List.filled(@starts[@starts.size - 1] + few, 0))
-  @discounts.clear()
-  @discounts.grow_by(@starts.size - 1, 0)
+  @make_room_to_mark()
   edit edges = @edges[..]
   edit discounts = @discounts[..]
   var node: Size = 0
@@ -566,7 +545,7 @@ pub fn Region.find_garbage(edit self, memory: Memory, ledger: Ledger, numberings
   claim @has_listed(memory, ledger, numberings) and @lists_unmarked(ledger.space, numberings)
   claim @has_same_graph(old self) and every index: Size { @marks(index) == (old self).marks(index) }
 
-  @garbage.clear()
+  @end_stage()
   for at in 0..@pages.size {
     invariant every entry in @garbage {
       entry.page < numberings.size
@@ -585,8 +564,7 @@ pub fn Region.find_garbage(edit self, memory: Memory, ledger: Ledger, numberings
     if objects != no_bits { @garbage.push(Garbage { page, objects }) }
   }
 
-  (@inbox, @outbox) = ([], Outbox.new())
-  @released.reserve_exact(@starts[@starts.size - 1] + few)
+  @released.reserve_exact(@edge_room())
   list_released(@garbage, memory, ledger, edit @released)
 }
 

@@ -34,9 +34,10 @@ pub fn RoutineCollector.new(pages_per_region: Size = pages_per_thread) -> Routin
   RoutineCollector { pages_per_region }
 }
 
-// Gives back the real memory that's kept from one collection to the next. The numberings stay,
-// since making them again would take time for every page that the heap ever had.
-pub fn RoutineCollector.free_scratch(edit self) {
+// Gives back the lists that are kept between collections (region_lists.stet), to leave room for a
+// full one's. The numberings stay, since making them again would take time for every page that the
+// heap ever had.
+pub fn RoutineCollector.drop_kept_lists(edit self) {
   @pages = []
   @regions = []
   @garbage = []
@@ -64,7 +65,7 @@ pub fn RoutineCollector.collect(
 
   // Garbage may point at other garbage, so no count is final until all of it is withdrawn.
   @withdraw_garbage(memory, edit ledger)
-  for edit region in @regions { region.finish() }
+  for edit region in @regions { region.end_stage() }
   free_garbage(@garbage, memory, edit ledger)
   refile_frames(edit memory, edit ledger)
   proof swap_points_at_objects(ledger, memory)
