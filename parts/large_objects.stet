@@ -117,7 +117,7 @@ inline fn Heap.read(self, place: Place) -> u64 { @memory.word_after(place.cell, 
 
 // These two find a slot that isn't in an object's own cell, and leave its page resident.
 
-fn Heap.ref_in_parts(edit self, cell: Address, index: Int) -> Place {
+inline fn Heap.ref_in_parts(edit self, cell: Address, index: Int) -> Place {
   shape = @shape_at(cell)
   if not 0 <= index < shape.refs { panic("the object has no such reference") }
   @slot_in_parts(cell, shape, index)
