@@ -306,6 +306,7 @@ pub fn Memory.swap_out<T: Tenant>(edit self, page: Page, edit tenant: T) {
   claim if is_written { not @has_empty_page(tenant) }
 
   while @is_resident(page) {
+    // Each turn evicts either this page or an empty one, and leaves the others alone.
     invariant @agrees_with(tenant) and tenant.holds_same(old tenant)
     invariant @has_only_evicted_since(old self) and @has_kept_all_but(page, old self, tenant)
 

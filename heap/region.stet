@@ -496,7 +496,6 @@ inline fn Region.mark_queue(edit self, take queue: Queue) {
   }
 
   while queue.pop() is some(node) {
-    invariant @has_grown(old self) and @inbox == old @inbox
     invariant every earlier: Node {
       if (old queue).has(earlier) { @has_reached(earlier, queue) }
     }

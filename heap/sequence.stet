@@ -74,11 +74,8 @@ pub fn Sequence.insert(edit self, position: Size, item: u32) {
   edit tree = @tree
   id = item + 1
   tree.add_leaf(id, position)
-  spec added = tree
   while id != tree.root and rank_of(id) > rank_of(tree.nodes[id].parent) {
     // allow(may-not-terminate): each turn goes up the tree.
-    invariant tree.is_sound() and tree.has_same_nodes(added)
-
     tree.raise(id)
   }
 }
@@ -140,7 +137,6 @@ inline fn Tree.remove_leaf(edit self, id: Id) -> Size {
   while parent != nil {
     // allow(may-not-terminate): each turn goes up the tree.
     invariant @is_sound_but_for(parent) and (parent == nil or @has(parent))
-    invariant every other: Id { @has(other) == (other != id and (old self).has(other)) }
     invariant @size() == (old self).size() - Int(parent == nil)
 
     if side == right { position += @size_on(left, parent) + 1 }

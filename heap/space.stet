@@ -277,6 +277,13 @@ pub fn Space.start_run(edit self, taken: Cell, size: CellSize) -> Int {
   if @is_full(page) { return taken + size }
   page_end = page * page_words + page_words / size * size
   end = @live.next_on_page(taken) else page_end
+
+  // Either way, that's no sooner than the end of the cell that was taken.
+  proof {
+    cell_ends_by_last(offset_of(taken), size)
+    cells_are_apart(offset_of(taken), end - page * page_words, size)
+  }
+
   @runs[Pool.open(size).index()] = Run { next: taken + size, last: end - size }
   end
 }

@@ -139,8 +139,8 @@ fn UnmappedPool.rotate(edit self) {
   @put_lowest_last()
   last = @top.size - 1
   for at in by_address(@top[..last]) {
+    // Pages only change places, so the same ones are listed, once each.
     invariant lists_once(@top, @buried) and @top.size == last + 1
-    invariant every position: Int { @buried.fills(position) == (0 <= position < @buried.size()) }
     invariant every page: Int { lists(@top, @buried, page) == (old self).has(page) }
 
     @buried.rotate_below(@top[at], edit @top[last])

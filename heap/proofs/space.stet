@@ -15,6 +15,15 @@ pub proof fn cells_are_apart(a: Int, b: Int, size: Int) {
   claim if is_start(a, size) and is_start(b, size) and a < b { a + size <= b }
 }
 
+proof fn cell_ends_by_last(offset: Int, size: CellSize) {
+  claim if is_start(offset, size) { offset + size <= page_words / size * size }
+
+  if is_start(offset, size) {
+    prove offset + size == (offset / size + 1) * size
+    prove offset / size + 1 <= page_words / size
+  }
+}
+
 pub spec fn are_starts(bits: PageBits, size: Int) -> Bool {
   every offset in 0..page_words { not holds(bits, offset) or is_start(offset, size) }
 }
