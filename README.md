@@ -312,8 +312,8 @@ A module's own tests are beside it, and those of the whole heap are in test/.
 - against_plain_heap.tests runs others beside a slow model, whose every address, fault and figure they have to
   match.
 - The scripts run built programs. large.stet tries objects of 1 GiB, once_large.stet times heaps that have
-  shrunk, memory.sh measures routine collections, server.sh uses real threads, and readme.sh runs the example
-  above.
+  shrunk, memory.stet and memory.sh measure routine collections, server.sh uses real threads, and readme.sh
+  runs the example above.
 
 The spec functions, the slow model and the graph look like copies of the code that they check. Keep them
 apart from it and from each other, so that one slip can't change both.

@@ -1,5 +1,6 @@
 // Measures how far routine collections raise the process's peak memory, and fails if that's more
-// than README.md allows. A peak never falls, so each load needs a process of its own.
+// than README.md allows. A peak never falls, so each load needs a process of its own. As a script,
+// this runs the first load, and memory.sh has it run each of the others.
 import bookmark { Heap, Ref }
 import random
 import unix
@@ -115,13 +116,14 @@ fn Load.run(self) -> Usage {
 }
 
 fn chosen_load() -> Load? {
+  if Env.args().is_empty() { return :owner }
   [name] = Env.args() else return none
   Load.from_name(try name.utf8())
 }
 
 fn main() -> u8 {
   load = chosen_load() else {
-    Log.line("usage: memory LOAD, which is one of {Load.all}")
+    Log.line("usage: memory [LOAD], which is one of {Load.all}")
     return 2
   }
 
